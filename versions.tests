@@ -1,0 +1,43 @@
+test "each branch keeps its own items" {
+  var store = Store<Text>.new(["a", "b", "c"])
+  base = store.original()
+  left = store.set(base, 0, "left")
+  right = store.set(base, 2, "right")
+  deeper = store.set(left, 0, "deeper")
+  expect store.to_list(right) == ["a", "b", "right"]
+  expect store.to_list(deeper) == ["deeper", "b", "c"]
+  expect store.to_list(base) == ["a", "b", "c"]
+  expect store.get(left, 0) == "left"
+}
+
+test "the last of two edits to one index wins" {
+  var store = Store<Int>.new([1, 2, 3])
+  next = store.set_many(store.original(), [(0, 7), (2, 8), (0, 9)])
+  expect store.to_list(next) == [9, 2, 8]
+  expect store.to_list(store.original()) == [1, 2, 3]
+}
+
+test "an index outside the array is rejected" {
+  var store = Store<Int>.new([1, 2, 3])
+  base = store.original()
+  index = each(-1, 3, Int.min_value(), Int.max_value())
+  expect store.get(base, index) fails :out_of_range(index)
+  expect store.set(base, index, 0) fails :out_of_range(index)
+  expect store.set_many(base, [(0, 0), (index, 0)]) fails :out_of_range(index)
+  expect store.to_list(base) == [1, 2, 3]
+}
+
+test "an array can be empty" {
+  var store = Store<Int>.new([])
+  next = store.set_many(store.original(), [])
+  expect store.to_list(next).is_empty()
+  expect store.get(next, 0) fails :out_of_range(0)
+}
+
+test "a long chain can be walked from end to end" {
+  var store = Store<Int>.new([0])
+  var latest = store.original()
+  for n in 1..=50_000 { latest = store.set(latest, 0, n) }
+  expect store.get(store.original(), 0) == 0
+  expect store.get(latest, 0) == 50_000
+}
