@@ -10,27 +10,86 @@ pub type Slot = Size
 // it to a store, so use it only with the one that it came from.
 pub type Version { internal slot: Slot, serial: Int }
 
-// Serials count up and are never reused, so a node's is always greater than its ancestors'.
-type Node<T: Owned + Copy> { serial: Int, parent: Slot?, difference: Difference<T> }
+// A released node stays in the tree for as long as it joins two or more branches.
+type State = held | released | vacant
 
-pub type Tree<T: Owned + Copy> { nodes: List<Node<T>>, next_serial: Int }
+type Node<T: Owned + Copy> {
+  state: State,
+  // Serials count up and are never reused. So a node's is greater than its ancestors', and tells it
+  // from every node that has had its slot.
+  serial: Int,
+  parent: Slot?,
+  difference: Difference<T>,
+  child_count: Size = 0,
+  // The children's slots, combined by exclusive or. A child only has to be found when it's the only
+  // one, and then this is its slot.
+  child_mix: u64 = 0,
+}
+
+pub type Tree<T: Owned + Copy> { nodes: List<Node<T>>, vacant: List<Slot>, next_serial: Int }
 
 // The only version in a new tree.
 pub const original: Version = Version { slot: 0, serial: 0 }
 
 pub fn Tree.new() -> Tree<T> {
-  Tree { nodes: [Node { serial: 0, parent: none, difference: Difference.empty() }], next_serial: 1 }
+  root = Node<T> { state: :held, serial: 0, parent: none, difference: Difference.empty() }
+  Tree { nodes: [root], vacant: [], next_serial: 1 }
 }
 
 pub fn Tree.has(self, version: Version) -> Bool {
-  @nodes.get(version.slot) is some(node) and node.serial == version.serial
+  @nodes.get(version.slot) is some(node) and node.serial == version.serial and node.state is :held
 }
+
+pub fn Tree.parent(self, slot: Slot) -> Slot? { @nodes[slot].parent }
+
+// How many changes the tree holds in all.
+pub fn Tree.change_count(self) -> Int { @nodes.sum(node => node.difference.size()) }
 
 pub fn Tree.add(edit self, parent: Slot, take difference: Difference<T>) -> Version {
   serial = @next_serial
   @next_serial += 1
-  @nodes.push(Node { serial, parent, difference })
-  Version { slot: @nodes.size - 1, serial }
+  node = Node { state: :held, serial, parent, difference }
+  slot = @vacant.pop() else @nodes.size
+  if slot == @nodes.size { @nodes.push(node) } else { @nodes[slot] = node }
+  @nodes[parent].add_child(slot)
+  Version { slot, serial }
+}
+
+// Ends the life of a node's handle. The node stays in the tree until it's removed.
+pub fn Tree.release(edit self, slot: Slot) { @nodes[slot].state = :released }
+
+pub fn Tree.can_remove(self, slot: Slot) -> Bool {
+  @nodes[slot].state is :released and @nodes[slot].child_count <= 1
+}
+
+// Whichever of a removable node's parent and child is nearer, or none if it's the last node.
+pub fn Tree.nearest_neighbor(self, slot: Slot) -> Slot? {
+  node = @nodes[slot]
+  child = node.only_child() else return node.parent
+  parent = node.parent else return child
+  if node.difference.size() < @nodes[child].difference.size() { parent } else { child }
+}
+
+// Frees a node's slot. If it has a child, that takes its place in the tree.
+pub fn Tree.remove(edit self, slot: Slot) {
+  require @can_remove(slot)
+
+  parent = @nodes[slot].parent
+  earlier = replace(edit @nodes[slot].difference, Difference.empty())
+  if @nodes[slot].only_child() is some(child) {
+    later = replace(edit @nodes[child].difference, Difference.empty())
+    @nodes[child].parent = parent
+
+    // A child that becomes the root has nothing to differ from.
+    if parent is some(above) {
+      @nodes[child].difference = earlier.followed_by(later)
+      @nodes[above].add_child(child)
+    }
+  }
+
+  if parent is some(above) { @nodes[above].remove_child(slot) }
+  @nodes[slot].state = :vacant
+  @vacant.push(slot)
 }
 
 // Turns the items of one version into those of another. It undoes the differences back to their
@@ -40,10 +99,10 @@ pub fn Tree.move_items(self, edit items: [T], start: Slot, end: Slot) {
   while up != down {
     if @is_younger(up, down) {
       @nodes[up].difference.undo(edit items)
-      up = @parent(up)
+      up = @step_up(up)
     } else {
       descent.push(down)
-      down = @parent(down)
+      down = @step_up(down)
     }
   }
 
@@ -54,6 +113,20 @@ pub fn Tree.move_items(self, edit items: [T], start: Slot, end: Slot) {
 // parent. That finds a path in time that depends only on its length.
 fn Tree.is_younger(self, a: Slot, b: Slot) -> Bool { @nodes[a].serial > @nodes[b].serial }
 
-fn Tree.parent(self, slot: Slot) -> Slot {
+fn Tree.step_up(self, slot: Slot) -> Slot {
   @nodes[slot].parent else panic("only the oldest node has no parent")
+}
+
+fn Node.add_child(edit self, child: Slot) {
+  @child_count += 1
+  @child_mix ^= u64(child)
+}
+
+fn Node.remove_child(edit self, child: Slot) {
+  @child_count -= 1
+  @child_mix ^= u64(child)
+}
+
+fn Node.only_child(self) -> Slot? {
+  if @child_count == 1 { Slot(@child_mix) } else { none }
 }

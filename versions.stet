@@ -27,6 +27,8 @@ pub unique type Store<T: Owned + Copy> {
   front_items: List<T>,
   // The number of items, which is the same in every version.
   pub readonly size: Size,
+  // The number of versions that haven't been released.
+  pub readonly version_count: Size = 1,
 }
 
 // Makes a store whose only version, `original()`, has these items.
@@ -34,8 +36,11 @@ pub fn Store.new(take items: List<T>) -> Store<T> {
   Store { tree: Tree.new(), front: tree.original.slot, size: items.size, front_items: items }
 }
 
-// The version that the store began with.
+// The version that the store began with. It can be released like any other.
 pub fn Store.original(self) -> Version { tree.original }
+
+// Whether a handle can still be used, which it can until it's released.
+pub fn Store.has(self, version: Version) -> Bool { @tree.has(version) }
 
 // Brings a version to the front, and reads one item.
 pub fn Store.get(edit self, version: Version, index: Int) -> T fails Error {
@@ -82,8 +87,39 @@ pub fn Store.set_many(edit self, base: Version, edits: [(Int, T)]) -> Version fa
   @branch(base, :many(changes))
 }
 
+// Gives up a version, and collects whatever only it needed. Its handle is rejected from then on.
+pub fn Store.release(edit self, version: Version) fails Error {
+  @check_held(version)
+  parent = @tree.parent(version.slot)
+  @tree.release(version.slot)
+  @version_count -= 1
+  @collect(version.slot)
+
+  // A released parent may now be down to one child. That child takes its place, so nothing further
+  // up is affected.
+  if parent is some(slot) { @collect(slot) }
+}
+
+// How many changed items the store is keeping track of. This looks at every slot.
+pub fn Store.change_count(self) -> Int { @tree.change_count() }
+
+fn Store.collect(edit self, slot: tree.Slot) {
+  if not @tree.can_remove(slot) { return }
+  if @front == slot {
+    if @tree.nearest_neighbor(slot) is some(neighbor) {
+      @tree.move_items(edit @front_items, slot, neighbor)
+      @front = neighbor
+    } else {
+      @front_items = []
+    }
+  }
+
+  @tree.remove(slot)
+}
+
 fn Store.branch(edit self, base: Version, take changes: Difference<T>) -> Version {
   version = @tree.add(base.slot, changes)
+  @version_count += 1
   @bring_to_front(version)
   version
 }
@@ -94,7 +130,7 @@ fn Store.bring_to_front(edit self, version: Version) {
 }
 
 fn Store.check_held(self, version: Version) fails Error {
-  if not @tree.has(version) { fail :released }
+  if not @has(version) { fail :released }
 }
 
 fn Store.check_index(self, index: Int) fails Error {

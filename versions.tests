@@ -41,3 +41,45 @@ test "a long chain can be walked from end to end" {
   expect store.get(store.original(), 0) == 0
   expect store.get(latest, 0) == 50_000
 }
+
+test "a released handle is rejected after its slot has been reused" {
+  var store = Store<Int>.new([1])
+  stale = store.set(store.original(), 0, 2)
+  store.release(stale)
+  fresh = store.set(store.original(), 0, 3)
+  expect fresh.slot == stale.slot
+
+  expect not store.has(stale)
+  expect store.get(stale, 0) fails :released
+  expect store.to_list(stale) fails :released
+  expect store.set(stale, 0, 4) fails :released
+  expect store.set_many(stale, []) fails :released
+  expect store.release(stale) fails :released
+  expect store.get(fresh, 0) == 3
+}
+
+test "a chain of released versions shrinks to one change for each item" {
+  var store = Store<Int>.new([0, 0, 0])
+  var latest = store.set(store.original(), 0, 0)
+  for n in 1..=3000 {
+    next = store.set(latest, n % 3, n)
+    store.release(latest)
+    latest = next
+    expect latest.slot < 3
+  }
+
+  expect store.version_count == 2 and store.change_count() == 3
+  expect store.to_list(store.original()) == [0, 0, 0]
+  expect store.to_list(latest) == [3000, 2998, 2999]
+}
+
+test "a released fork is collected once it has only one branch" {
+  var store = Store<Int>.new([0, 0])
+  left = store.set(store.original(), 0, 1)
+  right = store.set(store.original(), 1, 2)
+  store.release(store.original())
+  expect store.change_count() == 2
+  store.release(right)
+  expect store.change_count() == 0
+  expect store.to_list(left) == [1, 0]
+}

@@ -1,0 +1,92 @@
+// Compares the store with the plain way of doing its job, which is a whole list for each version.
+
+import versions { Store, Version }
+
+const item_count = 24
+
+type Index = Int where 0 <= it < item_count
+
+// Picks one of the handles that have been given out, counting back from the latest.
+type Pick = u8
+
+type Step =
+  | get(Pick, Index)
+  | set(Pick, Index, u8)
+  | set_many(Pick, List<(Index, u8)>)
+  | release(Pick)
+
+// A handle, and what it should read, or none once it has been released.
+type Expected { version: Version, items: List<u8>? }
+
+type Trial { store: Store<u8>, model: List<Expected> }
+
+fn Trial.new() -> Trial {
+  items = List.filled(item_count, u8(0))
+  store = Store.new(items)
+  Trial { model: [Expected { version: store.original(), items }], store }
+}
+
+fn Trial.position(self, pick: Pick) -> Int { @model.size - 1 - Int(pick) % @model.size }
+
+fn Trial.run(edit self, step: Step) {
+  match step {
+    :get(pick, index) => @get(@position(pick), index)
+    :set(pick, index, value) => @set(@position(pick), index, value)
+    :set_many(pick, edits) => @set_many(@position(pick), edits.map(((at, to)) => (Int(at), to)))
+    :release(pick) => @release(@position(pick))
+  }
+
+  expect @store.version_count == @model.count(expected => expected.items is not none)
+}
+
+fn Trial.get(edit self, at: Int, index: Index) {
+  Expected { version, items } = @model[at]
+  if items is some(held) {
+    expect @store.get(version, index) == held[index]
+  } else {
+    expect @store.get(version, index) fails :released
+  }
+}
+
+fn Trial.set(edit self, at: Int, index: Index, value: u8) {
+  base = @model[at].version
+  if @model[at].items is some(held) {
+    @record(@store.set(base, index, value), held, [(index, value)])
+  } else {
+    expect @store.set(base, index, value) fails :released
+  }
+}
+
+fn Trial.set_many(edit self, at: Int, edits: [(Int, u8)]) {
+  base = @model[at].version
+  if @model[at].items is some(held) {
+    @record(@store.set_many(base, edits), held, edits)
+  } else {
+    expect @store.set_many(base, edits) fails :released
+  }
+}
+
+fn Trial.record(edit self, version: Version, take items: List<u8>, edits: [(Int, u8)]) {
+  expect @model.all(earlier => earlier.version != version)
+  for (index, value) in edits { items[index] = value }
+  @model.push(Expected { version, items })
+}
+
+fn Trial.release(edit self, at: Int) {
+  version = @model[at].version
+  if @model[at].items.take() is not none { @store.release(version) }
+  expect @store.release(version) fails :released
+}
+
+fn Trial.check_every_version(edit self) {
+  for expected in @model {
+    expect @store.has(expected.version) == (expected.items is not none)
+    if expected.items is some(held) { expect @store.to_list(expected.version) == held }
+  }
+}
+
+test "the store agrees with a list for each version" (steps: List<Step>) {
+  var trial = Trial.new()
+  for step in steps { trial.run(step) }
+  trial.check_every_version()
+}
