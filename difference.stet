@@ -55,6 +55,28 @@ pub fn Difference.followed_by(take self, take later: Difference<T>) -> Differenc
   :many(changes)
 }
 
+// The same difference, as seen from the later version.
+pub fn Difference.reversed(self) -> Difference<T> {
+  match self {
+    :one(change) => :one(change.reversed())
+    :many(changes) => {
+      var opposites = Map<Size, Change<T>>()
+      for index, change in changes { opposites[index] = change.reversed() }
+      :many(opposites)
+    }
+  }
+}
+
+// Lists the changes in order of index, leaving out any item that ended up with its old value.
+pub fn Difference.net_changes<T: Owned + Copy + Equal>(take self) -> List<Change<T>> {
+  var changes = @into_map().values()
+  changes.retain(change => change.before != change.after)
+  changes.sort_by_int(change => change.index)
+  changes
+}
+
+fn Change.reversed(self) -> Change<T> { Change { index: @index, before: @after, after: @before } }
+
 fn Difference.into_map(take self) -> Map<Size, Change<T>> {
   match take self {
     :one(change) => {

@@ -109,6 +109,22 @@ pub fn Tree.move_items(self, edit items: [T], start: Slot, end: Slot) {
   for slot in reverse descent { @nodes[slot].difference.apply(edit items) }
 }
 
+// Joins the differences along the path from one version to another.
+pub fn Tree.difference_between(self, start: Slot, end: Slot) -> Difference<T> {
+  var up = start, down = end, ascent = Difference<T>.empty(), descent = Difference<T>.empty()
+  while up != down {
+    if @is_younger(up, down) {
+      ascent = ascent.followed_by(@nodes[up].difference.reversed())
+      up = @step_up(up)
+    } else {
+      descent = @nodes[down].difference.followed_by(descent)
+      down = @step_up(down)
+    }
+  }
+
+  ascent.followed_by(descent)
+}
+
 // The younger of two nodes can't be the other's ancestor, so the path between them goes through its
 // parent. That finds a path in time that depends only on its length.
 fn Tree.is_younger(self, a: Slot, b: Slot) -> Bool { @nodes[a].serial > @nodes[b].serial }

@@ -87,6 +87,18 @@ pub fn Store.set_many(edit self, base: Version, edits: [(Int, T)]) -> Version fa
   @branch(base, :many(changes))
 }
 
+// Lists the items that differ between two versions, in order of index. It only reads the
+// differences on the path between them, and moves no copy.
+pub fn Store.compare<T: Owned + Copy + Equal>(
+  self,
+  before: Version,
+  after: Version,
+) -> List<Change<T>> fails Error {
+  @check_held(before)
+  @check_held(after)
+  @tree.difference_between(before.slot, after.slot).net_changes()
+}
+
 // Gives up a version, and collects whatever only it needed. Its handle is rejected from then on.
 pub fn Store.release(edit self, version: Version) fails Error {
   @check_held(version)

@@ -54,6 +54,8 @@ test "a released handle is rejected after its slot has been reused" {
   expect store.to_list(stale) fails :released
   expect store.set(stale, 0, 4) fails :released
   expect store.set_many(stale, []) fails :released
+  expect store.compare(stale, fresh) fails :released
+  expect store.compare(fresh, stale) fails :released
   expect store.release(stale) fails :released
   expect store.get(fresh, 0) == 3
 }
@@ -82,4 +84,17 @@ test "a released fork is collected once it has only one branch" {
   store.release(right)
   expect store.change_count() == 0
   expect store.to_list(left) == [1, 0]
+}
+
+test "a comparison leaves out items that were changed back, or changed alike" {
+  var store = Store<Text>.new(["a", "b", "c", "d"])
+  detour = store.set_many(store.original(), [(3, "left"), (1, "x"), (2, "same")])
+  left = store.set(detour, 1, "b")
+  right = store.set_many(store.original(), [(2, "same"), (0, "right")])
+  expect store.compare(left, right) == [
+    Change { index: 0, before: "a", after: "right" },
+    Change { index: 3, before: "left", after: "d" },
+  ]
+
+  expect store.compare(left, left).is_empty()
 }

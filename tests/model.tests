@@ -1,6 +1,6 @@
 // Compares the store with the plain way of doing its job, which is a whole list for each version.
 
-import versions { Store, Version }
+import versions { Change, Store, Version }
 
 const item_count = 24
 
@@ -13,6 +13,7 @@ type Step =
   | get(Pick, Index)
   | set(Pick, Index, u8)
   | set_many(Pick, List<(Index, u8)>)
+  | compare(Pick, Pick)
   | release(Pick)
 
 // A handle, and what it should read, or none once it has been released.
@@ -33,6 +34,7 @@ fn Trial.run(edit self, step: Step) {
     :get(pick, index) => @get(@position(pick), index)
     :set(pick, index, value) => @set(@position(pick), index, value)
     :set_many(pick, edits) => @set_many(@position(pick), edits.map(((at, to)) => (Int(at), to)))
+    :compare(first, second) => @compare(@position(first), @position(second))
     :release(pick) => @release(@position(pick))
   }
 
@@ -70,6 +72,18 @@ fn Trial.record(edit self, version: Version, take items: List<u8>, edits: [(Int,
   expect @model.all(earlier => earlier.version != version)
   for (index, value) in edits { items[index] = value }
   @model.push(Expected { version, items })
+}
+
+fn Trial.compare(self, first_at: Int, second_at: Int) {
+  first = @model[first_at]
+  second = @model[second_at]
+  if first.items is some(before) and second.items is some(after) {
+    pairs = List.filled_by(item_count, i => Change { index: i, before: before[i], after: after[i] })
+    expect @store.compare(first.version, second.version)
+      == pairs.filter(pair => pair.before != pair.after)
+  } else {
+    expect @store.compare(first.version, second.version) fails :released
+  }
 }
 
 fn Trial.release(edit self, at: Int) {
