@@ -28,6 +28,11 @@ type Node<T: Owned + Copy> {
 
 pub type Tree<T: Owned + Copy> { nodes: List<Node<T>>, vacant: List<Slot>, next_serial: Int }
 
+// A path that's being measured. Its ends close in, and `distance` is what they've covered.
+pub type Walk { one_end: Slot, other_end: Slot, pub readonly distance: Int = 0 }
+
+pub fn Walk.new(start: Slot, end: Slot) -> Walk { Walk { one_end: start, other_end: end } }
+
 // The only version in a new tree.
 pub const original: Version = Version { slot: 0, serial: 0 }
 
@@ -93,20 +98,35 @@ pub fn Tree.remove(edit self, slot: Slot) {
 }
 
 // Turns the items of one version into those of another. It undoes the differences back to their
-// common ancestor, and then applies those that lead down from there.
-pub fn Tree.move_items(self, edit items: [T], start: Slot, end: Slot) {
-  var up = start, down = end, descent = List<Slot>()
+// common ancestor, and then applies those that lead down from there. Returns the distance.
+pub fn Tree.move_items(self, edit items: [T], start: Slot, end: Slot) -> Int {
+  var up = start, down = end, descent = List<Slot>(), distance = 0
   while up != down {
     if @is_younger(up, down) {
       @nodes[up].difference.undo(edit items)
+      distance += @nodes[up].distance_to_parent()
       up = @step_up(up)
     } else {
       descent.push(down)
+      distance += @nodes[down].distance_to_parent()
       down = @step_up(down)
     }
   }
 
   for slot in reverse descent { @nodes[slot].difference.apply(edit items) }
+  distance
+}
+
+// Whether a walk's whole path is no longer than `limit`. It only goes as far as it must to tell,
+// and can carry on from there with a higher limit.
+pub fn Tree.arrives_within(self, edit walk: Walk, limit: Int) -> Bool {
+  while walk.one_end != walk.other_end and walk.distance <= limit {
+    if @is_younger(walk.other_end, walk.one_end) { swap(edit walk.one_end, edit walk.other_end) }
+    walk.distance += @nodes[walk.one_end].distance_to_parent()
+    walk.one_end = @step_up(walk.one_end)
+  }
+
+  walk.distance <= limit
 }
 
 // Joins the differences along the path from one version to another.
@@ -132,6 +152,9 @@ fn Tree.is_younger(self, a: Slot, b: Slot) -> Bool { @nodes[a].serial > @nodes[b
 fn Tree.step_up(self, slot: Slot) -> Slot {
   @nodes[slot].parent else panic("only the oldest node has no parent")
 }
+
+// Distances are in changes, but crossing an empty difference takes a step too.
+fn Node.distance_to_parent(self) -> Size { max(@difference.size(), 1) }
 
 fn Node.add_child(edit self, child: Slot) {
   @child_count += 1

@@ -3,6 +3,7 @@
 
 pub module
 
+import ./copies { Copies }
 import ./difference { Difference }
 import ./tree { Tree }
 
@@ -20,20 +21,32 @@ Error is Shown {
   }
 }
 
+// Figures for choosing a budget.
+pub data Usage {
+  budget: Size,
+  // How many real copies there are now, including the front.
+  real_copies: Size,
+  // How many times all the items have been copied.
+  copies_made: Int,
+  // How many changes have been applied or undone, counting a version with none as one.
+  distance_moved: Int,
+}
+
 // It's unique, since a store that was copied by accident would double every real copy in it.
 pub unique type Store<T: Owned + Copy> {
   tree: Tree<T>,
-  front: tree.Slot,
-  front_items: List<T>,
+  copies: Copies<T>,
   // The number of items, which is the same in every version.
   pub readonly size: Size,
   // The number of versions that haven't been released.
   pub readonly version_count: Size = 1,
 }
 
-// Makes a store whose only version, `original()`, has these items.
-pub fn Store.new(take items: List<T>) -> Store<T> {
-  Store { tree: Tree.new(), front: tree.original.slot, size: items.size, front_items: items }
+// Makes a store whose only version, `original()`, has these items. `budget` is how many extra
+// copies of the items it may hold, besides the one that it needs.
+pub fn Store.new(take items: List<T>, budget: Size = 1) -> Store<T> {
+  size = items.size
+  Store { tree: Tree.new(), copies: Copies.new(tree.original.slot, items, budget), size }
 }
 
 // The version that the store began with. It can be released like any other.
@@ -42,12 +55,17 @@ pub fn Store.original(self) -> Version { tree.original }
 // Whether a handle can still be used, which it can until it's released.
 pub fn Store.has(self, version: Version) -> Bool { @tree.has(version) }
 
+// Whether a version is the frontmost one, which can be read in constant time.
+pub fn Store.is_at_front(self, version: Version) -> Bool {
+  @has(version) and @copies.is_at_front(version.slot)
+}
+
 // Brings a version to the front, and reads one item.
 pub fn Store.get(edit self, version: Version, index: Int) -> T fails Error {
   @check_held(version)
   @check_index(index)
-  @bring_to_front(version)
-  @front_items[index]
+  @copies.bring_to_front(@tree, version.slot)
+  @copies.front_items()[index]
 }
 
 // Brings a version to the front, and lends all of its items to `use` without copying them.
@@ -57,8 +75,8 @@ pub fn Store.view<T: Owned + Copy, R: Owned, E>(
   use: fn([T]) -> R fails E,
 ) -> R fails Error | E {
   @check_held(version)
-  @bring_to_front(version)
-  use(@front_items)
+  @copies.bring_to_front(@tree, version.slot)
+  use(@copies.front_items())
 }
 
 // Brings a version to the front, and returns a copy of its items.
@@ -77,11 +95,11 @@ pub fn Store.set(edit self, base: Version, index: Int, take value: T) -> Version
 pub fn Store.set_many(edit self, base: Version, edits: [(Int, T)]) -> Version fails Error {
   @check_held(base)
   for (index, _) in edits { @check_index(index) }
-  @bring_to_front(base)
+  @copies.bring_to_front(@tree, base.slot)
 
   var changes = Map<Size, Change<T>>()
   for (index, after) in edits {
-    changes[index] = Change { index, before: @front_items[index], after }
+    changes[index] = Change { index, before: @copies.front_items()[index], after }
   }
 
   @branch(base, :many(changes))
@@ -112,33 +130,32 @@ pub fn Store.release(edit self, version: Version) fails Error {
   if parent is some(slot) { @collect(slot) }
 }
 
+// Changes how many extra copies the store may hold, and drops any that no longer fit.
+pub fn Store.set_budget(edit self, budget: Size) { @copies.set_budget(budget) }
+
+pub fn Store.usage(self) -> Usage {
+  Usage {
+    budget: @copies.budget,
+    real_copies: @copies.count(),
+    copies_made: @copies.copies_made,
+    distance_moved: @copies.distance_moved,
+  }
+}
+
 // How many changed items the store is keeping track of. This looks at every slot.
 pub fn Store.change_count(self) -> Int { @tree.change_count() }
 
 fn Store.collect(edit self, slot: tree.Slot) {
   if not @tree.can_remove(slot) { return }
-  if @front == slot {
-    if @tree.nearest_neighbor(slot) is some(neighbor) {
-      @tree.move_items(edit @front_items, slot, neighbor)
-      @front = neighbor
-    } else {
-      @front_items = []
-    }
-  }
-
+  @copies.vacate(@tree, slot)
   @tree.remove(slot)
 }
 
 fn Store.branch(edit self, base: Version, take changes: Difference<T>) -> Version {
   version = @tree.add(base.slot, changes)
   @version_count += 1
-  @bring_to_front(version)
+  @copies.advance_front(@tree, version.slot)
   version
-}
-
-fn Store.bring_to_front(edit self, version: Version) {
-  @tree.move_items(edit @front_items, @front, version.slot)
-  @front = version.slot
 }
 
 fn Store.check_held(self, version: Version) fails Error {

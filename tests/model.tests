@@ -5,21 +5,25 @@ import versions { Change, Store, Version }
 const item_count = 24
 
 type Index = Int where 0 <= it < item_count
+type Budget = Int where 0 <= it <= 3
 
 // Picks one of the handles that have been given out, counting back from the latest.
 type Pick = u8
 
+// `fill` sets every item, which makes a version distant enough for a copy to be spent on it.
 type Step =
   | get(Pick, Index)
   | set(Pick, Index, u8)
   | set_many(Pick, List<(Index, u8)>)
   | compare(Pick, Pick)
   | release(Pick)
+  | fill(Pick, u8)
+  | set_budget(Budget)
 
 // A handle, and what it should read, or none once it has been released.
 type Expected { version: Version, items: List<u8>? }
 
-type Trial { store: Store<u8>, model: List<Expected> }
+type Trial { store: Store<u8>, model: List<Expected>, budget: Budget = 1 }
 
 fn Trial.new() -> Trial {
   items = List.filled(item_count, u8(0))
@@ -36,8 +40,14 @@ fn Trial.run(edit self, step: Step) {
     :set_many(pick, edits) => @set_many(@position(pick), edits.map(((at, to)) => (Int(at), to)))
     :compare(first, second) => @compare(@position(first), @position(second))
     :release(pick) => @release(@position(pick))
+    :fill(pick, value) => @set_many(@position(pick), List.filled_by(item_count, i => (i, value)))
+    :set_budget(budget) => {
+      @store.set_budget(budget)
+      @budget = budget
+    }
   }
 
+  expect @store.usage().real_copies <= 1 + @budget
   expect @store.version_count == @model.count(expected => expected.items is not none)
 }
 

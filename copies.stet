@@ -1,0 +1,131 @@
+// A store's real copies. This decides which one moves to a version, and when to spend another.
+
+import ./tree { Slot, Tree, Walk }
+
+// A move of up to this many changes is cheap enough to repeat forever. A longer one is a jump.
+const short_move = 16
+
+// Going somewhere far and coming back isn't yet a pattern, but a third jump is.
+const free_jumps = 2
+
+// The items of the version in `slot`.
+type RealCopy<T: Owned + Copy> { slot: Slot, items: List<T> }
+
+// The jumps that have been made since a copy was last considered.
+type Jumps { count: Int = 0, distance: Int = 0 }
+
+pub type Copies<T: Owned + Copy> {
+  // These are in order of use, starting with the front.
+  all: List<RealCopy<T>>,
+  pub readonly budget: Size,
+  jumps: Jumps = Jumps {},
+  pub readonly copies_made: Int = 0,
+  pub readonly distance_moved: Int = 0,
+}
+
+pub fn Copies.new(slot: Slot, take items: List<T>, budget: Size) -> Copies<T> {
+  Copies { all: [RealCopy { slot, items }], budget }
+}
+
+pub fn Copies.count(self) -> Size { @all.size }
+
+pub fn Copies.front_items(self) -> [T] { @all[0].items }
+
+pub fn Copies.is_at_front(self, slot: Slot) -> Bool { @all.size > 0 and @all[0].slot == slot }
+
+// Drops the least recently used copies if they no longer fit.
+pub fn Copies.set_budget(edit self, budget: Size) {
+  @all.truncate(budget + 1)
+  @budget = budget
+}
+
+pub inline fn Copies.bring_to_front(edit self, tree: Tree<T>, slot: Slot) {
+  if not @is_at_front(slot) { @switch_to(tree, slot) }
+}
+
+// Moves the front to a version that was just made from it. However far that is, it isn't a jump,
+// since another copy wouldn't have saved any work.
+pub fn Copies.advance_front(edit self, tree: Tree<T>, slot: Slot) { _ = @move(tree, 0, slot) }
+
+// Moves every copy off a node that's about to be removed.
+pub fn Copies.vacate(edit self, tree: Tree<T>, slot: Slot) {
+  neighbor = tree.nearest_neighbor(slot) else {
+    @all.clear()
+    return
+  }
+
+  for at in 0..@all.size {
+    if @all[at].slot == slot { _ = @move(tree, at, neighbor) }
+  }
+}
+
+fn Copies.switch_to(edit self, tree: Tree<T>, slot: Slot) {
+  nearest = @find_nearest(tree, slot)
+  if @is_copy_due() and is_jump(tree, @all[nearest].slot, slot) {
+    @duplicate(nearest)
+    @jumps = Jumps {}
+  } else {
+    @promote(nearest)
+  }
+
+  distance = @move(tree, 0, slot)
+  if distance > short_move {
+    @jumps.count += 1
+    @jumps.distance += distance
+  }
+}
+
+// A copy waits until the jumps have written as many items as it would. So even if it's never used,
+// copying at most doubles the work.
+fn Copies.is_copy_due(self) -> Bool {
+  @jumps.count >= free_jumps and @jumps.distance >= @front_items().size
+}
+
+fn is_jump<T: Owned + Copy>(tree: Tree<T>, start: Slot, end: Slot) -> Bool {
+  var walk = Walk.new(start, end)
+  not tree.arrives_within(edit walk, short_move)
+}
+
+// Measures from every copy side by side, so that a distant one costs no more than the nearest.
+fn Copies.find_nearest(self, tree: Tree<T>, slot: Slot) -> Size {
+  if @all.size == 1 { return 0 }
+  if @all.find_where(real => real.slot == slot) is some(at) { return at }
+
+  var walks = @all.map(real => Walk.new(real.slot, slot)), limit = short_move
+  loop {
+    var nearest: Size? = none
+    for at in 0..walks.size {
+      if tree.arrives_within(edit walks[at], limit) {
+        nearest = at
+        limit = walks[at].distance - 1
+      }
+    }
+
+    if nearest is some(at) { return at }
+    limit += limit / 2
+  }
+}
+
+// Puts a duplicate of one copy at the front. If the budget is spent, the least recently used copy
+// is dropped first, so that one which was left at an idle version is put back to work.
+fn Copies.duplicate(edit self, at: Size) {
+  // The one to drop would be this very copy.
+  if at == @budget { return @promote(at) }
+
+  @all.truncate(@budget)
+  @all.insert(0, copy @all[at])
+  @copies_made += 1
+}
+
+fn Copies.promote(edit self, at: Size) {
+  if at > 0 { @all.insert(0, @all.remove(at)) }
+}
+
+// Returns how far the copy went.
+fn Copies.move(edit self, tree: Tree<T>, at: Size, slot: Slot) -> Int {
+  edit real = @all[at]
+  distance = tree.move_items(edit real.items, real.slot, slot)
+  real.slot = slot
+  @distance_moved += distance
+  distance
+}
