@@ -47,6 +47,8 @@ pub fn Tree.has(self, version: Version) -> Bool {
 
 pub fn Tree.parent(self, slot: Slot) -> Slot? { @nodes[slot].parent }
 
+pub fn Tree.node_count(self) -> Int { @nodes.size - @vacant.size }
+
 // How many changes the tree holds in all.
 pub fn Tree.change_count(self) -> Int { @nodes.sum(node => node.difference.size()) }
 

@@ -21,8 +21,10 @@ Error is Shown {
   }
 }
 
-// Figures for choosing a budget.
+// What a store holds, and how much work it has done.
 pub data Usage {
+  // The versions that are held, and the released ones that still join two branches.
+  versions_kept: Int,
   budget: Size,
   // How many real copies there are now, including the front.
   real_copies: Size,
@@ -135,6 +137,7 @@ pub fn Store.set_budget(edit self, budget: Size) { @copies.set_budget(budget) }
 
 pub fn Store.usage(self) -> Usage {
   Usage {
+    versions_kept: @tree.node_count(),
     budget: @copies.budget,
     real_copies: @copies.count(),
     copies_made: @copies.copies_made,

@@ -98,3 +98,18 @@ test "a comparison leaves out items that were changed back, or changed alike" {
 
   expect store.compare(left, left).is_empty()
 }
+
+test "the tree has fewer than two nodes for each version that's held" (steps: List<(Bool, u8)>) {
+  var store = Store<Int>.new([0])
+  var held: List<Version> = [store.original()]
+  for (is_release, pick) in steps {
+    at = Int(pick) % held.size
+    if is_release and held.size > 1 {
+      store.release(held.remove(at))
+    } else {
+      held.push(store.set(held[at], 0, 1))
+    }
+
+    expect store.usage().versions_kept < 2 * held.size
+  }
+}

@@ -1,5 +1,6 @@
 // Compares the store with the plain way of doing its job, which is a whole list for each version.
 
+import random
 import versions { Change, Store, Version }
 
 const item_count = 24
@@ -113,4 +114,31 @@ test "the store agrees with a list for each version" (steps: List<Step>) {
   var trial = Trial.new()
   for step in steps { trial.run(step) }
   trial.check_every_version()
+}
+
+// Generated lists of steps are short, so this builds the deep trees that copies are spent on.
+test "a long search agrees too, and keeps only what its versions need" {
+  var trial = Trial.new(), rng = random.new(each(1..=3))
+  budget = each(0..=3)
+  trial.run(:set_budget(budget))
+
+  var held: List<Int> = [0]
+  for _ in 0..600 {
+    trial.set(held[rng.below(held.size)], rng.below(item_count), u8(rng.below(3)))
+    draft = trial.model.size - 1
+    edits = List.filled_by(rng.below(9), _ => (Int(rng.below(item_count)), u8(rng.below(3))))
+    trial.set_many(draft, edits)
+    held.extend([draft, draft + 1])
+    while held.size > 12 { trial.release(held.swap_remove(rng.below(held.size))) }
+
+    trial.get(held[rng.below(held.size)], rng.below(item_count))
+    trial.compare(held[rng.below(held.size)], held[rng.below(held.size)])
+    expect trial.store.usage().real_copies <= 1 + budget
+    expect trial.store.change_count() <= 2 * (held.size - 1) * item_count
+  }
+
+  expect (trial.store.usage().copies_made > 0) == (budget > 0)
+  trial.check_every_version()
+  for at in held[1..] { trial.release(at) }
+  expect trial.store.change_count() == 0
 }
