@@ -1,0 +1,42 @@
+fn numbered() -> Table<Int> { Table.new(2, 3, cell => 10 * cell.row + cell.column) }
+
+test "versions of a table are read and compared by row and column" {
+  var grid = numbered()
+  top_right = Cell { row: 0, column: 2 }
+  bottom_left = Cell { row: 1, column: 0 }
+  first = grid.set(grid.original(), bottom_left, -1)
+  second = grid.set_many(grid.original(), [(top_right, -2)])
+  expect grid.get(first, bottom_left) == -1 and grid.get(second, bottom_left) == 10
+  expect grid.view(second, cells => copy cells) == [0, 1, -2, 10, 11, 12]
+  expect grid.compare(first, second) == [
+    CellChange { cell: top_right, before: 2, after: -2 },
+    CellChange { cell: bottom_left, before: -1, after: 10 },
+  ]
+
+  grid.release(first)
+  expect not grid.has(first) and grid.store.version_count == 2
+  expect grid.get(first, top_right) fails versions.Error.released
+}
+
+test "a cell outside the table is rejected, and never taken for one in another row" {
+  var grid = numbered()
+  (row, column) = each((0, 3), (1, -1), (2, 0), (-1, 3), (Int.max_value(), 0))
+  cell = Cell { row, column }
+  expect grid.get(grid.original(), cell) fails NoSuchCell { cell }
+  expect grid.set(grid.original(), cell, 0) fails NoSuchCell { cell }
+  expect grid.set_many(grid.original(), [(cell, 0)]) fails NoSuchCell { cell }
+  expect grid.store.version_count == 1
+}
+
+test "a table can have no columns" {
+  var grid = Table<Int>.new(3, 0, _ => 0)
+  next = grid.set_many(grid.original(), [])
+  expect grid.compare(grid.original(), next).is_empty()
+}
+
+test "a table's budget is its store's" {
+  var grid = Table<Int>.new(1, 1, _ => 0, budget: 3)
+  expect grid.store.usage().budget == 3
+  grid.set_budget(0)
+  expect grid.store.usage().budget == 0
+}
