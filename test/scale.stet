@@ -1,0 +1,45 @@
+// Holds 20,000 versions of a million items, which as plain copies would take 160 GB.
+
+import versions { Store, Version }
+
+const item_count = 1_000_000
+const branch_length = 10_000
+
+fn check(is_true: Bool, rule: Str) {
+  if not is_true { panic("expected that {rule}") }
+}
+
+// The version at position n has `mark` in its first n + 1 items, and 0 in the rest.
+fn grow_branch(edit store: Store<Int>, mark: Int) -> List<Version> {
+  var branch = List<Version>()
+  for index in 0..branch_length {
+    branch.push(store.set(branch.last() else store.original(), index, mark))
+  }
+
+  branch
+}
+
+fn main() {
+  var store = Store.new(List.filled(item_count, 0))
+  left = grow_branch(edit store, 1)
+  right = grow_branch(edit store, 2)
+  for n in reverse 0..branch_length {
+    check(store.get(left[n], n) == 1 and store.get(left[n], n + 1) == 0, "left reads back")
+    check(store.get(right[n], n) == 2 and store.get(right[n], n + 1) == 0, "right reads back")
+  }
+
+  // A single copy would have crossed 200 million changes.
+  check(store.usage().distance_moved < 2 * item_count, "a second copy ends the jumping")
+  check(store.usage().copies_made == 1, "one copy is enough")
+
+  last = branch_length - 1
+  for n in 0..last {
+    store.release(left[n])
+    store.release(right[last - 1 - n])
+  }
+
+  check(store.usage().versions_kept == 3, "released versions are collected")
+  check(store.compare(left[last], right[last]).size == branch_length, "the tips still differ")
+  check(store.view(right[last], items => items.sum()) == 2 * branch_length, "a tip is intact")
+  check(store.view(store.original(), items => items.sum()) == 0, "the original is intact")
+}
