@@ -22,6 +22,8 @@ pub type Copies<T: Owned + Copy> {
   pub readonly copies_made: Int = 0,
   pub readonly distance_moved: Int = 0,
 }
+  // The extra copies are within the budget.
+  claim @all.size <= 1 + @budget
 
 pub fn Copies.new(slot: Slot, take items: List<T>, budget: Size) -> Copies<T> {
   Copies { all: [RealCopy { slot, items }], budget }

@@ -27,6 +27,7 @@ type Node<T: Owned + Copy> {
 }
 
 pub type Tree<T: Owned + Copy> { nodes: List<Node<T>>, vacant: List<Slot>, next_serial: Int }
+  claim every node in @nodes { node.serial < @next_serial }
 
 // A path that's being measured. Its ends close in, and `distance` is what they've covered.
 pub type Walk { one_end: Slot, other_end: Slot, pub readonly distance: Int = 0 }
@@ -171,3 +172,5 @@ fn Node.remove_child(edit self, child: Slot) {
 fn Node.only_child(self) -> Slot? {
   if @child_count == 1 { Slot(@child_mix) } else { none }
 }
+
+pub spec fn Tree.has_issued(self, version: Version) -> Bool { version.serial < @next_serial }

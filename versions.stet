@@ -43,10 +43,20 @@ pub unique type Store<T: Owned + Copy> {
   // The number of versions that haven't been released.
   pub readonly version_count: Size = 1,
 }
+  // Only the caller changes the budget.
+  claim every pub method except [set_budget] { @copies.budget == old @copies.budget }
+  // A released handle never comes back to life.
+  claim every pub method {
+    every version: Version {
+      if (old self).was_released(version) { @was_released(version) }
+    }
+  }
 
 // Makes a store whose only version, `original()`, has these items. `budget` is how many extra
 // copies of the items it may hold, besides the one that it needs.
 pub fn Store.new(take items: List<T>, budget: Size = 1) -> Store<T> {
+  claim result.copies.budget == budget
+
   size = items.size
   Store { tree: Tree.new(), copies: Copies.new(tree.original.slot, items, budget), size }
 }
@@ -64,6 +74,9 @@ pub fn Store.is_at_front(self, version: Version) -> Bool {
 
 // Brings a version to the front, and reads one item.
 pub fn Store.get(edit self, version: Version, index: Int) -> T fails Error {
+  claim succeeds == ((old self).has(version) and 0 <= index < @size)
+  claim if succeeds { @is_at_front(version) }
+
   @check_held(version)
   @check_index(index)
   @copies.bring_to_front(@tree, version.slot)
@@ -121,6 +134,9 @@ pub fn Store.compare<T: Owned + Copy + Equal>(
 
 // Gives up a version, and collects whatever only it needed. Its handle is rejected from then on.
 pub fn Store.release(edit self, version: Version) fails Error {
+  claim succeeds == (old self).has(version)
+  claim if succeeds { @was_released(version) }
+
   @check_held(version)
   parent = @tree.parent(version.slot)
   @tree.release(version.slot)
@@ -133,9 +149,15 @@ pub fn Store.release(edit self, version: Version) fails Error {
 }
 
 // Changes how many extra copies the store may hold, and drops any that no longer fit.
-pub fn Store.set_budget(edit self, budget: Size) { @copies.set_budget(budget) }
+pub fn Store.set_budget(edit self, budget: Size) {
+  claim @copies.budget == budget
+
+  @copies.set_budget(budget)
+}
 
 pub fn Store.usage(self) -> Usage {
+  claim result.real_copies <= 1 + result.budget
+
   Usage {
     versions_kept: @tree.node_count(),
     budget: @copies.budget,
@@ -167,4 +189,11 @@ fn Store.check_held(self, version: Version) fails Error {
 
 fn Store.check_index(self, index: Int) fails Error {
   if not 0 <= index < @size { fail :out_of_range(index) }
+}
+
+// The claims above are written in terms of these definitions, which are never compiled.
+
+// Whether a handle is rejected, and is too old ever to be given out again.
+pub spec fn Store.was_released(self, version: Version) -> Bool {
+  not @has(version) and @tree.has_issued(version)
 }
