@@ -4,15 +4,18 @@
 // The item at `index` is `before` in one version, and `after` in the other.
 pub data Change<T: Owned + Copy> { index: Size, before: T, after: T }
 
+// One item's values on the two sides of a difference.
+pub data Values<T: Owned + Copy> { before: T, after: T }
+
 // Most versions change a single item, and `one` saves those from allocating.
-pub type Difference<T: Owned + Copy> = one(Change<T>) | many(Map<Size, Change<T>>)
+pub type Difference<T: Owned + Copy> = one(Size, Values<T>) | many(Map<Size, Values<T>>)
 
 pub fn Difference.empty() -> Difference<T> { :many(Map()) }
 
 // How many items it changes.
 pub fn Difference.size(self) -> Size {
   match self {
-    :one(_) => 1
+    :one(_, _) => 1
     :many(changes) => changes.size
   }
 }
@@ -20,16 +23,16 @@ pub fn Difference.size(self) -> Size {
 // Turns the earlier version's items into the later one's.
 pub fn Difference.apply(self, edit items: [T]) {
   match self {
-    :one(change) => items[change.index] = change.after
-    :many(changes) => for index, change in changes { items[index] = change.after }
+    :one(index, values) => items[index] = values.after
+    :many(changes) => for index, values in changes { items[index] = values.after }
   }
 }
 
 // Turns the later version's items into the earlier one's.
 pub fn Difference.undo(self, edit items: [T]) {
   match self {
-    :one(change) => items[change.index] = change.before
-    :many(changes) => for index, change in changes { items[index] = change.before }
+    :one(index, values) => items[index] = values.before
+    :many(changes) => for index, values in changes { items[index] = values.before }
   }
 }
 
@@ -39,8 +42,8 @@ pub fn Difference.followed_by(take self, take later: Difference<T>) -> Differenc
   if @size() >= later.size() {
     var changes = @into_map()
     match take later {
-      :one(change) => append(edit changes, change)
-      :many(others) => for _, change in others { append(edit changes, change) }
+      :one(index, values) => append(edit changes, index, values)
+      :many(others) => for index, values in others { append(edit changes, index, values) }
     }
 
     return :many(changes)
@@ -48,8 +51,8 @@ pub fn Difference.followed_by(take self, take later: Difference<T>) -> Differenc
 
   var changes = later.into_map()
   match take self {
-    :one(change) => prepend(edit changes, change)
-    :many(others) => for _, change in others { prepend(edit changes, change) }
+    :one(index, values) => prepend(edit changes, index, values)
+    :many(others) => for index, values in others { prepend(edit changes, index, values) }
   }
 
   :many(changes)
@@ -58,10 +61,10 @@ pub fn Difference.followed_by(take self, take later: Difference<T>) -> Differenc
 // The same difference, as seen from the later version.
 pub fn Difference.reversed(self) -> Difference<T> {
   match self {
-    :one(change) => :one(change.reversed())
+    :one(index, values) => :one(index, values.reversed())
     :many(changes) => {
-      var opposites = Map<Size, Change<T>>()
-      for index, change in changes { opposites[index] = change.reversed() }
+      var opposites = Map<Size, Values<T>>()
+      for index, values in changes { opposites[index] = values.reversed() }
       :many(opposites)
     }
   }
@@ -69,37 +72,42 @@ pub fn Difference.reversed(self) -> Difference<T> {
 
 // Lists the changes in order of index, leaving out any item that ended up with its old value.
 pub fn Difference.net_changes<T: Owned + Copy + Equal>(take self) -> List<Change<T>> {
-  var changes = @into_map().values()
-  changes.retain(change => change.before != change.after)
+  var changes = List<Change<T>>()
+  for index, values in @into_map() {
+    if values.before != values.after {
+      changes.push(Change { index, before: values.before, after: values.after })
+    }
+  }
+
   changes.sort_by_int(change => change.index)
   changes
 }
 
-fn Change.reversed(self) -> Change<T> { Change { index: @index, before: @after, after: @before } }
+fn Values.reversed(self) -> Values<T> { Values { before: @after, after: @before } }
 
-fn Difference.into_map(take self) -> Map<Size, Change<T>> {
+fn Difference.into_map(take self) -> Map<Size, Values<T>> {
   match take self {
-    :one(change) => {
-      var changes = Map<Size, Change<T>>()
-      changes[change.index] = change
+    :one(index, values) => {
+      var changes = Map<Size, Values<T>>()
+      changes[index] = values
       changes
     }
     :many(changes) => changes
   }
 }
 
-fn append<T: Owned + Copy>(edit changes: Map<Size, Change<T>>, later: Change<T>) {
-  if edit changes.get(later.index) is some(change) {
-    change.after = later.after
+fn append<T: Owned + Copy>(edit changes: Map<Size, Values<T>>, index: Size, later: Values<T>) {
+  if edit changes.get(index) is some(values) {
+    values.after = later.after
   } else {
-    changes[later.index] = later
+    changes[index] = later
   }
 }
 
-fn prepend<T: Owned + Copy>(edit changes: Map<Size, Change<T>>, earlier: Change<T>) {
-  if edit changes.get(earlier.index) is some(change) {
-    change.before = earlier.before
+fn prepend<T: Owned + Copy>(edit changes: Map<Size, Values<T>>, index: Size, earlier: Values<T>) {
+  if edit changes.get(index) is some(values) {
+    values.before = earlier.before
   } else {
-    changes[earlier.index] = earlier
+    changes[index] = earlier
   }
 }

@@ -4,7 +4,7 @@
 pub module
 
 import ./copies { Copies }
-import ./difference { Difference }
+import ./difference { Difference, Values }
 import ./tree { Tree }
 
 pub type Version = tree.Version
@@ -102,7 +102,7 @@ pub fn Store.to_list(edit self, version: Version) -> List<T> fails Error {
 // Returns a new version that's like `base`, apart from one item.
 pub fn Store.set(edit self, base: Version, index: Int, take value: T) -> Version fails Error {
   before = @get(base, index)
-  @branch(base, :one(Change { index, before, after: value }))
+  @branch(base, :one(index, Values { before, after: value }))
 }
 
 // Returns a new version that's like `base`, apart from each (index, value) in `edits`. If an index
@@ -112,9 +112,9 @@ pub fn Store.set_many(edit self, base: Version, edits: [(Int, T)]) -> Version fa
   for (index, _) in edits { @check_index(index) }
   @copies.bring_to_front(@tree, base.slot)
 
-  var changes = Map<Size, Change<T>>()
+  var changes = Map<Size, Values<T>>()
   for (index, after) in edits {
-    changes[index] = Change { index, before: @copies.front_items()[index], after }
+    changes[index] = Values { before: @copies.front_items()[index], after }
   }
 
   @branch(base, :many(changes))
