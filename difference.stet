@@ -10,7 +10,11 @@ pub data Values<T: Owned + Copy> { before: T, after: T }
 // Most versions change a single item, and `one` saves those from allocating.
 pub type Difference<T: Owned + Copy> = one(Size, Values<T>) | many(Map<Size, Values<T>>)
 
-pub fn Difference.empty() -> Difference<T> { :many(Map()) }
+pub fn Difference.empty() -> Difference<T> {
+  claim every index: Size { result.at(index) is none }
+
+  :many(Map())
+}
 
 // How many items it changes.
 pub fn Difference.size(self) -> Size {
@@ -22,23 +26,49 @@ pub fn Difference.size(self) -> Size {
 
 // Turns the earlier version's items into the later one's.
 pub fn Difference.apply(self, edit items: [T]) {
+  claim every index in 0..items.size {
+    identical(items[index], @at(index)?.after else (old items)[index])
+  }
+
   match self {
     :one(index, values) => items[index] = values.after
-    :many(changes) => for index, values in changes { items[index] = values.after }
+    :many(changes) => for index, values in changes {
+      invariant every at in 0..items.size {
+        is_done = changes.has(at) and not _rest.has(at)
+        identical(items[at], if is_done { changes[at].after } else { (old items)[at] })
+      }
+
+      items[index] = values.after
+    }
   }
 }
 
 // Turns the later version's items into the earlier one's.
 pub fn Difference.undo(self, edit items: [T]) {
+  claim every index in 0..items.size {
+    identical(items[index], @at(index)?.before else (old items)[index])
+  }
+
   match self {
     :one(index, values) => items[index] = values.before
-    :many(changes) => for index, values in changes { items[index] = values.before }
+    :many(changes) => for index, values in changes {
+      invariant every at in 0..items.size {
+        is_done = changes.has(at) and not _rest.has(at)
+        identical(items[at], if is_done { changes[at].before } else { (old items)[at] })
+      }
+
+      items[index] = values.before
+    }
   }
 }
 
 // Joins this difference to the one that follows it, leaving one change for each item. It takes time
 // in proportion to the smaller of the two, so a long chain can be merged a link at a time.
 pub fn Difference.followed_by(take self, take later: Difference<T>) -> Difference<T> {
+  claim every index: Size {
+    identical(result.at(index), joined((old self).at(index), (old later).at(index)))
+  }
+
   if @size() >= later.size() {
     var changes = @into_map()
     match take later {
@@ -60,6 +90,8 @@ pub fn Difference.followed_by(take self, take later: Difference<T>) -> Differenc
 
 // The same difference, as seen from the later version.
 pub fn Difference.reversed(self) -> Difference<T> {
+  claim every index: Size { identical(result.at(index), flipped(@at(index))) }
+
   match self {
     :one(index, values) => :one(index, values.reversed())
     :many(changes) => {
@@ -72,6 +104,19 @@ pub fn Difference.reversed(self) -> Difference<T> {
 
 // Lists the changes in order of index, leaving out any item that ended up with its old value.
 pub fn Difference.net_changes<T: Owned + Copy + Equal>(take self) -> List<Change<T>> {
+  claim every change in result {
+    change.before != change.after
+      and (old self).at(change.index) is some(values)
+      and identical(change.before, values.before)
+      and identical(change.after, values.after)
+  }
+
+  claim every index: Size {
+    if (old self).at(index) is some(values) and values.before != values.after {
+      any change in result { change.index == index }
+    }
+  }
+
   var changes = List<Change<T>>()
   for index, values in @into_map() {
     if values.before != values.after {
@@ -86,6 +131,8 @@ pub fn Difference.net_changes<T: Owned + Copy + Equal>(take self) -> List<Change
 fn Values.reversed(self) -> Values<T> { Values { before: @after, after: @before } }
 
 fn Difference.into_map(take self) -> Map<Size, Values<T>> {
+  claim every index: Size { identical(result.get(index), (old self).at(index)) }
+
   match take self {
     :one(index, values) => {
       var changes = Map<Size, Values<T>>()
@@ -110,4 +157,25 @@ fn prepend<T: Owned + Copy>(edit changes: Map<Size, Values<T>>, index: Size, ear
   } else {
     changes[index] = earlier
   }
+}
+
+// The claims above are written in terms of these definitions, which are never compiled.
+
+// One item's values, or none if this difference leaves it alone.
+pub spec fn Difference.at(self, index: Size) -> Values<T>? {
+  match self {
+    :one(changed, values) => if changed == index { values } else { none }
+    :many(changes) => changes.get(index)
+  }
+}
+
+spec fn joined<T: Owned + Copy>(earlier: Values<T>?, later: Values<T>?) -> Values<T>? {
+  first = earlier else return later
+  last = later else return earlier
+  Values { before: first.before, after: last.after }
+}
+
+spec fn flipped<T: Owned + Copy>(values: Values<T>?) -> Values<T>? {
+  Values { before, after } = try values
+  Values { before: after, after: before }
 }
