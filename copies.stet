@@ -42,26 +42,42 @@ pub fn Copies.set_budget(edit self, budget: Size) {
 }
 
 pub inline fn Copies.bring_to_front(edit self, tree: Tree<T>, slot: Slot) {
+  proved require @agree_with(tree) and tree.is_used(slot)
+  claim @agree_with(tree) and @is_at_front(slot)
+
   if not @is_at_front(slot) { @switch_to(tree, slot) }
 }
 
 // Moves the front to a version that was just made from it. However far that is, it isn't a jump,
 // since another copy wouldn't have saved any work.
-pub fn Copies.advance_front(edit self, tree: Tree<T>, slot: Slot) { _ = @move(tree, 0, slot) }
+pub fn Copies.advance_front(edit self, tree: Tree<T>, slot: Slot) {
+  proved require @agree_with(tree) and tree.is_used(slot)
+  claim @agree_with(tree) and @is_at_front(slot)
+
+  _ = @move(tree, 0, slot)
+}
 
 // Moves every copy off a node that's about to be removed.
 pub fn Copies.vacate(edit self, tree: Tree<T>, slot: Slot) {
+  proved require @agree_with(tree)
+  claim @agree_with(tree) and every real in @all { real.slot != slot }
+
   neighbor = tree.nearest_neighbor(slot) else {
     @all.clear()
     return
   }
 
   for at in 0..@all.size {
+    invariant @agree_with(tree) and every done in 0..at { @all[done].slot != slot }
+
     if @all[at].slot == slot { _ = @move(tree, at, neighbor) }
   }
 }
 
 fn Copies.switch_to(edit self, tree: Tree<T>, slot: Slot) {
+  proved require @agree_with(tree) and tree.is_used(slot)
+  claim @agree_with(tree) and @is_at_front(slot)
+
   nearest = @find_nearest(tree, slot)
   if @is_copy_due() and is_jump(tree, @all[nearest].slot, slot) {
     @duplicate(nearest)
@@ -125,9 +141,19 @@ fn Copies.promote(edit self, at: Size) {
 
 // Returns how far the copy went.
 fn Copies.move(edit self, tree: Tree<T>, at: Size, slot: Slot) -> Int {
+  proved require @agree_with(tree) and tree.is_used(slot)
+  claim @agree_with(tree)
+
   edit real = @all[at]
   distance = tree.move_items(edit real.items, real.slot, slot)
   real.slot = slot
   @distance_moved += distance
   distance
+}
+
+// Whether every copy is on a node of the tree, and has that version's items.
+pub spec fn Copies.agree_with(self, tree: Tree<T>) -> Bool {
+  every real in @all {
+    tree.is_used(real.slot) and identical(real.items, tree.snapshots[real.slot].items)
+  }
 }

@@ -161,6 +161,21 @@ fn prepend<T: Owned + Copy>(edit changes: Map<Size, Values<T>>, index: Size, ear
 
 // The claims above are written in terms of these definitions, which are never compiled.
 
+// Whether this is the difference between two lists.
+pub spec fn Difference.leads(self, before: [T], after: [T]) -> Bool {
+  opaque
+
+  before.size == after.size and every index: Size {
+    if @at(index) is some(values) {
+      index < before.size
+        and identical(values.before, before[index])
+        and identical(values.after, after[index])
+    } else {
+      index >= before.size or identical(before[index], after[index])
+    }
+  }
+}
+
 // One item's values, or none if this difference leaves it alone.
 pub spec fn Difference.at(self, index: Size) -> Values<T>? {
   match self {

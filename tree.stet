@@ -26,8 +26,38 @@ type Node<T: Owned + Copy> {
   child_mix: u64 = 0,
 }
 
-pub type Tree<T: Owned + Copy> { nodes: List<Node<T>>, vacant: List<Slot>, next_serial: Int }
+// A version's items in full, for proofs. In a bare list, a proof would let a Text be of any size.
+pub data Snapshot<T: Owned + Copy> { items: List<T> }
+
+pub type Tree<T: Owned + Copy> {
+  nodes: List<Node<T>>,
+  vacant: List<Slot>,
+  next_serial: Int,
+  // What the version in each slot should read. A build leaves these out.
+  pub readonly snapshots: ProofOnly<List<Snapshot<T>>>,
+}
   claim every node in @nodes { node.serial < @next_serial }
+  // The vacant list has only vacant slots, and has none twice.
+  claim every slot in @vacant { slot < @nodes.size and @nodes[slot].state is :vacant }
+  claim every j in 0..@vacant.size {
+    every i in 0..j { @vacant[i] != @vacant[j] }
+  }
+  // Each node knows how many children it has.
+  claim every slot in 0..@nodes.size {
+    if @is_used(slot) { @nodes[slot].child_count == count_children(@nodes, slot) }
+  }
+  // Each difference leads from the parent's items to the child's.
+  claim @snapshots.size == @nodes.size
+  claim every slot, node in @nodes {
+    if node.parent is some(parent) {
+      @is_used(slot) and @is_used(parent) and @nodes[parent].serial < node.serial
+    }
+  }
+  claim every slot, node in @nodes {
+    if node.parent is some(parent) {
+      node.difference.leads(@snapshots[parent].items, @snapshots[slot].items)
+    }
+  }
 
 // A path that's being measured. Its ends close in, and `distance` is what they've covered.
 pub type Walk { one_end: Slot, other_end: Slot, pub readonly distance: Int = 0 }
@@ -37,9 +67,12 @@ pub fn Walk.new(start: Slot, end: Slot) -> Walk { Walk { one_end: start, other_e
 // The only version in a new tree.
 pub const original: Version = Version { slot: 0, serial: 0 }
 
-pub fn Tree.new() -> Tree<T> {
+pub fn Tree.new(snapshot: ProofOnly<Snapshot<T>>) -> Tree<T> {
+  claim every version: Version { result.has(version) == (version == original) }
+  claim identical(result.snapshots, [snapshot])
+
   root = Node<T> { state: :held, serial: 0, parent: none, difference: Difference.empty() }
-  Tree { nodes: [root], vacant: [], next_serial: 1 }
+  Tree { nodes: [root], vacant: [], next_serial: 1, snapshots: proof_only([snapshot]) }
 }
 
 pub fn Tree.has(self, version: Version) -> Bool {
@@ -53,18 +86,47 @@ pub fn Tree.node_count(self) -> Int { @nodes.size - @vacant.size }
 // How many changes the tree holds in all.
 pub fn Tree.change_count(self) -> Int { @nodes.sum(node => node.difference.size()) }
 
-pub fn Tree.add(edit self, parent: Slot, take difference: Difference<T>) -> Version {
+pub fn Tree.add(
+  edit self,
+  parent: Slot,
+  take difference: Difference<T>,
+  snapshot: ProofOnly<Snapshot<T>>,
+) -> Version {
+  proved require @is_used(parent) and difference.leads(@snapshots[parent].items, snapshot.items)
+  claim not (old self).has_issued(result) and not (old self).is_used(result.slot)
+  claim every version: Version {
+    @has(version) == ((old self).has(version) or version == result)
+  }
+
+  claim @is_used(result.slot) and identical(@snapshots[result.slot].items, snapshot.items)
+  claim every slot: Slot {
+    if (old self).is_used(slot) {
+      @is_used(slot) and identical(@snapshots[slot].items, (old @snapshots)[slot].items)
+    }
+  }
+
   serial = @next_serial
   @next_serial += 1
   node = Node { state: :held, serial, parent, difference }
   slot = @vacant.pop() else @nodes.size
-  if slot == @nodes.size { @nodes.push(node) } else { @nodes[slot] = node }
+  if slot == @nodes.size {
+    @nodes.push(node)
+    @snapshots = proof_only(@snapshots + [snapshot])
+  } else {
+    @nodes[slot] = node
+    @snapshots = proof_only(@snapshots.with_item_at(slot, snapshot))
+  }
+
   @nodes[parent].add_child(slot)
   Version { slot, serial }
 }
 
 // Ends the life of a node's handle. The node stays in the tree until it's removed.
-pub fn Tree.release(edit self, slot: Slot) { @nodes[slot].state = :released }
+pub fn Tree.release(edit self, slot: Slot) {
+  proved require @is_used(slot)
+
+  @nodes[slot].state = :released
+}
 
 pub fn Tree.can_remove(self, slot: Slot) -> Bool {
   @nodes[slot].state is :released and @nodes[slot].child_count <= 1
@@ -72,8 +134,10 @@ pub fn Tree.can_remove(self, slot: Slot) -> Bool {
 
 // Whichever of a removable node's parent and child is nearer, or none if it's the last node.
 pub fn Tree.nearest_neighbor(self, slot: Slot) -> Slot? {
+  claim if result is some(neighbor) { neighbor != slot and @is_used(neighbor) }
+
   node = @nodes[slot]
-  child = node.only_child() else return node.parent
+  child = @only_child(slot) else return node.parent
   parent = node.parent else return child
   if node.difference.size() < @nodes[child].difference.size() { parent } else { child }
 }
@@ -82,9 +146,15 @@ pub fn Tree.nearest_neighbor(self, slot: Slot) -> Slot? {
 pub fn Tree.remove(edit self, slot: Slot) {
   require @can_remove(slot)
 
+  claim every version: Version { @has(version) == (old self).has(version) }
+  claim every other: Slot {
+    other == slot or @is_used(other) == (old self).is_used(other)
+  }
+
   parent = @nodes[slot].parent
+  heir = @only_child(slot)
   earlier = replace(edit @nodes[slot].difference, Difference.empty())
-  if @nodes[slot].only_child() is some(child) {
+  if heir is some(child) {
     later = replace(edit @nodes[child].difference, Difference.empty())
     @nodes[child].parent = parent
 
@@ -96,6 +166,7 @@ pub fn Tree.remove(edit self, slot: Slot) {
   }
 
   if parent is some(above) { @nodes[above].remove_child(slot) }
+  @nodes[slot].parent = none
   @nodes[slot].state = :vacant
   @vacant.push(slot)
 }
@@ -103,8 +174,14 @@ pub fn Tree.remove(edit self, slot: Slot) {
 // Turns the items of one version into those of another. It undoes the differences back to their
 // common ancestor, and then applies those that lead down from there. Returns the distance.
 pub fn Tree.move_items(self, edit items: [T], start: Slot, end: Slot) -> Int {
+  proved require @is_used(start) and @is_used(end) and identical(items, @snapshots[start].items)
+  claim identical(items, @snapshots[end].items)
+
   var up = start, down = end, descent = List<Slot>(), distance = 0
   while up != down {
+    invariant @is_used(up) and @is_used(down) and identical(items, @snapshots[up].items)
+    invariant @climbs(descent, end, down)
+
     if @is_younger(up, down) {
       @nodes[up].difference.undo(edit items)
       distance += @nodes[up].distance_to_parent()
@@ -116,7 +193,12 @@ pub fn Tree.move_items(self, edit items: [T], start: Slot, end: Slot) -> Int {
     }
   }
 
-  for slot in reverse descent { @nodes[slot].difference.apply(edit items) }
+  for at, slot in reverse descent {
+    invariant identical(items, @snapshots[descent.get(at) else down].items)
+
+    @nodes[slot].difference.apply(edit items)
+  }
+
   distance
 }
 
@@ -156,6 +238,13 @@ fn Tree.step_up(self, slot: Slot) -> Slot {
   @nodes[slot].parent else panic("only the oldest node has no parent")
 }
 
+fn Tree.only_child(self, slot: Slot) -> Slot? {
+  if @nodes[slot].child_count != 1 { return none }
+  child = Slot(@nodes[slot].child_mix)
+  if @nodes[child].parent != slot { panic("the mix of one child is that child's slot") }
+  child
+}
+
 // Distances are in changes, but crossing an empty difference takes a step too.
 fn Node.distance_to_parent(self) -> Size { max(@difference.size(), 1) }
 
@@ -169,8 +258,21 @@ fn Node.remove_child(edit self, child: Slot) {
   @child_mix ^= u64(child)
 }
 
-fn Node.only_child(self) -> Slot? {
-  if @child_count == 1 { Slot(@child_mix) } else { none }
+// The claims above are written in terms of these definitions, which are never compiled.
+
+pub spec fn Tree.is_used(self, slot: Int) -> Bool {
+  0 <= slot < @nodes.size and @nodes[slot].state is not :vacant
+}
+
+spec fn count_children<T: Owned + Copy>(nodes: [Node<T>], slot: Int) -> Int {
+  nodes.count(node => node.parent is some(parent) and parent == slot)
 }
 
 pub spec fn Tree.has_issued(self, version: Version) -> Bool { version.serial < @next_serial }
+
+// Whether `path` goes from parent to parent, starting at `bottom` and stopping just short of `top`.
+spec fn Tree.climbs(self, path: [Slot], bottom: Slot, top: Slot) -> Bool {
+  (path.get(0) else top) == bottom and every at, slot in path {
+    @is_used(slot) and @nodes[slot].parent == (path.get(at + 1) else top)
+  }
+}

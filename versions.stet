@@ -5,7 +5,7 @@ pub module
 
 import ./copies { Copies }
 import ./difference { Difference, Values }
-import ./tree { Tree }
+import ./tree { Snapshot, Tree }
 
 pub type Version = tree.Version
 pub type Change<T: Owned + Copy> = difference.Change<T>
@@ -43,6 +43,21 @@ pub unique type Store<T: Owned + Copy> {
   // The number of versions that haven't been released.
   pub readonly version_count: Size = 1,
 }
+  claim @copies.agree_with(@tree)
+  claim every snapshot in @tree.snapshots { snapshot.items.size == @size }
+  // A version keeps its items for as long as it's held, and it's held until it's released.
+  claim every pub method {
+    every version: Version {
+      if (old self).has(version) and @has(version) {
+        identical(@contents(version), (old self).contents(version))
+      }
+    }
+  }
+  claim every pub method except [release] {
+    every version: Version {
+      if (old self).has(version) { @has(version) }
+    }
+  }
   // Only the caller changes the budget.
   claim every pub method except [set_budget] { @copies.budget == old @copies.budget }
   // A released handle never comes back to life.
@@ -55,10 +70,15 @@ pub unique type Store<T: Owned + Copy> {
 // Makes a store whose only version, `original()`, has these items. `budget` is how many extra
 // copies of the items it may hold, besides the one that it needs.
 pub fn Store.new(take items: List<T>, budget: Size = 1) -> Store<T> {
+  claim result.has(result.original()) and identical(result.contents(result.original()), old items)
   claim result.copies.budget == budget
 
   size = items.size
-  Store { tree: Tree.new(), copies: Copies.new(tree.original.slot, items, budget), size }
+  Store {
+    tree: Tree.new(proof_only(Snapshot { items })),
+    copies: Copies.new(tree.original.slot, items, budget),
+    size,
+  }
 }
 
 // The version that the store began with. It can be released like any other.
@@ -75,7 +95,9 @@ pub fn Store.is_at_front(self, version: Version) -> Bool {
 // Brings a version to the front, and reads one item.
 pub fn Store.get(edit self, version: Version, index: Int) -> T fails Error {
   claim succeeds == ((old self).has(version) and 0 <= index < @size)
-  claim if succeeds { @is_at_front(version) }
+  claim if succeeds {
+    identical(result, @contents(version)[index]) and @is_at_front(version)
+  }
 
   @check_held(version)
   @check_index(index)
@@ -96,28 +118,51 @@ pub fn Store.view<T: Owned + Copy, R: Owned, E>(
 
 // Brings a version to the front, and returns a copy of its items.
 pub fn Store.to_list(edit self, version: Version) -> List<T> fails Error {
+  claim succeeds == (old self).has(version)
+  claim if succeeds { identical(result, @contents(version)) }
+
   @view(version, items => copy items)
 }
 
 // Returns a new version that's like `base`, apart from one item.
 pub fn Store.set(edit self, base: Version, index: Int, take value: T) -> Version fails Error {
+  claim succeeds == ((old self).has(base) and 0 <= index < @size)
+  claim if succeeds {
+    @has(result) and not (old self).has(result) and @is_at_front(result)
+  }
+
+  claim if succeeds {
+    identical(@contents(result), @contents(base).with_item_at(index, old value))
+  }
+
   before = @get(base, index)
-  @branch(base, :one(index, Values { before, after: value }))
+  spec items = @contents(base).with_item_at(index, value)
+  @branch(base, :one(index, Values { before, after: value }), proof_only(Snapshot { items }))
 }
 
 // Returns a new version that's like `base`, apart from each (index, value) in `edits`. If an index
 // is given twice, its last value wins. With no edits, this makes a second handle to the same items.
 pub fn Store.set_many(edit self, base: Version, edits: [(Int, T)]) -> Version fails Error {
+  claim succeeds == ((old self).has(base) and every (index, _) in edits { 0 <= index < @size })
+  claim if succeeds {
+    @has(result) and not (old self).has(result) and @is_at_front(result)
+  }
+
+  claim if succeeds { identical(@contents(result), edited(@contents(base), edits)) }
+
   @check_held(base)
   for (index, _) in edits { @check_index(index) }
   @copies.bring_to_front(@tree, base.slot)
 
   var changes = Map<Size, Values<T>>()
-  for (index, after) in edits {
+  for at, (index, after) in edits {
+    invariant Difference.many(changes).leads(@contents(base), edited(@contents(base), edits[..at]))
+
     changes[index] = Values { before: @copies.front_items()[index], after }
   }
 
-  @branch(base, :many(changes))
+  spec items = edited(@contents(base), edits)
+  @branch(base, :many(changes), proof_only(Snapshot { items }))
 }
 
 // Lists the items that differ between two versions, in order of index. It only reads the
@@ -136,6 +181,7 @@ pub fn Store.compare<T: Owned + Copy + Equal>(
 pub fn Store.release(edit self, version: Version) fails Error {
   claim succeeds == (old self).has(version)
   claim if succeeds { @was_released(version) }
+  claim every other: Version { other == version or @has(other) == (old self).has(other) }
 
   @check_held(version)
   parent = @tree.parent(version.slot)
@@ -176,8 +222,15 @@ fn Store.collect(edit self, slot: tree.Slot) {
   @tree.remove(slot)
 }
 
-fn Store.branch(edit self, base: Version, take changes: Difference<T>) -> Version {
-  version = @tree.add(base.slot, changes)
+fn Store.branch(
+  edit self,
+  base: Version,
+  take changes: Difference<T>,
+  snapshot: ProofOnly<Snapshot<T>>,
+) -> Version {
+  proved require @has(base) and changes.leads(@contents(base), snapshot.items)
+
+  version = @tree.add(base.slot, changes, snapshot)
   @version_count += 1
   @copies.advance_front(@tree, version.slot)
   version
@@ -196,4 +249,18 @@ fn Store.check_index(self, index: Int) fails Error {
 // Whether a handle is rejected, and is too old ever to be given out again.
 pub spec fn Store.was_released(self, version: Version) -> Bool {
   not @has(version) and @tree.has_issued(version)
+}
+
+// The items of a version that's held.
+pub spec fn Store.contents(self, version: Version) -> [T] {
+  @tree.snapshots.get(version.slot)?.items else []
+}
+
+// A list after each (index, value) has been written to it in turn.
+pub spec fn edited<T: Owned + Copy>(items: [T], edits: [(Int, T)]) -> [T] {
+  claim result.size == items.size
+
+  (index, value) = edits.last() else return items
+  earlier = edited(items, edits[..edits.size - 1])
+  if 0 <= index < items.size { earlier.with_item_at(index, value) } else { earlier }
 }
