@@ -117,8 +117,16 @@ pub fn Difference.net_changes<T: Owned + Copy + Equal>(take self) -> List<Change
     }
   }
 
+  claim every at in 1..result.size { result[at - 1].index < result[at].index }
+
+  touched = @into_map()
   var changes = List<Change<T>>()
-  for index, values in @into_map() {
+  for index, values in touched {
+    invariant every change in changes { not _rest.has(change.index) }
+    invariant every j in 0..changes.size {
+      every i in 0..j { changes[i].index != changes[j].index }
+    }
+
     if values.before != values.after {
       changes.push(Change { index, before: values.before, after: values.after })
     }

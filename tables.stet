@@ -74,6 +74,11 @@ pub fn Table.set_budget(edit self, budget: Size) { @store.set_budget(budget) }
 
 // The store's own range check would let a column past the end reach into the next row.
 fn Table.index_of(self, cell: Cell) -> Int fails NoSuchCell {
+  // No two cells share an item.
+  claim if succeeds {
+    0 <= result < @rows * @columns and cell_at(result, @columns) == cell
+  }
+
   if not (0 <= cell.row < @rows and 0 <= cell.column < @columns) { fail NoSuchCell { cell } }
   cell.row * @columns + cell.column
 }

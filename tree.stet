@@ -216,8 +216,14 @@ pub fn Tree.arrives_within(self, edit walk: Walk, limit: Int) -> Bool {
 
 // Joins the differences along the path from one version to another.
 pub fn Tree.difference_between(self, start: Slot, end: Slot) -> Difference<T> {
+  proved require @is_used(start) and @is_used(end)
+  claim result.leads(@snapshots[start].items, @snapshots[end].items)
+
   var up = start, down = end, ascent = Difference<T>.empty(), descent = Difference<T>.empty()
   while up != down {
+    invariant @is_used(up) and ascent.leads(@snapshots[start].items, @snapshots[up].items)
+    invariant @is_used(down) and descent.leads(@snapshots[down].items, @snapshots[end].items)
+
     if @is_younger(up, down) {
       ascent = ascent.followed_by(@nodes[up].difference.reversed())
       up = @step_up(up)

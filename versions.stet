@@ -172,6 +172,29 @@ pub fn Store.compare<T: Owned + Copy + Equal>(
   before: Version,
   after: Version,
 ) -> List<Change<T>> fails Error {
+  spec first = @contents(before)
+  spec second = @contents(after)
+
+  claim succeeds == (@has(before) and @has(after))
+  claim if succeeds {
+    every change in result {
+      change.index < @size
+        and identical(change.before, first[change.index])
+        and identical(change.after, second[change.index])
+        and change.before != change.after
+    }
+  }
+
+  claim if succeeds {
+    every index in 0..@size {
+      first[index] == second[index] or any change in result { change.index == index }
+    }
+  }
+
+  claim if succeeds {
+    every at in 1..result.size { result[at - 1].index < result[at].index }
+  }
+
   @check_held(before)
   @check_held(after)
   @tree.difference_between(before.slot, after.slot).net_changes()
