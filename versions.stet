@@ -187,7 +187,10 @@ pub fn Store.compare<T: Owned + Copy + Equal>(
 
   claim if succeeds {
     every index in 0..@size {
-      first[index] == second[index] or any change in result { change.index == index }
+      // A NaN is unequal even to itself, so it takes both tests to say that an item has changed.
+      if first[index] != second[index] and not identical(first[index], second[index]) {
+        any change in result { change.index == index }
+      }
     }
   }
 

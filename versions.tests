@@ -113,3 +113,11 @@ test "the tree has fewer than two nodes for each version that's held" (steps: Li
     expect store.usage().versions_kept < 2 * held.size
   }
 }
+
+test "floats read back exactly, and a NaN that was left alone isn't a difference" {
+  var store = Store<F64>.new([0.0, 0.0 / 0.0])
+  negative = store.set(store.original(), 0, -0.0)
+  expect store.get(store.original(), 0).bits() == 0
+  expect store.get(negative, 0).bits() == 1 << 63
+  expect store.compare(store.original(), negative).is_empty()
+}
