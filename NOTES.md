@@ -5,6 +5,9 @@
   not a map from keys.
 - It doesn't say whether a version can grow or shrink. All of a store's versions have the same size.
 - It doesn't give the budget's unit. The budget is a number of extra copies, and is 1 by default.
+- It says that chains of differences are reversed. Here a difference holds both values, and is played
+  backward where it lies, with no links turned round. That lets several copies share one tree.
+- It speaks of a single store, so a handle from another store isn't detected.
 
 ## Rules that must always hold
 1. My handle always reads the same contents, whatever I do to other versions.
@@ -14,3 +17,16 @@
 5. Comparing two versions lists exactly the items that differ.
 6. What I release is collected, so the store's size depends on the versions that I hold, and not on
    how many I've made.
+
+## Other rules
+- Every `set` and `set_many` makes a new version with its own handle, even if no item changes.
+- If `set_many` is given an index twice, the last value wins.
+- Releasing a handle a second time fails with `:released`. Copies of a handle are the same handle.
+- The original can be released like any other version. Releasing the last version drops the items,
+  and the store can't be used again.
+- A released version is kept, unreadable, for as long as it joins two branches. So a store keeps fewer
+  than two versions for each one that's held. Slots are reused, but their list never shrinks.
+- Releasing the frontmost version may move the front to a neighbor.
+- A comparison uses `!=`, on the items that were set along the path. So 0.0 and -0.0 don't differ, and
+  a NaN in both versions is listed only if that item was set between them.
+- A table rejects a cell outside its rows or columns with `NoSuchCell`, before it looks at the handle.

@@ -1,3 +1,96 @@
 # versions
 Keeps thousands of branching versions of an array or a table as one real copy plus reversible
-differences, and moves the real copy to whichever version is in use.
+differences. Reading a version moves the real copy there, by undoing and applying the differences on
+the way. It suits a planner or a search that tries many small changes to one big table.
+
+Add it with `stet add PATH acme/versions`, where PATH is this folder and `acme` is any scope.
+
+```stet
+import acme/versions { Store }
+
+fn main() {
+  var store = Store.new(List.filled(1_000_000, 0))
+  base = store.original()
+  left = store.set(base, 3, 10)
+  right = store.set_many(base, [(3, 20), (7, 1)])
+  Console.print("{store.get(base, 3)} {store.get(left, 3)} {store.get(right, 3)}")  // 0 10 20
+
+  for change in store.compare(left, right) {
+    Console.print("{change.index}: {change.before} -> {change.after}")  // 3: 10 -> 20, 7: 0 -> 1
+  }
+
+  store.release(left)
+  Console.print("{store.has(left)}")  // false
+}
+```
+
+| Call | What it does |
+|-|-|
+| `Store.new(items, budget = 1)` | Makes a store that may hold `budget` extra copies of the items. |
+| `original()` | Returns the version that the store began with. |
+| `get(version, index)` | Returns one item. |
+| `view(version, items => …)` | Lends all the items without copying them. `to_list(version)` copies them. |
+| `set(base, index, value)`, `set_many(base, edits)` | Return a new version, and leave `base` as it was. |
+| `compare(before, after)` | Lists the items that differ, in order of index. |
+| `release(version)` | Gives up a version, and collects whatever only it needed. |
+| `has(version)`, `is_at_front(version)` | Say whether a version is still held, and whether it's frontmost. |
+| `set_budget(budget)` | Changes the budget, and drops any copies that no longer fit. |
+| `size`, `version_count`, `usage()`, `change_count()` | Report what the store holds and has done. |
+
+A call fails with `:released` or `:out_of_range(index)`, and then changes nothing. Use a handle only
+with the store that gave it out, since another store may take it for one of its own.
+
+For rows and columns, use a `Table`. demo/main.stet is a small planner that does.
+
+```stet
+import acme/versions/tables { Cell, Table }
+
+fn main() {
+  var rota = Table<Text>.new(7, 3, _ => "nobody")
+  monday_late = Cell { row: 0, column: 2 }
+  plan = rota.set(rota.original(), monday_late, "Ann")
+  Console.print(rota.get(plan, monday_late))  // Ann
+}
+```
+
+## What it costs
+The version that was last read or made is the *front*, and reading it takes constant time. Reading
+another takes time in proportion to the changes on the path to it, and so does comparing two. Items
+are copied as changes are applied, so wrap large ones in `Frozen`.
+
+A move of more than 16 changes is a *jump*. Once two or more jumps have crossed as many changes as
+the array has items, the next jump leaves a copy behind. From then on the nearest copy is the one
+that moves. If the budget is spent, the least recently used copy makes way.
+
+Budget one copy for each place that you work in, after the first. If you read versions at random,
+use a budget of 0, since looking for the nearest copy then costs more than it saves.
+
+bench/main.stet gave these times on one machine, for a million Ints:
+
+| Operation | Time |
+|-|-:|
+| Read the front | 2 ns |
+| Make a version and keep it | 100 ns |
+| Make a version and release it | 30 ns |
+| Copy the whole array instead | 5 ms |
+| Compare versions that are 10,000 changes apart | 260 µs |
+| Switch between them, with a budget of 0 | 40 µs |
+| The same with a budget of 1, averaged over the first 10,000 switches | 0.9 µs |
+| Read any of 10,000 versions at random, with a budget of 0, 1 or 8 | 1, 2 or 3 µs |
+
+## What's proved
+These are proved for stores of Int and of Text, and for calls that return:
+- A new version has its base's items with just the edits that were asked for. `get` and `to_list`
+  read exactly those items until it's released, whatever is done to other versions.
+- A released handle is rejected for good, even after its slot has been reused. A handle that's held
+  is always accepted, given an index in range.
+- The extra copies are within the budget after every call, and only you change the budget.
+- A comparison lists exactly the items that differ, once each and in order.
+- `get`, `set` and `set_many` leave their version at the front. In a store of Int, reading an item
+  there takes a fixed number of steps.
+- No two cells of a table share an item.
+
+These are only tested: that released versions are collected, when a copy is spent and which one
+moves, the other costs, the figures that a store reports, and the rest of `Table`. So is that no
+call panics or loops forever. The link to a released version's only child is checked each time that
+it's followed. tests/model.tests compares the store with a whole list for each version.
