@@ -86,11 +86,12 @@ These are proved for stores of Int and of Text, and for calls that return:
   is always accepted, given an index in range.
 - The extra copies are within the budget after every call, and only you change the budget.
 - A comparison lists exactly the items that differ, once each and in order.
-- `get`, `set` and `set_many` leave their version at the front. In a store of Int, reading an item
-  there takes a fixed number of steps.
+- `get`, `set` and `set_many` leave their version at the front. A `get` of the frontmost version
+  moves no copy and makes none.
 - No two cells of a table share an item.
 
-These are only tested: that released versions are collected, when a copy is spent and which one
-moves, the other costs, the figures that a store reports, and the rest of `Table`. So is that no
-call panics or loops forever. The link to a released version's only child is checked each time that
-it's followed. tests/model.tests compares the store with a whole list for each version.
+These are only tested: that reading the front takes constant time, that released versions are
+collected, when a copy is spent and which one moves, the figures that a store reports, and the rest
+of `Table`. So is that no call panics or loops forever. The link to a released version's only child
+is checked each time that it's followed. tests/model.tests compares the store with a whole list for
+each version.

@@ -99,6 +99,9 @@ pub fn Store.get(edit self, version: Version, index: Int) -> T fails Error {
     identical(result, @contents(version)[index]) and @is_at_front(version)
   }
 
+  // Reading the front moves nothing, and spends no copy.
+  claim if (old self).is_at_front(version) { identical(@copies, old @copies) }
+
   @check_held(version)
   @check_index(index)
   @copies.bring_to_front(@tree, version.slot)

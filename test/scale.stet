@@ -23,6 +23,14 @@ fn main() {
   var store = Store.new(List.filled(item_count, 0))
   left = grow_branch(edit store, 1)
   right = grow_branch(edit store, 2)
+
+  // These take some 2 ms, and would take many seconds if each one looked at every version or item.
+  start = Clock.monotonic()
+  var total = 0
+  for index in 0..item_count { total += store.get(right[branch_length - 1], index) }
+  check(total == 2 * branch_length, "the front reads back")
+  check(Clock.monotonic() - start < 2s, "the front is read in constant time")
+
   for n in reverse 0..branch_length {
     check(store.get(left[n], n) == 1 and store.get(left[n], n + 1) == 0, "left reads back")
     check(store.get(right[n], n) == 2 and store.get(right[n], n + 1) == 0, "right reads back")
