@@ -1,0 +1,147 @@
+// A slow and obvious store, which keeps a whole list for each version. It follows README's rules
+// for the front and the copies too, so it gives every figure that the real store reports.
+
+import versions { Change, Usage }
+
+// Versions are numbered in the order that they were made, starting with 0 for the original.
+pub type Number = Int
+
+// `touched` has the indexes that were set between the parent and this version.
+type Node<T: Owned + Copy> { parent: Number?, items: List<T>, touched: Set<Int>, is_held: Bool }
+
+pub type PlainStore<T: Owned + Copy> {
+  nodes: Map<Number, Node<T>>,
+  budget: Size,
+  latest: Number = 0,
+  // Where each real copy would be, starting with the front.
+  copies: List<Number> = [0],
+  jump_count: Int = 0,
+  jump_distance: Int = 0,
+  copies_made: Int = 0,
+  distance_moved: Int = 0,
+}
+
+pub fn PlainStore.new(take items: List<T>, budget: Size) -> PlainStore<T> {
+  original = Node<T> { parent: none, items, touched: Set(), is_held: true }
+  PlainStore { nodes: Map.of_pairs([(0, original)]), budget }
+}
+
+pub fn PlainStore.is_at_front(self, version: Number) -> Bool {
+  @copies.first() == version and @nodes[version].is_held
+}
+
+pub fn PlainStore.items(self, version: Number) -> [T] { @nodes[version].items }
+
+pub fn PlainStore.bring_to_front(edit self, version: Number) {
+  nearest = @copies.find_min_by(at => @distance(at, version)) else panic("a held version has one")
+  start = @copies[nearest]
+  distance = @distance(start, version)
+  is_due = distance > 16 and @jump_count >= 2 and @jump_distance >= @items(version).size
+  if is_due { (@jump_count, @jump_distance) = (0, 0) }
+  if is_due and nearest < @budget {
+    @copies.truncate(@budget)
+    @copies_made += 1
+  } else {
+    @copies.remove(nearest)
+  }
+
+  @copies.insert(0, version)
+  @distance_moved += distance
+  if distance > 16 {
+    (@jump_count, @jump_distance) = (@jump_count + 1, @jump_distance + distance)
+  }
+}
+
+pub fn PlainStore.set_many(edit self, base: Number, edits: [(Int, T)]) -> Number {
+  @bring_to_front(base)
+  var items = copy @items(base)
+  for (index, value) in edits { items[index] = value }
+  touched = Set.of(edits.map(((index, _)) => index))
+  @latest += 1
+  @nodes[@latest] = Node { parent: base, items, touched, is_held: true }
+  @move(0, @latest)
+  @latest
+}
+
+pub fn PlainStore.compare<T: Owned + Copy + Equal>(self, a: Number, b: Number) -> List<Change<T>> {
+  var touched = Set<Int>()
+  for step in @path(a, b) { touched.add_all(@nodes[step].touched) }
+  touched.keys()
+    .sorted()
+    .map(index => Change { index, before: @items(a)[index], after: @items(b)[index] })
+    .filter(change => change.before != change.after)
+}
+
+pub fn PlainStore.release(edit self, version: Number) {
+  parent = @nodes[version].parent
+  @nodes[version].is_held = false
+  @collect(version)
+  if parent is some(above) { @collect(above) }
+}
+
+pub fn PlainStore.set_budget(edit self, budget: Size) {
+  @budget = budget
+  @copies.truncate(budget + 1)
+}
+
+pub fn PlainStore.usage(self) -> Usage {
+  Usage {
+    versions_kept: @nodes.size,
+    budget: @budget,
+    real_copies: @copies.size,
+    copies_made: @copies_made,
+    distance_moved: @distance_moved,
+  }
+}
+
+pub fn PlainStore.change_count(self) -> Int { @nodes.map((_, node) => node.touched.size).sum() }
+
+fn PlainStore.collect(edit self, version: Number) {
+  children = @nodes.keys().filter(other => @nodes[other].parent == version)
+  if @nodes[version].is_held or children.size > 1 { return }
+
+  // Its copies go to the neighbor with the smaller difference, which is the child if they tie.
+  Node { parent, touched, .. } = copy @nodes[version]
+  var neighbors = children.map(child => (child, @nodes[child].touched.size))
+  if parent is some(above) { neighbors.push((above, touched.size)) }
+  if neighbors.min_by(((_, size)) => size) is some((neighbor, _)) {
+    for at in 0..@copies.size {
+      if @copies[at] == version { @move(at, neighbor) }
+    }
+  } else {
+    @copies.clear()
+  }
+
+  for child in children {
+    edit heir = @nodes[child]
+    heir.parent = parent
+    if parent is none { heir.touched = Set() } else { heir.touched.add_all(touched) }
+  }
+
+  _ = @nodes.swap_remove(version)
+}
+
+fn PlainStore.move(edit self, at: Int, version: Number) {
+  @distance_moved += @distance(@copies[at], version)
+  @copies[at] = version
+}
+
+fn PlainStore.distance(self, a: Number, b: Number) -> Int {
+  @path(a, b).sum(step => max(@nodes[step].touched.size, 1))
+}
+
+// The versions whose differences lie between two.
+fn PlainStore.path(self, a: Number, b: Number) -> List<Number> {
+  (one, other) = (@ancestry(a), @ancestry(b))
+  one.difference(other).union(other.difference(one)).keys()
+}
+
+fn PlainStore.ancestry(self, version: Number) -> Set<Number> {
+  var line = Set.of([version]), oldest = version
+  while @nodes[oldest].parent is some(parent) {
+    line.add(parent)
+    oldest = parent
+  }
+
+  line
+}

@@ -1,0 +1,181 @@
+// Runs the store and the plain one side by side, and compares all that a caller can see.
+
+import random { Rng }
+import versions { Change, Store, Version }
+
+import ./plain { Number, PlainStore }
+
+type Plan { version: Version, number: Number }
+
+// Edits draw on a few `values`, so that items are often changed back.
+type Pair<T: Owned + Copy + Equal> {
+  store: Store<T>,
+  plain: PlainStore<T>,
+  values: List<T>,
+  rng: Rng,
+}
+
+fn Pair.new(size: Size, take values: List<T>, budget: Size, seed: Int) -> Pair<T> {
+  items = List.filled_by(size, index => values[index % values.size])
+  plain = PlainStore.new(items, budget)
+  Pair { store: Store.new(items, budget), plain, values, rng: random.new(seed) }
+}
+
+fn Pair.original(self) -> Plan { Plan { version: @store.original(), number: 0 } }
+
+// This counts a NaN as the same as itself.
+fn is_same<T: Equal>(a: T, b: T) -> Bool { a == b or (a != a and b != b) }
+
+fn Pair.check(self, plan: Plan) {
+  expect @store.usage() == @plain.usage()
+  expect @store.change_count() == @plain.change_count()
+  expect @store.is_at_front(plan.version) == @plain.is_at_front(plan.number)
+}
+
+fn Pair.attempt(edit self, base: Plan, count: Size) -> Plan {
+  edits: List<(Int, T)> =
+    List.filled_by(count, _ => { (@rng.below(@store.size), @values[@rng.below(@values.size)]) })
+
+  version = match edits {
+    [(index, value)] => @store.set(base.version, index, value)
+    else => @store.set_many(base.version, edits)
+  }
+
+  plan = Plan { version, number: @plain.set_many(base.number, edits) }
+  for (index, _) in edits.first_items(20) { @get(plan, index) }
+  @get(plan, @rng.below(@store.size))
+  @check(plan)
+  plan
+}
+
+fn Pair.small_attempt(edit self, base: Plan) -> Plan {
+  @attempt(base, if @rng.below(2) == 0 { 1 } else { @rng.between(2, 8) })
+}
+
+fn Pair.get(edit self, plan: Plan, index: Int) {
+  @plain.bring_to_front(plan.number)
+  expect is_same(@store.get(plan.version, index), @plain.items(plan.number)[index])
+}
+
+fn Pair.read_all(edit self, plan: Plan) {
+  @plain.bring_to_front(plan.number)
+  expected = @plain.items(plan.number)
+  for index, item in @store.to_list(plan.version) { expect is_same(item, expected[index]) }
+  @check(plan)
+}
+
+fn Pair.compare(self, before: Plan, after: Plan) {
+  changes = @store.compare(before.version, after.version)
+  expected = @plain.compare(before.number, after.number)
+  expect changes.map(change => change.index) == expected.map(change => change.index)
+  for at, Change { before: first, after: second, .. } in expected {
+    expect is_same(changes[at].before, first) and is_same(changes[at].after, second)
+  }
+}
+
+fn Pair.release(edit self, plan: Plan) {
+  @store.release(plan.version)
+  @plain.release(plan.number)
+  expect not @store.has(plan.version)
+  @check(plan)
+}
+
+// Makes calls of every kind, mostly on the latest version, with edits of every size.
+fn Pair.wander(edit self, steps: Int) {
+  var held: List<Plan> = [@original()]
+  for _ in 0..steps {
+    at = if @rng.below(2) == 0 { held.size - 1 } else { @rng.below(held.size) }
+    plan = held[at]
+    match @rng.below(16) {
+      0..=3 => held.push(@small_attempt(plan))
+      4 => held.push(@attempt(plan, @rng.below(20)))
+      5 => held.push(@attempt(plan, @rng.below(@store.size / 8 + 20)))
+      6 | 7 => @get(plan, @rng.below(@store.size))
+      8 => @read_all(plan)
+      9 => @compare(plan, held[@rng.below(held.size)])
+      10 => @compare(held[@rng.below(held.size)], plan)
+      11 if @rng.below(4) == 0 => {
+        budget = @rng.below(4)
+        @store.set_budget(budget)
+        @plain.set_budget(budget)
+      }
+      else => if held.size > 4 { @release(held.remove(at)) }
+    }
+
+    @check(held[@rng.below(held.size)])
+  }
+
+  for plan in held { @read_all(plan) }
+  for plan in held { @release(plan) }
+}
+
+test "any calls give the plain store's answers" (seed: Int) {
+  size = [1, 7, 130, 700][seed.floor_mod(4)]
+  var pair = Pair<Int>.new(size, [0, 1, 2], 2, seed)
+  pair.wander(150)
+}
+
+test "so do calls on texts, on floats that include NaN, and on a larger array" {
+  seed = each(1..=2)
+  var texts = Pair<Text>.new(300, ["", "a", "long enough to need memory of its own"], 1, seed)
+  texts.wander(300)
+  var floats = Pair<F64>.new(300, [0.0, 1.0, 0.0 / 0.0], 1, seed)
+  floats.wander(300)
+  var bytes = Pair<u8>.new(5000, [0, 1, 2], 3, seed)
+  bytes.wander(300)
+}
+
+test "a beam search gives the plain store's answers" {
+  var pair = Pair<Int>.new(each(60, 3000), [0, 1, 2, 3, 4], each(0, 1), 1)
+  var plans = List.filled(8, pair.original())
+  for _ in 0..25 {
+    var attempts = List<Plan>()
+    for plan in plans {
+      for _ in 0..3 { attempts.push(pair.small_attempt(plan)) }
+    }
+
+    for plan in plans.filter(each_plan => each_plan.number != 0) { pair.release(plan) }
+    pair.rng.shuffle(edit attempts)
+    for attempt in attempts.split_off(plans.size) { pair.release(attempt) }
+    plans = attempts
+    for rival in plans[1..4] { pair.compare(plans[0], rival) }
+  }
+
+  for plan in plans { pair.read_all(plan) }
+}
+
+test "a local search gives the plain store's answers, on one line or several" {
+  line_count = each(1, 3)
+  var pair = Pair<u8>.new(each(200, 6000), [0, 1, 2, 3, 4], line_count - 1, 1)
+  var plans = List.filled(line_count, pair.original())
+  for turn in 0..30 {
+    edit plan = plans[turn % line_count]
+    for _ in 0..25 {
+      attempt = pair.small_attempt(plan)
+      loser = if pair.rng.below(2) == 0 { replace(edit plan, attempt) } else { attempt }
+      if loser.number != 0 { pair.release(loser) }
+    }
+
+    pair.compare(pair.original(), plan)
+    pair.compare(plans[turn % line_count], plans[0])
+  }
+
+  for plan in plans + [pair.original()] { pair.read_all(plan) }
+}
+
+test "a chain that's released from the middle outward gives the plain store's answers" {
+  var pair = Pair<u8>.new(each(200, 6000), [0, 1, 2, 3, 4], 1, 1)
+  var chain: List<Plan> = [pair.original()]
+  for at in 0..120 { chain.push(pair.small_attempt(chain[at])) }
+
+  var at = 60
+  while chain.size > 2 {
+    pair.release(chain.remove(at))
+    at = (at - pair.rng.below(2)).clamp(1, max(chain.size - 2, 1))
+    if chain.size % 10 == 2 {
+      pair.compare(chain[0], chain[chain.size - 1])
+      pair.compare(chain[chain.size - 1], chain[0])
+      for plan in [chain[0], chain[chain.size - 1]] { pair.read_all(plan) }
+    }
+  }
+}
