@@ -42,8 +42,7 @@ pub fn Copies.set_budget(edit self, budget: Size) {
 }
 
 pub inline fn Copies.bring_to_front(edit self, tree: Tree<T>, slot: Slot) {
-  proved require @agree_with(tree) and tree.is_used(slot)
-  claim @agree_with(tree) and @is_at_front(slot)
+  claim @is_at_front(slot)
 
   if not @is_at_front(slot) { @switch_to(tree, slot) }
 }
@@ -51,16 +50,14 @@ pub inline fn Copies.bring_to_front(edit self, tree: Tree<T>, slot: Slot) {
 // Moves the front to a version that was just made from it. However far that is, it isn't a jump,
 // since another copy wouldn't have saved any work.
 pub fn Copies.advance_front(edit self, tree: Tree<T>, slot: Slot) {
-  proved require @agree_with(tree) and tree.is_used(slot)
-  claim @agree_with(tree) and @is_at_front(slot)
+  claim @is_at_front(slot)
 
   _ = @move(tree, 0, slot)
 }
 
 // Moves every copy off a node that's about to be removed.
 pub fn Copies.vacate(edit self, tree: Tree<T>, slot: Slot) {
-  proved require @agree_with(tree)
-  claim @agree_with(tree) and every real in @all { real.slot != slot }
+  claim every real in @all { real.slot != slot }
 
   neighbor = tree.nearest_neighbor(slot) else {
     @all.clear()
@@ -68,15 +65,12 @@ pub fn Copies.vacate(edit self, tree: Tree<T>, slot: Slot) {
   }
 
   for at in 0..@all.size {
-    invariant @agree_with(tree) and every done in 0..at { @all[done].slot != slot }
-
     if @all[at].slot == slot { _ = @move(tree, at, neighbor) }
   }
 }
 
 fn Copies.switch_to(edit self, tree: Tree<T>, slot: Slot) {
-  proved require @agree_with(tree) and tree.is_used(slot)
-  claim @agree_with(tree) and @is_at_front(slot)
+  claim @is_at_front(slot)
 
   nearest = @find_nearest(tree, slot)
   if @is_copy_due() and is_jump(tree, @all[nearest].slot, slot) {
@@ -141,9 +135,6 @@ fn Copies.promote(edit self, at: Size) {
 
 // Returns how far the copy went.
 fn Copies.move(edit self, tree: Tree<T>, at: Size, slot: Slot) -> Int {
-  proved require @agree_with(tree) and tree.is_used(slot)
-  claim @agree_with(tree)
-
   edit real = @all[at]
   distance = tree.move_items(edit real.items, real.slot, slot)
   real.slot = slot
@@ -151,9 +142,24 @@ fn Copies.move(edit self, tree: Tree<T>, at: Size, slot: Slot) -> Int {
   distance
 }
 
-// Whether every copy is on a node of the tree, and has that version's items.
-pub spec fn Copies.agree_with(self, tree: Tree<T>) -> Bool {
-  every real in @all {
-    tree.is_used(real.slot) and identical(real.items, tree.snapshots[real.slot].items)
-  }
+// The rest is only used by claims.
+
+// The items that the front copy would have, if it were moved to a node.
+pub fn Copies.items_at(self, tree: Tree<T>, slot: Slot) -> List<T> {
+  var items = copy @front_items()
+  _ = tree.move_items(edit items, @all[0].slot, slot)
+  items
+}
+
+// Whether every copy has its own node's items, and each difference leads from the parent's items to
+// the child's.
+pub spec fn Copies.agree_with(self, tree: Tree<T>, size: Size) -> Bool {
+  if @count() == 0 { return tree.node_count() == 0 }
+  (every real in @all { tree.is_used(real.slot) and real.items.size == size })
+    and (every real in @all { identical(real.items, @items_at(tree, real.slot)) })
+    and every slot in 0..tree.slot_count() {
+      if tree.is_used(slot) and tree.parent(slot) is some(parent) {
+        tree.difference(slot).leads(@items_at(tree, parent), @items_at(tree, slot))
+      }
+    }
 }

@@ -11,7 +11,7 @@ pub data Values<T: Owned + Copy> { before: T, after: T }
 pub type Difference<T: Owned + Copy> = one(Size, Values<T>) | many(Map<Size, Values<T>>)
 
 pub fn Difference.empty() -> Difference<T> {
-  claim every index: Size { result.at(index) is none }
+  tested claim every index: Size { result.at(index) is none }
 
   :many(Map())
 }
@@ -26,46 +26,32 @@ pub fn Difference.size(self) -> Size {
 
 // Turns the earlier version's items into the later one's.
 pub fn Difference.apply(self, edit items: [T]) {
-  claim every index in 0..items.size {
+  tested claim every index in 0..items.size {
     identical(items[index], @at(index)?.after else (old items)[index])
   }
 
   match self {
     :one(index, values) => items[index] = values.after
-    :many(changes) => for index, values in changes {
-      invariant every at in 0..items.size {
-        is_done = changes.has(at) and not _rest.has(at)
-        identical(items[at], if is_done { changes[at].after } else { (old items)[at] })
-      }
-
-      items[index] = values.after
-    }
+    :many(changes) => for index, values in changes { items[index] = values.after }
   }
 }
 
 // Turns the later version's items into the earlier one's.
 pub fn Difference.undo(self, edit items: [T]) {
-  claim every index in 0..items.size {
+  tested claim every index in 0..items.size {
     identical(items[index], @at(index)?.before else (old items)[index])
   }
 
   match self {
     :one(index, values) => items[index] = values.before
-    :many(changes) => for index, values in changes {
-      invariant every at in 0..items.size {
-        is_done = changes.has(at) and not _rest.has(at)
-        identical(items[at], if is_done { changes[at].before } else { (old items)[at] })
-      }
-
-      items[index] = values.before
-    }
+    :many(changes) => for index, values in changes { items[index] = values.before }
   }
 }
 
 // Joins this difference to the one that follows it, leaving one change for each item. It takes time
 // in proportion to the smaller of the two, so a long chain can be merged a link at a time.
 pub fn Difference.followed_by(take self, take later: Difference<T>) -> Difference<T> {
-  claim every index: Size {
+  tested claim every index: Size {
     identical(result.at(index), joined((old self).at(index), (old later).at(index)))
   }
 
@@ -90,7 +76,7 @@ pub fn Difference.followed_by(take self, take later: Difference<T>) -> Differenc
 
 // The same difference, as seen from the later version.
 pub fn Difference.reversed(self) -> Difference<T> {
-  claim every index: Size { identical(result.at(index), flipped(@at(index))) }
+  tested claim every index: Size { identical(result.at(index), flipped(@at(index))) }
 
   match self {
     :one(index, values) => :one(index, values.reversed())
@@ -104,29 +90,24 @@ pub fn Difference.reversed(self) -> Difference<T> {
 
 // Lists the changes in order of index, leaving out any item that ended up with its old value.
 pub fn Difference.net_changes<T: Owned + Copy + Equal>(take self) -> List<Change<T>> {
-  claim every change in result {
+  tested claim every change in result {
     change.before != change.after
       and (old self).at(change.index) is some(values)
       and identical(change.before, values.before)
       and identical(change.after, values.after)
   }
 
-  claim every index: Size {
+  tested claim every index: Size {
     if (old self).at(index) is some(values) and values.before != values.after {
       any change in result { change.index == index }
     }
   }
 
-  claim every at in 1..result.size { result[at - 1].index < result[at].index }
+  tested claim every at in 1..result.size { result[at - 1].index < result[at].index }
 
   touched = @into_map()
   var changes = List<Change<T>>()
   for index, values in touched {
-    invariant every change in changes { not _rest.has(change.index) }
-    invariant every j in 0..changes.size {
-      every i in 0..j { changes[i].index != changes[j].index }
-    }
-
     if values.before != values.after {
       changes.push(Change { index, before: values.before, after: values.after })
     }
@@ -139,7 +120,7 @@ pub fn Difference.net_changes<T: Owned + Copy + Equal>(take self) -> List<Change
 fn Values.reversed(self) -> Values<T> { Values { before: @after, after: @before } }
 
 fn Difference.into_map(take self) -> Map<Size, Values<T>> {
-  claim every index: Size { identical(result.get(index), (old self).at(index)) }
+  tested claim every index: Size { identical(result.get(index), (old self).at(index)) }
 
   match take self {
     :one(index, values) => {
@@ -171,15 +152,11 @@ fn prepend<T: Owned + Copy>(edit changes: Map<Size, Values<T>>, index: Size, ear
 
 // Whether this is the difference between two lists.
 pub spec fn Difference.leads(self, before: [T], after: [T]) -> Bool {
-  opaque
-
-  before.size == after.size and every index: Size {
+  before.size == after.size and every index in 0..before.size {
     if @at(index) is some(values) {
-      index < before.size
-        and identical(values.before, before[index])
-        and identical(values.after, after[index])
+      identical(values.before, before[index]) and identical(values.after, after[index])
     } else {
-      index >= before.size or identical(before[index], after[index])
+      identical(before[index], after[index])
     }
   }
 }

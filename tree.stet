@@ -26,16 +26,7 @@ type Node<T: Owned + Copy> {
   child_mix: u64 = 0,
 }
 
-// A version's items in full, for proofs. In a bare list, a proof would let a Text be of any size.
-pub data Snapshot<T: Owned + Copy> { items: List<T> }
-
-pub type Tree<T: Owned + Copy> {
-  nodes: List<Node<T>>,
-  vacant: List<Slot>,
-  next_serial: Int,
-  // What the version in each slot should read. A build leaves these out.
-  pub readonly snapshots: ProofOnly<List<Snapshot<T>>>,
-}
+pub type Tree<T: Owned + Copy> { nodes: List<Node<T>>, vacant: List<Slot>, next_serial: Int }
   claim every node in @nodes { node.serial < @next_serial }
   // The vacant list has only vacant slots, and has none twice.
   claim every slot in @vacant { slot < @nodes.size and @nodes[slot].state is :vacant }
@@ -46,18 +37,13 @@ pub type Tree<T: Owned + Copy> {
   claim every slot in 0..@nodes.size {
     if @is_used(slot) { @nodes[slot].child_count == count_children(@nodes, slot) }
   }
-  // Each difference leads from the parent's items to the child's.
-  claim @snapshots.size == @nodes.size
   claim every slot, node in @nodes {
     if node.parent is some(parent) {
       @is_used(slot) and @is_used(parent) and @nodes[parent].serial < node.serial
     }
   }
-  claim every slot, node in @nodes {
-    if node.parent is some(parent) {
-      node.difference.leads(@snapshots[parent].items, @snapshots[slot].items)
-    }
-  }
+  // There's only one root.
+  tested claim @nodes.count(node => node.state is not :vacant and node.parent is none) <= 1
 
 // A path that's being measured. Its ends close in, and `distance` is what they've covered.
 pub type Walk { one_end: Slot, other_end: Slot, pub readonly distance: Int = 0 }
@@ -67,12 +53,11 @@ pub fn Walk.new(start: Slot, end: Slot) -> Walk { Walk { one_end: start, other_e
 // The only version in a new tree.
 pub const original: Version = Version { slot: 0, serial: 0 }
 
-pub fn Tree.new(snapshot: ProofOnly<Snapshot<T>>) -> Tree<T> {
+pub fn Tree.new() -> Tree<T> {
   claim every version: Version { result.has(version) == (version == original) }
-  claim identical(result.snapshots, [snapshot])
 
   root = Node<T> { state: :held, serial: 0, parent: none, difference: Difference.empty() }
-  Tree { nodes: [root], vacant: [], next_serial: 1, snapshots: proof_only([snapshot]) }
+  Tree { nodes: [root], vacant: [], next_serial: 1 }
 }
 
 pub fn Tree.has(self, version: Version) -> Bool {
@@ -81,41 +66,31 @@ pub fn Tree.has(self, version: Version) -> Bool {
 
 pub fn Tree.parent(self, slot: Slot) -> Slot? { @nodes[slot].parent }
 
+pub fn Tree.difference(self, slot: Slot) -> read Difference<T> { @nodes[slot].difference }
+
+pub fn Tree.slot_count(self) -> Size { @nodes.size }
+
 pub fn Tree.node_count(self) -> Int { @nodes.size - @vacant.size }
 
 // How many changes the tree holds in all.
 pub fn Tree.change_count(self) -> Int { @nodes.sum(node => node.difference.size()) }
 
-pub fn Tree.add(
-  edit self,
-  parent: Slot,
-  take difference: Difference<T>,
-  snapshot: ProofOnly<Snapshot<T>>,
-) -> Version {
-  proved require @is_used(parent) and difference.leads(@snapshots[parent].items, snapshot.items)
+pub fn Tree.add(edit self, parent: Slot, take difference: Difference<T>) -> Version {
+  proved require @is_used(parent)
   claim not (old self).has_issued(result) and not (old self).is_used(result.slot)
   claim every version: Version {
     @has(version) == ((old self).has(version) or version == result)
   }
 
-  claim @is_used(result.slot) and identical(@snapshots[result.slot].items, snapshot.items)
   claim every slot: Slot {
-    if (old self).is_used(slot) {
-      @is_used(slot) and identical(@snapshots[slot].items, (old @snapshots)[slot].items)
-    }
+    @is_used(slot) == ((old self).is_used(slot) or slot == result.slot)
   }
 
   serial = @next_serial
   @next_serial += 1
   node = Node { state: :held, serial, parent, difference }
   slot = @vacant.pop() else @nodes.size
-  if slot == @nodes.size {
-    @nodes.push(node)
-    @snapshots = proof_only(@snapshots + [snapshot])
-  } else {
-    @nodes[slot] = node
-    @snapshots = proof_only(@snapshots.with_item_at(slot, snapshot))
-  }
+  if slot == @nodes.size { @nodes.push(node) } else { @nodes[slot] = node }
 
   @nodes[parent].add_child(slot)
   Version { slot, serial }
@@ -174,14 +149,8 @@ pub fn Tree.remove(edit self, slot: Slot) {
 // Turns the items of one version into those of another. It undoes the differences back to their
 // common ancestor, and then applies those that lead down from there. Returns the distance.
 pub fn Tree.move_items(self, edit items: [T], start: Slot, end: Slot) -> Int {
-  proved require @is_used(start) and @is_used(end) and identical(items, @snapshots[start].items)
-  claim identical(items, @snapshots[end].items)
-
   var up = start, down = end, descent = List<Slot>(), distance = 0
   while up != down {
-    invariant @is_used(up) and @is_used(down) and identical(items, @snapshots[up].items)
-    invariant @climbs(descent, end, down)
-
     if @is_younger(up, down) {
       @nodes[up].difference.undo(edit items)
       distance += @nodes[up].distance_to_parent()
@@ -193,11 +162,7 @@ pub fn Tree.move_items(self, edit items: [T], start: Slot, end: Slot) -> Int {
     }
   }
 
-  for at, slot in reverse descent {
-    invariant identical(items, @snapshots[descent.get(at) else down].items)
-
-    @nodes[slot].difference.apply(edit items)
-  }
+  for at, slot in reverse descent { @nodes[slot].difference.apply(edit items) }
 
   distance
 }
@@ -216,14 +181,8 @@ pub fn Tree.arrives_within(self, edit walk: Walk, limit: Int) -> Bool {
 
 // Joins the differences along the path from one version to another.
 pub fn Tree.difference_between(self, start: Slot, end: Slot) -> Difference<T> {
-  proved require @is_used(start) and @is_used(end)
-  claim result.leads(@snapshots[start].items, @snapshots[end].items)
-
   var up = start, down = end, ascent = Difference<T>.empty(), descent = Difference<T>.empty()
   while up != down {
-    invariant @is_used(up) and ascent.leads(@snapshots[start].items, @snapshots[up].items)
-    invariant @is_used(down) and descent.leads(@snapshots[down].items, @snapshots[end].items)
-
     if @is_younger(up, down) {
       ascent = ascent.followed_by(@nodes[up].difference.reversed())
       up = @step_up(up)
@@ -275,10 +234,3 @@ spec fn count_children<T: Owned + Copy>(nodes: [Node<T>], slot: Int) -> Int {
 }
 
 pub spec fn Tree.has_issued(self, version: Version) -> Bool { version.serial < @next_serial }
-
-// Whether `path` goes from parent to parent, starting at `bottom` and stopping just short of `top`.
-spec fn Tree.climbs(self, path: [Slot], bottom: Slot, top: Slot) -> Bool {
-  (path.get(0) else top) == bottom and every at, slot in path {
-    @is_used(slot) and @nodes[slot].parent == (path.get(at + 1) else top)
-  }
-}

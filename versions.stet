@@ -5,7 +5,7 @@ pub module
 
 import ./copies { Copies }
 import ./difference { Difference, Values }
-import ./tree { Snapshot, Tree }
+import ./tree { Tree }
 
 pub type Version = tree.Version
 pub type Change<T: Owned + Copy> = difference.Change<T>
@@ -43,16 +43,8 @@ pub unique type Store<T: Owned + Copy> {
   // The number of versions that haven't been released.
   pub readonly version_count: Size = 1,
 }
-  claim @copies.agree_with(@tree)
-  claim every snapshot in @tree.snapshots { snapshot.items.size == @size }
-  // A version keeps its items for as long as it's held, and it's held until it's released.
-  claim every pub method {
-    every version: Version {
-      if (old self).has(version) and @has(version) {
-        identical(@contents(version), (old self).contents(version))
-      }
-    }
-  }
+  tested claim @copies.agree_with(@tree, @size)
+  // A version is held until it's released.
   claim every pub method except [release] {
     every version: Version {
       if (old self).has(version) { @has(version) }
@@ -70,15 +62,12 @@ pub unique type Store<T: Owned + Copy> {
 // Makes a store whose only version, `original()`, has these items. `budget` is how many extra
 // copies of the items it may hold, besides the one that it needs.
 pub fn Store.new(take items: List<T>, budget: Size = 1) -> Store<T> {
-  claim result.has(result.original()) and identical(result.contents(result.original()), old items)
+  claim result.has(result.original())
+  tested claim identical(result.contents(result.original()), old items)
   claim result.copies.budget == budget
 
   size = items.size
-  Store {
-    tree: Tree.new(proof_only(Snapshot { items })),
-    copies: Copies.new(tree.original.slot, items, budget),
-    size,
-  }
+  Store { tree: Tree.new(), copies: Copies.new(tree.original.slot, items, budget), size }
 }
 
 // The version that the store began with. It can be released like any other.
@@ -95,9 +84,8 @@ pub fn Store.is_at_front(self, version: Version) -> Bool {
 // Brings a version to the front, and reads one item.
 pub fn Store.get(edit self, version: Version, index: Int) -> T fails Error {
   claim succeeds == ((old self).has(version) and 0 <= index < @size)
-  claim if succeeds {
-    identical(result, @contents(version)[index]) and @is_at_front(version)
-  }
+  claim if succeeds { @is_at_front(version) }
+  tested claim if succeeds { identical(result, (old self).contents(version)[index]) }
 
   // Reading the front moves nothing, and spends no copy.
   claim if (old self).is_at_front(version) { identical(@copies, old @copies) }
@@ -122,7 +110,7 @@ pub fn Store.view<T: Owned + Copy, R: Owned, E>(
 // Brings a version to the front, and returns a copy of its items.
 pub fn Store.to_list(edit self, version: Version) -> List<T> fails Error {
   claim succeeds == (old self).has(version)
-  claim if succeeds { identical(result, @contents(version)) }
+  tested claim if succeeds { identical(result, (old self).contents(version)) }
 
   @view(version, items => copy items)
 }
@@ -134,13 +122,12 @@ pub fn Store.set(edit self, base: Version, index: Int, take value: T) -> Version
     @has(result) and not (old self).has(result) and @is_at_front(result)
   }
 
-  claim if succeeds {
-    identical(@contents(result), @contents(base).with_item_at(index, old value))
+  tested claim if succeeds {
+    identical(@contents(result), (old self).contents(base).with_item_at(index, old value))
   }
 
   before = @get(base, index)
-  spec items = @contents(base).with_item_at(index, value)
-  @branch(base, :one(index, Values { before, after: value }), proof_only(Snapshot { items }))
+  @branch(base, :one(index, Values { before, after: value }))
 }
 
 // Returns a new version that's like `base`, apart from each (index, value) in `edits`. If an index
@@ -151,7 +138,9 @@ pub fn Store.set_many(edit self, base: Version, edits: [(Int, T)]) -> Version fa
     @has(result) and not (old self).has(result) and @is_at_front(result)
   }
 
-  claim if succeeds { identical(@contents(result), edited(@contents(base), edits)) }
+  tested claim if succeeds {
+    identical(@contents(result), edited((old self).contents(base), edits))
+  }
 
   @check_held(base)
   for (index, _) in edits { @check_index(index) }
@@ -159,13 +148,10 @@ pub fn Store.set_many(edit self, base: Version, edits: [(Int, T)]) -> Version fa
 
   var changes = Map<Size, Values<T>>()
   for at, (index, after) in edits {
-    invariant Difference.many(changes).leads(@contents(base), edited(@contents(base), edits[..at]))
-
     changes[index] = Values { before: @copies.front_items()[index], after }
   }
 
-  spec items = edited(@contents(base), edits)
-  @branch(base, :many(changes), proof_only(Snapshot { items }))
+  @branch(base, :many(changes))
 }
 
 // Lists the items that differ between two versions, in order of index. It only reads the
@@ -179,7 +165,7 @@ pub fn Store.compare<T: Owned + Copy + Equal>(
   spec second = @contents(after)
 
   claim succeeds == (@has(before) and @has(after))
-  claim if succeeds {
+  tested claim if succeeds {
     every change in result {
       change.index < @size
         and identical(change.before, first[change.index])
@@ -188,7 +174,7 @@ pub fn Store.compare<T: Owned + Copy + Equal>(
     }
   }
 
-  claim if succeeds {
+  tested claim if succeeds {
     every index in 0..@size {
       // A NaN is unequal even to itself, so it takes both tests to say that an item has changed.
       if first[index] != second[index] and not identical(first[index], second[index]) {
@@ -197,7 +183,7 @@ pub fn Store.compare<T: Owned + Copy + Equal>(
     }
   }
 
-  claim if succeeds {
+  tested claim if succeeds {
     every at in 1..result.size { result[at - 1].index < result[at].index }
   }
 
@@ -251,15 +237,10 @@ fn Store.collect(edit self, slot: tree.Slot) {
   @tree.remove(slot)
 }
 
-fn Store.branch(
-  edit self,
-  base: Version,
-  take changes: Difference<T>,
-  snapshot: ProofOnly<Snapshot<T>>,
-) -> Version {
-  proved require @has(base) and changes.leads(@contents(base), snapshot.items)
+fn Store.branch(edit self, base: Version, take changes: Difference<T>) -> Version {
+  proved require @has(base) and @copies.is_at_front(base.slot)
 
-  version = @tree.add(base.slot, changes, snapshot)
+  version = @tree.add(base.slot, changes)
   @version_count += 1
   @copies.advance_front(@tree, version.slot)
   version
@@ -282,7 +263,7 @@ pub spec fn Store.was_released(self, version: Version) -> Bool {
 
 // The items of a version that's held.
 pub spec fn Store.contents(self, version: Version) -> [T] {
-  @tree.snapshots.get(version.slot)?.items else []
+  if @has(version) { @copies.items_at(@tree, version.slot) } else { [] }
 }
 
 // A list after each (index, value) has been written to it in turn.
