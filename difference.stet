@@ -1,150 +1,154 @@
 // What separates two versions. A difference holds each item's value on both sides, so it can be
 // applied in either direction, and to any number of copies.
 
-// The item at `index` is `before` in one version, and `after` in the other.
-pub data Change<T: Owned + Copy> { index: Size, before: T, after: T }
+import ./change { Change, Direction, Side, Values, cross }
 
-// One item's values on the two sides of a difference.
-pub data Values<T: Owned + Copy> { before: T, after: T }
+// Two lists are joined by reading both. That's quicker than a Map unless one of them is this many
+// times the size of the other.
+const lopsided_ratio = 64
 
-// Most versions change a single item, and `one` saves those from allocating.
-pub type Difference<T: Owned + Copy> = one(Size, Values<T>) | many(Map<Size, Values<T>>)
+// A join looks items up in a table that stays in the processor's cache up to this size.
+const largest_list = 4096
+
+// Each form has an item at most once.
+pub type Difference<T: Owned + Copy> =
+  // Most versions change a single item, and this saves those from allocating.
+  | one(Change<T>)
+  | listed(List<Change<T>>)
+  // This takes in a few changes at a time, without reading all that it has.
+  | indexed(Box<Map<Size, Values<T>>>)
 
 pub fn Difference.empty() -> Difference<T> {
-  tested claim every index: Size { result.at(index) is none }
+  claim every index: Size { result.at(index) is none }
 
-  :many(Map())
+  :listed([])
 }
 
 // How many items it changes.
 pub fn Difference.size(self) -> Size {
   match self {
-    :one(_, _) => 1
-    :many(changes) => changes.size
+    :one(_) => 1
+    :listed(changes) => changes.size
+    :indexed(changes) => changes.value.size
+  }
+}
+
+// Calls `visit` with each change's index, the value that it goes from and the value that it goes
+// to.
+pub inline fn Difference.play(self, direction: Direction, visit: fn(Size, T, T)) {
+  match self {
+    :one(change) => cross(change.index, change.before, change.after, direction, visit)
+    :listed(changes) => for change in changes {
+      cross(change.index, change.before, change.after, direction, visit)
+    }
+    :indexed(changes) => for index, values in changes.value {
+      cross(index, values.before, values.after, direction, visit)
+    }
   }
 }
 
 // Turns the earlier version's items into the later one's.
 pub fn Difference.apply(self, edit items: [T]) {
-  tested claim every index in 0..items.size {
-    identical(items[index], @at(index)?.after else (old items)[index])
+  tested claim if @is_valid() {
+    every index in 0..items.size {
+      identical(items[index], @at(index)?.after else (old items)[index])
+    }
   }
 
-  match self {
-    :one(index, values) => items[index] = values.after
-    :many(changes) => for index, values in changes { items[index] = values.after }
-  }
+  @play(:forward, (index, _, after) => { items[index] = after })
 }
 
 // Turns the later version's items into the earlier one's.
 pub fn Difference.undo(self, edit items: [T]) {
-  tested claim every index in 0..items.size {
-    identical(items[index], @at(index)?.before else (old items)[index])
+  tested claim if @is_valid() {
+    every index in 0..items.size {
+      identical(items[index], @at(index)?.before else (old items)[index])
+    }
   }
 
-  match self {
-    :one(index, values) => items[index] = values.before
-    :many(changes) => for index, values in changes { items[index] = values.before }
-  }
+  @play(:backward, (index, _, before) => { items[index] = before })
 }
 
 // Joins this difference to the one that follows it, leaving one change for each item. It takes time
 // in proportion to the smaller of the two, so a long chain can be merged a link at a time.
 pub fn Difference.followed_by(take self, take later: Difference<T>) -> Difference<T> {
-  tested claim every index: Size {
-    identical(result.at(index), joined((old self).at(index), (old later).at(index)))
+  tested claim if (old self).is_valid() and (old later).is_valid() {
+    result.is_valid()
+      and every index in (old self).indexes() + (old later).indexes() + result.indexes() {
+        identical(result.at(index), joined((old self).at(index), (old later).at(index)))
+      }
   }
 
-  if @size() >= later.size() {
+  if @size() >= later.size() { @joined_to(later, :later) } else { later.joined_to(self, :earlier) }
+}
+
+fn Difference.joined_to(take self, take smaller: Difference<T>, side: Side) -> Difference<T> {
+  if self is :indexed(_) or @size() > min(lopsided_ratio * smaller.size(), largest_list) {
+    if smaller.size() == 0 { return self }
     var changes = @into_map()
-    match take later {
-      :one(index, values) => append(edit changes, index, values)
-      :many(others) => for index, values in others { append(edit changes, index, values) }
-    }
+    smaller.play(:forward, (index, before, after) => {
+      edit values = changes.value.get_or_insert(index, Values { before, after })
+      if side is :earlier { values.before = before } else { values.after = after }
+    })
 
-    return :many(changes)
+    return :indexed(changes)
   }
 
-  var changes = later.into_map()
+  var changes = @into_list()
+  merge(edit changes, smaller.into_list(), side)
+  :listed(changes)
+}
+
+// Adds `others` to a list, by way of a hash table of their positions.
+fn merge<T: Owned + Copy>(edit changes: List<Change<T>>, take others: List<Change<T>>, side: Side) {
+  // The table is mostly empty, so that a search nearly always ends where it starts.
+  bits = u64(others.size).bit_width() + 4
+  var positions = List.filled(1 << bits, u16(0))
+  for at, other in others {
+    var bucket = hash(other.index, bits)
+    while positions[bucket] != 0 { bucket = (bucket + 1) & (positions.size - 1) }
+    positions[bucket] = u16(at + 1)
+  }
+
+  // A change that's in both lists is completed in `others`, and taken out of this one.
+  for at in reverse 0..changes.size {
+    var bucket = hash(changes[at].index, bits)
+    while positions[bucket] != 0 {
+      edit other = others[positions[bucket] - 1]
+      if other.index == changes[at].index {
+        shared = changes.swap_remove(at)
+        if side is :earlier { other.after = shared.after } else { other.before = shared.before }
+        break
+      }
+
+      bucket = (bucket + 1) & (positions.size - 1)
+    }
+  }
+
+  changes.append(others)
+}
+
+fn hash(index: Size, bits: Int) -> Int { Int((u64(index) *% 0x9e37_79b9_7f4a_7c15) >> (64 - bits)) }
+
+fn Difference.into_list(take self) -> List<Change<T>> {
   match take self {
-    :one(index, values) => prepend(edit changes, index, values)
-    :many(others) => for index, values in others { prepend(edit changes, index, values) }
-  }
-
-  :many(changes)
-}
-
-// The same difference, as seen from the later version.
-pub fn Difference.reversed(self) -> Difference<T> {
-  tested claim every index: Size { identical(result.at(index), flipped(@at(index))) }
-
-  match self {
-    :one(index, values) => :one(index, values.reversed())
-    :many(changes) => {
-      var opposites = Map<Size, Values<T>>()
-      for index, values in changes { opposites[index] = values.reversed() }
-      :many(opposites)
-    }
-  }
-}
-
-// Lists the changes in order of index, leaving out any item that ended up with its old value.
-pub fn Difference.net_changes<T: Owned + Copy + Equal>(take self) -> List<Change<T>> {
-  tested claim every change in result {
-    change.before != change.after
-      and (old self).at(change.index) is some(values)
-      and identical(change.before, values.before)
-      and identical(change.after, values.after)
-  }
-
-  tested claim every index: Size {
-    if (old self).at(index) is some(values) and values.before != values.after {
-      any change in result { change.index == index }
-    }
-  }
-
-  tested claim every at in 1..result.size { result[at - 1].index < result[at].index }
-
-  touched = @into_map()
-  var changes = List<Change<T>>()
-  for index, values in touched {
-    if values.before != values.after {
-      changes.push(Change { index, before: values.before, after: values.after })
-    }
-  }
-
-  changes.sort_by_int(change => change.index)
-  changes
-}
-
-fn Values.reversed(self) -> Values<T> { Values { before: @after, after: @before } }
-
-fn Difference.into_map(take self) -> Map<Size, Values<T>> {
-  tested claim every index: Size { identical(result.get(index), (old self).at(index)) }
-
-  match take self {
-    :one(index, values) => {
-      var changes = Map<Size, Values<T>>()
-      changes[index] = values
+    :listed(changes) => changes
+    other => {
+      var changes = List<Change<T>>()
+      other.play(:forward, (index, before, after) => changes.push(Change { index, before, after }))
       changes
     }
-    :many(changes) => changes
   }
 }
 
-fn append<T: Owned + Copy>(edit changes: Map<Size, Values<T>>, index: Size, later: Values<T>) {
-  if edit changes.get(index) is some(values) {
-    values.after = later.after
-  } else {
-    changes[index] = later
-  }
-}
-
-fn prepend<T: Owned + Copy>(edit changes: Map<Size, Values<T>>, index: Size, earlier: Values<T>) {
-  if edit changes.get(index) is some(values) {
-    values.before = earlier.before
-  } else {
-    changes[index] = earlier
+fn Difference.into_map(take self) -> Box<Map<Size, Values<T>>> {
+  match take self {
+    :indexed(changes) => changes
+    other => {
+      var changes = Map<Size, Values<T>>()
+      other.play(:forward, (index, before, after) => { changes[index] = Values { before, after } })
+      Box.of(changes)
+    }
   }
 }
 
@@ -152,30 +156,47 @@ fn prepend<T: Owned + Copy>(edit changes: Map<Size, Values<T>>, index: Size, ear
 
 // Whether this is the difference between two lists.
 pub spec fn Difference.leads(self, before: [T], after: [T]) -> Bool {
-  before.size == after.size and every index in 0..before.size {
-    if @at(index) is some(values) {
-      identical(values.before, before[index]) and identical(values.after, after[index])
-    } else {
-      identical(before[index], after[index])
+  @is_valid()
+    and before.size == after.size
+    and (every index in @indexes() { index < before.size })
+    and every index in 0..before.size {
+      if @at(index) is some(values) {
+        identical(values.before, before[index]) and identical(values.after, after[index])
+      } else {
+        identical(before[index], after[index])
+      }
     }
+}
+
+pub spec fn Difference.is_valid(self) -> Bool {
+  indexes = @indexes()
+  indexes.size == @size() and every at, index in indexes { not indexes[..at].has(index) }
+}
+
+pub spec fn Difference.indexes(self) -> [Size] {
+  match self {
+    :one(change) => [change.index]
+    :listed(changes) => changes.map(change => change.index)
+    :indexed(changes) => changes.value.keys()
   }
 }
 
 // One item's values, or none if this difference leaves it alone.
 pub spec fn Difference.at(self, index: Size) -> Values<T>? {
   match self {
-    :one(changed, values) => if changed == index { values } else { none }
-    :many(changes) => changes.get(index)
+    :one(change) => values_in([change], index)
+    :listed(changes) => values_in(changes, index)
+    :indexed(changes) => changes.value.get(index)
   }
+}
+
+spec fn values_in<T: Owned + Copy>(changes: [Change<T>], index: Size) -> Values<T>? {
+  found = try changes.first_where(change => change.index == index)
+  Values { before: found.before, after: found.after }
 }
 
 spec fn joined<T: Owned + Copy>(earlier: Values<T>?, later: Values<T>?) -> Values<T>? {
   first = earlier else return later
   last = later else return earlier
   Values { before: first.before, after: last.after }
-}
-
-spec fn flipped<T: Owned + Copy>(values: Values<T>?) -> Values<T>? {
-  Values { before, after } = try values
-  Values { before: after, after: before }
 }

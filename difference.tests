@@ -5,7 +5,7 @@ type Index = Int where 0 <= it < 4
 fn edited(edit items: [u8], edits: [(Index, u8)]) -> Difference<u8> {
   var difference = Difference<u8>.empty()
   for (index, after) in edits {
-    difference = difference.followed_by(:one(index, Values { before: items[index], after }))
+    difference = difference.followed_by(:one(Change { index, before: items[index], after }))
     items[index] = after
   }
 
@@ -13,7 +13,7 @@ fn edited(edit items: [u8], edits: [(Index, u8)]) -> Difference<u8> {
 }
 
 test "a single change can be applied and undone" {
-  difference: Difference<Text> = :one(1, Values { before: "b", after: "x" })
+  difference: Difference<Text> = :one(Change { index: 1, before: "b", after: "x" })
   var items: List<Text> = ["a", "b"]
   difference.apply(edit items)
   expect items == ["a", "x"]

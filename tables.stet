@@ -63,8 +63,8 @@ pub fn Table.compare<T: Owned + Copy + Equal>(
   before: Version,
   after: Version,
 ) -> List<CellChange<T>> fails versions.Error {
-  @store.compare(before, after).map(change => {
-    CellChange { cell: cell_at(change.index, @columns), before: change.before, after: change.after }
+  @store.compare_as(before, after, (index, from, to) => {
+    CellChange { cell: cell_at(index, @columns), before: from, after: to }
   })
 }
 

@@ -1,6 +1,7 @@
 // The family tree of a store's versions. It holds no items, only the difference between each
 // version and its parent.
 
+import ./comparison { Leg }
 import ./difference { Difference }
 
 // A node's position in the tree's list.
@@ -162,7 +163,7 @@ pub fn Tree.move_items(self, edit items: [T], start: Slot, end: Slot) -> Int {
     }
   }
 
-  for at, slot in reverse descent { @nodes[slot].difference.apply(edit items) }
+  for slot in reverse descent { @nodes[slot].difference.apply(edit items) }
 
   distance
 }
@@ -179,20 +180,22 @@ pub fn Tree.arrives_within(self, edit walk: Walk, limit: Int) -> Bool {
   walk.distance <= limit
 }
 
-// Joins the differences along the path from one version to another.
-pub fn Tree.difference_between(self, start: Slot, end: Slot) -> Difference<T> {
-  var up = start, down = end, ascent = Difference<T>.empty(), descent = Difference<T>.empty()
+// The differences that lead from one version to another, in order.
+pub fn Tree.path(self, start: Slot, end: Slot) -> List<Leg<T>> {
+  var up = start, down = end, ascent = List<Leg<T>>(), descent = List<Leg<T>>()
   while up != down {
     if @is_younger(up, down) {
-      ascent = ascent.followed_by(@nodes[up].difference.reversed())
+      ascent.push(Leg { difference: @nodes[up].difference, direction: :backward })
       up = @step_up(up)
     } else {
-      descent = @nodes[down].difference.followed_by(descent)
+      descent.push(Leg { difference: @nodes[down].difference, direction: :forward })
       down = @step_up(down)
     }
   }
 
-  ascent.followed_by(descent)
+  descent.reverse()
+  ascent.append(descent)
+  ascent
 }
 
 // The younger of two nodes can't be the other's ancestor, so the path between them goes through its

@@ -3,12 +3,14 @@
 
 pub module
 
+import ./change { Values }
+import ./comparison
 import ./copies { Copies }
-import ./difference { Difference, Values }
+import ./difference { Difference }
 import ./tree { Tree }
 
 pub type Version = tree.Version
-pub type Change<T: Owned + Copy> = difference.Change<T>
+pub type Change<T: Owned + Copy> = change.Change<T>
 
 pub type Error = released | out_of_range(Int)
 
@@ -127,7 +129,7 @@ pub fn Store.set(edit self, base: Version, index: Int, take value: T) -> Version
   }
 
   before = @get(base, index)
-  @branch(base, :one(index, Values { before, after: value }))
+  @branch(base, :one(Change { index, before, after: value }))
 }
 
 // Returns a new version that's like `base`, apart from each (index, value) in `edits`. If an index
@@ -151,7 +153,9 @@ pub fn Store.set_many(edit self, base: Version, edits: [(Int, T)]) -> Version fa
     changes[index] = Values { before: @copies.front_items()[index], after }
   }
 
-  @branch(base, :many(changes))
+  @branch(base, :listed(changes.map((index, values) => {
+    Change { index, before: values.before, after: values.after }
+  })))
 }
 
 // Lists the items that differ between two versions, in order of index. It only reads the
@@ -187,9 +191,19 @@ pub fn Store.compare<T: Owned + Copy + Equal>(
     every at in 1..result.size { result[at - 1].index < result[at].index }
   }
 
+  @compare_as(before, after, (index, from, to) => Change { index, before: from, after: to })
+}
+
+// Like `compare`, but lists `make(index, before, after)`, so that a Table needn't list them twice.
+internal fn Store.compare_as<T: Owned + Copy + Equal, R: Owned>(
+  self,
+  before: Version,
+  after: Version,
+  make: fn(Size, T, T) -> R,
+) -> List<R> fails Error {
   @check_held(before)
   @check_held(after)
-  @tree.difference_between(before.slot, after.slot).net_changes()
+  comparison.net_changes(@tree.path(before.slot, after.slot), make)
 }
 
 // Gives up a version, and collects whatever only it needed. Its handle is rejected from then on.
