@@ -2,6 +2,7 @@
 // applied in either direction, and to any number of copies.
 
 import ./change { Change, Direction, Side, Values, cross }
+import ./dense { Dense }
 
 // Two lists are joined by reading both. That's quicker than a Map unless one of them is this many
 // times the size of the other.
@@ -10,13 +11,18 @@ const lopsided_ratio = 64
 // A join looks items up in a table that stays in the processor's cache up to this size.
 const largest_list = 4096
 
-// Each form has an item at most once.
+// From one change in this many items, a bit for each item takes less room than an index for each
+// change.
+const dense_ratio = 32
+
 pub type Difference<T: Owned + Copy> =
   // Most versions change a single item, and this saves those from allocating.
   | one(Change<T>)
   | listed(List<Change<T>>)
   // This takes in a few changes at a time, without reading all that it has.
   | indexed(Box<Map<Size, Values<T>>>)
+  // So does this, when it has many.
+  | dense(Box<Dense<T>>)
 
 pub fn Difference.empty() -> Difference<T> {
   claim every index: Size { result.at(index) is none }
@@ -30,11 +36,12 @@ pub fn Difference.size(self) -> Size {
     :one(_) => 1
     :listed(changes) => changes.size
     :indexed(changes) => changes.value.size
+    :dense(changes) => changes.value.size
   }
 }
 
 // Calls `visit` with each change's index, the value that it goes from and the value that it goes
-// to.
+// to. A dense difference may take several steps for one item, and gives those in order.
 pub inline fn Difference.play(self, direction: Direction, visit: fn(Size, T, T)) {
   match self {
     :one(change) => cross(change.index, change.before, change.after, direction, visit)
@@ -44,6 +51,7 @@ pub inline fn Difference.play(self, direction: Direction, visit: fn(Size, T, T))
     :indexed(changes) => for index, values in changes.value {
       cross(index, values.before, values.after, direction, visit)
     }
+    :dense(changes) => changes.value.play(direction, visit)
   }
 }
 
@@ -71,7 +79,11 @@ pub fn Difference.undo(self, edit items: [T]) {
 
 // Joins this difference to the one that follows it, leaving one change for each item. It takes time
 // in proportion to the smaller of the two, so a long chain can be merged a link at a time.
-pub fn Difference.followed_by(take self, take later: Difference<T>) -> Difference<T> {
+pub fn Difference.followed_by(
+  take self,
+  take later: Difference<T>,
+  item_count: Size,
+) -> Difference<T> {
   tested claim if (old self).is_valid() and (old later).is_valid() {
     result.is_valid()
       and every index in (old self).indexes() + (old later).indexes() + result.indexes() {
@@ -79,16 +91,33 @@ pub fn Difference.followed_by(take self, take later: Difference<T>) -> Differenc
       }
   }
 
-  if @size() >= later.size() { @joined_to(later, :later) } else { later.joined_to(self, :earlier) }
+  if @size() >= later.size() { return @joined_to(later, :later, item_count) }
+  later.joined_to(self, :earlier, item_count)
 }
 
-fn Difference.joined_to(take self, take smaller: Difference<T>, side: Side) -> Difference<T> {
+fn Difference.joined_to(
+  take self,
+  take smaller: Difference<T>,
+  side: Side,
+  item_count: Size,
+) -> Difference<T> {
+  if smaller.size() == 0 { return self }
+
+  if self is :dense(_) or @size() > max(item_count / dense_ratio, lopsided_ratio) {
+    var changes = @into_dense(item_count)
+    smaller.play_outward(side, change => changes.value.add(change, side))
+    return :dense(changes)
+  }
+
   if self is :indexed(_) or @size() > min(lopsided_ratio * smaller.size(), largest_list) {
-    if smaller.size() == 0 { return self }
     var changes = @into_map()
-    smaller.play(:forward, (index, before, after) => {
-      edit values = changes.value.get_or_insert(index, Values { before, after })
-      if side is :earlier { values.before = before } else { values.after = after }
+    smaller.play_outward(side, change => {
+      edit values = changes.value.get_or_insert_by(change.index, () => Values {
+        before: change.before,
+        after: change.after,
+      })
+
+      if side is :earlier { values.before = change.before } else { values.after = change.after }
     })
 
     return :indexed(changes)
@@ -97,6 +126,14 @@ fn Difference.joined_to(take self, take smaller: Difference<T>, side: Side) -> D
   var changes = @into_list()
   merge(edit changes, smaller.into_list(), side)
   :listed(changes)
+}
+
+// Lists the changes of a difference that lies on one side of another, starting with the nearest.
+inline fn Difference.play_outward(self, side: Side, visit: fn(take Change<T>)) {
+  match side {
+    :earlier => @play(:backward, (index, after, before) => visit(Change { index, before, after }))
+    :later => @play(:forward, (index, before, after) => visit(Change { index, before, after }))
+  }
 }
 
 // Adds `others` to a list, by way of a hash table of their positions.
@@ -152,6 +189,17 @@ fn Difference.into_map(take self) -> Box<Map<Size, Values<T>>> {
   }
 }
 
+fn Difference.into_dense(take self, item_count: Size) -> Box<Dense<T>> {
+  match take self {
+    :dense(changes) => changes
+    other => {
+      var changes = Dense<T>.new(item_count)
+      other.play_outward(:later, change => changes.add(change, :later))
+      Box.of(changes)
+    }
+  }
+}
+
 // The claims above are written in terms of these definitions, which are never compiled.
 
 // Whether this is the difference between two lists.
@@ -169,6 +217,7 @@ pub spec fn Difference.leads(self, before: [T], after: [T]) -> Bool {
 }
 
 pub spec fn Difference.is_valid(self) -> Bool {
+  if self is :dense(changes) { return changes.value.is_valid() }
   indexes = @indexes()
   indexes.size == @size() and every at, index in indexes { not indexes[..at].has(index) }
 }
@@ -178,6 +227,7 @@ pub spec fn Difference.indexes(self) -> [Size] {
     :one(change) => [change.index]
     :listed(changes) => changes.map(change => change.index)
     :indexed(changes) => changes.value.keys()
+    :dense(changes) => changes.value.history().map(change => change.index)
   }
 }
 
@@ -187,12 +237,14 @@ pub spec fn Difference.at(self, index: Size) -> Values<T>? {
     :one(change) => values_in([change], index)
     :listed(changes) => values_in(changes, index)
     :indexed(changes) => changes.value.get(index)
+    :dense(changes) => values_in(changes.value.history(), index)
   }
 }
 
 spec fn values_in<T: Owned + Copy>(changes: [Change<T>], index: Size) -> Values<T>? {
-  found = try changes.first_where(change => change.index == index)
-  Values { before: found.before, after: found.after }
+  first = try changes.first_where(change => change.index == index)
+  last = try changes.last_where(change => change.index == index)
+  Values { before: first.before, after: last.after }
 }
 
 spec fn joined<T: Owned + Copy>(earlier: Values<T>?, later: Values<T>?) -> Values<T>? {

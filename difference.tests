@@ -1,3 +1,5 @@
+import random
+
 // With so few items, edits often overlap.
 type Index = Int where 0 <= it < 4
 
@@ -5,7 +7,8 @@ type Index = Int where 0 <= it < 4
 fn edited(edit items: [u8], edits: [(Index, u8)]) -> Difference<u8> {
   var difference = Difference<u8>.empty()
   for (index, after) in edits {
-    difference = difference.followed_by(:one(Change { index, before: items[index], after }))
+    difference =
+      difference.followed_by(:one(Change { index, before: items[index], after }), items.size)
     items[index] = after
   }
 
@@ -26,9 +29,47 @@ test "a joined difference does the work of both" (first: [(Index, u8)], second: 
   var end = copy start
   earlier = edited(edit end, first)
   later = edited(edit end, second)
-  joined = earlier.followed_by(later)
+  joined = earlier.followed_by(later, start.size)
   expect joined.size() == Set.of((first + second).map(((index, _)) => index)).size
 
+  var items = copy start
+  joined.apply(edit items)
+  expect items == end
+  joined.undo(edit items)
+  expect items == start
+}
+
+test "a difference does the same in every form, whichever side it grows on" {
+  item_count = each(100, 3000, 200_000)
+  var rng = random.new(1), end = List.filled(item_count, 0)
+  start = copy end
+
+  // Most steps are tiny, and a few are large enough to be indexed or dense themselves.
+  var steps = List<Difference<Int>>(), touched = Set<Int>()
+  for number in 0..60 {
+    var step = Difference<Int>.empty()
+    for _ in 0..if number % 10 == 0 { 150 } else { 3 } {
+      index = rng.below(min(item_count, 1000))
+      step = step.followed_by(:one(Change { index, before: end[index], after: number }), item_count)
+      end[index] = number
+      touched.add(index)
+    }
+
+    steps.push(step)
+  }
+
+  var joined = steps[30], first = 30, last = 30
+  while first > 0 or last < steps.size - 1 {
+    if first > 0 and (last == steps.size - 1 or rng.below(2) == 0) {
+      first -= 1
+      joined = steps[first].followed_by(joined, item_count)
+    } else {
+      last += 1
+      joined = joined.followed_by(steps[last], item_count)
+    }
+  }
+
+  expect joined.size() == touched.size and (joined is :dense(_)) == (item_count <= 3000)
   var items = copy start
   joined.apply(edit items)
   expect items == end

@@ -119,7 +119,7 @@ pub fn Tree.nearest_neighbor(self, slot: Slot) -> Slot? {
 }
 
 // Frees a node's slot. If it has a child, that takes its place in the tree.
-pub fn Tree.remove(edit self, slot: Slot) {
+pub fn Tree.remove(edit self, slot: Slot, item_count: Size) {
   require @can_remove(slot)
 
   claim every version: Version { @has(version) == (old self).has(version) }
@@ -136,7 +136,7 @@ pub fn Tree.remove(edit self, slot: Slot) {
 
     // A child that becomes the root has nothing to differ from.
     if parent is some(above) {
-      @nodes[child].difference = earlier.followed_by(later)
+      @nodes[child].difference = earlier.followed_by(later, item_count)
       @nodes[above].add_child(child)
     }
   }

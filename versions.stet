@@ -248,7 +248,7 @@ pub fn Store.change_count(self) -> Int { @tree.change_count() }
 fn Store.collect(edit self, slot: tree.Slot) {
   if not @tree.can_remove(slot) { return }
   @copies.vacate(@tree, slot)
-  @tree.remove(slot)
+  @tree.remove(slot, @size)
 }
 
 fn Store.branch(edit self, base: Version, take changes: Difference<T>) -> Version {
