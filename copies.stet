@@ -8,6 +8,9 @@ const short_move = 16
 // Going somewhere far and coming back isn't yet a pattern, but a third jump is.
 const free_jumps = 2
 
+// About this many items can be copied in the time that it takes to apply one change.
+const items_per_change = 4
+
 // The items of the version in `slot`.
 type RealCopy<T: Owned + Copy> { slot: Slot, items: List<T> }
 
@@ -15,29 +18,32 @@ type RealCopy<T: Owned + Copy> { slot: Slot, items: List<T> }
 type Jumps { count: Int = 0, distance: Int = 0 }
 
 pub type Copies<T: Owned + Copy> {
-  // These are in order of use, starting with the front.
-  all: List<RealCopy<T>>,
+  front: RealCopy<T>,
+  // The extra copies, starting with the one that was used last.
+  spares: List<RealCopy<T>> = [],
+  // This is false once the last version has gone, and the front's items with it.
+  has_front: Bool = true,
   pub readonly budget: Size,
   jumps: Jumps = Jumps {},
   pub readonly copies_made: Int = 0,
   pub readonly distance_moved: Int = 0,
 }
   // The extra copies are within the budget.
-  claim @all.size <= 1 + @budget
+  claim @spares.size <= @budget
 
 pub fn Copies.new(slot: Slot, take items: List<T>, budget: Size) -> Copies<T> {
-  Copies { all: [RealCopy { slot, items }], budget }
+  Copies { front: RealCopy { slot, items }, budget }
 }
 
-pub fn Copies.count(self) -> Size { @all.size }
+pub fn Copies.count(self) -> Size { Int(@has_front) + @spares.size }
 
-pub fn Copies.front_items(self) -> [T] { @all[0].items }
+pub fn Copies.front_items(self) -> [T] { @front.items }
 
-pub fn Copies.is_at_front(self, slot: Slot) -> Bool { @all.size > 0 and @all[0].slot == slot }
+pub fn Copies.is_at_front(self, slot: Slot) -> Bool { @front.slot == slot }
 
 // Drops the least recently used copies if they no longer fit.
 pub fn Copies.set_budget(edit self, budget: Size) {
-  @all.truncate(budget + 1)
+  @spares.truncate(budget)
   @budget = budget
 }
 
@@ -52,20 +58,25 @@ pub inline fn Copies.bring_to_front(edit self, tree: Tree<T>, slot: Slot) {
 pub fn Copies.advance_front(edit self, tree: Tree<T>, slot: Slot) {
   claim @is_at_front(slot)
 
-  _ = @move(tree, 0, slot)
+  @distance_moved += @front.move(tree, slot)
 }
 
 // Moves every copy off a node that's about to be removed.
-pub fn Copies.vacate(edit self, tree: Tree<T>, slot: Slot) {
-  claim every real in @all { real.slot != slot }
+pub inline fn Copies.vacate(edit self, tree: Tree<T>, slot: Slot) {
+  if @front.slot == slot or @spares.any(spare => spare.slot == slot) { @move_off(tree, slot) }
+}
 
+fn Copies.move_off(edit self, tree: Tree<T>, slot: Slot) {
   neighbor = tree.nearest_neighbor(slot) else {
-    @all.clear()
+    @front.items = []
+    @has_front = false
+    @spares.clear()
     return
   }
 
-  for at in 0..@all.size {
-    if @all[at].slot == slot { _ = @move(tree, at, neighbor) }
+  if @front.slot == slot { @distance_moved += @front.move(tree, neighbor) }
+  for edit spare in @spares {
+    if spare.slot == slot { @distance_moved += spare.move(tree, neighbor) }
   }
 }
 
@@ -73,14 +84,15 @@ fn Copies.switch_to(edit self, tree: Tree<T>, slot: Slot) {
   claim @is_at_front(slot)
 
   nearest = @find_nearest(tree, slot)
-  if @is_copy_due() and is_jump(tree, @all[nearest].slot, slot) {
-    @duplicate(nearest)
+  if @is_copy_due() and not tree.is_within(@slot_of(nearest), slot, short_move) {
+    @duplicate(tree, nearest)
     @jumps = Jumps {}
   } else {
     @promote(nearest)
   }
 
-  distance = @move(tree, 0, slot)
+  distance = @front.move(tree, slot)
+  @distance_moved += distance
   if distance > short_move {
     @jumps.count += 1
     @jumps.distance += distance
@@ -90,73 +102,85 @@ fn Copies.switch_to(edit self, tree: Tree<T>, slot: Slot) {
 // A copy waits until the jumps have written as many items as it would. So even if it's never used,
 // copying at most doubles the work.
 fn Copies.is_copy_due(self) -> Bool {
-  @jumps.count >= free_jumps and @jumps.distance >= @front_items().size
+  @jumps.count >= free_jumps and @jumps.distance >= @front.items.size
 }
 
-fn is_jump<T: Owned + Copy>(tree: Tree<T>, start: Slot, end: Slot) -> Bool {
-  var walk = Walk.new(start, end)
-  not tree.arrives_within(edit walk, short_move)
+// A copy's rank is its place in order of use, so the front's is 0.
+fn Copies.slot_of(self, rank: Size) -> Slot {
+  if rank == 0 { @front.slot } else { @spares[rank - 1].slot }
 }
 
 // Measures from every copy side by side, so that a distant one costs no more than the nearest.
 fn Copies.find_nearest(self, tree: Tree<T>, slot: Slot) -> Size {
-  if @all.size == 1 { return 0 }
-  if @all.find_where(real => real.slot == slot) is some(at) { return at }
+  if @spares.is_empty() { return 0 }
+  if @spares.find_where(spare => spare.slot == slot) is some(at) { return at + 1 }
 
-  var walks = @all.map(real => Walk.new(real.slot, slot)), limit = short_move
+  var walks = List.filled_by(1 + @spares.size, rank => Walk.new(@slot_of(rank), slot))
+  var limit = short_move
   loop {
     var nearest: Size? = none
-    for at in 0..walks.size {
-      if tree.arrives_within(edit walks[at], limit) {
-        nearest = at
-        limit = walks[at].distance - 1
+    for rank in 0..walks.size {
+      if tree.arrives_within(edit walks[rank], limit) {
+        nearest = rank
+        limit = walks[rank].distance - 1
       }
     }
 
-    if nearest is some(at) { return at }
+    if nearest is some(rank) { return rank }
     limit += limit / 2
   }
 }
 
 // Puts a duplicate of one copy at the front. If the budget is spent, the least recently used copy
-// is dropped first, so that one which was left at an idle version is put back to work.
-fn Copies.duplicate(edit self, at: Size) {
-  // The one to drop would be this very copy.
-  if at == @budget { return @promote(at) }
+// makes way, so that one which was left at an idle version is put back to work.
+fn Copies.duplicate(edit self, tree: Tree<T>, rank: Size) {
+  // The one to make way would be this very copy.
+  if rank == @budget { return @promote(rank) }
 
-  @all.truncate(@budget)
-  @all.insert(0, copy @all[at])
   @copies_made += 1
+  slot = @slot_of(rank)
+  if @spares.size == @budget {
+    // Unless that one is far away, it's quicker to bring it here than to copy every item.
+    if tree.is_within(@slot_of(@budget), slot, @front.items.size / items_per_change) {
+      @promote(@budget)
+      _ = @front.move(tree, slot)
+      return
+    }
+
+    @spares.truncate(@budget - 1)
+  }
+
+  twin = if rank == 0 { copy @front } else { copy @spares[rank - 1] }
+  @spares.insert(0, replace(edit @front, twin))
 }
 
-fn Copies.promote(edit self, at: Size) {
-  if at > 0 { @all.insert(0, @all.remove(at)) }
+fn Copies.promote(edit self, rank: Size) {
+  for at in 0..rank { swap(edit @front, edit @spares[at]) }
 }
 
 // Returns how far the copy went.
-fn Copies.move(edit self, tree: Tree<T>, at: Size, slot: Slot) -> Int {
-  edit real = @all[at]
-  distance = tree.move_items(edit real.items, real.slot, slot)
-  real.slot = slot
-  @distance_moved += distance
-  distance
+fn RealCopy.move(edit self, tree: Tree<T>, slot: Slot) -> Int {
+  tree.move_items(edit @items, replace(edit @slot, slot), slot)
 }
 
 // The rest is only used by claims.
 
 // The items that the front copy would have, if it were moved to a node.
 pub fn Copies.items_at(self, tree: Tree<T>, slot: Slot) -> List<T> {
-  var items = copy @front_items()
-  _ = tree.move_items(edit items, @all[0].slot, slot)
+  var items = copy @front.items
+  _ = tree.move_items(edit items, @front.slot, slot)
   items
 }
 
 // Whether every copy has its own node's items, and each difference leads from the parent's items to
 // the child's.
 pub spec fn Copies.agree_with(self, tree: Tree<T>, size: Size) -> Bool {
-  if @count() == 0 { return tree.node_count() == 0 }
-  (every real in @all { tree.is_used(real.slot) and real.items.size == size })
-    and (every real in @all { identical(real.items, @items_at(tree, real.slot)) })
+  if not @has_front { return tree.node_count() == 0 and @spares.is_empty() }
+  tree.is_used(@front.slot)
+    and @front.items.size == size
+    and (every spare in @spares {
+      tree.is_used(spare.slot) and identical(spare.items, @items_at(tree, spare.slot))
+    })
     and every slot in 0..tree.slot_count() {
       if tree.is_used(slot) and tree.parent(slot) is some(parent) {
         tree.difference(slot).leads(@items_at(tree, parent), @items_at(tree, slot))

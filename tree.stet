@@ -168,6 +168,12 @@ pub fn Tree.move_items(self, edit items: [T], start: Slot, end: Slot) -> Int {
   distance
 }
 
+// Whether the path between two nodes is no longer than `limit`.
+pub fn Tree.is_within(self, start: Slot, end: Slot, limit: Int) -> Bool {
+  var walk = Walk.new(start, end)
+  @arrives_within(edit walk, limit)
+}
+
 // Whether a walk's whole path is no longer than `limit`. It only goes as far as it must to tell,
 // and can carry on from there with a higher limit.
 pub fn Tree.arrives_within(self, edit walk: Walk, limit: Int) -> Bool {

@@ -30,7 +30,7 @@ pub data Usage {
   budget: Size,
   // How many real copies there are now, including the front.
   real_copies: Size,
-  // How many times all the items have been copied.
+  // How many times a copy has been left behind, whether it was new or was taken from elsewhere.
   copies_made: Int,
   // How many changes have been applied or undone, counting a version with none as one.
   distance_moved: Int,
