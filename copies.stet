@@ -25,6 +25,8 @@ pub type Copies<T: Owned + Copy> {
   has_front: Bool = true,
   pub readonly budget: Size,
   jumps: Jumps = Jumps {},
+  // No spare is nearer to the front than this.
+  clearance: Int = 0,
   pub readonly copies_made: Int = 0,
   pub readonly distance_moved: Int = 0,
 }
@@ -38,6 +40,8 @@ pub fn Copies.new(slot: Slot, take items: List<T>, budget: Size) -> Copies<T> {
 pub fn Copies.count(self) -> Size { Int(@has_front) + @spares.size }
 
 pub fn Copies.front_items(self) -> [T] { @front.items }
+
+pub fn Copies.front_slot(self) -> Slot { @front.slot }
 
 pub fn Copies.is_at_front(self, slot: Slot) -> Bool { @front.slot == slot }
 
@@ -58,11 +62,23 @@ pub inline fn Copies.bring_to_front(edit self, tree: Tree<T>, slot: Slot) {
 pub fn Copies.advance_front(edit self, tree: Tree<T>, slot: Slot) {
   claim @is_at_front(slot)
 
-  @distance_moved += @front.move(tree, slot)
+  tree.difference(slot).apply(edit @front.items)
+  @front.slot = slot
+  @distance_moved += tree.distance_to_parent(slot)
+  @clearance = 0
 }
+
+// Whether the front, if it had gone this far, would surely be the nearest copy to where it is now.
+pub fn Copies.would_come_back(self, distance: Size) -> Bool {
+  distance <= @clearance or @spares.is_empty()
+}
+
+// Counts a move there and back, which the front's items were spared.
+pub fn Copies.count_round_trip(edit self, distance: Size) { @distance_moved += 2 * distance }
 
 // Moves every copy off a node that's about to be removed.
 pub inline fn Copies.vacate(edit self, tree: Tree<T>, slot: Slot) {
+  @clearance = 0
   if @front.slot == slot or @spares.any(spare => spare.slot == slot) { @move_off(tree, slot) }
 }
 
@@ -93,6 +109,7 @@ fn Copies.switch_to(edit self, tree: Tree<T>, slot: Slot) {
 
   distance = @front.move(tree, slot)
   @distance_moved += distance
+  @clearance = distance
   if distance > short_move {
     @jumps.count += 1
     @jumps.distance += distance

@@ -32,7 +32,8 @@ pub fn Table.original(self) -> Version { @store.original() }
 pub fn Table.has(self, version: Version) -> Bool { @store.has(version) }
 
 // Brings a version to the front, and reads one cell.
-pub fn Table.get(edit self, version: Version, cell: Cell) -> T fails versions.Error | NoSuchCell {
+pub inline fn Table.get(edit self, version: Version, cell: Cell) -> T
+    fails versions.Error | NoSuchCell {
   @store.get(version, @index_of(cell))
 }
 
@@ -54,7 +55,9 @@ pub fn Table.set(edit self, base: Version, cell: Cell, take value: T) -> Version
 // Returns a new version that's like `base`, apart from each (cell, value) in `edits`.
 pub fn Table.set_many(edit self, base: Version, edits: [(Cell, T)]) -> Version
     fails versions.Error | NoSuchCell {
-  @store.set_many(base, edits.map(((cell, value)) => (@index_of(cell), value)))
+  for (cell, _) in edits { _ = @index_of(cell) }
+  columns = @columns
+  @store.set_each(base, edits, cell => cell.row * columns + cell.column)
 }
 
 // Lists the cells that differ between two versions, in order of row and then column.

@@ -65,9 +65,25 @@ pub fn Tree.has(self, version: Version) -> Bool {
   @nodes.get(version.slot) is some(node) and node.serial == version.serial and node.state is :held
 }
 
+// The handle to a node's version, unless that's been released.
+pub fn Tree.held_version(self, slot: Slot) -> Version? {
+  node = @nodes[slot]
+  if node.state is :held { Version { slot, serial: node.serial } } else { none }
+}
+
+// The handle that `add` will return next, if the tree doesn't change first.
+pub fn Tree.next_version(self) -> Version {
+  Version { slot: @vacant.last() else @nodes.size, serial: @next_serial }
+}
+
+// Uses up that handle, without adding a node for it.
+pub fn Tree.skip_version(edit self) { @next_serial += 1 }
+
 pub fn Tree.parent(self, slot: Slot) -> Slot? { @nodes[slot].parent }
 
 pub fn Tree.difference(self, slot: Slot) -> read Difference<T> { @nodes[slot].difference }
+
+pub fn Tree.distance_to_parent(self, slot: Slot) -> Size { @nodes[slot].distance_to_parent() }
 
 pub fn Tree.slot_count(self) -> Size { @nodes.size }
 

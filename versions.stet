@@ -3,10 +3,13 @@
 
 pub module
 
+import hint
+
 import ./change { Values }
-import ./comparison
+import ./comparison { Leg }
 import ./copies { Copies }
 import ./difference { Difference }
+import ./draft { Draft }
 import ./tree { Tree }
 
 pub type Version = tree.Version
@@ -40,12 +43,22 @@ pub data Usage {
 pub unique type Store<T: Owned + Copy> {
   tree: Tree<T>,
   copies: Copies<T>,
+  // The frontmost version, unless that's been released.
+  front: Version? = tree.original,
+  // While this is open, it's the frontmost version. That has no node yet, and the front copy has
+  // stayed at its base.
+  draft: Draft<T> = Draft.new(),
   // The number of items, which is the same in every version.
   pub readonly size: Size,
   // The number of versions that haven't been released.
   pub readonly version_count: Size = 1,
 }
   tested claim @copies.agree_with(@tree, @size)
+  claim if @draft.base is some(base) {
+    @front == @tree.next_version() and @tree.has(base) and @copies.is_at_front(base.slot)
+  } else {
+    if @front is some(version) { @tree.has(version) and @copies.is_at_front(version.slot) }
+  }
   // A version is held until it's released.
   claim every pub method except [release] {
     every version: Version {
@@ -76,15 +89,13 @@ pub fn Store.new(take items: List<T>, budget: Size = 1) -> Store<T> {
 pub fn Store.original(self) -> Version { tree.original }
 
 // Whether a handle can still be used, which it can until it's released.
-pub fn Store.has(self, version: Version) -> Bool { @tree.has(version) }
+pub fn Store.has(self, version: Version) -> Bool { @front == version or @tree.has(version) }
 
 // Whether a version is the frontmost one, which can be read in constant time.
-pub fn Store.is_at_front(self, version: Version) -> Bool {
-  @has(version) and @copies.is_at_front(version.slot)
-}
+pub fn Store.is_at_front(self, version: Version) -> Bool { @front == version }
 
 // Brings a version to the front, and reads one item.
-pub fn Store.get(edit self, version: Version, index: Int) -> T fails Error {
+pub inline fn Store.get(edit self, version: Version, index: Int) -> T fails Error {
   claim succeeds == ((old self).has(version) and 0 <= index < @size)
   claim if succeeds { @is_at_front(version) }
   tested claim if succeeds { identical(result, (old self).contents(version)[index]) }
@@ -92,10 +103,20 @@ pub fn Store.get(edit self, version: Version, index: Int) -> T fails Error {
   // Reading the front moves nothing, and spends no copy.
   claim if (old self).is_at_front(version) { identical(@copies, old @copies) }
 
+  items = @copies.front_items()
+  if @front == version and 0 <= index < items.size and not @draft.may_have(index) {
+    return items[index]
+  }
+
+  @get_slowly(version, index)
+}
+
+fn Store.get_slowly(edit self, version: Version, index: Int) -> T fails Error {
+  hint.no_inline()
   @check_held(version)
   @check_index(index)
-  @copies.bring_to_front(@tree, version.slot)
-  @copies.front_items()[index]
+  if @front != version { @bring_to_front(version) }
+  if @draft.find(index) is some(at) { @draft.edits[at].value } else { @copies.front_items()[index] }
 }
 
 // Brings a version to the front, and lends all of its items to `use` without copying them.
@@ -105,7 +126,7 @@ pub fn Store.view<T: Owned + Copy, R: Owned, E>(
   use: fn([T]) -> R fails E,
 ) -> R fails Error | E {
   @check_held(version)
-  @copies.bring_to_front(@tree, version.slot)
+  if @front != version or @draft.is_open() { @bring_to_front(version) }
   use(@copies.front_items())
 }
 
@@ -128,8 +149,11 @@ pub fn Store.set(edit self, base: Version, index: Int, take value: T) -> Version
     identical(@contents(result), (old self).contents(base).with_item_at(index, old value))
   }
 
-  before = @get(base, index)
-  @branch(base, :one(Change { index, before, after: value }))
+  @check_held(base)
+  @check_index(index)
+  version = @open_draft(base)
+  @edit_draft(index, value)
+  version
 }
 
 // Returns a new version that's like `base`, apart from each (index, value) in `edits`. If an index
@@ -146,16 +170,31 @@ pub fn Store.set_many(edit self, base: Version, edits: [(Int, T)]) -> Version fa
 
   @check_held(base)
   for (index, _) in edits { @check_index(index) }
-  @copies.bring_to_front(@tree, base.slot)
+  @set_each(base, edits, index => index)
+}
 
+// Like `set_many`, for edits whose indexes are known to be in range, but have to be worked out.
+internal inline fn Store.set_each<T: Owned + Copy, Place: Owned>(
+  edit self,
+  base: Version,
+  edits: [(Place, T)],
+  index_of: fn(Place) -> Size,
+) -> Version fails Error {
+  @check_held(base)
+  if edits.size <= draft.max_edits {
+    version = @open_draft(base)
+    for (place, value) in edits { @edit_draft(index_of(place), value) }
+    return version
+  }
+
+  @bring_to_front(base)
   var changes = Map<Size, Values<T>>()
-  for at, (index, after) in edits {
+  for (place, after) in edits {
+    index = index_of(place)
     changes[index] = Values { before: @copies.front_items()[index], after }
   }
 
-  @branch(base, :listed(changes.map((index, values) => {
-    Change { index, before: values.before, after: values.after }
-  })))
+  @branch(base, :indexed(Box.of(changes)))
 }
 
 // Lists the items that differ between two versions, in order of index. It only reads the
@@ -203,7 +242,20 @@ internal fn Store.compare_as<T: Owned + Copy + Equal, R: Owned>(
 ) -> List<R> fails Error {
   @check_held(before)
   @check_held(after)
-  comparison.net_changes(@tree.path(before.slot, after.slot), make)
+  if before == after { return [] }
+  base = @draft.base else return comparison.net_changes(@tree.path(before.slot, after.slot), make)
+
+  // A draft isn't in the tree, so a path that starts or ends there has one more leg.
+  drafted = @draft.difference_from(@copies.front_items())
+  (start, end) =
+    (if @front == before { base } else { before }, if @front == after { base } else { after })
+  var path = @tree.path(start.slot, end.slot)
+  if @front == before {
+    path.insert(0, Leg { difference: drafted, direction: :backward })
+  }
+
+  if @front == after { path.push(Leg { difference: drafted, direction: :forward }) }
+  comparison.net_changes(path, make)
 }
 
 // Gives up a version, and collects whatever only it needed. Its handle is rejected from then on.
@@ -212,15 +264,9 @@ pub fn Store.release(edit self, version: Version) fails Error {
   claim if succeeds { @was_released(version) }
   claim every other: Version { other == version or @has(other) == (old self).has(other) }
 
-  @check_held(version)
-  parent = @tree.parent(version.slot)
-  @tree.release(version.slot)
-  @version_count -= 1
-  @collect(version.slot)
+  if @front == version and @draft.is_open() { @discard_draft() } else { @release_node(version) }
 
-  // A released parent may now be down to one child. That child takes its place, so nothing further
-  // up is affected.
-  if parent is some(slot) { @collect(slot) }
+  @version_count -= 1
 }
 
 // Changes how many extra copies the store may hold, and drops any that no longer fit.
@@ -234,30 +280,106 @@ pub fn Store.usage(self) -> Usage {
   claim result.real_copies <= 1 + result.budget
 
   Usage {
-    versions_kept: @tree.node_count(),
+    versions_kept: @tree.node_count() + Int(@draft.is_open()),
     budget: @copies.budget,
     real_copies: @copies.count(),
     copies_made: @copies.copies_made,
-    distance_moved: @copies.distance_moved,
+    distance_moved: @copies.distance_moved + if @draft.is_open() { @draft.distance() } else { 0 },
   }
 }
 
 // How many changed items the store is keeping track of. This looks at every slot.
-pub fn Store.change_count(self) -> Int { @tree.change_count() }
+pub fn Store.change_count(self) -> Int { @tree.change_count() + @draft.edits.size }
 
-fn Store.collect(edit self, slot: tree.Slot) {
-  if not @tree.can_remove(slot) { return }
-  @copies.vacate(@tree, slot)
-  @tree.remove(slot, @size)
+// Leaves the front copy at a version, with no draft.
+fn Store.bring_to_front(edit self, version: Version) {
+  proved require @has(version)
+
+  hint.no_inline()
+  @settle_draft()
+  @copies.bring_to_front(@tree, version.slot)
+  @front = version
 }
 
+// Makes a new frontmost version, which has no edits yet.
+inline fn Store.open_draft(edit self, base: Version) -> Version {
+  proved require @has(base)
+
+  if @draft.base == base and @copies.would_come_back(@draft.distance()) {
+    // The last draft is this one's sibling, so the front copy can stay where it is.
+    @copies.count_round_trip(@draft.distance())
+    _ = @tree.add(base.slot, @draft.difference_from(@copies.front_items()))
+    @draft.close()
+  } else if @draft.is_open() or @front != base {
+    @bring_to_front(base)
+  }
+
+  version = @tree.next_version()
+  @draft.open(base)
+  @front = version
+  @version_count += 1
+  version
+}
+
+inline fn Store.edit_draft(edit self, index: Size, take value: T) {
+  proved require @draft.is_open() and index < @size
+
+  // If the version lasts, the old value will be needed.
+  @copies.front_items().prefetch(index)
+  @draft.put(index, value)
+}
+
+// Gives any draft a node, and moves the front copy there.
+inline fn Store.settle_draft(edit self) {
+  base = @draft.base else return
+  version = @tree.add(base.slot, @draft.difference_from(@copies.front_items()))
+  @copies.advance_front(@tree, version.slot)
+  @draft.close()
+}
+
+inline fn Store.discard_draft(edit self) {
+  proved require @draft.is_open()
+
+  @copies.count_round_trip(@draft.distance())
+  @tree.skip_version()
+  @front = @draft.base
+  @draft.close()
+}
+
+// Makes a version that's too large to be drafted.
 fn Store.branch(edit self, base: Version, take changes: Difference<T>) -> Version {
-  proved require @has(base) and @copies.is_at_front(base.slot)
+  proved require @front == base and not @draft.is_open()
 
   version = @tree.add(base.slot, changes)
-  @version_count += 1
   @copies.advance_front(@tree, version.slot)
+  @front = version
+  @version_count += 1
   version
+}
+
+fn Store.release_node(edit self, version: Version) fails Error {
+  hint.no_inline()
+  @check_held(version)
+  @settle_draft()
+  parent = @tree.parent(version.slot)
+  @tree.release(version.slot)
+  collect(edit @tree, edit @copies, version.slot, @size)
+
+  // A released parent may now be down to one child. That child takes its place, so nothing further
+  // up is affected.
+  if parent is some(slot) { collect(edit @tree, edit @copies, slot, @size) }
+  @front = @tree.held_version(@copies.front_slot())
+}
+
+inline fn collect<T: Owned + Copy>(
+  edit family: Tree<T>,
+  edit real: Copies<T>,
+  slot: tree.Slot,
+  size: Size,
+) {
+  if not family.can_remove(slot) { return }
+  real.vacate(family, slot)
+  family.remove(slot, size)
 }
 
 fn Store.check_held(self, version: Version) fails Error {
@@ -277,7 +399,9 @@ pub spec fn Store.was_released(self, version: Version) -> Bool {
 
 // The items of a version that's held.
 pub spec fn Store.contents(self, version: Version) -> [T] {
-  if @has(version) { @copies.items_at(@tree, version.slot) } else { [] }
+  if not @has(version) { return [] }
+  if @front != version { return @copies.items_at(@tree, version.slot) }
+  edited(@copies.front_items(), @draft.edits.map(drafted => (Int(drafted.index), drafted.value)))
 }
 
 // A list after each (index, value) has been written to it in turn.

@@ -121,3 +121,32 @@ test "floats read back exactly, and a NaN that was left alone isn't a difference
   expect store.get(negative, 0).bits() == 1 << 63
   expect store.compare(store.original(), negative).is_empty()
 }
+
+test "a new version reads, compares and reports the same before it has a node as after" {
+  var store = Store.new(List.filled(3000, 0))
+  base = store.original()
+
+  // The first three of these share a mark.
+  next = store.set_many(base, [(5, 1), (1029, 2), (5, 3), (6, 0)])
+  if each(false, true) { _ = store.to_list(next) }
+
+  expect [5, 1029, 2053, 6].map(index => store.get(next, index)) == [3, 2, 0, 0]
+  expect store.compare(base, next).map(change => change.after) == [3, 2]
+  expect store.compare(next, base).map(change => change.before) == [3, 2]
+  expect store.compare(next, next).is_empty()
+  expect store.is_at_front(next) and store.change_count() == 3
+  expect store.usage().versions_kept == 2 and store.usage().distance_moved == 3
+
+  store.release(next)
+  expect store.is_at_front(base) and not store.has(next) and store.get(base, 5) == 0
+  expect store.usage().versions_kept == 1 and store.usage().distance_moved == 6
+  expect store.set(base, 5, 1) != next
+}
+
+test "a call that fails leaves the newest version as it was" {
+  var store = Store<Int>.new([1, 2])
+  next = store.set(store.original(), 0, 7)
+  expect store.set_many(store.original(), [(1, 8), (2, 9)]) fails :out_of_range(2)
+  expect store.get(next, 2) fails :out_of_range(2)
+  expect store.is_at_front(next) and store.to_list(next) == [7, 2]
+}

@@ -1,0 +1,69 @@
+// The edits of the newest version, until it's known whether that version will last. Most of a
+// planner's attempts are read and then released, and this way those never write to a real copy, or
+// wait for the old values to come from memory.
+
+import ./change { Change }
+import ./difference { Difference }
+import ./tree { Version }
+
+// A read may have to search all the edits, so a version with more than this isn't drafted.
+pub const max_edits = 16
+
+// A read of an item that wasn't edited seldom has to search at all, with this many marks.
+const mark_count = 1024
+
+pub data Edit<T: Owned + Copy> { index: Size, value: T }
+
+pub type Draft<T: Owned + Copy> {
+  // The version that it was made from, or none if there's no draft now.
+  pub readonly base: Version? = none,
+  // No two of these have the same index.
+  pub readonly edits: List<Edit<T>> = [],
+  // An edit sets its index's mark to `stamp`, so a new stamp clears them all. Stamps come round
+  // again, but an old mark only costs a search.
+  marks: [u16; mark_count] = [0; mark_count],
+  stamp: u16 = 1,
+}
+  claim @base is not none or @edits.is_empty()
+  claim every each_edit in @edits { @marks[each_edit.index % mark_count] == @stamp }
+
+pub fn Draft.new() -> Draft<T> { Draft {} }
+
+pub fn Draft.is_open(self) -> Bool { @base is not none }
+
+pub fn Draft.open(edit self, base: Version) { @base = base }
+
+// If this is false, the item wasn't edited.
+pub inline fn Draft.may_have(self, index: Size) -> Bool { @marks[index % mark_count] == @stamp }
+
+pub fn Draft.find(self, index: Size) -> Size? { @edits.find_where(other => other.index == index) }
+
+pub inline fn Draft.put(edit self, index: Size, take value: T) {
+  proved require @is_open()
+
+  if @may_have(index) and @find(index) is some(at) {
+    @edits[at].value = value
+  } else {
+    @marks[index % mark_count] = @stamp
+    @edits.push(Edit { index, value })
+  }
+}
+
+pub fn Draft.close(edit self) {
+  @base = none
+  @edits.clear()
+  @stamp = @stamp +% 1
+}
+
+// How far this version is from its base. Even one with no edits is a step away.
+pub fn Draft.distance(self) -> Size { max(@edits.size, 1) }
+
+// What the edits do to these items.
+pub inline fn Draft.difference_from(self, items: [T]) -> Difference<T> {
+  if @edits.size == 1 { return :one(@edits[0].applied_to(items)) }
+  :listed(@edits.map(each_edit => each_edit.applied_to(items)))
+}
+
+inline fn Edit.applied_to(self, items: [T]) -> Change<T> {
+  Change { index: @index, before: items[@index], after: @value }
+}
