@@ -18,7 +18,7 @@ pub type Table<T: Owned + Copy> {
   pub readonly store: Store<T>,
   pub readonly rows: Size,
   pub readonly columns: Size,
-}
+} where rows * columns == store.size
 
 // Makes a table whose only version, `original()`, has `value_of(cell)` in each cell. `budget` is
 // how many extra copies of the table it may hold.

@@ -108,6 +108,7 @@ pub inline fn Store.get(edit self, version: Version, index: Int) -> T fails Erro
     return items[index]
   }
 
+  hint.cold_path()
   @get_slowly(version, index)
 }
 
