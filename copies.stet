@@ -133,19 +133,24 @@ fn Copies.find_nearest(self, tree: Tree<T>, slot: Slot) -> Size {
   if @spares.find_where(spare => spare.slot == slot) is some(at) { return at + 1 }
 
   var walks = List.filled_by(1 + @spares.size, rank => Walk.new(@slot_of(rank), slot))
-  var limit = short_move
-  loop {
-    var nearest: Size? = none
-    for rank in 0..walks.size {
-      if tree.arrives_within(edit walks[rank], limit) {
-        nearest = rank
-        limit = walks[rank].distance - 1
-      }
+  var limit = Int.max_value()
+  while limit == Int.max_value() {
+    for edit walk in walks {
+      tree.step(edit walk)
+      if walk.has_arrived() { limit = min(limit, walk.distance) }
     }
-
-    if nearest is some(rank) { return rank }
-    limit += limit / 2
   }
+
+  // The first to arrive took the fewest steps, but another may cross fewer changes.
+  var nearest: Size = 0
+  for rank in 0..walks.size {
+    if tree.arrives_within(edit walks[rank], limit) {
+      nearest = rank
+      limit = walks[rank].distance - 1
+    }
+  }
+
+  nearest
 }
 
 // Puts a duplicate of one copy at the front. If the budget is spent, the least recently used copy

@@ -8,6 +8,10 @@ import ./dense { Dense }
 // times the size of the other.
 const lopsided_ratio = 64
 
+// A list is quicker to apply than a Map, so a Map goes back to being one in a join that's this
+// even.
+const unindexing_ratio = 8
+
 // A join looks items up in a table that stays in the processor's cache up to this size.
 const largest_list = 4096
 
@@ -109,7 +113,8 @@ fn Difference.joined_to(
     return :dense(changes)
   }
 
-  if self is :indexed(_) or @size() > min(lopsided_ratio * smaller.size(), largest_list) {
+  ratio = if self is :indexed(_) { unindexing_ratio } else { lopsided_ratio }
+  if @size() > min(ratio * smaller.size(), largest_list) {
     var changes = @into_map()
     smaller.play_outward(side, change => {
       edit values = changes.value.get_or_insert_by(change.index, () => Values {

@@ -4,6 +4,9 @@
 import ./comparison { Leg }
 import ./difference { Difference }
 
+// Making room for this many steps at once saves most moves from growing their list.
+const usual_descent = 32
+
 // A node's position in the tree's list.
 pub type Slot = Size
 
@@ -51,6 +54,8 @@ pub type Walk { one_end: Slot, other_end: Slot, pub readonly distance: Int = 0 }
 
 pub fn Walk.new(start: Slot, end: Slot) -> Walk { Walk { one_end: start, other_end: end } }
 
+pub fn Walk.has_arrived(self) -> Bool { @one_end == @other_end }
+
 // The only version in a new tree.
 pub const original: Version = Version { slot: 0, serial: 0 }
 
@@ -78,6 +83,9 @@ pub fn Tree.next_version(self) -> Version {
 
 // Uses up that handle, without adding a node for it.
 pub fn Tree.skip_version(edit self) { @next_serial += 1 }
+
+// Starts to load the node that `add` will overwrite.
+pub fn Tree.prefetch_next(self) { @nodes.prefetch(@vacant.last() else 0) }
 
 pub fn Tree.parent(self, slot: Slot) -> Slot? { @nodes[slot].parent }
 
@@ -173,6 +181,7 @@ pub fn Tree.move_items(self, edit items: [T], start: Slot, end: Slot) -> Int {
       distance += @nodes[up].distance_to_parent()
       up = @step_up(up)
     } else {
+      if descent.is_empty() { descent.reserve(usual_descent) }
       descent.push(down)
       distance += @nodes[down].distance_to_parent()
       down = @step_up(down)
@@ -193,13 +202,15 @@ pub fn Tree.is_within(self, start: Slot, end: Slot, limit: Int) -> Bool {
 // Whether a walk's whole path is no longer than `limit`. It only goes as far as it must to tell,
 // and can carry on from there with a higher limit.
 pub fn Tree.arrives_within(self, edit walk: Walk, limit: Int) -> Bool {
-  while walk.one_end != walk.other_end and walk.distance <= limit {
-    if @is_younger(walk.other_end, walk.one_end) { swap(edit walk.one_end, edit walk.other_end) }
-    walk.distance += @nodes[walk.one_end].distance_to_parent()
-    walk.one_end = @step_up(walk.one_end)
-  }
-
+  while not walk.has_arrived() and walk.distance <= limit { @step(edit walk) }
   walk.distance <= limit
+}
+
+// Takes a walk that hasn't arrived across one more difference.
+pub inline fn Tree.step(self, edit walk: Walk) {
+  if @is_younger(walk.other_end, walk.one_end) { swap(edit walk.one_end, edit walk.other_end) }
+  walk.distance += @nodes[walk.one_end].distance_to_parent()
+  walk.one_end = @step_up(walk.one_end)
 }
 
 // The differences that lead from one version to another, in order.

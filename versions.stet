@@ -316,6 +316,7 @@ inline fn Store.open_draft(edit self, base: Version) -> Version {
   }
 
   version = @tree.next_version()
+  @tree.prefetch_next()
   @draft.open(base)
   @front = version
   @version_count += 1
