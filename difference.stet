@@ -114,7 +114,8 @@ fn Difference.joined_to(
   }
 
   ratio = if self is :indexed(_) { unindexing_ratio } else { lopsided_ratio }
-  if @size() > min(ratio * smaller.size(), largest_list) {
+  are_both_indexed = self is :indexed(_) and smaller is :indexed(_)
+  if are_both_indexed or @size() > min(ratio * smaller.size(), largest_list) {
     var changes = @into_map()
     smaller.play_outward(side, change => {
       edit values = changes.value.get_or_insert_by(change.index, () => Values {
@@ -129,7 +130,11 @@ fn Difference.joined_to(
   }
 
   var changes = @into_list()
-  merge(edit changes, smaller.into_list(), side)
+  match take smaller {
+    :one(change) => merge_one(edit changes, change, side)
+    others => merge(edit changes, others.into_list(), side)
+  }
+
   :listed(changes)
 }
 
@@ -139,6 +144,12 @@ inline fn Difference.play_outward(self, side: Side, visit: fn(take Change<T>)) {
     :earlier => @play(:backward, (index, after, before) => visit(Change { index, before, after }))
     :later => @play(:forward, (index, before, after) => visit(Change { index, before, after }))
   }
+}
+
+fn merge_one<T: Owned + Copy>(edit changes: List<Change<T>>, take other: Change<T>, side: Side) {
+  edit shared =
+    changes.first_where(change => change.index == other.index) else return changes.push(other)
+  if side is :earlier { shared.before = other.before } else { shared.after = other.after }
 }
 
 // Adds `others` to a list, by way of a hash table of their positions.
