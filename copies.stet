@@ -23,6 +23,7 @@ pub type Copies<T: Owned + Copy> {
   spares: List<RealCopy<T>> = [],
   // This is false once the last version has gone, and the front's items with it.
   has_front: Bool = true,
+  pub readonly item_count: Size,
   pub readonly budget: Size,
   jumps: Jumps = Jumps {},
   // No spare is nearer to the front than this.
@@ -32,9 +33,11 @@ pub type Copies<T: Owned + Copy> {
 }
   // The extra copies are within the budget.
   claim @spares.size <= @budget
+  claim @front.items.size <= @item_count
+    and every spare in @spares { spare.items.size <= @item_count }
 
 pub fn Copies.new(slot: Slot, take items: List<T>, budget: Size) -> Copies<T> {
-  Copies { front: RealCopy { slot, items }, budget }
+  Copies { item_count: items.size, front: RealCopy { slot, items }, budget }
 }
 
 pub fn Copies.count(self) -> Size { Int(@has_front) + @spares.size }
@@ -119,7 +122,7 @@ fn Copies.switch_to(edit self, tree: Tree<T>, slot: Slot) {
 // A copy waits until the jumps have written as many items as it would. So even if it's never used,
 // copying at most doubles the work.
 fn Copies.is_copy_due(self) -> Bool {
-  @jumps.count >= free_jumps and @jumps.distance >= @front.items.size
+  @jumps.count >= free_jumps and @jumps.distance >= @item_count
 }
 
 // A copy's rank is its place in order of use, so the front's is 0.
@@ -163,7 +166,7 @@ fn Copies.duplicate(edit self, tree: Tree<T>, rank: Size) {
   slot = @slot_of(rank)
   if @spares.size == @budget {
     // Unless that one is far away, it's quicker to bring it here than to copy every item.
-    if tree.is_within(@slot_of(@budget), slot, @front.items.size / items_per_change) {
+    if tree.is_within(@slot_of(@budget), slot, @item_count / items_per_change) {
       @promote(@budget)
       _ = @front.move(tree, slot)
       return
@@ -196,10 +199,10 @@ pub fn Copies.items_at(self, tree: Tree<T>, slot: Slot) -> List<T> {
 
 // Whether every copy has its own node's items, and each difference leads from the parent's items to
 // the child's.
-pub spec fn Copies.agree_with(self, tree: Tree<T>, size: Size) -> Bool {
+pub spec fn Copies.agree_with(self, tree: Tree<T>) -> Bool {
   if not @has_front { return tree.node_count() == 0 and @spares.is_empty() }
   tree.is_used(@front.slot)
-    and @front.items.size == size
+    and @front.items.size == @item_count
     and (every spare in @spares {
       tree.is_used(spare.slot) and identical(spare.items, @items_at(tree, spare.slot))
     })

@@ -38,9 +38,12 @@ pub inline fn Draft.may_have(self, index: Size) -> Bool { @marks[index % mark_co
 
 pub fn Draft.find(self, index: Size) -> Size? { @edits.find_where(other => other.index == index) }
 
-pub inline fn Draft.put(edit self, index: Size, take value: T) {
+// Sets an item. `items` are the base's.
+pub inline fn Draft.put(edit self, index: Size, take value: T, items: [T]) {
   proved require @is_open()
 
+  // If the version lasts, the old value will be needed.
+  items.prefetch(index)
   if @may_have(index) and @find(index) is some(at) {
     @edits[at].value = value
   } else {

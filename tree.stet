@@ -47,7 +47,7 @@ pub type Tree<T: Owned + Copy> { nodes: List<Node<T>>, vacant: List<Slot>, next_
     }
   }
   // There's only one root.
-  tested claim @nodes.count(node => node.state is not :vacant and node.parent is none) <= 1
+  claim @nodes.count(node => node.state is not :vacant and node.parent is none) <= 1
 
 // A path that's being measured. Its ends close in, and `distance` is what they've covered.
 pub type Walk { one_end: Slot, other_end: Slot, pub readonly distance: Int = 0 }

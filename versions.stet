@@ -35,7 +35,8 @@ pub data Usage {
   real_copies: Size,
   // How many times a copy has been left behind, whether it was new or was taken from elsewhere.
   copies_made: Int,
-  // How many changes have been applied or undone, counting a version with none as one.
+  // How many changes the front and the other copies have crossed, counting a version with none as
+  // one. That includes a new version's own, even if it goes before they have to be written.
   distance_moved: Int,
 }
 
@@ -53,7 +54,10 @@ pub unique type Store<T: Owned + Copy> {
   // The number of versions that haven't been released.
   pub readonly version_count: Size = 1,
 }
-  tested claim @copies.agree_with(@tree, @size)
+  // The copies and the differences all tell the same story.
+  tested claim @copies.agree_with(@tree)
+  claim @copies.item_count == @size
+  // The front copy is at the frontmost version, or at its base if that's a draft.
   claim if @draft.base is some(base) {
     @front == @tree.next_version() and @tree.has(base) and @copies.is_at_front(base.slot)
   } else {
@@ -153,7 +157,7 @@ pub fn Store.set(edit self, base: Version, index: Int, take value: T) -> Version
   @check_held(base)
   @check_index(index)
   version = @open_draft(base)
-  @edit_draft(index, value)
+  @draft.put(index, value, @copies.front_items())
   version
 }
 
@@ -184,7 +188,7 @@ internal inline fn Store.set_each<T: Owned + Copy, Place: Owned>(
   @check_held(base)
   if edits.size <= draft.max_edits {
     version = @open_draft(base)
-    for (place, value) in edits { @edit_draft(index_of(place), value) }
+    for (place, value) in edits { @draft.put(index_of(place), value, @copies.front_items()) }
     return version
   }
 
@@ -248,8 +252,8 @@ internal fn Store.compare_as<T: Owned + Copy + Equal, R: Owned>(
 
   // A draft isn't in the tree, so a path that starts or ends there has one more leg.
   drafted = @draft.difference_from(@copies.front_items())
-  (start, end) =
-    (if @front == before { base } else { before }, if @front == after { base } else { after })
+  start = if @front == before { base } else { before }
+  end = if @front == after { base } else { after }
   var path = @tree.path(start.slot, end.slot)
   if @front == before {
     path.insert(0, Leg { difference: drafted, direction: :backward })
@@ -266,7 +270,6 @@ pub fn Store.release(edit self, version: Version) fails Error {
   claim every other: Version { other == version or @has(other) == (old self).has(other) }
 
   if @front == version and @draft.is_open() { @discard_draft() } else { @release_node(version) }
-
   @version_count -= 1
 }
 
@@ -323,14 +326,6 @@ inline fn Store.open_draft(edit self, base: Version) -> Version {
   version
 }
 
-inline fn Store.edit_draft(edit self, index: Size, take value: T) {
-  proved require @draft.is_open() and index < @size
-
-  // If the version lasts, the old value will be needed.
-  @copies.front_items().prefetch(index)
-  @draft.put(index, value)
-}
-
 // Gives any draft a node, and moves the front copy there.
 inline fn Store.settle_draft(edit self) {
   base = @draft.base else return
@@ -348,7 +343,7 @@ inline fn Store.discard_draft(edit self) {
   @draft.close()
 }
 
-// Makes a version that's too large to be drafted.
+// Adds a version that's too large to be drafted.
 fn Store.branch(edit self, base: Version, take changes: Difference<T>) -> Version {
   proved require @front == base and not @draft.is_open()
 
@@ -365,23 +360,18 @@ fn Store.release_node(edit self, version: Version) fails Error {
   @settle_draft()
   parent = @tree.parent(version.slot)
   @tree.release(version.slot)
-  collect(edit @tree, edit @copies, version.slot, @size)
+  collect(edit @tree, edit @copies, version.slot)
 
   // A released parent may now be down to one child. That child takes its place, so nothing further
   // up is affected.
-  if parent is some(slot) { collect(edit @tree, edit @copies, slot, @size) }
+  if parent is some(slot) { collect(edit @tree, edit @copies, slot) }
   @front = @tree.held_version(@copies.front_slot())
 }
 
-inline fn collect<T: Owned + Copy>(
-  edit family: Tree<T>,
-  edit real: Copies<T>,
-  slot: tree.Slot,
-  size: Size,
-) {
+inline fn collect<T: Owned + Copy>(edit family: Tree<T>, edit real: Copies<T>, slot: tree.Slot) {
   if not family.can_remove(slot) { return }
   real.vacate(family, slot)
-  family.remove(slot, size)
+  family.remove(slot, real.item_count)
 }
 
 fn Store.check_held(self, version: Version) fails Error {
