@@ -107,7 +107,8 @@ fn Difference.joined_to(
 ) -> Difference<T> {
   if smaller.size() == 0 { return self }
 
-  if self is :dense(_) or @size() > max(item_count / dense_ratio, lopsided_ratio) {
+  is_either_dense = self is :dense(_) or smaller is :dense(_)
+  if is_either_dense or @size() > max(item_count / dense_ratio, lopsided_ratio) {
     var changes = @into_dense(item_count)
     smaller.play_outward(side, change => changes.value.add(change, side))
     return :dense(changes)

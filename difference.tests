@@ -1,5 +1,7 @@
 import random
 
+import ./dense
+
 // With so few items, edits often overlap.
 type Index = Int where 0 <= it < 4
 
@@ -75,4 +77,20 @@ test "a difference does the same in every form, whichever side it grows on" {
   expect items == end
   joined.undo(edit items)
   expect items == start
+}
+
+test "a small dense difference that has logged an item twice still joins to one change" {
+  var twice = dense.Dense<Int>.new(1000)
+  for before in 1..=2 {
+    twice.add(Change { index: 0, before, after: before + 1 }, :later)
+  }
+
+  first: Difference<Int> = :one(Change { index: 0, before: 0, after: 1 })
+  joined = first.followed_by(:dense(Box.of(twice)), 1000)
+
+  var items = List.filled(1000, 0)
+  joined.apply(edit items)
+  expect joined.size() == 1 and items[0] == 3
+  joined.undo(edit items)
+  expect items[0] == 0
 }
