@@ -1,6 +1,7 @@
 // Works out what differs between two versions, from the differences on the path between them.
 
 import ./change { Direction }
+import ./dense { Dense }
 import ./difference { Difference }
 
 // One of the differences on a path, and the way that the path crosses it.
@@ -17,47 +18,57 @@ pub fn net_changes<T: Owned + Copy + Equal, R: Owned>(
   make: fn(Size, T, T) -> R,
 ) -> List<R> {
   // A dense difference's packed changes are already in order, so only the rest have to be sorted.
-  longest = path.find_max_by(leg => if leg.difference is :dense(_) {
-    leg.difference.size()
-  } else {
-    0
-  }) else return []
+  middle = path.find_max_by(leg => leg.dense_size()) else return []
+  steps = sorted_steps(path, middle)
 
-  steps = sorted_steps(path, longest)
-
-  var results = List<R>(), next = 0
-  if path[longest].difference is :dense(dense) {
-    results.reserve(dense.value.size)
-    var next_index = steps.first()?.index else Int.max_value()
-    dense.value.play_packed(path[longest].direction, (index, before, after) => {
-      if index < next_index {
-        return add_if_changed(edit results, index, before, after, make)
-      }
-
-      while next < steps.size and steps[next].index < index {
-        add_step(edit results, steps[next], make)
-        next += 1
-      }
-
-      if steps.get(next) is some(step) and step.index == index {
-        add_if_changed(
-          edit results,
-          index,
-          if step.starts_early { step.before } else { before },
-          if step.ends_late { step.after } else { after },
-          make,
-        )
-        next += 1
-      } else {
-        add_if_changed(edit results, index, before, after, make)
-      }
-
-      next_index = steps.get(next)?.index else Int.max_value()
+  var results = List<R>()
+  if path[middle].difference is :dense(packed) {
+    results.reserve(packed.value.size)
+    interleave(packed.value, path[middle].direction, steps, (index, before, after) => {
+      if before != after { results.push(make(index, before, after)) }
     })
+  } else {
+    for Step { index, before, after, .. } in steps {
+      if before != after { results.push(make(index, before, after)) }
+    }
   }
 
-  for step in steps[next..] { add_step(edit results, step, make) }
   results
+}
+
+fn Leg.dense_size(self) -> Size {
+  if @difference is :dense(packed) { packed.value.size } else { 0 }
+}
+
+// Visits each item of the packed changes or of the steps once, in order of index.
+inline fn interleave<T: Owned + Copy>(
+  packed: Dense<T>,
+  direction: Direction,
+  steps: [Step<T>],
+  visit: fn(Size, T, T),
+) {
+  var next = 0, next_index = steps.first()?.index else Int.max_value()
+  packed.play_packed(direction, (index, before, after) => {
+    if index < next_index { return visit(index, before, after) }
+
+    while steps.get(next) is some(step) and step.index < index {
+      visit(step.index, step.before, step.after)
+      next += 1
+    }
+
+    if steps.get(next) is some(step) and step.index == index {
+      first = if step.starts_early { step.before } else { before }
+      last = if step.ends_late { step.after } else { after }
+      visit(index, first, last)
+      next += 1
+    } else {
+      visit(index, before, after)
+    }
+
+    next_index = steps.get(next)?.index else Int.max_value()
+  })
+
+  for step in steps[next..] { visit(step.index, step.before, step.after) }
 }
 
 // Returns one step for each item, in order. It leaves out any packed changes of the leg at
@@ -101,22 +112,4 @@ fn sorted_steps<T: Owned + Copy>(path: [Leg<T>], middle: Int) -> List<Step<T>> {
 
 fn Step.new(index: Size, before: T, after: T, is_late: Bool) -> Step<T> {
   Step { index, before, after, starts_early: not is_late, ends_late: is_late }
-}
-
-inline fn add_step<T: Owned + Copy + Equal, R: Owned>(
-  edit results: List<R>,
-  step: Step<T>,
-  make: fn(Size, T, T) -> R,
-) {
-  add_if_changed(edit results, step.index, step.before, step.after, make)
-}
-
-inline fn add_if_changed<T: Equal, R: Owned>(
-  edit results: List<R>,
-  index: Size,
-  before: T,
-  after: T,
-  make: fn(Size, T, T) -> R,
-) {
-  if before != after { results.push(make(index, before, after)) }
 }

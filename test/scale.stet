@@ -1,6 +1,8 @@
-// Holds 20,000 versions of a million items, which as plain copies would take 160 GB.
+// Holds 20,000 versions of a million items, which as plain copies would take 160 GB. Then runs a
+// long search on as many items.
 
-import versions { Store, Version }
+import random
+import versions { Change, Store, Version }
 
 const item_count = 1_000_000
 const branch_length = 10_000
@@ -19,7 +21,7 @@ fn grow_branch(edit store: Store<Int>, mark: Int) -> List<Version> {
   branch
 }
 
-fn main() {
+fn check_long_branches() {
   var store = Store.new(List.filled(item_count, 0))
   left = grow_branch(edit store, 1)
   right = grow_branch(edit store, 2)
@@ -50,4 +52,41 @@ fn main() {
   check(store.compare(left[last], right[last]).size == branch_length, "the tips still differ")
   check(store.view(right[last], items => items.sum()) == 2 * branch_length, "a tip is intact")
   check(store.view(store.original(), items => items.sum()) == 0, "the original is intact")
+}
+
+// Two lines of plans take turns, until each differs from the original in a fifth of its items.
+fn check_local_search() {
+  var store = Store.new(List.filled(item_count, 0)), rng = random.new(1)
+  var plans = List.filled_by(2, _ => store.set_many(store.original(), []))
+  var expected = List.filled(2, List.filled(item_count, 0))
+  for attempt in 0..400_000 {
+    line = attempt / 1000 % 2
+    edits = List.filled_by(rng.between(1, 8), _ => (Int(rng.below(item_count)), Int(rng.below(3))))
+    version = store.set_many(plans[line], edits)
+    if rng.below(4) == 0 {
+      store.release(replace(edit plans[line], version))
+      for (index, value) in edits { expected[line][index] = value }
+    } else {
+      store.release(version)
+    }
+  }
+
+  changes = store.compare(plans[0], plans[1])
+  differing =
+    List.filled_by(item_count, index => index).filter(at => expected[0][at] != expected[1][at])
+  check(changes.map(change => Int(change.index)) == differing, "the items that differ are listed")
+  for Change { index, before, after } in changes {
+    check(before == expected[0][index] and after == expected[1][index], "their values are right")
+  }
+
+  for line, plan in plans {
+    check(store.to_list(plan) == expected[line], "a plan reads back")
+  }
+
+  check(store.view(store.original(), items => items.sum()) == 0, "the original is intact")
+}
+
+fn main() {
+  check_long_branches()
+  check_local_search()
 }
