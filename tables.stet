@@ -57,7 +57,7 @@ pub fn Table.set_many(edit self, base: Version, edits: [(Cell, T)]) -> Version
     fails versions.Error | NoSuchCell {
   for (cell, _) in edits { _ = @index_of(cell) }
   columns = @columns
-  @store.set_each(base, edits, cell => cell.row * columns + cell.column)
+  @store.set_each(base, edits, cell => index_in(cell, columns))
 }
 
 // Lists the cells that differ between two versions, in order of row and then column.
@@ -83,8 +83,10 @@ fn Table.index_of(self, cell: Cell) -> Int fails NoSuchCell {
   }
 
   if not (0 <= cell.row < @rows and 0 <= cell.column < @columns) { fail NoSuchCell { cell } }
-  cell.row * @columns + cell.column
+  index_in(cell, @columns)
 }
+
+fn index_in(cell: Cell, columns: Size) -> Int { cell.row * columns + cell.column }
 
 fn cell_at(index: Int, columns: Size) -> Cell {
   Cell { row: index / columns, column: index % columns }
