@@ -7,6 +7,9 @@
 - It doesn't give the budget's unit. The budget is a number of extra copies, and is 1 by default.
 - It says that chains of differences are reversed. Here a difference holds both values, and is played
   backward where it lies, with no links turned round. That lets several copies share one tree.
+- It says that the real copy moves to the version in use. For a new version of up to 16 edits, that
+  move is put off while the version is only read by `get` or compared, and is never made if it's
+  released first. It's the frontmost version all the same, and is read in constant time.
 - It speaks of a single store, so a handle from another store isn't detected.
 
 ## Rules that must always hold
@@ -27,6 +30,8 @@
 - A released version is kept, unreadable, for as long as it joins two branches. So a store keeps fewer
   than two versions for each one that's held. Slots are reused, but their list never shrinks.
 - Releasing the frontmost version may move the front to a neighbor.
+- `usage()` counts the front's moves to and from a new version, whether or not they were made.
+  It counts each copy that's left behind as one made, even if that was an old one moved into place.
 - A comparison uses `!=`, on the items that were set along the path. So 0.0 and -0.0 don't differ, and
   a NaN in both versions is listed only if that item was set between them.
 - A table rejects a cell outside its rows or columns with `NoSuchCell`, before it looks at the handle.
