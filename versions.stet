@@ -3,8 +3,6 @@
 
 pub module
 
-import hint
-
 import ./change { Values }
 import ./comparison { Leg }
 import ./copies { Copies }
@@ -107,17 +105,23 @@ pub inline fn Store.get(edit self, version: Version, index: Int) -> T fails Erro
   // Reading the front moves nothing, and spends no copy.
   claim if (old self).is_at_front(version) { identical(@copies, old @copies) }
 
-  items = @copies.front_items()
-  if @front == version and 0 <= index < items.size and not @draft.may_have(index) {
-    return items[index]
-  }
-
-  hint.cold_path()
-  @get_slowly(version, index)
+  @get_quickly(version, index) catch _ { @get_slowly(version, index) }
 }
 
-fn Store.get_slowly(edit self, version: Version, index: Int) -> T fails Error {
-  hint.no_inline()
+type NotInFrontCopy {}
+
+// This fails where it could return none, because the compiler takes a failure to be rare.
+inline fn Store.get_quickly(self, version: Version, index: Int) -> T fails NotInFrontCopy {
+  items = @copies.front_items()
+  if @front != version or not 0 <= index < items.size or @draft.may_have(index) {
+    fail NotInFrontCopy {}
+  }
+
+  items[index]
+}
+
+// `simd` is only here to keep this from being inlined, which would slow down a loop of reads.
+simd fn Store.get_slowly(edit self, version: Version, index: Int) -> T fails Error {
   @check_held(version)
   @check_index(index)
   if @front != version { @bring_to_front(version) }
@@ -299,7 +303,6 @@ pub fn Store.change_count(self) -> Int { @tree.change_count() + @draft.edits.siz
 fn Store.bring_to_front(edit self, version: Version) {
   proved require @has(version)
 
-  hint.no_inline()
   @settle_draft()
   @copies.bring_to_front(@tree, version.slot)
   @front = version
@@ -355,7 +358,6 @@ fn Store.branch(edit self, base: Version, take changes: Difference<T>) -> Versio
 }
 
 fn Store.release_node(edit self, version: Version) fails Error {
-  hint.no_inline()
   @check_held(version)
   @settle_draft()
   parent = @tree.parent(version.slot)
