@@ -28,6 +28,37 @@ test "a cell outside the table is rejected, and never taken for one in another r
   expect grid.store.version_count == 1
 }
 
+test "a bad cell is rejected wherever it comes in a long list of edits" {
+  var grid = numbered()
+  cell = each(Cell { row: 0, column: 3 }, Cell { row: 1, column: -1 })
+  var edits = List.filled(40, (Cell { row: 0, column: 0 }, -1))
+  edits[each(0, 15, 16, 17, 39)].0 = cell
+  expect grid.set_many(grid.original(), edits) fails NoSuchCell { cell }
+  expect grid.store.version_count == 1
+}
+
+type Row = Int where 0 <= it < 2
+type Column = Int where 0 <= it < 3
+
+// Repeating the edits takes them past the number that a draft holds.
+test "a table agrees with a list of rows" (picks: [(Row, Column, Int)], is_long: Bool) {
+  edits = picks.map(((row, column, value)) => (Cell { row, column }, value))
+  start: List<List<Int>> = [[0, 1, 2], [10, 11, 12]]
+  var grid = numbered(), end = copy start, changes = List<CellChange<Int>>()
+  next = grid.set_many(grid.original(), List.filled(if is_long { 17 } else { 1 }, edits).join([]))
+  for (cell, value) in edits { end[cell.row][cell.column] = value }
+
+  for row in 0..2 {
+    for column in 0..3 {
+      (cell, before, after) = (Cell { row, column }, start[row][column], end[row][column])
+      expect grid.get(next, cell) == after and grid.get(grid.original(), cell) == before
+      if before != after { changes.push(CellChange { cell, before, after }) }
+    }
+  }
+
+  expect grid.compare(grid.original(), next) == changes
+}
+
 test "a table can have no columns" {
   var grid = Table<Int>.new(3, 0, _ => 0)
   next = grid.set_many(grid.original(), [])
