@@ -2,13 +2,17 @@
 // indexes, and keeps the values in order. New changes wait in a log, and are packed in together,
 // since putting each one in its place would miss the processor's cache every time.
 
-import ./change { Change, Direction, Side, Values, cross }
+part proofs/dense
+
+import ./bitmap { count_below, is_set }
+import ./change { Change, Direction, Side, Values, cross, extended, net }
 
 // The logs are packed when they have one change for this many items. A lower number takes less time
 // and more memory.
 const items_per_logged_change = 8
 
 pub type Dense<T: Owned + Copy> {
+  pub readonly item_count: ProofOnly<Size>,
   // A bit for each item that's changed, whether it's packed or logged, and how many those are.
   changed: List<u64>,
   pub readonly size: Size = 0,
@@ -22,16 +26,43 @@ pub type Dense<T: Owned + Copy> {
 }
 
 pub fn Dense.new(item_count: Size) -> Dense<T> {
-  word_count = item_count.ceil_div(64)
-  Dense { changed: List.filled(word_count, u64(0)), packed: List.filled(word_count, u64(0)) }
+  claim result.is_valid() and result.item_count == item_count
+  claim every index: Int { result.at(index) is none }
+
+  zeros = List.filled(item_count.ceil_div(64), u64(0))
+  proof bitmap.zeros_are_empty(zeros)
+  Dense { item_count: proof_only(item_count), changed: zeros, packed: zeros }
 }
 
 // Adds a change that comes before all the others, or after them.
 pub inline fn Dense.add(edit self, take change: Change<T>, side: Side) {
-  @size += Int(not has_bit(@changed, change.index))
-  set_bit(edit @changed, change.index)
-  if side is :earlier { @earlier.push(change) } else { @later.push(change) }
+  proved require @is_valid() and change.index < @item_count
+  claim @is_valid()
+  claim every index: Int {
+    identical(@at(index), extended((old self).at(index), change.at(index), side))
+  }
+
+  // So the logs don't grow with the number of changes that were ever made.
+  claim (@earlier.size + @later.size) * items_per_logged_change <= @size + @changed.size
+
+  @log(change, side)
   if (@earlier.size + @later.size) * items_per_logged_change > @size + @changed.size { @pack() }
+}
+
+inline fn Dense.log(edit self, take change: Change<T>, side: Side) {
+  proved require @is_valid() and change.index < @item_count
+  claim @is_valid()
+  claim every index: Int {
+    identical(@at(index), extended((old self).at(index), change.at(index), side))
+  }
+
+  proof unfold @is_valid()
+  @size += Int(not bitmap.has(@changed, change.index))
+  bitmap.add(edit @changed, change.index)
+  if side is :earlier { @earlier.push(change) } else { @later.push(change) }
+  prove every index: Int {
+    identical(@at(index), extended((old self).at(index), (old change).at(index), side))
+  }
 }
 
 // Calls `visit` for each change, in the order that they're met when going in that direction.
@@ -71,63 +102,152 @@ pub inline fn Dense.play_last_log(self, direction: Direction, visit: fn(Size, T,
 
 // Empties the logs into `values`, in place.
 simd fn Dense.pack(edit self) {
-  starts = word_starts(@changed)
-  @open_gaps(starts)
+  proved require @is_valid() and (@earlier.size > 0 or @later.size > 0)
+  claim @is_valid() and @earlier.is_empty() and @later.is_empty()
+  claim every index: Int { identical(@at(index), (old self).at(index)) }
 
-  for change in @later {
-    edit values = @values[rank(@changed, starts, change.index)]
-    if not has_bit(@packed, change.index) { values.before = change.before }
-    values.after = change.after
-    set_bit(edit @packed, change.index)
-  }
-
-  for change in @earlier {
-    edit values = @values[rank(@changed, starts, change.index)]
-    if not has_bit(@packed, change.index) { values.after = change.after }
-    values.before = change.before
-    set_bit(edit @packed, change.index)
-  }
-
+  proof parts_are_changed(self)
+  starts = bitmap.word_starts(@changed)
+  Change { before, after, .. } = (@later.first() else @earlier[0])
+  open_gaps(edit @values, @packed, @changed, starts, @size, Values { before, after })
+  fill_gaps(edit @values, edit @packed, @changed, starts, @later, :later)
+  fill_gaps(edit @values, edit @packed, @changed, starts, @earlier, :earlier)
   @earlier.clear()
   @later.clear()
+
+  prove every index: Int {
+    identical(entry(@values, @packed, @changed, index), (old self).at(index))
+  }
+
+  proof packing_is_done(old self, self)
 }
 
 // Spreads the values out, from the last to the first, to make room for each item that's only
 // logged.
-inline fn Dense.open_gaps(edit self, starts: [Size]) {
-  filler = (@later.first() else @earlier.first()) else return
-  var gaps = @size - @values.size, end = @size
-  @values.grow_to(@size, Values { before: filler.before, after: filler.after })
+inline fn open_gaps<T: Owned + Copy>(
+  edit values: List<Values<T>>,
+  packed: [u64],
+  changed: [u64],
+  starts: [Size],
+  size: Size,
+  take filler: Values<T>,
+) {
+  proved require is_part_of(packed, changed) and bitmap.are_starts(starts, changed)
+  proved require values.size == bitmap.count(packed) and size == bitmap.count(changed)
+  claim values.size == size
+  claim every index: Int {
+    identical(entry(values, packed, changed, index), entry(old values, packed, packed, index))
+  }
 
-  edit values = @values[..]
-  for word_at, word in reverse @changed {
-    var bits = word & ~@packed[word_at]
+  proof bitmap.extra_bits_grow(changed, packed, 0, 64 * changed.size)
+  var gaps = size - values.size, end = size
+  values.grow_to(size, filler)
+
+  // The items from `placed` on have been moved, and there's no gap from `seen` up to there.
+  spec var placed = 64 * changed.size
+  spec var seen = placed
+  prove is_spread_from(placed, values, old values, packed, changed)
+  for word_at, word in reverse changed {
+    invariant seen == 64 * word_at <= placed and has_no_gap(packed, changed, seen, placed)
+    invariant values.size == size and is_spread_from(placed, values, old values, packed, changed)
+    invariant end == count_below(changed, placed) and gaps == end - count_below(packed, placed)
+
+    var bits = word & ~packed[word_at]
+    proof bitmap.all_extra_bits(changed, packed, word_at)
     while bits != 0 {
+      invariant bitmap.is_extra_in_word(bits, changed, packed, word_at, seen)
+      invariant seen <= placed and has_no_gap(packed, changed, seen, placed)
+      invariant values.size == size and is_spread_from(placed, values, old values, packed, changed)
+      invariant end == count_below(changed, placed) and gaps == end - count_below(packed, placed)
+
       bit = 63 - bits.leading_zeros()
-      gap = rank(@changed, starts, word_at * 64 + bit)
-      for at in reverse gap + 1..end { values.swap(at - gaps, at) }
+      index = word_at * 64 + bit
+      proof bitmap.highest_extra_bit(bits, changed, packed, word_at, seen)
+      proof gap_has_room(index, placed, values, old values, packed, changed)
+      spec unshifted = values
+      gap = bitmap.rank(changed, starts, index)
+      shift_up(edit values, gap + 1, end, gaps)
+      proof gap_is_opened(index, placed, unshifted, values, old values, packed, changed)
       (gaps, end) = (gaps - 1, gap)
       bits ^= u64(1) << bit
+      spec placed = index
+      spec seen = index
     }
+
+    proof bitmap.no_extra_bits(changed, packed, word_at, seen)
+    spec seen = 64 * word_at
+  }
+
+  proof gaps_are_open(placed, values, old values, packed, changed)
+}
+
+// Fills `start..end` with the items that lie `distance` lower.
+inline fn shift_up<T: Owned + Copy>(edit items: [Values<T>], start: Int, end: Int, distance: Int) {
+  proved require 0 < distance <= start <= end <= items.size
+  claim is_shifted(old items, items, start, end, distance)
+
+  for at in reverse start..end {
+    invariant is_shifted(old items, items, at, end, distance)
+
+    items.swap(at - distance, at)
   }
 }
 
-// How many bits are set before each word.
-inline fn word_starts(words: [u64]) -> List<Size> {
-  var total: Size = 0
-  words.map(word => replace(edit total, total + word.count_ones()))
+// Writes a log's changes to their places.
+inline fn fill_gaps<T: Owned + Copy>(
+  edit values: [Values<T>],
+  edit packed: [u64],
+  changed: [u64],
+  starts: [Size],
+  log: [Change<T>],
+  side: Side,
+) {
+  proved require is_part_of(packed, changed) and bitmap.are_starts(starts, changed)
+  proved require values.size == bitmap.count(changed)
+  proved require every change in log { is_set(changed, change.index) }
+  claim is_part_of(packed, changed)
+  claim every index: Int {
+    was = entry(old values, old packed, changed, index)
+    identical(entry(values, packed, changed, index), extended(was, net(log, index, side), side))
+  }
+
+  for at, change in log {
+    invariant is_part_of(packed, changed)
+    invariant every index: Int {
+      was = entry(old values, old packed, changed, index)
+      identical(
+        entry(values, packed, changed, index),
+        extended(was, net(log[..at], index, side), side),
+      )
+    }
+
+    fill_gap(edit values, edit packed, changed, starts, change, side)
+  }
 }
 
-// How many bits are set before this one.
-inline fn rank(words: [u64], starts: [Size], index: Size) -> Size {
-  starts[index / 64] + (words[index / 64] & (mask(index) - 1)).count_ones()
+inline fn fill_gap<T: Owned + Copy>(
+  edit values: [Values<T>],
+  edit packed: [u64],
+  changed: [u64],
+  starts: [Size],
+  change: Change<T>,
+  side: Side,
+) {
+  proved require is_part_of(packed, changed) and bitmap.are_starts(starts, changed)
+  proved require values.size == bitmap.count(changed) and is_set(changed, change.index)
+  claim is_part_of(packed, changed)
+  claim every index: Int {
+    was = entry(old values, old packed, changed, index)
+    identical(entry(values, packed, changed, index), extended(was, change.at(index), side))
+  }
+
+  proof bitmap.ranks_differ(changed, change.index)
+  edit place = values[bitmap.rank(changed, starts, change.index)]
+  is_new = not bitmap.has(packed, change.index)
+  if is_new or side is :earlier { place.before = change.before }
+  if is_new or side is :later { place.after = change.after }
+  bitmap.add(edit packed, change.index)
 }
-
-inline fn has_bit(words: [u64], index: Size) -> Bool { (words[index / 64] & mask(index)) != 0 }
-
-inline fn set_bit(edit words: [u64], index: Size) { words[index / 64] |= mask(index) }
-
-inline fn mask(index: Size) -> u64 { u64(1) << (index % 64) }
 
 // The rest is only used by claims.
 
@@ -138,13 +258,57 @@ pub fn Dense.history(self) -> List<Change<T>> {
   changes
 }
 
-// Whether the bits and the count agree with the changes.
+// One item's values, or none if this difference leaves it alone.
+pub spec fn Dense.at(self, index: Int) -> Values<T>? {
+  so_far = extended(@packed_at(index), net(@later, index, :later), :later)
+  extended(so_far, net(@earlier, index, :earlier), :earlier)
+}
+
+pub spec fn Dense.packed_at(self, index: Int) -> Values<T>? {
+  entry(@values, @packed, @packed, index)
+}
+
+// Whether the bits and the counts agree with the changes.
 pub spec fn Dense.is_valid(self) -> Bool {
-  @changed.size == @packed.size
-    and @values.size == @packed.sum(word => word.count_ones())
-    and @size == @changed.sum(word => word.count_ones())
-    and @size == Set.of(@history().map(change => change.index)).size
-    and every change in @history() {
-      change.index / 64 < @changed.size and has_bit(@changed, change.index)
+  opaque
+
+  @changed.size == @item_count.ceil_div(64)
+    and @packed.size == @changed.size
+    and @values.size == bitmap.count(@packed)
+    and @size == bitmap.count(@changed)
+    and (every index: Int { is_set(@changed, index) == (@at(index) is not none) })
+    and every index: Int {
+      if is_set(@changed, index) { index < @item_count }
     }
+}
+
+// An item's values, in a list that has a place for each item of `places`, and has been filled in
+// for those of `filled`.
+spec fn entry<T: Owned + Copy>(
+  values: [Values<T>],
+  filled: [u64],
+  places: [u64],
+  index: Int,
+) -> Values<T>? {
+  if is_set(filled, index) { values.get(count_below(places, index)) } else { none }
+}
+
+spec fn is_part_of(some_of: [u64], words: [u64]) -> Bool {
+  some_of.size == words.size <= bitmap.max_words and every index: Int {
+    if is_set(some_of, index) { is_set(words, index) }
+  }
+}
+
+spec fn is_shifted<T: Owned + Copy>(
+  before: [Values<T>],
+  after: [Values<T>],
+  start: Int,
+  end: Int,
+  distance: Int,
+) -> Bool {
+  0 < distance <= start <= end <= after.size
+    and after.size == before.size
+    and (every at in 0..start - distance { identical(after[at], before[at]) })
+    and (every at in start..end { identical(after[at], before[at - distance]) })
+    and every at in end..after.size { identical(after[at], before[at]) }
 }

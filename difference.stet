@@ -1,7 +1,7 @@
 // What separates two versions. A difference holds each item's value on both sides, so it can be
 // applied in either direction, and to any number of copies.
 
-import ./change { Change, Direction, Side, Values, cross }
+import ./change { Change, Direction, Side, Values, cross, joined }
 import ./dense { Dense }
 
 // Two lists are joined by reading both. That's quicker than a Map unless one of them is this many
@@ -261,11 +261,5 @@ pub spec fn Difference.at(self, index: Size) -> Values<T>? {
 spec fn values_in<T: Owned + Copy>(changes: [Change<T>], index: Size) -> Values<T>? {
   first = try changes.first_where(change => change.index == index)
   last = try changes.last_where(change => change.index == index)
-  Values { before: first.before, after: last.after }
-}
-
-spec fn joined<T: Owned + Copy>(earlier: Values<T>?, later: Values<T>?) -> Values<T>? {
-  first = earlier else return later
-  last = later else return earlier
   Values { before: first.before, after: last.after }
 }
