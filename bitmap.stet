@@ -3,14 +3,12 @@
 part proofs/bitmap
 
 pub inline fn has(words: [u64], index: Size) -> Bool {
-  proved require index < 64 * words.size
   claim result == is_set(words, index)
 
   (words[index / 64] & mask(index)) != 0
 }
 
 pub inline fn add(edit words: [u64], index: Size) {
-  proved require index < 64 * words.size
   claim every other: Int {
     is_set(words, other) == (other == index or is_set(old words, other))
   }
@@ -79,6 +77,15 @@ pub spec fn are_starts(starts: [Size], words: [u64]) -> Bool {
   opaque
 
   starts.size == words.size and every at, start in starts { start == count_below(words, 64 * at) }
+}
+
+// Whether `bits` is what's left of one word, once the bits below `start` have been taken off.
+pub spec fn is_rest_of_word(bits: u64, words: [u64], word_at: Int, start: Int) -> Bool {
+  opaque
+
+  0 <= word_at < words.size and 64 * word_at <= start <= 64 * word_at + 64 and every k in 0..64 {
+    has_bit(bits, k) == (64 * word_at + k >= start and has_bit(words[word_at], k))
+  }
 }
 
 // Whether `bits` has those of one word that are below `end`, and are in `words` but not in

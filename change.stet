@@ -18,12 +18,21 @@ pub inline fn cross<T: Owned + Copy>(
   before: T,
   after: T,
   direction: Direction,
+  edit trail: ProofOnly<Trail<T>>,
   visit: fn(Size, T, T),
 ) {
   match direction {
     :forward => visit(index, before, after)
     :backward => visit(index, after, before)
   }
+
+  trail = proof_only(trail.then(Change { index, before, after }, direction))
+}
+
+pub inline fn new_trail<T: Owned + Copy>() -> ProofOnly<Trail<T>> {
+  claim every index: Int { result.at(index) is none }
+
+  proof_only(Trail { changes: [] })
 }
 
 // Claims are written in terms of these definitions, which are never compiled. Each is about one
@@ -55,4 +64,43 @@ pub spec fn net<T: Owned + Copy>(changes: [Change<T>], index: Int, side: Side) -
 
   last = changes.last() else return none
   extended(net(changes[..changes.size - 1], index, side), last.at(index), side)
+}
+
+pub spec fn are_distinct<T: Owned + Copy>(changes: [Change<T>]) -> Bool {
+  every j in 0..changes.size {
+    every i in 0..j { changes[i].index != changes[j].index }
+  }
+}
+
+// Whether this is what happened to an item that went from one value to another.
+pub spec fn explains<T: Owned + Copy>(change: Values<T>?, before: T, after: T) -> Bool {
+  values = change else return identical(before, after)
+  identical(values.before, before) and identical(values.after, after)
+}
+
+// A change as it's seen when going in that direction.
+pub spec fn toward<T: Owned + Copy>(values: Values<T>?, direction: Direction) -> Values<T>? {
+  Values { before, after } = try values
+  if direction is :forward { values } else { Values { before: after, after: before } }
+}
+
+// The changes that a visitor has been given so far. A visitor's invariant says what it has done in
+// terms of this, and the loop that calls it says how far this has got.
+pub spec type Trail<T: Owned + Copy> { changes: List<Change<T>> }
+
+pub spec fn Trail.at(self, index: Int) -> Values<T>? {
+  opaque
+
+  net(@changes, index, :later)
+}
+
+pub spec fn Trail.then(self, change: Change<T>, direction: Direction) -> Trail<T> {
+  opaque
+
+  claim every index: Int {
+    identical(result.at(index), joined(@at(index), toward(change.at(index), direction)))
+  }
+
+  reversed = Change { ..change, before: change.after, after: change.before }
+  Trail { changes: @changes + [if direction is :forward { change } else { reversed }] }
 }

@@ -1,6 +1,6 @@
 // Works out what differs between two versions, from the differences on the path between them.
 
-import ./change { Direction }
+import ./change { Direction, new_trail }
 import ./dense { Dense }
 import ./difference { Difference }
 
@@ -48,7 +48,8 @@ inline fn interleave<T: Owned + Copy>(
   visit: fn(Size, T, T),
 ) {
   var next = 0, next_index = steps.first()?.index else Int.max_value()
-  packed.play_packed(direction, (index, before, after) => {
+  var trail = new_trail<T>()
+  packed.play_packed(direction, edit trail, (index, before, after) => {
     if index < next_index { return visit(index, before, after) }
 
     while steps.get(next) is some(step) and step.index < index {
@@ -76,18 +77,22 @@ inline fn interleave<T: Owned + Copy>(
 fn sorted_steps<T: Owned + Copy>(path: [Leg<T>], middle: Int) -> List<Step<T>> {
   var steps = List<Step<T>>()
   for at, leg in path {
+    var trail = new_trail<T>()
     if at == middle and leg.difference is :dense(dense) {
       dense.value.play_first_log(
         leg.direction,
+        edit trail,
         (index, before, after) => steps.push(Step.new(index, before, after, false)),
       )
       dense.value.play_last_log(
         leg.direction,
+        edit trail,
         (index, before, after) => steps.push(Step.new(index, before, after, true)),
       )
     } else {
       leg.difference.play(
         leg.direction,
+        edit trail,
         (index, before, after) => steps.push(Step.new(index, before, after, at > middle)),
       )
     }

@@ -5,14 +5,13 @@
 part proofs/dense
 
 import ./bitmap { count_below, is_set }
-import ./change { Change, Direction, Side, Values, cross, extended, net }
+import ./change { Change, Direction, Side, Trail, Values, cross, extended, joined, net, toward }
 
 // The logs are packed when they have one change for this many items. A lower number takes less time
 // and more memory.
 const items_per_logged_change = 8
 
 pub type Dense<T: Owned + Copy> {
-  pub readonly item_count: ProofOnly<Size>,
   // A bit for each item that's changed, whether it's packed or logged, and how many those are.
   changed: List<u64>,
   pub readonly size: Size = 0,
@@ -24,20 +23,20 @@ pub type Dense<T: Owned + Copy> {
   earlier: List<Change<T>> = [],
   later: List<Change<T>> = [],
 }
+  claim @is_valid()
 
 pub fn Dense.new(item_count: Size) -> Dense<T> {
-  claim result.is_valid() and result.item_count == item_count
+  claim result.room() == 64 * item_count.ceil_div(64)
   claim every index: Int { result.at(index) is none }
 
   zeros = List.filled(item_count.ceil_div(64), u64(0))
   proof bitmap.zeros_are_empty(zeros)
-  Dense { item_count: proof_only(item_count), changed: zeros, packed: zeros }
+  Dense { changed: zeros, packed: zeros }
 }
 
 // Adds a change that comes before all the others, or after them.
 pub inline fn Dense.add(edit self, take change: Change<T>, side: Side) {
-  proved require @is_valid() and change.index < @item_count
-  claim @is_valid()
+  claim @room() == (old self).room()
   claim every index: Int {
     identical(@at(index), extended((old self).at(index), change.at(index), side))
   }
@@ -50,8 +49,7 @@ pub inline fn Dense.add(edit self, take change: Change<T>, side: Side) {
 }
 
 inline fn Dense.log(edit self, take change: Change<T>, side: Side) {
-  proved require @is_valid() and change.index < @item_count
-  claim @is_valid()
+  claim @room() == (old self).room()
   claim every index: Int {
     identical(@at(index), extended((old self).at(index), change.at(index), side))
   }
@@ -66,44 +64,118 @@ inline fn Dense.log(edit self, take change: Change<T>, side: Side) {
 }
 
 // Calls `visit` for each change, in the order that they're met when going in that direction.
-pub inline fn Dense.play(self, direction: Direction, visit: fn(Size, T, T)) {
-  @play_first_log(direction, visit)
-  @play_packed(direction, visit)
-  @play_last_log(direction, visit)
+pub inline fn Dense.play(
+  self,
+  direction: Direction,
+  edit trail: ProofOnly<Trail<T>>,
+  visit: fn(Size, T, T),
+) {
+  claim every index: Int {
+    identical(trail.at(index), joined((old trail).at(index), toward(@at(index), direction)))
+  }
+
+  @play_first_log(direction, edit trail, visit)
+  @play_packed(direction, edit trail, visit)
+  @play_last_log(direction, edit trail, visit)
 }
 
-pub inline fn Dense.play_first_log(self, direction: Direction, visit: fn(Size, T, T)) {
+pub inline fn Dense.play_first_log(
+  self,
+  direction: Direction,
+  edit trail: ProofOnly<Trail<T>>,
+  visit: fn(Size, T, T),
+) {
+  claim every index: Int {
+    identical(trail.at(index), joined((old trail).at(index), @first_log_at(index, direction)))
+  }
+
   log = if direction is :forward { @earlier } else { @later }
-  for change in reverse log {
-    cross(change.index, change.before, change.after, direction, visit)
+  spec side = if direction is :forward { Side.earlier } else { Side.later }
+  for at, change in reverse log {
+    invariant every index: Int {
+      rest = toward(net(log[..at], index, side), direction)
+      identical(
+        joined(trail.at(index), rest),
+        joined((old trail).at(index), @first_log_at(index, direction)),
+      )
+    }
+
+    cross(change.index, change.before, change.after, direction, edit trail, visit)
   }
 }
 
 // These are in order of index.
-pub inline fn Dense.play_packed(self, direction: Direction, visit: fn(Size, T, T)) {
+pub inline fn Dense.play_packed(
+  self,
+  direction: Direction,
+  edit trail: ProofOnly<Trail<T>>,
+  visit: fn(Size, T, T),
+) {
+  claim every index: Int {
+    identical(trail.at(index), joined((old trail).at(index), toward(@packed_at(index), direction)))
+  }
+
   var at = 0
+  spec var next = 0
+  proof packed_play_starts(self, trail, direction)
   for word_at, word in @packed {
+    invariant next == 64 * word_at and at == count_below(@packed, next)
+    invariant @is_played_below(next, direction, old trail, trail)
+
     var bits = word
+    proof bitmap.whole_word(@packed, word_at)
     while bits != 0 {
+      invariant bitmap.is_rest_of_word(bits, @packed, word_at, next)
+        and at == count_below(@packed, next)
+      invariant @is_played_below(next, direction, old trail, trail)
+
+      index = word_at * 64 + bits.trailing_zeros()
+      proof bitmap.lowest_bit_is_next(bits, @packed, word_at, next)
+      proof packed_play_skips(self, next, index, direction, old trail, trail)
+      proof packed_play_steps(self, index, direction, old trail, trail)
       values = @values[at]
-      cross(word_at * 64 + bits.trailing_zeros(), values.before, values.after, direction, visit)
+      cross(index, values.before, values.after, direction, edit trail, visit)
       bits &= bits - 1
       at += 1
+      spec next = index + 1
     }
+
+    proof bitmap.word_is_done(@packed, word_at, next)
+    proof packed_play_skips(self, next, 64 * word_at + 64, direction, old trail, trail)
+    spec next = 64 * word_at + 64
   }
+
+  proof unfold @is_played_below(next, direction, old trail, trail)
 }
 
-pub inline fn Dense.play_last_log(self, direction: Direction, visit: fn(Size, T, T)) {
+pub inline fn Dense.play_last_log(
+  self,
+  direction: Direction,
+  edit trail: ProofOnly<Trail<T>>,
+  visit: fn(Size, T, T),
+) {
+  claim every index: Int {
+    identical(trail.at(index), joined((old trail).at(index), @last_log_at(index, direction)))
+  }
+
   log = if direction is :forward { @later } else { @earlier }
-  for change in log {
-    cross(change.index, change.before, change.after, direction, visit)
+  spec side = if direction is :forward { Side.later } else { Side.earlier }
+  for at, change in log {
+    invariant every index: Int {
+      identical(
+        trail.at(index),
+        joined((old trail).at(index), toward(net(log[..at], index, side), direction)),
+      )
+    }
+
+    cross(change.index, change.before, change.after, direction, edit trail, visit)
   }
 }
 
 // Empties the logs into `values`, in place.
 simd fn Dense.pack(edit self) {
-  proved require @is_valid() and (@earlier.size > 0 or @later.size > 0)
-  claim @is_valid() and @earlier.is_empty() and @later.is_empty()
+  proved require @earlier.size > 0 or @later.size > 0
+  claim @earlier.is_empty() and @later.is_empty()
   claim every index: Int { identical(@at(index), (old self).at(index)) }
 
   proof parts_are_changed(self)
@@ -119,7 +191,8 @@ simd fn Dense.pack(edit self) {
     identical(entry(@values, @packed, @changed, index), (old self).at(index))
   }
 
-  proof packing_is_done(old self, self)
+  proof packing_is_done(old self, @values, @packed)
+  proof unfold (old self).is_valid()
 }
 
 // Spreads the values out, from the last to the first, to make room for each item that's only
@@ -249,14 +322,10 @@ inline fn fill_gap<T: Owned + Copy>(
   bitmap.add(edit packed, change.index)
 }
 
-// The rest is only used by claims.
+// The claims above are written in terms of these definitions, which are never compiled.
 
-// Every change, in the order that they were made.
-pub fn Dense.history(self) -> List<Change<T>> {
-  var changes = List<Change<T>>()
-  @play(:forward, (index, before, after) => changes.push(Change { index, before, after }))
-  changes
-}
+// It can hold changes to the items below this.
+pub spec fn Dense.room(self) -> Int { 64 * @changed.size }
 
 // One item's values, or none if this difference leaves it alone.
 pub spec fn Dense.at(self, index: Int) -> Values<T>? {
@@ -268,18 +337,36 @@ pub spec fn Dense.packed_at(self, index: Int) -> Values<T>? {
   entry(@values, @packed, @packed, index)
 }
 
+// What the log that's met first does to an item, when going in that direction.
+pub spec fn Dense.first_log_at(self, index: Int, direction: Direction) -> Values<T>? {
+  logged = if direction is :forward {
+    net(@earlier, index, :earlier)
+  } else {
+    net(@later, index, :later)
+  }
+
+  toward(logged, direction)
+}
+
+pub spec fn Dense.last_log_at(self, index: Int, direction: Direction) -> Values<T>? {
+  logged = if direction is :forward {
+    net(@later, index, :later)
+  } else {
+    net(@earlier, index, :earlier)
+  }
+
+  toward(logged, direction)
+}
+
 // Whether the bits and the counts agree with the changes.
-pub spec fn Dense.is_valid(self) -> Bool {
+spec fn Dense.is_valid(self) -> Bool {
   opaque
 
-  @changed.size == @item_count.ceil_div(64)
+  @changed.size <= bitmap.max_words
     and @packed.size == @changed.size
     and @values.size == bitmap.count(@packed)
     and @size == bitmap.count(@changed)
     and (every index: Int { is_set(@changed, index) == (@at(index) is not none) })
-    and every index: Int {
-      if is_set(@changed, index) { index < @item_count }
-    }
 }
 
 // An item's values, in a list that has a place for each item of `places`, and has been filled in

@@ -1,7 +1,10 @@
 // What separates two versions. A difference holds each item's value on both sides, so it can be
 // applied in either direction, and to any number of copies.
 
-import ./change { Change, Direction, Side, Values, cross, joined }
+import ./change {
+  Change, Direction, Side, Trail, Values, are_distinct, cross, explains, joined, net, new_trail,
+  toward,
+}
 import ./dense { Dense }
 
 // Two lists are joined by reading both. That's quicker than a Map unless one of them is this many
@@ -29,7 +32,7 @@ pub type Difference<T: Owned + Copy> =
   | dense(Box<Dense<T>>)
 
 pub fn Difference.empty() -> Difference<T> {
-  claim every index: Size { result.at(index) is none }
+  claim every index: Int { result.at(index) is none }
 
   :listed([])
 }
@@ -46,39 +49,71 @@ pub fn Difference.size(self) -> Size {
 
 // Calls `visit` with each change's index, the value that it goes from and the value that it goes
 // to. A dense difference may take several steps for one item, and gives those in order.
-pub inline fn Difference.play(self, direction: Direction, visit: fn(Size, T, T)) {
+pub inline fn Difference.play(
+  self,
+  direction: Direction,
+  edit trail: ProofOnly<Trail<T>>,
+  visit: fn(Size, T, T),
+) {
+  proved require @is_valid() and every index: Int { trail.at(index) is none }
+  claim every index: Int { identical(trail.at(index), toward(@at(index), direction)) }
+
   match self {
-    :one(change) => cross(change.index, change.before, change.after, direction, visit)
-    :listed(changes) => for change in changes {
-      cross(change.index, change.before, change.after, direction, visit)
+    :one(change) => cross(change.index, change.before, change.after, direction, edit trail, visit)
+    :listed(changes) => for at, change in changes {
+      invariant every index: Int {
+        identical(trail.at(index), toward(net(changes[..at], index, :later), direction))
+      }
+
+      prove net(changes[..at], change.index, :later) is none
+      cross(change.index, change.before, change.after, direction, edit trail, visit)
     }
     :indexed(changes) => for index, values in changes.value {
-      cross(index, values.before, values.after, direction, visit)
+      invariant every other: Int {
+        identical(
+          trail.at(other),
+          if _rest.has(other) { none } else { toward(changes.value.get(other), direction) },
+        )
+      }
+
+      cross(index, values.before, values.after, direction, edit trail, visit)
     }
-    :dense(changes) => changes.value.play(direction, visit)
+    :dense(changes) => changes.value.play(direction, edit trail, visit)
   }
 }
 
 // Turns the earlier version's items into the later one's.
 pub fn Difference.apply(self, edit items: [T]) {
-  tested claim if @is_valid() {
-    every index in 0..items.size {
-      identical(items[index], @at(index)?.after else (old items)[index])
-    }
+  proved require @is_valid() and @fits(items.size)
+  claim every index in 0..items.size {
+    identical(items[index], @at(index)?.after else (old items)[index])
   }
 
-  @play(:forward, (index, _, after) => { items[index] = after })
+  var trail = new_trail<T>()
+  @play(:forward, edit trail, (index, _, after) => {
+    invariant every at in 0..items.size {
+      identical(items[at], trail.at(at)?.after else (old items)[at])
+    }
+
+    items[index] = after
+  })
 }
 
 // Turns the later version's items into the earlier one's.
 pub fn Difference.undo(self, edit items: [T]) {
-  tested claim if @is_valid() {
-    every index in 0..items.size {
-      identical(items[index], @at(index)?.before else (old items)[index])
-    }
+  proved require @is_valid() and @fits(items.size)
+  claim every index in 0..items.size {
+    identical(items[index], @at(index)?.before else (old items)[index])
   }
 
-  @play(:backward, (index, _, before) => { items[index] = before })
+  var trail = new_trail<T>()
+  @play(:backward, edit trail, (index, _, before) => {
+    invariant every at in 0..items.size {
+      identical(items[at], trail.at(at)?.after else (old items)[at])
+    }
+
+    items[index] = before
+  })
 }
 
 // Joins this difference to the one that follows it, leaving one change for each item. It takes time
@@ -89,10 +124,9 @@ pub fn Difference.followed_by(
   item_count: Size,
 ) -> Difference<T> {
   tested claim if (old self).is_valid() and (old later).is_valid() {
-    result.is_valid()
-      and every index in (old self).indexes() + (old later).indexes() + result.indexes() {
-        identical(result.at(index), joined((old self).at(index), (old later).at(index)))
-      }
+    result.is_valid() and every index in 0..item_count {
+      identical(result.at(index), joined((old self).at(index), (old later).at(index)))
+    }
   }
 
   if @size() >= later.size() { return @joined_to(later, :later, item_count) }
@@ -141,9 +175,12 @@ fn Difference.joined_to(
 
 // Lists the changes of a difference that lies on one side of another, starting with the nearest.
 inline fn Difference.play_outward(self, side: Side, visit: fn(take Change<T>)) {
+  var trail = new_trail<T>()
   match side {
-    :earlier => @play(:backward, (index, after, before) => visit(Change { index, before, after }))
-    :later => @play(:forward, (index, before, after) => visit(Change { index, before, after }))
+    :earlier =>
+      @play(:backward, edit trail, (index, after, before) => visit(Change { index, before, after }))
+    :later =>
+      @play(:forward, edit trail, (index, before, after) => visit(Change { index, before, after }))
   }
 }
 
@@ -189,7 +226,13 @@ fn Difference.into_list(take self) -> List<Change<T>> {
     :listed(changes) => changes
     other => {
       var changes = List<Change<T>>()
-      other.play(:forward, (index, before, after) => changes.push(Change { index, before, after }))
+      var trail = new_trail<T>()
+      other.play(:forward, edit trail, (index, before, after) => changes.push(Change {
+        index,
+        before,
+        after,
+      }))
+
       changes
     }
   }
@@ -200,7 +243,11 @@ fn Difference.into_map(take self) -> Box<Map<Size, Values<T>>> {
     :indexed(changes) => changes
     other => {
       var changes = Map<Size, Values<T>>()
-      other.play(:forward, (index, before, after) => { changes[index] = Values { before, after } })
+      var trail = new_trail<T>()
+      other.play(:forward, edit trail, (index, before, after) => {
+        changes[index] = Values { before, after }
+      })
+
       Box.of(changes)
     }
   }
@@ -221,45 +268,32 @@ fn Difference.into_dense(take self, item_count: Size) -> Box<Dense<T>> {
 
 // Whether this is the difference between two lists.
 pub spec fn Difference.leads(self, before: [T], after: [T]) -> Bool {
+  opaque
+
   @is_valid()
+    and @fits(before.size)
     and before.size == after.size
-    and (every index in @indexes() { index < before.size })
-    and every index in 0..before.size {
-      if @at(index) is some(values) {
-        identical(values.before, before[index]) and identical(values.after, after[index])
-      } else {
-        identical(before[index], after[index])
-      }
-    }
+    and every index in 0..before.size { explains(@at(index), before[index], after[index]) }
 }
 
 pub spec fn Difference.is_valid(self) -> Bool {
-  if self is :dense(changes) { return changes.value.is_valid() }
-  indexes = @indexes()
-  indexes.size == @size() and every at, index in indexes { not indexes[..at].has(index) }
+  if self is :listed(changes) { are_distinct(changes) } else { true }
 }
 
-pub spec fn Difference.indexes(self) -> [Size] {
-  match self {
-    :one(change) => [change.index]
-    :listed(changes) => changes.map(change => change.index)
-    :indexed(changes) => changes.value.keys()
-    :dense(changes) => changes.value.history().map(change => change.index)
-  }
+// Whether this is for an array of that many items.
+pub spec fn Difference.fits(self, item_count: Int) -> Bool {
+  (if self is :dense(changes) { item_count <= changes.value.room() } else { true })
+    and every index: Int {
+      if @at(index) is not none { 0 <= index < item_count }
+    }
 }
 
 // One item's values, or none if this difference leaves it alone.
-pub spec fn Difference.at(self, index: Size) -> Values<T>? {
+pub spec fn Difference.at(self, index: Int) -> Values<T>? {
   match self {
-    :one(change) => values_in([change], index)
-    :listed(changes) => values_in(changes, index)
+    :one(change) => change.at(index)
+    :listed(changes) => net(changes, index, :later)
     :indexed(changes) => changes.value.get(index)
-    :dense(changes) => values_in(changes.value.history(), index)
+    :dense(changes) => changes.value.at(index)
   }
-}
-
-spec fn values_in<T: Owned + Copy>(changes: [Change<T>], index: Size) -> Values<T>? {
-  first = try changes.first_where(change => change.index == index)
-  last = try changes.last_where(change => change.index == index)
-  Values { before: first.before, after: last.after }
 }

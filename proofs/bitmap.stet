@@ -177,3 +177,47 @@ pub proof fn no_extra_bits(words: [u64], others: [u64], word_at: Int, end: Int) 
   unfold is_extra_in_word(0, words, others, word_at, end)
   zero_has_no_bits()
 }
+
+pub proof fn whole_word(words: [u64], word_at: Int) {
+  require 0 <= word_at < words.size
+  claim is_rest_of_word(words[word_at], words, word_at, 64 * word_at)
+}
+
+pub proof fn lowest_bit_is_next(bits: u64, words: [u64], word_at: Int, start: Int) {
+  spec index = 64 * word_at + bits.trailing_zeros()
+
+  require is_rest_of_word(bits, words, word_at, start), bits != 0
+
+  claim 0 <= start <= index and is_set(words, index)
+  claim every earlier in start..index { not is_set(words, earlier) } by {
+    bit_of_word(words, word_at, earlier - 64 * word_at)
+  }
+
+  claim is_rest_of_word(bits & (bits - 1), words, word_at, index + 1)
+
+  unfold is_rest_of_word(bits, words, word_at, start)
+  lowest_bit(bits)
+  bit_of_word(words, word_at, bits.trailing_zeros())
+}
+
+proof fn lowest_bit(bits: u64) {
+  spec bit = bits.trailing_zeros()
+
+  require bits != 0
+
+  claim bit < 64 and has_bit(bits, bit) and every k in 0..bit { not has_bit(bits, k) }
+  claim every k in 0..64 {
+    has_bit(bits & (bits - 1), k) == (has_bit(bits, k) and k != bit)
+  }
+}
+
+pub proof fn word_is_done(words: [u64], word_at: Int, start: Int) {
+  require is_rest_of_word(0, words, word_at, start)
+  claim 0 <= start <= 64 * word_at + 64
+  claim every index in start..64 * word_at + 64 { not is_set(words, index) } by {
+    bit_of_word(words, word_at, index - 64 * word_at)
+  }
+
+  unfold is_rest_of_word(0, words, word_at, start)
+  zero_has_no_bits()
+}

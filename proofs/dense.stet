@@ -123,7 +123,6 @@ proof fn gaps_are_open<T: Owned + Copy>(
 }
 
 proof fn packed_items_have_values<T: Owned + Copy>(dense: Dense<T>) {
-  require dense.is_valid()
   claim every index: Int {
     is_set(dense.packed, index) == (dense.packed_at(index) is not none)
   } by {
@@ -133,13 +132,9 @@ proof fn packed_items_have_values<T: Owned + Copy>(dense: Dense<T>) {
 }
 
 proof fn parts_are_changed<T: Owned + Copy>(dense: Dense<T>) {
-  require dense.is_valid()
   claim dense.values.size == bitmap.count(dense.packed)
     and dense.size == bitmap.count(dense.changed)
   claim is_part_of(dense.packed, dense.changed)
-  claim every index: Int {
-    if is_set(dense.changed, index) { index < dense.item_count }
-  }
 
   claim every change in dense.earlier { is_set(dense.changed, change.index) } by {
     prove dense.at(change.index) is not none
@@ -156,27 +151,83 @@ proof fn parts_are_changed<T: Owned + Copy>(dense: Dense<T>) {
   }
 }
 
-proof fn packing_is_done<T: Owned + Copy>(was: Dense<T>, now: Dense<T>) {
-  require was.is_valid(), now.earlier.size == 0, now.later.size == 0
-  require now.item_count == was.item_count,
-    now.changed == was.changed,
-    now.size == was.size,
-    now.values.size == was.size
-  require is_part_of(now.packed, now.changed)
+proof fn packing_is_done<T: Owned + Copy>(was: Dense<T>, values: [Values<T>], packed: [u64]) {
+  require is_part_of(packed, was.changed), values.size == was.size
   require every index: Int {
-    identical(entry(now.values, now.packed, now.changed, index), was.at(index))
+    identical(entry(values, packed, was.changed, index), was.at(index))
   }
 
-  claim now.is_valid() and every index: Int { identical(now.at(index), was.at(index)) }
+  claim values.size == bitmap.count(packed)
+  claim every index: Int {
+    identical(entry(values, packed, packed, index), was.at(index))
+  } by {
+    prove identical(entry(values, packed, was.changed, index), was.at(index))
+    if is_set(packed, index) { bitmap.counts_keep_pace(packed, was.changed, 0, index) }
+  }
 
   unfold was.is_valid()
-  prove every index: Int { is_set(now.packed, index) == is_set(now.changed, index) } by {
-    prove identical(entry(now.values, now.packed, now.changed, index), was.at(index))
+  prove every index: Int { is_set(packed, index) == is_set(was.changed, index) } by {
+    prove identical(entry(values, packed, was.changed, index), was.at(index))
   }
 
-  bitmap.counts_keep_pace(now.packed, now.changed, 0, 64 * now.changed.size)
-  prove every index: Int { identical(now.at(index), was.at(index)) } by {
-    prove identical(entry(now.values, now.packed, now.changed, index), was.at(index))
-    if is_set(now.packed, index) { bitmap.counts_keep_pace(now.packed, now.changed, 0, index) }
+  bitmap.counts_keep_pace(packed, was.changed, 0, 64 * packed.size)
+}
+
+// Whether a trail has grown by just the packed changes to the items below `end`.
+spec fn Dense.is_played_below(
+  self,
+  end: Int,
+  direction: Direction,
+  start: Trail<T>,
+  trail: Trail<T>,
+) -> Bool {
+  opaque
+
+  every index: Int {
+    played = if index < end { toward(@packed_at(index), direction) } else { none }
+    identical(trail.at(index), joined(start.at(index), played))
   }
+}
+
+proof fn packed_play_starts<T: Owned + Copy>(
+  dense: Dense<T>,
+  trail: Trail<T>,
+  direction: Direction,
+) {
+  claim dense.is_played_below(0, direction, trail, trail)
+}
+
+proof fn packed_play_skips<T: Owned + Copy>(
+  dense: Dense<T>,
+  from: Int,
+  to: Int,
+  direction: Direction,
+  start: Trail<T>,
+  trail: Trail<T>,
+) {
+  require 0 <= from <= to, every index in from..to { not is_set(dense.packed, index) }
+  require dense.is_played_below(from, direction, start, trail)
+  claim dense.is_played_below(to, direction, start, trail)
+  claim count_below(dense.packed, to) == count_below(dense.packed, from)
+
+  bitmap.count_across_gap(dense.packed, from, to)
+}
+
+proof fn packed_play_steps<T: Owned + Copy>(
+  dense: Dense<T>,
+  index: Size,
+  direction: Direction,
+  start: Trail<T>,
+  trail: Trail<T>,
+) {
+  spec at = count_below(dense.packed, index)
+  spec change = Change { index, before: dense.values[at].before, after: dense.values[at].after }
+
+  require is_set(dense.packed, index), dense.is_played_below(index, direction, start, trail)
+
+  claim at < dense.values.size and count_below(dense.packed, index + 1) == at + 1
+  claim dense.is_played_below(index + 1, direction, start, trail.then(change, direction))
+
+  parts_are_changed(dense)
+  bitmap.ranks_differ(dense.packed, index)
 }
