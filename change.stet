@@ -78,6 +78,11 @@ pub spec fn explains<T: Owned + Copy>(change: Values<T>?, before: T, after: T) -
   identical(values.before, before) and identical(values.after, after)
 }
 
+// The direction that leads away from a difference, on this side of it.
+pub spec fn Side.outward(self) -> Direction {
+  if self is :earlier { :backward } else { :forward }
+}
+
 // A change as it's seen when going in that direction.
 pub spec fn toward<T: Owned + Copy>(values: Values<T>?, direction: Direction) -> Values<T>? {
   Values { before, after } = try values

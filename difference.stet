@@ -2,10 +2,11 @@
 // applied in either direction, and to any number of copies.
 
 import ./change {
-  Change, Direction, Side, Trail, Values, are_distinct, cross, explains, joined, net, new_trail,
-  toward,
+  Change, Direction, Side, Trail, Values, are_distinct, cross, explains, extended, joined, net,
+  new_trail, toward,
 }
 import ./dense { Dense }
+import ./listing
 
 // Two lists are joined by reading both. That's quicker than a Map unless one of them is this many
 // times the size of the other.
@@ -14,9 +15,6 @@ const lopsided_ratio = 64
 // A list is quicker to apply than a Map, so a Map goes back to being one in a join that's this
 // even.
 const unindexing_ratio = 8
-
-// A join looks items up in a table that stays in the processor's cache up to this size.
-const largest_list = 4096
 
 // From one change in this many items, a bit for each item takes less room than an index for each
 // change.
@@ -84,7 +82,7 @@ pub inline fn Difference.play(
 
 // Turns the earlier version's items into the later one's.
 pub fn Difference.apply(self, edit items: [T]) {
-  proved require @is_valid() and @fits(items.size)
+  proved require @is_valid() and @stays_below(items.size)
   claim every index in 0..items.size {
     identical(items[index], @at(index)?.after else (old items)[index])
   }
@@ -101,7 +99,7 @@ pub fn Difference.apply(self, edit items: [T]) {
 
 // Turns the later version's items into the earlier one's.
 pub fn Difference.undo(self, edit items: [T]) {
-  proved require @is_valid() and @fits(items.size)
+  proved require @is_valid() and @stays_below(items.size)
   claim every index in 0..items.size {
     identical(items[index], @at(index)?.before else (old items)[index])
   }
@@ -123,10 +121,10 @@ pub fn Difference.followed_by(
   take later: Difference<T>,
   item_count: Size,
 ) -> Difference<T> {
-  tested claim if (old self).is_valid() and (old later).is_valid() {
-    result.is_valid() and every index in 0..item_count {
-      identical(result.at(index), joined((old self).at(index), (old later).at(index)))
-    }
+  proved require @is_valid() and @fits(item_count) and later.is_valid() and later.fits(item_count)
+  claim result.is_valid() and result.fits(item_count)
+  claim every index: Int {
+    identical(result.at(index), joined(@at(index), later.at(index)))
   }
 
   if @size() >= later.size() { return @joined_to(later, :later, item_count) }
@@ -139,43 +137,108 @@ fn Difference.joined_to(
   side: Side,
   item_count: Size,
 ) -> Difference<T> {
+  proved require @is_valid()
+    and @fits(item_count)
+    and smaller.is_valid()
+    and smaller.fits(item_count)
+  proved require smaller.size() <= @size()
+  claim result.is_valid() and result.has_room_for(item_count)
+  claim every index: Int {
+    identical(result.at(index), extended(@at(index), smaller.at(index), side))
+  }
+
+  proof no_size_is_no_change(smaller)
   if smaller.size() == 0 { return self }
 
   is_either_dense = self is :dense(_) or smaller is :dense(_)
   if is_either_dense or @size() > max(item_count / dense_ratio, lopsided_ratio) {
     var changes = @into_dense(item_count)
-    smaller.play_outward(side, change => changes.value.add(change, side))
+    smaller.add_to_dense(edit changes.value, side)
     return :dense(changes)
   }
 
   ratio = if self is :indexed(_) { unindexing_ratio } else { lopsided_ratio }
   are_both_indexed = self is :indexed(_) and smaller is :indexed(_)
-  if are_both_indexed or @size() > min(ratio * smaller.size(), largest_list) {
+  if are_both_indexed or @size() > min(ratio * smaller.size(), listing.largest) {
     var changes = @into_map()
-    smaller.play_outward(side, change => {
-      edit values = changes.value.get_or_insert_by(change.index, () => Values {
-        before: change.before,
-        after: change.after,
-      })
-
-      if side is :earlier { values.before = change.before } else { values.after = change.after }
-    })
-
+    smaller.add_to_map(edit changes.value, side)
     return :indexed(changes)
   }
 
   var changes = @into_list()
   match take smaller {
-    :one(change) => merge_one(edit changes, change, side)
-    others => merge(edit changes, others.into_list(), side)
+    :one(change) => listing.merge_one(edit changes, change, side)
+    others => listing.merge(edit changes, others.into_list(), side)
   }
 
   :listed(changes)
 }
 
-// Lists the changes of a difference that lies on one side of another, starting with the nearest.
-inline fn Difference.play_outward(self, side: Side, visit: fn(take Change<T>)) {
+// Adds this difference to one side of another.
+inline fn Difference.add_to_dense(self, edit changes: Dense<T>, side: Side) {
+  proved require @is_valid() and @stays_below(changes.room())
+  claim changes.room() == (old changes).room()
+  claim every index: Int {
+    identical(changes.at(index), extended((old changes).at(index), @at(index), side))
+  }
+
   var trail = new_trail<T>()
+  @play_outward(side, edit trail, change => {
+    invariant changes.room() == (old changes).room()
+    invariant every index: Int {
+      identical(
+        changes.at(index),
+        extended((old changes).at(index), toward(trail.at(index), side.outward()), side),
+      )
+    }
+
+    changes.add(change, side)
+  })
+}
+
+inline fn Difference.add_to_map(self, edit changes: Map<Size, Values<T>>, side: Side) {
+  proved require @is_valid()
+  claim every index: Int {
+    identical(changes.get(index), extended((old changes).get(index), @at(index), side))
+  }
+
+  var trail = new_trail<T>()
+  @play_outward(side, edit trail, change => {
+    invariant every index: Int {
+      identical(
+        changes.get(index),
+        extended((old changes).get(index), toward(trail.at(index), side.outward()), side),
+      )
+    }
+
+    add_entry(edit changes, change, side)
+  })
+}
+
+inline fn add_entry<T: Owned + Copy>(
+  edit changes: Map<Size, Values<T>>,
+  take change: Change<T>,
+  side: Side,
+) {
+  claim every index: Int {
+    identical(changes.get(index), extended((old changes).get(index), change.at(index), side))
+  }
+
+  edit values = changes.get_or_insert_by(change.index, () => Values {
+    before: change.before,
+    after: change.after,
+  })
+
+  if side is :earlier { values.before = change.before } else { values.after = change.after }
+}
+
+// Lists the changes of a difference that lies on one side of another, starting with the nearest.
+inline fn Difference.play_outward(
+  self,
+  side: Side,
+  edit trail: ProofOnly<Trail<T>>,
+  visit: fn(take Change<T>),
+) {
   match side {
     :earlier =>
       @play(:backward, edit trail, (index, after, before) => visit(Change { index, before, after }))
@@ -184,84 +247,68 @@ inline fn Difference.play_outward(self, side: Side, visit: fn(take Change<T>)) {
   }
 }
 
-fn merge_one<T: Owned + Copy>(edit changes: List<Change<T>>, take other: Change<T>, side: Side) {
-  edit shared =
-    changes.first_where(change => change.index == other.index) else return changes.push(other)
-  if side is :earlier { shared.before = other.before } else { shared.after = other.after }
-}
+fn Difference.into_list(take self) -> List<Change<T>> {
+  proved require @is_valid() and self is not :dense(_)
+  claim are_distinct(result) and result.size == @size()
+  claim every index: Int { identical(net(result, index, :later), @at(index)) }
 
-// Adds `others` to a list, by way of a hash table of their positions.
-fn merge<T: Owned + Copy>(edit changes: List<Change<T>>, take others: List<Change<T>>, side: Side) {
-  // The table is mostly empty, so that a search nearly always ends where it starts.
-  bits = u64(others.size).bit_width() + 4
-  var positions = List.filled(1 << bits, u16(0))
-  for at, other in others {
-    var bucket = hash(other.index, bits)
-    while positions[bucket] != 0 { bucket = (bucket + 1) & (positions.size - 1) }
-    positions[bucket] = u16(at + 1)
-  }
-
-  // A change that's in both lists is completed in `others`, and taken out of this one.
-  for at in reverse 0..changes.size {
-    var bucket = hash(changes[at].index, bits)
-    while positions[bucket] != 0 {
-      edit other = others[positions[bucket] - 1]
-      if other.index == changes[at].index {
-        shared = changes.swap_remove(at)
-        if side is :earlier { other.after = shared.after } else { other.before = shared.before }
-        break
+  var changes = List<Change<T>>()
+  match take self {
+    :one(change) => changes.push(change)
+    :listed(listed) => return listed
+    :indexed(indexed) => for index, Values { before, after } in indexed.value {
+      invariant are_distinct(changes) and changes.size + _rest.size() == indexed.value.size
+      invariant every other: Int {
+        identical(
+          net(changes, other, :later),
+          if _rest.has(other) { none } else { indexed.value.get(other) },
+        )
       }
 
-      bucket = (bucket + 1) & (positions.size - 1)
+      prove net(changes, index, :later) is none
+      changes.push(Change { index, before, after })
     }
+    :dense(_) => never
   }
 
-  changes.append(others)
-}
-
-fn hash(index: Size, bits: Int) -> Int { Int((u64(index) *% 0x9e37_79b9_7f4a_7c15) >> (64 - bits)) }
-
-fn Difference.into_list(take self) -> List<Change<T>> {
-  match take self {
-    :listed(changes) => changes
-    other => {
-      var changes = List<Change<T>>()
-      var trail = new_trail<T>()
-      other.play(:forward, edit trail, (index, before, after) => changes.push(Change {
-        index,
-        before,
-        after,
-      }))
-
-      changes
-    }
-  }
+  changes
 }
 
 fn Difference.into_map(take self) -> Box<Map<Size, Values<T>>> {
+  proved require @is_valid()
+  claim every index: Int { identical(result.value.get(index), @at(index)) }
+
   match take self {
     :indexed(changes) => changes
     other => {
       var changes = Map<Size, Values<T>>()
-      var trail = new_trail<T>()
-      other.play(:forward, edit trail, (index, before, after) => {
-        changes[index] = Values { before, after }
-      })
-
+      other.add_to_map(edit changes, :later)
       Box.of(changes)
     }
   }
 }
 
 fn Difference.into_dense(take self, item_count: Size) -> Box<Dense<T>> {
+  proved require @is_valid() and @fits(item_count)
+  claim item_count <= result.value.room()
+  claim every index: Int { identical(result.value.at(index), @at(index)) }
+
   match take self {
     :dense(changes) => changes
     other => {
       var changes = Dense<T>.new(item_count)
-      other.play_outward(:later, change => changes.add(change, :later))
+      other.add_to_dense(edit changes, :later)
       Box.of(changes)
     }
   }
+}
+
+proof fn no_size_is_no_change<T: Owned + Copy>(difference: Difference<T>) {
+  claim if difference.size() == 0 {
+    every index: Int { difference.at(index) is none }
+  }
+
+  if difference is :dense(changes) { dense.no_size_is_no_change(changes.value) }
 }
 
 // The claims above are written in terms of these definitions, which are never compiled.
@@ -282,10 +329,17 @@ pub spec fn Difference.is_valid(self) -> Bool {
 
 // Whether this is for an array of that many items.
 pub spec fn Difference.fits(self, item_count: Int) -> Bool {
-  (if self is :dense(changes) { item_count <= changes.value.room() } else { true })
-    and every index: Int {
-      if @at(index) is not none { 0 <= index < item_count }
-    }
+  @has_room_for(item_count) and @stays_below(item_count)
+}
+
+spec fn Difference.has_room_for(self, item_count: Int) -> Bool {
+  if self is :dense(changes) { item_count <= changes.value.room() } else { true }
+}
+
+pub spec fn Difference.stays_below(self, end: Int) -> Bool {
+  every index: Int {
+    if @at(index) is not none { 0 <= index < end }
+  }
 }
 
 // One item's values, or none if this difference leaves it alone.

@@ -231,3 +231,12 @@ proof fn packed_play_steps<T: Owned + Copy>(
   parts_are_changed(dense)
   bitmap.ranks_differ(dense.packed, index)
 }
+
+pub proof fn no_size_is_no_change<T: Owned + Copy>(dense: Dense<T>) {
+  claim every index: Int {
+    if dense.size == 0 { dense.at(index) is none }
+  } by {
+    unfold dense.is_valid()
+    if is_set(dense.changed, index) { bitmap.ranks_differ(dense.changed, index) }
+  }
+}
