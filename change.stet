@@ -6,6 +6,9 @@ pub data Change<T: Owned + Copy> { index: Size, before: T, after: T }
 // One item's values on the two sides of a difference.
 pub data Values<T: Owned + Copy> { before: T, after: T }
 
+// A version's items in full, for proofs. In a bare list, a proof would let a Text be of any size.
+pub data Snapshot<T: Owned + Copy> { items: List<T> }
+
 // Going forward leads from a version to a later one.
 pub type Direction = forward | backward
 

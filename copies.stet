@@ -55,7 +55,8 @@ pub fn Copies.set_budget(edit self, budget: Size) {
 }
 
 pub inline fn Copies.bring_to_front(edit self, tree: Tree<T>, slot: Slot) {
-  claim @is_at_front(slot)
+  proved require @agree_with(tree) and tree.is_used(slot)
+  claim @agree_with(tree) and @is_at_front(slot)
 
   if not @is_at_front(slot) { @switch_to(tree, slot) }
 }
@@ -63,9 +64,11 @@ pub inline fn Copies.bring_to_front(edit self, tree: Tree<T>, slot: Slot) {
 // Moves the front to a version that was just made from it. However far that is, it isn't a jump,
 // since another copy wouldn't have saved any work.
 pub fn Copies.advance_front(edit self, tree: Tree<T>, slot: Slot) {
-  claim @is_at_front(slot)
+  proved require @agree_with(tree) and tree.is_used(slot)
+  proved require tree.parent(slot) == @front.slot
+  claim @agree_with(tree) and @is_at_front(slot)
 
-  tree.difference(slot).apply(edit @front.items)
+  tree.move_down(edit @front.items, slot)
   @front.slot = slot
   @distance_moved += tree.distance_to_parent(slot)
   @clearance = 0
@@ -81,11 +84,17 @@ pub fn Copies.count_round_trip(edit self, distance: Size) { @distance_moved += 2
 
 // Moves every copy off a node that's about to be removed.
 pub inline fn Copies.vacate(edit self, tree: Tree<T>, slot: Slot) {
+  proved require @agree_with(tree) and tree.is_used(slot) and tree.can_remove(slot)
+  claim @are_off(tree, slot)
+
   @clearance = 0
   if @front.slot == slot or @spares.any(spare => spare.slot == slot) { @move_off(tree, slot) }
 }
 
 fn Copies.move_off(edit self, tree: Tree<T>, slot: Slot) {
+  proved require @agree_with(tree) and tree.is_used(slot) and tree.can_remove(slot)
+  claim @are_off(tree, slot)
+
   neighbor = tree.nearest_neighbor(slot) else {
     @front.items = []
     @has_front = false
@@ -94,20 +103,24 @@ fn Copies.move_off(edit self, tree: Tree<T>, slot: Slot) {
   }
 
   if @front.slot == slot { @distance_moved += @front.move(tree, neighbor) }
-  for edit spare in @spares {
-    if spare.slot == slot { @distance_moved += spare.move(tree, neighbor) }
+  for at in 0..@spares.size {
+    invariant every spare in @spares { spare.agrees_with(tree) }
+    invariant every done in 0..at { @spares[done].slot != slot }
+
+    if @spares[at].slot == slot { @distance_moved += @spares[at].move(tree, neighbor) }
   }
 }
 
 fn Copies.switch_to(edit self, tree: Tree<T>, slot: Slot) {
-  claim @is_at_front(slot)
+  proved require @agree_with(tree) and tree.is_used(slot)
+  claim @agree_with(tree) and @is_at_front(slot)
 
   nearest = @find_nearest(tree, slot)
   if @is_copy_due() and not tree.is_within(@slot_of(nearest), slot, short_move) {
     @duplicate(tree, nearest)
     @jumps = Jumps {}
   } else {
-    @promote(nearest)
+    @promote(tree, nearest)
   }
 
   distance = @front.move(tree, slot)
@@ -132,6 +145,8 @@ fn Copies.slot_of(self, rank: Size) -> Slot {
 
 // Measures from every copy side by side, so that a distant one costs no more than the nearest.
 fn Copies.find_nearest(self, tree: Tree<T>, slot: Slot) -> Size {
+  claim result <= @spares.size
+
   if @spares.is_empty() { return 0 }
   if @spares.find_where(spare => spare.slot == slot) is some(at) { return at + 1 }
 
@@ -159,15 +174,18 @@ fn Copies.find_nearest(self, tree: Tree<T>, slot: Slot) -> Size {
 // Puts a duplicate of one copy at the front. If the budget is spent, the least recently used copy
 // makes way, so that one which was left at an idle version is put back to work.
 fn Copies.duplicate(edit self, tree: Tree<T>, rank: Size) {
+  proved require @has_front and @agree_with(tree) and rank <= @spares.size
+  claim @agree_with(tree)
+
   // The one to make way would be this very copy.
-  if rank == @budget { return @promote(rank) }
+  if rank == @budget { return @promote(tree, rank) }
 
   @copies_made += 1
   slot = @slot_of(rank)
   if @spares.size == @budget {
     // Unless that one is far away, it's quicker to bring it here than to copy every item.
     if tree.is_within(@slot_of(@budget), slot, @item_count / items_per_change) {
-      @promote(@budget)
+      @promote(tree, @budget)
       _ = @front.move(tree, slot)
       return
     }
@@ -179,36 +197,47 @@ fn Copies.duplicate(edit self, tree: Tree<T>, rank: Size) {
   @spares.insert(0, replace(edit @front, twin))
 }
 
-fn Copies.promote(edit self, rank: Size) {
-  for at in 0..rank { swap(edit @front, edit @spares[at]) }
+fn Copies.promote(edit self, _tree: Tree<T>, rank: Size) {
+  proved require @has_front and @agree_with(_tree) and rank <= @spares.size
+  claim @agree_with(_tree)
+
+  for at in 0..rank {
+    invariant @front.agrees_with(_tree) and every spare in @spares { spare.agrees_with(_tree) }
+
+    swap(edit @front, edit @spares[at])
+  }
 }
 
 // Returns how far the copy went.
 fn RealCopy.move(edit self, tree: Tree<T>, slot: Slot) -> Int {
+  proved require @agrees_with(tree) and tree.is_used(slot)
+  claim @slot == slot and @agrees_with(tree)
+
   tree.move_items(edit @items, replace(edit @slot, slot), slot)
 }
 
-// The rest is only used by claims.
+// The claims above are written in terms of these definitions, which are never compiled.
 
-// The items that the front copy would have, if it were moved to a node.
-pub fn Copies.items_at(self, tree: Tree<T>, slot: Slot) -> List<T> {
-  var items = copy @front.items
-  _ = tree.move_items(edit items, @front.slot, slot)
-  items
+// Whether every copy is on a node of the tree and has that version's items, and there's a front
+// copy for as long as there's a node.
+pub spec fn Copies.agree_with(self, tree: Tree<T>) -> Bool {
+  @item_count == tree.item_count
+    and if @has_front {
+      @front.agrees_with(tree) and every spare in @spares { spare.agrees_with(tree) }
+    } else {
+      @spares.is_empty() and every slot: Slot { not tree.is_used(slot) }
+    }
 }
 
-// Whether every copy has its own node's items, and each difference leads from the parent's items to
-// the child's.
-pub spec fn Copies.agree_with(self, tree: Tree<T>) -> Bool {
-  if not @has_front { return tree.node_count() == 0 and @spares.is_empty() }
-  tree.is_used(@front.slot)
-    and @front.items.size == @item_count
-    and (every spare in @spares {
-      tree.is_used(spare.slot) and identical(spare.items, @items_at(tree, spare.slot))
-    })
-    and every slot in 0..tree.slot_count() {
-      if tree.is_used(slot) and tree.parent(slot) is some(parent) {
-        tree.difference(slot).leads(@items_at(tree, parent), @items_at(tree, slot))
-      }
-    }
+// Whether they'll agree with the tree once a node has gone.
+pub spec fn Copies.are_off(self, tree: Tree<T>, slot: Slot) -> Bool {
+  if @has_front {
+    @agree_with(tree) and @front.slot != slot and every spare in @spares { spare.slot != slot }
+  } else {
+    @spares.is_empty() and every other: Slot { other == slot or not tree.is_used(other) }
+  }
+}
+
+spec fn RealCopy.agrees_with(self, tree: Tree<T>) -> Bool {
+  tree.is_used(@slot) and identical(@items, tree.items(@slot))
 }

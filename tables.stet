@@ -55,9 +55,21 @@ pub fn Table.set(edit self, base: Version, cell: Cell, take value: T) -> Version
 // Returns a new version that's like `base`, apart from each (cell, value) in `edits`.
 pub fn Table.set_many(edit self, base: Version, edits: [(Cell, T)]) -> Version
     fails versions.Error | NoSuchCell {
-  for (cell, _) in edits { _ = @index_of(cell) }
+  var by_index: ProofOnly<List<(Int, T)>> = proof_only([])
+  for at, (cell, value) in edits {
+    invariant by_index.size == at and every done, (index, item) in by_index {
+      @has_cell(edits[done].0)
+        and 0 <= index < @store.size
+        and index == @position(edits[done].0)
+        and identical(item, edits[done].1)
+    }
+
+    index = @index_of(cell)
+    by_index = proof_only(by_index + [(index, value)])
+  }
+
   columns = @columns
-  @store.set_each(base, edits, cell => index_in(cell, columns))
+  @store.set_each(base, edits, cell => index_in(cell, columns), by_index)
 }
 
 // Lists the cells that differ between two versions, in order of row and then column.
@@ -91,3 +103,12 @@ fn index_in(cell: Cell, columns: Size) -> Int { cell.row * columns + cell.column
 fn cell_at(index: Int, columns: Size) -> Cell {
   Cell { row: index / columns, column: index % columns }
 }
+
+// The claims above are written in terms of these definitions, which are never compiled.
+
+pub spec fn Table.has_cell(self, cell: Cell) -> Bool {
+  0 <= cell.row < @rows and 0 <= cell.column < @columns
+}
+
+// Where a cell comes, if the rows are laid one after another.
+pub spec fn Table.position(self, cell: Cell) -> Int { cell.row * @columns + cell.column }

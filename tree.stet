@@ -1,6 +1,9 @@
 // The family tree of a store's versions. It holds no items, only the difference between each
 // version and its parent.
 
+part proofs/tree
+
+import ./change { Snapshot }
 import ./comparison { Leg }
 import ./difference { Difference }
 
@@ -30,7 +33,14 @@ type Node<T: Owned + Copy> {
   child_mix: u64 = 0,
 }
 
-pub type Tree<T: Owned + Copy> { nodes: List<Node<T>>, vacant: List<Slot>, next_serial: Int }
+pub type Tree<T: Owned + Copy> {
+  nodes: List<Node<T>>,
+  vacant: List<Slot>,
+  next_serial: Int,
+  // What the version in each slot should read. A build leaves these out.
+  pub readonly snapshots: ProofOnly<List<Snapshot<T>>>,
+  pub readonly item_count: ProofOnly<Size>,
+}
   claim every node in @nodes { node.serial < @next_serial }
   // The vacant list has only vacant slots, and has none twice.
   claim every slot in @vacant { slot < @nodes.size and @nodes[slot].state is :vacant }
@@ -46,8 +56,20 @@ pub type Tree<T: Owned + Copy> { nodes: List<Node<T>>, vacant: List<Slot>, next_
       @is_used(slot) and @is_used(parent) and @nodes[parent].serial < node.serial
     }
   }
-  // There's only one root.
-  claim @nodes.count(node => node.state is not :vacant and node.parent is none) <= 1
+  // There's only one root, which is older than every other node.
+  claim every root in 0..@nodes.size {
+    every slot in 0..@nodes.size {
+      if @is_root(root) and @is_used(slot) and slot != root {
+        @nodes[root].serial < @nodes[slot].serial
+      }
+    }
+  }
+  claim @snapshots.size == @nodes.size
+    and every snapshot in @snapshots { snapshot.items.size == @item_count }
+  // Each difference leads from the parent's items to the child's.
+  claim every slot, node in @nodes {
+    if node.parent is some(parent) { node.difference.leads(@items(parent), @items(slot)) }
+  }
 
 // A path that's being measured. Its ends close in, and `distance` is what they've covered.
 pub type Walk { one_end: Slot, other_end: Slot, pub readonly distance: Int = 0 }
@@ -59,11 +81,18 @@ pub fn Walk.has_arrived(self) -> Bool { @one_end == @other_end }
 // The only version in a new tree.
 pub const original: Version = Version { slot: 0, serial: 0 }
 
-pub fn Tree.new() -> Tree<T> {
+pub fn Tree.new(snapshot: ProofOnly<Snapshot<T>>) -> Tree<T> {
+  claim identical(result.snapshots, [snapshot])
   claim every version: Version { result.has(version) == (version == original) }
 
   root = Node<T> { state: :held, serial: 0, parent: none, difference: Difference.empty() }
-  Tree { nodes: [root], vacant: [], next_serial: 1 }
+  Tree {
+    nodes: [root],
+    vacant: [],
+    next_serial: 1,
+    snapshots: proof_only([snapshot]),
+    item_count: proof_only(snapshot.items.size),
+  }
 }
 
 pub fn Tree.has(self, version: Version) -> Bool {
@@ -89,8 +118,6 @@ pub fn Tree.prefetch_next(self) { @nodes.prefetch(@vacant.last() else 0) }
 
 pub fn Tree.parent(self, slot: Slot) -> Slot? { @nodes[slot].parent }
 
-pub fn Tree.difference(self, slot: Slot) -> read Difference<T> { @nodes[slot].difference }
-
 pub fn Tree.distance_to_parent(self, slot: Slot) -> Size { @nodes[slot].distance_to_parent() }
 
 pub fn Tree.slot_count(self) -> Size { @nodes.size }
@@ -100,8 +127,19 @@ pub fn Tree.node_count(self) -> Int { @nodes.size - @vacant.size }
 // How many changes the tree holds in all.
 pub fn Tree.change_count(self) -> Int { @nodes.sum(node => node.difference.size()) }
 
-pub fn Tree.add(edit self, parent: Slot, take difference: Difference<T>) -> Version {
-  proved require @is_used(parent)
+pub fn Tree.add(
+  edit self,
+  parent: Slot,
+  take difference: Difference<T>,
+  snapshot: ProofOnly<Snapshot<T>>,
+) -> Version {
+  proved require @is_used(parent) and difference.leads(@items(parent), snapshot.items)
+  claim result == (old self).next_version() and @parent(result.slot) == parent
+  claim identical(@items(result.slot), snapshot.items)
+  claim every slot: Slot {
+    if (old self).is_used(slot) { identical(@items(slot), (old self).items(slot)) }
+  }
+
   claim not (old self).has_issued(result) and not (old self).is_used(result.slot)
   claim every version: Version {
     @has(version) == ((old self).has(version) or version == result)
@@ -115,7 +153,13 @@ pub fn Tree.add(edit self, parent: Slot, take difference: Difference<T>) -> Vers
   @next_serial += 1
   node = Node { state: :held, serial, parent, difference }
   slot = @vacant.pop() else @nodes.size
-  if slot == @nodes.size { @nodes.push(node) } else { @nodes[slot] = node }
+  if slot == @nodes.size {
+    @nodes.push(node)
+    @snapshots = proof_only(@snapshots + [snapshot])
+  } else {
+    @nodes[slot] = node
+    @snapshots = proof_only(@snapshots.with_item_at(slot, snapshot))
+  }
 
   @nodes[parent].add_child(slot)
   Version { slot, serial }
@@ -134,8 +178,14 @@ pub fn Tree.can_remove(self, slot: Slot) -> Bool {
 
 // Whichever of a removable node's parent and child is nearer, or none if it's the last node.
 pub fn Tree.nearest_neighbor(self, slot: Slot) -> Slot? {
-  claim if result is some(neighbor) { neighbor != slot and @is_used(neighbor) }
+  proved require @is_used(slot) and @can_remove(slot)
+  claim if result is some(neighbor) {
+    neighbor != slot and @is_used(neighbor)
+  } else {
+    every other: Slot { other == slot or not @is_used(other) }
+  }
 
+  proof family_of_a_removable_node(self, slot)
   node = @nodes[slot]
   child = @only_child(slot) else return node.parent
   parent = node.parent else return child
@@ -145,12 +195,14 @@ pub fn Tree.nearest_neighbor(self, slot: Slot) -> Slot? {
 // Frees a node's slot. If it has a child, that takes its place in the tree.
 pub fn Tree.remove(edit self, slot: Slot, item_count: Size) {
   require @can_remove(slot)
+  proved require item_count == @item_count
 
   claim every version: Version { @has(version) == (old self).has(version) }
   claim every other: Slot {
     other == slot or @is_used(other) == (old self).is_used(other)
   }
 
+  proof family_of_a_removable_node(self, slot)
   parent = @nodes[slot].parent
   heir = @only_child(slot)
   earlier = replace(edit @nodes[slot].difference, Difference.empty())
@@ -160,7 +212,14 @@ pub fn Tree.remove(edit self, slot: Slot, item_count: Size) {
 
     // A child that becomes the root has nothing to differ from.
     if parent is some(above) {
-      @nodes[child].difference = earlier.followed_by(later, item_count)
+      @nodes[child].difference = join(
+        earlier,
+        later,
+        item_count,
+        proof_only(@snapshots[above]),
+        proof_only(@snapshots[slot]),
+        proof_only(@snapshots[child]),
+      )
       @nodes[above].add_child(child)
     }
   }
@@ -171,13 +230,34 @@ pub fn Tree.remove(edit self, slot: Slot, item_count: Size) {
   @vacant.push(slot)
 }
 
+inline fn join<T: Owned + Copy>(
+  take earlier: Difference<T>,
+  take later: Difference<T>,
+  item_count: Size,
+  first: ProofOnly<Snapshot<T>>,
+  middle: ProofOnly<Snapshot<T>>,
+  last: ProofOnly<Snapshot<T>>,
+) -> Difference<T> {
+  proved require earlier.leads(first.items, middle.items) and later.leads(middle.items, last.items)
+  proved require item_count == first.items.size
+  claim result.leads(first.items, last.items)
+
+  earlier.followed_by(later, item_count)
+}
+
 // Turns the items of one version into those of another. It undoes the differences back to their
 // common ancestor, and then applies those that lead down from there. Returns the distance.
 pub fn Tree.move_items(self, edit items: [T], start: Slot, end: Slot) -> Int {
+  proved require @is_used(start) and @is_used(end) and identical(items, @items(start))
+  claim identical(items, @items(end))
+
   var up = start, down = end, descent = List<Slot>(), distance = 0
   while up != down {
+    invariant @is_used(up) and @is_used(down) and identical(items, @items(up))
+    invariant @climbs(descent, end, down)
+
     if @is_younger(up, down) {
-      @nodes[up].difference.undo(edit items)
+      @move_up(edit items, up)
       distance += @nodes[up].distance_to_parent()
       up = @step_up(up)
     } else {
@@ -188,9 +268,31 @@ pub fn Tree.move_items(self, edit items: [T], start: Slot, end: Slot) -> Int {
     }
   }
 
-  for slot in reverse descent { @nodes[slot].difference.apply(edit items) }
+  for at, slot in reverse descent {
+    invariant identical(items, @items(descent.get(at) else down))
+
+    @move_down(edit items, slot)
+  }
 
   distance
+}
+
+// Turns a node's items into its parent's.
+inline fn Tree.move_up(self, edit items: [T], slot: Slot) {
+  proved require @is_used(slot) and not @is_root(slot) and identical(items, @items(slot))
+  claim @parent(slot) is some(parent) and identical(items, @items(parent))
+
+  @nodes[slot].difference.undo(edit items)
+}
+
+// Turns the items of a node's parent into the node's own.
+pub inline fn Tree.move_down(self, edit items: [T], slot: Slot) {
+  proved require @is_used(slot)
+    and @parent(slot) is some(parent)
+    and identical(items, @items(parent))
+  claim identical(items, @items(slot))
+
+  @nodes[slot].difference.apply(edit items)
 }
 
 // Whether the path between two nodes is no longer than `limit`.
@@ -265,8 +367,19 @@ pub spec fn Tree.is_used(self, slot: Int) -> Bool {
   0 <= slot < @nodes.size and @nodes[slot].state is not :vacant
 }
 
+spec fn Tree.is_root(self, slot: Int) -> Bool { @is_used(slot) and @nodes[slot].parent is none }
+
+pub spec fn Tree.items(self, slot: Int) -> [T] { @snapshots.get(slot)?.items else [] }
+
 spec fn count_children<T: Owned + Copy>(nodes: [Node<T>], slot: Int) -> Int {
   nodes.count(node => node.parent is some(parent) and parent == slot)
 }
 
 pub spec fn Tree.has_issued(self, version: Version) -> Bool { version.serial < @next_serial }
+
+// Whether `path` goes from parent to parent, starting at `bottom` and stopping just short of `top`.
+spec fn Tree.climbs(self, path: [Slot], bottom: Slot, top: Slot) -> Bool {
+  (path.get(0) else top) == bottom and every at, slot in path {
+    @is_used(slot) and @nodes[slot].parent == (path.get(at + 1) else top)
+  }
+}

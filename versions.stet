@@ -3,7 +3,7 @@
 
 pub module
 
-import ./change { Values }
+import ./change { Snapshot, Values }
 import ./comparison { Leg }
 import ./copies { Copies }
 import ./difference { Difference }
@@ -53,13 +53,24 @@ pub unique type Store<T: Owned + Copy> {
   pub readonly version_count: Size = 1,
 }
   // The copies and the differences all tell the same story.
-  tested claim @copies.agree_with(@tree)
+  claim @copies.agree_with(@tree)
   claim @copies.item_count == @size
   // The front copy is at the frontmost version, or at its base if that's a draft.
   claim if @draft.base is some(base) {
-    @front == @tree.next_version() and @tree.has(base) and @copies.is_at_front(base.slot)
+    @front == @tree.next_version()
+      and @tree.has(base)
+      and @copies.is_at_front(base.slot)
+      and @draft.is_made_from(@tree.items(base.slot))
   } else {
     if @front is some(version) { @tree.has(version) and @copies.is_at_front(version.slot) }
+  }
+  // A version keeps its items for as long as it's held.
+  claim every pub method {
+    every version: Version {
+      if (old self).has(version) and @has(version) {
+        identical(@contents(version), (old self).contents(version))
+      }
+    }
   }
   // A version is held until it's released.
   claim every pub method except [release] {
@@ -80,11 +91,15 @@ pub unique type Store<T: Owned + Copy> {
 // copies of the items it may hold, besides the one that it needs.
 pub fn Store.new(take items: List<T>, budget: Size = 1) -> Store<T> {
   claim result.has(result.original())
-  tested claim identical(result.contents(result.original()), old items)
+  claim identical(result.contents(result.original()), old items)
   claim result.copies.budget == budget
 
   size = items.size
-  Store { tree: Tree.new(), copies: Copies.new(tree.original.slot, items, budget), size }
+  Store {
+    tree: Tree.new(proof_only(Snapshot { items })),
+    copies: Copies.new(tree.original.slot, items, budget),
+    size,
+  }
 }
 
 // The version that the store began with. It can be released like any other.
@@ -100,7 +115,7 @@ pub fn Store.is_at_front(self, version: Version) -> Bool { @front == version }
 pub inline fn Store.get(edit self, version: Version, index: Int) -> T fails Error {
   claim succeeds == ((old self).has(version) and 0 <= index < @size)
   claim if succeeds { @is_at_front(version) }
-  tested claim if succeeds { identical(result, (old self).contents(version)[index]) }
+  claim if succeeds { identical(result, (old self).contents(version)[index]) }
 
   // Reading the front moves nothing, and spends no copy.
   claim if (old self).is_at_front(version) { identical(@copies, old @copies) }
@@ -112,6 +127,10 @@ type NotInFrontCopy {}
 
 // This fails where it could return none, because the compiler takes a failure to be rare.
 inline fn Store.get_quickly(self, version: Version, index: Int) -> T fails NotInFrontCopy {
+  claim if succeeds {
+    @is_at_front(version) and 0 <= index < @size and identical(result, @contents(version)[index])
+  }
+
   items = @copies.front_items()
   if @front != version or not 0 <= index < items.size or @draft.may_have(index) {
     fail NotInFrontCopy {}
@@ -142,7 +161,7 @@ pub fn Store.view<T: Owned + Copy, R: Owned, E>(
 // Brings a version to the front, and returns a copy of its items.
 pub fn Store.to_list(edit self, version: Version) -> List<T> fails Error {
   claim succeeds == (old self).has(version)
-  tested claim if succeeds { identical(result, (old self).contents(version)) }
+  claim if succeeds { identical(result, (old self).contents(version)) }
 
   @view(version, items => copy items)
 }
@@ -154,7 +173,7 @@ pub fn Store.set(edit self, base: Version, index: Int, take value: T) -> Version
     @has(result) and not (old self).has(result) and @is_at_front(result)
   }
 
-  tested claim if succeeds {
+  claim if succeeds {
     identical(@contents(result), (old self).contents(base).with_item_at(index, old value))
   }
 
@@ -173,37 +192,66 @@ pub fn Store.set_many(edit self, base: Version, edits: [(Int, T)]) -> Version fa
     @has(result) and not (old self).has(result) and @is_at_front(result)
   }
 
-  tested claim if succeeds {
+  claim if succeeds {
     identical(@contents(result), edited((old self).contents(base), edits))
   }
 
   @check_held(base)
   for (index, _) in edits { @check_index(index) }
-  @set_each(base, edits, index => index)
+  @set_each(base, edits, index => index, proof_only(edits))
 }
 
 // Like `set_many`, for edits whose indexes are known to be in range, but have to be worked out.
+// `by_index` has the same edits with that done, for claims.
 internal inline fn Store.set_each<T: Owned + Copy, Place: Owned>(
   edit self,
   base: Version,
   edits: [(Place, T)],
   index_of: fn(Place) -> Size,
+  by_index: ProofOnly<List<(Int, T)>>,
 ) -> Version fails Error {
+  proved require by_index.size == edits.size and every at, (index, value) in by_index {
+    0 <= index < @size and index == index_of(edits[at].0) and identical(value, edits[at].1)
+  }
+
+  claim succeeds == (old self).has(base)
+  claim if succeeds {
+    @has(result) and not (old self).has(result) and @is_at_front(result)
+  }
+
+  claim if succeeds {
+    identical(@contents(result), edited((old self).contents(base), by_index))
+  }
+
   @check_held(base)
+  spec start = @contents(base)
   if edits.size <= draft.max_edits {
     version = @open_draft(base)
-    for (place, value) in edits { @draft.put(index_of(place), value, @copies.front_items()) }
+    for at, (place, value) in edits {
+      invariant @draft.base == base and @draft.edits.size <= at and @draft.is_made_from(start)
+      invariant identical(@draft.snapshot.items, edited(start, by_index[..at]))
+
+      @draft.put(index_of(place), value, @copies.front_items())
+    }
+
     return version
   }
 
   @bring_to_front(base)
   var changes = Map<Size, Values<T>>()
-  for (place, after) in edits {
+  spec var end = @tree.snapshots[base.slot]
+  for at, (place, after) in edits {
+    invariant maps_changes(changes, start, end.items)
+    invariant identical(end.items, edited(start, by_index[..at]))
+
     index = index_of(place)
     changes[index] = Values { before: @copies.front_items()[index], after }
+    spec end = Snapshot { items: end.items.with_item_at(index, after) }
   }
 
-  @branch(base, :indexed(Box.of(changes)))
+  difference: Difference<T> = :indexed(Box.of(changes))
+  prove difference.leads(start, end.items)
+  @branch(base, difference, proof_only(end))
 }
 
 // Lists the items that differ between two versions, in order of index. It only reads the
@@ -302,6 +350,7 @@ pub fn Store.change_count(self) -> Int { @tree.change_count() + @draft.edits.siz
 // Leaves the front copy at a version, with no draft.
 fn Store.bring_to_front(edit self, version: Version) {
   proved require @has(version)
+  claim @front == version and not @draft.is_open() and @has_versions_of(old self)
 
   @settle_draft()
   @copies.bring_to_front(@tree, version.slot)
@@ -311,34 +360,49 @@ fn Store.bring_to_front(edit self, version: Version) {
 // Makes a new frontmost version, which has no edits yet.
 inline fn Store.open_draft(edit self, base: Version) -> Version {
   proved require @has(base)
+  claim @front == result and @draft.base == base and @draft.edits.is_empty()
+  claim @adds(result, old self) and identical(@contents(result), (old self).contents(base))
+  claim identical(@copies.front_items(), (old self).contents(base))
 
   if @draft.base == base and @copies.would_come_back(@draft.distance()) {
-    // The last draft is this one's sibling, so the front copy can stay where it is.
-    @copies.count_round_trip(@draft.distance())
-    _ = @tree.add(base.slot, @draft.difference_from(@copies.front_items()))
-    @draft.close()
+    @set_draft_aside(base)
   } else if @draft.is_open() or @front != base {
     @bring_to_front(base)
   }
 
   version = @tree.next_version()
   @tree.prefetch_next()
-  @draft.open(base)
+  @draft.open(base, proof_only(@tree.snapshots[base.slot]))
   @front = version
   @version_count += 1
   version
 }
 
+// Gives the draft a node, but leaves the front copy at its base, where a sibling is about to be
+// made.
+inline fn Store.set_draft_aside(edit self, base: Version) {
+  proved require @draft.base == base
+  claim @front == base and not @draft.is_open() and @has_versions_of(old self)
+
+  @copies.count_round_trip(@draft.distance())
+  _ = @tree.add(base.slot, @draft.difference_from(@copies.front_items()), @draft.snapshot)
+  @draft.close()
+  @front = base
+}
+
 // Gives any draft a node, and moves the front copy there.
 inline fn Store.settle_draft(edit self) {
+  claim not @draft.is_open() and @has_versions_of(old self)
+
   base = @draft.base else return
-  version = @tree.add(base.slot, @draft.difference_from(@copies.front_items()))
+  version = @tree.add(base.slot, @draft.difference_from(@copies.front_items()), @draft.snapshot)
   @copies.advance_front(@tree, version.slot)
   @draft.close()
 }
 
 inline fn Store.discard_draft(edit self) {
   proved require @draft.is_open()
+  claim old @front is some(version) and @drops(version, old self)
 
   @copies.count_round_trip(@draft.distance())
   @tree.skip_version()
@@ -347,10 +411,20 @@ inline fn Store.discard_draft(edit self) {
 }
 
 // Adds a version that's too large to be drafted.
-fn Store.branch(edit self, base: Version, take changes: Difference<T>) -> Version {
-  proved require @front == base and not @draft.is_open()
+fn Store.branch(
+  edit self,
+  base: Version,
+  take changes: Difference<T>,
+  snapshot: ProofOnly<Snapshot<T>>,
+) -> Version {
+  proved require @front == base
+    and not @draft.is_open()
+    and changes.leads(@contents(base), snapshot.items)
+  claim @front == result
+    and @adds(result, old self)
+    and identical(@contents(result), snapshot.items)
 
-  version = @tree.add(base.slot, changes)
+  version = @tree.add(base.slot, changes, snapshot)
   @copies.advance_front(@tree, version.slot)
   @front = version
   @version_count += 1
@@ -358,6 +432,9 @@ fn Store.branch(edit self, base: Version, take changes: Difference<T>) -> Versio
 }
 
 fn Store.release_node(edit self, version: Version) fails Error {
+  claim succeeds == (old self).has(version)
+  claim if succeeds { @drops(version, old self) } else { identical(self, old self) }
+
   @check_held(version)
   @settle_draft()
   parent = @tree.parent(version.slot)
@@ -371,6 +448,13 @@ fn Store.release_node(edit self, version: Version) fails Error {
 }
 
 inline fn collect<T: Owned + Copy>(edit family: Tree<T>, edit real: Copies<T>, slot: tree.Slot) {
+  proved require real.agree_with(family) and family.is_used(slot)
+  claim real.agree_with(family)
+  claim every version: Version { family.has(version) == (old family).has(version) }
+  claim every other: tree.Slot {
+    other == slot or family.is_used(other) == (old family).is_used(other)
+  }
+
   if not family.can_remove(slot) { return }
   real.vacate(family, slot)
   family.remove(slot, real.item_count)
@@ -393,13 +477,52 @@ pub spec fn Store.was_released(self, version: Version) -> Bool {
 
 // The items of a version that's held.
 pub spec fn Store.contents(self, version: Version) -> [T] {
-  if not @has(version) { return [] }
-  if @front != version { return @copies.items_at(@tree, version.slot) }
-  edited(@copies.front_items(), @draft.edits.map(drafted => (Int(drafted.index), drafted.value)))
+  if @front == version and @draft.is_open() {
+    @draft.snapshot.items
+  } else {
+    @tree.items(version.slot)
+  }
+}
+
+// Whether just the same versions are held as were, and with the same items.
+spec fn Store.has_versions_of(self, earlier: Store<T>) -> Bool {
+  every version: Version { @treats_as(version, earlier) }
+}
+
+// The same, apart from one version that's been made since.
+spec fn Store.adds(self, added: Version, earlier: Store<T>) -> Bool {
+  @has(added)
+    and not earlier.has(added)
+    and not earlier.was_released(added)
+    and every version: Version { version == added or @treats_as(version, earlier) }
+}
+
+// The same, apart from one version that's been released since.
+spec fn Store.drops(self, dropped: Version, earlier: Store<T>) -> Bool {
+  @was_released(dropped)
+    and every version: Version { version == dropped or @treats_as(version, earlier) }
+}
+
+spec fn Store.treats_as(self, version: Version, earlier: Store<T>) -> Bool {
+  @has(version) == earlier.has(version)
+    and (if @has(version) { identical(@contents(version), earlier.contents(version)) })
+    and if earlier.was_released(version) { @was_released(version) }
+}
+
+spec fn maps_changes<T: Owned + Copy>(
+  changes: Map<Size, Values<T>>,
+  before: [T],
+  after: [T],
+) -> Bool {
+  before.size == after.size
+    and (every index, _ in changes { index < before.size })
+    and every index in 0..before.size {
+      change.explains(changes.get(index), before[index], after[index])
+    }
 }
 
 // A list after each (index, value) has been written to it in turn.
-pub spec fn edited<T: Owned + Copy>(items: [T], edits: [(Int, T)]) -> [T] {
+pub spec fn edited<T: Exact>(items: [T], edits: [(Int, T)]) -> [T] {
   claim result.size == items.size
 
   (index, value) = edits.last() else return items
