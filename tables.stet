@@ -78,7 +78,8 @@ pub fn Table.compare<T: Owned + Copy + Equal>(
   before: Version,
   after: Version,
 ) -> List<CellChange<T>> fails versions.Error {
-  @store.compare_as(before, after, (index, from, to) => {
+  var changes: ProofOnly<List<versions.Change<T>>> = proof_only([])
+  @store.compare_as(before, after, edit changes, (index, from, to) => {
     CellChange { cell: cell_at(index, @columns), before: from, after: to }
   })
 }

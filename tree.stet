@@ -3,8 +3,8 @@
 
 part proofs/tree
 
-import ./change { Snapshot }
-import ./comparison { Leg }
+import ./change { Direction, Snapshot }
+import ./comparison { Leg, connects }
 import ./difference { Difference }
 
 // Making room for this many steps at once saves most moves from growing their list.
@@ -317,13 +317,19 @@ pub inline fn Tree.step(self, edit walk: Walk) {
 
 // The differences that lead from one version to another, in order.
 pub fn Tree.path(self, start: Slot, end: Slot) -> List<Leg<T>> {
+  proved require @is_used(start) and @is_used(end)
+  claim connects(result, @snapshots[start], @snapshots[end])
+
   var up = start, down = end, ascent = List<Leg<T>>(), descent = List<Leg<T>>()
   while up != down {
+    invariant @is_used(up) and connects(ascent, @snapshots[start], @snapshots[up])
+    invariant @is_used(down) and connects(descent.reversed(), @snapshots[down], @snapshots[end])
+
     if @is_younger(up, down) {
-      ascent.push(Leg { difference: @nodes[up].difference, direction: :backward })
+      ascent.push(@leg(up, :backward))
       up = @step_up(up)
     } else {
-      descent.push(Leg { difference: @nodes[down].difference, direction: :forward })
+      descent.push(@leg(down, :forward))
       down = @step_up(down)
     }
   }
@@ -331,6 +337,16 @@ pub fn Tree.path(self, start: Slot, end: Slot) -> List<Leg<T>> {
   descent.reverse()
   ascent.append(descent)
   ascent
+}
+
+// The difference between a node and its parent, as part of a path.
+inline fn Tree.leg(self, slot: Slot, direction: Direction) -> Leg<T> {
+  spec above = @snapshots[@parent(slot) else slot]
+  proved require @is_used(slot) and not @is_root(slot)
+  claim identical(result.start, if direction is :forward { above } else { @snapshots[slot] })
+  claim identical(result.end, if direction is :forward { @snapshots[slot] } else { above })
+
+  Leg.new(@nodes[slot].difference, direction, proof_only(above), proof_only(@snapshots[slot]))
 }
 
 // The younger of two nodes can't be the other's ancestor, so the path between them goes through its

@@ -4,10 +4,11 @@
 pub module
 
 import ./change { Snapshot, Values }
-import ./comparison { Leg }
+import ./comparison { Leg, connects }
 import ./copies { Copies }
 import ./difference { Difference }
 import ./draft { Draft }
+import ./report { are_differences, are_made_from }
 import ./tree { Tree }
 
 pub type Version = tree.Version
@@ -265,7 +266,7 @@ pub fn Store.compare<T: Owned + Copy + Equal>(
   spec second = @contents(after)
 
   claim succeeds == (@has(before) and @has(after))
-  tested claim if succeeds {
+  claim if succeeds {
     every change in result {
       change.index < @size
         and identical(change.before, first[change.index])
@@ -274,7 +275,7 @@ pub fn Store.compare<T: Owned + Copy + Equal>(
     }
   }
 
-  tested claim if succeeds {
+  claim if succeeds {
     every index in 0..@size {
       // A NaN is unequal even to itself, so it takes both tests to say that an item has changed.
       if first[index] != second[index] and not identical(first[index], second[index]) {
@@ -283,36 +284,57 @@ pub fn Store.compare<T: Owned + Copy + Equal>(
     }
   }
 
-  tested claim if succeeds {
+  claim if succeeds {
     every at in 1..result.size { result[at - 1].index < result[at].index }
   }
 
-  @compare_as(before, after, (index, from, to) => Change { index, before: from, after: to })
+  var changes: ProofOnly<List<Change<T>>> = proof_only([])
+  @compare_as(before, after, edit changes, (index, from, to) => Change {
+    index,
+    before: from,
+    after: to,
+  })
 }
 
 // Like `compare`, but lists `make(index, before, after)`, so that a Table needn't list them twice.
+// `changes` is left with what `compare` would list, for claims.
 internal fn Store.compare_as<T: Owned + Copy + Equal, R: Owned>(
   self,
   before: Version,
   after: Version,
+  edit changes: ProofOnly<List<Change<T>>>,
   make: fn(Size, T, T) -> R,
 ) -> List<R> fails Error {
+  claim succeeds == (@has(before) and @has(after))
+  claim if succeeds {
+    are_differences(changes, @contents(before), @contents(after))
+      and are_made_from(result, changes, make)
+  }
+
   @check_held(before)
   @check_held(after)
+  changes = proof_only([])
   if before == after { return [] }
-  base = @draft.base else return comparison.net_changes(@tree.path(before.slot, after.slot), make)
+  first: ProofOnly<Snapshot<T>> = proof_only(@snapshot(before))
+  last: ProofOnly<Snapshot<T>> = proof_only(@snapshot(after))
+  base = @draft.base else return comparison.net_changes(
+    @tree.path(before.slot, after.slot),
+    make,
+    first,
+    last,
+    edit changes,
+  )
 
   // A draft isn't in the tree, so a path that starts or ends there has one more leg.
   drafted = @draft.difference_from(@copies.front_items())
   start = if @front == before { base } else { before }
   end = if @front == after { base } else { after }
+  at_base: ProofOnly<Snapshot<T>> = proof_only(@tree.snapshots[base.slot])
   var path = @tree.path(start.slot, end.slot)
-  if @front == before {
-    path.insert(0, Leg { difference: drafted, direction: :backward })
-  }
-
-  if @front == after { path.push(Leg { difference: drafted, direction: :forward }) }
-  comparison.net_changes(path, make)
+  if @front == before { path.insert(0, Leg.new(drafted, :backward, at_base, first)) }
+  if @front == after { path.push(Leg.new(drafted, :forward, at_base, last)) }
+  prove connects(path, first, last)
+  comparison.net_changes(path, make, first, last, edit changes)
 }
 
 // Gives up a version, and collects whatever only it needed. Its handle is rejected from then on.
@@ -476,12 +498,11 @@ pub spec fn Store.was_released(self, version: Version) -> Bool {
 }
 
 // The items of a version that's held.
-pub spec fn Store.contents(self, version: Version) -> [T] {
-  if @front == version and @draft.is_open() {
-    @draft.snapshot.items
-  } else {
-    @tree.items(version.slot)
-  }
+pub spec fn Store.contents(self, version: Version) -> [T] { @snapshot(version).items }
+
+spec fn Store.snapshot(self, version: Version) -> Snapshot<T> {
+  if @front == version and @draft.is_open() { return @draft.snapshot }
+  @tree.snapshots.get(version.slot) else Snapshot { items: [] }
 }
 
 // Whether just the same versions are held as were, and with the same items.

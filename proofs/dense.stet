@@ -174,7 +174,7 @@ proof fn packing_is_done<T: Owned + Copy>(was: Dense<T>, values: [Values<T>], pa
 }
 
 // Whether a trail has grown by just the packed changes to the items below `end`.
-spec fn Dense.is_played_below(
+pub spec fn Dense.is_played_below(
   self,
   end: Int,
   direction: Direction,
@@ -189,7 +189,7 @@ spec fn Dense.is_played_below(
   }
 }
 
-proof fn packed_play_starts<T: Owned + Copy>(
+pub proof fn packed_play_starts<T: Owned + Copy>(
   dense: Dense<T>,
   trail: Trail<T>,
   direction: Direction,
@@ -238,5 +238,25 @@ pub proof fn no_size_is_no_change<T: Owned + Copy>(dense: Dense<T>) {
   } by {
     unfold dense.is_valid()
     if is_set(dense.changed, index) { bitmap.ranks_differ(dense.changed, index) }
+  }
+}
+
+// A visitor that has been given the packed changes below `end` gets the next one after them.
+pub proof fn packed_item_is_next<T: Owned + Copy>(
+  dense: Dense<T>,
+  end: Int,
+  index: Size,
+  direction: Direction,
+  start: Trail<T>,
+  trail: Trail<T>,
+) {
+  require every other: Int { start.at(other) is none }
+  require dense.is_played_below(end, direction, start, trail)
+  require dense.is_played_below(index, direction, start, trail), dense.packed_at(index) is not none
+  claim end <= index and every other in end..index { dense.packed_at(other) is none } by {
+    unfold dense.is_played_below(end, direction, start, trail)
+    unfold dense.is_played_below(index, direction, start, trail)
+    prove trail.at(index) is none
+    prove every other in end..index { trail.at(other) is none }
   }
 }

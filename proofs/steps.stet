@@ -39,3 +39,11 @@ proof fn span_ends<T: Owned + Copy>(steps: [Step<T>], last: Int) {
 
   if last < steps.size - 1 { span_ends(steps[..steps.size - 1], last) }
 }
+
+pub proof fn lone_step_is_span<T: Owned + Copy>(steps: [Step<T>], at: Int) {
+  require are_ascending(steps), 0 <= at < steps.size
+  claim identical(span(steps, steps[at].index), between(steps[at], steps[at]))
+
+  span_starts(steps, at)
+  span_ends(steps, at)
+}
