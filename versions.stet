@@ -79,6 +79,10 @@ pub unique type Store<T: Owned + Copy> {
       if (old self).has(version) { @has(version) }
     }
   }
+  // A call that fails changes nothing. A view may also pass on a failure of its caller's.
+  claim every pub method except [view] {
+    if fails { identical(self, old self) }
+  }
   // Only the caller changes the budget.
   claim every pub method except [set_budget] { @copies.budget == old @copies.budget }
   // A released handle never comes back to life.
@@ -118,8 +122,10 @@ pub inline fn Store.get(edit self, version: Version, index: Int) -> T fails Erro
   claim if succeeds { @is_at_front(version) }
   claim if succeeds { identical(result, (old self).contents(version)[index]) }
 
-  // Reading the front moves nothing, and spends no copy.
-  claim if (old self).is_at_front(version) { identical(@copies, old @copies) }
+  // Reading the front changes nothing, and never looks for a copy to move.
+  claim if (old self).is_at_front(version) {
+    identical(self, old self) and Store.bring_to_front never called
+  }
 
   @get_quickly(version, index) catch _ { @get_slowly(version, index) }
 }
@@ -154,9 +160,25 @@ pub fn Store.view<T: Owned + Copy, R: Owned, E>(
   version: Version,
   use: fn([T]) -> R fails E,
 ) -> R fails Error | E {
+  claim if not (old self).has(version) { fails :released and identical(self, old self) }
+  claim if (old self).has(version) { @is_at_front(version) and lend.calls.size == 1 }
+  claim before lend<T>(items, _) { identical(items, (old self).contents(version)) }
+  claim if succeeds { identical(result, use((old self).contents(version))) }
+
+  // Viewing the front walks no path and makes no copy. It only has to write a draft's few edits.
+  claim if (old self).is_at_front(version) { Copies.switch_to never called }
+  claim if (old self).is_at_front(version) and not (old @draft).is_open() {
+    identical(self, old self)
+  }
+
   @check_held(version)
   if @front != version or @draft.is_open() { @bring_to_front(version) }
-  use(@copies.front_items())
+  lend(@copies.front_items(), use)
+}
+
+// A claim can't name the calls of a closure, but it can name these.
+inline fn lend<T: Owned + Copy, R: Owned, E>(items: [T], use: fn([T]) -> R fails E) -> R fails E {
+  use(items)
 }
 
 // Brings a version to the front, and returns a copy of its items.
