@@ -1,5 +1,6 @@
 // This file is only here for its proofs, and the package's users can't import it.
 
+import ./tables { Cell, Table }
 import ./versions { Store }
 
 // A generic function is only proved for the types that something calls it with. This has the whole
@@ -11,4 +12,14 @@ pub fn use_texts(take items: List<Text>, edits: [(Int, Text)]) -> List<Text> {
   second = store.set(first, 0, store.get(first, 1))
   if store.compare(first, second).is_empty() { store.release(first) }
   store.to_list(second)
+}
+
+// The same for a table.
+pub fn use_a_table_of_texts(rows: Size, columns: Size, cell: Cell, edits: [(Cell, Text)]) -> Size {
+  var grid = Table<Text>.new(rows, columns, _ => "")
+  grid.set_budget(grid.store.usage().budget)
+  first = grid.set_many(grid.original(), edits)
+  second = grid.set(first, cell, grid.get(first, cell))
+  if grid.compare(first, second).is_empty() { grid.release(first) }
+  grid.view(second, cells => cells.size)
 }

@@ -2,7 +2,9 @@
 
 pub module
 
-import ./versions { Store, Version }
+part proofs/tables
+
+import ./versions { Store, Version, edited }
 
 pub data Cell { row: Int, column: Int }
 pub data CellChange<T: Owned + Copy> { cell: Cell, before: T, after: T }
@@ -19,10 +21,44 @@ pub type Table<T: Owned + Copy> {
   pub readonly rows: Size,
   pub readonly columns: Size,
 } where rows * columns == store.size
+  // A version keeps its cells for as long as it's held.
+  claim every pub method {
+    every version: Version {
+      if (old self).has(version) and @has(version) {
+        every cell: Cell {
+          identical(@item(version, cell), (old self).item(version, cell))
+        }
+      }
+    }
+  }
+  // A version is held until it's released, and never comes back to life.
+  claim every pub method except [release] {
+    every version: Version {
+      if (old self).has(version) { @has(version) }
+    }
+  }
+  claim every pub method {
+    every version: Version {
+      if (old @store).was_released(version) { @store.was_released(version) }
+    }
+  }
+  // A call that fails changes nothing. A view may also pass on a failure of its caller's.
+  claim every pub method except [view] {
+    if fails { identical(self, old self) }
+  }
 
 // Makes a table whose only version, `original()`, has `value_of(cell)` in each cell. `budget` is
 // how many extra copies of the table it may hold.
 pub fn Table.new(rows: Size, columns: Size, value_of: fn(Cell) -> T, budget: Size = 1) -> Table<T> {
+  claim result.rows == rows and result.columns == columns and result.has(result.original())
+  claim every cell: Cell {
+    if result.has_cell(cell) {
+      identical(result.item(result.original(), cell), value_of(cell))
+    }
+  } by {
+    cells_are_numbered(rows, columns)
+  }
+
   items = List.filled_by(rows * columns, index => value_of(cell_at(index, columns)))
   Table { store: Store.new(items, budget), rows, columns }
 }
@@ -34,6 +70,10 @@ pub fn Table.has(self, version: Version) -> Bool { @store.has(version) }
 // Brings a version to the front, and reads one cell.
 pub inline fn Table.get(edit self, version: Version, cell: Cell) -> T
     fails versions.Error | NoSuchCell {
+  claim succeeds == ((old self).has(version) and @has_cell(cell))
+  claim if succeeds { identical((old self).item(version, cell), result) }
+  claim if (old @store).is_at_front(version) { identical(self, old self) }
+
   @store.get(version, @index_of(cell))
 }
 
@@ -43,29 +83,63 @@ pub fn Table.view<T: Owned + Copy, R: Owned, E>(
   version: Version,
   use: fn([T]) -> R fails E,
 ) -> R fails versions.Error | E {
+  claim if not (old self).has(version) {
+    fails versions.Error.released and identical(self, old self)
+  }
+
+  claim if succeeds { identical(result, use((old @store).contents(version))) }
+
   @store.view(version, use)
 }
 
 // Returns a new version that's like `base`, apart from one cell.
 pub fn Table.set(edit self, base: Version, cell: Cell, take value: T) -> Version
     fails versions.Error | NoSuchCell {
+  claim succeeds == ((old self).has(base) and @has_cell(cell))
+  claim if succeeds { @has(result) and not (old self).has(result) }
+  claim if succeeds {
+    every other: Cell {
+      identical(
+        @item(result, other),
+        if other == cell { value } else { (old self).item(base, other) },
+      )
+    }
+  }
+
+  proof cells_are_numbered(@rows, @columns)
   @store.set(base, @index_of(cell), value)
 }
 
 // Returns a new version that's like `base`, apart from each (cell, value) in `edits`.
 pub fn Table.set_many(edit self, base: Version, edits: [(Cell, T)]) -> Version
     fails versions.Error | NoSuchCell {
+  claim succeeds == ((old self).has(base) and every (cell, _) in edits { @has_cell(cell) })
+  claim if succeeds { @has(result) and not (old self).has(result) }
+  claim if succeeds {
+    every cell: Cell {
+      identical(@item(result, cell), last_value(edits, cell) else (old self).item(base, cell))
+    }
+  }
+
   var by_index: ProofOnly<List<(Int, T)>> = proof_only([])
   for at, (cell, value) in edits {
-    invariant by_index.size == at and every done, (index, item) in by_index {
-      @has_cell(edits[done].0)
-        and 0 <= index < @store.size
-        and index == @position(edits[done].0)
-        and identical(item, edits[done].1)
-    }
+    invariant @are_indexed(edits[..at], by_index)
 
     index = @index_of(cell)
     by_index = proof_only(by_index + [(index, value)])
+  }
+
+  prove every cell: Cell {
+    if @has(base) and @has_cell(cell) {
+      identical(
+        edited(@store.contents(base), by_index).get(@position(cell)),
+        last_value(edits, cell) else @item(base, cell),
+      )
+    }
+  } by {
+    if @has(base) and @has_cell(cell) {
+      last_edit_wins(self, @store.contents(base), edits, by_index, cell)
+    }
   }
 
   columns = @columns
@@ -78,15 +152,48 @@ pub fn Table.compare<T: Owned + Copy + Equal>(
   before: Version,
   after: Version,
 ) -> List<CellChange<T>> fails versions.Error {
+  claim succeeds == (@has(before) and @has(after))
+  claim if succeeds {
+    every change in result {
+      identical(@item(before, change.cell), change.before)
+        and identical(@item(after, change.cell), change.after)
+        and change.before != change.after
+    }
+  }
+
+  claim if succeeds {
+    every cell: Cell {
+      (first, second) = (@item(before, cell), @item(after, cell))
+      if first != second and not identical(first, second) {
+        any change in result { change.cell == cell }
+      }
+    }
+  }
+
+  claim if succeeds {
+    every at in 1..result.size { @position(result[at - 1].cell) < @position(result[at].cell) }
+  }
+
+  proof cells_are_numbered(@rows, @columns)
   var changes: ProofOnly<List<versions.Change<T>>> = proof_only([])
   @store.compare_as(before, after, edit changes, (index, from, to) => {
     CellChange { cell: cell_at(index, @columns), before: from, after: to }
   })
 }
 
-pub fn Table.release(edit self, version: Version) fails versions.Error { @store.release(version) }
+pub fn Table.release(edit self, version: Version) fails versions.Error {
+  claim succeeds == (old self).has(version)
+  claim if succeeds { @store.was_released(version) }
+  claim every other: Version { other == version or @has(other) == (old self).has(other) }
 
-pub fn Table.set_budget(edit self, budget: Size) { @store.set_budget(budget) }
+  @store.release(version)
+}
+
+pub fn Table.set_budget(edit self, budget: Size) {
+  claim @store.budget() == budget
+
+  @store.set_budget(budget)
+}
 
 // The store's own range check would let a column past the end reach into the next row.
 fn Table.index_of(self, cell: Cell) -> Int fails NoSuchCell {
@@ -113,3 +220,16 @@ pub spec fn Table.has_cell(self, cell: Cell) -> Bool {
 
 // Where a cell comes, if the rows are laid one after another.
 pub spec fn Table.position(self, cell: Cell) -> Int { cell.row * @columns + cell.column }
+
+// What a version has in a cell, or none if there's no such cell.
+pub spec fn Table.item(self, version: Version, cell: Cell) -> T? {
+  if @has_cell(cell) { @store.contents(version).get(@position(cell)) } else { none }
+}
+
+// The value of the last edit to a cell, if there is one.
+pub spec fn last_value<T: Owned + Copy>(edits: [(Cell, T)], cell: Cell) -> T? {
+  claim result is none or any (edited_cell, _) in edits { edited_cell == cell }
+
+  (last_cell, value) = try edits.last()
+  if last_cell == cell { value } else { last_value(edits[..edits.size - 1], cell) }
+}

@@ -519,6 +519,8 @@ pub spec fn Store.was_released(self, version: Version) -> Bool {
   not @has(version) and @tree.has_issued(version)
 }
 
+pub spec fn Store.budget(self) -> Size { @copies.budget }
+
 // The items of a version that's held.
 pub spec fn Store.contents(self, version: Version) -> [T] { @snapshot(version).items }
 
