@@ -1,6 +1,8 @@
 // What separates two versions. A difference holds each item's value on both sides, so it can be
 // applied in either direction, and to any number of copies.
 
+part proofs/difference
+
 import ./change {
   Change, Direction, Side, Trail, Values, are_distinct, cross, explains, extended, joined, net,
   new_trail, toward,
@@ -30,7 +32,7 @@ pub type Difference<T: Owned + Copy> =
   | dense(Box<Dense<T>>)
 
 pub fn Difference.empty() -> Difference<T> {
-  claim every index: Int { result.at(index) is none }
+  claim result.size() == 0 and every index: Int { result.at(index) is none }
 
   :listed([])
 }
@@ -301,14 +303,6 @@ fn Difference.into_dense(take self, item_count: Size) -> Box<Dense<T>> {
       Box.of(changes)
     }
   }
-}
-
-proof fn no_size_is_no_change<T: Owned + Copy>(difference: Difference<T>) {
-  claim if difference.size() == 0 {
-    every index: Int { difference.at(index) is none }
-  }
-
-  if difference is :dense(changes) { dense.no_size_is_no_change(changes.value) }
 }
 
 // The claims above are written in terms of these definitions, which are never compiled.

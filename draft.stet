@@ -115,3 +115,10 @@ pub spec fn Draft.is_made_from(self, items: [T]) -> Bool {
       identical(end[index], items[index]) or any each_edit in @edits { each_edit.index == index }
     }
 }
+
+pub proof fn edits_are_few<T: Owned + Copy>(draft: Draft<T>, items: [T]) {
+  require draft.is_made_from(items)
+  claim draft.edits.size <= items.size
+
+  pigeonhole_in_range(draft.edits, made => made.index, 0, items.size)
+}

@@ -42,7 +42,8 @@ pub type Tree<T: Owned + Copy> {
   pub readonly item_count: ProofOnly<Size>,
 }
   claim every node in @nodes { node.serial < @next_serial }
-  // The vacant list has only vacant slots, and has none twice.
+  // The vacant list has just the vacant slots, and has none twice.
+  claim @vacant.size == @nodes.count(node => node.state is :vacant)
   claim every slot in @vacant { slot < @nodes.size and @nodes[slot].state is :vacant }
   claim every j in 0..@vacant.size {
     every i in 0..j { @vacant[i] != @vacant[j] }
@@ -56,6 +57,10 @@ pub type Tree<T: Owned + Copy> {
       @is_used(slot) and @is_used(parent) and @nodes[parent].serial < node.serial
     }
   }
+  // Every node but a root is one node's child.
+  claim @nodes.sum(node => node.children()) == @nodes.count(node => node.parent is not none)
+  // A vacant slot or a root holds no changes.
+  claim every node in @nodes { node.parent is not none or node.difference.size() == 0 }
   // There's only one root, which is older than every other node.
   claim every root in 0..@nodes.size {
     every slot in 0..@nodes.size {
@@ -82,6 +87,7 @@ pub fn Walk.has_arrived(self) -> Bool { @one_end == @other_end }
 pub const original: Version = Version { slot: 0, serial: 0 }
 
 pub fn Tree.new(snapshot: ProofOnly<Snapshot<T>>) -> Tree<T> {
+  claim result.held_count() == 1 and result.is_collected()
   claim identical(result.snapshots, [snapshot])
   claim every version: Version { result.has(version) == (version == original) }
 
@@ -125,7 +131,12 @@ pub fn Tree.slot_count(self) -> Size { @nodes.size }
 pub fn Tree.node_count(self) -> Int { @nodes.size - @vacant.size }
 
 // How many changes the tree holds in all.
-pub fn Tree.change_count(self) -> Int { @nodes.sum(node => node.difference.size()) }
+pub fn Tree.change_count(self) -> Int {
+  claim 0 <= result <= @item_count * max(@node_count() - 1, 0)
+
+  proof changes_are_few(self)
+  @nodes.sum(node => node.difference.size())
+}
 
 pub fn Tree.add(
   edit self,
@@ -134,6 +145,12 @@ pub fn Tree.add(
   snapshot: ProofOnly<Snapshot<T>>,
 ) -> Version {
   proved require @is_used(parent) and difference.leads(@items(parent), snapshot.items)
+  claim @held_count() == (old self).held_count() + 1
+    and if (old self).is_collected() { @is_collected() }
+
+  // The list of slots only grows when it's full.
+  claim @slot_count() == max((old self).slot_count(), (old self).node_count() + 1)
+  claim @node_count() == (old self).node_count() + 1
   claim result == (old self).next_version() and @parent(result.slot) == parent
   claim identical(@items(result.slot), snapshot.items)
   claim every slot: Slot {
@@ -167,7 +184,8 @@ pub fn Tree.add(
 
 // Ends the life of a node's handle. The node stays in the tree until it's removed.
 pub fn Tree.release(edit self, slot: Slot) {
-  proved require @is_used(slot)
+  proved require @is_used(slot) and @held_version(slot) is not none
+  claim @held_count() == (old self).held_count() - 1
 
   @nodes[slot].state = :released
 }
@@ -201,6 +219,8 @@ pub fn Tree.remove(edit self, slot: Slot, item_count: Size) {
   claim every other: Slot {
     other == slot or @is_used(other) == (old self).is_used(other)
   }
+
+  claim @held_count() == (old self).held_count() and @is_pruned_from(old self, slot)
 
   proof family_of_a_removable_node(self, slot)
   parent = @nodes[slot].parent
@@ -386,6 +406,28 @@ pub spec fn Tree.is_used(self, slot: Int) -> Bool {
 spec fn Tree.is_root(self, slot: Int) -> Bool { @is_used(slot) and @nodes[slot].parent is none }
 
 pub spec fn Tree.items(self, slot: Int) -> [T] { @snapshots.get(slot)?.items else [] }
+
+pub spec fn Tree.held_count(self) -> Int { @nodes.count(node => node.state is :held) }
+
+// Whether every released node that's left joins two branches.
+pub spec fn Tree.is_collected(self) -> Bool {
+  every slot in 0..@nodes.size { not @can_remove(slot) }
+}
+
+// Whether a node has gone, and the others are as they were, except that a leaf's parent has lost a
+// child.
+pub spec fn Tree.is_pruned_from(self, earlier: Tree<T>, removed: Slot) -> Bool {
+  gone = earlier.nodes.get(removed) else return false
+  @nodes.size == earlier.nodes.size and not @is_used(removed) and every slot, node in @nodes {
+    was = earlier.nodes[slot]
+    lost = Int(gone.parent == slot and gone.child_count == 0)
+    slot == removed or (node.state == was.state and node.child_count == was.child_count - lost)
+  }
+}
+
+spec fn Node.children(self) -> Int {
+  if @state is :vacant { 0 } else { @child_count }
+}
 
 spec fn count_children<T: Owned + Copy>(nodes: [Node<T>], slot: Int) -> Int {
   nodes.count(node => node.parent is some(parent) and parent == slot)

@@ -56,6 +56,8 @@ pub unique type Store<T: Owned + Copy> {
   // The copies and the differences all tell the same story.
   claim @copies.agree_with(@tree)
   claim @copies.item_count == @size
+  // What's released is collected, unless it still joins two branches.
+  claim @tree.is_collected() and @version_count == @tree.held_count() + Int(@draft.is_open())
   // The front copy is at the frontmost version, or at its base if that's a draft.
   claim if @draft.base is some(base) {
     @front == @tree.next_version()
@@ -83,6 +85,8 @@ pub unique type Store<T: Owned + Copy> {
   claim every pub method except [view] {
     if fails { identical(self, old self) }
   }
+  // Slots are reused, so there are never more than two for each version that was held at one time.
+  claim every pub method { @reuses_slots_of(old self) }
   // Only the caller changes the budget.
   claim every pub method except [set_budget] { @copies.budget == old @copies.budget }
   // A released handle never comes back to life.
@@ -362,11 +366,13 @@ internal fn Store.compare_as<T: Owned + Copy + Equal, R: Owned>(
 // Gives up a version, and collects whatever only it needed. Its handle is rejected from then on.
 pub fn Store.release(edit self, version: Version) fails Error {
   claim succeeds == (old self).has(version)
-  claim if succeeds { @was_released(version) }
+  claim if succeeds {
+    @was_released(version) and @version_count == old @version_count - 1
+  }
+
   claim every other: Version { other == version or @has(other) == (old self).has(other) }
 
   if @front == version and @draft.is_open() { @discard_draft() } else { @release_node(version) }
-  @version_count -= 1
 }
 
 // Changes how many extra copies the store may hold, and drops any that no longer fit.
@@ -377,8 +383,13 @@ pub fn Store.set_budget(edit self, budget: Size) {
 }
 
 pub fn Store.usage(self) -> Usage {
-  claim result.real_copies <= 1 + result.budget
+  claim result.real_copies <= 1 + result.budget and result.budget == @budget()
 
+  // However many versions have been made, fewer than two are kept for each one that's held.
+  claim @version_count <= result.versions_kept <= max(2 * @version_count - 1, 0)
+  claim (result.real_copies == 0) == (@version_count == 0)
+
+  proof tree.nodes_are_few(@tree)
   Usage {
     versions_kept: @tree.node_count() + Int(@draft.is_open()),
     budget: @copies.budget,
@@ -389,7 +400,13 @@ pub fn Store.usage(self) -> Usage {
 }
 
 // How many changed items the store is keeping track of. This looks at every slot.
-pub fn Store.change_count(self) -> Int { @tree.change_count() + @draft.edits.size }
+pub fn Store.change_count(self) -> Int {
+  claim result <= @size * max(2 * @version_count - 2, 0)
+
+  proof tree.nodes_are_few(@tree)
+  proof if @draft.base is some(base) { draft.edits_are_few(@draft, @tree.items(base.slot)) }
+  @tree.change_count() + @draft.edits.size
+}
 
 // Leaves the front copy at a version, with no draft.
 fn Store.bring_to_front(edit self, version: Version) {
@@ -428,6 +445,7 @@ inline fn Store.set_draft_aside(edit self, base: Version) {
   proved require @draft.base == base
   claim @front == base and not @draft.is_open() and @has_versions_of(old self)
 
+  proof tree.nodes_are_few(@tree)
   @copies.count_round_trip(@draft.distance())
   _ = @tree.add(base.slot, @draft.difference_from(@copies.front_items()), @draft.snapshot)
   @draft.close()
@@ -439,6 +457,7 @@ inline fn Store.settle_draft(edit self) {
   claim not @draft.is_open() and @has_versions_of(old self)
 
   base = @draft.base else return
+  proof tree.nodes_are_few(@tree)
   version = @tree.add(base.slot, @draft.difference_from(@copies.front_items()), @draft.snapshot)
   @copies.advance_front(@tree, version.slot)
   @draft.close()
@@ -452,6 +471,7 @@ inline fn Store.discard_draft(edit self) {
   @tree.skip_version()
   @front = @draft.base
   @draft.close()
+  @version_count -= 1
 }
 
 // Adds a version that's too large to be drafted.
@@ -468,6 +488,7 @@ fn Store.branch(
     and @adds(result, old self)
     and identical(@contents(result), snapshot.items)
 
+  proof tree.nodes_are_few(@tree)
   version = @tree.add(base.slot, changes, snapshot)
   @copies.advance_front(@tree, version.slot)
   @front = version
@@ -483,6 +504,7 @@ fn Store.release_node(edit self, version: Version) fails Error {
   @settle_draft()
   parent = @tree.parent(version.slot)
   @tree.release(version.slot)
+  @version_count -= 1
   collect(edit @tree, edit @copies, version.slot)
 
   // A released parent may now be down to one child. That child takes its place, so nothing further
@@ -493,7 +515,13 @@ fn Store.release_node(edit self, version: Version) fails Error {
 
 inline fn collect<T: Owned + Copy>(edit family: Tree<T>, edit real: Copies<T>, slot: tree.Slot) {
   proved require real.agree_with(family) and family.is_used(slot)
-  claim real.agree_with(family)
+  claim real.agree_with(family) and family.held_count() == (old family).held_count()
+  claim if (old family).can_remove(slot) {
+    family.is_pruned_from(old family, slot)
+  } else {
+    identical(family, old family)
+  }
+
   claim every version: Version { family.has(version) == (old family).has(version) }
   claim every other: tree.Slot {
     other == slot or family.is_used(other) == (old family).is_used(other)
@@ -529,14 +557,22 @@ spec fn Store.snapshot(self, version: Version) -> Snapshot<T> {
   @tree.snapshots.get(version.slot) else Snapshot { items: [] }
 }
 
+spec fn Store.reuses_slots_of(self, earlier: Store<T>) -> Bool {
+  @tree.slot_count() <= max(earlier.tree.slot_count(), 2 * earlier.version_count)
+}
+
 // Whether just the same versions are held as were, and with the same items.
 spec fn Store.has_versions_of(self, earlier: Store<T>) -> Bool {
-  every version: Version { @treats_as(version, earlier) }
+  @version_count == earlier.version_count
+    and @reuses_slots_of(earlier)
+    and every version: Version { @treats_as(version, earlier) }
 }
 
 // The same, apart from one version that's been made since.
 spec fn Store.adds(self, added: Version, earlier: Store<T>) -> Bool {
   @has(added)
+    and @reuses_slots_of(earlier)
+    and @version_count == earlier.version_count + 1
     and not earlier.has(added)
     and not earlier.was_released(added)
     and every version: Version { version == added or @treats_as(version, earlier) }
@@ -545,6 +581,8 @@ spec fn Store.adds(self, added: Version, earlier: Store<T>) -> Bool {
 // The same, apart from one version that's been released since.
 spec fn Store.drops(self, dropped: Version, earlier: Store<T>) -> Bool {
   @was_released(dropped)
+    and @reuses_slots_of(earlier)
+    and @version_count == earlier.version_count - 1
     and every version: Version { version == dropped or @treats_as(version, earlier) }
 }
 

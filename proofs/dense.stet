@@ -260,3 +260,16 @@ pub proof fn packed_item_is_next<T: Owned + Copy>(
     prove every other in end..index { trail.at(other) is none }
   }
 }
+
+pub proof fn size_is_within<T: Owned + Copy>(dense: Dense<T>, item_count: Size) {
+  require every index: Int {
+    if dense.at(index) is not none { index < item_count }
+  }
+
+  claim dense.size <= item_count
+
+  unfold dense.is_valid()
+  if item_count < dense.room() {
+    bitmap.count_across_gap(dense.changed, item_count, dense.room())
+  }
+}
