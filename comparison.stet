@@ -45,6 +45,7 @@ pub fn net_changes<T: Owned + Copy + Equal, R: Owned>(
   edit changes: ProofOnly<List<Change<T>>>,
 ) -> List<R> {
   proved require connects(path, first, last) and first.items.size == last.items.size
+  claim never panics
   claim are_differences(changes, first.items, last.items) and are_made_from(result, changes, make)
 
   var found = Report<T, R>.new(first, last)
@@ -178,6 +179,7 @@ fn sorted_steps<T: Owned + Copy>(
   last: ProofOnly<Snapshot<T>>,
 ) -> List<Step<T>> {
   proved require connects(path, first, last) and 0 <= middle < path.size
+  claim never panics
   claim are_ascending(result)
   claim every index: Int {
     accounts_for(around(span(result, index), path[middle].packed_at(index)), first, last, index)
@@ -207,6 +209,7 @@ fn sorted_steps<T: Owned + Copy>(
 }
 
 inline fn add_leg<T: Owned + Copy>(edit loose: List<Step<T>>, leg: Leg<T>, is_late: Bool) {
+  claim never panics
   claim every index: Int {
     identical(span(loose, index), followed(span(old loose, index), leg.at(index), is_late))
   }
@@ -228,6 +231,7 @@ inline fn add_logs<T: Owned + Copy>(
   changes: Dense<T>,
   direction: Direction,
 ) {
+  claim never panics
   claim every index: Int {
     early = followed(span(old loose, index), changes.first_log_at(index, direction), false)
     identical(span(loose, index), followed(early, changes.last_log_at(index, direction), true))

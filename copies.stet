@@ -1,5 +1,6 @@
 // A store's real copies. This decides which one moves to a version, and when to spend another.
 
+import ./counts
 import ./tree { Slot, Tree, Walk }
 
 // A move of up to this many changes is cheap enough to repeat forever. A longer one is a jump.
@@ -66,11 +67,12 @@ pub inline fn Copies.bring_to_front(edit self, tree: Tree<T>, slot: Slot) {
 pub fn Copies.advance_front(edit self, tree: Tree<T>, slot: Slot) {
   proved require @agree_with(tree) and tree.is_used(slot)
   proved require tree.parent(slot) == @front.slot
+  claim never panics except [counts.overflow]
   claim @agree_with(tree) and @is_at_front(slot)
 
   tree.move_down(edit @front.items, slot)
   @front.slot = slot
-  @distance_moved += tree.distance_to_parent(slot)
+  @distance_moved = counts.plus(@distance_moved, tree.distance_to_parent(slot))
   @clearance = 0
 }
 
@@ -80,7 +82,9 @@ pub fn Copies.would_come_back(self, distance: Size) -> Bool {
 }
 
 // Counts a move there and back, which the front's items were spared.
-pub fn Copies.count_round_trip(edit self, distance: Size) { @distance_moved += 2 * distance }
+pub fn Copies.count_round_trip(edit self, distance: Size) {
+  @distance_moved = counts.plus(@distance_moved, 2 * distance)
+}
 
 // Moves every copy off a node that's about to be removed.
 pub inline fn Copies.vacate(edit self, tree: Tree<T>, slot: Slot) {
@@ -93,6 +97,7 @@ pub inline fn Copies.vacate(edit self, tree: Tree<T>, slot: Slot) {
 
 fn Copies.move_off(edit self, tree: Tree<T>, slot: Slot) {
   proved require @agree_with(tree) and tree.is_used(slot) and tree.can_remove(slot)
+  claim never panics except [counts.overflow]
   claim @are_off(tree, slot)
 
   neighbor = tree.nearest_neighbor(slot) else {
@@ -102,17 +107,23 @@ fn Copies.move_off(edit self, tree: Tree<T>, slot: Slot) {
     return
   }
 
-  if @front.slot == slot { @distance_moved += @front.move(tree, neighbor) }
+  if @front.slot == slot {
+    @distance_moved = counts.plus(@distance_moved, @front.move(tree, neighbor))
+  }
+
   for at in 0..@spares.size {
     invariant every spare in @spares { spare.agrees_with(tree) }
     invariant every done in 0..at { @spares[done].slot != slot }
 
-    if @spares[at].slot == slot { @distance_moved += @spares[at].move(tree, neighbor) }
+    if @spares[at].slot == slot {
+      @distance_moved = counts.plus(@distance_moved, @spares[at].move(tree, neighbor))
+    }
   }
 }
 
 fn Copies.switch_to(edit self, tree: Tree<T>, slot: Slot) {
-  proved require @agree_with(tree) and tree.is_used(slot)
+  proved require @agree_with(tree) and tree.is_used(slot) and not @is_at_front(slot)
+  claim never panics except [counts.overflow]
   claim @agree_with(tree) and @is_at_front(slot)
 
   nearest = @find_nearest(tree, slot)
@@ -124,11 +135,11 @@ fn Copies.switch_to(edit self, tree: Tree<T>, slot: Slot) {
   }
 
   distance = @front.move(tree, slot)
-  @distance_moved += distance
+  @distance_moved = counts.plus(@distance_moved, distance)
   @clearance = distance
   if distance > short_move {
-    @jumps.count += 1
-    @jumps.distance += distance
+    @jumps.count = counts.plus(@jumps.count, 1)
+    @jumps.distance = counts.plus(@jumps.distance, distance)
   }
 }
 
@@ -145,23 +156,36 @@ fn Copies.slot_of(self, rank: Size) -> Slot {
 
 // Measures from every copy side by side, so that a distant one costs no more than the nearest.
 fn Copies.find_nearest(self, tree: Tree<T>, slot: Slot) -> Size {
+  proved require @has_front and @agree_with(tree) and tree.is_used(slot) and @front.slot != slot
+  claim never panics except [counts.overflow]
   claim result <= @spares.size
 
   if @spares.is_empty() { return 0 }
   if @spares.find_where(spare => spare.slot == slot) is some(at) { return at + 1 }
 
   var walks = List.filled_by(1 + @spares.size, rank => Walk.new(@slot_of(rank), slot))
-  var limit = Int.max_value()
-  while limit == Int.max_value() {
-    for edit walk in walks {
+  var limit = Int.max_value(), has_one_arrived = false
+  while not has_one_arrived {
+    invariant walks.size == 1 + @spares.size and every walk in walks { walk.is_in(tree) }
+    invariant has_one_arrived or every walk in walks { not walk.has_arrived() }
+
+    for at in 0..walks.size {
+      invariant walks.size == 1 + @spares.size and every walk in walks { walk.is_in(tree) }
+      invariant every rank, walk in walks {
+        (rank < at and has_one_arrived) or not walk.has_arrived()
+      }
+
+      edit walk = walks[at]
       tree.step(edit walk)
-      if walk.has_arrived() { limit = min(limit, walk.distance) }
+      if walk.has_arrived() { (limit, has_one_arrived) = (min(limit, walk.distance), true) }
     }
   }
 
   // The first to arrive took the fewest steps, but another may cross fewer changes.
   var nearest: Size = 0
   for rank in 0..walks.size {
+    invariant every walk in walks { walk.is_in(tree) }
+
     if tree.arrives_within(edit walks[rank], limit) {
       nearest = rank
       limit = walks[rank].distance - 1
@@ -175,12 +199,13 @@ fn Copies.find_nearest(self, tree: Tree<T>, slot: Slot) -> Size {
 // makes way, so that one which was left at an idle version is put back to work.
 fn Copies.duplicate(edit self, tree: Tree<T>, rank: Size) {
   proved require @has_front and @agree_with(tree) and rank <= @spares.size
+  claim never panics except [counts.overflow]
   claim @agree_with(tree)
 
   // The one to make way would be this very copy.
   if rank == @budget { return @promote(tree, rank) }
 
-  @copies_made += 1
+  @copies_made = counts.plus(@copies_made, 1)
   slot = @slot_of(rank)
   if @spares.size == @budget {
     // Unless that one is far away, it's quicker to bring it here than to copy every item.
@@ -211,6 +236,7 @@ fn Copies.promote(edit self, _tree: Tree<T>, rank: Size) {
 // Returns how far the copy went.
 fn RealCopy.move(edit self, tree: Tree<T>, slot: Slot) -> Int {
   proved require @agrees_with(tree) and tree.is_used(slot)
+  claim never panics except [counts.overflow]
   claim @slot == slot and @agrees_with(tree)
 
   tree.move_items(edit @items, replace(edit @slot, slot), slot)
@@ -221,12 +247,12 @@ fn RealCopy.move(edit self, tree: Tree<T>, slot: Slot) -> Int {
 // Whether every copy is on a node of the tree and has that version's items, and there's a front
 // copy for as long as there's a node.
 pub spec fn Copies.agree_with(self, tree: Tree<T>) -> Bool {
-  @item_count == tree.item_count
-    and if @has_front {
-      @front.agrees_with(tree) and every spare in @spares { spare.agrees_with(tree) }
-    } else {
-      @spares.is_empty() and every slot: Slot { not tree.is_used(slot) }
-    }
+  if @item_count != tree.item_count or @front.slot >= tree.slot_count() { return false }
+  if not @has_front {
+    return @spares.is_empty() and every slot: Slot { not tree.is_used(slot) }
+  }
+
+  @front.agrees_with(tree) and every spare in @spares { spare.agrees_with(tree) }
 }
 
 // Whether they'll agree with the tree once a node has gone.
@@ -234,7 +260,9 @@ pub spec fn Copies.are_off(self, tree: Tree<T>, slot: Slot) -> Bool {
   if @has_front {
     @agree_with(tree) and @front.slot != slot and every spare in @spares { spare.slot != slot }
   } else {
-    @spares.is_empty() and every other: Slot { other == slot or not tree.is_used(other) }
+    @spares.is_empty()
+      and @front.slot < tree.slot_count()
+      and every other: Slot { other == slot or not tree.is_used(other) }
   }
 }
 

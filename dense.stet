@@ -26,6 +26,7 @@ pub type Dense<T: Owned + Copy> {
   claim @is_valid()
 
 pub fn Dense.new(item_count: Size) -> Dense<T> {
+  claim never panics
   claim result.room() == 64 * item_count.ceil_div(64)
   claim every index: Int { result.at(index) is none }
 
@@ -36,6 +37,8 @@ pub fn Dense.new(item_count: Size) -> Dense<T> {
 
 // Adds a change that comes before all the others, or after them.
 pub inline fn Dense.add(edit self, take change: Change<T>, side: Side) {
+  require change.index / 64 < @changed.size
+  claim never panics
   claim @room() == (old self).room()
   claim every index: Int {
     identical(@at(index), extended((old self).at(index), change.at(index), side))
@@ -49,6 +52,8 @@ pub inline fn Dense.add(edit self, take change: Change<T>, side: Side) {
 }
 
 inline fn Dense.log(edit self, take change: Change<T>, side: Side) {
+  proved require change.index < @room()
+  claim never panics
   claim @room() == (old self).room()
   claim every index: Int {
     identical(@at(index), extended((old self).at(index), change.at(index), side))
@@ -100,6 +105,7 @@ pub inline fn Dense.play_first_log(
       )
     }
 
+    prove @at(change.index) is not none
     cross(change.index, change.before, change.after, direction, edit trail, visit)
   }
 }
@@ -133,6 +139,7 @@ pub inline fn Dense.play_packed(
       proof bitmap.lowest_bit_is_next(bits, @packed, word_at, next)
       proof packed_play_skips(self, next, index, direction, old trail, trail)
       proof packed_play_steps(self, index, direction, old trail, trail)
+      prove @at(index) is not none
       values = @values[at]
       cross(index, values.before, values.after, direction, edit trail, visit)
       bits &= bits - 1
@@ -168,6 +175,7 @@ pub inline fn Dense.play_last_log(
       )
     }
 
+    prove @at(change.index) is not none
     cross(change.index, change.before, change.after, direction, edit trail, visit)
   }
 }
@@ -175,6 +183,7 @@ pub inline fn Dense.play_last_log(
 // Empties the logs into `values`, in place.
 simd fn Dense.pack(edit self) {
   proved require @earlier.size > 0 or @later.size > 0
+  claim never panics
   claim @earlier.is_empty() and @later.is_empty()
   claim every index: Int { identical(@at(index), (old self).at(index)) }
 
@@ -207,6 +216,7 @@ inline fn open_gaps<T: Owned + Copy>(
 ) {
   proved require is_part_of(packed, changed) and bitmap.are_starts(starts, changed)
   proved require values.size == bitmap.count(packed) and size == bitmap.count(changed)
+  claim never panics
   claim values.size == size
   claim every index: Int {
     identical(entry(values, packed, changed, index), entry(old values, packed, packed, index))
@@ -278,6 +288,7 @@ inline fn fill_gaps<T: Owned + Copy>(
   proved require is_part_of(packed, changed) and bitmap.are_starts(starts, changed)
   proved require values.size == bitmap.count(changed)
   proved require every change in log { is_set(changed, change.index) }
+  claim never panics
   claim is_part_of(packed, changed)
   claim every index: Int {
     was = entry(old values, old packed, changed, index)

@@ -65,7 +65,7 @@ pub inline fn Difference.play(
         identical(trail.at(index), toward(net(changes[..at], index, :later), direction))
       }
 
-      prove net(changes[..at], change.index, :later) is none
+      prove net(changes[..at], change.index, :later) is none and @at(change.index) is not none
       cross(change.index, change.before, change.after, direction, edit trail, visit)
     }
     :indexed(changes) => for index, values in changes.value {
@@ -85,6 +85,7 @@ pub inline fn Difference.play(
 // Turns the earlier version's items into the later one's.
 pub fn Difference.apply(self, edit items: [T]) {
   proved require @is_valid() and @stays_below(items.size)
+  claim never panics
   claim every index in 0..items.size {
     identical(items[index], @at(index)?.after else (old items)[index])
   }
@@ -95,6 +96,7 @@ pub fn Difference.apply(self, edit items: [T]) {
       identical(items[at], trail.at(at)?.after else (old items)[at])
     }
 
+    prove @at(index) is not none
     items[index] = after
   })
 }
@@ -102,6 +104,7 @@ pub fn Difference.apply(self, edit items: [T]) {
 // Turns the later version's items into the earlier one's.
 pub fn Difference.undo(self, edit items: [T]) {
   proved require @is_valid() and @stays_below(items.size)
+  claim never panics
   claim every index in 0..items.size {
     identical(items[index], @at(index)?.before else (old items)[index])
   }
@@ -112,6 +115,7 @@ pub fn Difference.undo(self, edit items: [T]) {
       identical(items[at], trail.at(at)?.after else (old items)[at])
     }
 
+    prove @at(index) is not none
     items[index] = before
   })
 }
@@ -124,6 +128,7 @@ pub fn Difference.followed_by(
   item_count: Size,
 ) -> Difference<T> {
   proved require @is_valid() and @fits(item_count) and later.is_valid() and later.fits(item_count)
+  claim never panics
   claim result.is_valid() and result.fits(item_count)
   claim every index: Int {
     identical(result.at(index), joined(@at(index), later.at(index)))
@@ -144,6 +149,7 @@ fn Difference.joined_to(
     and smaller.is_valid()
     and smaller.fits(item_count)
   proved require smaller.size() <= @size()
+  claim never panics
   claim result.is_valid() and result.has_room_for(item_count)
   claim every index: Int {
     identical(result.at(index), extended(@at(index), smaller.at(index), side))
@@ -179,6 +185,7 @@ fn Difference.joined_to(
 // Adds this difference to one side of another.
 inline fn Difference.add_to_dense(self, edit changes: Dense<T>, side: Side) {
   proved require @is_valid() and @stays_below(changes.room())
+  claim never panics
   claim changes.room() == (old changes).room()
   claim every index: Int {
     identical(changes.at(index), extended((old changes).at(index), @at(index), side))
@@ -194,12 +201,14 @@ inline fn Difference.add_to_dense(self, edit changes: Dense<T>, side: Side) {
       )
     }
 
+    proof changed_item_is_below(self, change.index, (old changes).room())
     changes.add(change, side)
   })
 }
 
 inline fn Difference.add_to_map(self, edit changes: Map<Size, Values<T>>, side: Side) {
   proved require @is_valid()
+  claim never panics
   claim every index: Int {
     identical(changes.get(index), extended((old changes).get(index), @at(index), side))
   }
@@ -251,6 +260,7 @@ inline fn Difference.play_outward(
 
 fn Difference.into_list(take self) -> List<Change<T>> {
   proved require @is_valid() and self is not :dense(_)
+  claim never panics
   claim are_distinct(result) and result.size == @size()
   claim every index: Int { identical(net(result, index, :later), @at(index)) }
 
@@ -278,6 +288,7 @@ fn Difference.into_list(take self) -> List<Change<T>> {
 
 fn Difference.into_map(take self) -> Box<Map<Size, Values<T>>> {
   proved require @is_valid()
+  claim never panics
   claim every index: Int { identical(result.value.get(index), @at(index)) }
 
   match take self {
@@ -292,6 +303,7 @@ fn Difference.into_map(take self) -> Box<Map<Size, Values<T>>> {
 
 fn Difference.into_dense(take self, item_count: Size) -> Box<Dense<T>> {
   proved require @is_valid() and @fits(item_count)
+  claim never panics
   claim item_count <= result.value.room()
   claim every index: Int { identical(result.value.at(index), @at(index)) }
 

@@ -87,6 +87,7 @@ pub fn Draft.distance(self) -> Size { max(@edits.size, 1) }
 // What the edits do to these items.
 pub inline fn Draft.difference_from(self, items: [T]) -> Difference<T> {
   proved require @is_made_from(items)
+  claim never panics
   claim result.leads(items, @snapshot.items) and result.size() == @edits.size
 
   if @edits.size == 1 { return :one(@edits[0].applied_to(items)) }

@@ -13,6 +13,7 @@ pub fn merge_one<T: Owned + Copy>(
   side: Side,
 ) {
   proved require are_distinct(changes)
+  claim never panics
   claim are_distinct(changes)
   claim every index: Int {
     identical(
@@ -32,6 +33,7 @@ pub fn merge<T: Owned + Copy>(
   side: Side,
 ) {
   proved require are_distinct(changes) and are_distinct(others) and others.size <= largest
+  claim never panics
   claim are_distinct(changes)
   claim every index: Int {
     identical(net(changes, index, :later), merged(old changes, others, index, side))
@@ -112,6 +114,7 @@ type Positions {
 
 inline fn Positions.of<T: Owned + Copy>(changes: [Change<T>]) -> Positions {
   proved require changes.size <= largest
+  claim never panics
   claim result.are_of(changes)
 
   // The table is mostly empty, so that a search nearly always ends where it starts.
@@ -134,6 +137,7 @@ inline fn Positions.of<T: Owned + Copy>(changes: [Change<T>]) -> Positions {
 
 inline fn Positions.push(edit self, index: Size, at: Int) {
   proved require at == @indexes.size < largest
+  claim never panics
   claim @indexes == old @indexes + [index]
 
   var bucket = hash(index, @bits)
@@ -150,6 +154,7 @@ inline fn Positions.push(edit self, index: Size, at: Int) {
 
 inline fn Positions.find<T: Owned + Copy>(self, changes: [Change<T>], index: Size) -> Int? {
   proved require @are_of(changes)
+  claim never panics
   claim if result is some(at) {
     0 <= at < changes.size and changes[at].index == index
   } else {
@@ -179,7 +184,9 @@ inline fn Positions.after(self, bucket: Int) -> Int {
 }
 
 fn hash(index: Size, bits: Int) -> Int {
-  claim if 4 <= bits <= 17 { 0 <= result < 1 << bits }
+  require 4 <= bits <= 17
+  claim never panics
+  claim 0 <= result < 1 << bits
 
   Int((u64(index) *% 0x9e37_79b9_7f4a_7c15) >> (64 - bits))
 }

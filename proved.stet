@@ -1,5 +1,6 @@
 // This file is only here for its proofs, and the package's users can't import it.
 
+import ./counts
 import ./tables { Cell, Table }
 import ./versions { Store }
 
@@ -22,4 +23,13 @@ pub fn use_a_table_of_texts(rows: Size, columns: Size, cell: Cell, edits: [(Cell
   second = grid.set(first, cell, grid.get(first, cell))
   if grid.compare(first, second).is_empty() { grid.release(first) }
   grid.view(second, cells => cells.size)
+}
+
+// These calls take a function, so whether they panic depends on that. They don't if it doesn't.
+pub fn make_and_view_a_table(rows: u16, columns: u16, row: Int) -> Size {
+  claim never panics except [counts.overflow]
+
+  var grid = Table<Int>.new(rows, columns, cell => cell.column)
+  next = grid.set(grid.original(), Cell { row, column: 0 }, 1)
+  grid.view(next, cells => cells.size)
 }

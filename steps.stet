@@ -31,6 +31,7 @@ pub inline fn add<T: Owned + Copy>(
 
 // Leaves one step for each item, in order of index.
 pub fn sort_and_join<T: Owned + Copy>(edit steps: List<Step<T>>) {
+  claim never panics
   claim are_ascending(steps)
   claim every index: Int { identical(span(steps, index), span(old steps, index)) }
 

@@ -4,12 +4,15 @@ pub module
 
 part proofs/tables
 
+import ./counts
 import ./versions { Store, Version, edited }
 
 pub data Cell { row: Int, column: Int }
 pub data CellChange<T: Owned + Copy> { cell: Cell, before: T, after: T }
 
 pub data NoSuchCell { cell: Cell }
+
+type Width = Size where it > 0
 
 NoSuchCell is Shown {
   fn text(self) -> Text { "there's no cell at row {@cell.row}, column {@cell.column}" }
@@ -50,6 +53,7 @@ pub type Table<T: Owned + Copy> {
 // Makes a table whose only version, `original()`, has `value_of(cell)` in each cell. `budget` is
 // how many extra copies of the table it may hold.
 pub fn Table.new(rows: Size, columns: Size, value_of: fn(Cell) -> T, budget: Size = 1) -> Table<T> {
+  require rows * columns <= Size.max_items()
   claim result.rows == rows and result.columns == columns and result.has(result.original())
   claim every cell: Cell {
     if result.has_cell(cell) {
@@ -70,6 +74,7 @@ pub fn Table.has(self, version: Version) -> Bool { @store.has(version) }
 // Brings a version to the front, and reads one cell.
 pub inline fn Table.get(edit self, version: Version, cell: Cell) -> T
     fails versions.Error | NoSuchCell {
+  claim never panics except [counts.overflow]
   claim succeeds == ((old self).has(version) and @has_cell(cell))
   claim if succeeds { identical((old self).item(version, cell), result) }
   claim if (old @store).is_at_front(version) { identical(self, old self) }
@@ -95,6 +100,7 @@ pub fn Table.view<T: Owned + Copy, R: Owned, E>(
 // Returns a new version that's like `base`, apart from one cell.
 pub fn Table.set(edit self, base: Version, cell: Cell, take value: T) -> Version
     fails versions.Error | NoSuchCell {
+  claim never panics except [counts.overflow]
   claim succeeds == ((old self).has(base) and @has_cell(cell))
   claim if succeeds { @has(result) and not (old self).has(result) }
   claim if succeeds {
@@ -113,6 +119,7 @@ pub fn Table.set(edit self, base: Version, cell: Cell, take value: T) -> Version
 // Returns a new version that's like `base`, apart from each (cell, value) in `edits`.
 pub fn Table.set_many(edit self, base: Version, edits: [(Cell, T)]) -> Version
     fails versions.Error | NoSuchCell {
+  claim never panics except [counts.overflow]
   claim succeeds == ((old self).has(base) and every (cell, _) in edits { @has_cell(cell) })
   claim if succeeds { @has(result) and not (old self).has(result) }
   claim if succeeds {
@@ -152,6 +159,7 @@ pub fn Table.compare<T: Owned + Copy + Equal>(
   before: Version,
   after: Version,
 ) -> List<CellChange<T>> fails versions.Error {
+  claim never panics
   claim succeeds == (@has(before) and @has(after))
   claim if succeeds {
     every change in result {
@@ -175,13 +183,17 @@ pub fn Table.compare<T: Owned + Copy + Equal>(
   }
 
   proof cells_are_numbered(@rows, @columns)
+
+  // With no columns there's nothing to list, so any width will do.
+  width: Width = max(@columns, 1)
   var changes: ProofOnly<List<versions.Change<T>>> = proof_only([])
   @store.compare_as(before, after, edit changes, (index, from, to) => {
-    CellChange { cell: cell_at(index, @columns), before: from, after: to }
+    CellChange { cell: cell_at(index, width), before: from, after: to }
   })
 }
 
 pub fn Table.release(edit self, version: Version) fails versions.Error {
+  claim never panics except [counts.overflow]
   claim succeeds == (old self).has(version)
   claim if succeeds { @store.was_released(version) }
   claim every other: Version { other == version or @has(other) == (old self).has(other) }
@@ -190,6 +202,7 @@ pub fn Table.release(edit self, version: Version) fails versions.Error {
 }
 
 pub fn Table.set_budget(edit self, budget: Size) {
+  claim never panics
   claim @store.budget() == budget
 
   @store.set_budget(budget)

@@ -5,6 +5,7 @@ part proofs/tree
 
 import ./change { Direction, Snapshot }
 import ./comparison { Leg, connects }
+import ./counts
 import ./difference { Difference }
 
 // Making room for this many steps at once saves most moves from growing their list.
@@ -48,17 +49,18 @@ pub type Tree<T: Owned + Copy> {
   claim every j in 0..@vacant.size {
     every i in 0..j { @vacant[i] != @vacant[j] }
   }
-  // Each node knows how many children it has.
+  // Each node knows its children.
   claim every slot in 0..@nodes.size {
     if @is_used(slot) { @nodes[slot].child_count == count_children(@nodes, slot) }
+  }
+  claim every slot in 0..@nodes.size {
+    if @is_used(slot) { is_mix_right(@nodes, slot) }
   }
   claim every slot, node in @nodes {
     if node.parent is some(parent) {
       @is_used(slot) and @is_used(parent) and @nodes[parent].serial < node.serial
     }
   }
-  // Every node but a root is one node's child.
-  claim @nodes.sum(node => node.children()) == @nodes.count(node => node.parent is not none)
   // A vacant slot or a root holds no changes.
   claim every node in @nodes { node.parent is not none or node.difference.size() == 0 }
   // There's only one root, which is older than every other node.
@@ -78,6 +80,7 @@ pub type Tree<T: Owned + Copy> {
 
 // A path that's being measured. Its ends close in, and `distance` is what they've covered.
 pub type Walk { one_end: Slot, other_end: Slot, pub readonly distance: Int = 0 }
+  claim @distance >= 0
 
 pub fn Walk.new(start: Slot, end: Slot) -> Walk { Walk { one_end: start, other_end: end } }
 
@@ -117,7 +120,7 @@ pub fn Tree.next_version(self) -> Version {
 }
 
 // Uses up that handle, without adding a node for it.
-pub fn Tree.skip_version(edit self) { @next_serial += 1 }
+pub fn Tree.skip_version(edit self) { @next_serial = counts.plus(@next_serial, 1) }
 
 // Starts to load the node that `add` will overwrite.
 pub fn Tree.prefetch_next(self) { @nodes.prefetch(@vacant.last() else 0) }
@@ -132,10 +135,13 @@ pub fn Tree.node_count(self) -> Int { @nodes.size - @vacant.size }
 
 // How many changes the tree holds in all.
 pub fn Tree.change_count(self) -> Int {
+  claim never panics except [counts.overflow]
   claim 0 <= result <= @item_count * max(@node_count() - 1, 0)
 
   proof changes_are_few(self)
-  @nodes.sum(node => node.difference.size())
+  var total = 0
+  for node in @nodes { total = counts.plus(total, node.difference.size()) }
+  total
 }
 
 pub fn Tree.add(
@@ -145,6 +151,7 @@ pub fn Tree.add(
   snapshot: ProofOnly<Snapshot<T>>,
 ) -> Version {
   proved require @is_used(parent) and difference.leads(@items(parent), snapshot.items)
+  claim never panics except [counts.overflow]
   claim @held_count() == (old self).held_count() + 1
     and if (old self).is_collected() { @is_collected() }
 
@@ -167,9 +174,10 @@ pub fn Tree.add(
   }
 
   serial = @next_serial
-  @next_serial += 1
+  @next_serial = counts.plus(@next_serial, 1)
   node = Node { state: :held, serial, parent, difference }
   slot = @vacant.pop() else @nodes.size
+  proof mix_of_few(@nodes, slot, none, @nodes.size)
   if slot == @nodes.size {
     @nodes.push(node)
     @snapshots = proof_only(@snapshots + [snapshot])
@@ -179,6 +187,7 @@ pub fn Tree.add(
   }
 
   @nodes[parent].add_child(slot)
+  proof mixes_follow_parent(old @nodes, @nodes, slot)
   Version { slot, serial }
 }
 
@@ -197,6 +206,7 @@ pub fn Tree.can_remove(self, slot: Slot) -> Bool {
 // Whichever of a removable node's parent and child is nearer, or none if it's the last node.
 pub fn Tree.nearest_neighbor(self, slot: Slot) -> Slot? {
   proved require @is_used(slot) and @can_remove(slot)
+  claim never panics
   claim if result is some(neighbor) {
     neighbor != slot and @is_used(neighbor)
   } else {
@@ -215,6 +225,7 @@ pub fn Tree.remove(edit self, slot: Slot, item_count: Size) {
   require @can_remove(slot)
   proved require item_count == @item_count
 
+  claim never panics
   claim every version: Version { @has(version) == (old self).has(version) }
   claim every other: Slot {
     other == slot or @is_used(other) == (old self).is_used(other)
@@ -225,6 +236,7 @@ pub fn Tree.remove(edit self, slot: Slot, item_count: Size) {
   proof family_of_a_removable_node(self, slot)
   parent = @nodes[slot].parent
   heir = @only_child(slot)
+  prove if parent is some(above) { 1 <= @nodes[above].child_count <= @nodes.size }
   earlier = replace(edit @nodes[slot].difference, Difference.empty())
   if heir is some(child) {
     later = replace(edit @nodes[child].difference, Difference.empty())
@@ -242,12 +254,20 @@ pub fn Tree.remove(edit self, slot: Slot, item_count: Size) {
       )
       @nodes[above].add_child(child)
     }
+
+    proof mixes_follow_parent(old @nodes, @nodes, child)
   }
 
+  prove every other: Slot {
+    if other != slot and (old self).is_used(other) { is_mix_right(@nodes, other) }
+  }
+
+  spec adopted = @nodes
   if parent is some(above) { @nodes[above].remove_child(slot) }
   @nodes[slot].parent = none
   @nodes[slot].state = :vacant
   @vacant.push(slot)
+  proof mixes_follow_parent(adopted, @nodes, slot)
 }
 
 inline fn join<T: Owned + Copy>(
@@ -269,6 +289,7 @@ inline fn join<T: Owned + Copy>(
 // common ancestor, and then applies those that lead down from there. Returns the distance.
 pub fn Tree.move_items(self, edit items: [T], start: Slot, end: Slot) -> Int {
   proved require @is_used(start) and @is_used(end) and identical(items, @items(start))
+  claim never panics except [counts.overflow]
   claim identical(items, @items(end))
 
   var up = start, down = end, descent = List<Slot>(), distance = 0
@@ -278,12 +299,12 @@ pub fn Tree.move_items(self, edit items: [T], start: Slot, end: Slot) -> Int {
 
     if @is_younger(up, down) {
       @move_up(edit items, up)
-      distance += @nodes[up].distance_to_parent()
+      distance = counts.plus(distance, @nodes[up].distance_to_parent())
       up = @step_up(up)
     } else {
       if descent.is_empty() { descent.reserve(usual_descent) }
       descent.push(down)
-      distance += @nodes[down].distance_to_parent()
+      distance = counts.plus(distance, @nodes[down].distance_to_parent())
       down = @step_up(down)
     }
   }
@@ -300,6 +321,7 @@ pub fn Tree.move_items(self, edit items: [T], start: Slot, end: Slot) -> Int {
 // Turns a node's items into its parent's.
 inline fn Tree.move_up(self, edit items: [T], slot: Slot) {
   proved require @is_used(slot) and not @is_root(slot) and identical(items, @items(slot))
+  claim never panics
   claim @parent(slot) is some(parent) and identical(items, @items(parent))
 
   @nodes[slot].difference.undo(edit items)
@@ -310,6 +332,7 @@ pub inline fn Tree.move_down(self, edit items: [T], slot: Slot) {
   proved require @is_used(slot)
     and @parent(slot) is some(parent)
     and identical(items, @items(parent))
+  claim never panics
   claim identical(items, @items(slot))
 
   @nodes[slot].difference.apply(edit items)
@@ -317,6 +340,9 @@ pub inline fn Tree.move_down(self, edit items: [T], slot: Slot) {
 
 // Whether the path between two nodes is no longer than `limit`.
 pub fn Tree.is_within(self, start: Slot, end: Slot, limit: Int) -> Bool {
+  proved require @is_used(start) and @is_used(end)
+  claim never panics except [counts.overflow]
+
   var walk = Walk.new(start, end)
   @arrives_within(edit walk, limit)
 }
@@ -324,20 +350,34 @@ pub fn Tree.is_within(self, start: Slot, end: Slot, limit: Int) -> Bool {
 // Whether a walk's whole path is no longer than `limit`. It only goes as far as it must to tell,
 // and can carry on from there with a higher limit.
 pub fn Tree.arrives_within(self, edit walk: Walk, limit: Int) -> Bool {
-  while not walk.has_arrived() and walk.distance <= limit { @step(edit walk) }
+  proved require walk.is_in(self)
+  claim never panics except [counts.overflow]
+  claim walk.is_in(self)
+
+  while not walk.has_arrived() and walk.distance <= limit {
+    invariant walk.is_in(self)
+
+    @step(edit walk)
+  }
+
   walk.distance <= limit
 }
 
 // Takes a walk that hasn't arrived across one more difference.
 pub inline fn Tree.step(self, edit walk: Walk) {
+  proved require walk.is_in(self) and not walk.has_arrived()
+  claim never panics except [counts.overflow]
+  claim walk.is_in(self)
+
   if @is_younger(walk.other_end, walk.one_end) { swap(edit walk.one_end, edit walk.other_end) }
-  walk.distance += @nodes[walk.one_end].distance_to_parent()
+  walk.distance = counts.plus(walk.distance, @nodes[walk.one_end].distance_to_parent())
   walk.one_end = @step_up(walk.one_end)
 }
 
 // The differences that lead from one version to another, in order.
 pub fn Tree.path(self, start: Slot, end: Slot) -> List<Leg<T>> {
   proved require @is_used(start) and @is_used(end)
+  claim never panics
   claim connects(result, @snapshots[start], @snapshots[end])
 
   var up = start, down = end, ascent = List<Leg<T>>(), descent = List<Leg<T>>()
@@ -373,26 +413,32 @@ inline fn Tree.leg(self, slot: Slot, direction: Direction) -> Leg<T> {
 // parent. That finds a path in time that depends only on its length.
 fn Tree.is_younger(self, a: Slot, b: Slot) -> Bool { @nodes[a].serial > @nodes[b].serial }
 
-fn Tree.step_up(self, slot: Slot) -> Slot {
-  @nodes[slot].parent else panic("only the oldest node has no parent")
-}
+fn Tree.step_up(self, slot: Slot) -> Slot { @nodes[slot].parent else never }
 
 fn Tree.only_child(self, slot: Slot) -> Slot? {
+  proved require @is_used(slot)
+  claim never panics
+  claim (result is not none) == (@nodes[slot].child_count == 1)
+  claim if result is some(child) { child < @nodes.size and @nodes[child].parent == slot }
+
   if @nodes[slot].child_count != 1 { return none }
-  child = Slot(@nodes[slot].child_mix)
-  if @nodes[child].parent != slot { panic("the mix of one child is that child's slot") }
-  child
+  proof mix_is_the_only_child(self, slot)
+  Slot(@nodes[slot].child_mix)
 }
 
 // Distances are in changes, but crossing an empty difference takes a step too.
 fn Node.distance_to_parent(self) -> Size { max(@difference.size(), 1) }
 
 fn Node.add_child(edit self, child: Slot) {
+  proved require @child_count <= Size.max_items()
+
   @child_count += 1
   @child_mix ^= u64(child)
 }
 
 fn Node.remove_child(edit self, child: Slot) {
+  proved require @child_count > 0
+
   @child_count -= 1
   @child_mix ^= u64(child)
 }
@@ -425,8 +471,30 @@ pub spec fn Tree.is_pruned_from(self, earlier: Tree<T>, removed: Slot) -> Bool {
   }
 }
 
-spec fn Node.children(self) -> Int {
-  if @state is :vacant { 0 } else { @child_count }
+pub spec fn Walk.is_in<T: Owned + Copy>(self, tree: Tree<T>) -> Bool {
+  tree.is_used(@one_end) and tree.is_used(@other_end)
+}
+
+spec fn is_mix_right<T: Owned + Copy>(nodes: [Node<T>], slot: Int) -> Bool {
+  nodes.size <= Size.max_items()
+    and nodes.get(slot)?.child_mix == mix_of_children(nodes, slot, nodes.size)
+}
+
+// The slots of a node's children that are below `end`, combined by exclusive or.
+spec fn mix_of_children<T: Owned + Copy>(nodes: [Node<T>], slot: Int, end: Size) -> u64 {
+  if end == 0 {
+    0
+  } else {
+    mix_of_children(nodes, slot, end - 1) ^ share_of_mix(nodes, slot, end - 1)
+  }
+}
+
+spec fn share_of_mix<T: Owned + Copy>(nodes: [Node<T>], slot: Int, child: Size) -> u64 {
+  if nodes.get(child) is some(node) and node.parent is some(parent) and parent == slot {
+    u64(child)
+  } else {
+    0
+  }
 }
 
 spec fn count_children<T: Owned + Copy>(nodes: [Node<T>], slot: Int) -> Int {

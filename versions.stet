@@ -6,6 +6,7 @@ pub module
 import ./change { Snapshot, Values }
 import ./comparison { Leg, connects }
 import ./copies { Copies }
+import ./counts
 import ./difference { Difference }
 import ./draft { Draft }
 import ./report { are_differences, are_made_from }
@@ -99,6 +100,7 @@ pub unique type Store<T: Owned + Copy> {
 // Makes a store whose only version, `original()`, has these items. `budget` is how many extra
 // copies of the items it may hold, besides the one that it needs.
 pub fn Store.new(take items: List<T>, budget: Size = 1) -> Store<T> {
+  claim never panics
   claim result.has(result.original())
   claim identical(result.contents(result.original()), old items)
   claim result.copies.budget == budget
@@ -122,6 +124,7 @@ pub fn Store.is_at_front(self, version: Version) -> Bool { @front == version }
 
 // Brings a version to the front, and reads one item.
 pub inline fn Store.get(edit self, version: Version, index: Int) -> T fails Error {
+  claim never panics except [counts.overflow]
   claim succeeds == ((old self).has(version) and 0 <= index < @size)
   claim if succeeds { @is_at_front(version) }
   claim if succeeds { identical(result, (old self).contents(version)[index]) }
@@ -187,6 +190,7 @@ inline fn lend<T: Owned + Copy, R: Owned, E>(items: [T], use: fn([T]) -> R fails
 
 // Brings a version to the front, and returns a copy of its items.
 pub fn Store.to_list(edit self, version: Version) -> List<T> fails Error {
+  claim never panics except [counts.overflow]
   claim succeeds == (old self).has(version)
   claim if succeeds { identical(result, (old self).contents(version)) }
 
@@ -195,6 +199,7 @@ pub fn Store.to_list(edit self, version: Version) -> List<T> fails Error {
 
 // Returns a new version that's like `base`, apart from one item.
 pub fn Store.set(edit self, base: Version, index: Int, take value: T) -> Version fails Error {
+  claim never panics except [counts.overflow]
   claim succeeds == ((old self).has(base) and 0 <= index < @size)
   claim if succeeds {
     @has(result) and not (old self).has(result) and @is_at_front(result)
@@ -214,6 +219,7 @@ pub fn Store.set(edit self, base: Version, index: Int, take value: T) -> Version
 // Returns a new version that's like `base`, apart from each (index, value) in `edits`. If an index
 // is given twice, its last value wins. With no edits, this makes a second handle to the same items.
 pub fn Store.set_many(edit self, base: Version, edits: [(Int, T)]) -> Version fails Error {
+  claim never panics except [counts.overflow]
   claim succeeds == ((old self).has(base) and every (index, _) in edits { 0 <= index < @size })
   claim if succeeds {
     @has(result) and not (old self).has(result) and @is_at_front(result)
@@ -288,6 +294,8 @@ pub fn Store.compare<T: Owned + Copy + Equal>(
   before: Version,
   after: Version,
 ) -> List<Change<T>> fails Error {
+  claim never panics
+
   spec first = @contents(before)
   spec second = @contents(after)
 
@@ -331,6 +339,7 @@ internal fn Store.compare_as<T: Owned + Copy + Equal, R: Owned>(
   edit changes: ProofOnly<List<Change<T>>>,
   make: fn(Size, T, T) -> R,
 ) -> List<R> fails Error {
+  claim never panics
   claim succeeds == (@has(before) and @has(after))
   claim if succeeds {
     are_differences(changes, @contents(before), @contents(after))
@@ -365,6 +374,7 @@ internal fn Store.compare_as<T: Owned + Copy + Equal, R: Owned>(
 
 // Gives up a version, and collects whatever only it needed. Its handle is rejected from then on.
 pub fn Store.release(edit self, version: Version) fails Error {
+  claim never panics except [counts.overflow]
   claim succeeds == (old self).has(version)
   claim if succeeds {
     @was_released(version) and @version_count == old @version_count - 1
@@ -377,12 +387,14 @@ pub fn Store.release(edit self, version: Version) fails Error {
 
 // Changes how many extra copies the store may hold, and drops any that no longer fit.
 pub fn Store.set_budget(edit self, budget: Size) {
+  claim never panics
   claim @copies.budget == budget
 
   @copies.set_budget(budget)
 }
 
 pub fn Store.usage(self) -> Usage {
+  claim never panics except [counts.overflow]
   claim result.real_copies <= 1 + result.budget and result.budget == @budget()
 
   // However many versions have been made, fewer than two are kept for each one that's held.
@@ -395,22 +407,27 @@ pub fn Store.usage(self) -> Usage {
     budget: @copies.budget,
     real_copies: @copies.count(),
     copies_made: @copies.copies_made,
-    distance_moved: @copies.distance_moved + if @draft.is_open() { @draft.distance() } else { 0 },
+    distance_moved: counts.plus(
+      @copies.distance_moved,
+      if @draft.is_open() { @draft.distance() } else { 0 },
+    ),
   }
 }
 
 // How many changed items the store is keeping track of. This looks at every slot.
 pub fn Store.change_count(self) -> Int {
+  claim never panics except [counts.overflow]
   claim result <= @size * max(2 * @version_count - 2, 0)
 
   proof tree.nodes_are_few(@tree)
   proof if @draft.base is some(base) { draft.edits_are_few(@draft, @tree.items(base.slot)) }
-  @tree.change_count() + @draft.edits.size
+  counts.plus(@tree.change_count(), @draft.edits.size)
 }
 
 // Leaves the front copy at a version, with no draft.
 fn Store.bring_to_front(edit self, version: Version) {
   proved require @has(version)
+  claim never panics except [counts.overflow]
   claim @front == version and not @draft.is_open() and @has_versions_of(old self)
 
   @settle_draft()
@@ -421,6 +438,7 @@ fn Store.bring_to_front(edit self, version: Version) {
 // Makes a new frontmost version, which has no edits yet.
 inline fn Store.open_draft(edit self, base: Version) -> Version {
   proved require @has(base)
+  claim never panics except [counts.overflow]
   claim @front == result and @draft.base == base and @draft.edits.is_empty()
   claim @adds(result, old self) and identical(@contents(result), (old self).contents(base))
   claim identical(@copies.front_items(), (old self).contents(base))
@@ -443,6 +461,7 @@ inline fn Store.open_draft(edit self, base: Version) -> Version {
 // made.
 inline fn Store.set_draft_aside(edit self, base: Version) {
   proved require @draft.base == base
+  claim never panics except [counts.overflow]
   claim @front == base and not @draft.is_open() and @has_versions_of(old self)
 
   proof tree.nodes_are_few(@tree)
@@ -454,6 +473,7 @@ inline fn Store.set_draft_aside(edit self, base: Version) {
 
 // Gives any draft a node, and moves the front copy there.
 inline fn Store.settle_draft(edit self) {
+  claim never panics except [counts.overflow]
   claim not @draft.is_open() and @has_versions_of(old self)
 
   base = @draft.base else return
@@ -465,6 +485,7 @@ inline fn Store.settle_draft(edit self) {
 
 inline fn Store.discard_draft(edit self) {
   proved require @draft.is_open()
+  claim never panics except [counts.overflow]
   claim old @front is some(version) and @drops(version, old self)
 
   @copies.count_round_trip(@draft.distance())
@@ -484,6 +505,7 @@ fn Store.branch(
   proved require @front == base
     and not @draft.is_open()
     and changes.leads(@contents(base), snapshot.items)
+  claim never panics except [counts.overflow]
   claim @front == result
     and @adds(result, old self)
     and identical(@contents(result), snapshot.items)
@@ -497,6 +519,7 @@ fn Store.branch(
 }
 
 fn Store.release_node(edit self, version: Version) fails Error {
+  claim never panics except [counts.overflow]
   claim succeeds == (old self).has(version)
   claim if succeeds { @drops(version, old self) } else { identical(self, old self) }
 
@@ -510,11 +533,13 @@ fn Store.release_node(edit self, version: Version) fails Error {
   // A released parent may now be down to one child. That child takes its place, so nothing further
   // up is affected.
   if parent is some(slot) { collect(edit @tree, edit @copies, slot) }
+  prove @copies.agree_with(@tree) and @copies.front_slot() < @tree.slot_count()
   @front = @tree.held_version(@copies.front_slot())
 }
 
 inline fn collect<T: Owned + Copy>(edit family: Tree<T>, edit real: Copies<T>, slot: tree.Slot) {
   proved require real.agree_with(family) and family.is_used(slot)
+  claim never panics except [counts.overflow]
   claim real.agree_with(family) and family.held_count() == (old family).held_count()
   claim if (old family).can_remove(slot) {
     family.is_pruned_from(old family, slot)

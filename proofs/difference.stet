@@ -34,3 +34,8 @@ pub proof fn has_one_change_for_each_item<T: Owned + Copy>(
 
   if difference is :dense(changes) { dense.size_is_within(changes.value, item_count) }
 }
+
+proof fn changed_item_is_below<T: Owned + Copy>(difference: Difference<T>, index: Int, end: Int) {
+  require difference.stays_below(end), difference.at(index) is not none
+  claim index < end
+}

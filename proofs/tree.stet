@@ -52,12 +52,10 @@ pub proof fn nodes_are_few<T: Owned + Copy>(tree: Tree<T>) {
   claim tree.held_count() <= tree.node_count() <= max(2 * tree.held_count() - 1, 0)
 
   all_but_one_have_parents(tree)
-  prove every at, node in tree.nodes { node.state is not :released or node.child_count >= 2 } by {
-    prove not tree.can_remove(at)
-  }
-
   states_add_up(tree.nodes)
-  forks_have_children(tree.nodes)
+  forks_have_children(tree, tree.nodes.size)
+  prove count_children_below(tree.nodes, tree.nodes.size)
+    <= tree.nodes.count(node => node.parent is not none)
 }
 
 proof fn states_add_up<T: Owned + Copy>(nodes: [Node<T>]) {
@@ -67,9 +65,29 @@ proof fn states_add_up<T: Owned + Copy>(nodes: [Node<T>]) {
       + nodes.count(node => node.state is :vacant)
 }
 
-proof fn forks_have_children<T: Owned + Copy>(nodes: [Node<T>]) {
-  require every node in nodes { node.state is not :released or node.child_count >= 2 }
-  claim 2 * nodes.count(node => node.state is :released) <= nodes.sum(node => node.children())
+// The released nodes below `end` are the parents of at least twice as many nodes.
+proof fn forks_have_children<T: Owned + Copy>(tree: Tree<T>, end: Int) {
+  spec nodes = tree.nodes
+
+  require tree.is_collected(), 0 <= end <= nodes.size
+  decreases end
+
+  claim 2 * nodes[..end].count(node => node.state is :released) <= count_children_below(nodes, end)
+
+  if end > 0 {
+    forks_have_children(tree, end - 1)
+    children_add_up(nodes, end - 1)
+    prove not tree.can_remove(end - 1)
+  }
+}
+
+spec fn count_children_below<T: Owned + Copy>(nodes: [Node<T>], end: Int) -> Int {
+  nodes.count(node => node.parent is some(parent) and parent < end)
+}
+
+proof fn children_add_up<T: Owned + Copy>(nodes: [Node<T>], slot: Int) {
+  claim count_children_below(nodes, slot + 1)
+    == count_children_below(nodes, slot) + count_children(nodes, slot)
 }
 
 proof fn all_but_one_have_parents<T: Owned + Copy>(tree: Tree<T>) {
@@ -118,4 +136,75 @@ proof fn only_children_have_changes<T: Owned + Copy>(nodes: [Node<T>], most: Siz
     <= most * nodes.count(node => node.parent is not none)
 
   if nodes.size > 0 { only_children_have_changes(nodes[..nodes.size - 1], most) }
+}
+
+// If one node changes its parent, each mix changes by just that node's share.
+proof fn mix_follows_parent<T: Owned + Copy>(
+  before: [Node<T>],
+  after: [Node<T>],
+  moved: Size,
+  slot: Int,
+  end: Size,
+) {
+  spec was = mix_of_children(before, slot, end)
+
+  require end <= after.size,
+    every at, node in after { at == moved or node.parent == before.get(at)?.parent }
+  decreases end
+
+  claim mix_of_children(after, slot, end)
+    == if moved < end {
+      was ^ share_of_mix(before, slot, moved) ^ share_of_mix(after, slot, moved)
+    } else {
+      was
+    }
+
+  if end > 0 {
+    mix_follows_parent(before, after, moved, slot, end - 1)
+    order_is_ignored(
+      mix_of_children(before, slot, end - 1),
+      share_of_mix(before, slot, moved),
+      share_of_mix(after, slot, moved),
+      share_of_mix(before, slot, end - 1),
+    )
+  }
+}
+
+proof fn order_is_ignored(mix: u64, a: u64, b: u64, c: u64) {
+  claim mix ^ a ^ b ^ c == mix ^ c ^ a ^ b and mix ^ a ^ a ^ b == mix ^ b by bits
+}
+
+// The same for every mix, in the form that the code works it out.
+proof fn mixes_follow_parent<T: Owned + Copy>(before: [Node<T>], after: [Node<T>], moved: Size) {
+  require before.size <= after.size <= min(before.size + 1, Size.max_items()), moved < after.size
+  require every at, node in after { at == moved or node.parent == before.get(at)?.parent }
+  claim every slot: Slot {
+    was = mix_of_children(before, slot, before.size)
+    is_affected = (before.get(moved)?.parent == slot) != (after[moved].parent == slot)
+    mix_of_children(after, slot, after.size) == if is_affected { was ^ u64(moved) } else { was }
+  } by {
+    mix_follows_parent(before, after, moved, slot, after.size)
+  }
+}
+
+proof fn mix_of_few<T: Owned + Copy>(nodes: [Node<T>], slot: Int, child: Slot?, end: Size) {
+  require end <= nodes.size, every at, node in nodes { (node.parent == slot) == (child == at) }
+  decreases end
+  claim mix_of_children(nodes, slot, end)
+    == if child is some(at) and at < end { u64(at) } else { 0 }
+
+  if end > 0 { mix_of_few(nodes, slot, child, end - 1) }
+}
+
+proof fn mix_is_the_only_child<T: Owned + Copy>(tree: Tree<T>, slot: Slot) {
+  spec nodes = tree.nodes
+
+  require tree.is_used(slot), nodes[slot].child_count == 1
+
+  claim nodes[slot].child_mix < nodes.size and nodes[Int(nodes[slot].child_mix)].parent == slot
+
+  family_of_a_removable_node(tree, slot)
+  if nodes.find_where(node => node.parent is some(parent) and parent == slot) is some(child) {
+    mix_of_few(nodes, slot, child, nodes.size)
+  }
 }
