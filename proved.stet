@@ -4,25 +4,30 @@ import ./counts
 import ./tables { Cell, Table }
 import ./versions { Store }
 
-// A generic function is only proved for the types that something calls it with. This has the whole
-// store proved for items that own memory, as well as for numbers.
-pub fn use_texts(take items: List<Text>, edits: [(Int, Text)]) -> List<Text> {
-  var store = Store.new(items)
-  store.set_budget(store.usage().budget)
-  first = store.set_many(store.original(), edits)
-  second = store.set(first, 0, store.get(first, 1))
-  if store.compare(first, second).is_empty() { store.release(first) }
-  store.to_list(second)
+// A generic function is only proved for the types that something calls it with. This has every call
+// proved for numbers, for items that own memory, and for items that may be unequal to themselves.
+pub fn use_each_kind_of_item(number: Int, text: Text, float: F64) {
+  use_every_call(number)
+  use_every_call(text)
+  use_every_call(float)
 }
 
-// The same for a table.
-pub fn use_a_table_of_texts(rows: Size, columns: Size, cell: Cell, edits: [(Cell, Text)]) -> Size {
-  var grid = Table<Text>.new(rows, columns, _ => "")
-  grid.set_budget(grid.store.usage().budget)
-  first = grid.set_many(grid.original(), edits)
-  second = grid.set(first, cell, grid.get(first, cell))
-  if grid.compare(first, second).is_empty() { grid.release(first) }
-  grid.view(second, cells => cells.size)
+fn use_every_call<T: Owned + Copy + Equal>(item: T) {
+  var store = Store.new(List.filled(2, item))
+  store.set_budget(store.usage().budget)
+  _ = store.change_count()
+  first = store.set_many(store.original(), [(0, item)])
+  second = store.set(first, 0, store.get(first, 1))
+  if store.compare(first, second).is_empty() { store.release(first) }
+  _ = store.to_list(second)
+
+  cell = Cell { row: 0, column: 0 }
+  var grid = Table<T>.new(2, 2, _ => item)
+  grid.set_budget(0)
+  third = grid.set_many(grid.original(), [(cell, item)])
+  fourth = grid.set(third, cell, grid.get(third, cell))
+  if grid.compare(third, fourth).is_empty() { grid.release(third) }
+  _ = grid.view(fourth, cells => cells.size)
 }
 
 // These calls take a function, so whether they panic depends on that. They don't if it doesn't.

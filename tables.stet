@@ -45,6 +45,11 @@ pub type Table<T: Owned + Copy> {
       if (old @store).was_released(version) { @store.was_released(version) }
     }
   }
+  // Only a set makes a version, and only the caller changes the budget.
+  claim every pub method except [set, set_many, release] {
+    @store.version_count == old @store.version_count
+  }
+  claim every pub method except [set_budget] { @store.budget() == (old @store).budget() }
   // A call that fails changes nothing. A view may also pass on a failure of its caller's.
   claim every pub method except [view] {
     if fails { identical(self, old self) }
@@ -55,6 +60,7 @@ pub type Table<T: Owned + Copy> {
 pub fn Table.new(rows: Size, columns: Size, value_of: fn(Cell) -> T, budget: Size = 1) -> Table<T> {
   require rows * columns <= Size.max_items()
   claim result.rows == rows and result.columns == columns and result.has(result.original())
+  claim result.store.version_count == 1 and result.store.budget() == budget
   claim every cell: Cell {
     if result.has_cell(cell) {
       identical(result.item(result.original(), cell), value_of(cell))
@@ -102,7 +108,12 @@ pub fn Table.set(edit self, base: Version, cell: Cell, take value: T) -> Version
     fails versions.Error | NoSuchCell {
   claim never panics except [counts.overflow]
   claim succeeds == ((old self).has(base) and @has_cell(cell))
-  claim if succeeds { @has(result) and not (old self).has(result) }
+  claim if succeeds {
+    @has(result)
+      and not (old self).has(result)
+      and @store.version_count == old @store.version_count + 1
+  }
+
   claim if succeeds {
     every other: Cell {
       identical(
@@ -121,7 +132,12 @@ pub fn Table.set_many(edit self, base: Version, edits: [(Cell, T)]) -> Version
     fails versions.Error | NoSuchCell {
   claim never panics except [counts.overflow]
   claim succeeds == ((old self).has(base) and every (cell, _) in edits { @has_cell(cell) })
-  claim if succeeds { @has(result) and not (old self).has(result) }
+  claim if succeeds {
+    @has(result)
+      and not (old self).has(result)
+      and @store.version_count == old @store.version_count + 1
+  }
+
   claim if succeeds {
     every cell: Cell {
       identical(@item(result, cell), last_value(edits, cell) else (old self).item(base, cell))

@@ -3,6 +3,8 @@
 
 pub module
 
+part proofs/versions
+
 import ./change { Snapshot, Values }
 import ./comparison { Leg, connects }
 import ./copies { Copies }
@@ -82,6 +84,10 @@ pub unique type Store<T: Owned + Copy> {
       if (old self).has(version) { @has(version) }
     }
   }
+  // Only a set makes a version, so none is held that the caller can't release.
+  claim every pub method except [set, set_many, set_each, release] {
+    @version_count == old @version_count
+  }
   // A call that fails changes nothing. A view may also pass on a failure of its caller's.
   claim every pub method except [view] {
     if fails { identical(self, old self) }
@@ -101,7 +107,7 @@ pub unique type Store<T: Owned + Copy> {
 // copies of the items it may hold, besides the one that it needs.
 pub fn Store.new(take items: List<T>, budget: Size = 1) -> Store<T> {
   claim never panics
-  claim result.has(result.original())
+  claim result.has(result.original()) and result.version_count == 1
   claim identical(result.contents(result.original()), old items)
   claim result.copies.budget == budget
 
@@ -202,7 +208,10 @@ pub fn Store.set(edit self, base: Version, index: Int, take value: T) -> Version
   claim never panics except [counts.overflow]
   claim succeeds == ((old self).has(base) and 0 <= index < @size)
   claim if succeeds {
-    @has(result) and not (old self).has(result) and @is_at_front(result)
+    @has(result)
+      and not (old self).has(result)
+      and @is_at_front(result)
+      and @version_count == old @version_count + 1
   }
 
   claim if succeeds {
@@ -222,7 +231,10 @@ pub fn Store.set_many(edit self, base: Version, edits: [(Int, T)]) -> Version fa
   claim never panics except [counts.overflow]
   claim succeeds == ((old self).has(base) and every (index, _) in edits { 0 <= index < @size })
   claim if succeeds {
-    @has(result) and not (old self).has(result) and @is_at_front(result)
+    @has(result)
+      and not (old self).has(result)
+      and @is_at_front(result)
+      and @version_count == old @version_count + 1
   }
 
   claim if succeeds {
@@ -249,7 +261,10 @@ internal inline fn Store.set_each<T: Owned + Copy, Place: Owned>(
 
   claim succeeds == (old self).has(base)
   claim if succeeds {
-    @has(result) and not (old self).has(result) and @is_at_front(result)
+    @has(result)
+      and not (old self).has(result)
+      and @is_at_front(result)
+      and @version_count == old @version_count + 1
   }
 
   claim if succeeds {
@@ -294,11 +309,10 @@ pub fn Store.compare<T: Owned + Copy + Equal>(
   before: Version,
   after: Version,
 ) -> List<Change<T>> fails Error {
-  claim never panics
-
   spec first = @contents(before)
   spec second = @contents(after)
 
+  claim never panics
   claim succeeds == (@has(before) and @has(after))
   claim if succeeds {
     every change in result {
@@ -584,49 +598,6 @@ spec fn Store.snapshot(self, version: Version) -> Snapshot<T> {
 
 spec fn Store.reuses_slots_of(self, earlier: Store<T>) -> Bool {
   @tree.slot_count() <= max(earlier.tree.slot_count(), 2 * earlier.version_count)
-}
-
-// Whether just the same versions are held as were, and with the same items.
-spec fn Store.has_versions_of(self, earlier: Store<T>) -> Bool {
-  @version_count == earlier.version_count
-    and @reuses_slots_of(earlier)
-    and every version: Version { @treats_as(version, earlier) }
-}
-
-// The same, apart from one version that's been made since.
-spec fn Store.adds(self, added: Version, earlier: Store<T>) -> Bool {
-  @has(added)
-    and @reuses_slots_of(earlier)
-    and @version_count == earlier.version_count + 1
-    and not earlier.has(added)
-    and not earlier.was_released(added)
-    and every version: Version { version == added or @treats_as(version, earlier) }
-}
-
-// The same, apart from one version that's been released since.
-spec fn Store.drops(self, dropped: Version, earlier: Store<T>) -> Bool {
-  @was_released(dropped)
-    and @reuses_slots_of(earlier)
-    and @version_count == earlier.version_count - 1
-    and every version: Version { version == dropped or @treats_as(version, earlier) }
-}
-
-spec fn Store.treats_as(self, version: Version, earlier: Store<T>) -> Bool {
-  @has(version) == earlier.has(version)
-    and (if @has(version) { identical(@contents(version), earlier.contents(version)) })
-    and if earlier.was_released(version) { @was_released(version) }
-}
-
-spec fn maps_changes<T: Owned + Copy>(
-  changes: Map<Size, Values<T>>,
-  before: [T],
-  after: [T],
-) -> Bool {
-  before.size == after.size
-    and (every index, _ in changes { index < before.size })
-    and every index in 0..before.size {
-      change.explains(changes.get(index), before[index], after[index])
-    }
 }
 
 // A list after each (index, value) has been written to it in turn.

@@ -1,0 +1,44 @@
+part of versions
+
+// Whether just the same versions are held as were, and with the same items.
+spec fn Store.has_versions_of(self, earlier: Store<T>) -> Bool {
+  @version_count == earlier.version_count
+    and @reuses_slots_of(earlier)
+    and every version: Version { @treats_as(version, earlier) }
+}
+
+// The same, apart from one version that's been made since.
+spec fn Store.adds(self, added: Version, earlier: Store<T>) -> Bool {
+  @has(added)
+    and @reuses_slots_of(earlier)
+    and @version_count == earlier.version_count + 1
+    and not earlier.has(added)
+    and not earlier.was_released(added)
+    and every version: Version { version == added or @treats_as(version, earlier) }
+}
+
+// The same, apart from one version that's been released since.
+spec fn Store.drops(self, dropped: Version, earlier: Store<T>) -> Bool {
+  @was_released(dropped)
+    and @reuses_slots_of(earlier)
+    and @version_count == earlier.version_count - 1
+    and every version: Version { version == dropped or @treats_as(version, earlier) }
+}
+
+spec fn Store.treats_as(self, version: Version, earlier: Store<T>) -> Bool {
+  @has(version) == earlier.has(version)
+    and (if @has(version) { identical(@contents(version), earlier.contents(version)) })
+    and if earlier.was_released(version) { @was_released(version) }
+}
+
+spec fn maps_changes<T: Owned + Copy>(
+  changes: Map<Size, Values<T>>,
+  before: [T],
+  after: [T],
+) -> Bool {
+  before.size == after.size
+    and (every index, _ in changes { index < before.size })
+    and every index in 0..before.size {
+      change.explains(changes.get(index), before[index], after[index])
+    }
+}
