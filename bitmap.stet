@@ -16,9 +16,6 @@ pub inline fn add(edit words: [u64], index: Size) {
   claim count(words) == count(old words) + Int(not is_set(old words, index))
 
   words[index / 64] |= mask(index)
-  prove every k in 0..64 {
-    has_bit(words[index / 64], k) == (k == index % 64 or has_bit((old words)[index / 64], k))
-  }
 
   proof one_more_bit(old words, words, index, 64 * words.size)
 }
@@ -31,7 +28,6 @@ pub inline fn word_starts(words: [u64]) -> List<Size> {
   var starts = List.filled(words.size, Size(0)), total: Size = 0
   for at, word in words {
     invariant total == count_below(words, 64 * at) and starts.size == words.size
-    invariant every done in 0..at { starts[done] == count_below(words, 64 * done) }
 
     proof count_of_word(words, at)
     starts[at] = total

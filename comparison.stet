@@ -49,7 +49,6 @@ pub fn net_changes<T: Owned + Copy + Equal, R: Owned>(
   claim are_differences(changes, first.items, last.items) and are_made_from(result, changes, make)
 
   var found = Report<T, R>.new(first, last)
-  prove found.is_right(make)
 
   // A dense difference's packed changes are already in order, so only the rest have to be sorted.
   middle = path.find_max_by(leg => leg.dense_size()) else return found.finish(make, edit changes)
@@ -98,7 +97,6 @@ inline fn interleave<T: Owned + Copy + Equal, R: Owned>(
   var next_index = loose.first()?.index else Int.max_value()
   var trail = new_trail<T>()
   spec start = trail
-  proof dense.packed_play_starts(packed, trail, direction)
   packed.play_packed(direction, edit trail, (index, before, after) => {
     invariant identical(found.first, first) and identical(found.last, last) and found.is_right(make)
     invariant packed.is_played_below(found.end, direction, start, trail)
@@ -118,18 +116,14 @@ inline fn interleave<T: Owned + Copy + Equal, R: Owned>(
       proof steps.lone_step_is_span(loose, next)
       from = if step.starts_early { step.before } else { before }
       to = if step.ends_late { step.after } else { after }
-      prove found.is_next(index, from, to)
       found.add(index, from, to, make)
       next += 1
     } else {
-      prove span(loose, index) is none
       found.add(index, before, after, make)
     }
 
     next_index = loose.get(next)?.index else Int.max_value()
   })
-
-  proof unfold packed.is_played_below(found.end, direction, start, trail)
 }
 
 // Reports the steps from `next` on, as far as the item at `limit`.
@@ -154,7 +148,6 @@ inline fn add_steps_below<T: Owned + Copy + Equal, R: Owned>(
   }
 
   while loose.get(next) is some(step) and step.index < limit {
-    invariant identical(found.first, old found.first) and identical(found.last, old found.last)
     invariant if is_ready {
       found.is_right(make)
         and (old found).end <= found.end <= limit

@@ -131,7 +131,7 @@ fn Copies.switch_to(edit self, tree: Tree<T>, slot: Slot) {
     @duplicate(tree, nearest)
     @jumps = Jumps {}
   } else {
-    @promote(tree, nearest)
+    @promote(nearest)
   }
 
   distance = @front.move(tree, slot)
@@ -170,11 +170,6 @@ fn Copies.find_nearest(self, tree: Tree<T>, slot: Slot) -> Size {
     invariant has_one_arrived or every walk in walks { not walk.has_arrived() }
 
     for at in 0..walks.size {
-      invariant walks.size == 1 + @spares.size and every walk in walks { walk.is_in(tree) }
-      invariant every rank, walk in walks {
-        (rank < at and has_one_arrived) or not walk.has_arrived()
-      }
-
       edit walk = walks[at]
       tree.step(edit walk)
       if walk.has_arrived() { (limit, has_one_arrived) = (min(limit, walk.distance), true) }
@@ -184,8 +179,6 @@ fn Copies.find_nearest(self, tree: Tree<T>, slot: Slot) -> Size {
   // The first to arrive took the fewest steps, but another may cross fewer changes.
   var nearest: Size = 0
   for rank in 0..walks.size {
-    invariant every walk in walks { walk.is_in(tree) }
-
     if tree.arrives_within(edit walks[rank], limit) {
       nearest = rank
       limit = walks[rank].distance - 1
@@ -203,14 +196,14 @@ fn Copies.duplicate(edit self, tree: Tree<T>, rank: Size) {
   claim @agree_with(tree)
 
   // The one to make way would be this very copy.
-  if rank == @budget { return @promote(tree, rank) }
+  if rank == @budget { return @promote(rank) }
 
   @copies_made = counts.plus(@copies_made, 1)
   slot = @slot_of(rank)
   if @spares.size == @budget {
     // Unless that one is far away, it's quicker to bring it here than to copy every item.
     if tree.is_within(@slot_of(@budget), slot, @item_count / items_per_change) {
-      @promote(tree, @budget)
+      @promote(@budget)
       _ = @front.move(tree, slot)
       return
     }
@@ -222,15 +215,8 @@ fn Copies.duplicate(edit self, tree: Tree<T>, rank: Size) {
   @spares.insert(0, replace(edit @front, twin))
 }
 
-fn Copies.promote(edit self, _tree: Tree<T>, rank: Size) {
-  proved require @has_front and @agree_with(_tree) and rank <= @spares.size
-  claim @agree_with(_tree)
-
-  for at in 0..rank {
-    invariant @front.agrees_with(_tree) and every spare in @spares { spare.agrees_with(_tree) }
-
-    swap(edit @front, edit @spares[at])
-  }
+fn Copies.promote(edit self, rank: Size) {
+  for at in 0..rank { swap(edit @front, edit @spares[at]) }
 }
 
 // Returns how far the copy went.

@@ -31,7 +31,6 @@ pub fn Dense.new(item_count: Size) -> Dense<T> {
   claim every index: Int { result.at(index) is none }
 
   zeros = List.filled(item_count.ceil_div(64), u64(0))
-  proof bitmap.zeros_are_empty(zeros)
   Dense { changed: zeros, packed: zeros }
 }
 
@@ -201,7 +200,6 @@ simd fn Dense.pack(edit self) {
   }
 
   proof packing_is_done(old self, @values, @packed)
-  proof unfold (old self).is_valid()
 }
 
 // Spreads the values out, from the last to the first, to make room for each item that's only
@@ -222,22 +220,19 @@ inline fn open_gaps<T: Owned + Copy>(
     identical(entry(values, packed, changed, index), entry(old values, packed, packed, index))
   }
 
-  proof bitmap.extra_bits_grow(changed, packed, 0, 64 * changed.size)
   var gaps = size - values.size, end = size
   values.grow_to(size, filler)
 
   // The items from `placed` on have been moved, and there's no gap from `seen` up to there.
   spec var placed = 64 * changed.size
   spec var seen = placed
-  prove is_spread_from(placed, values, old values, packed, changed)
   for word_at, word in reverse changed {
     invariant seen == 64 * word_at <= placed and has_no_gap(packed, changed, seen, placed)
-    invariant values.size == size and is_spread_from(placed, values, old values, packed, changed)
     invariant end == count_below(changed, placed) and gaps == end - count_below(packed, placed)
 
     var bits = word & ~packed[word_at]
-    proof bitmap.all_extra_bits(changed, packed, word_at)
     while bits != 0 {
+      // `bits` has this word's gaps that are still to be opened.
       invariant bitmap.is_extra_in_word(bits, changed, packed, word_at, seen)
       invariant seen <= placed and has_no_gap(packed, changed, seen, placed)
       invariant values.size == size and is_spread_from(placed, values, old values, packed, changed)
@@ -269,11 +264,7 @@ inline fn shift_up<T: Owned + Copy>(edit items: [Values<T>], start: Int, end: In
   proved require 0 < distance <= start <= end <= items.size
   claim is_shifted(old items, items, start, end, distance)
 
-  for at in reverse start..end {
-    invariant is_shifted(old items, items, at, end, distance)
-
-    items.swap(at - distance, at)
-  }
+  for at in reverse start..end { items.swap(at - distance, at) }
 }
 
 // Writes a log's changes to their places.

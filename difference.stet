@@ -155,7 +155,6 @@ fn Difference.joined_to(
     identical(result.at(index), extended(@at(index), smaller.at(index), side))
   }
 
-  proof no_size_is_no_change(smaller)
   if smaller.size() == 0 { return self }
 
   is_either_dense = self is :dense(_) or smaller is :dense(_)
@@ -193,7 +192,6 @@ inline fn Difference.add_to_dense(self, edit changes: Dense<T>, side: Side) {
 
   var trail = new_trail<T>()
   @play_outward(side, edit trail, change => {
-    invariant changes.room() == (old changes).room()
     invariant every index: Int {
       identical(
         changes.at(index),
@@ -269,15 +267,6 @@ fn Difference.into_list(take self) -> List<Change<T>> {
     :one(change) => changes.push(change)
     :listed(listed) => return listed
     :indexed(indexed) => for index, Values { before, after } in indexed.value {
-      invariant are_distinct(changes) and changes.size + _rest.size() == indexed.value.size
-      invariant every other: Int {
-        identical(
-          net(changes, other, :later),
-          if _rest.has(other) { none } else { indexed.value.get(other) },
-        )
-      }
-
-      prove net(changes, index, :later) is none
       changes.push(Change { index, before, after })
     }
     :dense(_) => never

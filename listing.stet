@@ -43,10 +43,6 @@ pub fn merge<T: Owned + Copy>(
 
   // A change that's in both lists is completed in `others`, and taken out of this one.
   for at in reverse 0..changes.size {
-    invariant at <= changes.size
-      and are_distinct(changes)
-      and positions.are_of(others)
-      and are_distinct(others)
     invariant every done in at..changes.size { not positions.indexes.has(changes[done].index) }
     invariant every index: Int {
       identical(merged(changes, others, index, side), merged(old changes, old others, index, side))
@@ -126,11 +122,7 @@ inline fn Positions.of<T: Owned + Copy>(changes: [Change<T>]) -> Positions {
     homes: proof_only([]),
   }
 
-  for at, change in changes {
-    invariant positions.are_of(changes[..at])
-
-    positions.push(change.index, at)
-  }
+  for at, change in changes { positions.push(change.index, at) }
 
   positions
 }
@@ -163,7 +155,6 @@ inline fn Positions.find<T: Owned + Copy>(self, changes: [Change<T>], index: Siz
 
   var bucket = hash(index, @bits)
   while @buckets[bucket] != 0 {
-    invariant 0 <= bucket < @buckets.size
     invariant every at, other in @indexes {
       if other == index { is_found(@buckets, bucket, @homes[at], at) }
     }

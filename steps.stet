@@ -39,11 +39,11 @@ pub fn sort_and_join<T: Owned + Copy>(edit steps: List<Step<T>>) {
   spec sorted = steps
   prove every index: Int { identical(span(sorted, index), span(old steps, index)) } by {
     span_is_from_ends(sorted, index)
-    span_is_from_ends(old steps, index)
   }
 
   var count = 0
   for at in 0..steps.size {
+    // The first `count` steps are those before `at`, joined into one for each item.
     invariant 0 <= count <= at and steps.size == sorted.size and are_ascending(steps[..count])
     invariant at == 0 or (count > 0 and steps[count - 1].index == sorted[at - 1].index)
     invariant every rest in at..steps.size { identical(steps[rest], sorted[rest]) }
@@ -51,15 +51,12 @@ pub fn sort_and_join<T: Owned + Copy>(edit steps: List<Step<T>>) {
       identical(span(steps[..count], index), span(sorted[..at], index))
     }
 
-    spec joined = steps[..count]
     if count > 0 and steps[count - 1].index == steps[at].index {
       steps[count - 1].after = steps[at].after
       steps[count - 1].ends_late = steps[at].ends_late
-      prove identical(steps[..count - 1], joined[..count - 1])
     } else {
       steps.swap(count, at)
       count += 1
-      prove identical(steps[..count - 1], joined)
     }
   }
 

@@ -65,8 +65,6 @@ pub fn Table.new(rows: Size, columns: Size, value_of: fn(Cell) -> T, budget: Siz
     if result.has_cell(cell) {
       identical(result.item(result.original(), cell), value_of(cell))
     }
-  } by {
-    cells_are_numbered(rows, columns)
   }
 
   items = List.filled_by(rows * columns, index => value_of(cell_at(index, columns)))
@@ -123,7 +121,6 @@ pub fn Table.set(edit self, base: Version, cell: Cell, take value: T) -> Version
     }
   }
 
-  proof cells_are_numbered(@rows, @columns)
   @store.set(base, @index_of(cell), value)
 }
 

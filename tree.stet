@@ -354,11 +354,7 @@ pub fn Tree.arrives_within(self, edit walk: Walk, limit: Int) -> Bool {
   claim never panics except [counts.overflow]
   claim walk.is_in(self)
 
-  while not walk.has_arrived() and walk.distance <= limit {
-    invariant walk.is_in(self)
-
-    @step(edit walk)
-  }
+  while not walk.has_arrived() and walk.distance <= limit { @step(edit walk) }
 
   walk.distance <= limit
 }

@@ -382,7 +382,6 @@ internal fn Store.compare_as<T: Owned + Copy + Equal, R: Owned>(
   var path = @tree.path(start.slot, end.slot)
   if @front == before { path.insert(0, Leg.new(drafted, :backward, at_base, first)) }
   if @front == after { path.push(Leg.new(drafted, :forward, at_base, last)) }
-  prove connects(path, first, last)
   comparison.net_changes(path, make, first, last, edit changes)
 }
 

@@ -9,7 +9,6 @@ proof fn count_in_word(words: [u64], word_at: Int, bit: Int) {
   if bit > 0 {
     count_in_word(words, word_at, bit - 1)
     ones_up_to(words[word_at], bit - 1)
-    bit_of_word(words, word_at, bit - 1)
   }
 }
 
@@ -20,7 +19,6 @@ proof fn count_of_word(words: [u64], word_at: Int) {
 
   word = words[word_at]
   count_in_word(words, word_at, 63)
-  bit_of_word(words, word_at, 63)
   prove word.count_ones()
     == (word & ((u64(1) << 63) - 1)).count_ones() + Int(has_bit(word, 63)) by bits
 }
@@ -29,11 +27,6 @@ proof fn ones_up_to(word: u64, bit: Int) {
   require 0 <= bit < 63
   claim (word & ((u64(1) << (bit + 1)) - 1)).count_ones()
     == (word & ((u64(1) << bit) - 1)).count_ones() + Int(has_bit(word, bit)) by bits
-}
-
-proof fn bit_of_word(words: [u64], word_at: Int, bit: Int) {
-  require 0 <= word_at < words.size, 0 <= bit < 64
-  claim is_set(words, 64 * word_at + bit) == has_bit(words[word_at], bit)
 }
 
 proof fn one_more_bit(before: [u64], after: [u64], index: Int, end: Int) {
@@ -47,16 +40,6 @@ proof fn one_more_bit(before: [u64], after: [u64], index: Int, end: Int) {
     == count_below(before, end) + Int(index < end and not is_set(before, index))
 
   if end > 0 { one_more_bit(before, after, index, end - 1) }
-}
-
-pub proof fn zeros_are_empty(words: [u64]) {
-  require every word in words { word == 0 }
-  claim every index: Int { not is_set(words, index) }
-  claim count(words) == 0
-
-  zero_has_no_bits()
-  prove every index in 0..64 * words.size { not is_set(words, index) }
-  count_across_gap(words, 0, 64 * words.size)
 }
 
 pub proof fn count_across_gap(words: [u64], start: Int, end: Int) {
@@ -84,11 +67,7 @@ pub proof fn ranks_differ(words: [u64], index: Int) {
     if is_set(words, other) and other != index {
       count_below(words, other) != count_below(words, index)
     }
-  } by {
-    count_grows(words, max(min(index, other), 0), max(index, other))
   }
-
-  count_grows(words, index, 64 * words.size)
 }
 
 // How many more bits one bitmap has than a part of it can only grow, and only where they differ.
@@ -108,9 +87,6 @@ pub proof fn extra_bits_grow(words: [u64], some_of: [u64], start: Int, end: Int)
 pub proof fn counts_keep_pace(a: [u64], b: [u64], start: Int, end: Int) {
   require 0 <= start <= end, every index in start..end { is_set(a, index) == is_set(b, index) }
   claim count_below(a, start) - count_below(b, start) == count_below(a, end) - count_below(b, end)
-
-  extra_bits_grow(a, b, start, end)
-  extra_bits_grow(b, a, start, end)
 }
 
 pub proof fn highest_extra_bit(bits: u64, words: [u64], others: [u64], word_at: Int, end: Int) {
@@ -122,17 +98,11 @@ pub proof fn highest_extra_bit(bits: u64, words: [u64], others: [u64], word_at: 
   claim 0 <= bit < 64 and index < end and is_set(words, index) and not is_set(others, index)
   claim every later in index + 1..end {
     if is_set(words, later) { is_set(others, later) }
-  } by {
-    bit_of_word(words, word_at, later - 64 * word_at)
-    bit_of_word(others, word_at, later - 64 * word_at)
   }
 
   claim is_extra_in_word(bits ^ (u64(1) << bit), words, others, word_at, index)
 
-  unfold is_extra_in_word(bits, words, others, word_at, end)
   highest_bit(bits)
-  bit_of_word(words, word_at, bit)
-  bit_of_word(others, word_at, bit)
 }
 
 proof fn highest_bit(bits: u64) {
@@ -150,32 +120,12 @@ proof fn highest_bit(bits: u64) {
   }
 }
 
-pub proof fn all_extra_bits(words: [u64], others: [u64], word_at: Int) {
-  require 0 <= word_at < words.size, words.size == others.size
-  claim is_extra_in_word(
-    words[word_at] & ~others[word_at],
-    words,
-    others,
-    word_at,
-    64 * word_at + 64,
-  )
-
-  (a, b) = (words[word_at], others[word_at])
-  prove every k in 0..64 { has_bit(a & ~b, k) == (has_bit(a, k) and not has_bit(b, k)) }
-}
-
 pub proof fn no_extra_bits(words: [u64], others: [u64], word_at: Int, end: Int) {
   require is_extra_in_word(0, words, others, word_at, end)
   claim 64 * word_at <= end
   claim every index in 64 * word_at..end {
     if is_set(words, index) { is_set(others, index) }
-  } by {
-    bit_of_word(words, word_at, index - 64 * word_at)
-    bit_of_word(others, word_at, index - 64 * word_at)
   }
-
-  unfold is_extra_in_word(0, words, others, word_at, end)
-  zero_has_no_bits()
 }
 
 pub proof fn whole_word(words: [u64], word_at: Int) {
@@ -189,35 +139,13 @@ pub proof fn lowest_bit_is_next(bits: u64, words: [u64], word_at: Int, start: In
   require is_rest_of_word(bits, words, word_at, start), bits != 0
 
   claim 0 <= start <= index and is_set(words, index)
-  claim every earlier in start..index { not is_set(words, earlier) } by {
-    bit_of_word(words, word_at, earlier - 64 * word_at)
-  }
+  claim every earlier in start..index { not is_set(words, earlier) }
 
   claim is_rest_of_word(bits & (bits - 1), words, word_at, index + 1)
-
-  unfold is_rest_of_word(bits, words, word_at, start)
-  lowest_bit(bits)
-  bit_of_word(words, word_at, bits.trailing_zeros())
-}
-
-proof fn lowest_bit(bits: u64) {
-  spec bit = bits.trailing_zeros()
-
-  require bits != 0
-
-  claim bit < 64 and has_bit(bits, bit) and every k in 0..bit { not has_bit(bits, k) }
-  claim every k in 0..64 {
-    has_bit(bits & (bits - 1), k) == (has_bit(bits, k) and k != bit)
-  }
 }
 
 pub proof fn word_is_done(words: [u64], word_at: Int, start: Int) {
   require is_rest_of_word(0, words, word_at, start)
   claim 0 <= start <= 64 * word_at + 64
-  claim every index in start..64 * word_at + 64 { not is_set(words, index) } by {
-    bit_of_word(words, word_at, index - 64 * word_at)
-  }
-
-  unfold is_rest_of_word(0, words, word_at, start)
-  zero_has_no_bits()
+  claim every index in start..64 * word_at + 64 { not is_set(words, index) }
 }

@@ -51,11 +51,8 @@ proof fn gap_has_room<T: Owned + Copy>(
   claim count_below(changed, placed) - count_below(packed, placed)
     == count_below(changed, index) - count_below(packed, index) + 1
 
-  unfold is_spread_from(placed, values, original, packed, changed)
-  bitmap.extra_bits_grow(changed, packed, 0, index)
   bitmap.counts_keep_pace(changed, packed, index + 1, placed)
   bitmap.count_grows(changed, index, placed)
-  bitmap.count_grows(changed, placed, 64 * changed.size)
 }
 
 proof fn gap_is_opened<T: Owned + Copy>(
@@ -81,24 +78,16 @@ proof fn gap_is_opened<T: Owned + Copy>(
 
   claim is_spread_from(index, after, original, packed, changed)
 
-  unfold is_spread_from(placed, before, original, packed, changed)
   gap_has_room(index, placed, before, original, packed, changed)
   bitmap.count_grows(packed, index, placed)
-  prove every at in 0..count_below(packed, index) { identical(after.get(at), original.get(at)) }
   prove every other in placed..64 * changed.size {
     identical(entry(after, packed, changed, other), entry(original, packed, packed, other))
-  } by {
-    bitmap.count_grows(changed, placed, other)
   }
 
   prove every other in index + 1..placed {
     identical(entry(after, packed, changed, other), entry(original, packed, packed, other))
   } by {
     bitmap.counts_keep_pace(changed, packed, other, placed)
-    bitmap.count_grows(changed, index, other)
-    bitmap.count_grows(packed, other, placed)
-    at = count_below(packed, other)
-    if is_set(packed, other) { prove identical(before.get(at), original.get(at)) }
   }
 }
 
@@ -114,20 +103,7 @@ proof fn gaps_are_open<T: Owned + Copy>(
   claim every index: Int {
     identical(entry(values, packed, changed, index), entry(original, packed, packed, index))
   } by {
-    unfold is_spread_from(placed, values, original, packed, changed)
-    if 0 <= index < placed {
-      bitmap.counts_keep_pace(changed, packed, 0, index)
-      bitmap.count_grows(packed, index, placed)
-    }
-  }
-}
-
-proof fn packed_items_have_values<T: Owned + Copy>(dense: Dense<T>) {
-  claim every index: Int {
-    is_set(dense.packed, index) == (dense.packed_at(index) is not none)
-  } by {
-    unfold dense.is_valid()
-    if is_set(dense.packed, index) { bitmap.ranks_differ(dense.packed, index) }
+    if 0 <= index < placed { bitmap.count_grows(packed, index, placed) }
   }
 }
 
@@ -140,15 +116,9 @@ proof fn parts_are_changed<T: Owned + Copy>(dense: Dense<T>) {
     prove dense.at(change.index) is not none
   }
 
-  claim every change in dense.later { is_set(dense.changed, change.index) } by {
-    prove dense.at(change.index) is not none
-  }
+  claim every change in dense.later { is_set(dense.changed, change.index) }
 
   unfold dense.is_valid()
-  packed_items_have_values(dense)
-  prove every index: Int {
-    if is_set(dense.packed, index) { dense.at(index) is not none }
-  }
 }
 
 proof fn packing_is_done<T: Owned + Copy>(was: Dense<T>, values: [Values<T>], packed: [u64]) {
@@ -160,17 +130,7 @@ proof fn packing_is_done<T: Owned + Copy>(was: Dense<T>, values: [Values<T>], pa
   claim values.size == bitmap.count(packed)
   claim every index: Int {
     identical(entry(values, packed, packed, index), was.at(index))
-  } by {
-    prove identical(entry(values, packed, was.changed, index), was.at(index))
-    if is_set(packed, index) { bitmap.counts_keep_pace(packed, was.changed, 0, index) }
   }
-
-  unfold was.is_valid()
-  prove every index: Int { is_set(packed, index) == is_set(was.changed, index) } by {
-    prove identical(entry(values, packed, was.changed, index), was.at(index))
-  }
-
-  bitmap.counts_keep_pace(packed, was.changed, 0, 64 * packed.size)
 }
 
 // Whether a trail has grown by just the packed changes to the items below `end`.
@@ -189,7 +149,7 @@ pub spec fn Dense.is_played_below(
   }
 }
 
-pub proof fn packed_play_starts<T: Owned + Copy>(
+proof fn packed_play_starts<T: Owned + Copy>(
   dense: Dense<T>,
   trail: Trail<T>,
   direction: Direction,
@@ -209,8 +169,6 @@ proof fn packed_play_skips<T: Owned + Copy>(
   require dense.is_played_below(from, direction, start, trail)
   claim dense.is_played_below(to, direction, start, trail)
   claim count_below(dense.packed, to) == count_below(dense.packed, from)
-
-  bitmap.count_across_gap(dense.packed, from, to)
 }
 
 proof fn packed_play_steps<T: Owned + Copy>(
@@ -228,17 +186,7 @@ proof fn packed_play_steps<T: Owned + Copy>(
   claim at < dense.values.size and count_below(dense.packed, index + 1) == at + 1
   claim dense.is_played_below(index + 1, direction, start, trail.then(change, direction))
 
-  parts_are_changed(dense)
   bitmap.ranks_differ(dense.packed, index)
-}
-
-pub proof fn no_size_is_no_change<T: Owned + Copy>(dense: Dense<T>) {
-  claim every index: Int {
-    if dense.size == 0 { dense.at(index) is none }
-  } by {
-    unfold dense.is_valid()
-    if is_set(dense.changed, index) { bitmap.ranks_differ(dense.changed, index) }
-  }
 }
 
 // A visitor that has been given the packed changes below `end` gets the next one after them.
@@ -253,12 +201,7 @@ pub proof fn packed_item_is_next<T: Owned + Copy>(
   require every other: Int { start.at(other) is none }
   require dense.is_played_below(end, direction, start, trail)
   require dense.is_played_below(index, direction, start, trail), dense.packed_at(index) is not none
-  claim end <= index and every other in end..index { dense.packed_at(other) is none } by {
-    unfold dense.is_played_below(end, direction, start, trail)
-    unfold dense.is_played_below(index, direction, start, trail)
-    prove trail.at(index) is none
-    prove every other in end..index { trail.at(other) is none }
-  }
+  claim end <= index and every other in end..index { dense.packed_at(other) is none }
 }
 
 pub proof fn size_is_within<T: Owned + Copy>(dense: Dense<T>, item_count: Size) {
@@ -268,7 +211,6 @@ pub proof fn size_is_within<T: Owned + Copy>(dense: Dense<T>, item_count: Size) 
 
   claim dense.size <= item_count
 
-  unfold dense.is_valid()
   if item_count < dense.room() {
     bitmap.count_across_gap(dense.changed, item_count, dense.room())
   }

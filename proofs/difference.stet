@@ -1,13 +1,5 @@
 part of difference
 
-proof fn no_size_is_no_change<T: Owned + Copy>(difference: Difference<T>) {
-  claim if difference.size() == 0 {
-    every index: Int { difference.at(index) is none }
-  }
-
-  if difference is :dense(changes) { dense.no_size_is_no_change(changes.value) }
-}
-
 pub proof fn has_one_change_for_each_item<T: Owned + Copy>(
   difference: Difference<T>,
   item_count: Size,
@@ -25,10 +17,6 @@ pub proof fn has_one_change_for_each_item<T: Owned + Copy>(
   }
 
   if difference is :indexed(changes) {
-    prove every index in changes.value.keys() { index < item_count } by {
-      prove difference.at(index) is not none
-    }
-
     pigeonhole_in_range(changes.value.keys(), index => index, 0, item_count)
   }
 

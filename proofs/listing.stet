@@ -27,13 +27,9 @@ proof fn one_is_replaced<T: Owned + Copy>(before: [Change<T>], after: [Change<T>
     )
   } by {
     if before.find_where(change => change.index == index) is some(k) {
-      listed_change_is_net(before, k)
       listed_change_is_net(after, k)
     }
   }
-
-  listed_change_is_net(before, at)
-  prove are_distinct(after)
 }
 
 proof fn one_is_removed<T: Owned + Copy>(before: [Change<T>], after: [Change<T>], at: Int) {
@@ -53,9 +49,6 @@ proof fn one_is_removed<T: Owned + Copy>(before: [Change<T>], after: [Change<T>]
       listed_change_is_net(after, if k == after.size { at } else { k })
     }
   }
-
-  listed_change_is_net(before, at)
-  prove are_distinct(after)
 }
 
 proof fn disjoint_lists_join<T: Owned + Copy>(

@@ -40,7 +40,6 @@ proof fn last_edit_wins<T: Owned + Copy>(
     last_value(edits, cell) else items.get(grid.position(cell)),
   )
 
-  cells_are_numbered(grid.rows, grid.columns)
   if edits.size > 0 {
     last_edit_wins(grid, items, edits[..edits.size - 1], by_index[..edits.size - 1], cell)
   }

@@ -54,8 +54,6 @@ pub proof fn nodes_are_few<T: Owned + Copy>(tree: Tree<T>) {
   all_but_one_have_parents(tree)
   states_add_up(tree.nodes)
   forks_have_children(tree, tree.nodes.size)
-  prove count_children_below(tree.nodes, tree.nodes.size)
-    <= tree.nodes.count(node => node.parent is not none)
 }
 
 proof fn states_add_up<T: Owned + Copy>(nodes: [Node<T>]) {
@@ -77,7 +75,6 @@ proof fn forks_have_children<T: Owned + Copy>(tree: Tree<T>, end: Int) {
   if end > 0 {
     forks_have_children(tree, end - 1)
     children_add_up(nodes, end - 1)
-    prove not tree.can_remove(end - 1)
   }
 }
 
@@ -203,7 +200,6 @@ proof fn mix_is_the_only_child<T: Owned + Copy>(tree: Tree<T>, slot: Slot) {
 
   claim nodes[slot].child_mix < nodes.size and nodes[Int(nodes[slot].child_mix)].parent == slot
 
-  family_of_a_removable_node(tree, slot)
   if nodes.find_where(node => node.parent is some(parent) and parent == slot) is some(child) {
     mix_of_few(nodes, slot, child, nodes.size)
   }
