@@ -10,6 +10,8 @@
 - It says that the real copy moves to the version in use. For a new version of up to 16 edits, that
   move is put off while the version is only read by `get` or compared, and is never made if it's
   released first. It's the frontmost version all the same, and is read in constant time.
+- It says that reading the front takes constant time. The first `view` of a new version gives it a
+  slot, which now and then grows the list of slots. So that one read is constant only on average.
 - It speaks of a single store, so a handle from another store isn't detected.
 
 ## Rules that must always hold
@@ -20,6 +22,7 @@
 5. Comparing two versions lists exactly the items that differ.
 6. What I release is collected, so the store's size depends on the versions that I hold, and not on
    how many I've made.
+7. A call that's refused changes nothing, and no call panics.
 
 ## Other rules
 - Every `set` and `set_many` makes a new version with its own handle, even if no item changes.
@@ -35,3 +38,4 @@
 - A comparison uses `!=`, on the items that were set along the path. So 0.0 and -0.0 don't differ, and
   a NaN in both versions is listed only if that item was set between them.
 - A table rejects a cell outside its rows or columns with `NoSuchCell`, before it looks at the handle.
+- `Table.new` panics if it's asked for more than 2^48 cells, which is more than a list can hold.

@@ -92,20 +92,45 @@ the machine is doing. bench/unusual/main.stet times tiny and unusual loads.
 | The same on four lines of plans, with a budget of 3 | 1.1 s | 73 MB |
 
 ## What's proved
-These are proved for stores of Int and of Text, and for calls that return:
-- A released handle is rejected for good, even after its slot has been reused. A handle stays held
-  until it's released, and is always accepted until then, given an index in range.
-- The extra copies are within the budget after every call, and only you change the budget.
-- `get`, `set` and `set_many` leave their version at the front. A `get` of the frontmost version
-  moves no copy and makes none.
-- No two cells of a table share an item.
+These are proved of the code that runs, for every sequence of calls, on stores and tables of Int, Text
+and F64. "A version's items" are a list that only the proofs keep, which is made from the edits that
+you asked for, and not by any code that reads.
 
-**What a handle reads is only tested.** That covers that a new version has its base's items with just
-the edits that were asked for, that it keeps them whatever is done to other versions, and that a
-comparison lists exactly the items that differ, once each and in order.
+- **A handle always reads the same items,** whatever is done to other versions. `get`, `view` and
+  `to_list` give those items. The original has the ones that the store was made with, and a new
+  version has its base's with just your edits, where the last edit to an item wins.
+- **A comparison lists exactly the items that differ,** with both values, once each and in order. An
+  item that's NaN in both versions may or may not be listed.
+- **A table does the same, cell by cell.** No two cells share an item, and a cell that's outside the
+  table is refused, wherever it comes in a list of edits.
+- **A released handle is rejected for good,** even after its slot has been reused. A handle stays
+  held until it's released, and is always accepted until then, given an index or a cell in range.
+- **A call that fails changes nothing.** The exception is a `view` whose own function fails, which
+  has moved the front by then.
+- **The extra copies are within the budget** after every call, and only you change the budget.
+- **What you release is collected.** A store keeps fewer than two versions for each one that you
+  hold, and each counts at most one change for each item. It has at most two slots for each version
+  that you've held at one time, and no real copy once the last is released.
+- **Reading the front never looks for a copy to move.** A `get` of it changes nothing at all. Nor
+  does a `view`, unless it has a new version's edits to write, and those are at most 16. A store's
+  `get`, `view`, `set` and `set_many` leave their version at the front.
+- **No call panics,** unless a 64-bit count such as `distance_moved` overflows, memory runs out, or
+  `Table.new` is asked for more than 2^48 cells. `view` and `Table.new` also pass on a panic in the
+  function that you give them, so for those this is proved with a harmless one, and for a table only
+  on Ints.
 
-These are only tested too: that reading the front takes constant time, that released versions are
-collected, when a copy is spent and which one moves, the figures that a store reports, and the rest
-of `Table`. So is that no call panics or loops forever. The link to a released version's only child
-is checked each time that it's followed. tests/model.tests compares the store with a whole list for
-each version, and tests/same_answers.tests compares every answer and figure with a plain store's.
+The proofs stop short of time and bytes, so these are only tested:
+
+| What | Where |
+|-|-|
+| That `get` and `view` of the front take constant time | test/constant_time.stet times a million items and 20,000 versions against a tiny store |
+| That a long search fits in memory and ends. No loop is proved to end | test/scale.stet |
+| When a copy is spent, and which one moves | tests/budget.tests |
+| The exact figures that a store reports, beyond the limits above | tests/same_answers.tests compares each with a plain store's |
+| Which error a call fails with | versions.tests and tables.tests |
+| Other types of item | tests/model.tests compares a store of bytes with a whole list for each version |
+
+The claims behind this list are in versions.stet, tables.stet and proved.stet. The other modules have
+their own, with the longer arguments in proofs/. A `ProofOnly` value, such as a snapshot or a trail,
+is never worked out when the code runs. Proving a program that imports the package proves some of
+these again for its own type of item, which took 20 s on one machine.

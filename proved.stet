@@ -2,7 +2,7 @@
 
 import ./counts
 import ./tables { Cell, Table }
-import ./versions { Store }
+import ./versions { Store, Version }
 
 // A generic function is only proved for the types that something calls it with. This has every call
 // proved for numbers, for items that own memory, and for items that may be unequal to themselves.
@@ -30,11 +30,18 @@ fn use_every_call<T: Owned + Copy + Equal>(item: T) {
   _ = grid.view(fourth, cells => cells.size)
 }
 
-// These calls take a function, so whether they panic depends on that. They don't if it doesn't.
-pub fn make_and_view_a_table(rows: u16, columns: u16, row: Int) -> Size {
+// The calls that have no claim of their own about panics. `Table.new` and `view` can't have one, as
+// the function that they're given may panic.
+pub fn make_a_table(rows: Size, columns: Size, budget: Size) -> Table<Int> {
+  require rows * columns <= Size.max_items()
+  claim never panics
+
+  Table.new(rows, columns, cell => cell.column, budget)
+}
+
+pub fn ask_and_view(edit grid: Table<Int>, version: Version) -> Size {
   claim never panics except [counts.overflow]
 
-  var grid = Table<Int>.new(rows, columns, cell => cell.column)
-  next = grid.set(grid.original(), Cell { row, column: 0 }, 1)
-  grid.view(next, cells => cells.size)
+  _ = (grid.original(), grid.has(version), grid.store.is_at_front(version))
+  grid.view(version, cells => cells.size)
 }

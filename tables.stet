@@ -96,6 +96,7 @@ pub fn Table.view<T: Owned + Copy, R: Owned, E>(
     fails versions.Error.released and identical(self, old self)
   }
 
+  claim if (old self).has(version) { versions.lend.calls.size == 1 }
   claim if succeeds { identical(result, use((old @store).contents(version))) }
 
   @store.view(version, use)

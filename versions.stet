@@ -178,7 +178,7 @@ pub fn Store.view<T: Owned + Copy, R: Owned, E>(
   claim before lend<T>(items, _) { identical(items, (old self).contents(version)) }
   claim if succeeds { identical(result, use((old self).contents(version))) }
 
-  // Viewing the front walks no path and makes no copy. It only has to write a draft's few edits.
+  // Viewing the front never looks for a copy to move, and changes nothing unless it's a draft.
   claim if (old self).is_at_front(version) { Copies.switch_to never called }
   claim if (old self).is_at_front(version) and not (old @draft).is_open() {
     identical(self, old self)
