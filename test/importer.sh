@@ -30,3 +30,16 @@ fn main() {
   Console.print("{base == store.original()} {stale == fresh} {Set.of([stale, fresh, fresh]).size}")
 }
 STET
+
+# Users copy the examples, so each has to work from outside. This prints one of README's.
+readme_example() {
+  awk -v wanted="$1" '/^```/ { fences++; next } fences == 2 * wanted - 1' "$package/README.md"
+}
+
+readme_example 1 | expect_lines '0 10 20' '3: 10 -> 20' '7: 0 -> 1' false
+readme_example 2 | expect_lines Ann
+
+for program in "$package"/demo/main.stet "$package"/bench/main.stet "$package"/bench/*/main.stet; do
+  sed 's|^import versions|import acme/versions|' "$program" > src/main.stet
+  stet check src/main.stet
+done
