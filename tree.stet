@@ -18,6 +18,8 @@ pub type Slot = Size
 // it to a store, so use it only with the one that it came from.
 pub type Version { internal slot: Slot, serial: Int }
 
+pub Version is Equal
+
 // A released node stays in the tree for as long as it joins two or more branches.
 type State = held | released | vacant
 
