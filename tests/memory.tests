@@ -1,0 +1,41 @@
+// How much memory the store's calls ask for.
+
+import sim
+import versions { Store, Version }
+
+// This is far more than a text's own overhead, so copies of it can be counted by their bytes.
+const large = 100_000
+
+// Makes a new version in place of `plan`, which joins their differences.
+fn advance(edit store: Store<Text>, edit plan: Version, edits: [(Int, Text)]) {
+  next = store.set_many(plan, edits)
+  store.release(replace(edit plan, next))
+}
+
+// Sets each batch of items in turn. Just before the batch at `moment`, it sets the last item, which
+// no batch touches, to `note`.
+fn bytes_to_plan(size: Size, batches: [List<Int>], moment: Int, note: Str) -> Int {
+  var store = Store<Text>.new(List.filled(size, ""), budget: 0)
+  var plan = store.set_many(store.original(), [])
+  sim.bytes_allocated(() => {
+    for at, batch in batches {
+      if at == moment { advance(edit store, edit plan, [(size - 1, note)]) }
+      advance(edit store, edit plan, batch.map(index => (index, copy "a")))
+    }
+  })
+}
+
+fn copies_of_large_item(size: Size, batches: [List<Int>], moment: Int) -> Int {
+  with_large = bytes_to_plan(size, batches, moment, "x".repeat(large))
+  (with_large - bytes_to_plan(size, batches, moment, "")) / large
+}
+
+test "one large item isn't copied for each small one that's set after it" {
+  batches = List.filled_by(4000, index => List.filled(1, index))
+  expect copies_of_large_item(100_000, batches, 0) <= 8
+}
+
+test "one large item isn't copied at each release, when long and short edits take turns" {
+  batches = List.filled_by(400, turn => List.filled_by([16, 1][turn % 2], n => (turn + n) % 100))
+  expect copies_of_large_item(100_000, batches, 0) <= 8
+}
