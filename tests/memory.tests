@@ -1,5 +1,6 @@
 // How much memory the store's calls ask for.
 
+import random
 import sim
 import versions { Store, Version }
 
@@ -38,4 +39,18 @@ test "one large item isn't copied for each small one that's set after it" {
 test "one large item isn't copied at each release, when long and short edits take turns" {
   batches = List.filled_by(400, turn => List.filled_by([16, 1][turn % 2], n => (turn + n) % 100))
   expect copies_of_large_item(100_000, batches, 0) <= 8
+}
+
+// These sizes and lengths take a plan's difference through each of its forms. An item is copied a
+// few times to set it, and again whenever it's in the smaller of two differences that are joined.
+test "an item that's set once is only copied a few times, whenever that is" (seed: Int) {
+  var rng = random.new(seed)
+  size = [300, 3000, 10_000][rng.below(3)]
+  used = [60, 100, size - 1][rng.below(3)]
+  lengths = List.filled_by(2, _ => [1, 2, 8, 16, 40][rng.below(5)])
+  batches =
+    List.filled_by(120, turn => List.filled_by(lengths[turn % 2], _ => Int(rng.below(used))))
+  for moment in [0, rng.below(batches.size)] {
+    expect copies_of_large_item(size, batches, moment) <= 16
+  }
 }
