@@ -24,6 +24,7 @@ pub type Dense<T: Owned + Copy> {
   later: List<Change<T>> = [],
 }
   claim @is_valid()
+  claim @size <= @values.size + @earlier.size + @later.size
 
 pub fn Dense.new(item_count: Size) -> Dense<T> {
   claim never panics
@@ -181,15 +182,13 @@ pub inline fn Dense.play_last_log(
 
 // Empties the logs into `values`, in place.
 simd fn Dense.pack(edit self) {
-  proved require @earlier.size > 0 or @later.size > 0
   claim never panics
   claim @earlier.is_empty() and @later.is_empty()
   claim every index: Int { identical(@at(index), (old self).at(index)) }
 
   proof parts_are_changed(self)
   starts = bitmap.word_starts(@changed)
-  Change { before, after, .. } = (@later.first() else @earlier[0])
-  open_gaps(edit @values, @packed, @changed, starts, @size, Values { before, after })
+  open_gaps(edit @values, @packed, @changed, starts, @size, @earlier, @later)
   fill_gaps(edit @values, edit @packed, @changed, starts, @later, :later)
   fill_gaps(edit @values, edit @packed, @changed, starts, @earlier, :earlier)
   @earlier.clear()
@@ -210,10 +209,12 @@ inline fn open_gaps<T: Owned + Copy>(
   changed: [u64],
   starts: [Size],
   size: Size,
-  take filler: Values<T>,
+  earlier: [Change<T>],
+  later: [Change<T>],
 ) {
   proved require is_part_of(packed, changed) and bitmap.are_starts(starts, changed)
   proved require values.size == bitmap.count(packed) and size == bitmap.count(changed)
+  proved require size <= values.size + earlier.size + later.size
   claim never panics
   claim values.size == size
   claim every index: Int {
@@ -221,7 +222,8 @@ inline fn open_gaps<T: Owned + Copy>(
   }
 
   var gaps = size - values.size, end = size
-  values.grow_to(size, filler)
+  grow_toward(edit values, size, later)
+  grow_toward(edit values, size, earlier)
 
   // The items from `placed` on have been moved, and there's no gap from `seen` up to there.
   spec var placed = 64 * changed.size
@@ -257,6 +259,18 @@ inline fn open_gaps<T: Owned + Copy>(
   }
 
   proof gaps_are_open(placed, values, old values, packed, changed)
+}
+
+// Adds places for values, which have to hold something until they're filled in. Each of the log's
+// changes stands in just once, since any one of them may be far larger than the rest.
+inline fn grow_toward<T: Owned + Copy>(edit values: List<Values<T>>, size: Size, log: [Change<T>]) {
+  proved require values.size <= size
+  claim values.size == min(size, old values.size + log.size)
+  claim identical(values[..old values.size], old values)
+
+  for Change { before, after, .. } in log.first_items(size - values.size) {
+    values.push(Values { before, after })
+  }
 }
 
 // Fills `start..end` with the items that lie `distance` lower.

@@ -256,6 +256,7 @@ inline fn Difference.play_outward(
   }
 }
 
+// A difference may go from a list to a Map and back at every join, so both ways move its values.
 fn Difference.into_list(take self) -> List<Change<T>> {
   proved require @is_valid() and self is not :dense(_)
   claim never panics
@@ -266,7 +267,7 @@ fn Difference.into_list(take self) -> List<Change<T>> {
   match take self {
     :one(change) => changes.push(change)
     :listed(listed) => return listed
-    :indexed(indexed) => for index, Values { before, after } in indexed.value {
+    :indexed(indexed) => for (index, Values { before, after }) in take indexed.value.into_list() {
       changes.push(Change { index, before, after })
     }
     :dense(_) => never
@@ -276,18 +277,30 @@ fn Difference.into_list(take self) -> List<Change<T>> {
 }
 
 fn Difference.into_map(take self) -> Box<Map<Size, Values<T>>> {
-  proved require @is_valid()
+  proved require @is_valid() and self is not :dense(_)
   claim never panics
   claim every index: Int { identical(result.value.get(index), @at(index)) }
 
   match take self {
     :indexed(changes) => changes
-    other => {
-      var changes = Map<Size, Values<T>>()
-      other.add_to_map(edit changes, :later)
-      Box.of(changes)
-    }
+    other => Box.of(by_index(other.into_list()))
   }
+}
+
+inline fn by_index<T: Owned + Copy>(take listed: List<Change<T>>) -> Map<Size, Values<T>> {
+  proved require are_distinct(listed)
+  claim every index: Int { identical(result.get(index), net(old listed, index, :later)) }
+
+  var changes = Map<Size, Values<T>>()
+  for at, Change { index, before, after } in take listed {
+    invariant every other: Int {
+      identical(changes.get(other), net((old listed)[..at], other, :later))
+    }
+
+    changes[index] = Values { before, after }
+  }
+
+  changes
 }
 
 fn Difference.into_dense(take self, item_count: Size) -> Box<Dense<T>> {
