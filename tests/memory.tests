@@ -54,3 +54,11 @@ test "an item that's set once is only copied a few times, whenever that is" (see
     expect copies_of_large_item(size, batches, moment) <= 16
   }
 }
+
+test "the first view of a new version never has to move the others" {
+  var store = Store<Int>.new([0]), plan = store.original()
+  for n in 0..5000 {
+    plan = store.set(plan, 0, n)
+    expect sim.bytes_allocated(() => { _ = store.view(plan, items => items[0]) }) == 0
+  }
+}
