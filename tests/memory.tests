@@ -62,3 +62,27 @@ test "the first view of a new version never has to move the others" {
     expect sim.bytes_allocated(() => { _ = store.view(plan, items => items[0]) }) == 0
   }
 }
+
+// A new version's 16 changes take 384 bytes.
+test "no read of the front asks for more memory as the store grows" (seed: Int) {
+  var store = Store.new(List.filled(1000, 0)), rng = random.new(seed)
+  var held: List<Version> = [store.original()]
+  for _ in 0..300 {
+    at = rng.below(held.size)
+    match rng.below(4) {
+      0 if held.size > 1 => store.release(held.swap_remove(at))
+      1 => _ = store.get(held[at], 0)
+      else => {
+        edits = List.filled_by(rng.below(20), n => (Int(rng.below(store.size)), n))
+        held.push(store.set_many(held[at], edits))
+      }
+    }
+
+    // A view writes a new version's edits, so it's often left out.
+    front = held.first_where(version => store.is_at_front(version)) else continue
+    expect sim.bytes_allocated(() => { _ = store.get(front, 0) }) == 0
+    if rng.below(2) == 0 {
+      expect sim.bytes_allocated(() => { _ = store.view(front, items => items[0]) }) <= 512
+    }
+  }
+}
