@@ -10,8 +10,6 @@
 - It says that the real copy moves to the version in use. For a new version of up to 16 edits, that
   move is put off while the version is only read by `get` or compared, and is never made if it's
   released first. It's the frontmost version all the same, and is read in constant time.
-- It says that reading the front takes constant time. The first `view` of a new version gives it a
-  slot, which now and then grows the list of slots. So that one read is constant only on average.
 - It speaks of a single store, so a handle from another store isn't detected.
 
 ## Rules that must always hold

@@ -124,8 +124,13 @@ pub fn Tree.next_version(self) -> Version {
 // Uses up that handle, without adding a node for it.
 pub fn Tree.skip_version(edit self) { @next_serial = counts.plus(@next_serial, 1) }
 
-// Starts to load the node that `add` will overwrite.
-pub fn Tree.prefetch_next(self) { @nodes.prefetch(@vacant.last() else 0) }
+// Makes room for the next node, so that `add` takes constant time even if a read calls it. If that
+// will overwrite a vacant node, this starts to load it.
+pub inline fn Tree.prepare_to_add(edit self) {
+  claim identical(self, old self)
+
+  if @vacant.last() is some(slot) { @nodes.prefetch(slot) } else { @nodes.reserve(1) }
+}
 
 pub fn Tree.parent(self, slot: Slot) -> Slot? { @nodes[slot].parent }
 

@@ -463,7 +463,7 @@ inline fn Store.open_draft(edit self, base: Version) -> Version {
   }
 
   version = @tree.next_version()
-  @tree.prefetch_next()
+  @tree.prepare_to_add()
   @draft.open(base, proof_only(@tree.snapshots[base.slot]))
   @front = version
   @version_count += 1
