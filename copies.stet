@@ -154,7 +154,6 @@ fn Copies.slot_of(self, rank: Size) -> Slot {
   if rank == 0 { @front.slot } else { @spares[rank - 1].slot }
 }
 
-// Measures from every copy side by side, so that a distant one costs no more than the nearest.
 fn Copies.find_nearest(self, tree: Tree<T>, slot: Slot) -> Size {
   proved require @has_front and @agree_with(tree) and tree.is_used(slot) and @front.slot != slot
   claim never panics except [counts.overflow]
@@ -164,9 +163,23 @@ fn Copies.find_nearest(self, tree: Tree<T>, slot: Slot) -> Size {
   if @spares.find_where(spare => spare.slot == slot) is some(at) { return at + 1 }
 
   var walks = List.filled_by(1 + @spares.size, rank => Walk.new(@slot_of(rank), slot))
+  find_shortest(tree, edit walks)
+}
+
+// Measures the paths side by side, so that a long one costs no more than the shortest.
+inline fn find_shortest<T: Owned + Copy>(tree: Tree<T>, edit walks: [Walk]) -> Size {
+  proved require walks.size > 0
+  proved require every walk in walks {
+    walk.is_in(tree) and walk.distance == 0 and not walk.has_arrived()
+  }
+
+  claim never panics except [counts.overflow]
+  claim result < walks.size
+  claim every walk in walks { walk.steps <= walks[result].distance <= walk.distance }
+
   var limit = Int.max_value(), has_one_arrived = false
   while not has_one_arrived {
-    invariant walks.size == 1 + @spares.size and every walk in walks { walk.is_in(tree) }
+    invariant every walk in walks { walk.is_in(tree) }
     invariant has_one_arrived or every walk in walks { not walk.has_arrived() }
 
     for at in 0..walks.size {

@@ -81,8 +81,14 @@ pub type Tree<T: Owned + Copy> {
   }
 
 // A path that's being measured. Its ends close in, and `distance` is what they've covered.
-pub type Walk { one_end: Slot, other_end: Slot, pub readonly distance: Int = 0 }
-  claim @distance >= 0
+pub type Walk {
+  one_end: Slot,
+  other_end: Slot,
+  pub readonly distance: Int = 0,
+  // How many differences that is, and so how long the measuring has taken.
+  pub readonly steps: ProofOnly<Int> = proof_only(0),
+}
+  claim 0 <= @steps <= @distance
 
 pub fn Walk.new(start: Slot, end: Slot) -> Walk { Walk { one_end: start, other_end: end } }
 
@@ -371,9 +377,11 @@ pub inline fn Tree.step(self, edit walk: Walk) {
   proved require walk.is_in(self) and not walk.has_arrived()
   claim never panics except [counts.overflow]
   claim walk.is_in(self)
+  claim walk.steps == old walk.steps + 1 and walk.distance > old walk.distance
 
   if @is_younger(walk.other_end, walk.one_end) { swap(edit walk.one_end, edit walk.other_end) }
   walk.distance = counts.plus(walk.distance, @nodes[walk.one_end].distance_to_parent())
+  walk.steps = proof_only(walk.steps + 1)
   walk.one_end = @step_up(walk.one_end)
 }
 
