@@ -174,32 +174,48 @@ inline fn find_shortest<T: Owned + Copy>(tree: Tree<T>, edit walks: [Walk]) -> S
   }
 
   claim never panics except [counts.overflow]
-  claim result < walks.size
+  claim result < walks.size and walks[result].has_arrived()
   claim every walk in walks { walk.steps <= walks[result].distance <= walk.distance }
 
-  var limit = Int.max_value(), has_one_arrived = false
-  while not has_one_arrived {
-    invariant every walk in walks { walk.is_in(tree) }
-    invariant has_one_arrived or every walk in walks { not walk.has_arrived() }
+  // The first to arrive takes the fewest steps, but another may cross fewer changes. So each goes
+  // on for as long as it could still win, or tie.
+  var shortest: Size = walks.size, limit = Int.max_value(), is_any_going = true
+  spec var round = 0
+  while is_any_going {
+    invariant is_leading(walks, shortest, limit)
+    invariant every walk in walks {
+      walk.is_in(tree)
+        and walk.steps <= round
+        and (is_out(walk, limit) or (is_any_going and walk.steps == round))
+    }
 
+    is_any_going = false
     for at in 0..walks.size {
+      invariant is_leading(walks, shortest, limit)
+      invariant every other, walk in walks {
+        walk.is_in(tree)
+          and walk.steps <= round + Int(other < at)
+          and (is_out(walk, limit) or walk.steps == round + Int(other < at))
+          and (is_out(walk, limit) or other >= at or is_any_going)
+      }
+
       edit walk = walks[at]
+      if is_out(walk, limit) { continue }
       tree.step(edit walk)
-      if walk.has_arrived() { (limit, has_one_arrived) = (min(limit, walk.distance), true) }
+      if not walk.has_arrived() {
+        is_any_going = true
+      } else if (walk.distance - 1, at) < (limit, shortest) {
+        (limit, shortest) = (walk.distance - 1, at)
+      }
     }
+
+    spec round += 1
   }
 
-  // The first to arrive took the fewest steps, but another may cross fewer changes.
-  var nearest: Size = 0
-  for rank in 0..walks.size {
-    if tree.arrives_within(edit walks[rank], limit) {
-      nearest = rank
-      limit = walks[rank].distance - 1
-    }
-  }
-
-  nearest
+  shortest
 }
+
+fn is_out(walk: Walk, limit: Int) -> Bool { walk.has_arrived() or walk.distance > limit }
 
 // Puts a duplicate of one copy at the front. If the budget is spent, the least recently used copy
 // makes way, so that one which was left at an idle version is put back to work.
@@ -267,4 +283,15 @@ pub spec fn Copies.are_off(self, tree: Tree<T>, slot: Slot) -> Bool {
 
 spec fn RealCopy.agrees_with(self, tree: Tree<T>) -> Bool {
   tree.is_used(@slot) and identical(@items, tree.items(@slot))
+}
+
+// Whether the walk at `shortest` is the shortest of those that have arrived, and `limit` is just
+// under its length. Until one arrives, it's past the end, and there's no limit.
+spec fn is_leading(walks: [Walk], shortest: Size, limit: Int) -> Bool {
+  leader = walks.get(shortest)
+    else return limit == Int.max_value() and every walk in walks { not walk.has_arrived() }
+
+  leader.has_arrived() and limit == leader.distance - 1 and every walk in walks {
+    walk.steps <= leader.distance and if walk.has_arrived() { leader.distance <= walk.distance }
+  }
 }

@@ -357,16 +357,6 @@ pub fn Tree.is_within(self, start: Slot, end: Slot, limit: Int) -> Bool {
   claim never panics except [counts.overflow]
 
   var walk = Walk.new(start, end)
-  @arrives_within(edit walk, limit)
-}
-
-// Whether a walk's whole path is no longer than `limit`. It only goes as far as it must to tell,
-// and can carry on from there with a higher limit.
-pub fn Tree.arrives_within(self, edit walk: Walk, limit: Int) -> Bool {
-  proved require walk.is_in(self)
-  claim never panics except [counts.overflow]
-  claim walk.is_in(self)
-
   while not walk.has_arrived() and walk.distance <= limit { @step(edit walk) }
 
   walk.distance <= limit
