@@ -222,6 +222,7 @@ inline fn open_gaps<T: Owned + Copy>(
   }
 
   var gaps = size - values.size, end = size
+  values.reserve(gaps)
   grow_toward(edit values, size, later)
   grow_toward(edit values, size, earlier)
 
