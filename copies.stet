@@ -90,6 +90,7 @@ pub fn Copies.count_round_trip(edit self, distance: Size) {
 pub inline fn Copies.vacate(edit self, tree: Tree<T>, slot: Slot) {
   proved require @agree_with(tree) and tree.is_used(slot) and tree.can_remove(slot)
   claim @are_off(tree, slot)
+  claim (old self).is_at_front(slot) or @front_slot() == (old self).front_slot()
 
   @clearance = 0
   if @front.slot == slot or @spares.any(spare => spare.slot == slot) { @move_off(tree, slot) }
@@ -99,6 +100,7 @@ fn Copies.move_off(edit self, tree: Tree<T>, slot: Slot) {
   proved require @agree_with(tree) and tree.is_used(slot) and tree.can_remove(slot)
   claim never panics except [counts.overflow]
   claim @are_off(tree, slot)
+  claim (old self).is_at_front(slot) or @front_slot() == (old self).front_slot()
 
   neighbor = tree.nearest_neighbor(slot) else {
     @front.items = []

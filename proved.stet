@@ -27,7 +27,15 @@ fn use_every_call<T: Owned + Copy + Equal>(item: T) {
   third = grid.set_many(grid.original(), [(cell, item)])
   fourth = grid.set(third, cell, grid.get(third, cell))
   if grid.compare(third, fourth).is_empty() { grid.release(third) }
-  _ = grid.view(fourth, cells => cells.size)
+  _ = view_all(edit grid, fourth)
+}
+
+// `view` can't claim to succeed, as the function that it's given may fail.
+fn view_all<T: Owned + Copy>(edit grid: Table<T>, version: Version) -> List<T> {
+  claim succeeds == (old grid).has(version)
+  claim if succeeds { identical(result, (old grid).store.contents(version)) }
+
+  grid.view(version, cells => copy cells)
 }
 
 // The calls that have no claim of their own about panics. `Table.new` and `view` can't have one, as

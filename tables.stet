@@ -4,6 +4,7 @@ pub module
 
 part proofs/tables
 
+import ./copies { Copies }
 import ./counts
 import ./versions { Store, Version, edited }
 
@@ -80,6 +81,7 @@ pub inline fn Table.get(edit self, version: Version, cell: Cell) -> T
     fails versions.Error | NoSuchCell {
   claim never panics except [counts.overflow]
   claim succeeds == ((old self).has(version) and @has_cell(cell))
+  claim if succeeds { @store.is_at_front(version) }
   claim if succeeds { identical((old self).item(version, cell), result) }
   claim if (old @store).is_at_front(version) { identical(self, old self) }
 
@@ -96,8 +98,17 @@ pub fn Table.view<T: Owned + Copy, R: Owned, E>(
     fails versions.Error.released and identical(self, old self)
   }
 
-  claim if (old self).has(version) { versions.lend.calls.size == 1 }
+  claim if (old self).has(version) {
+    @store.is_at_front(version) and versions.lend.calls.size == 1
+  }
+
   claim if succeeds { identical(result, use((old @store).contents(version))) }
+
+  // Viewing the front never looks for a copy to move, and changes nothing unless it's a draft.
+  claim if (old @store).is_at_front(version) { Copies.switch_to never called }
+  claim if (old @store).is_at_front(version) and not (old @store).has_draft() {
+    identical(self, old self)
+  }
 
   @store.view(version, use)
 }
@@ -110,6 +121,7 @@ pub fn Table.set(edit self, base: Version, cell: Cell, take value: T) -> Version
   claim if succeeds {
     @has(result)
       and not (old self).has(result)
+      and @store.is_at_front(result)
       and @store.version_count == old @store.version_count + 1
   }
 
@@ -133,6 +145,7 @@ pub fn Table.set_many(edit self, base: Version, edits: [(Cell, T)]) -> Version
   claim if succeeds {
     @has(result)
       and not (old self).has(result)
+      and @store.is_at_front(result)
       and @store.version_count == old @store.version_count + 1
   }
 
@@ -211,13 +224,14 @@ pub fn Table.release(edit self, version: Version) fails versions.Error {
   claim succeeds == (old self).has(version)
   claim if succeeds { @store.was_released(version) }
   claim every other: Version { other == version or @has(other) == (old self).has(other) }
+  claim @store.keeps_front_of(old @store) or (old @store).is_at_front(version)
 
   @store.release(version)
 }
 
 pub fn Table.set_budget(edit self, budget: Size) {
   claim never panics
-  claim @store.budget() == budget
+  claim @store.budget() == budget and @store.keeps_front_of(old @store)
 
   @store.set_budget(budget)
 }

@@ -180,7 +180,7 @@ pub fn Store.view<T: Owned + Copy, R: Owned, E>(
 
   // Viewing the front never looks for a copy to move, and changes nothing unless it's a draft.
   claim if (old self).is_at_front(version) { Copies.switch_to never called }
-  claim if (old self).is_at_front(version) and not (old @draft).is_open() {
+  claim if (old self).is_at_front(version) and not (old self).has_draft() {
     identical(self, old self)
   }
 
@@ -394,6 +394,7 @@ pub fn Store.release(edit self, version: Version) fails Error {
   }
 
   claim every other: Version { other == version or @has(other) == (old self).has(other) }
+  claim @keeps_front_of(old self) or (old self).is_at_front(version)
 
   if @front == version and @draft.is_open() { @discard_draft() } else { @release_node(version) }
 }
@@ -401,7 +402,7 @@ pub fn Store.release(edit self, version: Version) fails Error {
 // Changes how many extra copies the store may hold, and drops any that no longer fit.
 pub fn Store.set_budget(edit self, budget: Size) {
   claim never panics
-  claim @copies.budget == budget
+  claim @copies.budget == budget and @keeps_front_of(old self)
 
   @copies.set_budget(budget)
 }
@@ -535,6 +536,7 @@ fn Store.release_node(edit self, version: Version) fails Error {
   claim never panics except [counts.overflow]
   claim succeeds == (old self).has(version)
   claim if succeeds { @drops(version, old self) } else { identical(self, old self) }
+  claim @keeps_front_of(old self) or (old self).is_at_front(version)
 
   @check_held(version)
   @settle_draft()
@@ -565,6 +567,9 @@ inline fn collect<T: Owned + Copy>(edit family: Tree<T>, edit real: Copies<T>, s
     other == slot or family.is_used(other) == (old family).is_used(other)
   }
 
+  claim real.front_slot() == (old real).front_slot()
+    or ((old real).is_at_front(slot) and (old family).can_remove(slot))
+
   if not family.can_remove(slot) { return }
   real.vacate(family, slot)
   family.remove(slot, real.item_count)
@@ -584,6 +589,14 @@ fn Store.check_index(self, index: Int) fails Error {
 pub spec fn Store.was_released(self, version: Version) -> Bool {
   not @has(version) and @tree.has_issued(version)
 }
+
+// Whether the version that was frontmost, if there was one, still is.
+pub spec fn Store.keeps_front_of(self, earlier: Store<T>) -> Bool {
+  earlier.front is none or @front == earlier.front
+}
+
+// Whether the frontmost version is a new one, whose edits are still to be written.
+pub spec fn Store.has_draft(self) -> Bool { @draft.is_open() }
 
 pub spec fn Store.budget(self) -> Size { @copies.budget }
 
