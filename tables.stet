@@ -81,6 +81,12 @@ pub inline fn Table.get(edit self, version: Version, cell: Cell) -> T
     fails versions.Error | NoSuchCell {
   claim never panics except [counts.overflow]
   claim succeeds == ((old self).has(version) and @has_cell(cell))
+  claim if @has_cell(cell) {
+    succeeds or fails versions.Error.released
+  } else {
+    fails NoSuchCell { cell }
+  }
+
   claim if succeeds { @store.is_at_front(version) }
   claim if succeeds { identical((old self).item(version, cell), result) }
   claim if (old @store).is_at_front(version) { identical(self, old self) }
@@ -118,6 +124,12 @@ pub fn Table.set(edit self, base: Version, cell: Cell, take value: T) -> Version
     fails versions.Error | NoSuchCell {
   claim never panics except [counts.overflow]
   claim succeeds == ((old self).has(base) and @has_cell(cell))
+  claim if @has_cell(cell) {
+    succeeds or fails versions.Error.released
+  } else {
+    fails NoSuchCell { cell }
+  }
+
   claim if succeeds {
     @has(result)
       and not (old self).has(result)
@@ -142,6 +154,12 @@ pub fn Table.set_many(edit self, base: Version, edits: [(Cell, T)]) -> Version
     fails versions.Error | NoSuchCell {
   claim never panics except [counts.overflow]
   claim succeeds == ((old self).has(base) and every (cell, _) in edits { @has_cell(cell) })
+  claim if (every (cell, _) in edits { @has_cell(cell) }) {
+    succeeds or fails versions.Error.released
+  } else {
+    fails NoSuchCell { .. }
+  }
+
   claim if succeeds {
     @has(result)
       and not (old self).has(result)
@@ -188,6 +206,7 @@ pub fn Table.compare<T: Owned + Copy + Equal>(
 ) -> List<CellChange<T>> fails versions.Error {
   claim never panics
   claim succeeds == (@has(before) and @has(after))
+  claim succeeds or fails versions.Error.released
   claim if succeeds {
     every change in result {
       identical(@item(before, change.cell), change.before)
@@ -222,6 +241,7 @@ pub fn Table.compare<T: Owned + Copy + Equal>(
 pub fn Table.release(edit self, version: Version) fails versions.Error {
   claim never panics except [counts.overflow]
   claim succeeds == (old self).has(version)
+  claim succeeds or fails versions.Error.released
   claim if succeeds { @store.was_released(version) }
   claim every other: Version { other == version or @has(other) == (old self).has(other) }
   claim @store.keeps_front_of(old @store) or (old @store).is_at_front(version)

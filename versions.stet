@@ -132,6 +132,12 @@ pub fn Store.is_at_front(self, version: Version) -> Bool { @front == version }
 pub inline fn Store.get(edit self, version: Version, index: Int) -> T fails Error {
   claim never panics except [counts.overflow]
   claim succeeds == ((old self).has(version) and 0 <= index < @size)
+  claim if (old self).has(version) {
+    succeeds or fails :out_of_range(index)
+  } else {
+    fails :released
+  }
+
   claim if succeeds { @is_at_front(version) }
   claim if succeeds { identical(result, (old self).contents(version)[index]) }
 
@@ -198,7 +204,7 @@ inline fn lend<T: Owned + Copy, R: Owned, E>(items: [T], use: fn([T]) -> R fails
 pub fn Store.to_list(edit self, version: Version) -> List<T> fails Error {
   claim never panics except [counts.overflow]
   claim succeeds == (old self).has(version)
-  claim if succeeds { identical(result, (old self).contents(version)) }
+  claim if succeeds { identical(result, (old self).contents(version)) } else { fails :released }
 
   @view(version, items => copy items)
 }
@@ -207,6 +213,7 @@ pub fn Store.to_list(edit self, version: Version) -> List<T> fails Error {
 pub fn Store.set(edit self, base: Version, index: Int, take value: T) -> Version fails Error {
   claim never panics except [counts.overflow]
   claim succeeds == ((old self).has(base) and 0 <= index < @size)
+  claim if (old self).has(base) { succeeds or fails :out_of_range(index) } else { fails :released }
   claim if succeeds {
     @has(result)
       and not (old self).has(result)
@@ -230,6 +237,7 @@ pub fn Store.set(edit self, base: Version, index: Int, take value: T) -> Version
 pub fn Store.set_many(edit self, base: Version, edits: [(Int, T)]) -> Version fails Error {
   claim never panics except [counts.overflow]
   claim succeeds == ((old self).has(base) and every (index, _) in edits { 0 <= index < @size })
+  claim if (old self).has(base) { succeeds or fails :out_of_range(_) } else { fails :released }
   claim if succeeds {
     @has(result)
       and not (old self).has(result)
@@ -260,6 +268,7 @@ internal inline fn Store.set_each<T: Owned + Copy, Place: Owned>(
   }
 
   claim succeeds == (old self).has(base)
+  claim succeeds or fails :released
   claim if succeeds {
     @has(result)
       and not (old self).has(result)
@@ -314,6 +323,7 @@ pub fn Store.compare<T: Owned + Copy + Equal>(
 
   claim never panics
   claim succeeds == (@has(before) and @has(after))
+  claim succeeds or fails :released
   claim if succeeds {
     every change in result {
       change.index < @size
@@ -389,6 +399,7 @@ internal fn Store.compare_as<T: Owned + Copy + Equal, R: Owned>(
 pub fn Store.release(edit self, version: Version) fails Error {
   claim never panics except [counts.overflow]
   claim succeeds == (old self).has(version)
+  claim succeeds or fails :released
   claim if succeeds {
     @was_released(version) and @version_count == old @version_count - 1
   }
