@@ -191,6 +191,9 @@ inline fn find_shortest<T: Owned + Copy>(tree: Tree<T>, edit walks: [Walk]) -> S
         and (is_out(walk, limit) or (is_any_going and walk.steps == round))
     }
 
+    invariant not is_any_going or round <= Int.max_value()
+    decreases Int.max_value() - round
+
     is_any_going = false
     for at in 0..walks.size {
       invariant is_leading(walks, shortest, limit)
@@ -200,6 +203,8 @@ inline fn find_shortest<T: Owned + Copy>(tree: Tree<T>, edit walks: [Walk]) -> S
           and (is_out(walk, limit) or walk.steps == round + Int(other < at))
           and (is_out(walk, limit) or other >= at or is_any_going)
       }
+
+      invariant not is_any_going or round < Int.max_value()
 
       edit walk = walks[at]
       if is_out(walk, limit) { continue }

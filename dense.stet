@@ -240,6 +240,7 @@ inline fn open_gaps<T: Owned + Copy>(
       invariant seen <= placed and has_no_gap(packed, changed, seen, placed)
       invariant values.size == size and is_spread_from(placed, values, old values, packed, changed)
       invariant end == count_below(changed, placed) and gaps == end - count_below(packed, placed)
+      decreases seen
 
       bit = 63 - bits.leading_zeros()
       index = word_at * 64 + bit

@@ -106,6 +106,8 @@ type Positions {
 }
   claim 4 <= @bits <= 17 and @buckets.size == 1 << @bits and @homes.size == @indexes.size
   claim every entry in @buckets { entry <= @indexes.size }
+  // There's always an empty bucket, at which a search stops.
+  claim @buckets.count(entry => entry != 0) <= @indexes.size < @buckets.size
   claim every at, index in @indexes { is_found(@buckets, hash(index, @bits), @homes[at], at) }
 
 inline fn Positions.of<T: Owned + Copy>(changes: [Change<T>]) -> Positions {
@@ -128,13 +130,14 @@ inline fn Positions.of<T: Owned + Copy>(changes: [Change<T>]) -> Positions {
 }
 
 inline fn Positions.push(edit self, index: Size, at: Int) {
-  proved require at == @indexes.size < largest
+  proved require at == @indexes.size < largest and at + 1 < @buckets.size
   claim never panics
   claim @indexes == old @indexes + [index]
 
   var bucket = hash(index, @bits)
   while @buckets[bucket] != 0 {
     invariant 0 <= bucket < @buckets.size and is_full_between(@buckets, hash(index, @bits), bucket)
+    decreases @steps_to_empty(bucket)
 
     bucket = @after(bucket)
   }
@@ -158,6 +161,8 @@ inline fn Positions.find<T: Owned + Copy>(self, changes: [Change<T>], index: Siz
     invariant every at, other in @indexes {
       if other == index { is_found(@buckets, bucket, @homes[at], at) }
     }
+
+    decreases @steps_to_empty(bucket)
 
     at = @buckets[bucket] - 1
     if changes[at].index == index { return at }
@@ -197,6 +202,12 @@ pub spec fn merged<T: Owned + Copy>(
 spec fn Positions.are_of<T: Owned + Copy>(self, changes: [Change<T>]) -> Bool {
   @indexes.size == changes.size
     and every at in 0..changes.size { @indexes[at] == changes[at].index }
+}
+
+// How far it is round the circle from a bucket to the table's first empty one.
+spec fn Positions.steps_to_empty(self, bucket: Int) -> Int {
+  empty = @buckets.find_where(entry => entry == 0) else 0
+  if bucket <= empty { empty - bucket } else { empty + @buckets.size - bucket }
 }
 
 // Whether a search from `start` gets as far as `home`, and finds that position there.

@@ -38,17 +38,19 @@ fn view_all<T: Owned + Copy>(edit grid: Table<T>, version: Version) -> List<T> {
   grid.view(version, cells => copy cells)
 }
 
-// The calls that have no claim of their own about panics. `Table.new` and `view` can't have one, as
-// the function that they're given may panic.
+// The calls that have no claim of their own about panics or ending. `Table.new` and `view` can't
+// have one, as the function that they're given may panic or hang.
 pub fn make_a_table(rows: Size, columns: Size, budget: Size) -> Table<Int> {
   require rows * columns <= Size.max_items()
   claim never panics
+  claim terminates
 
   Table.new(rows, columns, cell => cell.column, budget)
 }
 
 pub fn ask_and_view(edit grid: Table<Int>, version: Version) -> Size {
   claim never panics except [counts.overflow]
+  claim terminates
 
   _ = (grid.original(), grid.has(version), grid.store.is_at_front(version))
   grid.view(version, cells => cells.size)

@@ -80,6 +80,7 @@ pub fn Table.has(self, version: Version) -> Bool { @store.has(version) }
 pub inline fn Table.get(edit self, version: Version, cell: Cell) -> T
     fails versions.Error | NoSuchCell {
   claim never panics except [counts.overflow]
+  claim terminates
   claim succeeds == ((old self).has(version) and @has_cell(cell))
   claim if @has_cell(cell) {
     succeeds or fails versions.Error.released
@@ -123,6 +124,7 @@ pub fn Table.view<T: Owned + Copy, R: Owned, E>(
 pub fn Table.set(edit self, base: Version, cell: Cell, take value: T) -> Version
     fails versions.Error | NoSuchCell {
   claim never panics except [counts.overflow]
+  claim terminates
   claim succeeds == ((old self).has(base) and @has_cell(cell))
   claim if @has_cell(cell) {
     succeeds or fails versions.Error.released
@@ -153,6 +155,7 @@ pub fn Table.set(edit self, base: Version, cell: Cell, take value: T) -> Version
 pub fn Table.set_many(edit self, base: Version, edits: [(Cell, T)]) -> Version
     fails versions.Error | NoSuchCell {
   claim never panics except [counts.overflow]
+  claim terminates
   claim succeeds == ((old self).has(base) and every (cell, _) in edits { @has_cell(cell) })
   claim if (every (cell, _) in edits { @has_cell(cell) }) {
     succeeds or fails versions.Error.released
@@ -205,6 +208,7 @@ pub fn Table.compare<T: Owned + Copy + Equal>(
   after: Version,
 ) -> List<CellChange<T>> fails versions.Error {
   claim never panics
+  claim terminates
   claim succeeds == (@has(before) and @has(after))
   claim succeeds or fails versions.Error.released
   claim if succeeds {
@@ -240,6 +244,7 @@ pub fn Table.compare<T: Owned + Copy + Equal>(
 
 pub fn Table.release(edit self, version: Version) fails versions.Error {
   claim never panics except [counts.overflow]
+  claim terminates
   claim succeeds == (old self).has(version)
   claim succeeds or fails versions.Error.released
   claim if succeeds { @store.was_released(version) }
@@ -251,6 +256,7 @@ pub fn Table.release(edit self, version: Version) fails versions.Error {
 
 pub fn Table.set_budget(edit self, budget: Size) {
   claim never panics
+  claim terminates
   claim @store.budget() == budget and @store.keeps_front_of(old @store)
 
   @store.set_budget(budget)

@@ -44,7 +44,7 @@ pub type Tree<T: Owned + Copy> {
   pub readonly snapshots: ProofOnly<List<Snapshot<T>>>,
   pub readonly item_count: ProofOnly<Size>,
 }
-  claim every node in @nodes { node.serial < @next_serial }
+  claim @next_serial > 0 and every node in @nodes { 0 <= node.serial < @next_serial }
   // The vacant list has just the vacant slots, and has none twice.
   claim @vacant.size == @nodes.count(node => node.state is :vacant)
   claim every slot in @vacant { slot < @nodes.size and @nodes[slot].state is :vacant }
@@ -309,6 +309,7 @@ pub fn Tree.move_items(self, edit items: [T], start: Slot, end: Slot) -> Int {
   while up != down {
     invariant @is_used(up) and @is_used(down) and identical(items, @items(up))
     invariant @climbs(descent, end, down)
+    decreases @nodes[up].serial + @nodes[down].serial
 
     if @is_younger(up, down) {
       @move_up(edit items, up)
@@ -357,7 +358,11 @@ pub fn Tree.is_within(self, start: Slot, end: Slot, limit: Int) -> Bool {
   claim never panics except [counts.overflow]
 
   var walk = Walk.new(start, end)
-  while not walk.has_arrived() and walk.distance <= limit { @step(edit walk) }
+  while not walk.has_arrived() and walk.distance <= limit {
+    decreases limit - walk.distance
+
+    @step(edit walk)
+  }
 
   walk.distance <= limit
 }
@@ -385,6 +390,7 @@ pub fn Tree.path(self, start: Slot, end: Slot) -> List<Leg<T>> {
   while up != down {
     invariant @is_used(up) and connects(ascent, @snapshots[start], @snapshots[up])
     invariant @is_used(down) and connects(descent.reversed(), @snapshots[down], @snapshots[end])
+    decreases @nodes[up].serial + @nodes[down].serial
 
     if @is_younger(up, down) {
       ascent.push(@leg(up, :backward))

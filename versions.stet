@@ -107,6 +107,7 @@ pub unique type Store<T: Owned + Copy> {
 // copies of the items it may hold, besides the one that it needs.
 pub fn Store.new(take items: List<T>, budget: Size = 1) -> Store<T> {
   claim never panics
+  claim terminates
   claim result.has(result.original()) and result.version_count == 1
   claim identical(result.contents(result.original()), old items)
   claim result.copies.budget == budget
@@ -131,6 +132,7 @@ pub fn Store.is_at_front(self, version: Version) -> Bool { @front == version }
 // Brings a version to the front, and reads one item.
 pub inline fn Store.get(edit self, version: Version, index: Int) -> T fails Error {
   claim never panics except [counts.overflow]
+  claim terminates
   claim succeeds == ((old self).has(version) and 0 <= index < @size)
   claim if (old self).has(version) {
     succeeds or fails :out_of_range(index)
@@ -203,6 +205,7 @@ inline fn lend<T: Owned + Copy, R: Owned, E>(items: [T], use: fn([T]) -> R fails
 // Brings a version to the front, and returns a copy of its items.
 pub fn Store.to_list(edit self, version: Version) -> List<T> fails Error {
   claim never panics except [counts.overflow]
+  claim terminates
   claim succeeds == (old self).has(version)
   claim if succeeds { identical(result, (old self).contents(version)) } else { fails :released }
 
@@ -212,6 +215,7 @@ pub fn Store.to_list(edit self, version: Version) -> List<T> fails Error {
 // Returns a new version that's like `base`, apart from one item.
 pub fn Store.set(edit self, base: Version, index: Int, take value: T) -> Version fails Error {
   claim never panics except [counts.overflow]
+  claim terminates
   claim succeeds == ((old self).has(base) and 0 <= index < @size)
   claim if (old self).has(base) { succeeds or fails :out_of_range(index) } else { fails :released }
   claim if succeeds {
@@ -236,6 +240,7 @@ pub fn Store.set(edit self, base: Version, index: Int, take value: T) -> Version
 // is given twice, its last value wins. With no edits, this makes a second handle to the same items.
 pub fn Store.set_many(edit self, base: Version, edits: [(Int, T)]) -> Version fails Error {
   claim never panics except [counts.overflow]
+  claim terminates
   claim succeeds == ((old self).has(base) and every (index, _) in edits { 0 <= index < @size })
   claim if (old self).has(base) { succeeds or fails :out_of_range(_) } else { fails :released }
   claim if succeeds {
@@ -322,6 +327,7 @@ pub fn Store.compare<T: Owned + Copy + Equal>(
   spec second = @contents(after)
 
   claim never panics
+  claim terminates
   claim succeeds == (@has(before) and @has(after))
   claim succeeds or fails :released
   claim if succeeds {
@@ -398,6 +404,7 @@ internal fn Store.compare_as<T: Owned + Copy + Equal, R: Owned>(
 // Gives up a version, and collects whatever only it needed. Its handle is rejected from then on.
 pub fn Store.release(edit self, version: Version) fails Error {
   claim never panics except [counts.overflow]
+  claim terminates
   claim succeeds == (old self).has(version)
   claim succeeds or fails :released
   claim if succeeds {
@@ -413,6 +420,7 @@ pub fn Store.release(edit self, version: Version) fails Error {
 // Changes how many extra copies the store may hold, and drops any that no longer fit.
 pub fn Store.set_budget(edit self, budget: Size) {
   claim never panics
+  claim terminates
   claim @copies.budget == budget and @keeps_front_of(old self)
 
   @copies.set_budget(budget)
@@ -420,6 +428,7 @@ pub fn Store.set_budget(edit self, budget: Size) {
 
 pub fn Store.usage(self) -> Usage {
   claim never panics except [counts.overflow]
+  claim terminates
   claim result.real_copies <= 1 + result.budget and result.budget == @budget()
 
   // However many versions have been made, fewer than two are kept for each one that's held.
@@ -442,6 +451,7 @@ pub fn Store.usage(self) -> Usage {
 // How many changed items the store is keeping track of. This looks at every slot.
 pub fn Store.change_count(self) -> Int {
   claim never panics except [counts.overflow]
+  claim terminates
   claim result <= @size * max(2 * @version_count - 2, 0)
 
   proof tree.nodes_are_few(@tree)
