@@ -247,6 +247,13 @@ fn Copies.duplicate(edit self, tree: Tree<T>, rank: Size) {
     @spares.truncate(@budget - 1)
   }
 
+  @add_twin(rank)
+}
+
+inline fn Copies.add_twin(edit self, rank: Size) {
+  // The room comes first, so the budget isn't exceeded even while the items are being copied.
+  proved require rank <= @spares.size < @budget
+
   twin = if rank == 0 { copy @front } else { copy @spares[rank - 1] }
   @spares.insert(0, replace(edit @front, twin))
 }
