@@ -99,6 +99,8 @@ inline fn interleave<T: Owned + Copy + Equal, R: Owned>(
   spec start = trail
   packed.play_packed(direction, edit trail, (index, before, after) => {
     invariant identical(found.first, first) and identical(found.last, last) and found.is_right(make)
+
+    // The report has reached just as far as the packed changes have.
     invariant packed.is_played_below(found.end, direction, start, trail)
     invariant is_split(loose, next, found.end)
       and next_index == (loose.get(next)?.index else Int.max_value())

@@ -184,6 +184,7 @@ inline fn find_shortest<T: Owned + Copy>(tree: Tree<T>, edit walks: [Walk]) -> S
   var shortest: Size = walks.size, limit = Int.max_value(), is_any_going = true
   spec var round = 0
   while is_any_going {
+    // Each walk that's still going has taken one step in every round.
     invariant is_leading(walks, shortest, limit)
     invariant every walk in walks {
       walk.is_in(tree)

@@ -194,6 +194,7 @@ simd fn Dense.pack(edit self) {
   @earlier.clear()
   @later.clear()
 
+  // Each item's entry now says what its packed and logged changes did together.
   prove every index: Int {
     identical(entry(@values, @packed, @changed, index), (old self).at(index))
   }
@@ -230,6 +231,7 @@ inline fn open_gaps<T: Owned + Copy>(
   spec var placed = 64 * changed.size
   spec var seen = placed
   for word_at, word in reverse changed {
+    // Every gap in the words that are done has been opened.
     invariant seen == 64 * word_at <= placed and has_no_gap(packed, changed, seen, placed)
     invariant end == count_below(changed, placed) and gaps == end - count_below(packed, placed)
 
@@ -238,6 +240,8 @@ inline fn open_gaps<T: Owned + Copy>(
       // `bits` has this word's gaps that are still to be opened.
       invariant bitmap.is_extra_in_word(bits, changed, packed, word_at, seen)
       invariant seen <= placed and has_no_gap(packed, changed, seen, placed)
+
+      // The values from `placed` on are where they'll stay.
       invariant values.size == size and is_spread_from(placed, values, old values, packed, changed)
       invariant end == count_below(changed, placed) and gaps == end - count_below(packed, placed)
       decreases seen

@@ -26,6 +26,7 @@ proof fn one_is_replaced<T: Owned + Copy>(before: [Change<T>], after: [Change<T>
       if index == changed { after[at].at(index) } else { net(before, index, :later) },
     )
   } by {
+    // Int, Text and F64 don't need this step, but an importer's variant does.
     if before.find_where(change => change.index == index) is some(k) {
       listed_change_is_net(after, k)
     }
