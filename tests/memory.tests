@@ -2,6 +2,7 @@
 
 import random
 import sim
+import tasks
 import versions { Store, Version }
 
 // This is far more than a text's own overhead, so copies of it can be counted by their bytes.
@@ -53,6 +54,20 @@ test "an item that's set once is only copied a few times, whenever that is" (see
   for moment in [0, rng.below(batches.size)] {
     expect copies_of_large_item(size, batches, moment) <= 16
   }
+}
+
+// This is room for 200 large items.
+const tight = tasks.Limits { memory: 200 * large }
+
+test "a large item's old values are collected, in a plan that has changed many others" {
+  kept = tasks.isolated(tight, () => {
+    var store = Store<Text>.new(List.filled(100_000, ""), budget: 0)
+    var plan = store.set_many(store.original(), List.filled_by(4000, index => (index, copy "a")))
+    for _ in 0..1000 { advance(edit store, edit plan, [(0, "x".repeat(large))]) }
+    store.get(plan, 0).size
+  })
+
+  expect kept == large
 }
 
 test "the first view of a new version never has to move the others" {
