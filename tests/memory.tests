@@ -70,6 +70,23 @@ test "a large item's old values are collected, in a plan that has changed many o
   expect kept == large
 }
 
+test "values that no version can read are dropped, whatever form the plan's difference has" {
+  changed = each(0, 10, 1000, 4000, 20_000)
+  index = each(0, 49_999)
+  kept = tasks.isolated(tight, () => {
+    var store = Store<Text>.new(List.filled(50_000, ""), budget: 0)
+    var plan = store.set_many(store.original(), List.filled_by(changed, at => (at, copy "")))
+    for turn in 0..1000 {
+      others = List.filled_by(turn % 3, n => (1 + turn + n, copy ""))
+      advance(edit store, edit plan, others + [(index, "x".repeat(large))])
+    }
+
+    store.get(plan, index).size
+  })
+
+  expect kept == large
+}
+
 test "the first view of a new version never has to move the others" {
   var store = Store<Int>.new([0]), plan = store.original()
   for n in 0..5000 {
