@@ -3,6 +3,7 @@
 import ./change { Change, Direction, Snapshot, Values, explains, new_trail, toward }
 import ./dense { Dense }
 import ./difference { Difference }
+import ./mapping
 import ./report { Report, are_differences, are_made_from }
 import ./steps { Span, Step, are_ascending, followed, span }
 
@@ -193,7 +194,8 @@ fn sorted_steps<T: Owned + Copy>(
 
     proof leg_is_accounted_for(leg)
     if at == middle and leg.difference is :dense(changes) {
-      add_logs(edit loose, changes.value, leg.direction)
+      proof dense.parts_are_changed(changes.value)
+      add_unpacked(edit loose, changes.value, leg.direction)
     } else {
       add_leg(edit loose, leg, at > middle)
     }
@@ -220,35 +222,25 @@ inline fn add_leg<T: Owned + Copy>(edit loose: List<Step<T>>, leg: Leg<T>, is_la
   })
 }
 
-// Adds the logs that lie on each side of a dense difference's packed changes.
-inline fn add_logs<T: Owned + Copy>(
+// Adds those of a dense difference's changes that it hasn't packed yet.
+inline fn add_unpacked<T: Owned + Copy>(
   edit loose: List<Step<T>>,
   changes: Dense<T>,
   direction: Direction,
 ) {
   claim never panics
   claim every index: Int {
-    early = followed(span(old loose, index), changes.first_log_at(index, direction), false)
-    identical(span(loose, index), followed(early, changes.last_log_at(index, direction), true))
+    unpacked = toward(changes.loose.get(index), direction)
+    identical(span(loose, index), followed(span(old loose, index), unpacked, false))
   }
 
   var trail = new_trail<T>()
-  changes.play_first_log(direction, edit trail, (index, before, after) => {
+  mapping.play(changes.loose, direction, edit trail, (index, before, after) => {
     invariant every other: Int {
       identical(span(loose, other), followed(span(old loose, other), trail.at(other), false))
     }
 
     steps.add(edit loose, index, before, after, false)
-  })
-
-  spec early = loose
-  trail = new_trail<T>()
-  changes.play_last_log(direction, edit trail, (index, before, after) => {
-    invariant every other: Int {
-      identical(span(loose, other), followed(span(early, other), trail.at(other), true))
-    }
-
-    steps.add(edit loose, index, before, after, true)
   })
 }
 

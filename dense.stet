@@ -1,30 +1,31 @@
 // A difference that changes a good share of the items. It has a bit for each item in place of their
-// indexes, and keeps the values in order. New changes wait in a log, and are packed in together,
-// since putting each one in its place would miss the processor's cache every time.
+// indexes, and keeps the values in order. Changes to new items wait in a Map, and are packed in
+// together, since making room for each one would move the rest every time.
 
 part proofs/dense
 
 import ./bitmap { count_below, is_set }
-import ./change { Change, Direction, Side, Trail, Values, cross, extended, joined, net, toward }
+import ./change { Change, Direction, Side, Trail, Values, cross, extended, joined, toward }
+import ./mapping
 
-// The logs are packed when they have one change for this many items. A lower number takes less time
+// The loose changes are packed when there's one for this many items. A lower number takes less time
 // and more memory.
-const items_per_logged_change = 8
+const items_per_loose_change = 8
 
 pub type Dense<T: Owned + Copy> {
-  // A bit for each item that's changed, whether it's packed or logged, and how many those are.
+  // A bit for each item that's changed, whether it's packed or loose, and how many those are.
   changed: List<u64>,
   pub readonly size: Size = 0,
-  // A bit for each item that has an entry in `values`.
+  // A bit for each item that has an entry in `values`, and how many of those come before each word.
   packed: List<u64>,
+  starts: List<Size>,
   values: List<Values<T>> = [],
-  // These came before and after the packed changes. Each starts with the one that's nearest to
-  // them, and may have an item more than once.
-  earlier: List<Change<T>> = [],
-  later: List<Change<T>> = [],
+  // The changes to items that aren't packed yet.
+  pub readonly loose: Map<Size, Values<T>> = Map(),
 }
   claim @is_valid()
-  claim @size <= @values.size + @earlier.size + @later.size
+  // Each item is here just once, so a value that's been overwritten isn't kept.
+  claim @size == @values.size + @loose.size
 
 pub fn Dense.new(item_count: Size) -> Dense<T> {
   claim never panics
@@ -32,7 +33,7 @@ pub fn Dense.new(item_count: Size) -> Dense<T> {
   claim every index: Int { result.at(index) is none }
 
   zeros = List.filled(item_count.ceil_div(64), u64(0))
-  Dense { changed: zeros, packed: zeros }
+  Dense { starts: bitmap.word_starts(zeros), changed: zeros, packed: zeros }
 }
 
 // Adds a change that comes before all the others, or after them.
@@ -44,15 +45,28 @@ pub inline fn Dense.add(edit self, take change: Change<T>, side: Side) {
     identical(@at(index), extended((old self).at(index), change.at(index), side))
   }
 
-  // So the logs don't grow with the number of changes that were ever made.
-  claim (@earlier.size + @later.size) * items_per_logged_change <= @size + @changed.size
-
-  @log(change, side)
-  if (@earlier.size + @later.size) * items_per_logged_change > @size + @changed.size { @pack() }
+  proof parts_are_changed(self)
+  if bitmap.has(@packed, change.index) { return @extend_packed(change, side) }
+  @add_loose(change, side)
+  if @loose.size * items_per_loose_change > @size + @changed.size { @pack() }
 }
 
-inline fn Dense.log(edit self, take change: Change<T>, side: Side) {
-  proved require change.index < @room()
+inline fn Dense.extend_packed(edit self, take change: Change<T>, side: Side) {
+  proved require is_set(@packed, change.index)
+  claim never panics
+  claim @room() == (old self).room()
+  claim every index: Int {
+    identical(@at(index), extended((old self).at(index), change.at(index), side))
+  }
+
+  proof unfold @is_valid()
+  proof bitmap.ranks_differ(@packed, change.index)
+  edit values = @values[bitmap.rank(@packed, @starts, change.index)]
+  if side is :earlier { values.before = change.before } else { values.after = change.after }
+}
+
+inline fn Dense.add_loose(edit self, take change: Change<T>, side: Side) {
+  proved require change.index < @room() and not is_set(@packed, change.index)
   claim never panics
   claim @room() == (old self).room()
   claim every index: Int {
@@ -62,13 +76,13 @@ inline fn Dense.log(edit self, take change: Change<T>, side: Side) {
   proof unfold @is_valid()
   @size += Int(not bitmap.has(@changed, change.index))
   bitmap.add(edit @changed, change.index)
-  if side is :earlier { @earlier.push(change) } else { @later.push(change) }
+  mapping.add(edit @loose, change, side)
   prove every index: Int {
     identical(@at(index), extended((old self).at(index), (old change).at(index), side))
   }
 }
 
-// Calls `visit` for each change, in the order that they're met when going in that direction.
+// Calls `visit` for each change, as it's seen when going in that direction.
 pub inline fn Dense.play(
   self,
   direction: Direction,
@@ -79,35 +93,8 @@ pub inline fn Dense.play(
     identical(trail.at(index), joined((old trail).at(index), toward(@at(index), direction)))
   }
 
-  @play_first_log(direction, edit trail, visit)
   @play_packed(direction, edit trail, visit)
-  @play_last_log(direction, edit trail, visit)
-}
-
-pub inline fn Dense.play_first_log(
-  self,
-  direction: Direction,
-  edit trail: ProofOnly<Trail<T>>,
-  visit: fn(Size, T, T),
-) {
-  claim every index: Int {
-    identical(trail.at(index), joined((old trail).at(index), @first_log_at(index, direction)))
-  }
-
-  log = if direction is :forward { @earlier } else { @later }
-  spec side = if direction is :forward { Side.earlier } else { Side.later }
-  for at, change in reverse log {
-    invariant every index: Int {
-      rest = toward(net(log[..at], index, side), direction)
-      identical(
-        joined(trail.at(index), rest),
-        joined((old trail).at(index), @first_log_at(index, direction)),
-      )
-    }
-
-    prove @at(change.index) is not none
-    cross(change.index, change.before, change.after, direction, edit trail, visit)
-  }
+  mapping.play(@loose, direction, edit trail, visit)
 }
 
 // These are in order of index.
@@ -155,77 +142,44 @@ pub inline fn Dense.play_packed(
   proof unfold @is_played_below(next, direction, old trail, trail)
 }
 
-pub inline fn Dense.play_last_log(
-  self,
-  direction: Direction,
-  edit trail: ProofOnly<Trail<T>>,
-  visit: fn(Size, T, T),
-) {
-  claim every index: Int {
-    identical(trail.at(index), joined((old trail).at(index), @last_log_at(index, direction)))
-  }
-
-  log = if direction is :forward { @later } else { @earlier }
-  spec side = if direction is :forward { Side.later } else { Side.earlier }
-  for at, change in log {
-    invariant every index: Int {
-      identical(
-        trail.at(index),
-        joined((old trail).at(index), toward(net(log[..at], index, side), direction)),
-      )
-    }
-
-    prove @at(change.index) is not none
-    cross(change.index, change.before, change.after, direction, edit trail, visit)
-  }
-}
-
-// Empties the logs into `values`, in place.
+// Empties the loose changes into `values`, in place.
 simd fn Dense.pack(edit self) {
   claim never panics
-  claim @earlier.is_empty() and @later.is_empty()
+  claim @loose.is_empty() and @room() == (old self).room()
   claim every index: Int { identical(@at(index), (old self).at(index)) }
 
   proof parts_are_changed(self)
-  starts = bitmap.word_starts(@changed)
-  open_gaps(edit @values, @packed, @changed, starts, @size, @earlier, @later)
-  fill_gaps(edit @values, edit @packed, @changed, starts, @later, :later)
-  fill_gaps(edit @values, edit @packed, @changed, starts, @earlier, :earlier)
-  @earlier.clear()
-  @later.clear()
+  @starts = bitmap.word_starts(@changed)
+  open_gaps(edit @values, @packed, @changed, @starts, @loose)
+  fill_gaps(edit @values, @changed, @starts, @loose)
+  @packed = @changed
+  @loose.clear()
 
-  // Each item's entry now says what its packed and logged changes did together.
+  // Each item's entry now has its change, whether that was packed or loose.
   prove every index: Int {
-    identical(entry(@values, @packed, @changed, index), (old self).at(index))
+    identical(entry(@values, @changed, @changed, index), (old self).at(index))
   }
-
-  proof packing_is_done(old self, @values, @packed)
 }
 
-// Spreads the values out, from the last to the first, to make room for each item that's only
-// logged.
+// Spreads the values out, from the last to the first, to make room for each loose change.
 inline fn open_gaps<T: Owned + Copy>(
   edit values: List<Values<T>>,
   packed: [u64],
   changed: [u64],
   starts: [Size],
-  size: Size,
-  earlier: [Change<T>],
-  later: [Change<T>],
+  loose: Map<Size, Values<T>>,
 ) {
   proved require is_part_of(packed, changed) and bitmap.are_starts(starts, changed)
-  proved require values.size == bitmap.count(packed) and size == bitmap.count(changed)
-  proved require size <= values.size + earlier.size + later.size
+  proved require values.size == bitmap.count(packed)
+  proved require values.size + loose.size == bitmap.count(changed)
   claim never panics
-  claim values.size == size
+  claim values.size == bitmap.count(changed)
   claim every index: Int {
     identical(entry(values, packed, changed, index), entry(old values, packed, packed, index))
   }
 
-  var gaps = size - values.size, end = size
-  values.reserve(gaps)
-  grow_toward(edit values, size, later)
-  grow_toward(edit values, size, earlier)
+  grow(edit values, loose)
+  var gaps: Int = loose.size, end: Int = values.size
 
   // The items from `placed` on have been moved, and there's no gap from `seen` up to there.
   spec var placed = 64 * changed.size
@@ -242,7 +196,8 @@ inline fn open_gaps<T: Owned + Copy>(
       invariant seen <= placed and has_no_gap(packed, changed, seen, placed)
 
       // The values from `placed` on are where they'll stay.
-      invariant values.size == size and is_spread_from(placed, values, old values, packed, changed)
+      invariant values.size == bitmap.count(changed)
+      invariant is_spread_from(placed, values, old values, packed, changed)
       invariant end == count_below(changed, placed) and gaps == end - count_below(packed, placed)
       decreases seen
 
@@ -267,16 +222,14 @@ inline fn open_gaps<T: Owned + Copy>(
   proof gaps_are_open(placed, values, old values, packed, changed)
 }
 
-// Adds places for values, which have to hold something until they're filled in. Each of the log's
-// changes stands in just once, since any one of them may be far larger than the rest.
-inline fn grow_toward<T: Owned + Copy>(edit values: List<Values<T>>, size: Size, log: [Change<T>]) {
-  proved require values.size <= size
-  claim values.size == min(size, old values.size + log.size)
+// Adds a place for each loose change. A place has to hold something until it's filled in, and each
+// change stands in just once, since any one of them may be far larger than the rest.
+inline fn grow<T: Owned + Copy>(edit values: List<Values<T>>, loose: Map<Size, Values<T>>) {
+  claim values.size == old values.size + loose.size
   claim identical(values[..old values.size], old values)
 
-  for Change { before, after, .. } in log.first_items(size - values.size) {
-    values.push(Values { before, after })
-  }
+  values.reserve(loose.size)
+  for at in 0..loose.size { values.push(loose.value_at(at)) }
 }
 
 // Fills `start..end` with the items that lie `distance` lower.
@@ -287,61 +240,31 @@ inline fn shift_up<T: Owned + Copy>(edit items: [Values<T>], start: Int, end: In
   for at in reverse start..end { items.swap(at - distance, at) }
 }
 
-// Writes a log's changes to their places.
+// Writes the loose changes to their places.
 inline fn fill_gaps<T: Owned + Copy>(
   edit values: [Values<T>],
-  edit packed: [u64],
   changed: [u64],
   starts: [Size],
-  log: [Change<T>],
-  side: Side,
+  loose: Map<Size, Values<T>>,
 ) {
-  proved require is_part_of(packed, changed) and bitmap.are_starts(starts, changed)
-  proved require values.size == bitmap.count(changed)
-  proved require every change in log { is_set(changed, change.index) }
+  proved require bitmap.are_starts(starts, changed) and values.size == bitmap.count(changed)
+  proved require every index, _ in loose { is_set(changed, index) }
   claim never panics
-  claim is_part_of(packed, changed)
   claim every index: Int {
-    was = entry(old values, old packed, changed, index)
-    identical(entry(values, packed, changed, index), extended(was, net(log, index, side), side))
+    was = entry(old values, changed, changed, index)
+    identical(entry(values, changed, changed, index), loose.get(index) else was)
   }
 
-  for at, change in log {
-    invariant is_part_of(packed, changed)
-    invariant every index: Int {
-      was = entry(old values, old packed, changed, index)
-      identical(
-        entry(values, packed, changed, index),
-        extended(was, net(log[..at], index, side), side),
-      )
+  for index, change in loose {
+    invariant every other: Int {
+      was = entry(old values, changed, changed, other)
+      written = if _rest.has(other) { none } else { loose.get(other) }
+      identical(entry(values, changed, changed, other), written else was)
     }
 
-    fill_gap(edit values, edit packed, changed, starts, change, side)
+    proof bitmap.ranks_differ(changed, index)
+    values[bitmap.rank(changed, starts, index)] = change
   }
-}
-
-inline fn fill_gap<T: Owned + Copy>(
-  edit values: [Values<T>],
-  edit packed: [u64],
-  changed: [u64],
-  starts: [Size],
-  change: Change<T>,
-  side: Side,
-) {
-  proved require is_part_of(packed, changed) and bitmap.are_starts(starts, changed)
-  proved require values.size == bitmap.count(changed) and is_set(changed, change.index)
-  claim is_part_of(packed, changed)
-  claim every index: Int {
-    was = entry(old values, old packed, changed, index)
-    identical(entry(values, packed, changed, index), extended(was, change.at(index), side))
-  }
-
-  proof bitmap.ranks_differ(changed, change.index)
-  edit place = values[bitmap.rank(changed, starts, change.index)]
-  is_new = not bitmap.has(packed, change.index)
-  if is_new or side is :earlier { place.before = change.before }
-  if is_new or side is :later { place.after = change.after }
-  bitmap.add(edit packed, change.index)
 }
 
 // The claims above are written in terms of these definitions, which are never compiled.
@@ -350,34 +273,10 @@ inline fn fill_gap<T: Owned + Copy>(
 pub spec fn Dense.room(self) -> Int { 64 * @changed.size }
 
 // One item's values, or none if this difference leaves it alone.
-pub spec fn Dense.at(self, index: Int) -> Values<T>? {
-  so_far = extended(@packed_at(index), net(@later, index, :later), :later)
-  extended(so_far, net(@earlier, index, :earlier), :earlier)
-}
+pub spec fn Dense.at(self, index: Int) -> Values<T>? { @packed_at(index) else @loose.get(index) }
 
 pub spec fn Dense.packed_at(self, index: Int) -> Values<T>? {
   entry(@values, @packed, @packed, index)
-}
-
-// What the log that's met first does to an item, when going in that direction.
-pub spec fn Dense.first_log_at(self, index: Int, direction: Direction) -> Values<T>? {
-  logged = if direction is :forward {
-    net(@earlier, index, :earlier)
-  } else {
-    net(@later, index, :later)
-  }
-
-  toward(logged, direction)
-}
-
-pub spec fn Dense.last_log_at(self, index: Int, direction: Direction) -> Values<T>? {
-  logged = if direction is :forward {
-    net(@later, index, :later)
-  } else {
-    net(@earlier, index, :earlier)
-  }
-
-  toward(logged, direction)
 }
 
 // Whether the bits and the counts agree with the changes.
@@ -388,6 +287,8 @@ spec fn Dense.is_valid(self) -> Bool {
     and @packed.size == @changed.size
     and @values.size == bitmap.count(@packed)
     and @size == bitmap.count(@changed)
+    and bitmap.are_starts(@starts, @packed)
+    and (every index, _ in @loose { not is_set(@packed, index) })
     and (every index: Int { is_set(@changed, index) == (@at(index) is not none) })
 }
 

@@ -9,6 +9,7 @@ import ./change {
 }
 import ./dense { Dense }
 import ./listing
+import ./mapping
 
 // Two lists are joined by reading both. That's quicker than a Map unless one of them is this many
 // times the size of the other.
@@ -48,7 +49,7 @@ pub fn Difference.size(self) -> Size {
 }
 
 // Calls `visit` with each change's index, the value that it goes from and the value that it goes
-// to. A dense difference may take several steps for one item, and gives those in order.
+// to.
 pub inline fn Difference.play(
   self,
   direction: Direction,
@@ -68,16 +69,7 @@ pub inline fn Difference.play(
       prove net(changes[..at], change.index, :later) is none and @at(change.index) is not none
       cross(change.index, change.before, change.after, direction, edit trail, visit)
     }
-    :indexed(changes) => for index, values in changes.value {
-      invariant every other: Int {
-        identical(
-          trail.at(other),
-          if _rest.has(other) { none } else { toward(changes.value.get(other), direction) },
-        )
-      }
-
-      cross(index, values.before, values.after, direction, edit trail, visit)
-    }
+    :indexed(changes) => mapping.play(changes.value, direction, edit trail, visit)
     :dense(changes) => changes.value.play(direction, edit trail, visit)
   }
 }
@@ -220,25 +212,8 @@ inline fn Difference.add_to_map(self, edit changes: Map<Size, Values<T>>, side: 
       )
     }
 
-    add_entry(edit changes, change, side)
+    mapping.add(edit changes, change, side)
   })
-}
-
-inline fn add_entry<T: Owned + Copy>(
-  edit changes: Map<Size, Values<T>>,
-  take change: Change<T>,
-  side: Side,
-) {
-  claim every index: Int {
-    identical(changes.get(index), extended((old changes).get(index), change.at(index), side))
-  }
-
-  edit values = changes.get_or_insert_by(change.index, () => Values {
-    before: change.before,
-    after: change.after,
-  })
-
-  if side is :earlier { values.before = change.before } else { values.after = change.after }
 }
 
 // Lists the changes of a difference that lies on one side of another, starting with the nearest.

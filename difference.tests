@@ -79,7 +79,7 @@ test "a difference does the same in every form, whichever side it grows on" {
   expect items == start
 }
 
-test "a small dense difference that has logged an item twice still joins to one change" {
+test "a small dense difference that was given an item twice still joins to one change" {
   var twice = dense.Dense<Int>.new(1000)
   for before in 1..=2 {
     twice.add(Change { index: 0, before, after: before + 1 }, :later)

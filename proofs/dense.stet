@@ -26,7 +26,7 @@ spec fn has_no_gap(packed: [u64], changed: [u64], start: Int, end: Int) -> Bool 
   }
 }
 
-// Whether `index` is the last item below `end` that's only logged.
+// Whether `index` is the last item below `end` that's still loose.
 spec fn is_last_gap(index: Int, end: Int, packed: [u64], changed: [u64]) -> Bool {
   index < end
     and is_set(changed, index)
@@ -107,30 +107,16 @@ proof fn gaps_are_open<T: Owned + Copy>(
   }
 }
 
-proof fn parts_are_changed<T: Owned + Copy>(dense: Dense<T>) {
+pub proof fn parts_are_changed<T: Owned + Copy>(dense: Dense<T>) {
   claim dense.values.size == bitmap.count(dense.packed)
     and dense.size == bitmap.count(dense.changed)
   claim is_part_of(dense.packed, dense.changed)
-
-  claim every change in dense.earlier { is_set(dense.changed, change.index) } by {
-    prove dense.at(change.index) is not none
+  claim bitmap.are_starts(dense.starts, dense.packed)
+  claim every index, _ in dense.loose {
+    is_set(dense.changed, index) and not is_set(dense.packed, index)
   }
-
-  claim every change in dense.later { is_set(dense.changed, change.index) }
 
   unfold dense.is_valid()
-}
-
-proof fn packing_is_done<T: Owned + Copy>(was: Dense<T>, values: [Values<T>], packed: [u64]) {
-  require is_part_of(packed, was.changed), values.size == was.size
-  require every index: Int {
-    identical(entry(values, packed, was.changed, index), was.at(index))
-  }
-
-  claim values.size == bitmap.count(packed)
-  claim every index: Int {
-    identical(entry(values, packed, packed, index), was.at(index))
-  }
 }
 
 // Whether a trail has grown by just the packed changes to the items below `end`.
