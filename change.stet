@@ -61,12 +61,12 @@ internal spec fn Change.at(self, index: Int) -> Values<T>? {
   if @index == index { Values { before: @before, after: @after } } else { none }
 }
 
-// What a list of changes does, if each was added on that side of those before it.
-pub spec fn net<T: Owned + Copy>(changes: [Change<T>], index: Int, side: Side) -> Values<T>? {
+// What a list of changes does, one after another.
+pub spec fn net<T: Owned + Copy>(changes: [Change<T>], index: Int) -> Values<T>? {
   claim (result is none) == every change in changes { change.index != index }
 
   last = changes.last() else return none
-  extended(net(changes[..changes.size - 1], index, side), last.at(index), side)
+  joined(net(changes[..changes.size - 1], index), last.at(index))
 }
 
 pub spec fn are_distinct<T: Owned + Copy>(changes: [Change<T>]) -> Bool {
@@ -99,7 +99,7 @@ pub spec type Trail<T: Owned + Copy> { changes: List<Change<T>> }
 pub spec fn Trail.at(self, index: Int) -> Values<T>? {
   opaque
 
-  net(@changes, index, :later)
+  net(@changes, index)
 }
 
 pub spec fn Trail.then(self, change: Change<T>, direction: Direction) -> Trail<T> {

@@ -63,10 +63,10 @@ pub inline fn Difference.play(
     :one(change) => cross(change.index, change.before, change.after, direction, edit trail, visit)
     :listed(changes) => for at, change in changes {
       invariant every index: Int {
-        identical(trail.at(index), toward(net(changes[..at], index, :later), direction))
+        identical(trail.at(index), toward(net(changes[..at], index), direction))
       }
 
-      prove net(changes[..at], change.index, :later) is none and @at(change.index) is not none
+      prove net(changes[..at], change.index) is none and @at(change.index) is not none
       cross(change.index, change.before, change.after, direction, edit trail, visit)
     }
     :indexed(changes) => mapping.play(changes.value, direction, edit trail, visit)
@@ -236,7 +236,7 @@ fn Difference.into_list(take self) -> List<Change<T>> {
   proved require @is_valid() and self is not :dense(_)
   claim never panics
   claim are_distinct(result) and result.size == @size()
-  claim every index: Int { identical(net(result, index, :later), @at(index)) }
+  claim every index: Int { identical(net(result, index), @at(index)) }
 
   var changes = List<Change<T>>()
   match take self {
@@ -264,12 +264,12 @@ fn Difference.into_map(take self) -> Box<Map<Size, Values<T>>> {
 
 inline fn by_index<T: Owned + Copy>(take listed: List<Change<T>>) -> Map<Size, Values<T>> {
   proved require are_distinct(listed)
-  claim every index: Int { identical(result.get(index), net(old listed, index, :later)) }
+  claim every index: Int { identical(result.get(index), net(old listed, index)) }
 
   var changes = Map<Size, Values<T>>()
   for at, Change { index, before, after } in take listed {
     invariant every other: Int {
-      identical(changes.get(other), net((old listed)[..at], other, :later))
+      identical(changes.get(other), net((old listed)[..at], other))
     }
 
     changes[index] = Values { before, after }
@@ -329,7 +329,7 @@ pub spec fn Difference.stays_below(self, end: Int) -> Bool {
 pub spec fn Difference.at(self, index: Int) -> Values<T>? {
   match self {
     :one(change) => change.at(index)
-    :listed(changes) => net(changes, index, :later)
+    :listed(changes) => net(changes, index)
     :indexed(changes) => changes.value.get(index)
     :dense(changes) => changes.value.at(index)
   }

@@ -93,7 +93,7 @@ pub inline fn Draft.difference_from(self, items: [T]) -> Difference<T> {
   if @edits.size == 1 { return :one(@edits[0].applied_to(items)) }
   changes = @edits.map(each_edit => each_edit.applied_to(items))
   prove every index in 0..items.size {
-    explains(net(changes, index, :later), items[index], @snapshot.items[index])
+    explains(net(changes, index), items[index], @snapshot.items[index])
   } by {
     if @find(index) is some(at) { listing.listed_change_is_net(changes, at) }
   }

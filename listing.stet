@@ -16,10 +16,7 @@ pub fn merge_one<T: Owned + Copy>(
   claim never panics
   claim are_distinct(changes)
   claim every index: Int {
-    identical(
-      net(changes, index, :later),
-      extended(net(old changes, index, :later), other.at(index), side),
-    )
+    identical(net(changes, index), extended(net(old changes, index), other.at(index), side))
   }
 
   at = changes.find_where(change => change.index == other.index) else return changes.push(other)
@@ -36,7 +33,7 @@ pub fn merge<T: Owned + Copy>(
   claim never panics
   claim are_distinct(changes)
   claim every index: Int {
-    identical(net(changes, index, :later), merged(old changes, others, index, side))
+    identical(net(changes, index), merged(old changes, others, index, side))
   }
 
   positions = Positions.of(others)
@@ -69,10 +66,7 @@ inline fn extend_at<T: Owned + Copy>(
     and changes[at].index == other.index
   claim every k in 0..changes.size { changes[k].index == (old changes)[k].index }
   claim every index: Int {
-    identical(
-      net(changes, index, :later),
-      extended(net(old changes, index, :later), other.at(index), side),
-    )
+    identical(net(changes, index), extended(net(old changes, index), other.at(index), side))
   }
 
   if side is :earlier { changes[at].before = other.before } else { changes[at].after = other.after }
@@ -82,12 +76,11 @@ inline fn extend_at<T: Owned + Copy>(
 inline fn take_out<T: Owned + Copy>(edit changes: List<Change<T>>, at: Int) -> Change<T> {
   proved require are_distinct(changes) and 0 <= at < changes.size
   claim identical(result, (old changes)[at]) and is_swap_removed(old changes, changes, at)
-  claim are_distinct(changes)
-    and identical(net(old changes, result.index, :later), result.at(result.index))
+  claim are_distinct(changes) and identical(net(old changes, result.index), result.at(result.index))
   claim every index: Int {
     identical(
-      net(changes, index, :later),
-      if index == result.index { none } else { net(old changes, index, :later) },
+      net(changes, index),
+      if index == result.index { none } else { net(old changes, index) },
     )
   }
 
@@ -196,7 +189,7 @@ pub spec fn merged<T: Owned + Copy>(
   index: Int,
   side: Side,
 ) -> Values<T>? {
-  extended(net(changes, index, :later), net(others, index, :later), side)
+  extended(net(changes, index), net(others, index), side)
 }
 
 spec fn Positions.are_of<T: Owned + Copy>(self, changes: [Change<T>]) -> Bool {

@@ -7,7 +7,7 @@ pub proof fn listed_change_is_net<T: Owned + Copy>(changes: [Change<T>], at: Int
   require are_distinct(changes), 0 <= at < changes.size
   decreases changes.size
 
-  claim identical(net(changes, index, :later), changes[at].at(index))
+  claim identical(net(changes, index), changes[at].at(index))
 
   if at < changes.size - 1 { listed_change_is_net(changes[..changes.size - 1], at) }
 }
@@ -19,11 +19,11 @@ proof fn one_is_replaced<T: Owned + Copy>(before: [Change<T>], after: [Change<T>
   require after[at].index == changed,
     every k in 0..before.size { k == at or identical(after[k], before[k]) }
 
-  claim identical(net(before, changed, :later), before[at].at(changed))
+  claim identical(net(before, changed), before[at].at(changed))
   claim every index: Int {
     identical(
-      net(after, index, :later),
-      if index == changed { after[at].at(index) } else { net(before, index, :later) },
+      net(after, index),
+      if index == changed { after[at].at(index) } else { net(before, index) },
     )
   } by {
     // Int, Text and F64 don't need this step, but an importer's variant does.
@@ -38,12 +38,9 @@ proof fn one_is_removed<T: Owned + Copy>(before: [Change<T>], after: [Change<T>]
 
   require are_distinct(before), is_swap_removed(before, after, at)
 
-  claim are_distinct(after) and identical(net(before, removed, :later), before[at].at(removed))
+  claim are_distinct(after) and identical(net(before, removed), before[at].at(removed))
   claim every index: Int {
-    identical(
-      net(after, index, :later),
-      if index == removed { none } else { net(before, index, :later) },
-    )
+    identical(net(after, index), if index == removed { none } else { net(before, index) })
   } by {
     if index != removed and before.find_where(change => change.index == index) is some(k) {
       listed_change_is_net(before, k)
@@ -64,7 +61,7 @@ proof fn disjoint_lists_join<T: Owned + Copy>(
 
   claim are_distinct(changes + others)
   claim every index: Int {
-    identical(net(changes + others, index, :later), merged(changes, others, index, side))
+    identical(net(changes + others, index), merged(changes, others, index, side))
   } by {
     net_of_both(changes, others, index)
   }
@@ -72,7 +69,7 @@ proof fn disjoint_lists_join<T: Owned + Copy>(
 
 proof fn net_of_both<T: Owned + Copy>(first: [Change<T>], second: [Change<T>], index: Int) {
   decreases second.size
-  claim identical(net(first + second, index, :later), merged(first, second, index, :later))
+  claim identical(net(first + second, index), merged(first, second, index, :later))
 
   if second.size > 0 { net_of_both(first, second[..second.size - 1], index) }
 }
