@@ -10,7 +10,18 @@
 - It says that the real copy moves to the version in use. For a new version of up to 16 edits, that
   move is put off while the version is only read by `get` or compared, and is never made if it's
   released first. It's the frontmost version all the same, and is read in constant time.
-- It speaks of a single store, so a handle from another store isn't detected.
+- It speaks of a single store, so a handle from another store isn't detected. It reads, or releases,
+  whichever version has the same number there. Detecting that would take a tag that the caller gives
+  each store, or a grant for random numbers.
+- It doesn't say what makes two items differ. A comparison uses `!=`, so it can list a NaN that's in
+  both versions, and misses 0.0 against -0.0. The alternative is a comparison that takes the caller's
+  own test, since generic code can't compare bits.
+- It doesn't say which copy makes way when the budget is spent. The least recently used one does,
+  however far away it is. So jumps of 17 changes can keep taking the copy that saved jumps of 10,000.
+  The alternative is to weigh what each copy saves.
+- It doesn't say whether an item that's changed back is still a difference. It's kept as one, so two
+  equal versions can be a change apart for every item. Dropping those would need `==` on the items,
+  and would turn -0.0 into 0.0.
 
 ## Rules that must always hold
 1. My handle always reads the same contents, whatever I do to other versions.
@@ -20,7 +31,7 @@
 5. Comparing two versions lists exactly the items that differ.
 6. What I release is collected, so the store's size depends on the versions that I hold, and not on
    how many I've made.
-7. A call that's refused changes nothing, and no call panics.
+7. A call that's refused changes nothing, and no call panics or hangs.
 
 ## Other rules
 - Every `set` and `set_many` makes a new version with its own handle, even if no item changes.

@@ -38,7 +38,8 @@ fn main() {
 | `size`, `version_count`, `usage()`, `change_count()` | Report what the store holds and has done. |
 
 A call fails with `:released` or `:out_of_range(index)`, and then changes nothing. Use a handle only
-with the store that gave it out, since another store may take it for one of its own.
+with the store that gave it out, since another store may take it for one of its own. Handles can be
+compared with `==`, and used as keys.
 
 For rows and columns, use a `Table`. demo/main.stet is a small planner that does.
 
@@ -66,7 +67,8 @@ the array has items, the next jump leaves a copy behind. From then on the neares
 that moves. If the budget is spent, the least recently used copy makes way.
 
 Budget one copy for each place that you work in, after the first. If you read versions at random,
-use a budget of 0, since looking for the nearest copy then costs more than it saves.
+use a budget of 0, since looking for the nearest copy then costs more than it saves. Each move and
+each release looks at every copy, so a budget of hundreds slows them down.
 
 bench/main.stet gave these times on one machine, for a million Ints:
 
@@ -105,32 +107,40 @@ you asked for, and not by any code that reads.
   table is refused, wherever it comes in a list of edits.
 - **A released handle is rejected for good,** even after its slot has been reused. A handle stays
   held until it's released, and is always accepted until then, given an index or a cell in range.
+- **The error says what was wrong:** `:released` for the handle, `:out_of_range` for an index and
+  `NoSuchCell` for a cell.
 - **A call that fails changes nothing.** The exception is a `view` whose own function fails, which
   has moved the front by then.
-- **The extra copies are within the budget** after every call, and only you change the budget.
+- **The extra copies are within the budget** after every call, and only you change the budget. Room
+  is made for a copy before the items are copied.
 - **What you release is collected.** A store keeps fewer than two versions for each one that you
   hold, and each counts at most one change for each item. It has at most two slots for each version
   that you've held at one time, and no real copy once the last is released.
 - **Reading the front never looks for a copy to move.** A `get` of it changes nothing at all. Nor
-  does a `view`, unless it has a new version's edits to write, and those are at most 16. A store's
-  `get`, `view`, `set` and `set_many` leave their version at the front.
-- **No call panics,** unless a 64-bit count such as `distance_moved` overflows, memory runs out, or
-  `Table.new` is asked for more than 2^48 cells. `view` and `Table.new` also pass on a panic in the
-  function that you give them, so for those this is proved with a harmless one, and for a table only
-  on Ints.
+  does a `view`, unless it has a new version's edits to write, and those are at most 16.
+- **`get`, `view`, `set` and `set_many` leave their version at the front.** It stays there if you
+  release another version, or change the budget.
+- **Every call ends, and none panics,** unless a 64-bit count such as `distance_moved` overflows,
+  memory runs out, or `Table.new` is asked for more than 2^48 cells. The function that you give `view`
+  or `Table.new` could panic or hang, so for those this is proved with a harmless one, and for a table
+  only on Ints.
 
 The proofs stop short of time and bytes, so these are only tested:
 
 | What | Where |
 |-|-|
-| That `get` and `view` of the front take constant time | test/constant_time.stet times a million items and 20,000 versions against a tiny store |
-| That a long search fits in memory and ends. No loop is proved to end | test/scale.stet |
+| That `get` and `view` of the front take constant time | test/constant_time.stet times a million items and 20,000 versions against a tiny store, and tests/memory.tests limits what they allocate |
+| That a long search fits in memory | test/scale.stet |
+| That a large item isn't copied over and over, and that its released values are freed | tests/memory.tests |
 | When a copy is spent, and which one moves | tests/budget.tests |
+| That a distant copy doesn't slow down a read near another | test/nearest_copy.stet |
 | The exact figures that a store reports, beyond the limits above | tests/same_answers.tests compares each with a plain store's |
-| Which error a call fails with | versions.tests and tables.tests |
+| Which index or cell a failed `set_many` names | versions.tests and tables.tests |
+| That the examples work from another project | test/importer.sh |
 | Other types of item | tests/model.tests compares a store of bytes with a whole list for each version |
 
 The claims behind this list are in versions.stet, tables.stet and proved.stet. The other modules have
 their own, with the longer arguments in proofs/. A `ProofOnly` value, such as a snapshot or a trail,
 is never worked out when the code runs. Proving a program that imports the package proves some of
-these again for its own type of item, which took 20 s on one machine.
+these again for its own type of item, which took 15 to 45 s for each type on one machine.
+slow/importer_proofs.sh tries that for four types. Run it after you change or prune a proof.
