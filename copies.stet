@@ -197,6 +197,7 @@ inline fn find_shortest<T: Owned + Copy>(tree: Tree<T>, edit walks: [Walk]) -> S
 
     is_any_going = false
     for at in 0..walks.size {
+      // `shortest` is the best that has arrived so far.
       invariant is_leading(walks, shortest, limit)
       invariant every other, walk in walks {
         walk.is_in(tree)

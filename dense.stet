@@ -45,7 +45,6 @@ pub inline fn Dense.add(edit self, take change: Change<T>, side: Side) {
     identical(@at(index), extended((old self).at(index), change.at(index), side))
   }
 
-  proof parts_are_changed(self)
   if bitmap.has(@packed, change.index) { return @extend_packed(change, side) }
   @add_loose(change, side)
   if @loose.size * items_per_loose_change > @size + @changed.size { @pack() }
@@ -195,8 +194,9 @@ inline fn open_gaps<T: Owned + Copy>(
       invariant bitmap.is_extra_in_word(bits, changed, packed, word_at, seen)
       invariant seen <= placed and has_no_gap(packed, changed, seen, placed)
 
-      // The values from `placed` on are where they'll stay.
       invariant values.size == bitmap.count(changed)
+
+      // The values from `placed` on are where they'll stay.
       invariant is_spread_from(placed, values, old values, packed, changed)
       invariant end == count_below(changed, placed) and gaps == end - count_below(packed, placed)
       decreases seen
@@ -256,12 +256,6 @@ inline fn fill_gaps<T: Owned + Copy>(
   }
 
   for index, change in loose {
-    invariant every other: Int {
-      was = entry(old values, changed, changed, other)
-      written = if _rest.has(other) { none } else { loose.get(other) }
-      identical(entry(values, changed, changed, other), written else was)
-    }
-
     proof bitmap.ranks_differ(changed, index)
     values[bitmap.rank(changed, starts, index)] = change
   }

@@ -267,13 +267,7 @@ inline fn by_index<T: Owned + Copy>(take listed: List<Change<T>>) -> Map<Size, V
   claim every index: Int { identical(result.get(index), net(old listed, index)) }
 
   var changes = Map<Size, Values<T>>()
-  for at, Change { index, before, after } in take listed {
-    invariant every other: Int {
-      identical(changes.get(other), net((old listed)[..at], other))
-    }
-
-    changes[index] = Values { before, after }
-  }
+  for Change { index, before, after } in take listed { changes[index] = Values { before, after } }
 
   changes
 }
