@@ -1,27 +1,12 @@
 # Notes
 
 ## Open questions
-- The spec says "array or table". A table is taken to be rows and columns of one type of cell, and
-  not a map from keys.
-- It doesn't say whether a version can grow or shrink. All of a store's versions have the same size.
-- It doesn't give the budget's unit. The budget is a number of extra copies, and is 1 by default.
-- It says that chains of differences are reversed. Here a difference holds both values, and is played
-  backward where it lies, with no links turned round. That lets several copies share one tree.
-- It says that the real copy moves to the version in use. For a new version of up to 16 edits, that
-  move is put off while the version is only read by `get` or compared, and is never made if it's
-  released first. It's the frontmost version all the same, and is read in constant time.
 - It speaks of a single store, so a handle from another store isn't detected. It reads, or releases,
   whichever version has the same number there. Detecting that would take a tag that the caller gives
   each store, or a grant for random numbers.
-- It doesn't say what makes two items differ. A comparison uses `!=`, so it can list a NaN that's in
-  both versions, and misses 0.0 against -0.0. The alternative is a comparison that takes the caller's
-  own test, since generic code can't compare bits.
 - It doesn't say which copy makes way when the budget is spent. The least recently used one does,
   however far away it is. So jumps of 17 changes can keep taking the copy that saved jumps of 10,000.
   The alternative is to weigh what each copy saves.
-- It doesn't say whether an item that's changed back is still a difference. It's kept as one, so two
-  equal versions can be a change apart for every item. Dropping those would need `==` on the items,
-  and would turn -0.0 into 0.0.
 
 ## Rules that must always hold
 1. My handle always reads the same contents, whatever I do to other versions.
@@ -34,6 +19,13 @@
 7. A call that's refused changes nothing, and no call panics or hangs.
 
 ## Other rules
+- A table is rows and columns of one type of cell. All of a store's versions have the same size.
+- The budget counts extra copies, and is 1 by default.
+- A difference holds both values, and is played backward where it lies, with no links turned round.
+- A new version of up to 16 edits isn't written to the real copy while it's only read by `get` or
+  compared, or at all if it's released first. It's the frontmost version all the same.
+- An item that's changed back is still kept as a change, so two equal versions can be a change apart
+  for every item.
 - Every `set` and `set_many` makes a new version with its own handle, even if no item changes.
 - If `set_many` is given an index twice, the last value wins.
 - Releasing a handle a second time fails with `:released`. Copies of a handle are the same handle.

@@ -54,6 +54,21 @@ fn main() {
 }
 ```
 
+`compare` uses `!=`, so it may list an item that's NaN on both sides. To leave those out, filter them.
+
+```stet
+import acme/versions { Store }
+
+fn main() {
+  nan = 0.0 / 0.0
+  var store = Store<F64>.new([nan, nan])
+  next = store.set_many(store.original(), [(0, nan), (1, 2.5)])
+  changes = store.compare(store.original(), next)
+    .filter(change => not (change.before.is_nan() and change.after.is_nan()))
+  for change in changes { Console.print("{change.index}: {change.after}") }  // 1: 2.5
+}
+```
+
 ## What it costs
 The version that was last read or made is the *front*, and reading it takes constant time. Reading
 another takes time in proportion to the changes on the path to it, and so does comparing two. Items
