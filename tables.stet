@@ -58,7 +58,13 @@ pub type Table<T: Owned + Copy> {
 
 // Makes a table whose only version, `original()`, has `value_of(cell)` in each cell. `budget` is
 // how many extra copies of the table it may hold.
-pub fn Table.new(rows: Size, columns: Size, value_of: fn(Cell) -> T, budget: Size = 1) -> Table<T> {
+pub fn Table.new(
+  rows: Size,
+  columns: Size,
+  value_of: fn(Cell) -> T,
+  budget: Size = 1,
+  id: Int = 0,
+) -> Table<T> {
   require rows * columns <= Size.max_items()
   claim result.rows == rows and result.columns == columns and result.has(result.original())
   claim result.store.version_count == 1 and result.store.budget() == budget
@@ -69,7 +75,7 @@ pub fn Table.new(rows: Size, columns: Size, value_of: fn(Cell) -> T, budget: Siz
   }
 
   items = List.filled_by(rows * columns, index => value_of(cell_at(index, columns)))
-  Table { store: Store.new(items, budget), rows, columns }
+  Table { store: Store.new(items, budget, id), rows, columns }
 }
 
 pub fn Table.original(self) -> Version { @store.original() }

@@ -37,6 +37,7 @@ type Node<T: Owned + Copy> {
 }
 
 pub type Tree<T: Owned + Copy> {
+  pub readonly store_id: Int,
   nodes: List<Node<T>>,
   vacant: List<Slot>,
   next_serial: Int,
@@ -97,13 +98,14 @@ pub fn Walk.has_arrived(self) -> Bool { @one_end == @other_end }
 // The only version in a new tree.
 pub const original: Version = Version { slot: 0, serial: 0 }
 
-pub fn Tree.new(snapshot: ProofOnly<Snapshot<T>>) -> Tree<T> {
-  claim result.held_count() == 1 and result.is_collected()
+pub fn Tree.new(store_id: Int, snapshot: ProofOnly<Snapshot<T>>) -> Tree<T> {
+  claim result.store_id == store_id and result.held_count() == 1 and result.is_collected()
   claim identical(result.snapshots, [snapshot])
   claim every version: Version { result.has(version) == (version == original) }
 
   root = Node<T> { state: :held, serial: 0, parent: none, difference: Difference.empty() }
   Tree {
+    store_id,
     nodes: [root],
     vacant: [],
     next_serial: 1,

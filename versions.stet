@@ -105,7 +105,7 @@ pub unique type Store<T: Owned + Copy> {
 
 // Makes a store whose only version, `original()`, has these items. `budget` is how many extra
 // copies of the items it may hold, besides the one that it needs.
-pub fn Store.new(take items: List<T>, budget: Size = 1) -> Store<T> {
+pub fn Store.new(take items: List<T>, budget: Size = 1, id: Int = 0) -> Store<T> {
   claim never panics
   claim terminates
   claim result.has(result.original()) and result.version_count == 1
@@ -114,7 +114,7 @@ pub fn Store.new(take items: List<T>, budget: Size = 1) -> Store<T> {
 
   size = items.size
   Store {
-    tree: Tree.new(proof_only(Snapshot { items })),
+    tree: Tree.new(id, proof_only(Snapshot { items })),
     copies: Copies.new(tree.original.slot, items, budget),
     size,
   }
