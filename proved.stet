@@ -38,6 +38,13 @@ fn view_all<T: Owned + Copy>(edit grid: Table<T>, version: Version) -> List<T> {
   grid.view(version, cells => copy cells)
 }
 
+// Every handle is held by its store when it's given out, and every call refuses one that isn't
+// held. So no store ever acts on a handle from one with a different id.
+pub proof fn stores_share_no_handle(first: Store<Int>, second: Store<Int>, version: Version) {
+  require first.id() != second.id(), first.has(version) or version == first.original()
+  claim not second.has(version) and not second.is_at_front(version) and version != second.original()
+}
+
 // The calls that have no claim of their own about panics or ending. `Table.new` and `view` can't
 // have one, as the function that they're given may panic or hang.
 pub fn make_a_table(rows: Size, columns: Size, budget: Size) -> Table<Int> {

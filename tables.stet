@@ -51,6 +51,8 @@ pub type Table<T: Owned + Copy> {
     @store.version_count == old @store.version_count
   }
   claim every pub method except [set_budget] { @store.budget() == (old @store).budget() }
+  // It keeps the id that it was made with.
+  claim every pub method { @store.id() == (old @store).id() }
   // A call that fails changes nothing. A view may also pass on a failure of its caller's.
   claim every pub method except [view] {
     if fails { identical(self, old self) }
@@ -68,6 +70,7 @@ pub fn Table.new(
   require rows * columns <= Size.max_items()
   claim result.rows == rows and result.columns == columns and result.has(result.original())
   claim result.store.version_count == 1 and result.store.budget() == budget
+  claim result.store.id() == id
   claim every cell: Cell {
     if result.has_cell(cell) {
       identical(result.item(result.original(), cell), value_of(cell))

@@ -96,6 +96,8 @@ pub unique type Store<T: Owned + Copy> {
   claim every pub method { @reuses_slots_of(old self) }
   // Only the caller changes the budget.
   claim every pub method except [set_budget] { @copies.budget == old @copies.budget }
+  // It keeps the id that it was made with.
+  claim every pub method { @id() == (old self).id() }
   // A released handle never comes back to life.
   claim every pub method {
     every version: Version {
@@ -110,7 +112,7 @@ pub fn Store.new(take items: List<T>, budget: Size = 1, id: Int = 0) -> Store<T>
   claim terminates
   claim result.has(result.original()) and result.version_count == 1
   claim identical(result.contents(result.original()), old items)
-  claim result.copies.budget == budget
+  claim result.copies.budget == budget and result.id() == id
 
   size = items.size
   Store {
@@ -620,6 +622,8 @@ pub spec fn Store.keeps_front_of(self, earlier: Store<T>) -> Bool {
 pub spec fn Store.has_draft(self) -> Bool { @draft.is_open() }
 
 pub spec fn Store.budget(self) -> Size { @copies.budget }
+
+pub spec fn Store.id(self) -> Int { @tree.store_id }
 
 // The items of a version that's held.
 pub spec fn Store.contents(self, version: Version) -> [T] { @snapshot(version).items }
