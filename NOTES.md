@@ -1,9 +1,6 @@
 # Notes
 
 ## Open questions
-- It speaks of a single store, so a handle from another store isn't detected. It reads, or releases,
-  whichever version has the same number there. Detecting that would take a tag that the caller gives
-  each store, or a grant for random numbers.
 - It doesn't say which copy makes way when the budget is spent. The least recently used one does,
   however far away it is. So jumps of 17 changes can keep taking the copy that saved jumps of 10,000.
   The alternative is to weigh what each copy saves.
@@ -17,6 +14,7 @@
 6. What I release is collected, so the store's size depends on the versions that I hold, and not on
    how many I've made.
 7. A call that's refused changes nothing, and no call panics or hangs.
+8. A store never reads, changes or releases anything for a handle from a store with a different id.
 
 ## Other rules
 - A table is rows and columns of one type of cell. All of a store's versions have the same size.
@@ -39,4 +37,7 @@
 - A comparison uses `!=`, on the items that were set along the path. So 0.0 and -0.0 don't differ, and
   a NaN in both versions is listed only if that item was set between them.
 - A table rejects a cell outside its rows or columns with `NoSuchCell`, before it looks at the handle.
+  A store looks at the handle before the index, and `compare` at its first handle before its second.
+- A handle with a different id fails with `:other_store`, even if its own store has released it. `has`
+  and `is_at_front` say false of it. Handles with different ids are never equal.
 - `Table.new` panics if it's asked for more than 2^48 cells, which is more than a list can hold.

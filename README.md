@@ -26,7 +26,7 @@ fn main() {
 
 | Call | What it does |
 |-|-|
-| `Store.new(items, budget = 1)` | Makes a store that may hold `budget` extra copies of the items. |
+| `Store.new(items, budget = 1, id = 0)` | Makes a store that may hold `budget` extra copies of the items. Its handles carry `id`. |
 | `original()` | Returns the version that the store began with. |
 | `get(version, index)` | Returns one item. |
 | `view(version, items => …)` | Lends all the items without copying them. `to_list(version)` copies them. |
@@ -37,9 +37,8 @@ fn main() {
 | `set_budget(budget)` | Changes the budget, and drops any copies that no longer fit. |
 | `size`, `version_count`, `usage()`, `change_count()` | Report what the store holds and has done. |
 
-A call fails with `:released` or `:out_of_range(index)`, and then changes nothing. Use a handle only
-with the store that gave it out, since another store may take it for one of its own. Handles can be
-compared with `==`, and used as keys.
+A call fails with `:released`, `:other_store` or `:out_of_range(index)`, and then changes nothing.
+Handles can be compared with `==`, and used as keys.
 
 For rows and columns, use a `Table`. demo/main.stet is a small planner that does.
 
@@ -66,6 +65,24 @@ fn main() {
   changes = store.compare(store.original(), next)
     .filter(change => not (change.before.is_nan() and change.after.is_nan()))
   for change in changes { Console.print("{change.index}: {change.after}") }  // 1: 2.5
+}
+```
+
+If you have several stores or tables, give each its own `id`, which can be any Int. Each then refuses
+the others' handles with `:other_store`. Stores with the same id can't be told apart, so one may take
+the other's handle for its own, and read or release the wrong version. That includes any two that
+were given no id.
+
+```stet
+import acme/versions { Store }
+import acme/versions/tables { Table }
+
+fn main() {
+  var stock = Store<Int>.new([1, 2, 3], id: 1)
+  rota = Table<Text>.new(7, 3, _ => "nobody", id: 2)
+  stock.release(rota.original()) catch error {
+    Console.print("{error}")  // the version belongs to another store
+  }
 }
 ```
 
@@ -122,8 +139,10 @@ you asked for, and not by any code that reads.
   table is refused, wherever it comes in a list of edits.
 - **A released handle is rejected for good,** even after its slot has been reused. A handle stays
   held until it's released, and is always accepted until then, given an index or a cell in range.
-- **The error says what was wrong:** `:released` for the handle, `:out_of_range` for an index and
-  `NoSuchCell` for a cell.
+- **A handle with another store's id is refused** by every call that takes one, and a store's id never
+  changes. That two stores with different ids share no handle is proved on Ints.
+- **The error says what was wrong:** `:other_store` for a handle with a different id, `:released` for
+  any other that isn't held, `:out_of_range` for an index and `NoSuchCell` for a cell.
 - **A call that fails changes nothing.** The exception is a `view` whose own function fails, which
   has moved the front by then.
 - **The extra copies are within the budget** after every call, and only you change the budget. Room

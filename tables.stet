@@ -59,7 +59,8 @@ pub type Table<T: Owned + Copy> {
   }
 
 // Makes a table whose only version, `original()`, has `value_of(cell)` in each cell. `budget` is
-// how many extra copies of the table it may hold.
+// how many extra copies of the table it may hold. It refuses the handles of any table or store with
+// a different `id`.
 pub fn Table.new(
   rows: Size,
   columns: Size,
@@ -91,10 +92,12 @@ pub inline fn Table.get(edit self, version: Version, cell: Cell) -> T
   claim never panics except [counts.overflow]
   claim terminates
   claim succeeds == ((old self).has(version) and @has_cell(cell))
-  claim if @has_cell(cell) {
+  claim if not @has_cell(cell) {
+    fails NoSuchCell { cell }
+  } else if @store.owns(version) {
     succeeds or fails versions.Error.released
   } else {
-    fails NoSuchCell { cell }
+    fails versions.Error.other_store
   }
 
   claim if succeeds { @store.is_at_front(version) }
@@ -110,7 +113,9 @@ pub fn Table.view<T: Owned + Copy, R: Owned, E>(
   version: Version,
   use: fn([T]) -> R fails E,
 ) -> R fails versions.Error | E {
-  claim if not (old self).has(version) {
+  claim if not @store.owns(version) {
+    fails versions.Error.other_store and identical(self, old self)
+  } else if not (old self).has(version) {
     fails versions.Error.released and identical(self, old self)
   }
 
@@ -135,10 +140,12 @@ pub fn Table.set(edit self, base: Version, cell: Cell, take value: T) -> Version
   claim never panics except [counts.overflow]
   claim terminates
   claim succeeds == ((old self).has(base) and @has_cell(cell))
-  claim if @has_cell(cell) {
+  claim if not @has_cell(cell) {
+    fails NoSuchCell { cell }
+  } else if @store.owns(base) {
     succeeds or fails versions.Error.released
   } else {
-    fails NoSuchCell { cell }
+    fails versions.Error.other_store
   }
 
   claim if succeeds {
@@ -166,10 +173,12 @@ pub fn Table.set_many(edit self, base: Version, edits: [(Cell, T)]) -> Version
   claim never panics except [counts.overflow]
   claim terminates
   claim succeeds == ((old self).has(base) and every (cell, _) in edits { @has_cell(cell) })
-  claim if (every (cell, _) in edits { @has_cell(cell) }) {
+  claim if not (every (cell, _) in edits { @has_cell(cell) }) {
+    fails NoSuchCell { .. }
+  } else if @store.owns(base) {
     succeeds or fails versions.Error.released
   } else {
-    fails NoSuchCell { .. }
+    fails versions.Error.other_store
   }
 
   claim if succeeds {
@@ -219,7 +228,15 @@ pub fn Table.compare<T: Owned + Copy + Equal>(
   claim never panics
   claim terminates
   claim succeeds == (@has(before) and @has(after))
-  claim succeeds or fails versions.Error.released
+  claim if fails {
+    refused = if @has(before) { after } else { before }
+    if @store.owns(refused) {
+      fails versions.Error.released
+    } else {
+      fails versions.Error.other_store
+    }
+  }
+
   claim if succeeds {
     every change in result {
       identical(@item(before, change.cell), change.before)
@@ -255,7 +272,14 @@ pub fn Table.release(edit self, version: Version) fails versions.Error {
   claim never panics except [counts.overflow]
   claim terminates
   claim succeeds == (old self).has(version)
-  claim succeeds or fails versions.Error.released
+  claim if fails {
+    if @store.owns(version) {
+      fails versions.Error.released
+    } else {
+      fails versions.Error.other_store
+    }
+  }
+
   claim if succeeds { @store.was_released(version) }
   claim every other: Version { other == version or @has(other) == (old self).has(other) }
   claim @store.keeps_front_of(old @store) or (old @store).is_at_front(version)

@@ -14,9 +14,9 @@ const usual_descent = 32
 // A node's position in the tree's list.
 pub type Slot = Size
 
-// A handle to one version. It's small, and can be copied, compared and used as a key. Nothing ties
-// it to a store, so use it only with the one that it came from.
-pub type Version { internal slot: Slot, serial: Int }
+// A handle to one version. It's small, and can be copied, compared and used as a key. It has its
+// store's id, so a store with a different one refuses it.
+pub type Version { internal slot: Slot, serial: Int, internal store_id: Int }
 
 pub Version is Equal
 
@@ -95,13 +95,10 @@ pub fn Walk.new(start: Slot, end: Slot) -> Walk { Walk { one_end: start, other_e
 
 pub fn Walk.has_arrived(self) -> Bool { @one_end == @other_end }
 
-// The only version in a new tree.
-pub const original: Version = Version { slot: 0, serial: 0 }
-
 pub fn Tree.new(store_id: Int, snapshot: ProofOnly<Snapshot<T>>) -> Tree<T> {
   claim result.store_id == store_id and result.held_count() == 1 and result.is_collected()
   claim identical(result.snapshots, [snapshot])
-  claim every version: Version { result.has(version) == (version == original) }
+  claim every version: Version { result.has(version) == (version == result.original()) }
 
   root = Node<T> { state: :held, serial: 0, parent: none, difference: Difference.empty() }
   Tree {
@@ -114,20 +111,30 @@ pub fn Tree.new(store_id: Int, snapshot: ProofOnly<Snapshot<T>>) -> Tree<T> {
   }
 }
 
+// The only version in a new tree.
+pub fn Tree.original(self) -> Version { @handle(0, 0) }
+
+fn Tree.handle(self, slot: Slot, serial: Int) -> Version {
+  Version { slot, serial, store_id: @store_id }
+}
+
+pub fn Tree.owns(self, version: Version) -> Bool { version.store_id == @store_id }
+
 pub fn Tree.has(self, version: Version) -> Bool {
-  @nodes.get(version.slot) is some(node) and node.serial == version.serial and node.state is :held
+  @owns(version)
+    and @nodes.get(version.slot) is some(node)
+    and node.serial == version.serial
+    and node.state is :held
 }
 
 // The handle to a node's version, unless that's been released.
 pub fn Tree.held_version(self, slot: Slot) -> Version? {
   node = @nodes[slot]
-  if node.state is :held { Version { slot, serial: node.serial } } else { none }
+  if node.state is :held { @handle(slot, node.serial) } else { none }
 }
 
 // The handle that `add` will return next, if the tree doesn't change first.
-pub fn Tree.next_version(self) -> Version {
-  Version { slot: @vacant.last() else @nodes.size, serial: @next_serial }
-}
+pub fn Tree.next_version(self) -> Version { @handle(@vacant.last() else @nodes.size, @next_serial) }
 
 // Uses up that handle, without adding a node for it.
 pub fn Tree.skip_version(edit self) { @next_serial = counts.plus(@next_serial, 1) }
@@ -203,7 +210,7 @@ pub fn Tree.add(
 
   @nodes[parent].add_child(slot)
   proof mixes_follow_parent(old @nodes, @nodes, slot)
-  Version { slot, serial }
+  @handle(slot, serial)
 }
 
 // Ends the life of a node's handle. The node stays in the tree until it's removed.
@@ -510,7 +517,9 @@ spec fn count_children<T: Owned + Copy>(nodes: [Node<T>], slot: Int) -> Int {
   nodes.count(node => node.parent is some(parent) and parent == slot)
 }
 
-pub spec fn Tree.has_issued(self, version: Version) -> Bool { version.serial < @next_serial }
+pub spec fn Tree.has_issued(self, version: Version) -> Bool {
+  @owns(version) and version.serial < @next_serial
+}
 
 // Whether `path` goes from parent to parent, starting at `bottom` and stopping just short of `top`.
 spec fn Tree.climbs(self, path: [Slot], bottom: Slot, top: Slot) -> Bool {

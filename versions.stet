@@ -17,13 +17,14 @@ import ./tree { Tree }
 pub type Version = tree.Version
 pub type Change<T: Owned + Copy> = change.Change<T>
 
-pub type Error = released | out_of_range(Int)
+pub type Error = released | out_of_range(Int) | other_store
 
 Error is Shown {
   fn text(self) -> Text {
     match self {
       :released => "the version has been released"
       :out_of_range(index) => "index {index} is out of range"
+      :other_store => "the version belongs to another store"
     }
   }
 }
@@ -47,7 +48,7 @@ pub unique type Store<T: Owned + Copy> {
   tree: Tree<T>,
   copies: Copies<T>,
   // The frontmost version, unless that's been released.
-  front: Version? = tree.original,
+  front: Version?,
   // While this is open, it's the frontmost version. That has no node yet, and the front copy has
   // stayed at its base.
   draft: Draft<T> = Draft.new(),
@@ -106,7 +107,8 @@ pub unique type Store<T: Owned + Copy> {
   }
 
 // Makes a store whose only version, `original()`, has these items. `budget` is how many extra
-// copies of the items it may hold, besides the one that it needs.
+// copies of the items it may hold, besides the one that it needs. It refuses the handles of any
+// store with a different `id`.
 pub fn Store.new(take items: List<T>, budget: Size = 1, id: Int = 0) -> Store<T> {
   claim never panics
   claim terminates
@@ -115,18 +117,20 @@ pub fn Store.new(take items: List<T>, budget: Size = 1, id: Int = 0) -> Store<T>
   claim result.copies.budget == budget and result.id() == id
 
   size = items.size
-  Store {
-    tree: Tree.new(id, proof_only(Snapshot { items })),
-    copies: Copies.new(tree.original.slot, items, budget),
-    size,
-  }
+  family = Tree<T>.new(id, proof_only(Snapshot { items }))
+  front = family.original()
+  Store { tree: family, copies: Copies.new(front.slot, items, budget), front, size }
 }
 
 // The version that the store began with. It can be released like any other.
-pub fn Store.original(self) -> Version { tree.original }
+pub fn Store.original(self) -> Version { @tree.original() }
 
-// Whether a handle can still be used, which it can until it's released.
-pub fn Store.has(self, version: Version) -> Bool { @front == version or @tree.has(version) }
+// Whether a handle can be used, which it can if it's this store's and hasn't been released.
+pub fn Store.has(self, version: Version) -> Bool {
+  claim if result { @owns(version) }
+
+  @front == version or @tree.has(version)
+}
 
 // Whether a version is the frontmost one, which can be read in constant time.
 pub fn Store.is_at_front(self, version: Version) -> Bool { @front == version }
@@ -139,7 +143,7 @@ pub inline fn Store.get(edit self, version: Version, index: Int) -> T fails Erro
   claim if (old self).has(version) {
     succeeds or fails :out_of_range(index)
   } else {
-    fails :released
+    if @owns(version) { fails :released } else { fails :other_store }
   }
 
   claim if succeeds { @is_at_front(version) }
@@ -183,7 +187,12 @@ pub fn Store.view<T: Owned + Copy, R: Owned, E>(
   version: Version,
   use: fn([T]) -> R fails E,
 ) -> R fails Error | E {
-  claim if not (old self).has(version) { fails :released and identical(self, old self) }
+  claim if not @owns(version) {
+    fails :other_store and identical(self, old self)
+  } else if not (old self).has(version) {
+    fails :released and identical(self, old self)
+  }
+
   claim if (old self).has(version) { @is_at_front(version) and lend.calls.size == 1 }
   claim before lend<T>(items, _) { identical(items, (old self).contents(version)) }
   claim if succeeds { identical(result, use((old self).contents(version))) }
@@ -209,7 +218,11 @@ pub fn Store.to_list(edit self, version: Version) -> List<T> fails Error {
   claim never panics except [counts.overflow]
   claim terminates
   claim succeeds == (old self).has(version)
-  claim if succeeds { identical(result, (old self).contents(version)) } else { fails :released }
+  claim if succeeds {
+    identical(result, (old self).contents(version))
+  } else {
+    if @owns(version) { fails :released } else { fails :other_store }
+  }
 
   @view(version, items => copy items)
 }
@@ -219,7 +232,12 @@ pub fn Store.set(edit self, base: Version, index: Int, take value: T) -> Version
   claim never panics except [counts.overflow]
   claim terminates
   claim succeeds == ((old self).has(base) and 0 <= index < @size)
-  claim if (old self).has(base) { succeeds or fails :out_of_range(index) } else { fails :released }
+  claim if (old self).has(base) {
+    succeeds or fails :out_of_range(index)
+  } else {
+    if @owns(base) { fails :released } else { fails :other_store }
+  }
+
   claim if succeeds {
     @has(result)
       and not (old self).has(result)
@@ -244,7 +262,12 @@ pub fn Store.set_many(edit self, base: Version, edits: [(Int, T)]) -> Version fa
   claim never panics except [counts.overflow]
   claim terminates
   claim succeeds == ((old self).has(base) and every (index, _) in edits { 0 <= index < @size })
-  claim if (old self).has(base) { succeeds or fails :out_of_range(_) } else { fails :released }
+  claim if (old self).has(base) {
+    succeeds or fails :out_of_range(_)
+  } else {
+    if @owns(base) { fails :released } else { fails :other_store }
+  }
+
   claim if succeeds {
     @has(result)
       and not (old self).has(result)
@@ -275,7 +298,10 @@ internal inline fn Store.set_each<T: Owned + Copy, Place: Owned>(
   }
 
   claim succeeds == (old self).has(base)
-  claim succeeds or fails :released
+  claim if fails {
+    if @owns(base) { fails :released } else { fails :other_store }
+  }
+
   claim if succeeds {
     @has(result)
       and not (old self).has(result)
@@ -331,7 +357,11 @@ pub fn Store.compare<T: Owned + Copy + Equal>(
   claim never panics
   claim terminates
   claim succeeds == (@has(before) and @has(after))
-  claim succeeds or fails :released
+  claim if fails {
+    refused = if @has(before) { after } else { before }
+    if @owns(refused) { fails :released } else { fails :other_store }
+  }
+
   claim if succeeds {
     every change in result {
       change.index < @size
@@ -408,7 +438,10 @@ pub fn Store.release(edit self, version: Version) fails Error {
   claim never panics except [counts.overflow]
   claim terminates
   claim succeeds == (old self).has(version)
-  claim succeeds or fails :released
+  claim if fails {
+    if @owns(version) { fails :released } else { fails :other_store }
+  }
+
   claim if succeeds {
     @was_released(version) and @version_count == old @version_count - 1
   }
@@ -599,6 +632,7 @@ inline fn collect<T: Owned + Copy>(edit family: Tree<T>, edit real: Copies<T>, s
 }
 
 fn Store.check_held(self, version: Version) fails Error {
+  if not @tree.owns(version) { fail :other_store }
   if not @has(version) { fail :released }
 }
 
@@ -608,7 +642,10 @@ fn Store.check_index(self, index: Int) fails Error {
 
 // The claims above are written in terms of these definitions, which are never compiled.
 
-// Whether a handle is rejected, and is too old ever to be given out again.
+// Whether a handle has this store's id.
+pub spec fn Store.owns(self, version: Version) -> Bool { version.store_id == @id() }
+
+// Whether one of its own handles is rejected, and is too old ever to be given out again.
 pub spec fn Store.was_released(self, version: Version) -> Bool {
   not @has(version) and @tree.has_issued(version)
 }

@@ -39,6 +39,7 @@ readme_example() {
 readme_example 1 | expect_lines '0 10 20' '3: 10 -> 20' '7: 0 -> 1' false
 readme_example 2 | expect_lines Ann
 readme_example 3 | expect_lines '1: 2.5'
+readme_example 4 | expect_lines 'the version belongs to another store'
 
 for program in "$package"/demo/main.stet "$package"/bench/main.stet "$package"/bench/*/main.stet; do
   sed 's|^import versions|import acme/versions|' "$program" > src/main.stet
