@@ -1,6 +1,6 @@
 // Which copy makes way once the budget is spent, and which ones stay.
 
-import random
+import random { Rng }
 import versions { Store, Version }
 
 // Makes a version in which the items from `start` up to `end` are `mark`.
@@ -56,4 +56,57 @@ fn search_two_beams(budget: Size) -> Int {
 test "two beam searches that take turns keep a copy each" {
   set_time_limit(120s)
   expect 3 * search_two_beams(1) <= search_two_beams(0)
+}
+
+// Versions that are a few dozen changes apart, in the order that a visit reads them.
+type Place = List<Version>
+
+// Each place is from 500 to 2,000 changes from the original.
+fn draw_place(edit store: Store<Int>, edit rng: Rng) -> Place {
+  hub = fill(edit store, store.original(), 0, rng.between(500, 2000), 1)
+  nearby = List.filled_by(rng.between(1, 3), _ => fill(edit store, hub, 0, rng.below(30), 2))
+  List.filled_by(rng.between(1, 5), _ => nearby[rng.below(nearby.size)])
+}
+
+// Visits each place in turn, and returns the farthest that one read moved a copy.
+fn tour(edit store: Store<Int>, places: [Place]) -> Int {
+  var farthest = 0
+  for place in places {
+    for version in place {
+      start = store.usage().distance_moved
+      _ = store.get(version, 0)
+      farthest = max(farthest, store.usage().distance_moved - start)
+    }
+  }
+
+  farthest
+}
+
+// With more than three places, the rest of a tour can cost as much as a copy saves, and then that
+// copy may rightly make way.
+test "a copy for each place ends the jumps between them, wherever the work goes" (seed: Int) {
+  var rng = random.new(seed)
+  count = rng.between(2, 3)
+  var store = Store.new(List.filled(rng.between(2000, 5000), 0), budget: count - 1)
+  var places = List.filled_by(count, _ => draw_place(edit store, edit rng))
+  for _ in 0..3 {
+    for _ in 0..60 { _ = tour(edit store, places) }
+
+    // It's at least 1,000 changes from one place to another.
+    for _ in 0..60 { expect tour(edit store, places) < 1000 }
+    for _ in 0..rng.between(1, count) {
+      places[rng.below(count)] = draw_place(edit store, edit rng)
+    }
+  }
+}
+
+test "small jumps take no copy that's in use, however many places there are" (seed: Int) {
+  var rng = random.new(seed)
+  count = rng.between(2, 7)
+  var store = Store.new(List.filled(rng.between(2000, 5000), 0), budget: count - 1)
+  places = List.filled_by(count, _ => draw_place(edit store, edit rng))
+
+  // Each place gets its copy before the small jumps begin.
+  for _ in 0..20 { _ = tour(edit store, places.map(place => copy place[..1])) }
+  for _ in 0..60 { expect tour(edit store, places) < 1000 }
 }
