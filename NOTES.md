@@ -1,12 +1,11 @@
 # Notes
 
 ## Open questions
-- It doesn't say which copy makes way when the budget is spent. The least recently used one does,
-  however far away it is. So jumps of 17 changes can keep taking the copy that saved jumps of 10,000.
-  The alternative is to weigh what each copy saves.
+None.
 
 ## Rules that must always hold
-1. My handle always reads the same contents, whatever I do to other versions.
+1. My handle always reads the same contents, whatever I do to other versions, and whichever copy
+   makes way.
 2. Reading the version that's at the front takes constant time.
 3. The store never holds more extra copies than my budget allows.
 4. A handle that I've released is rejected for good, even after its slot has been reused.
@@ -34,6 +33,9 @@
 - Releasing the frontmost version may move the front to a neighbor.
 - `usage()` counts the front's moves to and from a new version, whether or not they were made.
   It counts each copy that's left behind as one made, even if that was an old one moved into place.
+- Once the budget is spent, a jump of up to half the average length takes no copy's place. That's the
+  average since a copy was last considered. If none would make way, the store doesn't ask again until
+  the jumps have crossed as many more changes as the least recently used copy had been idle for.
 - A comparison uses `!=`, on the items that were set along the path. So 0.0 and -0.0 don't differ, and
   a NaN in both versions is listed only if that item was set between them.
 - A table rejects a cell outside its rows or columns with `NoSuchCell`, before it looks at the handle.

@@ -96,11 +96,23 @@ or compare it. So an attempt that's read and then released is cheapest with `get
 
 A move of more than 16 changes is a *jump*. Once two or more jumps have crossed as many changes as
 the array has items, the next jump leaves a copy behind. From then on the nearest copy is the one
-that moves. If the budget is spent, the least recently used copy makes way.
+that moves.
+
+If the budget is spent, another copy has to make way. **A copy stays until the jumps since it was last
+used have cost as much as a trip to it and back,** from the nearest other copy. That counts the jump
+that wants it. If several could make way, the least recently used does, and if none can, no copy is
+left behind. The store only asks now and then, on its longer jumps, so a copy where you no longer work
+may stay about twice that long.
+
+The limit is that this looks back, and not ahead. If you jump about elsewhere for longer than that,
+you lose the copy even though you're coming back, and pay for the long jump again. With four or more
+places, the jumps between the others can be enough, so now and then the copies never settle one to a
+place. A larger budget helps with that.
 
 Budget one copy for each place that you work in, after the first. If you read versions at random,
 use a budget of 0, since looking for the nearest copy then costs more than it saves. Each move and
-each release looks at every copy, so a budget of hundreds slows them down.
+each release looks at every copy, and choosing one to make way may look at every pair, so a budget of
+a hundred or more slows them down.
 
 bench/main.stet gave these times on one machine, for a million Ints:
 
@@ -167,6 +179,7 @@ The proofs stop short of time and bytes, so these are only tested:
 | That a long search fits in memory | test/scale.stet |
 | That a large item isn't copied over and over, and that its released values are freed | tests/memory.tests |
 | When a copy is spent, and which one moves | tests/budget.tests |
+| Which copy makes way, and which stay | tests/making_way.tests |
 | That a distant copy doesn't slow down a read near another | test/nearest_copy.stet |
 | The exact figures that a store reports, beyond the limits above | tests/same_answers.tests compares each with a plain store's |
 | Which index or cell a failed `set_many` names | versions.tests and tables.tests |

@@ -12,11 +12,15 @@ const free_jumps = 2
 // About this many items can be copied in the time that it takes to apply one change.
 const items_per_change = 4
 
-// The items of the version in `slot`.
-type RealCopy<T: Owned + Copy> { slot: Slot, items: List<T> }
+// A number of changes that jumps have crossed.
+type Distance = Int where it >= 0
 
-// The jumps that have been made since a copy was last considered.
-type Jumps { count: Int = 0, distance: Int = 0 }
+// The items of the version in `slot`. `used_at` is what `jumped` was when it was last the front.
+type RealCopy<T: Owned + Copy> { slot: Slot, items: List<T>, used_at: Distance = 0 }
+
+// The jumps that have been made since a copy was last considered. If no spare made way then, none
+// is asked again until `distance` reaches `wait`.
+type Jumps { count: Int = 0, distance: Int = 0, wait: Int = 0 }
 
 pub type Copies<T: Owned + Copy> {
   front: RealCopy<T>,
@@ -27,6 +31,8 @@ pub type Copies<T: Owned + Copy> {
   pub readonly item_count: Size,
   pub readonly budget: Size,
   jumps: Jumps = Jumps {},
+  // How far all the jumps have gone. This is the clock by which a spare's idle time is told.
+  jumped: Distance = 0,
   // No spare is nearer to the front than this.
   clearance: Int = 0,
   pub readonly copies_made: Int = 0,
@@ -129,9 +135,9 @@ fn Copies.switch_to(edit self, tree: Tree<T>, slot: Slot) {
   claim @agree_with(tree) and @is_at_front(slot)
 
   nearest = @find_nearest(tree, slot)
-  if @is_copy_due() and not tree.is_within(@slot_of(nearest), slot, short_move) {
-    @duplicate(tree, nearest)
+  if @is_copy_due() and not tree.is_within(@slot_of(nearest), slot, @small_jump()) {
     @jumps = Jumps {}
+    @duplicate(tree, nearest, slot)
   } else {
     @promote(nearest)
   }
@@ -142,13 +148,27 @@ fn Copies.switch_to(edit self, tree: Tree<T>, slot: Slot) {
   if distance > short_move {
     @jumps.count = counts.plus(@jumps.count, 1)
     @jumps.distance = counts.plus(@jumps.distance, distance)
+    @jumped = counts.plus(@jumped, distance)
   }
+
+  @front.used_at = @jumped
 }
 
 // A copy waits until the jumps have written as many items as it would. So even if it's never used,
 // copying at most doubles the work.
 fn Copies.is_copy_due(self) -> Bool {
-  @jumps.count >= free_jumps and @jumps.distance >= @item_count
+  @jumps.count >= free_jumps
+    and @jumps.distance >= @item_count
+    and (@jumps.distance >= @jumps.wait or @spares.size < @budget)
+}
+
+// A jump of up to this many changes leaves no copy behind. When that would take another's place, a
+// small jump mustn't spend what the large ones have paid for.
+fn Copies.small_jump(self) -> Int {
+  proved require @is_copy_due()
+
+  if @spares.is_empty() or @spares.size < @budget { return short_move }
+  max(short_move, @jumps.distance / @jumps.count / 2)
 }
 
 // A copy's rank is its place in order of use, so the front's is 0.
@@ -226,30 +246,75 @@ inline fn find_shortest<T: Owned + Copy>(tree: Tree<T>, edit walks: [Walk]) -> S
 
 fn is_out(walk: Walk, limit: Int) -> Bool { walk.has_arrived() or walk.distance > limit }
 
-// Puts a duplicate of one copy at the front. If the budget is spent, the least recently used copy
-// makes way, so that one which was left at an idle version is put back to work.
-fn Copies.duplicate(edit self, tree: Tree<T>, rank: Size) {
-  proved require @has_front and @agree_with(tree) and rank <= @spares.size
+// Puts a duplicate of one copy at the front, to jump to `target`. If the budget is spent and no
+// spare makes way, that copy goes to the front itself.
+fn Copies.duplicate(edit self, tree: Tree<T>, rank: Size, target: Slot) {
+  proved require @has_front and @agree_with(tree) and rank <= @spares.size and tree.is_used(target)
   claim never panics except [counts.overflow]
   claim @agree_with(tree)
 
-  // The one to make way would be this very copy.
-  if rank == @budget { return @promote(rank) }
-
-  @copies_made = counts.plus(@copies_made, 1)
-  slot = @slot_of(rank)
-  if @spares.size == @budget {
-    // Unless that one is far away, it's quicker to bring it here than to copy every item.
-    if tree.is_within(@slot_of(@budget), slot, @item_count / items_per_change) {
-      @promote(@budget)
-      _ = @front.move(tree, slot)
-      return
-    }
-
-    @spares.truncate(@budget - 1)
+  if @spares.size < @budget {
+    @add_twin(rank)
+  } else if @find_idle(tree, rank, target) is some(idle) {
+    @replace_with_twin(tree, idle, rank)
+  } else {
+    // Asking takes longer the longer they've been idle, so wait as long again before the next time.
+    if not @spares.is_empty() { @jumps.wait = @idle_time(@spares.size) }
+    return @promote(rank)
   }
 
-  @add_twin(rank)
+  @copies_made = counts.plus(@copies_made, 1)
+}
+
+// The least recently used spare that no longer earns its place, apart from the one that's about to
+// jump. A spare saves the nearest other copy a trip there and back, and earns its place until the
+// jumps since it was last used, with this one, have cost as much.
+fn Copies.find_idle(self, tree: Tree<T>, jumper: Size, target: Slot) -> Size? {
+  proved require @has_front
+    and @agree_with(tree)
+    and jumper <= @spares.size
+    and tree.is_used(target)
+  claim never panics except [counts.overflow]
+  claim if result is some(rank) { 1 <= rank <= @spares.size and rank != jumper }
+
+  if @spares.is_empty() { return none }
+  jump = tree.distance(@slot_of(jumper), target)
+  for rank in reverse 1..=@spares.size {
+    reach = counts.plus(@idle_time(rank), jump) / 2
+    if rank != jumper and @has_other_within(tree, rank, reach) { return rank }
+  }
+
+  none
+}
+
+fn Copies.has_other_within(self, tree: Tree<T>, rank: Size, reach: Int) -> Bool {
+  proved require @has_front and @agree_with(tree) and rank <= @spares.size
+  claim never panics except [counts.overflow]
+
+  for other in 0..=@spares.size {
+    if other != rank and tree.is_within(@slot_of(other), @slot_of(rank), reach) { return true }
+  }
+
+  false
+}
+
+fn Copies.idle_time(self, rank: Size) -> Int { @jumped - @spares[rank - 1].used_at }
+
+fn Copies.replace_with_twin(edit self, tree: Tree<T>, idle: Size, rank: Size) {
+  proved require @has_front and @agree_with(tree)
+  proved require rank <= @spares.size and 1 <= idle <= @spares.size and idle != rank
+  claim never panics except [counts.overflow]
+  claim @agree_with(tree)
+
+  // Unless the idle one is far away, it's quicker to bring it here than to copy every item.
+  slot = @slot_of(rank)
+  if tree.is_within(@slot_of(idle), slot, @item_count / items_per_change) {
+    @promote(idle)
+    _ = @front.move(tree, slot)
+  } else {
+    _ = @spares.remove(idle - 1)
+    @add_twin(if idle < rank { rank - 1 } else { rank })
+  }
 }
 
 inline fn Copies.add_twin(edit self, rank: Size) {

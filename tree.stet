@@ -376,6 +376,21 @@ pub fn Tree.is_within(self, start: Slot, end: Slot, limit: Int) -> Bool {
   walk.distance <= limit
 }
 
+// How many changes lie between two nodes.
+pub fn Tree.distance(self, start: Slot, end: Slot) -> Int {
+  proved require @is_used(start) and @is_used(end)
+  claim never panics except [counts.overflow]
+
+  var walk = Walk.new(start, end)
+  while not walk.has_arrived() {
+    decreases Int.max_value() - walk.distance
+
+    @step(edit walk)
+  }
+
+  walk.distance
+}
+
 // Takes a walk that hasn't arrived across one more difference.
 pub inline fn Tree.step(self, edit walk: Walk) {
   proved require walk.is_in(self) and not walk.has_arrived()

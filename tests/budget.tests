@@ -81,7 +81,11 @@ test "a copy that was left at an idle version is put back to work" {
   idle = grow_branch(edit store, 1000, 1)
   busy = [grow_branch(edit store, 20, 2), grow_branch(edit store, 20, 3)]
   _ = cycle(edit store, [idle, busy[0]], 5)
-  _ = cycle(edit store, busy, 5)
+  made = store.usage().copies_made
+
+  // It's 1,020 changes away, so it stays until the jumps have crossed twice that.
+  expect cycle(edit store, busy, 10) == 760 and store.usage().copies_made == made
+  _ = cycle(edit store, busy, 50)
   expect cycle(edit store, busy, 1) == 0 and store.usage().real_copies == 2
 }
 

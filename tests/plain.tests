@@ -9,14 +9,18 @@ pub type Number = Int
 // `touched` has the indexes that were set between the parent and this version.
 type Node<T: Owned + Copy> { parent: Number?, items: List<T>, touched: Set<Int>, is_held: Bool }
 
+// Where a real copy would be, and how many changes the jumps have crossed since it was last used.
+type RealCopy { version: Number, idle: Int = 0 }
+
 pub type PlainStore<T: Owned + Copy> {
   nodes: Map<Number, Node<T>>,
   budget: Size,
   latest: Number = 0,
-  // Where each real copy would be, starting with the front.
-  copies: List<Number> = [0],
+  // These are in order of use, starting with the front.
+  copies: List<RealCopy> = [RealCopy { version: 0 }],
   jump_count: Int = 0,
   jump_distance: Int = 0,
+  wait: Int = 0,
   copies_made: Int = 0,
   distance_moved: Int = 0,
 }
@@ -27,29 +31,56 @@ pub fn PlainStore.new(take items: List<T>, budget: Size) -> PlainStore<T> {
 }
 
 pub fn PlainStore.is_at_front(self, version: Number) -> Bool {
-  @copies.first() == version and @nodes[version].is_held
+  @copies.first()?.version == version and @nodes[version].is_held
 }
 
 pub fn PlainStore.items(self, version: Number) -> [T] { @nodes[version].items }
 
 pub fn PlainStore.bring_to_front(edit self, version: Number) {
-  nearest = @copies.find_min_by(at => @distance(at, version)) else panic("a held version has one")
-  start = @copies[nearest]
-  distance = @distance(start, version)
-  is_due = distance > 16 and @jump_count >= 2 and @jump_distance >= @items(version).size
-  if is_due { (@jump_count, @jump_distance) = (0, 0) }
-  if is_due and nearest < @budget {
-    @copies.truncate(@budget)
-    @copies_made += 1
+  distances = @copies.map(real => @distance(real.version, version))
+  nearest = distances.find_min_by(distance => distance) else panic("a held version has one")
+  distance = distances[nearest]
+  if not @is_copy_due(distance) {
+    _ = @copies.remove(nearest)
   } else {
-    @copies.remove(nearest)
+    (@jump_count, @jump_distance, @wait) = (0, 0, 0)
+    if @copies.size <= @budget {
+      @copies_made += 1
+    } else if @find_idle(nearest, distance) is some(at) {
+      _ = @copies.remove(at)
+      @copies_made += 1
+    } else {
+      @wait = @copies[@budget].idle
+      _ = @copies.remove(nearest)
+    }
   }
 
-  @copies.insert(0, version)
   @distance_moved += distance
   if distance > 16 {
     (@jump_count, @jump_distance) = (@jump_count + 1, @jump_distance + distance)
+    for edit real in @copies { real.idle += distance }
   }
+
+  @copies.insert(0, RealCopy { version })
+}
+
+fn PlainStore.is_copy_due(self, distance: Int) -> Bool {
+  size = @items(@copies[0].version).size
+  if distance <= 16 or @jump_count < 2 or @jump_distance < size { return false }
+  if @copies.size <= @budget { return true }
+  @jump_distance >= @wait and (@budget == 0 or 2 * distance * @jump_count > @jump_distance)
+}
+
+// The extra copy that makes way for a jump of this distance, if any does.
+fn PlainStore.find_idle(self, jumper: Int, distance: Int) -> Int? {
+  for at in reverse 1..@copies.size {
+    for other, real in @copies {
+      trip = 2 * @distance(real.version, @copies[at].version)
+      if at != jumper and other != at and @copies[at].idle + distance >= trip { return at }
+    }
+  }
+
+  none
 }
 
 pub fn PlainStore.set_many(edit self, base: Number, edits: [(Int, T)]) -> Number {
@@ -106,7 +137,7 @@ fn PlainStore.collect(edit self, version: Number) {
   if parent is some(above) { neighbors.push((above, touched.size)) }
   if neighbors.min_by(((_, size)) => size) is some((neighbor, _)) {
     for at in 0..@copies.size {
-      if @copies[at] == version { @move(at, neighbor) }
+      if @copies[at].version == version { @move(at, neighbor) }
     }
   } else {
     @copies.clear()
@@ -122,8 +153,8 @@ fn PlainStore.collect(edit self, version: Number) {
 }
 
 fn PlainStore.move(edit self, at: Int, version: Number) {
-  @distance_moved += @distance(@copies[at], version)
-  @copies[at] = version
+  @distance_moved += @distance(@copies[at].version, version)
+  @copies[at].version = version
 }
 
 fn PlainStore.distance(self, a: Number, b: Number) -> Int {
