@@ -302,8 +302,21 @@ fn Table.index_of(self, cell: Cell) -> Int fails NoSuchCell {
     0 <= result < @rows * @columns and cell_at(result, @columns) == cell
   }
 
-  if not (0 <= cell.row < @rows and 0 <= cell.column < @columns) { fail NoSuchCell { cell } }
-  index_in(cell, @columns)
+  claim if succeeds { result == @position(cell) }
+
+  if not (is_below(cell.row, @rows) and is_below(cell.column, @columns)) {
+    fail NoSuchCell { cell }
+  }
+
+  // The claim shows that this never wraps, but a build would still test for overflow.
+  cell.row *% @columns +% cell.column
+}
+
+// Tests both ends of the range at once, which a loop of reads notices.
+inline fn is_below(at: Int, count: Size) -> Bool {
+  claim result == (0 <= at < count)
+
+  u64.wrap(at) < u64(count)
 }
 
 fn index_in(cell: Cell, columns: Size) -> Int { cell.row * columns + cell.column }
