@@ -110,3 +110,16 @@ test "small jumps take no copy that's in use, however many places there are" (se
   for _ in 0..20 { _ = tour(edit store, places.map(place => copy place[..1])) }
   for _ in 0..60 { expect tour(edit store, places) < 1000 }
 }
+
+test "a larger budget is spent without waiting for a copy to make way" {
+  var store = Store.new(List.filled(20, 0), budget: 1), far = store.original()
+  for mark in 0..500 { far = fill(edit store, far, 0, 20, mark) }
+  near = fill(edit store, store.original(), 0, 20, 1)
+  for _ in 0..3 { _ = tour(edit store, [[far], [near]]) }
+  for _ in 0..each(150, 400) { _ = tour(edit store, [[store.original(), near]]) }
+  expect store.usage().copies_made == 1
+
+  store.set_budget(2)
+  _ = tour(edit store, [[store.original(), near]])
+  expect tour(edit store, [[store.original(), near], [far]]) == 0
+}
