@@ -1,7 +1,9 @@
 # Notes
 
 ## Open questions
-None.
+- Has a side of a merge changed a NaN that it set to something else and back, or to NaN again? A
+  comparison lists it, but an item that was changed back hasn't changed. For now the comparison
+  decides, so it's a conflict if the other side changed that item too, and nothing is lost silently.
 
 ## Rules that must always hold
 1. My handle always reads the same contents, whatever I do to other versions, and whichever copy
@@ -14,6 +16,13 @@ None.
    how many I've made.
 7. A call that's refused changes nothing, and no call panics or hangs.
 8. A store never reads, changes or releases anything for a handle from a store with a different id.
+9. A merge never silently loses or invents a change. A side has changed an item if a comparison with
+   the base lists it. The result has their value if only theirs changed it, what my function chose if
+   both changed it to unequal values, and otherwise our value.
+10. What a merge gives never depends on which other versions I've read or released, or on the budget.
+    Unless I name a base, it's the latest version that both sides were made from, released or not.
+11. After a merge every handle reads as before, and a released base stays released. A merge that
+    fails, even in my function, changes nothing, including the front and the store's figures.
 
 ## Other rules
 - A table is rows and columns of one type of cell. All of a store's versions have the same size.
@@ -43,3 +52,6 @@ None.
 - A handle with a different id fails with `:other_store`, even if its own store has released it. `has`
   and `is_at_front` say false of it. Handles with different ids are never equal.
 - `Table.new` panics if it's asked for more than 2^48 cells, which is more than a list can hold.
+- A merge's result counts as made from ours alone. It sets just the items that it takes from theirs
+  and the conflicts, even one that's settled with our value.
+- A merge's error for a conflict is a type of its own, so other calls' errors have no new case.
