@@ -430,6 +430,17 @@ pub fn Tree.path(self, start: Slot, end: Slot) -> List<Leg<T>> {
   ascent
 }
 
+// The latest version that two nodes were both made from, which may be one of them. If it's neither,
+// it joins two branches, so it's still here even if it has been released.
+pub fn Tree.fork(self, one: Slot, other: Slot) -> Version {
+  var left = one, right = other
+  while left != right {
+    if @is_younger(left, right) { left = @step_up(left) } else { right = @step_up(right) }
+  }
+
+  @handle(left, @nodes[left].serial)
+}
+
 // The difference between a node and its parent, as part of a path.
 inline fn Tree.leg(self, slot: Slot, direction: Direction) -> Leg<T> {
   spec above = @snapshots[@parent(slot) else slot]

@@ -11,11 +11,13 @@ import ./copies { Copies }
 import ./counts
 import ./difference { Difference }
 import ./draft { Draft }
+import ./merging { Merge }
 import ./report { are_differences, are_made_from }
 import ./tree { Tree }
 
 pub type Version = tree.Version
 pub type Change<T: Owned + Copy> = change.Change<T>
+pub type Conflict<T: Owned + Copy> = merging.Conflict<T>
 
 pub type Error = released | out_of_range(Int) | other_store
 
@@ -410,6 +412,17 @@ internal fn Store.compare_as<T: Owned + Copy + Equal, R: Owned>(
 
   @check_held(before)
   @check_held(after)
+  @compare_kept(before, after, edit changes, make)
+}
+
+// Like `compare_as`, but either version may be a released one that still joins two branches.
+inline fn Store.compare_kept<T: Owned + Copy + Equal, R: Owned>(
+  self,
+  before: Version,
+  after: Version,
+  edit changes: ProofOnly<List<Change<T>>>,
+  make: fn(Size, T, T) -> R,
+) -> List<R> {
   changes = proof_only([])
   if before == after { return [] }
   first: ProofOnly<Snapshot<T>> = proof_only(@snapshot(before))
@@ -431,6 +444,18 @@ internal fn Store.compare_as<T: Owned + Copy + Equal, R: Owned>(
   if @front == before { path.insert(0, Leg.new(drafted, :backward, at_base, first)) }
   if @front == after { path.push(Leg.new(drafted, :forward, at_base, last)) }
   comparison.net_changes(path, make, first, last, edit changes)
+}
+
+// Lists the items that both versions have changed since `base`, to unequal values, in order of
+// index. With no `base`, it's the latest version that both were made from, even if that's been
+// released. This moves no copy.
+pub fn Store.conflicts<T: Owned + Copy + Equal>(
+  self,
+  ours: Version,
+  theirs: Version,
+  base: Version? = none,
+) -> List<Conflict<T>> fails Error {
+  @plan_merge(ours, theirs, base).conflicts
 }
 
 // Gives up a version, and collects whatever only it needed. Its handle is rejected from then on.
@@ -492,6 +517,38 @@ pub fn Store.change_count(self) -> Int {
   proof tree.nodes_are_few(@tree)
   proof if @draft.base is some(base) { draft.edits_are_few(@draft, @tree.items(base.slot)) }
   counts.plus(@tree.change_count(), @draft.edits.size)
+}
+
+fn Store.plan_merge<T: Owned + Copy + Equal>(
+  self,
+  ours: Version,
+  theirs: Version,
+  base: Version?,
+) -> Merge<T> fails Error {
+  @check_held(ours)
+  @check_held(theirs)
+  if base is some(named) { @check_held(named) }
+  start = base else @fork(ours, theirs)
+  Merge.of(@changes_since(start, ours), @changes_since(start, theirs))
+}
+
+// The latest version that two were both made from. It may have been released.
+fn Store.fork(self, ours: Version, theirs: Version) -> Version {
+  if ours == theirs { ours } else { @tree.fork(@nearest_node(ours), @nearest_node(theirs)) }
+}
+
+// A version's own node, or its base's if it's a draft.
+fn Store.nearest_node(self, version: Version) -> tree.Slot {
+  if @front == version and @draft.base is some(base) { base.slot } else { version.slot }
+}
+
+fn Store.changes_since<T: Owned + Copy + Equal>(
+  self,
+  base: Version,
+  side: Version,
+) -> List<Change<T>> {
+  var changes: ProofOnly<List<Change<T>>> = proof_only([])
+  @compare_kept(base, side, edit changes, (index, before, after) => Change { index, before, after })
 }
 
 // Leaves the front copy at a version, with no draft.
