@@ -31,6 +31,13 @@ Error is Shown {
   }
 }
 
+// A merge fails with this at its first conflict.
+pub data ConflictAt { index: Size }
+
+ConflictAt is Shown {
+  fn text(self) -> Text { "the two versions conflict at index {@index}" }
+}
+
 // What a store holds, and how much work it has done.
 pub data Usage {
   // The versions that are held, and the released ones that still join two branches.
@@ -87,8 +94,8 @@ pub unique type Store<T: Owned + Copy> {
       if (old self).has(version) { @has(version) }
     }
   }
-  // Only a set makes a version, so none is held that the caller can't release.
-  claim every pub method except [set, set_many, set_each, release] {
+  // Only a set or a merge makes a version, so none is held that the caller can't release.
+  claim every pub method except [set, set_many, set_each, merge, merge_with, release] {
     @version_count == old @version_count
   }
   // A call that fails changes nothing. A view may also pass on a failure of its caller's.
@@ -456,6 +463,33 @@ pub fn Store.conflicts<T: Owned + Copy + Equal>(
   base: Version? = none,
 ) -> List<Conflict<T>> fails Error {
   @plan_merge(ours, theirs, base).conflicts
+}
+
+// Returns a new version that's made from `ours`, and has each item that only `theirs` has changed
+// since `base`. It fails at the first of their `conflicts`, if they have any.
+pub fn Store.merge<T: Owned + Copy + Equal>(
+  edit self,
+  ours: Version,
+  theirs: Version,
+  base: Version? = none,
+) -> Version fails Error | ConflictAt {
+  Merge { edits, conflicts } = @plan_merge(ours, theirs, base)
+  if conflicts.first() is some(first) { fail ConflictAt { index: first.index } }
+  @set_many(ours, edits)
+}
+
+// Like `merge`, but gives each conflict to `settle` in order, and uses the value that it returns.
+// If `settle` fails, so does the merge, and nothing changes.
+pub fn Store.merge_with<T: Owned + Copy + Equal, E>(
+  edit self,
+  ours: Version,
+  theirs: Version,
+  settle: fn(Conflict<T>) -> T fails E,
+  base: Version? = none,
+) -> Version fails Error | E {
+  var plan = @plan_merge(ours, theirs, base)
+  for conflict in plan.conflicts { plan.edits.push((conflict.index, settle(conflict))) }
+  @set_many(ours, plan.edits)
 }
 
 // Gives up a version, and collects whatever only it needed. Its handle is rejected from then on.
