@@ -1,7 +1,7 @@
 // A slow and obvious store, which keeps a whole list for each version. It follows README's rules
 // for the front and the copies too, so it gives every figure that the real store reports.
 
-import versions { Change, Usage }
+import versions { Change, Conflict, Usage }
 
 // Versions are numbered in the order that they were made, starting with 0 for the original.
 pub type Number = Int
@@ -14,6 +14,8 @@ type RealCopy { version: Number, idle: Int = 0 }
 
 pub type PlainStore<T: Owned + Copy> {
   nodes: Map<Number, Node<T>>,
+  // Every version as it was made. A merge only looks at these, so no release can affect it.
+  history: List<Node<T>>,
   budget: Size,
   latest: Number = 0,
   // These are in order of use, starting with the front.
@@ -27,7 +29,7 @@ pub type PlainStore<T: Owned + Copy> {
 
 pub fn PlainStore.new(take items: List<T>, budget: Size) -> PlainStore<T> {
   original = Node<T> { parent: none, items, touched: Set(), is_held: true }
-  PlainStore { nodes: Map.of_pairs([(0, original)]), budget }
+  PlainStore { nodes: Map.of_pairs([(0, original)]), history: [original], budget }
 }
 
 pub fn PlainStore.is_at_front(self, version: Number) -> Bool {
@@ -90,6 +92,7 @@ pub fn PlainStore.set_many(edit self, base: Number, edits: [(Int, T)]) -> Number
   touched = Set.of(edits.map(((index, _)) => index))
   @latest += 1
   @nodes[@latest] = Node { parent: base, items, touched, is_held: true }
+  @history.push(@nodes[@latest])
   @move(0, @latest)
   @latest
 }
@@ -101,6 +104,57 @@ pub fn PlainStore.compare<T: Owned + Copy + Equal>(self, a: Number, b: Number) -
     .sorted()
     .map(index => Change { index, before: @items(a)[index], after: @items(b)[index] })
     .filter(change => change.before != change.after)
+}
+
+// Returns the edits that a merge takes from their side, and its conflicts.
+pub fn PlainStore.plan_merge<T: Owned + Copy + Equal>(
+  self,
+  ours: Number,
+  theirs: Number,
+  named: Number?,
+) -> (List<(Int, T)>, List<Conflict<T>>) {
+  common = @lineage(ours).intersection(@lineage(theirs)).keys()
+  base = named else common.max() else panic("both come from the original")
+  changed_by_us = Set.of(@changed_since(base, ours))
+  var edits = List<(Int, T)>(), conflicts = List<Conflict<T>>()
+  for index in @changed_since(base, theirs) {
+    item = Conflict {
+      index,
+      base: @history[base].items[index],
+      ours: @history[ours].items[index],
+      theirs: @history[theirs].items[index],
+    }
+
+    if not changed_by_us.has(index) { edits.push((index, item.theirs)) }
+    if changed_by_us.has(index) and item.ours != item.theirs { conflicts.push(item) }
+  }
+
+  (edits, conflicts)
+}
+
+// The indexes that a comparison would list, if nothing had been released.
+fn PlainStore.changed_since<T: Owned + Copy + Equal>(
+  self,
+  base: Number,
+  side: Number,
+) -> List<Int> {
+  var touched = Set<Int>()
+  for step in in_just_one(@lineage(base), @lineage(side)) {
+    touched.add_all(@history[step].touched)
+  }
+
+  touched.keys().sorted().filter(at => @history[base].items[at] != @history[side].items[at])
+}
+
+// A version and all that it was made from, including those that have been collected.
+fn PlainStore.lineage(self, version: Number) -> Set<Number> {
+  var line = Set.of([version]), oldest = version
+  while @history[oldest].parent is some(parent) {
+    line.add(parent)
+    oldest = parent
+  }
+
+  line
 }
 
 pub fn PlainStore.release(edit self, version: Number) {
@@ -163,7 +217,10 @@ fn PlainStore.distance(self, a: Number, b: Number) -> Int {
 
 // The versions whose differences lie between two.
 fn PlainStore.path(self, a: Number, b: Number) -> List<Number> {
-  (one, other) = (@ancestry(a), @ancestry(b))
+  in_just_one(@ancestry(a), @ancestry(b))
+}
+
+fn in_just_one(one: Set<Number>, other: Set<Number>) -> List<Number> {
   one.difference(other).union(other.difference(one)).keys()
 }
 

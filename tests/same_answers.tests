@@ -1,7 +1,7 @@
 // Runs the store and the plain one side by side, and compares all that a caller can see.
 
 import random { Rng }
-import versions { Change, Store, Version }
+import versions { Change, Conflict, ConflictAt, Store, Version }
 
 import ./plain { Number, PlainStore }
 
@@ -73,6 +73,57 @@ fn Pair.compare(self, before: Plan, after: Plan) {
   }
 }
 
+type GaveUp {}
+
+fn expect_same_conflicts<T: Owned + Copy + Equal>(found: [Conflict<T>], expected: [Conflict<T>]) {
+  expect found.map(conflict => conflict.index) == expected.map(conflict => conflict.index)
+  for at, Conflict { base, ours, theirs, .. } in expected {
+    expect is_same(found[at].base, base)
+    expect is_same(found[at].ours, ours) and is_same(found[at].theirs, theirs)
+  }
+}
+
+// Lists the conflicts, tries each way for the merge to fail, and then makes it succeed.
+fn Pair.merge(edit self, ours: Plan, theirs: Plan, named: Plan?) -> Plan {
+  (taken, conflicts) = @plain.plan_merge(ours.number, theirs.number, named?.number)
+  (into, from, base) = (ours.version, theirs.version, named?.version)
+  expect_same_conflicts(@store.conflicts(into, from, base), conflicts)
+  if conflicts.first() is some(first) {
+    expect @store.merge(into, from, base) fails ConflictAt { index: first.index }
+    hardest = conflicts[@rng.below(conflicts.size)].index
+    expect @store.merge_with(
+      into,
+      from,
+      conflict => theirs_unless(hardest, conflict),
+      base,
+    ) fails GaveUp {}
+  }
+
+  for plan in [ours, theirs] { @check(plan) }
+
+  chosen = conflicts.map(conflict => (Int(conflict.index), @values[@rng.below(@values.size)]))
+  var asked = List<Conflict<T>>()
+  version = if conflicts.is_empty() and @rng.below(2) == 0 {
+    @store.merge(into, from, base)
+  } else {
+    @store.merge_with(into, from, conflict => {
+      asked.push(conflict)
+      chosen[asked.size - 1].1
+    }, base)
+  }
+
+  expect_same_conflicts(asked, conflicts)
+  merged = Plan { version, number: @plain.set_many(ours.number, taken + chosen) }
+  @compare(ours, merged)
+  @check(merged)
+  merged
+}
+
+fn theirs_unless<T: Owned + Copy>(index: Int, conflict: Conflict<T>) -> T {
+  if conflict.index == index { fail GaveUp {} }
+  conflict.theirs
+}
+
 fn Pair.release(edit self, plan: Plan) {
   @store.release(plan.version)
   @plain.release(plan.number)
@@ -80,13 +131,18 @@ fn Pair.release(edit self, plan: Plan) {
   @check(plan)
 }
 
+// Picks a position in a list, which is often the last.
+fn Pair.pick(edit self, held: [Plan]) -> Int {
+  if @rng.below(2) == 0 { held.size - 1 } else { @rng.below(held.size) }
+}
+
 // Makes calls of every kind, mostly on the latest version, with edits of every size.
 fn Pair.wander(edit self, steps: Int) {
   var held: List<Plan> = [@original()]
   for _ in 0..steps {
-    at = if @rng.below(2) == 0 { held.size - 1 } else { @rng.below(held.size) }
+    at = @pick(held)
     plan = held[at]
-    match @rng.below(16) {
+    match @rng.below(20) {
       0..=3 => held.push(@small_attempt(plan))
       4 => held.push(@attempt(plan, @rng.below(20)))
       5 => held.push(@attempt(plan, @rng.below(@store.size / 8 + 20)))
@@ -98,6 +154,11 @@ fn Pair.wander(edit self, steps: Int) {
         budget = @rng.below(4)
         @store.set_budget(budget)
         @plain.set_budget(budget)
+      }
+      12 | 13 => {
+        theirs = held[@pick(held)]
+        base: Plan? = if @rng.below(3) == 0 { held[@pick(held)] } else { none }
+        held.push(@merge(plan, theirs, base))
       }
       else => if held.size > 4 { @release(held.remove(at)) }
     }
@@ -112,17 +173,42 @@ fn Pair.wander(edit self, steps: Int) {
 test "any calls give the plain store's answers" (seed: Int) {
   size = [1, 7, 130, 700][seed.floor_mod(4)]
   var pair = Pair<Int>.new(size, [0, 1, 2], 2, seed)
-  pair.wander(150)
+  pair.wander(190)
 }
 
 test "so do calls on texts, on floats that include NaN, and on a larger array" {
   seed = each(1..=2)
   var texts = Pair<Text>.new(300, ["", "a", "long enough to need memory of its own"], 1, seed)
-  texts.wander(300)
+  texts.wander(375)
   var floats = Pair<F64>.new(300, [0.0, 1.0, 0.0 / 0.0], 1, seed)
-  floats.wander(300)
+  floats.wander(375)
   var bytes = Pair<u8>.new(5000, [0, 1, 2], 3, seed)
-  bytes.wander(300)
+  bytes.wander(375)
+}
+
+// Whether a NaN has changed depends on what was set along the way, which a release mustn't alter.
+test "merges of a few floats that are often NaN give the plain store's answers" (seed: Int) {
+  var pair = Pair<F64>.new(30, [0.0 / 0.0, 0.0, 1.0], seed.floor_mod(3), seed)
+  pair.wander(150)
+}
+
+// These sizes take the two branches' differences through each of their forms.
+test "long branches whose forks were released merge as the plain store's do" {
+  var pair = Pair<F64>.new(each(200, 6000), [0.0 / 0.0, 0.0, 1.0, 2.0], each(0, 1), 1)
+  var plan = pair.small_attempt(pair.original())
+  for length in [1, 5, 25, 80] {
+    var tips = List.filled_by(2, _ => pair.small_attempt(plan))
+    pair.release(plan)
+    for turn in 0..2 * length {
+      next = pair.small_attempt(tips[turn % 2])
+      pair.release(replace(edit tips[turn % 2], next))
+    }
+
+    pair.release(pair.merge(tips[1], tips[0], pair.original()))
+    plan = pair.merge(tips[0], tips[1], none)
+    for tip in tips { pair.release(tip) }
+    pair.read_all(plan)
+  }
 }
 
 test "a beam search gives the plain store's answers" {
