@@ -6,17 +6,27 @@ part proofs/tables
 
 import ./copies { Copies }
 import ./counts
-import ./versions { Store, Version, edited }
+import ./versions { Conflict, ConflictAt, Store, Version, edited }
 
 pub data Cell { row: Int, column: Int }
 pub data CellChange<T: Owned + Copy> { cell: Cell, before: T, after: T }
+pub data CellConflict<T: Owned + Copy> { cell: Cell, base: T, ours: T, theirs: T }
 
 pub data NoSuchCell { cell: Cell }
+
+// A merge fails with this at its first conflict.
+pub data ConflictAtCell { cell: Cell }
 
 type Width = Size where it > 0
 
 NoSuchCell is Shown {
   fn text(self) -> Text { "there's no cell at row {@cell.row}, column {@cell.column}" }
+}
+
+ConflictAtCell is Shown {
+  fn text(self) -> Text {
+    "the two versions conflict at row {@cell.row}, column {@cell.column}"
+  }
 }
 
 pub type Table<T: Owned + Copy> {
@@ -46,8 +56,8 @@ pub type Table<T: Owned + Copy> {
       if (old @store).was_released(version) { @store.was_released(version) }
     }
   }
-  // Only a set makes a version, and only the caller changes the budget.
-  claim every pub method except [set, set_many, release] {
+  // Only a set or a merge makes a version, and only the caller changes the budget.
+  claim every pub method except [set, set_many, merge, merge_with, release] {
     @store.version_count == old @store.version_count
   }
   claim every pub method except [set_budget] { @store.budget() == (old @store).budget() }
@@ -268,6 +278,43 @@ pub fn Table.compare<T: Owned + Copy + Equal>(
   })
 }
 
+// Lists the cells that both versions have changed since `base`, to unequal values, in order of row
+// and then column. With no `base`, it's the latest version that both were made from.
+pub fn Table.conflicts<T: Owned + Copy + Equal>(
+  self,
+  ours: Version,
+  theirs: Version,
+  base: Version? = none,
+) -> List<CellConflict<T>> fails versions.Error {
+  @store.conflicts(ours, theirs, base).map(conflict => by_cell(conflict, @columns))
+}
+
+// Returns a new version that's made from `ours`, and has each cell that only `theirs` has changed
+// since `base`. It fails at the first of their `conflicts`, if they have any.
+pub fn Table.merge<T: Owned + Copy + Equal>(
+  edit self,
+  ours: Version,
+  theirs: Version,
+  base: Version? = none,
+) -> Version fails versions.Error | ConflictAtCell {
+  @store.merge(ours, theirs, base) catch ConflictAt(first) {
+    fail ConflictAtCell { cell: cell_at(first.index, @columns) }
+  }
+}
+
+// Like `merge`, but gives each conflict to `settle` in order, and uses the value that it returns.
+// If `settle` fails, so does the merge, and nothing changes.
+pub fn Table.merge_with<T: Owned + Copy + Equal, E>(
+  edit self,
+  ours: Version,
+  theirs: Version,
+  settle: fn(CellConflict<T>) -> T fails E,
+  base: Version? = none,
+) -> Version fails versions.Error | E {
+  columns = @columns
+  @store.merge_with(ours, theirs, conflict => settle(by_cell(conflict, columns)), base)
+}
+
 pub fn Table.release(edit self, version: Version) fails versions.Error {
   claim never panics except [counts.overflow]
   claim terminates
@@ -323,6 +370,11 @@ fn index_in(cell: Cell, columns: Size) -> Int { cell.row * columns + cell.column
 
 fn cell_at(index: Int, columns: Size) -> Cell {
   Cell { row: index / columns, column: index % columns }
+}
+
+fn by_cell<T: Owned + Copy>(conflict: Conflict<T>, columns: Size) -> CellConflict<T> {
+  Conflict { index, base, ours, theirs } = conflict
+  CellConflict { cell: cell_at(index, columns), base, ours, theirs }
 }
 
 // The claims above are written in terms of these definitions, which are never compiled.

@@ -63,6 +63,60 @@ test "a table can have no columns" {
   var grid = Table<Int>.new(3, 0, _ => 0)
   next = grid.set_many(grid.original(), [])
   expect grid.compare(grid.original(), next).is_empty()
+  expect grid.conflicts(grid.original(), next).is_empty()
+  merged = grid.merge(grid.original(), next)
+  expect grid.has(merged)
+}
+
+test "a table's conflicts are by cell, row by row" {
+  var rota = Table<Text>.new(2, 3, _ => "off")
+  (top_right, bottom_left) = (Cell { row: 0, column: 2 }, Cell { row: 1, column: 0 })
+  bottom_right = Cell { row: 1, column: 2 }
+  a = rota.set_many(rota.original(), [(bottom_left, "early"), (top_right, "early")])
+  b = rota.set_many(rota.original(), [
+    (bottom_left, "late"),
+    (top_right, "night"),
+    (bottom_right, "late"),
+  ])
+  expect rota.conflicts(a, b) == [
+    CellConflict<Text> { cell: top_right, base: "off", ours: "early", theirs: "night" },
+    CellConflict<Text> { cell: bottom_left, base: "off", ours: "early", theirs: "late" },
+  ]
+
+  usage = rota.store.usage()
+  expect rota.merge(a, b) fails ConflictAtCell { cell: top_right }
+  expect rota.merge_with(a, b, refuse) fails Refused { cell: top_right }
+  expect rota.store.is_at_front(b) and rota.store.usage() == usage
+
+  var asked = List<CellConflict<Text>>()
+  both = rota.merge_with(a, b, conflict => {
+    asked.push(conflict)
+    if conflict.cell.row == 0 { conflict.theirs } else { conflict.ours }
+  })
+
+  expect asked == rota.conflicts(a, b) and rota.store.is_at_front(both)
+  expect rota.view(both, cells => copy cells) == ["off", "off", "night", "early", "off", "late"]
+}
+
+type Refused { cell: Cell }
+
+fn refuse<T: Owned + Copy>(conflict: CellConflict<T>) -> T { fail Refused { cell: conflict.cell } }
+
+test "a table merges from a named base, which is the last handle to be checked" {
+  var grid = numbered()
+  cell = Cell { row: 1, column: 1 }
+  a = grid.set(grid.original(), cell, -1)
+  b = grid.set(grid.original(), cell, -2)
+  expect grid.conflicts(a, b).size == 1 and grid.conflicts(a, b, base: a).is_empty()
+  for version in [grid.merge(a, b, base: a), grid.merge_with(a, b, refuse, base: a)] {
+    expect grid.get(version, cell) == -2
+  }
+
+  grid.release(a)
+  foreign = Table<Int>.new(2, 3, _ => 0, id: 1).original()
+  expect grid.conflicts(b, b, base: a) fails :released
+  expect grid.merge(b, a, base: foreign) fails versions.Error.released
+  expect grid.merge_with(foreign, a, refuse) fails versions.Error.other_store
 }
 
 test "a table's budget is its store's" {
