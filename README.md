@@ -32,6 +32,9 @@ fn main() {
 | `view(version, items => …)` | Lends all the items without copying them. `to_list(version)` copies them. |
 | `set(base, index, value)`, `set_many(base, edits)` | Return a new version, and leave `base` as it was. |
 | `compare(before, after)` | Lists the items that differ, in order of index. |
+| `conflicts(ours, theirs, base = none)` | Lists the items that both have changed, to unequal values, in order of index. |
+| `merge(ours, theirs, base = none)` | Returns a new version with both sides' changes, or fails with `ConflictAt { index }` at the first conflict. |
+| `merge_with(ours, theirs, conflict => …, base = none)` | The same, but your function gives the value for each conflict. |
 | `release(version)` | Gives up a version, and collects whatever only it needed. |
 | `has(version)`, `is_at_front(version)` | Say whether a version is still held, and whether it's frontmost. |
 | `set_budget(budget)` | Changes the budget, and drops any copies that no longer fit. |
@@ -86,10 +89,76 @@ fn main() {
 }
 ```
 
+## Merging
+A merge brings the changes of one version, *theirs*, into another, *ours*. It starts from a *base*,
+which is the latest version that both were made from, even if you've released it. That may be ours or
+theirs itself. You can name any version that you hold as the base instead.
+
+A side has changed an item if `compare(base, side)` would list it. So an item that was changed back
+hasn't changed, unless it's a NaN. If only theirs changed an item, the result has their value. If
+both did, to unequal values, it's a *conflict*, which has the `index` and the values in `base`, `ours`
+and `theirs`. Otherwise the result has our value.
+
+```stet
+import acme/versions { Store }
+
+fn main() {
+  var store = Store<Int>.new([10, 20, 30])
+  ours = store.set_many(store.original(), [(0, 11), (1, 25)])
+  theirs = store.set_many(store.original(), [(1, 18), (2, 33)])
+  store.release(store.original())
+
+  _ = store.merge(ours, theirs) catch error {
+    Console.print("{error}")  // the two versions conflict at index 1
+  }
+
+  both = store.merge_with(ours, theirs, conflict => conflict.ours + conflict.theirs - conflict.base)
+  Console.print("{store.to_list(both)}")  // [11, 23, 33]
+}
+```
+
+Your function is given each conflict once, in order, and if it fails, the merge fails with its error.
+The handles are checked before that: ours, theirs and then the base. A merge that fails changes
+nothing. One that succeeds makes one new version, at the front, even if there was nothing to take. A
+table has the same three calls, with a `cell` in place of an `index`, and fails with `ConflictAtCell`.
+
+**The result counts as made from ours alone,** so theirs is collected as usual once you release it.
+The limit is that a second merge from the same branch starts from the same fork. It may then find
+conflicts with what the first one took, or bring back a change that you've since undone. To avoid
+that, keep the version that you last merged, and name it as the base.
+
+A named base can also undo one old step and keep the later ones. Merge the version from before that
+step, and name the one after it as the base.
+
+```stet
+import acme/versions { Store }
+
+fn main() {
+  var store = Store<Int>.new([0, 0, 0])
+  step = store.set(store.original(), 0, 1)
+  branch = store.set(store.original(), 1, 2)
+  first = store.merge(step, branch)
+  Console.print("{store.to_list(first)}")  // [1, 2, 0]
+
+  // Merge the same branch again, once it has moved on.
+  further = store.set_many(branch, [(1, 3), (2, 4)])
+  Console.print("{store.conflicts(first, further).size}")  // 1
+  second = store.merge(first, further, base: branch)
+  Console.print("{store.to_list(second)}")  // [1, 3, 4]
+
+  // Undo the step that set item 0.
+  undone = store.merge(second, store.original(), base: step)
+  Console.print("{store.to_list(undone)}")  // [0, 3, 4]
+}
+```
+
 ## What it costs
 The version that was last read or made is the *front*, and reading it takes constant time. Reading
 another takes time in proportion to the changes on the path to it, and so does comparing two. Items
 are copied as changes are applied, so wrap large ones in `Frozen`.
+
+Listing conflicts or merging takes time in proportion to the changes on the paths from the base to the
+two sides. A merge that succeeds also brings ours to the front, as `set` does its base.
 
 A new version of up to 16 edits is only written to the real copy once you do more than `get` from it
 or compare it. So an attempt that's read and then released is cheapest with `get`, and not `view`.

@@ -31,6 +31,49 @@ fn main() {
 }
 STET
 
+# Reading, setting and releasing work on items that have no `==`, and never fail with a conflict.
+expect_lines '6 6 released' <<'STET'
+import acme/versions { Store }
+import acme/versions/tables { Cell, Table }
+
+type Rule { apply: fn(Int) -> Int }
+
+fn double(n: Int) -> Int { 2 * n }
+
+fn main() {
+  (rule, cell) = (Rule { apply: double }, Cell { row: 0, column: 0 })
+  var store = Store<Rule>.new([rule]), grid = Table<Rule>.new(1, 1, _ => rule)
+  next = store.set_many(store.original(), [(0, rule)])
+  plan = grid.set(grid.original(), cell, rule)
+  (first, second) = (store.get(next, 0), grid.get(plan, cell))
+  store.release(next)
+  store.release(next) catch error {
+    reason = match error {
+      :released => "released"
+      :out_of_range(_) | :other_store => "refused"
+    }
+
+    Console.print("{first.apply(3)} {second.apply(3)} {reason}")
+  }
+}
+STET
+
+# A table's conflicts can be read from outside, and its error says where the first one is.
+expect_lines '1: 0 1 2' 'the two versions conflict at row 0, column 1' <<'STET'
+import acme/versions/tables { Cell, Table }
+
+fn main() {
+  var grid = Table<Int>.new(1, 2, _ => 0)
+  ours = grid.set(grid.original(), Cell { row: 0, column: 1 }, 1)
+  theirs = grid.set(grid.original(), Cell { row: 0, column: 1 }, 2)
+  for conflict in grid.conflicts(ours, theirs) {
+    Console.print("{conflict.cell.column}: {conflict.base} {conflict.ours} {conflict.theirs}")
+  }
+
+  _ = grid.merge(ours, theirs) catch error { Console.print("{error}") }
+}
+STET
+
 # Users copy the examples, so each has to work from outside. This prints one of README's.
 readme_example() {
   awk -v wanted="$1" '/^```/ { fences++; next } fences == 2 * wanted - 1' "$package/README.md"
@@ -40,6 +83,8 @@ readme_example 1 | expect_lines '0 10 20' '3: 10 -> 20' '7: 0 -> 1' false
 readme_example 2 | expect_lines Ann
 readme_example 3 | expect_lines '1: 2.5'
 readme_example 4 | expect_lines 'the version belongs to another store'
+readme_example 5 | expect_lines 'the two versions conflict at index 1' '[11, 23, 33]'
+readme_example 6 | expect_lines '[1, 2, 0]' 1 '[1, 3, 4]' '[0, 3, 4]'
 
 for program in "$package"/demo/main.stet "$package"/bench/main.stet "$package"/bench/*/main.stet; do
   sed 's|^import versions|import acme/versions|' "$program" > src/main.stet
