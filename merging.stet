@@ -2,6 +2,7 @@
 // changed since the base.
 
 import ./change { Change }
+import ./report { are_differences }
 
 // An item that both sides changed, to unequal values.
 pub data Conflict<T: Owned + Copy> { index: Size, base: T, ours: T, theirs: T }
@@ -9,11 +10,33 @@ pub data Conflict<T: Owned + Copy> { index: Size, base: T, ours: T, theirs: T }
 // `edits` has the items that only their side changed. Both lists are in order of index.
 pub data Merge<T: Owned + Copy> { edits: List<(Int, T)>, conflicts: List<Conflict<T>> }
 
-// Each side's changes are in order of index.
-pub fn Merge.of<T: Owned + Copy + Equal>(ours: [Change<T>], theirs: [Change<T>]) -> Merge<T> {
+// Each side's changes are in order of index. `sides` is for claims.
+pub fn Merge.of<T: Owned + Copy + Equal>(
+  ours: [Change<T>],
+  theirs: [Change<T>],
+  sides: ProofOnly<Sides<T>>,
+) -> Merge<T> {
+  proved require are_differences(ours, sides.base, sides.ours)
+  proved require are_differences(theirs, sides.base, sides.theirs)
+  claim never panics
+  claim terminates
+  claim result.is_right_for(sides)
+
+  proof is_in_order(ours)
+  proof is_in_order(theirs)
   var edits = List<(Int, T)>(), conflicts = List<Conflict<T>>(), next = 0
-  for Change { index, before, after } in theirs {
-    while next < ours.size and ours[next].index < index { next += 1 }
+  for at, Change { index, before, after } in theirs {
+    spec end = theirs.get(at)?.index else sides.base.size
+
+    invariant 0 <= next <= ours.size and every passed in 0..next { ours[passed].index < end }
+    invariant sides.are_taken(edits) and sides.are_conflicts_below(end, conflicts)
+    invariant sides.are_covered_below(end, edits, conflicts)
+
+    while next < ours.size and ours[next].index < index {
+      invariant 0 <= next <= ours.size and every passed in 0..next { ours[passed].index < index }
+
+      next += 1
+    }
 
     if next == ours.size or ours[next].index != index {
       edits.push((index, after))
@@ -23,4 +46,104 @@ pub fn Merge.of<T: Owned + Copy + Equal>(ours: [Change<T>], theirs: [Change<T>])
   }
 
   Merge { edits, conflicts }
+}
+
+// The claims about merges are written in terms of these definitions, which are never compiled.
+
+// The items of a merge's three versions.
+pub data Sides<T: Owned + Copy> { base: List<T>, ours: List<T>, theirs: List<T> }
+
+// Whether a comparison has to list an item. It may also list a NaN, which is unequal to itself.
+spec fn has_changed<T: Owned + Copy + Equal>(before: T, after: T) -> Bool {
+  before != after and not identical(before, after)
+}
+
+spec fn Sides.has(self, index: Int) -> Bool {
+  0 <= index < @base.size and index < @ours.size and index < @theirs.size
+}
+
+pub spec fn Sides.must_conflict<T: Owned + Copy + Equal>(self, index: Int) -> Bool {
+  @may_conflict(index)
+    and has_changed(@base[index], @ours[index])
+    and has_changed(@base[index], @theirs[index])
+}
+
+// This is the same, unless the item is NaN both in the base and on a side.
+pub spec fn Sides.may_conflict<T: Owned + Copy + Equal>(self, index: Int) -> Bool {
+  @has(index)
+    and @base[index] != @ours[index]
+    and @base[index] != @theirs[index]
+    and @ours[index] != @theirs[index]
+}
+
+pub spec fn Sides.is_first_conflict<T: Owned + Copy + Equal>(self, index: Int) -> Bool {
+  @may_conflict(index) and every earlier in 0..index { not @must_conflict(earlier) }
+}
+
+pub spec fn Sides.conflict_at<T: Owned + Copy + Equal>(self, index: Size) -> Conflict<T>? {
+  if not @may_conflict(index) { return none }
+  Conflict { index, base: @base[index], ours: @ours[index], theirs: @theirs[index] }
+}
+
+// Whether a merge can give an item this value without asking. It can't if there's a conflict.
+pub spec fn Sides.merge_to<T: Owned + Copy + Equal>(self, index: Int, value: T) -> Bool {
+  if not @has(index) { return false }
+  (base, ours, theirs) = (@base[index], @ours[index], @theirs[index])
+  is_only_theirs = base != theirs and not has_changed(base, ours)
+  is_nothing_new = not has_changed(base, theirs) or (base != ours and ours == theirs)
+  (is_only_theirs and identical(value, theirs)) or (is_nothing_new and identical(value, ours))
+}
+
+// Whether these are exactly the conflicts, once each and in order.
+pub spec fn Sides.are_conflicts<T: Owned + Copy + Equal>(self, conflicts: [Conflict<T>]) -> Bool {
+  @are_conflicts_below(@base.size, conflicts) and every index in 0..@base.size {
+    if @must_conflict(index) {
+      any conflict in conflicts { conflict.index == index }
+    }
+  }
+}
+
+pub spec fn Merge.is_right_for<T: Owned + Copy + Equal>(self, sides: Sides<T>) -> Bool {
+  sides.are_taken(@edits)
+    and sides.are_conflicts(@conflicts)
+    and sides.are_covered_below(sides.base.size, @edits, @conflicts)
+}
+
+spec fn Sides.are_taken<T: Owned + Copy + Equal>(self, edits: [(Int, T)]) -> Bool {
+  every (index, value) in edits { @merge_to(index, value) }
+}
+
+spec fn Sides.are_conflicts_below<T: Owned + Copy + Equal>(
+  self,
+  end: Int,
+  conflicts: [Conflict<T>],
+) -> Bool {
+  (every conflict in conflicts {
+    conflict.index < end and identical(@conflict_at(conflict.index), conflict)
+  })
+    and every j in 0..conflicts.size {
+      every i in 0..j { conflicts[i].index < conflicts[j].index }
+    }
+}
+
+// Whether each item that can't keep our value is in one of the two lists.
+spec fn Sides.are_covered_below<T: Owned + Copy + Equal>(
+  self,
+  end: Int,
+  edits: [(Int, T)],
+  conflicts: [Conflict<T>],
+) -> Bool {
+  every index, item in @ours {
+    index >= end
+      or @merge_to(index, item)
+      or (any (edited, _) in edits { edited == index })
+      or any conflict in conflicts { conflict.index == index }
+  }
+}
+
+proof fn is_in_order<T: Owned + Copy>(changes: [Change<T>]) {
+  require every at in 1..changes.size { changes[at - 1].index < changes[at].index }
+  claim every j in 0..changes.size {
+    every i in 0..j { changes[i].index < changes[j].index }
+  }
 }

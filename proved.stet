@@ -28,6 +28,22 @@ fn use_every_call<T: Owned + Copy + Equal>(item: T) {
   fourth = grid.set(third, cell, grid.get(third, cell))
   if grid.compare(third, fourth).is_empty() { grid.release(third) }
   _ = view_all(edit grid, fourth)
+  if grid.conflicts(third, fourth).is_empty() { _ = grid.merge(third, fourth) }
+  _ = prefer_theirs(edit grid, third, fourth, none)
+}
+
+// `merge_with` can't claim to succeed or to end, as that depends on the function that it's given.
+fn prefer_theirs<T: Owned + Copy + Equal>(
+  edit grid: Table<T>,
+  ours: Version,
+  theirs: Version,
+  base: Version?,
+) -> Version {
+  claim never panics except [counts.overflow]
+  claim terminates
+  claim succeeds == ((old grid).store.first_refused(ours, theirs, base) is none)
+
+  grid.merge_with(ours, theirs, conflict => conflict.theirs, base)
 }
 
 // `view` can't claim to succeed, as the function that it's given may fail.

@@ -6,6 +6,7 @@ part proofs/tables
 
 import ./copies { Copies }
 import ./counts
+import ./merging { Sides }
 import ./versions { Conflict, ConflictAt, Store, Version, edited }
 
 pub data Cell { row: Int, column: Int }
@@ -286,6 +287,40 @@ pub fn Table.conflicts<T: Owned + Copy + Equal>(
   theirs: Version,
   base: Version? = none,
 ) -> List<CellConflict<T>> fails versions.Error {
+  spec sides = @store.sides(ours, theirs, base)
+
+  claim never panics
+  claim terminates
+  claim if @store.first_refused(ours, theirs, base) is some(refused) {
+    if @store.owns(refused) {
+      fails versions.Error.released
+    } else {
+      fails versions.Error.other_store
+    }
+  } else {
+    succeeds
+  }
+
+  claim if succeeds {
+    every conflict in result {
+      @has_cell(conflict.cell)
+        and identical(@conflict_at(sides, @position(conflict.cell)), conflict)
+    }
+  }
+
+  claim if succeeds {
+    every index in 0..@store.size {
+      if sides.must_conflict(index) {
+        any conflict in result { @position(conflict.cell) == index }
+      }
+    }
+  }
+
+  claim if succeeds {
+    every at in 1..result.size { @position(result[at - 1].cell) < @position(result[at].cell) }
+  }
+
+  proof cells_are_numbered(@rows, @columns)
   @store.conflicts(ours, theirs, base).map(conflict => by_cell(conflict, @columns))
 }
 
@@ -297,6 +332,38 @@ pub fn Table.merge<T: Owned + Copy + Equal>(
   theirs: Version,
   base: Version? = none,
 ) -> Version fails versions.Error | ConflictAtCell {
+  spec sides = (old @store).sides(ours, theirs, base)
+
+  claim never panics except [counts.overflow]
+  claim terminates
+  claim if (old @store).first_refused(ours, theirs, base) is some(refused) {
+    if @store.owns(refused) {
+      fails versions.Error.released
+    } else {
+      fails versions.Error.other_store
+    }
+  } else {
+    succeeds or fails ConflictAtCell { .. }
+  }
+
+  claim every cell: Cell {
+    if fails ConflictAtCell { cell } {
+      @has_cell(cell) and sides.is_first_conflict(@position(cell))
+    }
+  }
+
+  claim if succeeds {
+    @has(result)
+      and not (old self).has(result)
+      and @store.is_at_front(result)
+      and @store.version_count == old @store.version_count + 1
+  }
+
+  claim if succeeds {
+    every index, item in @store.contents(result) { sides.merge_to(index, item) }
+  }
+
+  proof cells_are_numbered(@rows, @columns)
   @store.merge(ours, theirs, base) catch ConflictAt(first) {
     fail ConflictAtCell { cell: cell_at(first.index, @columns) }
   }
@@ -311,6 +378,37 @@ pub fn Table.merge_with<T: Owned + Copy + Equal, E>(
   settle: fn(CellConflict<T>) -> T fails E,
   base: Version? = none,
 ) -> Version fails versions.Error | E {
+  spec sides = (old @store).sides(ours, theirs, base)
+
+  claim if (old @store).first_refused(ours, theirs, base) is some(refused) {
+    if @store.owns(refused) {
+      fails versions.Error.released
+    } else {
+      fails versions.Error.other_store
+    }
+  }
+
+  claim if succeeds {
+    @has(result)
+      and not (old self).has(result)
+      and @store.is_at_front(result)
+      and @store.version_count == old @store.version_count + 1
+  }
+
+  claim if succeeds {
+    every index, item in @store.contents(result) {
+      sides.merge_to(index, item) or sides.may_conflict(index)
+    }
+  }
+
+  // This one calls `settle`, so it only covers a function that has no effects.
+  claim if succeeds {
+    every index, item in @store.contents(result) {
+      sides.merge_to(index, item)
+        or (@conflict_at(sides, index) is some(conflict) and identical(item, settle(conflict)))
+    }
+  }
+
   columns = @columns
   @store.merge_with(ours, theirs, conflict => settle(by_cell(conflict, columns)), base)
 }
@@ -389,6 +487,22 @@ pub spec fn Table.position(self, cell: Cell) -> Int { cell.row * @columns + cell
 // What a version has in a cell, or none if there's no such cell.
 pub spec fn Table.item(self, version: Version, cell: Cell) -> T? {
   if @has_cell(cell) { @store.contents(version).get(@position(cell)) } else { none }
+}
+
+// The conflict that a merge may find in the cell at this position.
+spec fn Table.conflict_at<T: Owned + Copy + Equal>(
+  self,
+  sides: Sides<T>,
+  position: Int,
+) -> CellConflict<T>? {
+  if @columns == 0 or not 0 <= position < @store.size { return none }
+  Conflict { index, base, ours, theirs } = try sides.conflict_at(position)
+  CellConflict {
+    cell: Cell { row: index / @columns, column: index % @columns },
+    base,
+    ours,
+    theirs,
+  }
 }
 
 // The value of the last edit to a cell, if there is one.

@@ -433,8 +433,16 @@ pub fn Tree.path(self, start: Slot, end: Slot) -> List<Leg<T>> {
 // The latest version that two nodes were both made from, which may be one of them. If it's neither,
 // it joins two branches, so it's still here even if it has been released.
 pub fn Tree.fork(self, one: Slot, other: Slot) -> Version {
+  proved require @is_used(one) and @is_used(other)
+  claim never panics
+  claim terminates
+  claim @is_used(result.slot)
+
   var left = one, right = other
   while left != right {
+    invariant @is_used(left) and @is_used(right)
+    decreases @nodes[left].serial + @nodes[right].serial
+
     if @is_younger(left, right) { left = @step_up(left) } else { right = @step_up(right) }
   }
 

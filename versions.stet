@@ -11,7 +11,7 @@ import ./copies { Copies }
 import ./counts
 import ./difference { Difference }
 import ./draft { Draft }
-import ./merging { Merge }
+import ./merging { Merge, Sides }
 import ./report { are_differences, are_made_from }
 import ./tree { Tree }
 
@@ -430,6 +430,11 @@ inline fn Store.compare_kept<T: Owned + Copy + Equal, R: Owned>(
   edit changes: ProofOnly<List<Change<T>>>,
   make: fn(Size, T, T) -> R,
 ) -> List<R> {
+  proved require @keeps(before) and @keeps(after)
+  claim never panics
+  claim are_differences(changes, @contents(before), @contents(after))
+  claim are_made_from(result, changes, make)
+
   changes = proof_only([])
   if before == after { return [] }
   first: ProofOnly<Snapshot<T>> = proof_only(@snapshot(before))
@@ -462,6 +467,14 @@ pub fn Store.conflicts<T: Owned + Copy + Equal>(
   theirs: Version,
   base: Version? = none,
 ) -> List<Conflict<T>> fails Error {
+  claim never panics
+  claim terminates
+  claim if @first_refused(ours, theirs, base) is some(refused) {
+    if @owns(refused) { fails :released } else { fails :other_store }
+  } else {
+    succeeds and @sides(ours, theirs, base).are_conflicts(result)
+  }
+
   @plan_merge(ours, theirs, base).conflicts
 }
 
@@ -473,8 +486,34 @@ pub fn Store.merge<T: Owned + Copy + Equal>(
   theirs: Version,
   base: Version? = none,
 ) -> Version fails Error | ConflictAt {
+  spec sides = (old self).sides(ours, theirs, base)
+
+  claim never panics except [counts.overflow]
+  claim terminates
+  claim if (old self).first_refused(ours, theirs, base) is some(refused) {
+    if @owns(refused) { fails Error.released } else { fails Error.other_store }
+  } else {
+    succeeds or fails ConflictAt { .. }
+  }
+
+  claim every index: Size {
+    if fails ConflictAt { index } { sides.is_first_conflict(index) }
+  }
+
+  claim if succeeds {
+    @has(result)
+      and not (old self).has(result)
+      and @is_at_front(result)
+      and @version_count == old @version_count + 1
+  }
+
+  claim if succeeds {
+    every index, item in @contents(result) { sides.merge_to(index, item) }
+  }
+
   Merge { edits, conflicts } = @plan_merge(ours, theirs, base)
   if conflicts.first() is some(first) { fail ConflictAt { index: first.index } }
+  proof each_item_is_edited_or_kept(sides.ours, edits)
   @set_many(ours, edits)
 }
 
@@ -487,8 +526,50 @@ pub fn Store.merge_with<T: Owned + Copy + Equal, E>(
   settle: fn(Conflict<T>) -> T fails E,
   base: Version? = none,
 ) -> Version fails Error | E {
+  spec sides = (old self).sides(ours, theirs, base)
+
+  claim if (old self).first_refused(ours, theirs, base) is some(refused) {
+    if @owns(refused) { fails :released } else { fails :other_store }
+  }
+
+  claim if succeeds {
+    @has(result)
+      and not (old self).has(result)
+      and @is_at_front(result)
+      and @version_count == old @version_count + 1
+  }
+
+  claim if succeeds {
+    every index, item in @contents(result) {
+      sides.merge_to(index, item) or sides.may_conflict(index)
+    }
+  }
+
+  // This one calls `settle`, so it only covers a function that has no effects.
+  claim if succeeds {
+    every index, item in @contents(result) {
+      sides.merge_to(index, item)
+        or (sides.conflict_at(index) is some(conflict) and identical(item, settle(conflict)))
+    }
+  }
+
   var plan = @plan_merge(ours, theirs, base)
-  for conflict in plan.conflicts { plan.edits.push((conflict.index, settle(conflict))) }
+  spec taken = plan.edits
+  for at, conflict in plan.conflicts {
+    invariant plan.edits.size == taken.size + at
+    invariant every done in 0..taken.size { identical(plan.edits[done], taken[done]) }
+    invariant every done in 0..at {
+      plan.edits[taken.size + done].0 == plan.conflicts[done].index
+    }
+
+    invariant every done in 0..at {
+      identical(plan.edits[taken.size + done].1, settle(plan.conflicts[done]))
+    }
+
+    plan.edits.push((conflict.index, settle(conflict)))
+  }
+
+  proof each_item_is_edited_or_kept(sides.ours, plan.edits)
   @set_many(ours, plan.edits)
 }
 
@@ -559,15 +640,32 @@ fn Store.plan_merge<T: Owned + Copy + Equal>(
   theirs: Version,
   base: Version?,
 ) -> Merge<T> fails Error {
+  claim never panics
+  claim terminates
+  claim if @first_refused(ours, theirs, base) is some(refused) {
+    if @owns(refused) { fails :released } else { fails :other_store }
+  } else {
+    succeeds and result.is_right_for(@sides(ours, theirs, base))
+  }
+
   @check_held(ours)
   @check_held(theirs)
   if base is some(named) { @check_held(named) }
   start = base else @fork(ours, theirs)
-  Merge.of(@changes_since(start, ours), @changes_since(start, theirs))
+  Merge.of(
+    @changes_since(start, ours),
+    @changes_since(start, theirs),
+    proof_only(@sides(ours, theirs, base)),
+  )
 }
 
 // The latest version that two were both made from. It may have been released.
 fn Store.fork(self, ours: Version, theirs: Version) -> Version {
+  proved require @has(ours) and @has(theirs)
+  claim never panics
+  claim terminates
+  claim @keeps(result)
+
   if ours == theirs { ours } else { @tree.fork(@nearest_node(ours), @nearest_node(theirs)) }
 }
 
@@ -581,6 +679,11 @@ fn Store.changes_since<T: Owned + Copy + Equal>(
   base: Version,
   side: Version,
 ) -> List<Change<T>> {
+  proved require @keeps(base) and @has(side)
+  claim never panics
+  claim terminates
+  claim are_differences(result, @contents(base), @contents(side))
+
   var changes: ProofOnly<List<Change<T>>> = proof_only([])
   @compare_kept(base, side, edit changes, (index, before, after) => Change { index, before, after })
 }
@@ -759,6 +862,26 @@ pub spec fn Store.contents(self, version: Version) -> [T] { @snapshot(version).i
 spec fn Store.snapshot(self, version: Version) -> Snapshot<T> {
   if @front == version and @draft.is_open() { return @draft.snapshot }
   @tree.snapshots.get(version.slot) else Snapshot { items: [] }
+}
+
+// Whether a version is held, or still has a node.
+spec fn Store.keeps(self, version: Version) -> Bool { @has(version) or @tree.is_used(version.slot) }
+
+// The first of a merge's handles that isn't held.
+pub spec fn Store.first_refused(self, ours: Version, theirs: Version, base: Version?) -> Version? {
+  if not @has(ours) { return ours }
+  if not @has(theirs) { return theirs }
+  if base is some(named) and not @has(named) { named } else { none }
+}
+
+// The items that a merge starts from.
+internal spec fn Store.sides(self, ours: Version, theirs: Version, base: Version?) -> Sides<T> {
+  start = base else if @has(ours) and @has(theirs) { @fork(ours, theirs) } else { ours }
+  Sides {
+    base: @snapshot(start).items,
+    ours: @snapshot(ours).items,
+    theirs: @snapshot(theirs).items,
+  }
 }
 
 spec fn Store.reuses_slots_of(self, earlier: Store<T>) -> Bool {

@@ -42,3 +42,13 @@ spec fn maps_changes<T: Owned + Copy>(
       change.explains(changes.get(index), before[index], after[index])
     }
 }
+
+proof fn each_item_is_edited_or_kept<T: Owned + Copy>(items: [T], edits: [(Int, T)]) {
+  decreases edits.size
+  claim every index, item in edited(items, edits) {
+    (any (at, value) in edits { at == index and identical(item, value) })
+      or (identical(item, items[index]) and every (at, _) in edits { at != index })
+  }
+
+  if edits.size > 0 { each_item_is_edited_or_kept(items, edits[..edits.size - 1]) }
+}
