@@ -1,7 +1,7 @@
 // The family tree of a store's versions. It holds no items, only the difference between each
 // version and its parent.
 
-part proofs/tree
+part proofs/forks, proofs/tree
 
 import ./change { Direction, Snapshot }
 import ./comparison { Leg, connects }
@@ -34,6 +34,9 @@ type Node<T: Owned + Copy> {
   // The children's slots, combined by exclusive or. A child only has to be found when it's the only
   // one, and then this is its slot.
   child_mix: u64 = 0,
+  // The serials of this version and of all that it was made from, even those that have been
+  // collected. A build leaves this out.
+  lineage: ProofOnly<SpecSet<Int>>,
 }
 
 pub type Tree<T: Owned + Copy> {
@@ -80,6 +83,18 @@ pub type Tree<T: Owned + Copy> {
   claim every slot, node in @nodes {
     if node.parent is some(parent) { node.difference.leads(@items(parent), @items(slot)) }
   }
+  // However many versions are collected, the one where two others forked isn't.
+  claim keeps_forks(@nodes)
+  // A node keeps the lineage and the items that it was made with.
+  claim every pub method {
+    every slot, was in old @nodes {
+      if was.state is not :vacant and @is_used(slot) {
+        @nodes[slot].serial == was.serial
+          and identical(@nodes[slot].lineage, was.lineage)
+          and identical(@items(slot), (old self).items(slot))
+      }
+    }
+  }
 
 // A path that's being measured. Its ends close in, and `distance` is what they've covered.
 pub type Walk {
@@ -100,7 +115,14 @@ pub fn Tree.new(store_id: Int, snapshot: ProofOnly<Snapshot<T>>) -> Tree<T> {
   claim identical(result.snapshots, [snapshot])
   claim every version: Version { result.has(version) == (version == result.original()) }
 
-  root = Node<T> { state: :held, serial: 0, parent: none, difference: Difference.empty() }
+  root = Node<T> {
+    state: :held,
+    serial: 0,
+    parent: none,
+    difference: Difference.empty(),
+    lineage: proof_only(SpecSet<Int>().with_key(0)),
+  }
+
   Tree {
     store_id,
     nodes: [root],
@@ -182,6 +204,7 @@ pub fn Tree.add(
   claim @node_count() == (old self).node_count() + 1
   claim result == (old self).next_version() and @parent(result.slot) == parent
   claim identical(@items(result.slot), snapshot.items)
+  claim identical(@nodes[result.slot].lineage, (old @nodes)[parent].lineage.with_key(result.serial))
   claim every slot: Slot {
     if (old self).is_used(slot) { identical(@items(slot), (old self).items(slot)) }
   }
@@ -197,7 +220,8 @@ pub fn Tree.add(
 
   serial = @next_serial
   @next_serial = counts.plus(@next_serial, 1)
-  node = Node { state: :held, serial, parent, difference }
+  lineage: ProofOnly<SpecSet<Int>> = proof_only(@nodes[parent].lineage.with_key(serial))
+  node = Node { state: :held, serial, parent, difference, lineage }
   slot = @vacant.pop() else @nodes.size
   proof mix_of_few(@nodes, slot, none, @nodes.size)
   if slot == @nodes.size {
@@ -210,6 +234,7 @@ pub fn Tree.add(
 
   @nodes[parent].add_child(slot)
   proof mixes_follow_parent(old @nodes, @nodes, slot)
+  proof adding_keeps_forks(old self, @nodes, slot, parent)
   @handle(slot, serial)
 }
 
@@ -219,6 +244,7 @@ pub fn Tree.release(edit self, slot: Slot) {
   claim @held_count() == (old self).held_count() - 1
 
   @nodes[slot].state = :released
+  proof releasing_keeps_forks(old self, @nodes)
 }
 
 pub fn Tree.can_remove(self, slot: Slot) -> Bool {
@@ -290,6 +316,7 @@ pub fn Tree.remove(edit self, slot: Slot, item_count: Size) {
   @nodes[slot].state = :vacant
   @vacant.push(slot)
   proof mixes_follow_parent(adopted, @nodes, slot)
+  proof removing_keeps_forks(old self, @nodes, slot)
 }
 
 inline fn join<T: Owned + Copy>(
@@ -436,16 +463,22 @@ pub fn Tree.fork(self, one: Slot, other: Slot) -> Version {
   proved require @is_used(one) and @is_used(other)
   claim never panics
   claim terminates
-  claim @is_used(result.slot)
+  claim @is_used(result.slot) and @fork_slot(one, other) == result.slot
 
+  proof unfold keeps_forks(@nodes)
   var left = one, right = other
   while left != right {
     invariant @is_used(left) and @is_used(right)
+    invariant every serial: Int {
+      @are_made_from(left, right, serial) == @are_made_from(one, other, serial)
+    }
+
     decreases @nodes[left].serial + @nodes[right].serial
 
     if @is_younger(left, right) { left = @step_up(left) } else { right = @step_up(right) }
   }
 
+  proof fork_is_unique(self, left, one, other)
   @handle(left, @nodes[left].serial)
 }
 
@@ -553,6 +586,26 @@ spec fn count_children<T: Owned + Copy>(nodes: [Node<T>], slot: Int) -> Int {
 
 pub spec fn Tree.has_issued(self, version: Version) -> Bool {
   @owns(version) and version.serial < @next_serial
+}
+
+// The slot of the latest version that two nodes were both made from, going by their lineages.
+pub spec fn Tree.fork_slot(self, one: Int, other: Int) -> Int? {
+  opaque
+
+  @nodes.find_where(node => node.state is not :vacant and @is_fork(node.serial, one, other))
+}
+
+spec fn Tree.is_fork(self, serial: Int, one: Int, other: Int) -> Bool {
+  @are_made_from(one, other, serial) and every shared: Int {
+    if @are_made_from(one, other, shared) { shared <= serial }
+  }
+}
+
+spec fn Tree.are_made_from(self, one: Int, other: Int, serial: Int) -> Bool {
+  @is_used(one)
+    and @is_used(other)
+    and @nodes[one].lineage.has(serial)
+    and @nodes[other].lineage.has(serial)
 }
 
 // Whether `path` goes from parent to parent, starting at `bottom` and stopping just short of `top`.

@@ -664,7 +664,7 @@ fn Store.fork(self, ours: Version, theirs: Version) -> Version {
   proved require @has(ours) and @has(theirs)
   claim never panics
   claim terminates
-  claim @keeps(result)
+  claim @keeps(result) and identical(@snapshot(result), @fork_snapshot(ours, theirs))
 
   if ours == theirs { ours } else { @tree.fork(@nearest_node(ours), @nearest_node(theirs)) }
 }
@@ -790,6 +790,7 @@ fn Store.release_node(edit self, version: Version) fails Error {
 
   @check_held(version)
   @settle_draft()
+  spec settled = self
   parent = @tree.parent(version.slot)
   @tree.release(version.slot)
   @version_count -= 1
@@ -799,7 +800,15 @@ fn Store.release_node(edit self, version: Version) fails Error {
   // up is affected.
   if parent is some(slot) { collect(edit @tree, edit @copies, slot) }
   prove @copies.agree_with(@tree) and @copies.front_slot() < @tree.slot_count()
+
+  // The proof takes minutes without these steps.
+  prove every other: Version {
+    @tree.has(other) == (settled.has(other) and other != version)
+  }
+
   @front = @tree.held_version(@copies.front_slot())
+  prove every other: Version { @has(other) == @tree.has(other) }
+  prove @drops(version, settled)
 }
 
 inline fn collect<T: Owned + Copy>(edit family: Tree<T>, edit real: Copies<T>, slot: tree.Slot) {
@@ -876,12 +885,18 @@ pub spec fn Store.first_refused(self, ours: Version, theirs: Version, base: Vers
 
 // The items that a merge starts from.
 internal spec fn Store.sides(self, ours: Version, theirs: Version, base: Version?) -> Sides<T> {
-  start = base else if @has(ours) and @has(theirs) { @fork(ours, theirs) } else { ours }
-  Sides {
-    base: @snapshot(start).items,
-    ours: @snapshot(ours).items,
-    theirs: @snapshot(theirs).items,
-  }
+  start = if base is some(named) { @snapshot(named) } else { @fork_snapshot(ours, theirs) }
+  Sides { base: start.items, ours: @snapshot(ours).items, theirs: @snapshot(theirs).items }
+}
+
+spec fn Store.fork_snapshot(self, ours: Version, theirs: Version) -> Snapshot<T> {
+  if ours == theirs { return @snapshot(ours) }
+
+  // Nothing is made from a draft, so it forks from another version where its base does.
+  one = if @front == ours { @draft.base else ours } else { ours }
+  other = if @front == theirs { @draft.base else theirs } else { theirs }
+  slot = @tree.fork_slot(one.slot, other.slot) else return Snapshot { items: [] }
+  @tree.snapshots.get(slot) else Snapshot { items: [] }
 }
 
 spec fn Store.reuses_slots_of(self, earlier: Store<T>) -> Bool {
