@@ -87,6 +87,8 @@ pub spec fn Sides.conflict_at<T: Owned + Copy + Equal>(self, index: Size) -> Con
 
 // Whether a merge can give an item this value without asking. It can't if there's a conflict.
 pub spec fn Sides.merge_to<T: Owned + Copy + Equal>(self, index: Int, value: T) -> Bool {
+  opaque
+
   if not @has(index) { return false }
   (base, ours, theirs) = (@base[index], @ours[index], @theirs[index])
   is_only_theirs = base != theirs and not has_changed(base, ours)
@@ -104,9 +106,18 @@ pub spec fn Sides.are_conflicts<T: Owned + Copy + Equal>(self, conflicts: [Confl
 }
 
 pub spec fn Merge.is_right_for<T: Owned + Copy + Equal>(self, sides: Sides<T>) -> Bool {
-  sides.are_taken(@edits)
+  sides.ours.size == sides.base.size
+    and sides.are_taken(@edits)
     and sides.are_conflicts(@conflicts)
     and sides.are_covered_below(sides.base.size, @edits, @conflicts)
+}
+
+// Whether these are the merge's own edits, and then one for each of its first `count` conflicts.
+pub spec fn Merge.is_settled_below(self, count: Int, edits: [(Int, T)]) -> Bool {
+  0 <= count <= @conflicts.size
+    and edits.size == @edits.size + count
+    and (every at in 0..@edits.size { identical(edits[at], @edits[at]) })
+    and every at in 0..count { edits[@edits.size + at].0 == @conflicts[at].index }
 }
 
 spec fn Sides.are_taken<T: Owned + Copy + Equal>(self, edits: [(Int, T)]) -> Bool {

@@ -271,8 +271,7 @@ pub fn Table.compare<T: Owned + Copy + Equal>(
 
   proof cells_are_numbered(@rows, @columns)
 
-  // With no columns there's nothing to list, so any width will do.
-  width: Width = max(@columns, 1)
+  width = @width()
   var changes: ProofOnly<List<versions.Change<T>>> = proof_only([])
   @store.compare_as(before, after, edit changes, (index, from, to) => {
     CellChange { cell: cell_at(index, width), before: from, after: to }
@@ -321,7 +320,7 @@ pub fn Table.conflicts<T: Owned + Copy + Equal>(
   }
 
   proof cells_are_numbered(@rows, @columns)
-  @store.conflicts(ours, theirs, base).map(conflict => by_cell(conflict, @columns))
+  @store.conflicts(ours, theirs, base).map(conflict => by_cell(conflict, @width()))
 }
 
 // Returns a new version that's made from `ours`, and has each cell that only `theirs` has changed
@@ -409,8 +408,8 @@ pub fn Table.merge_with<T: Owned + Copy + Equal, E>(
     }
   }
 
-  columns = @columns
-  @store.merge_with(ours, theirs, conflict => settle(by_cell(conflict, columns)), base)
+  width = @width()
+  @store.merge_with(ours, theirs, conflict => settle(by_cell(conflict, width)), base)
 }
 
 pub fn Table.release(edit self, version: Version) fails versions.Error {
@@ -439,6 +438,9 @@ pub fn Table.set_budget(edit self, budget: Size) {
 
   @store.set_budget(budget)
 }
+
+// With no columns there's no index to turn into a cell, so any width will do.
+fn Table.width(self) -> Width { max(@columns, 1) }
 
 // The store's own range check would let a column past the end reach into the next row.
 fn Table.index_of(self, cell: Cell) -> Int fails NoSuchCell {
@@ -470,7 +472,7 @@ fn cell_at(index: Int, columns: Size) -> Cell {
   Cell { row: index / columns, column: index % columns }
 }
 
-fn by_cell<T: Owned + Copy>(conflict: Conflict<T>, columns: Size) -> CellConflict<T> {
+fn by_cell<T: Owned + Copy>(conflict: Conflict<T>, columns: Width) -> CellConflict<T> {
   Conflict { index, base, ours, theirs } = conflict
   CellConflict { cell: cell_at(index, columns), base, ours, theirs }
 }

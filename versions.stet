@@ -511,10 +511,10 @@ pub fn Store.merge<T: Owned + Copy + Equal>(
     every index, item in @contents(result) { sides.merge_to(index, item) }
   }
 
-  Merge { edits, conflicts } = @plan_merge(ours, theirs, base)
-  if conflicts.first() is some(first) { fail ConflictAt { index: first.index } }
-  proof each_item_is_edited_or_kept(sides.ours, edits)
-  @set_many(ours, edits)
+  plan = @plan_merge(ours, theirs, base)
+  if plan.conflicts.first() is some(first) { fail ConflictAt { index: first.index } }
+  proof each_item_is_merged_or_settled(sides, plan, plan.edits)
+  @set_many(ours, plan.edits)
 }
 
 // Like `merge`, but gives each conflict to `settle` in order, and uses the value that it returns.
@@ -554,22 +554,17 @@ pub fn Store.merge_with<T: Owned + Copy + Equal, E>(
   }
 
   var plan = @plan_merge(ours, theirs, base)
-  spec taken = plan.edits
+  spec unsettled = plan
   for at, conflict in plan.conflicts {
-    invariant plan.edits.size == taken.size + at
-    invariant every done in 0..taken.size { identical(plan.edits[done], taken[done]) }
+    invariant unsettled.is_settled_below(at, plan.edits)
     invariant every done in 0..at {
-      plan.edits[taken.size + done].0 == plan.conflicts[done].index
-    }
-
-    invariant every done in 0..at {
-      identical(plan.edits[taken.size + done].1, settle(plan.conflicts[done]))
+      identical(plan.edits[unsettled.edits.size + done].1, settle(plan.conflicts[done]))
     }
 
     plan.edits.push((conflict.index, settle(conflict)))
   }
 
-  proof each_item_is_edited_or_kept(sides.ours, plan.edits)
+  proof each_item_is_merged_or_settled(sides, unsettled, plan.edits)
   @set_many(ours, plan.edits)
 }
 

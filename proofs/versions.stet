@@ -43,6 +43,33 @@ spec fn maps_changes<T: Owned + Copy>(
     }
 }
 
+proof fn each_item_is_merged_or_settled<T: Owned + Copy + Equal>(
+  sides: Sides<T>,
+  plan: Merge<T>,
+  edits: [(Int, T)],
+) {
+  require plan.is_right_for(sides), plan.is_settled_below(plan.conflicts.size, edits)
+  claim every index, item in edited(sides.ours, edits) {
+    sides.merge_to(index, item) or any at, conflict in plan.conflicts {
+      identical(sides.conflict_at(index), conflict)
+        and identical(item, edits[plan.edits.size + at].1)
+    }
+  }
+
+  each_item_is_edited_or_kept(sides.ours, edits)
+  prove every index, item in sides.ours {
+    sides.merge_to(index, item) or any (at, _) in edits { at == index }
+  }
+
+  prove every at, (index, value) in edits {
+    if at < plan.edits.size {
+      sides.merge_to(index, value)
+    } else {
+      index == plan.conflicts[at - plan.edits.size].index
+    }
+  }
+}
+
 proof fn each_item_is_edited_or_kept<T: Owned + Copy>(items: [T], edits: [(Int, T)]) {
   decreases edits.size
   claim every index, item in edited(items, edits) {
