@@ -216,6 +216,15 @@ you asked for, and not by any code that reads.
   version has its base's with just your edits, where the last edit to an item wins.
 - **A comparison lists exactly the items that differ,** with both values, once each and in order. An
   item that's NaN in both versions may or may not be listed.
+- **A merge never loses or invents a change.** Each item of its result follows the rule under Merging,
+  or is a conflict. `conflicts` lists exactly those, in order, and `merge` fails at the first, and
+  otherwise succeeds. `merge_with` gives each the value that your function returns, which is proved for
+  a function that has no effects. An item that's NaN both in the base and on a side may or may not count
+  as changed there.
+- **The base is the latest version that both sides were made from,** unless you name one, whatever
+  you've released. That goes by a record of each version's ancestors, which only the proofs keep, and
+  which no call alters. That a new version is recorded under the right parent is only tested.
+- **A merge adds just one version,** with a new handle.
 - **A table does the same, cell by cell.** No two cells share an item, and a cell that's outside the
   table is refused, wherever it comes in a list of edits.
 - **A released handle is rejected for good,** even after its slot has been reused. A handle stays
@@ -233,12 +242,12 @@ you asked for, and not by any code that reads.
   that you've held at one time, and no real copy once the last is released.
 - **Reading the front never looks for a copy to move.** A `get` of it changes nothing at all. Nor
   does a `view`, unless it has a new version's edits to write, and those are at most 16.
-- **`get`, `view`, `set` and `set_many` leave their version at the front.** It stays there if you
-  release another version, or change the budget.
+- **`get`, `view`, `set`, `set_many` and the merges leave their version at the front.** It stays there
+  if you release another version, or change the budget.
 - **Every call ends, and none panics,** unless a 64-bit count such as `distance_moved` overflows,
-  memory runs out, or `Table.new` is asked for more than 2^48 cells. The function that you give `view`
-  or `Table.new` could panic or hang, so for those this is proved with a harmless one, and for a table
-  only on Ints.
+  memory runs out, or `Table.new` is asked for more than 2^48 cells. The function that you give `view`,
+  `merge_with` or `Table.new` could panic or hang, so for those this is proved with a harmless one, and
+  for `Table.new` and a table's `view` only on Ints.
 
 The proofs stop short of time and bytes, so these are only tested:
 
@@ -251,6 +260,9 @@ The proofs stop short of time and bytes, so these are only tested:
 | Which copy makes way, and which stay | tests/making_way.tests |
 | That a distant copy doesn't slow down a read near another | test/nearest_copy.stet |
 | The exact figures that a store reports, beyond the limits above | tests/same_answers.tests compares each with a plain store's |
+| That a merge's time doesn't depend on the number of items | test/merge_cost.stet |
+| Which NaNs a merge counts as changed, that its result is made from ours, and that your function gets each conflict once and in order | tests/same_answers.tests compares merges with a plain store's, which forgets no version |
+| That a merge passes on your function's error | tests/merge.tests and tables.tests |
 | Which index or cell a failed `set_many` names | versions.tests and tables.tests |
 | That the examples work from another project | test/importer.sh |
 | Other types of item | tests/model.tests compares a store of bytes with a whole list for each version |

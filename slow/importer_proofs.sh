@@ -21,6 +21,13 @@ fn use_a_table<T: Owned + Copy + Equal>(item: T) {
   var grid = Table<T>.new(2, 2, _ => item)
   first = grid.set_many(grid.original(), [(cell, item)])
   second = grid.set(first, cell, grid.get(first, cell))
+  if grid.conflicts(first, second).is_empty() { _ = grid.merge(first, second) }
+  var settled = List<Cell>()
+  _ = grid.merge_with(first, second, conflict => {
+    settled.push(conflict.cell)
+    conflict.theirs
+  })
+
   if grid.compare(first, second).is_empty() { grid.release(first) }
   Console.print("{grid.view(second, cells => cells.size)}")
 }
