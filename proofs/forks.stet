@@ -64,7 +64,6 @@ proof fn adding_keeps_forks<T: Owned + Copy>(
   claim keeps_forks(after)
 
   unfold keeps_forks(before)
-  unfold keeps_forks(after)
 }
 
 proof fn releasing_keeps_forks<T: Owned + Copy>(tree: Tree<T>, after: [Node<T>]) {
@@ -76,9 +75,6 @@ proof fn releasing_keeps_forks<T: Owned + Copy>(tree: Tree<T>, after: [Node<T>])
   }
 
   claim keeps_forks(after)
-
-  unfold keeps_forks(before)
-  unfold keeps_forks(after)
 }
 
 proof fn removing_keeps_forks<T: Owned + Copy>(tree: Tree<T>, after: [Node<T>], removed: Slot) {
@@ -113,7 +109,7 @@ proof fn removing_keeps_forks<T: Owned + Copy>(tree: Tree<T>, after: [Node<T>], 
   unfold keeps_forks(after)
 }
 
-// A node that's no younger than another's only child isn't below that other, so it meets it above.
+// A node that's no younger than the heir can't be below the removed node, so the two meet above it.
 proof fn meets_above_removed<T: Owned + Copy>(
   tree: Tree<T>,
   removed: Slot,
@@ -132,6 +128,8 @@ proof fn meets_above_removed<T: Owned + Copy>(
   claim meets_above(nodes, nodes[removed], nodes[other])
 
   unfold keeps_forks(nodes)
+
+  // The heir is the only child, so the walk up from `other` never comes to the removed node.
   family_of_a_removable_node(tree, removed)
   if nodes[other].parent is some(parent) { meets_above_removed(tree, removed, heir, parent) }
 }
@@ -144,6 +142,4 @@ proof fn fork_is_unique<T: Owned + Copy>(tree: Tree<T>, slot: Slot, one: Slot, o
   prove every at, node in tree.nodes {
     at == slot or node.state is :vacant or node.serial != tree.nodes[slot].serial
   }
-
-  unfold tree.fork_slot(one, other)
 }

@@ -57,17 +57,6 @@ proof fn each_item_is_merged_or_settled<T: Owned + Copy + Equal>(
   }
 
   each_item_is_edited_or_kept(sides.ours, edits)
-  prove every index, item in sides.ours {
-    sides.merge_to(index, item) or any (at, _) in edits { at == index }
-  }
-
-  prove every at, (index, value) in edits {
-    if at < plan.edits.size {
-      sides.merge_to(index, value)
-    } else {
-      index == plan.conflicts[at - plan.edits.size].index
-    }
-  }
 }
 
 proof fn each_item_is_edited_or_kept<T: Owned + Copy>(items: [T], edits: [(Int, T)]) {
