@@ -32,20 +32,17 @@ fn main() {
 STET
 
 # Reading, setting and releasing work on items that have no `==`, and never fail with a conflict.
-expect_lines '6 6 released' <<'STET'
+expect_lines 'true released' <<'STET'
 import acme/versions { Store }
 import acme/versions/tables { Cell, Table }
-
-type Rule { apply: fn(Int) -> Int }
-
-fn double(n: Int) -> Int { 2 * n }
+import random { Rng }
 
 fn main() {
-  (rule, cell) = (Rule { apply: double }, Cell { row: 0, column: 0 })
-  var store = Store<Rule>.new([rule]), grid = Table<Rule>.new(1, 1, _ => rule)
-  next = store.set_many(store.original(), [(0, rule)])
-  plan = grid.set(grid.original(), cell, rule)
-  (first, second) = (store.get(next, 0), grid.get(plan, cell))
+  (rng, cell) = (random.new(1), Cell { row: 0, column: 0 })
+  var store = Store<Rng>.new([rng]), grid = Table<Rng>.new(1, 1, _ => rng)
+  next = store.set_many(store.original(), [(0, random.new(2))])
+  plan = grid.set(grid.original(), cell, random.new(2))
+  var first = store.get(next, 0), second = grid.get(plan, cell)
   store.release(next)
   store.release(next) catch error {
     reason = match error {
@@ -53,7 +50,7 @@ fn main() {
       :out_of_range(_) | :other_store => "refused"
     }
 
-    Console.print("{first.apply(3)} {second.apply(3)} {reason}")
+    Console.print("{first.float() == second.float()} {reason}")
   }
 }
 STET
