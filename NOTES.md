@@ -1,9 +1,7 @@
 # Notes
 
 ## Open questions
-- Has a side of a merge changed a NaN that it set to something else and back, or to NaN again? A
-  comparison lists it, but an item that was changed back hasn't changed. For now the comparison
-  decides, so it's a conflict if the other side changed that item too, and nothing is lost silently.
+None.
 
 ## Rules that must always hold
 1. My handle always reads the same contents, whatever I do to other versions, and whichever copy
@@ -23,6 +21,11 @@
     Unless I name a base, it's the latest version that both sides were made from, released or not.
 11. After a merge every handle reads as before, and a released base stays released. A merge that
     fails, even in my function, changes nothing, including the front and the store's figures.
+12. When I start afresh, the new original reads exactly as the version that I named did, and every
+    earlier handle is released for good, the old original's too.
+13. After I start afresh, a store's memory doesn't depend on how many versions it once held. It gives
+    the results and figures of a new store with those items, its id and its current budget.
+14. A program that never starts afresh doesn't pay for it, in its answers or its speed.
 
 ## Other rules
 - A table is rows and columns of one type of cell. All of a store's versions have the same size.
@@ -38,7 +41,8 @@
 - The original can be released like any other version. Releasing the last version drops the items,
   and the store can't be used again.
 - A released version is kept, unreadable, for as long as it joins two branches. So a store keeps fewer
-  than two versions for each one that's held. Slots are reused, but their list never shrinks.
+  than two versions for each one that's held. Slots are reused, but their list only shrinks when
+  the store starts afresh.
 - Releasing the frontmost version may move the front to a neighbor.
 - `usage()` counts the front's moves to and from a new version, whether or not they were made.
   It counts each copy that's left behind as one made, even if that was an old one moved into place.
@@ -55,3 +59,9 @@
 - A merge's result counts as made from ours alone. It sets just the items that it takes from theirs
   and the conflicts, even one that's settled with our value.
 - A merge's error for a conflict is a type of its own, so other calls' errors have no new case.
+- Whether a side of a merge has changed a NaN is for the comparison to decide, as the owner has
+  settled. So one that was set to NaN again, or to something else and back, has changed, and is a
+  conflict if the other side changed that item too.
+- Starting afresh always gives a new handle, even from the original of a store with no other version.
+  So the store's handles aren't equal to those of a new store with the same id, or old ones would be.
+- Starting afresh never copies the whole array, even where a read would have left a copy behind.
