@@ -68,6 +68,17 @@ pub inline fn Copies.bring_to_front(edit self, tree: Tree<T>, slot: Slot) {
   if not @is_at_front(slot) { @switch_to(tree, slot) }
 }
 
+// Drops all but the items of the version in `slot`, and starts again with those at `root`, which is
+// in a new tree.
+pub fn Copies.start_afresh(edit self, tree: Tree<T>, slot: Slot, root: Slot) {
+  proved require @agree_with(tree) and tree.is_used(slot)
+
+  // With the jumps forgotten, this move leaves no copy behind, which would only be dropped.
+  @jumps = Jumps {}
+  @bring_to_front(tree, slot)
+  self = Copies.new(root, replace(edit @front.items, []), @budget)
+}
+
 // Moves the front to a version that was just made from it. However far that is, it isn't a jump,
 // since another copy wouldn't have saved any work.
 pub fn Copies.advance_front(edit self, tree: Tree<T>, slot: Slot) {

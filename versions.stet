@@ -88,16 +88,22 @@ pub unique type Store<T: Owned + Copy> {
       }
     }
   }
-  // A version is held until it's released.
-  claim every pub method except [release] {
+  // A version is held until it's released, by itself or with all the others.
+  claim every pub method except [release, start_afresh] {
     every version: Version {
       if (old self).has(version) { @has(version) }
     }
   }
-  // Only a set or a merge makes a version, so none is held that the caller can't release.
-  claim every pub method except [set, set_many, set_each, merge, merge_with, release] {
-    @version_count == old @version_count
-  }
+  // Only a set or a merge adds to the versions, so none is held that the caller can't release.
+  claim every pub method except [
+    set,
+    set_many,
+    set_each,
+    merge,
+    merge_with,
+    release,
+    start_afresh,
+  ] { @version_count == old @version_count }
   // A call that fails changes nothing. A view may also pass on a failure of its caller's.
   claim every pub method except [view] {
     if fails { identical(self, old self) }
@@ -131,7 +137,8 @@ pub fn Store.new(take items: List<T>, budget: Size = 1, id: Int = 0) -> Store<T>
   Store { tree: family, copies: Copies.new(front.slot, items, budget), front, size }
 }
 
-// The version that the store began with. It can be released like any other.
+// The version that the store began with, or last started afresh with. It can be released like any
+// other.
 pub fn Store.original(self) -> Version { @tree.original() }
 
 // Whether a handle can be used, which it can if it's this store's and hasn't been released.
@@ -585,6 +592,23 @@ pub fn Store.release(edit self, version: Version) fails Error {
   claim @keeps_front_of(old self) or (old self).is_at_front(version)
 
   if @front == version and @draft.is_open() { @discard_draft() } else { @release_node(version) }
+}
+
+// Releases every version, including this one, and returns the new `original()`, which has its
+// items. The store is then like a new one with those items, the same id and its current budget.
+pub fn Store.start_afresh(edit self, version: Version) -> Version fails Error {
+  @check_held(version)
+
+  // A draft's serial isn't used up until it has a node.
+  @settle_draft()
+  family = @tree.successor(version.slot)
+  original = family.original()
+  @copies.start_afresh(@tree, version.slot, original.slot)
+  @tree = family
+  @front = original
+  @draft = Draft.new()
+  @version_count = 1
+  original
 }
 
 // Changes how many extra copies the store may hold, and drops any that no longer fit.
