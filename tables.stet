@@ -47,7 +47,7 @@ pub type Table<T: Owned + Copy> {
     }
   }
   // A version is held until it's released, and never comes back to life.
-  claim every pub method except [release] {
+  claim every pub method except [release, start_afresh] {
     every version: Version {
       if (old self).has(version) { @has(version) }
     }
@@ -57,8 +57,8 @@ pub type Table<T: Owned + Copy> {
       if (old @store).was_released(version) { @store.was_released(version) }
     }
   }
-  // Only a set or a merge makes a version, and only the caller changes the budget.
-  claim every pub method except [set, set_many, merge, merge_with, release] {
+  // Only a set or a merge adds to the versions, and only the caller changes the budget.
+  claim every pub method except [set, set_many, merge, merge_with, release, start_afresh] {
     @store.version_count == old @store.version_count
   }
   claim every pub method except [set_budget] { @store.budget() == (old @store).budget() }
@@ -429,6 +429,12 @@ pub fn Table.release(edit self, version: Version) fails versions.Error {
   claim @store.keeps_front_of(old @store) or (old @store).is_at_front(version)
 
   @store.release(version)
+}
+
+// Releases every version, including this one, and returns the new `original()`, which has its
+// cells. The table is then like a new one with those cells, the same id and its current budget.
+pub fn Table.start_afresh(edit self, version: Version) -> Version fails versions.Error {
+  @store.start_afresh(version)
 }
 
 pub fn Table.set_budget(edit self, budget: Size) {

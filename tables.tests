@@ -125,3 +125,18 @@ test "a table's budget is its store's" {
   grid.set_budget(0)
   expect grid.store.usage().budget == 0
 }
+
+test "a table that starts afresh keeps its rows and columns" {
+  var rota = Table<Text>.new(2, 3, _ => "off")
+  a = rota.set(rota.original(), Cell { row: 1, column: 2 }, "late")
+  b = rota.set(a, Cell { row: 0, column: 0 }, "early")
+  fresh = rota.start_afresh(a)
+  expect rota.rows == 2 and rota.columns == 3 and rota.original() == fresh
+  expect rota.view(fresh, cells => copy cells) == ["off", "off", "off", "off", "off", "late"]
+  outside = Cell { row: 2, column: 0 }
+  expect rota.get(fresh, outside) fails NoSuchCell { cell: outside }
+
+  for version in [a, b] { expect rota.start_afresh(version) fails :released }
+  expect rota.start_afresh(Table<Int>.new(2, 3, _ => 0, id: 1).original()) fails :other_store
+  expect rota.has(fresh) and rota.store.version_count == 1
+}
