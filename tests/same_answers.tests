@@ -131,13 +131,28 @@ fn Pair.release(edit self, plan: Plan) {
   @check(plan)
 }
 
+// The plain store has no such call, and is replaced by one that really is new.
+fn Pair.start_afresh(edit self, plan: Plan) {
+  fresh = @store.start_afresh(plan.version)
+  @plain = PlainStore.new(copy @plain.items(plan.number), @plain.usage().budget)
+  expect @store.original() == fresh and @store.version_count == 1
+  @check(@original())
+}
+
 // Picks a position in a list, which is often the last.
 fn Pair.pick(edit self, held: [Plan]) -> Int {
   if @rng.below(2) == 0 { held.size - 1 } else { @rng.below(held.size) }
 }
 
-// Makes calls of every kind, mostly on the latest version, with edits of every size.
 fn Pair.wander(edit self, steps: Int) {
+  held = @search(steps)
+  for plan in held { @read_all(plan) }
+  for plan in held { @release(plan) }
+}
+
+// Makes calls of every kind, mostly on the latest version, with edits of every size. Returns the
+// versions that are still held.
+fn Pair.search(edit self, steps: Int) -> List<Plan> {
   var held: List<Plan> = [@original()]
   for _ in 0..steps {
     at = @pick(held)
@@ -166,8 +181,7 @@ fn Pair.wander(edit self, steps: Int) {
     @check(held[@rng.below(held.size)])
   }
 
-  for plan in held { @read_all(plan) }
-  for plan in held { @release(plan) }
+  held
 }
 
 test "any calls give the plain store's answers" (seed: Int) {
@@ -190,6 +204,33 @@ test "so do calls on texts, on floats that include NaN, and on a larger array" {
 test "merges of a few floats that are often NaN give the plain store's answers" (seed: Int) {
   var pair = Pair<F64>.new(30, [0.0 / 0.0, 0.0, 1.0], seed.floor_mod(3), seed)
   pair.wander(150)
+}
+
+// Runs several searches, each from a version of the one before.
+fn Pair.search_in_turn(edit self) {
+  var stale = List<Plan>()
+  for _ in 0..3 {
+    held = @search([0, 3, 60][@rng.below(3)])
+    expect stale.all(plan => not @store.has(plan.version))
+    @start_afresh(held[@pick(held)])
+    stale.append(held)
+    expect stale.all(plan => not @store.has(plan.version))
+  }
+
+  @wander(40)
+}
+
+test "after starting afresh, any calls give a new plain store's answers" (seed: Int) {
+  var pair = Pair<Int>.new([1, 7, 40, 130][seed.floor_mod(4)], [0, 1, 2], 2, seed)
+  pair.search_in_turn()
+}
+
+test "texts, and floats that include NaN, start afresh as a new plain store too" {
+  seed = each(1..=8)
+  var texts = Pair<Text>.new(40, ["", "a", "long enough to need memory of its own"], 1, seed)
+  texts.search_in_turn()
+  var floats = Pair<F64>.new(40, [0.0, 1.0, 0.0 / 0.0], 1, seed)
+  floats.search_in_turn()
 }
 
 // These sizes take the two branches' differences through each of their forms.
