@@ -118,3 +118,58 @@ test "no read of the front asks for more memory as the store grows" (seed: Int) 
     }
   }
 }
+
+// Each store holds 40 large items at one time, so keeping even five of them would pass the limit.
+test "starting afresh frees the large items of old versions, wherever the front was" {
+  front = each(0, 20, 40)
+  kept = tasks.isolated(tight, () => {
+    var stores = List<Store<Text>>()
+    for _ in 0..40 {
+      var store = Store<Text>.new(List.filled(40, "small"))
+      var chain: List<Version> = [store.original()]
+      for index in 0..40 {
+        chain.push(store.set(chain[index], index, "x".repeat(large)))
+      }
+
+      _ = store.get(chain[front], 0)
+      _ = store.start_afresh(chain[0])
+      stores.push(store)
+    }
+
+    stores.sum(store => store.version_count)
+  })
+
+  expect kept == 40
+}
+
+// Makes a store of `large` bytes, and jumps to and fro between its original and a distant version.
+fn store_after_jumps(jumps: Int) -> Store<Int> {
+  var store = Store.new(List.filled(large / 8, 0))
+  far = store.set_many(store.original(), List.filled_by(store.size, index => (index, 1)))
+  for jump in 0..jumps { _ = store.get([store.original(), far][jump % 2], 0) }
+  store
+}
+
+// There's room for 30 stores' items, but not for as many extra copies, or for their old slots.
+test "starting afresh frees the slots and the extra copies" {
+  kept = tasks.isolated(tasks.Limits { memory: 55 * large }, () => {
+    var stores = List<Store<Int>>()
+    for _ in 0..30 {
+      var store = store_after_jumps(4), plan = store.original()
+      for n in 0..2000 { plan = store.set(plan, n, n) }
+      expect store.usage().real_copies == 2
+      _ = store.start_afresh(plan)
+      stores.push(store)
+    }
+
+    stores.sum(store => store.version_count)
+  })
+
+  expect kept == 30
+}
+
+test "starting afresh doesn't copy the items, even where a read would" {
+  var reader = store_after_jumps(2), store = store_after_jumps(2)
+  expect sim.bytes_allocated(() => { _ = reader.get(reader.original(), 0) }) >= large
+  expect sim.bytes_allocated(() => { _ = store.start_afresh(store.original()) }) <= 512
+}
