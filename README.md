@@ -27,7 +27,7 @@ fn main() {
 | Call | What it does |
 |-|-|
 | `Store.new(items, budget = 1, id = 0)` | Makes a store that may hold `budget` extra copies of the items. Its handles carry `id`. |
-| `original()` | Returns the version that the store began with. |
+| `original()` | Returns the version that the store began with, or last started afresh with. |
 | `get(version, index)` | Returns one item. |
 | `view(version, items => …)` | Lends all the items without copying them. `to_list(version)` copies them. |
 | `set(base, index, value)`, `set_many(base, edits)` | Return a new version, and leave `base` as it was. |
@@ -36,6 +36,7 @@ fn main() {
 | `merge(ours, theirs, base = none)` | Returns a new version with both sides' changes, or fails with `ConflictAt { index }` at the first conflict. |
 | `merge_with(ours, theirs, conflict => …, base = none)` | The same, but your function gives the value for each conflict. |
 | `release(version)` | Gives up a version, and collects whatever only it needed. |
+| `start_afresh(version)` | Releases every version, and returns a new original that has this one's items. |
 | `has(version)`, `is_at_front(version)` | Say whether a version is still held, and whether it's frontmost. |
 | `set_budget(budget)` | Changes the budget, and drops any copies that no longer fit. |
 | `size`, `version_count`, `usage()`, `change_count()` | Report what the store holds and has done. |
@@ -152,6 +153,27 @@ fn main() {
 }
 ```
 
+## Starting afresh
+When a search ends, `start_afresh` begins the next from the version that you chose. It releases every
+version, **including the one that you name,** so carry on with the handle that it returns, which is the
+new `original()`. The store is then like a new one with those items, the same id and its current budget.
+Its figures start again, and the memory for the old versions and the extra copies is freed. A table has
+the same call, and keeps its rows and columns.
+
+```stet
+import acme/versions { Store }
+
+fn main() {
+  var store = Store<Int>.new([1, 2, 3])
+  best = store.set(store.original(), 0, 9)
+  rival = store.set(store.original(), 1, 8)
+
+  plan = store.start_afresh(best)
+  Console.print("{store.to_list(plan)} {plan == store.original()}")  // [9, 2, 3] true
+  Console.print("{store.has(best)} {store.has(rival)} {store.version_count}")  // false false 1
+}
+```
+
 ## What it costs
 The version that was last read or made is the *front*, and reading it takes constant time. Reading
 another takes time in proportion to the changes on the path to it, and so does comparing two. Items
@@ -159,6 +181,9 @@ are copied as changes are applied, so wrap large ones in `Frozen`.
 
 Listing conflicts or merging takes time in proportion to the changes on the paths from the base to the
 two sides. A merge that succeeds also brings ours to the front, as `set` does its base.
+
+Starting afresh takes the time of reading that version, plus time in proportion to what it frees. It
+doesn't copy the array.
 
 A new version of up to 16 edits is only written to the real copy once you do more than `get` from it
 or compare it. So an attempt that's read and then released is cheapest with `get`, and not `view`.

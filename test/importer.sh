@@ -55,6 +55,22 @@ fn main() {
 }
 STET
 
+# Starting afresh works on such items too.
+expect_lines true <<'STET'
+import acme/versions { Store }
+import acme/versions/tables { Cell, Table }
+import random { Rng }
+
+fn main() {
+  (rng, cell) = (random.new(1), Cell { row: 0, column: 0 })
+  var store = Store<Rng>.new([rng]), grid = Table<Rng>.new(1, 1, _ => rng)
+  next = store.start_afresh(store.set(store.original(), 0, random.new(2)))
+  plan = grid.start_afresh(grid.set(grid.original(), cell, random.new(2)))
+  var first = store.get(next, 0), second = grid.get(plan, cell)
+  Console.print("{first.float() == second.float()}")
+}
+STET
+
 # A table's conflicts can be read from outside, and its error says where the first one is.
 expect_lines '1: 0 1 2' 'the two versions conflict at row 0, column 1' <<'STET'
 import acme/versions/tables { Cell, Table }
@@ -82,6 +98,7 @@ readme_example 3 | expect_lines '1: 2.5'
 readme_example 4 | expect_lines 'the version belongs to another store'
 readme_example 5 | expect_lines 'the two versions conflict at index 1' '[11, 23, 33]'
 readme_example 6 | expect_lines '[1, 2, 0]' 1 '[1, 3, 4]' '[0, 3, 4]'
+readme_example 7 | expect_lines '[9, 2, 3] true' 'false false 1'
 
 for program in "$package"/demo/main.stet "$package"/bench/main.stet "$package"/bench/*/main.stet; do
   sed 's|^import versions|import acme/versions|' "$program" > src/main.stet
