@@ -43,9 +43,7 @@ pub type Tree<T: Owned + Copy> {
   pub readonly store_id: Int,
   nodes: List<Node<T>>,
   vacant: List<Slot>,
-  next_serial: Int,
-  // The original's serial. Any below it were given out before the store last started afresh.
-  first_serial: Int,
+  pub readonly next_serial: Int,
   // What the version in each slot should read. A build leaves these out.
   pub readonly snapshots: ProofOnly<List<Snapshot<T>>>,
   pub readonly item_count: ProofOnly<Size>,
@@ -112,11 +110,14 @@ pub fn Walk.new(start: Slot, end: Slot) -> Walk { Walk { one_end: start, other_e
 
 pub fn Walk.has_arrived(self) -> Bool { @one_end == @other_end }
 
-pub fn Tree.new(store_id: Int, snapshot: ProofOnly<Snapshot<T>>, first_serial: Int = 0) -> Tree<T> {
+// Its serials count up from `first_serial`, so it refuses any handle with an earlier one.
+pub fn Tree.new(store_id: Int, snapshot: ProofOnly<Snapshot<T>>, first_serial: Int) -> Tree<T> {
   proved require first_serial >= 0
   claim result.store_id == store_id and result.held_count() == 1 and result.is_collected()
   claim identical(result.snapshots, [snapshot])
-  claim every version: Version { result.has(version) == (version == result.original()) }
+  claim every version: Version {
+    result.has(version) == (version == result.original(first_serial))
+  }
 
   root = Node<T> {
     state: :held,
@@ -131,22 +132,13 @@ pub fn Tree.new(store_id: Int, snapshot: ProofOnly<Snapshot<T>>, first_serial: I
     nodes: [root],
     vacant: [],
     next_serial: counts.plus(first_serial, 1),
-    first_serial,
     snapshots: proof_only([snapshot]),
     item_count: proof_only(snapshot.items.size),
   }
 }
 
-// A new tree whose original has one node's items. Its serials carry on from this tree's, so it
-// refuses every handle that this one gave out.
-pub fn Tree.successor(self, slot: Slot) -> Tree<T> {
-  proved require @is_used(slot)
-
-  Tree<T>.new(@store_id, proof_only(@snapshots[slot]), @next_serial)
-}
-
 // The only version in a new tree.
-pub fn Tree.original(self) -> Version { @handle(0, @first_serial) }
+pub fn Tree.original(self, first_serial: Int) -> Version { @handle(0, first_serial) }
 
 fn Tree.handle(self, slot: Slot, serial: Int) -> Version {
   Version { slot, serial, store_id: @store_id }

@@ -65,6 +65,8 @@ pub unique type Store<T: Owned + Copy> {
   pub readonly size: Size,
   // The number of versions that haven't been released.
   pub readonly version_count: Size = 1,
+  // The original's serial. It comes last, since shifting the fields above slows down each set.
+  first_serial: Int = 0,
 }
   // The copies and the differences all tell the same story.
   claim @copies.agree_with(@tree)
@@ -132,14 +134,14 @@ pub fn Store.new(take items: List<T>, budget: Size = 1, id: Int = 0) -> Store<T>
   claim result.copies.budget == budget and result.id() == id
 
   size = items.size
-  family = Tree<T>.new(id, proof_only(Snapshot { items }))
-  front = family.original()
+  family = Tree<T>.new(id, proof_only(Snapshot { items }), first_serial: 0)
+  front = family.original(first_serial: 0)
   Store { tree: family, copies: Copies.new(front.slot, items, budget), front, size }
 }
 
 // The version that the store began with, or last started afresh with. It can be released like any
 // other.
-pub fn Store.original(self) -> Version { @tree.original() }
+pub fn Store.original(self) -> Version { @tree.original(@first_serial) }
 
 // Whether a handle can be used, which it can if it's this store's and hasn't been released.
 pub fn Store.has(self, version: Version) -> Bool {
@@ -599,10 +601,12 @@ pub fn Store.release(edit self, version: Version) fails Error {
 pub fn Store.start_afresh(edit self, version: Version) -> Version fails Error {
   @check_held(version)
 
-  // A draft's serial isn't used up until it has a node.
+  // The serials carry on, so that no old handle is ever taken for a new one. A draft's isn't used
+  // up until it has a node.
   @settle_draft()
-  family = @tree.successor(version.slot)
-  original = family.original()
+  @first_serial = @tree.next_serial
+  family = Tree<T>.new(@tree.store_id, proof_only(@tree.snapshots[version.slot]), @first_serial)
+  original = family.original(@first_serial)
   @copies.start_afresh(@tree, version.slot, original.slot)
   @tree = family
   @front = original
