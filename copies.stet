@@ -362,6 +362,15 @@ pub spec fn Copies.agree_with(self, tree: Tree<T>) -> Bool {
   @front.agrees_with(tree) and every spare in @spares { spare.agrees_with(tree) }
 }
 
+// Whether there's just the front copy, and no past move is counted or can affect a later one.
+pub spec fn Copies.are_as_new(self) -> Bool {
+  @has_front
+    and @spares.is_empty()
+    and (@copies_made, @distance_moved) == (0, 0)
+    and (@jumps.count, @jumps.distance, @jumps.wait) == (0, 0, 0)
+    and (@jumped, @clearance, @front.used_at) == (0, 0, 0)
+}
+
 // Whether they'll agree with the tree once a node has gone.
 pub spec fn Copies.are_off(self, tree: Tree<T>, slot: Slot) -> Bool {
   if @has_front {

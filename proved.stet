@@ -2,7 +2,7 @@
 
 import ./counts
 import ./tables { Cell, Table }
-import ./versions { Store, Version }
+import ./versions { Store, Usage, Version }
 
 // A generic function is only proved for the types that something calls it with. This has every call
 // proved for numbers, for items that own memory, and for items that may be unequal to themselves.
@@ -20,6 +20,7 @@ fn use_every_call<T: Owned + Copy + Equal>(item: T) {
   second = store.set(first, 0, store.get(first, 1))
   if store.compare(first, second).is_empty() { store.release(first) }
   _ = store.to_list(second)
+  _ = figures_after_starting_afresh(edit store, second)
 
   cell = Cell { row: 0, column: 0 }
   var grid = Table<T>.new(2, 2, _ => item)
@@ -30,6 +31,24 @@ fn use_every_call<T: Owned + Copy + Equal>(item: T) {
   _ = view_all(edit grid, fourth)
   if grid.conflicts(third, fourth).is_empty() { _ = grid.merge(third, fourth) }
   _ = prefer_theirs(edit grid, third, fourth, none)
+  _ = grid.start_afresh(fourth)
+}
+
+// This says what `is_as_new` comes to, in the figures that a caller sees.
+fn figures_after_starting_afresh<T: Owned + Copy>(
+  edit store: Store<T>,
+  version: Version,
+) -> (Usage, Int) {
+  spec budget = (old store).budget()
+
+  claim if succeeds {
+    result.0
+        == Usage { versions_kept: 1, budget, real_copies: 1, copies_made: 0, distance_moved: 0 }
+      and result.1 == 0
+  }
+
+  _ = store.start_afresh(version)
+  (store.usage(), store.change_count())
 }
 
 // `merge_with` can't claim to succeed or to end, as that depends on the function that it's given.

@@ -62,6 +62,8 @@ pub type Table<T: Owned + Copy> {
     @store.version_count == old @store.version_count
   }
   claim every pub method except [set_budget] { @store.budget() == (old @store).budget() }
+  // The original is the same handle until the table starts afresh.
+  claim every pub method except [start_afresh] { @original() == (old self).original() }
   // It keeps the id that it was made with.
   claim every pub method { @store.id() == (old @store).id() }
   // A call that fails changes nothing. A view may also pass on a failure of its caller's.
@@ -434,6 +436,31 @@ pub fn Table.release(edit self, version: Version) fails versions.Error {
 // Releases every version, including this one, and returns the new `original()`, which has its
 // cells. The table is then like a new one with those cells, the same id and its current budget.
 pub fn Table.start_afresh(edit self, version: Version) -> Version fails versions.Error {
+  claim never panics except [counts.overflow]
+  claim terminates
+  claim succeeds == (old self).has(version)
+  claim if fails {
+    if @store.owns(version) {
+      fails versions.Error.released
+    } else {
+      fails versions.Error.other_store
+    }
+  }
+
+  claim @rows == old @rows and @columns == old @columns
+  claim if succeeds { result == @original() and @store.is_as_new() }
+  claim if succeeds {
+    every cell: Cell {
+      identical(@item(result, cell), (old self).item(version, cell))
+    }
+  }
+
+  claim if succeeds {
+    every other: Version {
+      if (old self).has(other) { @store.was_released(other) }
+    }
+  }
+
   @store.start_afresh(version)
 }
 

@@ -114,6 +114,8 @@ pub unique type Store<T: Owned + Copy> {
   claim every pub method { @reuses_slots_of(old self) }
   // Only the caller changes the budget.
   claim every pub method except [set_budget] { @copies.budget == old @copies.budget }
+  // The original is the same handle until the store starts afresh.
+  claim every pub method except [start_afresh] { @original() == (old self).original() }
   // It keeps the id that it was made with.
   claim every pub method { @id() == (old self).id() }
   // A released handle never comes back to life.
@@ -132,6 +134,7 @@ pub fn Store.new(take items: List<T>, budget: Size = 1, id: Int = 0) -> Store<T>
   claim result.has(result.original()) and result.version_count == 1
   claim identical(result.contents(result.original()), old items)
   claim result.copies.budget == budget and result.id() == id
+  claim result.is_as_new()
 
   size = items.size
   family = Tree<T>.new(id, proof_only(Snapshot { items }), first_serial: 0)
@@ -599,6 +602,21 @@ pub fn Store.release(edit self, version: Version) fails Error {
 // Releases every version, including this one, and returns the new `original()`, which has its
 // items. The store is then like a new one with those items, the same id and its current budget.
 pub fn Store.start_afresh(edit self, version: Version) -> Version fails Error {
+  claim never panics except [counts.overflow]
+  claim terminates
+  claim succeeds == (old self).has(version)
+  claim if fails {
+    if @owns(version) { fails :released } else { fails :other_store }
+  }
+
+  claim if succeeds { result == @original() and @is_as_new() }
+  claim if succeeds { identical(@contents(result), (old self).contents(version)) }
+  claim if succeeds {
+    every other: Version {
+      if (old self).has(other) { @was_released(other) }
+    }
+  }
+
   @check_held(version)
 
   // The serials carry on, so that no old handle is ever taken for a new one. A draft's isn't used
@@ -883,6 +901,17 @@ pub spec fn Store.keeps_front_of(self, earlier: Store<T>) -> Bool {
 
 // Whether the frontmost version is a new one, whose edits are still to be written.
 pub spec fn Store.has_draft(self) -> Bool { @draft.is_open() }
+
+// Whether it's as `new` leaves it. It holds just its original, has no slot for any other version,
+// and remembers no moves.
+pub spec fn Store.is_as_new(self) -> Bool {
+  @is_at_front(@original())
+    and @version_count == 1
+    and not @draft.is_open()
+    and @tree.slot_count() == 1
+    and @copies.are_as_new()
+    and every version: Version { @has(version) == (version == @original()) }
+}
 
 pub spec fn Store.budget(self) -> Size { @copies.budget }
 

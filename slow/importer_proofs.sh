@@ -30,6 +30,7 @@ fn use_a_table<T: Owned + Copy + Equal>(item: T) {
 
   if grid.compare(first, second).is_empty() { grid.release(first) }
   Console.print("{grid.view(second, cells => cells.size)}")
+  _ = grid.start_afresh(second)
 }
 
 fn main() {
