@@ -237,7 +237,7 @@ and F64. "A version's items" are a list that only the proofs keep, which is made
 you asked for, and not by any code that reads.
 
 - **A handle always reads the same items,** whatever is done to other versions. `get`, `view` and
-  `to_list` give those items. The original has the ones that the store was made with, and a new
+  `to_list` give those items. The first original has the ones that the store was made with, and a new
   version has its base's with just your edits, where the last edit to an item wins.
 - **A comparison lists exactly the items that differ,** with both values, once each and in order. An
   item that's NaN in both versions may or may not be listed.
@@ -250,6 +250,11 @@ you asked for, and not by any code that reads.
   you've released. That goes by a record of each version's ancestors, which only the proofs keep, and
   which no call alters. That a new version is recorded under the right parent is only tested.
 - **A merge adds just one version,** with a new handle.
+- **Starting afresh keeps exactly the named version's items,** in a new original that's at the front and
+  is the only version. Every handle that was held is released for good, and no other call changes which
+  handle is the original. The store has one slot, one real copy and no changes, and its counts of copies,
+  moves and jumps are 0, as a new store's are. That later calls then give a new store's figures, and that
+  the memory is freed, are only tested.
 - **A table does the same, cell by cell.** No two cells share an item, and a cell that's outside the
   table is refused, wherever it comes in a list of edits.
 - **A released handle is rejected for good,** even after its slot has been reused. A handle stays
@@ -288,6 +293,8 @@ The proofs stop short of time and bytes, so these are only tested:
 | That a merge's time doesn't depend on the number of items | test/merge_cost.stet |
 | Which NaNs a merge counts as changed, that its result is made from ours, and that your function gets each conflict once and in order | tests/same_answers.tests compares merges with a plain store's, which forgets no version |
 | That a merge passes on your function's error | tests/merge.tests and tables.tests |
+| That a store that has started afresh gives a new store's figures from then on | tests/afresh.tests, and tests/same_answers.tests against a new plain store |
+| That starting afresh frees the memory, and doesn't copy the array | tests/memory.tests, and test/afresh_memory.stet for ten searches of a million versions |
 | Which index or cell a failed `set_many` names | versions.tests and tables.tests |
 | That the examples work from another project | test/importer.sh |
 | Other types of item | tests/model.tests compares a store of bytes with a whole list for each version |
