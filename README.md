@@ -125,8 +125,8 @@ table has the same three calls, with a `cell` in place of an `index`, and fails 
 
 **The result counts as made from ours alone,** so theirs is collected as usual once you release it.
 The limit is that a second merge from the same branch starts from the same fork. It may then find
-conflicts with what the first one took, or bring back a change that you've since undone. To avoid
-that, keep the version that you last merged, and name it as the base.
+conflicts with what the first one took, or silently keep a change that either side has since undone.
+To avoid that, keep the version that you last merged, and name it as the base.
 
 A named base can also undo one old step and keep the later ones. Merge the version from before that
 step, and name the one after it as the base.
@@ -203,10 +203,11 @@ you lose the copy even though you're coming back, and pay for the long jump agai
 places, the jumps between the others can be enough, so now and then the copies never settle one to a
 place. A larger budget helps with that.
 
-Budget one copy for each place that you work in, after the first. If you read versions at random,
-use a budget of 0, since looking for the nearest copy then costs more than it saves. Each move and
-each release looks at every copy, and choosing one to make way may look at every pair, so a budget of
-a hundred or more slows them down.
+Budget one copy for each place that you work in, after the first. If you read at random among versions
+that are up to a few hundred changes apart, use a budget of 0, since looking for the nearest copy then
+costs more than it saves. Along one long chain of versions, more copies do help. Each move and each
+release looks at every copy, and choosing one to make way may look at every pair, so a budget of a
+hundred or more slows them down.
 
 bench/main.stet gave these times on one machine, for a million Ints:
 
@@ -232,54 +233,57 @@ the machine is doing. bench/unusual/main.stet times tiny and unusual loads.
 | The same on four lines of plans, with a budget of 3 | 1.1 s | 81 MB |
 
 ## What's proved
-These are proved of the code that runs, for every sequence of calls, on stores and tables of Int, Text
-and F64. "A version's items" are a list that only the proofs keep, which is made from the edits that
-you asked for, and not by any code that reads.
+These rules are proved of the code that runs, for every sequence of calls, on stores and tables of Int,
+Text and F64. They share three limits:
+
+- **Your own functions.** `view`, `merge_with` and `Table.new` take a function. They're proved with a
+  few sample ones, which never fail, panic or hang. Other functions are only tested.
+- **Floats.** Items differ if `!=` says so. So comparisons and merges don't see a change from 0.0 to
+  -0.0, and an item that's NaN in both versions may or may not count as changed.
+- **Stores with the same id,** or with none, may take each other's handles for their own.
+
+The rules are:
 
 - **A handle always reads the same items,** whatever is done to other versions. `get`, `view` and
   `to_list` give those items. The first original has the ones that the store was made with, and a new
   version has its base's with just your edits, where the last edit to an item wins.
-- **A comparison lists exactly the items that differ,** with both values, once each and in order. An
-  item that's NaN in both versions may or may not be listed.
-- **A merge never loses or invents a change.** Each item of its result follows the rule under Merging,
-  or is a conflict. `conflicts` lists exactly those, in order, and `merge` fails at the first, and
-  otherwise succeeds. `merge_with` gives each the value that your function returns, which is proved for
-  a function that has no effects. An item that's NaN both in the base and on a side may or may not count
-  as changed there.
-- **The base is the latest version that both sides were made from,** unless you name one, whatever
-  you've released. That goes by a record of each version's ancestors, which only the proofs keep, and
-  which no call alters. That a new version is recorded under the right parent is only tested.
+- **A comparison lists exactly the items that differ,** with both values, once each and in order.
+- **A merge never loses or invents a change since its base.** Each item of its result follows the rule
+  under Merging, or is a conflict. `conflicts` lists exactly the conflicts, in order. `merge` fails at
+  the first, and succeeds if there's none. `merge_with` gives each the value that the function returns.
+- **A merge's base is the latest version that both sides were made from,** whatever you've released,
+  unless you name another. That the store records which version a new one was made from is only tested.
 - **A merge adds just one version,** with a new handle.
 - **Starting afresh keeps exactly the named version's items,** in a new original that's at the front and
-  is the only version. Every handle that was held is released for good, and no other call changes which
-  handle is the original. The store has one slot, one real copy and no changes, and its counts of copies,
-  moves and jumps are 0, as a new store's are. That later calls then give a new store's figures, and that
-  the memory is freed, are only tested.
+  is the only version. Every earlier handle is released for good, and no other call changes which handle
+  is the original. The store keeps its id and budget, and has one real copy and no changes. Copies made
+  and distance moved are 0. That later calls give a new store's figures, and that the memory is freed,
+  are only tested.
 - **A table does the same, cell by cell.** No two cells share an item, and a cell that's outside the
   table is refused, wherever it comes in a list of edits.
-- **A released handle is rejected for good,** even after its slot has been reused. A handle stays
-  held until it's released, and is always accepted until then, given an index or a cell in range.
+- **A released handle is rejected for good,** even after a new version has reused its *slot*, the room
+  that it had in the store. Until it's released it's always accepted, given an index or a cell in range.
 - **A handle with another store's id is refused** by every call that takes one, and a store's id never
   changes. That two stores with different ids share no handle is proved on Ints.
 - **The error says what was wrong:** `:other_store` for a handle with a different id, `:released` for
   any other that isn't held, `:out_of_range` for an index and `NoSuchCell` for a cell.
-- **A call that fails changes nothing.** The exception is a `view` whose own function fails, which
-  has moved the front by then.
+- **A call that's refused changes nothing,** and nor does a `merge` that fails at a conflict. That
+  `merge_with` changes nothing when your function fails is only tested. A `view` whose function fails
+  has already moved the front.
 - **The extra copies are within the budget** after every call, and only you change the budget. Room
   is made for a copy before the items are copied.
 - **What you release is collected.** A store keeps fewer than two versions for each one that you
-  hold, and each counts at most one change for each item. It has at most two slots for each version
-  that you've held at one time, and no real copy once the last is released.
+  hold, and each has at most one change for each item. It has at most twice as many slots as the most
+  versions that you've held at once, and no real copy once the last is released.
 - **Reading the front never looks for a copy to move.** A `get` of it changes nothing at all. Nor
   does a `view`, unless it has a new version's edits to write, and those are at most 16.
 - **`get`, `view`, `set`, `set_many` and the merges leave their version at the front.** It stays there
   if you release another version, or change the budget.
 - **Every call ends, and none panics,** unless a 64-bit count such as `distance_moved` overflows,
-  memory runs out, or `Table.new` is asked for more than 2^48 cells. The function that you give `view`,
-  `merge_with` or `Table.new` could panic or hang, so for those this is proved with a harmless one, and
-  for `Table.new` and a table's `view` only on Ints.
+  memory runs out, or `Table.new` is asked for more than 2^48 cells. For `Table.new` and a table's
+  `view`, this is proved only on Ints.
 
-The proofs stop short of time and bytes, so these are only tested:
+The proofs say nothing about time or bytes. Those and a few other things are only tested:
 
 | What | Where |
 |-|-|
@@ -293,6 +297,7 @@ The proofs stop short of time and bytes, so these are only tested:
 | That a merge's time doesn't depend on the number of items | test/merge_cost.stet |
 | Which NaNs a merge counts as changed, that its result is made from ours, and that your function gets each conflict once and in order | tests/same_answers.tests compares merges with a plain store's, which forgets no version |
 | That a merge passes on your function's error | tests/merge.tests and tables.tests |
+| That a merge changes nothing if your function fails | tests/merge.tests |
 | That a store that has started afresh gives a new store's figures from then on | tests/afresh.tests, and tests/same_answers.tests against a new plain store |
 | That starting afresh frees the memory, and doesn't copy the array | tests/memory.tests, and test/afresh_memory.stet for ten searches of a million versions |
 | Which index or cell a failed `set_many` names | versions.tests and tables.tests |
@@ -301,6 +306,9 @@ The proofs stop short of time and bytes, so these are only tested:
 
 The claims behind this list are in versions.stet, tables.stet and proved.stet. The other modules have
 their own, with the longer arguments in proofs/. A `ProofOnly` value, such as a snapshot or a trail,
-is never worked out when the code runs. Proving a program that imports the package proves some of
-these again for its own type of item, which took 15 to 45 s for each type on one machine.
-slow/importer_proofs.sh tries that for four types. Run it after you change or prune a proof.
+is never worked out when the code runs.
+
+Proving a program that imports the package proves some of those claims again for its own type of item,
+which took 15 to 45 s for each type on one machine. That doesn't prove all the rules above for your
+types or functions. slow/importer_proofs.sh tries it for four types. Run it after you change or prune
+a proof.
