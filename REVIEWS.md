@@ -38,3 +38,52 @@ README.md or NOTES.md names each of these limits. I saw each one, and it could h
 - `view`, `merge_with` and `Table.new` are proved for the few functions that this project passes them,
   and not for every function that has no effects. An importer's `stet prove` doesn't fill the gap: it
   passed with a copy whose `merge_with` ignored what the importer's function returned.
+
+## 2027-01-08, a second review, at 3f3b0b6
+**Two bugs, where reads take minutes and should take under a second.** I saw no wrong answer. I tried
+these from a project that imports the package, built by `stet build`:
+- 450,000 random calls on tables against a whole list for each version, with nine types of item: Bool,
+  i128, an empty record, an optional, an array, a record, a recursive variant, a `Frozen` and a Map.
+- Calls as arguments of other calls, 300,000 attempts that are read and released, and eight tasks that
+  share one store.
+- Timing the same reads with one thing changed: the budget, the history, or one item's size.
+
+### Bugs
+1. **After a look back along a long history, reads of nearby versions take minutes.**
+   - Input: a store of 100 zeros has a budget of 4. For r from 1 to 1,000,000, make a version from the
+     last with item r mod 100 set to r, and release none. Call the last T. `get` from the original, T,
+     the original and T. For p from 0 to 19, make a plan from T by `set_many`, with items 0 to 19 set to
+     p. Now time 100,000 `get`s of item 0, from each plan in turn.
+   - Right: about 15 ms, which is what they take without the four earlier `get`s. The plans are 40
+     changes apart, and README.md says that a read takes time in proportion to the changes on its path,
+     and that a distant copy doesn't slow down a read near another.
+   - Seen: **677 s,** though `distance_moved` grows by 4,000,000 either way. Budgets of 0, 1 and 2 take
+     9 ms, 86 ms and 366 s. Histories of 100,000 and 200,000 versions take 3.8 and 15 s. With 1,000 items
+     (and r mod 1,000) it takes 82 s against 11 ms. It's milder with random indexes and random reads: 1.8 s
+     against 25 ms, for 100 items and 200,000 versions.
+2. **At the default budget, a large item that's never set or read slows reads of the others 700-fold.**
+   - Input: a store has 100 Texts, all empty but the last, which is 10 MB. For p from 0 to 19, make a plan
+     from the original by `set_many`, with items 0 to 19 set to p as text. Time 300,000 `get`s of item 0,
+     from each plan in turn.
+   - Right: about 0.2 s, as when the last item is one byte. No change has that item, and README.md says
+     that a read costs the changes on its path, and that a large item isn't copied over and over.
+   - Seen: **152 s,** with 100,003 copies made. A budget of 0 takes 0.14 s, and moves the same distance.
+     It didn't happen with 1,000 items. `Frozen` items take 0.36 s, and README.md does advise them, but
+     its reason is that items are copied as changes are applied.
+
+### For the owner to decide
+README.md or NOTES.md names or implies each of these limits. They're in addition to the five above.
+1. **Merging one branch again and again, as README.md advises, takes quadratic time.** On a million
+   zeros, set one new item on a branch, merge it into ours with the last merged version as the base, and
+   release that base and the old ours. 10,000 rounds take 1.5 s, and 100,000 take 284 s, though each
+   merge takes one item and leaves the sides equal. Should README.md warn of it, or should it be quick?
+2. **Undone changes slow a comparison for good.** On a million zeros, set a new item to 1 and back to 0,
+   keep just the original and the latest, and compare them. 200,000 rounds take 68 s, and every answer is
+   empty. Should an item that's changed back be forgotten, where items have `==`?
+3. **A merge silently drops a change that `==` doesn't see, and not only a zero's sign.** O's one item is
+   a Map with the keys Ann and then Bo. B sets it to the same entries with Bo first, and reads that way.
+   B into O gives Ann first, with no conflict. README.md only warns of floats.
+4. **With a NaN, naming the base doesn't avoid a second merge's false conflict.** O is [0.0, 0.0], B is O
+   with item 0 set to NaN, and B into O gives M. C is B with item 0 set to 5.0.
+   `conflicts(M, C, base: B)` lists item 0, with NaN in both the base and ours. It follows from the settled
+   rule, but hurts anyone who uses NaN for an empty cell.
