@@ -1,0 +1,56 @@
+// Checks that reads of nearby plans take about as long after a look back along a long history as
+// they do without one. Both are timed here, in turn, so the machine's speed doesn't matter.
+
+import versions { Store, Version }
+
+const allowed_ratio = 5
+
+// A busy machine can only slow a try down, so the best one counts.
+const tries = 5
+
+const plan_count = 20
+
+// The history is a chain of `length` versions after the original. `looks` has the positions in it
+// that are read before the plans are made from its end.
+type Load { item_count: Size, length: Int, budget: Size, looks: List<Int>, reads: Int }
+
+fn Load.time(self, looks: [Int]) -> Duration {
+  var store = Store.new(List.filled(@item_count, 0), @budget)
+  var history: List<Version> = [store.original()]
+  for step in 1..=@length {
+    history.push(store.set(history[step - 1], step % @item_count, step))
+  }
+
+  for at in looks { _ = store.get(history[at], 0) }
+  plans = List.filled_by(plan_count, plan => {
+    store.set_many(history[@length], List.filled_by(20, index => (index, plan)))
+  })
+
+  var total = 0
+  start = Clock.monotonic()
+  for turn in 0..@reads { total += store.get(plans[turn % plan_count], 0) }
+  elapsed = Clock.monotonic() - start
+  if 2 * total != (plan_count - 1) * @reads { panic("expected each plan to read its own item") }
+  elapsed
+}
+
+fn Load.check(self) {
+  var without = 1h, after = 1h
+  for _ in 0..tries {
+    without = min(without, @time([]))
+    after = min(after, @time(@looks))
+  }
+
+  Console.print("{@length} versions, budget {@budget}: {after} after {@looks}, or else {without}")
+  if after > without * allowed_ratio { panic("expected a look back not to slow nearby reads down") }
+}
+
+fn check_two_looks(item_count: Size, length: Int, budget: Size) {
+  Load { item_count, length, budget, looks: [0, length, 0, length], reads: 100_000 }.check()
+}
+
+fn main() {
+  check_two_looks(100, 200_000, budget: 4)
+  check_two_looks(100, 200_000, budget: 2)
+  check_two_looks(1000, 1_000_000, budget: 4)
+}
