@@ -1,9 +1,8 @@
 // Checks that reads of nearby plans take about as long after a look back along a long history as
 // they do without one. Both are timed here, in turn, so the machine's speed doesn't matter.
 
+import random { Rng }
 import versions { Store, Version }
-
-const allowed_ratio = 5
 
 // A busy machine can only slow a try down, so the best one counts.
 const tries = 5
@@ -34,7 +33,7 @@ fn Load.time(self, looks: [Int]) -> Duration {
   elapsed
 }
 
-fn Load.check(self) {
+fn Load.check(self, allowed_ratio: Int) {
   var without = 1h, after = 1h
   for _ in 0..tries {
     without = min(without, @time([]))
@@ -46,10 +45,29 @@ fn Load.check(self) {
 }
 
 fn check_two_looks(item_count: Size, length: Int, budget: Size) {
-  Load { item_count, length, budget, looks: [0, length, 0, length], reads: 100_000 }.check()
+  load = Load { item_count, length, budget, looks: [0, length, 0, length], reads: 100_000 }
+  load.check(allowed_ratio: 5)
+}
+
+// The looks may leave several copies far off, and idle for long. Even a short run of reads mustn't
+// have to pay for those.
+fn Load.draw(edit rng: Rng) -> Load {
+  length = rng.between(1000, 200_000)
+  looks = List.filled_by(rng.between(3, 12), _ => length * rng.below(5) / 4)
+  Load {
+    item_count: rng.between(20, 1000),
+    length,
+    budget: rng.below(7),
+    looks,
+    reads: [500, 5000, 20_000][rng.below(3)],
+  }
 }
 
 fn main() {
+  // Every copy that's far off adds a little to each read, and here there may be six.
+  var rng = random.new(1)
+  for _ in 0..40 { Load.draw(edit rng).check(allowed_ratio: 15) }
+
   check_two_looks(100, 200_000, budget: 4)
   check_two_looks(100, 200_000, budget: 2)
   check_two_looks(1000, 1_000_000, budget: 4)
