@@ -26,6 +26,8 @@ None.
 13. After I start afresh, a store's memory doesn't depend on how many versions it once held. It gives
     the results and figures of a new store with those items, its id and its current budget.
 14. A program that never starts afresh doesn't pay for it, in its answers or its speed.
+15. A run of reads among nearby versions takes time in proportion to the changes on their paths,
+    however long the history, and wherever I read before.
 
 ## Other rules
 - A table is rows and columns of one type of cell. All of a store's versions have the same size.
@@ -47,8 +49,9 @@ None.
 - `usage()` counts the front's moves to and from a new version, whether or not they were made.
   It counts each copy that's left behind as one made, even if that was an old one moved into place.
 - Once the budget is spent, a jump of up to half the average length takes no copy's place. That's the
-  average since a copy was last considered. If none would make way, the store doesn't ask again until
-  the jumps have crossed as many more changes as the least recently used copy had been idle for.
+  average since a copy was last considered.
+- The jumps since a copy was last used count as no longer, on average, than twice the one that wants
+  it. If it stays, it isn't asked again until they count for twice as much, or it has been used.
 - A comparison uses `!=`, on the items that were set along the path. So 0.0 and -0.0 don't differ, and
   a NaN in both versions is listed only if that item was set between them.
 - A table rejects a cell outside its rows or columns with `NoSuchCell`, before it looks at the handle.

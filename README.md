@@ -194,9 +194,12 @@ that moves.
 
 If the budget is spent, another copy has to make way. **A copy stays until the jumps since it was last
 used have cost as much as a trip to it and back,** from the nearest other copy. That counts the jump
-that wants it. If several could make way, the least recently used does, and if none can, no copy is
-left behind. The store only asks now and then, on its longer jumps, so a copy where you no longer work
-may stay about twice that long.
+that wants it. If every other copy is further from it than that jump is long, the trip is from where
+you're working. If several could make way, the least recently used does, and if none can, no copy is
+left behind.
+
+The store only asks now and then, and short jumps don't spend what long ones have paid for. So a copy
+that you've left may stay until the jumps where you now work have cost about two trips to it and back.
 
 The limit is that this looks back, and not ahead. If you jump about elsewhere for longer than that,
 you lose the copy even though you're coming back, and pay for the long jump again. With four or more
@@ -293,6 +296,7 @@ The proofs say nothing about time or bytes. Those and a few other things are onl
 | When a copy is spent, and which one moves | tests/budget.tests |
 | Which copy makes way, and which stay | tests/making_way.tests |
 | That a distant copy doesn't slow down a read near another | test/nearest_copy.stet |
+| That a look back along a long history doesn't slow down nearby reads | test/look_back.stet |
 | The exact figures that a store reports, beyond the limits above | tests/same_answers.tests compares each with a plain store's |
 | That a merge's time doesn't depend on the number of items | test/merge_cost.stet |
 | Which NaNs a merge counts as changed, that its result is made from ours, and that your function gets each conflict once and in order | tests/same_answers.tests compares merges with a plain store's, which forgets no version |

@@ -12,15 +12,20 @@ const free_jumps = 2
 // About this many items can be copied in the time that it takes to apply one change.
 const items_per_change = 4
 
-// A number of changes that jumps have crossed.
-type Distance = Int where it >= 0
+type Count = Int where it >= 0
 
-// The items of the version in `slot`. `used_at` is what `jumped` was when it was last the front.
-type RealCopy<T: Owned + Copy> { slot: Slot, items: List<T>, used_at: Distance = 0 }
+// A number of jumps, and how many changes they crossed.
+type Jumps { count: Count = 0, distance: Count = 0 }
 
-// The jumps that have been made since a copy was last considered. If no spare made way then, none
-// is asked again until `distance` reaches `wait`.
-type Jumps { count: Int = 0, distance: Int = 0, wait: Int = 0 }
+// The items of the version in `slot`.
+type RealCopy<T: Owned + Copy> {
+  slot: Slot,
+  items: List<T>,
+  // What `all_jumps` was when this was last the front.
+  used_at: Jumps = Jumps {},
+  // How far a jump has looked for it since then, without getting there.
+  searched: Int = 0,
+}
 
 pub type Copies<T: Owned + Copy> {
   front: RealCopy<T>,
@@ -30,9 +35,10 @@ pub type Copies<T: Owned + Copy> {
   has_front: Bool = true,
   pub readonly item_count: Size,
   pub readonly budget: Size,
+  // The jumps that have been made since a copy was last considered.
   jumps: Jumps = Jumps {},
-  // How far all the jumps have gone. This is the clock by which a spare's idle time is told.
-  jumped: Distance = 0,
+  // This is the clock by which a spare's idle time is told.
+  all_jumps: Jumps = Jumps {},
   // No spare is nearer to the front than this.
   clearance: Int = 0,
   pub readonly copies_made: Int = 0,
@@ -157,20 +163,23 @@ fn Copies.switch_to(edit self, tree: Tree<T>, slot: Slot) {
   @distance_moved = counts.plus(@distance_moved, distance)
   @clearance = distance
   if distance > short_move {
-    @jumps.count = counts.plus(@jumps.count, 1)
-    @jumps.distance = counts.plus(@jumps.distance, distance)
-    @jumped = counts.plus(@jumped, distance)
+    @jumps.add(distance)
+    @all_jumps.add(distance)
   }
 
-  @front.used_at = @jumped
+  @front.used_at = @all_jumps
+  @front.searched = 0
+}
+
+inline fn Jumps.add(edit self, distance: Count) {
+  @count = counts.plus(@count, 1)
+  @distance = counts.plus(@distance, distance)
 }
 
 // A copy waits until the jumps have written as many items as it would. So even if it's never used,
 // copying at most doubles the work.
 fn Copies.is_copy_due(self) -> Bool {
-  @jumps.count >= free_jumps
-    and @jumps.distance >= @item_count
-    and (@jumps.distance >= @jumps.wait or @spares.size < @budget)
+  @jumps.count >= free_jumps and @jumps.distance >= @item_count
 }
 
 // A jump of up to this many changes leaves no copy behind. When that would take another's place, a
@@ -269,8 +278,6 @@ fn Copies.duplicate(edit self, tree: Tree<T>, rank: Size, target: Slot) {
   } else if @find_idle(tree, rank, target) is some(idle) {
     @replace_with_twin(tree, idle, rank)
   } else {
-    // Asking takes longer the longer they've been idle, so wait as long again before the next time.
-    if not @spares.is_empty() { @jumps.wait = @idle_time(@spares.size) }
     return @promote(rank)
   }
 
@@ -278,21 +285,30 @@ fn Copies.duplicate(edit self, tree: Tree<T>, rank: Size, target: Slot) {
 }
 
 // The least recently used spare that no longer earns its place, apart from the one that's about to
-// jump. A spare saves the nearest other copy a trip there and back, and earns its place until the
-// jumps since it was last used, with this one, have cost as much.
-fn Copies.find_idle(self, tree: Tree<T>, jumper: Size, target: Slot) -> Size? {
+// jump.
+fn Copies.find_idle(edit self, tree: Tree<T>, jumper: Size, target: Slot) -> Size? {
   proved require @has_front
     and @agree_with(tree)
     and jumper <= @spares.size
     and tree.is_used(target)
   claim never panics except [counts.overflow]
+  claim @agree_with(tree)
   claim if result is some(rank) { 1 <= rank <= @spares.size and rank != jumper }
 
   if @spares.is_empty() { return none }
   jump = tree.distance(@slot_of(jumper), target)
   for rank in reverse 1..=@spares.size {
-    reach = counts.plus(@idle_time(rank), jump) / 2
-    if rank != jumper and @has_other_within(tree, rank, reach) { return rank }
+    invariant @agree_with(tree)
+
+    // A search for a distant spare goes all the way to its reach. Waiting for that to double keeps
+    // all the searches together in proportion to the jumps.
+    reach = @reach(rank, jump)
+    if rank == jumper or reach / 2 < @spares[rank - 1].searched { continue }
+
+    // Only the jumper looks that far, or the cost would be multiplied by the number of copies.
+    if @has_other_within(tree, rank, min(reach, jump)) { return rank }
+    if tree.is_within(@slot_of(jumper), @slot_of(rank), reach) { return rank }
+    @spares[rank - 1].searched = reach
   }
 
   none
@@ -309,7 +325,16 @@ fn Copies.has_other_within(self, tree: Tree<T>, rank: Size, reach: Int) -> Bool 
   false
 }
 
-fn Copies.idle_time(self, rank: Size) -> Int { @jumped - @spares[rank - 1].used_at }
+// A spare earns its place unless another copy is this near. It saves that copy a trip there and
+// back, and stays until the jumps since it was last used, with this one, have cost as much.
+fn Copies.reach(self, rank: Size, jump: Int) -> Int {
+  used_at = @spares[rank - 1].used_at
+  count = counts.plus(@all_jumps.count - used_at.count, 1)
+  distance = counts.plus(@all_jumps.distance - used_at.distance, jump)
+
+  // Otherwise a few short jumps could have to search as far as some long ones had gone before them.
+  min(distance / 2, count.saturating_mul(jump))
+}
 
 fn Copies.replace_with_twin(edit self, tree: Tree<T>, idle: Size, rank: Size) {
   proved require @has_front and @agree_with(tree)
@@ -367,8 +392,8 @@ pub spec fn Copies.are_as_new(self) -> Bool {
   @has_front
     and @spares.is_empty()
     and (@copies_made, @distance_moved) == (0, 0)
-    and (@jumps.count, @jumps.distance, @jumps.wait) == (0, 0, 0)
-    and (@jumped, @clearance, @front.used_at) == (0, 0, 0)
+    and (@jumps, @all_jumps, @front.used_at) == (Jumps {}, Jumps {}, Jumps {})
+    and (@clearance, @front.searched) == (0, 0)
 }
 
 // Whether they'll agree with the tree once a node has gone.

@@ -9,8 +9,9 @@ pub type Number = Int
 // `touched` has the indexes that were set between the parent and this version.
 type Node<T: Owned + Copy> { parent: Number?, items: List<T>, touched: Set<Int>, is_held: Bool }
 
-// Where a real copy would be, and how many changes the jumps have crossed since it was last used.
-type RealCopy { version: Number, idle: Int = 0 }
+// Where a real copy would be. Since it was last used, `missed` jumps have crossed `idle` changes,
+// and the store has looked for it as far as `searched`.
+type RealCopy { version: Number, missed: Int = 0, idle: Int = 0, searched: Int = 0 }
 
 pub type PlainStore<T: Owned + Copy> {
   nodes: Map<Number, Node<T>>,
@@ -22,7 +23,6 @@ pub type PlainStore<T: Owned + Copy> {
   copies: List<RealCopy> = [RealCopy { version: 0 }],
   jump_count: Int = 0,
   jump_distance: Int = 0,
-  wait: Int = 0,
   copies_made: Int = 0,
   distance_moved: Int = 0,
 }
@@ -45,14 +45,13 @@ pub fn PlainStore.bring_to_front(edit self, version: Number) {
   if not @is_copy_due(distance) {
     _ = @copies.remove(nearest)
   } else {
-    (@jump_count, @jump_distance, @wait) = (0, 0, 0)
+    (@jump_count, @jump_distance) = (0, 0)
     if @copies.size <= @budget {
       @copies_made += 1
     } else if @find_idle(nearest, distance) is some(at) {
       _ = @copies.remove(at)
       @copies_made += 1
     } else {
-      @wait = @copies[@budget].idle
       _ = @copies.remove(nearest)
     }
   }
@@ -60,7 +59,10 @@ pub fn PlainStore.bring_to_front(edit self, version: Number) {
   @distance_moved += distance
   if distance > 16 {
     (@jump_count, @jump_distance) = (@jump_count + 1, @jump_distance + distance)
-    for edit real in @copies { real.idle += distance }
+    for edit real in @copies {
+      real.missed += 1
+      real.idle += distance
+    }
   }
 
   @copies.insert(0, RealCopy { version })
@@ -70,16 +72,21 @@ fn PlainStore.is_copy_due(self, distance: Int) -> Bool {
   size = @items(@copies[0].version).size
   if distance <= 16 or @jump_count < 2 or @jump_distance < size { return false }
   if @copies.size <= @budget { return true }
-  @jump_distance >= @wait and (@budget == 0 or 2 * distance * @jump_count > @jump_distance)
+  @budget == 0 or 2 * distance * @jump_count > @jump_distance
 }
 
 // The extra copy that makes way for a jump of this distance, if any does.
-fn PlainStore.find_idle(self, jumper: Int, distance: Int) -> Int? {
+fn PlainStore.find_idle(edit self, jumper: Int, distance: Int) -> Int? {
   for at in reverse 1..@copies.size {
+    RealCopy { version, missed, idle, searched } = @copies[at]
+    paid = min(idle + distance, (missed + 1) * 2 * distance)
+    if at == jumper or paid < 4 * searched { continue }
     for other, real in @copies {
-      trip = 2 * @distance(real.version, @copies[at].version)
-      if at != jumper and other != at and @copies[at].idle + distance >= trip { return at }
+      apart = @distance(real.version, version)
+      if other != at and paid >= 2 * apart and (other == jumper or apart <= distance) { return at }
     }
+
+    @copies[at].searched = paid / 2
   }
 
   none
