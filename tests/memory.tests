@@ -56,6 +56,45 @@ test "an item that's set once is only copied a few times, whenever that is" (see
   }
 }
 
+// Reads plans in a few places, several at each visit. None of them changes the last item, which is
+// `note`, but the history before them may set it again and again, and a copy may be left back
+// there.
+fn bytes_to_read(seed: Int, budget: Size, note: Str) -> Int {
+  var rng = random.new(seed)
+  size = [30, 100, 400][rng.below(3)]
+  var store = Store<Text>.new(List.filled(size - 1, copy "") + [copy note], budget)
+  var tip = store.original()
+  for _ in 0..[0, 60][rng.below(2)] { tip = store.set(tip, size - 1, note) }
+
+  // This puts the original too far back for its copy ever to be the nearest to a plan.
+  for _ in 0..12 { tip = set_first(edit store, tip, 30) }
+  for look in 0..2 * rng.below(6) { _ = store.get([store.original(), tip][look % 2], 0) }
+
+  var places = List<List<Version>>()
+  for _ in 0..rng.between(1, 3) {
+    var hub = tip
+    for _ in 0..rng.below(10) { hub = set_first(edit store, hub, 30) }
+    places.push(List.filled_by(rng.between(2, 6), _ => set_first(edit store, hub, rng.below(30))))
+  }
+
+  sim.bytes_allocated(() => {
+    for visit in 0..30 {
+      plans = places[visit % places.size]
+      for turn in 0..rng.below(20) { _ = store.get(plans[turn % plans.size], 0) }
+    }
+  })
+}
+
+fn set_first(edit store: Store<Text>, base: Version, count: Size) -> Version {
+  store.set_many(base, List.filled_by(count, index => (index, copy "a")))
+}
+
+test "reads copy an untouched large item just once for each extra copy" (seed: Int) {
+  budget = seed.floor_mod(5)
+  with_large = bytes_to_read(seed, budget, "x".repeat(large))
+  expect (with_large - bytes_to_read(seed, budget, "")) / large <= budget
+}
+
 // This is room for 200 large items.
 const tight = tasks.Limits { memory: 200 * large }
 
