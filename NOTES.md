@@ -27,7 +27,8 @@ None.
     the results and figures of a new store with those items, its id and its current budget.
 14. A program that never starts afresh doesn't pay for it, in its answers or its speed.
 15. A run of reads among nearby versions takes time in proportion to the changes on their paths,
-    however long the history, and wherever I read before.
+    however long the history, wherever I read before, and however large the items that those changes
+    don't touch.
 
 ## Other rules
 - A table is rows and columns of one type of cell. All of a store's versions have the same size.
@@ -52,6 +53,8 @@ None.
   average since a copy was last considered.
 - The jumps since a copy was last used count as no longer, on average, than twice the one that wants
   it. If it stays, it isn't asked again until they count for twice as much, or it has been used.
+- A copy with another beside it may be fetched on what the jumps have crossed since the store last
+  asked. If that's too little, the store saves up twice as much before it asks any copy again.
 - A comparison uses `!=`, on the items that were set along the path. So 0.0 and -0.0 don't differ, and
   a NaN in both versions is listed only if that item was set between them.
 - A table rejects a cell outside its rows or columns with `NoSuchCell`, before it looks at the handle.

@@ -198,8 +198,13 @@ that wants it. If every other copy is further from it than that jump is long, th
 you're working. If several could make way, the least recently used does, and if none can, no copy is
 left behind.
 
+The copy that makes way is fetched by rewriting just the items that were changed between the two places.
+So the whole array is only copied when the store gains a copy. **A fetch waits until the jumps have
+crossed as many changes as it will,** and the next one waits until they've crossed as many again.
+
 The store only asks now and then, and short jumps don't spend what long ones have paid for. So a copy
-that you've left may stay until the jumps where you now work have cost about two trips to it and back.
+that you've left may stay until the jumps where you now work have cost about two trips to it and back,
+or longer while they're paying to fetch another.
 
 The limit is that this looks back, and not ahead. If you jump about elsewhere for longer than that,
 you lose the copy even though you're coming back, and pay for the long jump again. With four or more
@@ -293,6 +298,7 @@ The proofs say nothing about time or bytes. Those and a few other things are onl
 | That `get` and `view` of the front take constant time | test/constant_time.stet times a million items and 20,000 versions against a tiny store, and tests/memory.tests limits what they allocate |
 | That a long search fits in memory | test/scale.stet |
 | That a large item isn't copied over and over, and that its released values are freed | tests/memory.tests |
+| That reads copy an untouched large item just once for each extra copy | tests/memory.tests, and test/large_item.stet times them |
 | When a copy is spent, and which one moves | tests/budget.tests |
 | Which copy makes way, and which stay | tests/making_way.tests |
 | That a distant copy doesn't slow down a read near another | test/nearest_copy.stet |

@@ -9,9 +9,6 @@ const short_move = 16
 // Going somewhere far and coming back isn't yet a pattern, but a third jump is.
 const free_jumps = 2
 
-// About this many items can be copied in the time that it takes to apply one change.
-const items_per_change = 4
-
 type Count = Int where it >= 0
 
 // A number of jumps, and how many changes they crossed.
@@ -37,6 +34,8 @@ pub type Copies<T: Owned + Copy> {
   pub readonly budget: Size,
   // The jumps that have been made since a copy was last considered.
   jumps: Jumps = Jumps {},
+  // No spare is asked to make way until those have crossed this many changes.
+  wait: Int = 0,
   // This is the clock by which a spare's idle time is told.
   all_jumps: Jumps = Jumps {},
   // No spare is nearer to the front than this.
@@ -153,8 +152,8 @@ fn Copies.switch_to(edit self, tree: Tree<T>, slot: Slot) {
 
   nearest = @find_nearest(tree, slot)
   if @is_copy_due() and not tree.is_within(@slot_of(nearest), slot, @small_jump()) {
-    @jumps = Jumps {}
     @duplicate(tree, nearest, slot)
+    @jumps = Jumps {}
   } else {
     @promote(nearest)
   }
@@ -179,7 +178,9 @@ inline fn Jumps.add(edit self, distance: Count) {
 // A copy waits until the jumps have written as many items as it would. So even if it's never used,
 // copying at most doubles the work.
 fn Copies.is_copy_due(self) -> Bool {
-  @jumps.count >= free_jumps and @jumps.distance >= @item_count
+  @jumps.count >= free_jumps
+    and @jumps.distance >= @item_count
+    and (@jumps.distance >= @wait or @spares.size < @budget)
 }
 
 // A jump of up to this many changes leaves no copy behind. When that would take another's place, a
@@ -273,6 +274,7 @@ fn Copies.duplicate(edit self, tree: Tree<T>, rank: Size, target: Slot) {
   claim never panics except [counts.overflow]
   claim @agree_with(tree)
 
+  @wait = 0
   if @spares.size < @budget {
     @add_twin(rank)
   } else if @find_idle(tree, rank, target) is some(idle) {
@@ -284,8 +286,8 @@ fn Copies.duplicate(edit self, tree: Tree<T>, rank: Size, target: Slot) {
   @copies_made = counts.plus(@copies_made, 1)
 }
 
-// The least recently used spare that no longer earns its place, apart from the one that's about to
-// jump.
+// The least recently used spare that no longer earns its place, and that the jumps have paid to
+// fetch. It's never the one that's about to jump.
 fn Copies.find_idle(edit self, tree: Tree<T>, jumper: Size, target: Slot) -> Size? {
   proved require @has_front
     and @agree_with(tree)
@@ -297,6 +299,7 @@ fn Copies.find_idle(edit self, tree: Tree<T>, jumper: Size, target: Slot) -> Siz
 
   if @spares.is_empty() { return none }
   jump = tree.distance(@slot_of(jumper), target)
+  paid = counts.plus(@jumps.distance, jump)
   for rank in reverse 1..=@spares.size {
     invariant @agree_with(tree)
 
@@ -306,9 +309,18 @@ fn Copies.find_idle(edit self, tree: Tree<T>, jumper: Size, target: Slot) -> Siz
     if rank == jumper or reach / 2 < @spares[rank - 1].searched { continue }
 
     // Only the jumper looks that far, or the cost would be multiplied by the number of copies.
-    if @has_other_within(tree, rank, min(reach, jump)) { return rank }
-    if tree.is_within(@slot_of(jumper), @slot_of(rank), reach) { return rank }
+    has_neighbor = @has_other_within(tree, rank, min(reach, jump))
+    limit = if has_neighbor { max(reach, paid) } else { reach }
+    if tree.distance_within(@slot_of(jumper), @slot_of(rank), limit) is some(distance) {
+      // The same jumps mustn't pay to fetch one spare after another.
+      @wait = distance
+      return rank
+    }
+
     @spares[rank - 1].searched = reach
+
+    // This one may be used too often for its reach ever to get here, so save up for it.
+    if has_neighbor { @wait = counts.plus(paid, paid) }
   }
 
   none
@@ -342,17 +354,11 @@ fn Copies.replace_with_twin(edit self, tree: Tree<T>, idle: Size, rank: Size) {
   claim never panics except [counts.overflow]
   claim @agree_with(tree)
 
-  // Unless the idle one is far away, it's quicker to bring it here than to copy every item.
-  slot = @slot_of(rank)
-  if tree.is_within(@slot_of(idle), slot, @item_count / items_per_change) {
-    @promote(idle)
-    _ = @front.move(tree, slot)
-  } else {
-    _ = @spares.remove(idle - 1)
-    @add_twin(if idle < rank { rank - 1 } else { rank })
-  }
+  @promote(idle)
+  @front.catch_up(tree, @spares[if rank < idle { rank } else { rank - 1 }])
 }
 
+// Nothing else copies every item, so a large one is paid for just once for each extra copy.
 inline fn Copies.add_twin(edit self, rank: Size) {
   // The room comes first, so the budget isn't exceeded even while the items are being copied.
   proved require rank <= @spares.size < @budget
@@ -374,6 +380,14 @@ fn RealCopy.move(edit self, tree: Tree<T>, slot: Slot) -> Int {
   tree.move_items(edit @items, replace(edit @slot, slot), slot)
 }
 
+fn RealCopy.catch_up(edit self, tree: Tree<T>, leader: RealCopy<T>) {
+  proved require @agrees_with(tree) and leader.agrees_with(tree)
+  claim never panics
+  claim @slot == leader.slot and @agrees_with(tree)
+
+  tree.copy_changed(edit @items, replace(edit @slot, leader.slot), leader.items, leader.slot)
+}
+
 // The claims above are written in terms of these definitions, which are never compiled.
 
 // Whether every copy is on a node of the tree and has that version's items, and there's a front
@@ -393,7 +407,7 @@ pub spec fn Copies.are_as_new(self) -> Bool {
     and @spares.is_empty()
     and (@copies_made, @distance_moved) == (0, 0)
     and (@jumps, @all_jumps, @front.used_at) == (Jumps {}, Jumps {}, Jumps {})
-    and (@clearance, @front.searched) == (0, 0)
+    and (@wait, @clearance, @front.searched) == (0, 0, 0)
 }
 
 // Whether they'll agree with the tree once a node has gone.

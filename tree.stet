@@ -3,7 +3,7 @@
 
 part proofs/forks, proofs/tree
 
-import ./change { Direction, Snapshot }
+import ./change { Direction, Snapshot, new_trail }
 import ./comparison { Leg, connects }
 import ./counts
 import ./difference { Difference }
@@ -392,8 +392,51 @@ pub inline fn Tree.move_down(self, edit items: [T], slot: Slot) {
   @nodes[slot].difference.apply(edit items)
 }
 
+// Turns the items of one version into those of another, which `source` already has. It copies just
+// the items that the path between them changes, and each of those once, since any may be large.
+pub fn Tree.copy_changed(self, edit items: [T], start: Slot, source: [T], end: Slot) {
+  proved require @is_used(start) and identical(items, @items(start))
+  proved require @is_used(end) and identical(source, @items(end))
+  claim never panics
+  claim identical(items, source)
+
+  var is_copied = List.filled(items.size, false), uncopied: Int = items.size
+  var one = start, other = end
+  while one != other and uncopied > 0 {
+    invariant @is_used(one) and @is_used(other)
+    invariant is_copied.size == items.size and uncopied == is_copied.count(is_done => not is_done)
+
+    // An item can only be wrong if it's still to be copied, and the rest of the path changes it.
+    invariant every index in 0..items.size {
+      identical(items[index], source[index])
+        or (not is_copied[index] and not identical(@items(one)[index], @items(other)[index]))
+    }
+
+    decreases @nodes[one].serial + @nodes[other].serial
+
+    if @is_younger(other, one) { swap(edit one, edit other) }
+    var trail = new_trail<T>()
+    @nodes[one].difference.play(:forward, edit trail, (index, _, _) => {
+      if is_copied[index] { return }
+      items[index] = source[index]
+      is_copied[index] = true
+      uncopied -= 1
+    })
+
+    one = @step_up(one)
+  }
+}
+
 // Whether the path between two nodes is no longer than `limit`.
-pub fn Tree.is_within(self, start: Slot, end: Slot, limit: Int) -> Bool {
+pub inline fn Tree.is_within(self, start: Slot, end: Slot, limit: Int) -> Bool {
+  proved require @is_used(start) and @is_used(end)
+  claim never panics except [counts.overflow]
+
+  @distance_within(start, end, limit) is not none
+}
+
+// The length of the path between two nodes, or none as soon as it's known to be over `limit`.
+pub fn Tree.distance_within(self, start: Slot, end: Slot, limit: Int) -> Int? {
   proved require @is_used(start) and @is_used(end)
   claim never panics except [counts.overflow]
 
@@ -404,7 +447,7 @@ pub fn Tree.is_within(self, start: Slot, end: Slot, limit: Int) -> Bool {
     @step(edit walk)
   }
 
-  walk.distance <= limit
+  if walk.distance <= limit { walk.distance } else { none }
 }
 
 // How many changes lie between two nodes.

@@ -123,3 +123,34 @@ test "a larger budget is spent without waiting for a copy to make way" {
   _ = tour(edit store, [[store.original(), near]])
   expect tour(edit store, [[store.original(), near], [far]]) == 0
 }
+
+// Makes three plans far from the original, and leaves a copy at each.
+fn crowd_a_distant_place(edit store: Store<Int>) -> Place {
+  var far = store.original()
+  for mark in 0..100 { far = fill(edit store, far, 0, 100, mark) }
+  crowded = List.filled_by(3, mark => fill(edit store, far, 0, 10, mark))
+  for _ in 0..20 { _ = tour(edit store, [crowded]) }
+  expect tour(edit store, [crowded]) == 0
+  crowded
+}
+
+test "copies that were left side by side are all fetched, once the jumps have paid for it" {
+  var store = Store.new(List.filled(100, 0), budget: 2)
+  _ = crowd_a_distant_place(edit store)
+  busy = List.filled_by(3, mark => fill(edit store, store.original(), 0, 50, mark))
+  made = store.usage().copies_made
+
+  // They're 10,060 changes away, and a tour crosses 300.
+  for _ in 0..30 { _ = tour(edit store, [busy]) }
+  expect store.usage().copies_made == made
+  for _ in 0..200 { _ = tour(edit store, [busy]) }
+  expect tour(edit store, [busy]) == 0
+}
+
+test "a distant copy that only saves small jumps is fetched for large ones, though it's in use" {
+  var store = Store.new(List.filled(100, 0), budget: 2)
+  crowded = crowd_a_distant_place(edit store)
+  busy = List.filled_by(2, mark => fill(edit store, store.original(), 0, 100, mark))
+  for _ in 0..150 { _ = tour(edit store, [crowded, busy]) }
+  expect tour(edit store, [crowded, busy]) == 20
+}

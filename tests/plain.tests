@@ -23,6 +23,7 @@ pub type PlainStore<T: Owned + Copy> {
   copies: List<RealCopy> = [RealCopy { version: 0 }],
   jump_count: Int = 0,
   jump_distance: Int = 0,
+  wait: Int = 0,
   copies_made: Int = 0,
   distance_moved: Int = 0,
 }
@@ -45,10 +46,11 @@ pub fn PlainStore.bring_to_front(edit self, version: Number) {
   if not @is_copy_due(distance) {
     _ = @copies.remove(nearest)
   } else {
-    (@jump_count, @jump_distance) = (0, 0)
+    saved = @jump_distance + distance
+    (@jump_count, @jump_distance, @wait) = (0, 0, 0)
     if @copies.size <= @budget {
       @copies_made += 1
-    } else if @find_idle(nearest, distance) is some(at) {
+    } else if @find_idle(nearest, distance, saved) is some(at) {
       _ = @copies.remove(at)
       @copies_made += 1
     } else {
@@ -72,21 +74,26 @@ fn PlainStore.is_copy_due(self, distance: Int) -> Bool {
   size = @items(@copies[0].version).size
   if distance <= 16 or @jump_count < 2 or @jump_distance < size { return false }
   if @copies.size <= @budget { return true }
-  @budget == 0 or 2 * distance * @jump_count > @jump_distance
+  @jump_distance >= @wait and (@budget == 0 or 2 * distance * @jump_count > @jump_distance)
 }
 
-// The extra copy that makes way for a jump of this distance, if any does.
-fn PlainStore.find_idle(edit self, jumper: Int, distance: Int) -> Int? {
+// The extra copy that makes way for a jump of this distance, if any does. The jumps have crossed
+// `saved` changes since the store last asked.
+fn PlainStore.find_idle(edit self, jumper: Int, distance: Int, saved: Int) -> Int? {
   for at in reverse 1..@copies.size {
     RealCopy { version, missed, idle, searched } = @copies[at]
     paid = min(idle + distance, (missed + 1) * 2 * distance)
     if at == jumper or paid < 4 * searched { continue }
-    for other, real in @copies {
-      apart = @distance(real.version, version)
-      if other != at and paid >= 2 * apart and (other == jumper or apart <= distance) { return at }
+    others = @copies[..at] + @copies[at + 1..]
+    has_neighbor = others.any(real => @distance(real.version, version) <= min(paid / 2, distance))
+    away = @distance(@copies[jumper].version, version)
+    if paid >= 2 * away or (has_neighbor and saved >= away) {
+      @wait = away
+      return at
     }
 
     @copies[at].searched = paid / 2
+    if has_neighbor { @wait = 2 * saved }
   }
 
   none
