@@ -48,6 +48,9 @@ pub fn Difference.size(self) -> Size {
   }
 }
 
+// Distances are in changes, but crossing an empty difference takes a step too.
+pub fn Difference.distance(self) -> Size { max(@size(), 1) }
+
 // Calls `visit` with each change's index, the value that it goes from and the value that it goes
 // to.
 pub inline fn Difference.play(

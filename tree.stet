@@ -23,6 +23,8 @@ pub Version is Equal
 // A released node stays in the tree for as long as it joins two or more branches.
 type State = held | released | vacant
 
+type Depth = Int where it >= 0
+
 type Node<T: Owned + Copy> {
   state: State,
   // Serials count up and are never reused. So a node's is greater than its ancestors', and tells it
@@ -30,6 +32,8 @@ type Node<T: Owned + Copy> {
   serial: Int,
   parent: Slot?,
   difference: Difference<T>,
+  // How far this would be from the original, if no differences had ever been joined.
+  depth: Depth = 0,
   child_count: Size = 0,
   // The children's slots, combined by exclusive or. A child only has to be found when it's the only
   // one, and then this is its slot.
@@ -44,6 +48,8 @@ pub type Tree<T: Owned + Copy> {
   nodes: List<Node<T>>,
   vacant: List<Slot>,
   pub readonly next_serial: Int,
+  // All the joins together have made no path shorter by more than this.
+  shortening: Int = 0,
   // What the version in each slot should read. A build leaves these out.
   pub readonly snapshots: ProofOnly<List<Snapshot<T>>>,
   pub readonly item_count: ProofOnly<Size>,
@@ -101,14 +107,19 @@ pub type Walk {
   one_end: Slot,
   other_end: Slot,
   pub readonly distance: Int = 0,
+  // The whole path is longer than this, going by its ends' depths.
+  gap: Int,
   // How many differences that is, and so how long the measuring has taken.
   pub readonly steps: ProofOnly<Int> = proof_only(0),
 }
   claim 0 <= @steps <= @distance
 
-pub fn Walk.new(start: Slot, end: Slot) -> Walk { Walk { one_end: start, other_end: end } }
-
 pub fn Walk.has_arrived(self) -> Bool { @one_end == @other_end }
+
+// The path is no shorter than this, and is longer unless the walk has arrived.
+pub fn Walk.least_distance(self) -> Int {
+  if @has_arrived() { @distance } else { max(@distance, @gap) }
+}
 
 // Its serials count up from `first_serial`, so it refuses any handle with an earlier one.
 pub fn Tree.new(store_id: Int, snapshot: ProofOnly<Snapshot<T>>, first_serial: Int) -> Tree<T> {
@@ -225,7 +236,8 @@ pub fn Tree.add(
   serial = @next_serial
   @next_serial = counts.plus(@next_serial, 1)
   lineage: ProofOnly<SpecSet<Int>> = proof_only(@nodes[parent].lineage.with_key(serial))
-  node = Node { state: :held, serial, parent, difference, lineage }
+  depth = counts.plus(@nodes[parent].depth, difference.distance())
+  node = Node { state: :held, serial, parent, difference, depth, lineage }
   slot = @vacant.pop() else @nodes.size
   proof mix_of_few(@nodes, slot, none, @nodes.size)
   if slot == @nodes.size {
@@ -296,6 +308,7 @@ pub fn Tree.remove(edit self, slot: Slot, item_count: Size) {
 
     // A child that becomes the root has nothing to differ from.
     if parent is some(above) {
+      apart = earlier.distance() + later.distance()
       @nodes[child].difference = join(
         earlier,
         later,
@@ -305,6 +318,7 @@ pub fn Tree.remove(edit self, slot: Slot, item_count: Size) {
         proof_only(@snapshots[child]),
       )
       @nodes[above].add_child(child)
+      @shortening = @shortening.saturating_add(apart - @nodes[child].distance_to_parent())
     }
 
     proof mixes_follow_parent(old @nodes, @nodes, child)
@@ -440,14 +454,14 @@ pub fn Tree.distance_within(self, start: Slot, end: Slot, limit: Int) -> Int? {
   proved require @is_used(start) and @is_used(end)
   claim never panics except [counts.overflow]
 
-  var walk = Walk.new(start, end)
-  while not walk.has_arrived() and walk.distance <= limit {
+  var walk = @start_walk(start, end)
+  while not walk.has_arrived() and walk.least_distance() <= limit {
     decreases limit - walk.distance
 
     @step(edit walk)
   }
 
-  if walk.distance <= limit { walk.distance } else { none }
+  if walk.least_distance() <= limit { walk.distance } else { none }
 }
 
 // How many changes lie between two nodes.
@@ -455,7 +469,7 @@ pub fn Tree.distance(self, start: Slot, end: Slot) -> Int {
   proved require @is_used(start) and @is_used(end)
   claim never panics except [counts.overflow]
 
-  var walk = Walk.new(start, end)
+  var walk = @start_walk(start, end)
   while not walk.has_arrived() {
     decreases Int.max_value() - walk.distance
 
@@ -463,6 +477,16 @@ pub fn Tree.distance(self, start: Slot, end: Slot) -> Int {
   }
 
   walk.distance
+}
+
+// The depths often show that a path is too long, such as one far back in the history, without a
+// step.
+pub inline fn Tree.start_walk(self, start: Slot, end: Slot) -> Walk {
+  proved require @is_used(start) and @is_used(end)
+  claim never panics
+
+  gap = ((@nodes[start].depth - @nodes[end].depth).abs() - 1).saturating_sub(@shortening)
+  Walk { one_end: start, other_end: end, gap }
 }
 
 // Takes a walk that hasn't arrived across one more difference.
@@ -556,8 +580,7 @@ fn Tree.only_child(self, slot: Slot) -> Slot? {
   Slot(@nodes[slot].child_mix)
 }
 
-// Distances are in changes, but crossing an empty difference takes a step too.
-fn Node.distance_to_parent(self) -> Size { max(@difference.size(), 1) }
+fn Node.distance_to_parent(self) -> Size { @difference.distance() }
 
 fn Node.add_child(edit self, child: Slot) {
   proved require @child_count <= Size.max_items()

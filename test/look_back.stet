@@ -4,6 +4,8 @@
 import random { Rng }
 import versions { Store, Version }
 
+const allowed_ratio = 5
+
 // A busy machine can only slow a try down, so the best one counts.
 const tries = 5
 
@@ -33,7 +35,7 @@ fn Load.time(self, looks: [Int]) -> Duration {
   elapsed
 }
 
-fn Load.check(self, allowed_ratio: Int) {
+fn Load.check(self) {
   var without = 1h, after = 1h
   for _ in 0..tries {
     without = min(without, @time([]))
@@ -45,8 +47,7 @@ fn Load.check(self, allowed_ratio: Int) {
 }
 
 fn check_two_looks(item_count: Size, length: Int, budget: Size) {
-  load = Load { item_count, length, budget, looks: [0, length, 0, length], reads: 100_000 }
-  load.check(allowed_ratio: 5)
+  Load { item_count, length, budget, looks: [0, length, 0, length], reads: 100_000 }.check()
 }
 
 // The looks may leave several copies far off, and idle for long. Even a short run of reads mustn't
@@ -64,11 +65,10 @@ fn Load.draw(edit rng: Rng) -> Load {
 }
 
 fn main() {
-  // Every copy that's far off adds a little to each read, and here there may be six.
   var rng = random.new(1)
-  for _ in 0..40 { Load.draw(edit rng).check(allowed_ratio: 15) }
+  for _ in 0..40 { Load.draw(edit rng).check() }
 
   check_two_looks(100, 200_000, budget: 4)
   check_two_looks(100, 200_000, budget: 2)
-  check_two_looks(1000, 1_000_000, budget: 4)
+  for budget in [1, 4, 16] { check_two_looks(1000, 1_000_000, budget) }
 }

@@ -76,6 +76,18 @@ test "the nearest copy moves, even if it isn't the front" {
   expect cycle(edit store, [near], 1) == 40
 }
 
+test "of two copies that are as near, the one that was used last moves" {
+  var store = Store.new(List.filled(100, 0))
+  tips = [
+    grow_branch(edit store, 10, 1),
+    store.set_many(store.original(), List.filled_by(10, index => (index, 2))),
+  ]
+
+  last = each(0, 1)
+  _ = cycle(edit store, [tips[1 - last], tips[last]], 10)
+  expect cycle(edit store, [store.original(), tips[1 - last]], 1) == 10
+}
+
 test "a copy that was left at an idle version is put back to work" {
   var store = Store.new(List.filled(100, 0))
   idle = grow_branch(edit store, 1000, 1)
