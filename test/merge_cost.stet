@@ -1,9 +1,7 @@
-// Checks that a merge's time depends on the changes, and not on the number of items. Both sizes are
-// timed here, in turn, so the check doesn't depend on how fast the machine is.
+// Checks that a merge's time depends on their changes, and not on ours or on the number of items.
+// Both sizes are timed here, in turn, so the check doesn't depend on how fast the machine is.
 
-import versions { Store }
-
-const allowed_ratio = 5
+import versions { Conflict, Store, Version }
 
 // A busy machine can only slow a try down, so the best one counts.
 const tries = 5
@@ -44,14 +42,54 @@ fn check_large_merge(third: Size) {
   check(store.to_list(both) == expected, "a large merge reads back")
 }
 
-fn main() {
-  var small = 1h, large = 1h
-  for _ in 0..tries {
-    small = min(small, time_rounds(1000))
-    large = min(large, time_rounds(1_000_000))
+// Merges one branch again and again, and takes one more item each time.
+fn time_following(rounds: Int) -> Duration {
+  var store = Store.new(List.filled(1_000_000, 0), budget: 1)
+  var ours = store.set_many(store.original(), []), base = store.set_many(store.original(), [])
+  start = Clock.monotonic()
+  for round in 0..rounds {
+    theirs = store.set(base, round, 1)
+    merged = store.merge(ours, theirs, base)
+    store.release(replace(edit ours, merged))
+    store.release(replace(edit base, theirs))
   }
 
-  Console.print("{small} for a thousand items, and {large} for a million")
-  check(large <= small * allowed_ratio, "a merge's time doesn't depend on the number of items")
+  elapsed = Clock.monotonic() - start
+  check(store.view(ours, items => items.sum()) == rounds, "every round is merged")
+  check_late_conflict(edit store, ours, base, rounds)
+  elapsed
+}
+
+fn check_late_conflict(edit store: Store<Int>, ours: Version, base: Version, rounds: Int) {
+  a = store.set_many(ours, [(5, 7), (50_000, 9)])
+  b = store.set_many(base, [(5, 8), (6, 0)])
+  conflict = Conflict<Int> { index: 5, base: 1, ours: 7, theirs: 8 }
+  check(store.conflicts(a, b, base) == [conflict], "just one item conflicts")
+
+  items = store.to_list(store.merge_with(a, b, found => found.ours, base))
+  check((items[5], items[6], items[50_000]) == (7, 0, 9), "both sides' changes are kept")
+  check(items.sum() == rounds + 14, "no other item changes")
+}
+
+fn check_ratio<E>(
+  small: Size,
+  large: Size,
+  limit: Int,
+  what: Str,
+  time: fn(Size) -> Duration fails E,
+) fails E {
+  var for_small = 1h, for_large = 1h
+  for _ in 0..tries {
+    for_small = min(for_small, time(small))
+    for_large = min(for_large, time(large))
+  }
+
+  Console.print("{for_small} for {small} {what}, and {for_large} for {large}")
+  check(for_large <= for_small * limit, "the second time is at most {limit} times the first")
+}
+
+fn main() {
+  check_ratio(1000, 1_000_000, limit: 5, what: "items", time: count => time_rounds(count))
+  check_ratio(10_000, 40_000, limit: 8, what: "rounds", time: count => time_following(count))
   check_large_merge(400_000)
 }
