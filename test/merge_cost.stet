@@ -1,6 +1,7 @@
 // Checks that a merge's time depends on their changes, and not on ours or on the number of items.
 // Both sizes are timed here, in turn, so the check doesn't depend on how fast the machine is.
 
+import random { Rng }
 import versions { Conflict, Store, Version }
 
 // A busy machine can only slow a try down, so the best one counts.
@@ -71,6 +72,37 @@ fn check_late_conflict(edit store: Store<Int>, ours: Version, base: Version, rou
   check(items.sum() == rounds + 14, "no other item changes")
 }
 
+// Our side sets `batch` items at a time, which decides the form that its changes are kept in.
+type Shape { item_count: Size, batch: Size, their_count: Size, is_base_named: Bool }
+
+fn Shape.draw(edit rng: Rng) -> Shape {
+  Shape {
+    item_count: [100_000, 400_000][rng.below(2)],
+    batch: [1, 16, 100, 2000, 50_000][rng.below(5)],
+    their_count: [1, 4, 30][rng.below(3)],
+    is_base_named: rng.below(2) == 0,
+  }
+}
+
+fn Shape.time_merges(self, our_count: Size) -> Duration {
+  var store = Store.new(List.filled(@item_count, 0))
+  theirs = store.set_many(store.original(), List.filled_by(@their_count, at => (2 * at, 1)))
+  var ours = store.set_many(store.original(), [])
+  for edits in List.filled_by(our_count, at => (2 * at + 1, 2)).chunks(@batch) {
+    next = store.set_many(ours, edits)
+    store.release(replace(edit ours, next))
+  }
+
+  base: Version? = if @is_base_named { store.original() } else { none }
+  start = Clock.monotonic()
+  for _ in 0..1000 {
+    check(store.conflicts(ours, theirs, base).is_empty(), "the sides change different items")
+    store.release(store.merge(ours, theirs, base))
+  }
+
+  Clock.monotonic() - start
+}
+
 fn check_ratio<E>(
   small: Size,
   large: Size,
@@ -89,6 +121,18 @@ fn check_ratio<E>(
 }
 
 fn main() {
+  var rng = random.new(1)
+  for _ in 0..40 {
+    (shape, many) = (Shape.draw(edit rng), [1000, 4000, 8000, 50_000][rng.below(4)])
+    check_ratio(
+      10,
+      many,
+      limit: 5,
+      what: "changes of ours",
+      time: count => shape.time_merges(count),
+    )
+  }
+
   check_ratio(1000, 1_000_000, limit: 5, what: "items", time: count => time_rounds(count))
   check_ratio(10_000, 40_000, limit: 8, what: "rounds", time: count => time_following(count))
   check_large_merge(400_000)

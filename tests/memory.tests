@@ -95,6 +95,15 @@ test "reads copy an untouched large item just once for each extra copy" (seed: I
   expect (with_large - bytes_to_read(seed, budget, "")) / large <= budget
 }
 
+test "listing conflicts copies no item that only our side changed" {
+  var store = Store<Text>.new(List.filled(100, ""))
+  theirs = set_first(edit store, store.original(), each(1, 50))
+  edits = List.filled_by(each(1, 16, 40), at => (99 - at, "x".repeat(large)))
+  ours = store.set_many(store.original(), edits)
+  if each(false, true) { _ = store.get(theirs, 0) }
+  expect sim.bytes_allocated(() => { _ = store.conflicts(ours, theirs) }) < large
+}
+
 // This is room for 200 large items.
 const tight = tasks.Limits { memory: 200 * large }
 
