@@ -29,6 +29,8 @@ None.
 15. A run of reads among nearby versions takes time in proportion to the changes on their paths,
     however long the history, wherever I read before, and however large the items that those changes
     don't touch.
+16. A merge's time doesn't grow with the items that only our side changed, once the versions between
+    are released and ours is at the front. Nor does the time to list conflicts.
 
 ## Other rules
 - A table is rows and columns of one type of cell. All of a store's versions have the same size.

@@ -179,8 +179,10 @@ The version that was last read or made is the *front*, and reading it takes cons
 another takes time in proportion to the changes on the path to it, and so does comparing two. Items
 are copied as changes are applied, so wrap large ones in `Frozen`.
 
-Listing conflicts or merging takes time in proportion to the changes on the paths from the base to the
-two sides. A merge that succeeds also brings ours to the front, as `set` does its base.
+Listing conflicts or merging takes time in proportion to the changes on the path from the base to
+theirs. Each version that the store keeps on the path to ours adds at most as much again, and no more
+than its own changes would. So once you release those, the items that only our side has changed cost
+nothing. A merge that succeeds also brings ours to the front, as `set` does its base.
 
 Starting afresh takes the time of reading that version, plus time in proportion to what it frees. It
 doesn't copy the array.
@@ -304,7 +306,7 @@ The proofs say nothing about time or bytes. Those and a few other things are onl
 | That a distant copy doesn't slow down a read near another | test/nearest_copy.stet |
 | That a look back along a long history doesn't slow down nearby reads | test/look_back.stet |
 | The exact figures that a store reports, beyond the limits above | tests/same_answers.tests compares each with a plain store's |
-| That a merge's time doesn't depend on the number of items | test/merge_cost.stet |
+| That a merge's time doesn't depend on the number of items, or on those that only our side changed | test/merge_cost.stet |
 | Which NaNs a merge counts as changed, that its result is made from ours, and that your function gets each conflict once and in order | tests/same_answers.tests compares merges with a plain store's, which forgets no version |
 | That a merge passes on your function's error | tests/merge.tests and tables.tests |
 | That a merge changes nothing if your function fails | tests/merge.tests |

@@ -15,6 +15,11 @@ pub type Direction = forward | backward
 // The side of a difference on which more changes are added.
 pub type Side = earlier | later
 
+// The value that an item is left with, when its change is crossed in this direction.
+pub inline fn Direction.pick<T: Owned + Copy>(self, before: T, after: T) -> read T {
+  if self is :forward { after } else { before }
+}
+
 // Calls `visit` with an item's index, the value that it goes from and the value that it goes to.
 pub inline fn cross<T: Owned + Copy>(
   index: Size,

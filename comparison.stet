@@ -9,8 +9,8 @@ import ./steps { Span, Step, are_ascending, followed, span }
 
 // One of the differences on a path, and the way that the path crosses it.
 pub type Leg<T: Owned + Copy> {
-  difference: read Difference<T>,
-  direction: Direction,
+  pub readonly difference: read Difference<T>,
+  pub readonly direction: Direction,
   // The items where the path comes to it, and where it leaves it.
   pub readonly start: ProofOnly<Snapshot<T>>,
   pub readonly end: ProofOnly<Snapshot<T>>,

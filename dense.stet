@@ -36,6 +36,12 @@ pub fn Dense.new(item_count: Size) -> Dense<T> {
   Dense { starts: bitmap.word_starts(zeros), changed: zeros, packed: zeros }
 }
 
+pub fn Dense.find(self, index: Size) -> read Values<T>? {
+  if not bitmap.has(@changed, index) { return none }
+  if not bitmap.has(@packed, index) { return @loose.get(index) }
+  @values[bitmap.rank(@packed, @starts, index)]
+}
+
 // Adds a change that comes before all the others, or after them.
 pub inline fn Dense.add(edit self, take change: Change<T>, side: Side) {
   require change.index / 64 < @changed.size

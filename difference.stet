@@ -51,6 +51,29 @@ pub fn Difference.size(self) -> Size {
 // Distances are in changes, but crossing an empty difference takes a step too.
 pub fn Difference.distance(self) -> Size { max(@size(), 1) }
 
+// The value that this gives an item when going in that direction, or none if it leaves it alone.
+pub fn Difference.find(self, index: Size, direction: Direction) -> read T? {
+  match self {
+    :one(change) => if change.index == index {
+      direction.pick(change.before, change.after)
+    } else {
+      none
+    }
+    :listed(changes) => {
+      change = try changes.first_where(other => other.index == index)
+      direction.pick(change.before, change.after)
+    }
+    :indexed(changes) => {
+      values = try changes.value.get(index)
+      direction.pick(values.before, values.after)
+    }
+    :dense(changes) => {
+      values = try changes.value.find(index)
+      direction.pick(values.before, values.after)
+    }
+  }
+}
+
 // Calls `visit` with each change's index, the value that it goes from and the value that it goes
 // to.
 pub inline fn Difference.play(

@@ -3,6 +3,7 @@
 
 import ./change { Change }
 import ./report { are_differences }
+import ./watch { Watch }
 
 // An item that both sides changed, to unequal values.
 pub data Conflict<T: Owned + Copy> { index: Size, base: T, ours: T, theirs: T }
@@ -10,38 +11,31 @@ pub data Conflict<T: Owned + Copy> { index: Size, base: T, ours: T, theirs: T }
 // `edits` has the items that only their side changed. Both lists are in order of index.
 pub data Merge<T: Owned + Copy> { edits: List<(Int, T)>, conflicts: List<Conflict<T>> }
 
-// Each side's changes are in order of index. `sides` is for claims.
+// Their changes are in order of index, and `ours` has watched those items. `sides` is for claims.
 pub fn Merge.of<T: Owned + Copy + Equal>(
-  ours: [Change<T>],
+  ours: Watch<T>,
   theirs: [Change<T>],
   sides: ProofOnly<Sides<T>>,
 ) -> Merge<T> {
-  proved require are_differences(ours, sides.base, sides.ours)
   proved require are_differences(theirs, sides.base, sides.theirs)
   claim never panics
   claim terminates
   claim result.is_right_for(sides)
 
-  proof is_in_order(ours)
   proof is_in_order(theirs)
-  var edits = List<(Int, T)>(), conflicts = List<Conflict<T>>(), next = 0
+  var edits = List<(Int, T)>(), conflicts = List<Conflict<T>>()
   for at, Change { index, before, after } in theirs {
     spec end = theirs.get(at)?.index else sides.base.size
 
-    invariant 0 <= next <= ours.size and every passed in 0..next { ours[passed].index < end }
     invariant sides.are_taken(edits) and sides.are_conflicts_below(end, conflicts)
     invariant sides.are_covered_below(end, edits, conflicts)
 
-    while next < ours.size and ours[next].index < index {
-      invariant 0 <= next <= ours.size and every passed in 0..next { ours[passed].index < index }
-
-      next += 1
-    }
-
-    if next == ours.size or ours[next].index != index {
+    if ours.latest[at] is some(our_value) and before != our_value {
+      if our_value != after {
+        conflicts.push(Conflict { index, base: before, ours: our_value, theirs: after })
+      }
+    } else {
       edits.push((index, after))
-    } else if ours[next].after != after {
-      conflicts.push(Conflict { index, base: before, ours: ours[next].after, theirs: after })
     }
   }
 

@@ -14,6 +14,7 @@ import ./draft { Draft }
 import ./merging { Merge, Sides }
 import ./report { are_differences, are_made_from }
 import ./tree { Tree }
+import ./watch { Watch }
 
 pub type Version = tree.Version
 pub type Change<T: Owned + Copy> = change.Change<T>
@@ -451,7 +452,8 @@ inline fn Store.compare_kept<T: Owned + Copy + Equal, R: Owned>(
   if before == after { return [] }
   first: ProofOnly<Snapshot<T>> = proof_only(@snapshot(before))
   last: ProofOnly<Snapshot<T>> = proof_only(@snapshot(after))
-  base = @draft.base else return comparison.net_changes(
+  drafted_from: Version? = if @front == before or @front == after { @draft.base } else { none }
+  base = drafted_from else return comparison.net_changes(
     @tree.path(before.slot, after.slot),
     make,
     first,
@@ -693,9 +695,10 @@ fn Store.plan_merge<T: Owned + Copy + Equal>(
   @check_held(theirs)
   if base is some(named) { @check_held(named) }
   start = base else @fork(ours, theirs)
+  their_changes = @changes_since(start, theirs)
   Merge.of(
-    @changes_since(start, ours),
-    @changes_since(start, theirs),
+    @watch_since(start, ours, their_changes),
+    their_changes,
     proof_only(@sides(ours, theirs, base)),
   )
 }
@@ -727,6 +730,24 @@ fn Store.changes_since<T: Owned + Copy + Equal>(
 
   var changes: ProofOnly<List<Change<T>>> = proof_only([])
   @compare_kept(base, side, edit changes, (index, before, after) => Change { index, before, after })
+}
+
+// Finds what was last done to each item of `changes`, on the way from `base` to `side`.
+fn Store.watch_since(self, base: Version, side: Version, changes: [Change<T>]) -> Watch<T> {
+  var watched = Watch.of(changes)
+  if base == side { return watched }
+
+  // A draft isn't in the tree, so its edits are undone before the path, or made after it.
+  if @front == base {
+    for made in @draft.edits { watched.set(made.index, @copies.front_items()[made.index]) }
+  }
+
+  for leg in @tree.path(@nearest_node(base), @nearest_node(side)) { watched.cross(leg) }
+  if @front == side {
+    for made in @draft.edits { watched.set(made.index, made.value) }
+  }
+
+  watched
 }
 
 // Leaves the front copy at a version, with no draft.
