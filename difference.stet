@@ -11,10 +11,6 @@ import ./dense { Dense }
 import ./listing
 import ./mapping
 
-// Two lists are joined by reading both. That's quicker than a Map unless one of them is this many
-// times the size of the other.
-const lopsided_ratio = 64
-
 // A list is quicker to apply than a Map, so a Map goes back to being one in a join that's this
 // even.
 const unindexing_ratio = 8
@@ -176,15 +172,15 @@ fn Difference.joined_to(
   if smaller.size() == 0 { return self }
 
   is_either_dense = self is :dense(_) or smaller is :dense(_)
-  if is_either_dense or @size() > max(item_count / dense_ratio, lopsided_ratio) {
+  if is_either_dense or @size() > max(item_count / dense_ratio, listing.largest) {
     var changes = @into_dense(item_count)
     smaller.add_to_dense(edit changes.value, side)
     return :dense(changes)
   }
 
-  ratio = if self is :indexed(_) { unindexing_ratio } else { lopsided_ratio }
-  are_both_indexed = self is :indexed(_) and smaller is :indexed(_)
-  if are_both_indexed or @size() > min(ratio * smaller.size(), listing.largest) {
+  stays_indexed =
+    self is :indexed(_) and (smaller is :indexed(_) or @size() > unindexing_ratio * smaller.size())
+  if stays_indexed or @size() > listing.largest {
     var changes = @into_map()
     smaller.add_to_map(edit changes.value, side)
     return :indexed(changes)

@@ -4,8 +4,9 @@ part proofs/listing
 
 import ./change { Change, Side, Values, are_distinct, extended, net }
 
-// A join looks items up in a table that stays in the processor's cache up to this size.
-pub const largest = 4096
+// Longer lists than this aren't joined as lists, since a merge has to read all of one to find an
+// item.
+pub const largest = 64
 
 pub fn merge_one<T: Owned + Copy>(
   edit changes: List<Change<T>>,

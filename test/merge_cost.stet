@@ -72,14 +72,22 @@ fn check_late_conflict(edit store: Store<Int>, ours: Version, base: Version, rou
   check(items.sum() == rounds + 14, "no other item changes")
 }
 
-// Our side sets `batch` items at a time, which decides the form that its changes are kept in.
-type Shape { item_count: Size, batch: Size, their_count: Size, is_base_named: Bool }
+// Our side sets `batch` items at a time, and releases those steps in order or at random. That
+// decides the form that its changes are kept in.
+type Shape {
+  item_count: Size,
+  batch: Size,
+  is_shuffled: Bool,
+  their_count: Size,
+  is_base_named: Bool,
+}
 
 fn Shape.draw(edit rng: Rng) -> Shape {
   Shape {
     item_count: [100_000, 400_000][rng.below(2)],
     batch: [1, 16, 100, 2000, 50_000][rng.below(5)],
-    their_count: [1, 4, 30][rng.below(3)],
+    is_shuffled: rng.below(2) == 0,
+    their_count: [1, 4, 8][rng.below(3)],
     is_base_named: rng.below(2) == 0,
   }
 }
@@ -87,11 +95,14 @@ fn Shape.draw(edit rng: Rng) -> Shape {
 fn Shape.time_merges(self, our_count: Size) -> Duration {
   var store = Store.new(List.filled(@item_count, 0))
   theirs = store.set_many(store.original(), List.filled_by(@their_count, at => (2 * at, 1)))
-  var ours = store.set_many(store.original(), [])
+  var ours = store.set_many(store.original(), []), steps = List<Version>(), rng = random.new(1)
   for edits in List.filled_by(our_count, at => (2 * at + 1, 2)).chunks(@batch) {
-    next = store.set_many(ours, edits)
-    store.release(replace(edit ours, next))
+    steps.push(ours)
+    ours = store.set_many(ours, edits)
   }
+
+  if @is_shuffled { rng.shuffle(edit steps) }
+  for step in steps { store.release(step) }
 
   base: Version? = if @is_base_named { store.original() } else { none }
   start = Clock.monotonic()
