@@ -123,10 +123,20 @@ The handles are checked before that: ours, theirs and then the base. A merge tha
 nothing. One that succeeds makes one new version, at the front, even if there was nothing to take. A
 table has the same three calls, with a `cell` in place of an `index`, and fails with `ConflictAtCell`.
 
+**The items' own `==` decides what has changed,** for every type of item, in merges and in comparisons
+too. So a merge drops a change that `==` doesn't see, with no conflict. Two Maps are equal whatever their
+order, for example. If ours has Ann: 1 and then Bo: 2, and their side only puts Bo first, `compare` lists
+nothing, and the result still has Ann first. The same goes for a change from 0.0 to -0.0. If such a
+change matters, use a type whose `==` sees it, such as a List of pairs.
+
 **The result counts as made from ours alone,** so theirs is collected as usual once you release it.
 The limit is that a second merge from the same branch starts from the same fork. It may then find
 conflicts with what the first one took, or silently keep a change that either side has since undone.
 To avoid that, keep the version that you last merged, and name it as the base.
+
+That doesn't help if the first merge took a NaN, which is unequal even to itself. It counts as a change
+of ours, so if their side sets that item again, there's a false conflict. To mark an empty cell, use an
+optional item such as `F64?`, with `none` in place of the NaN.
 
 A named base can also undo one old step and keep the later ones. Merge the version from before that
 step, and name the one after it as the base.
@@ -248,7 +258,7 @@ Text and F64. They share three limits:
 
 - **Your own functions.** `view`, `merge_with` and `Table.new` take a function. They're proved with a
   few sample ones, which never fail, panic or hang. Other functions are only tested.
-- **Floats.** Items differ if `!=` says so. So comparisons and merges don't see a change from 0.0 to
+- **Equality.** Items differ if `!=` says so. So comparisons and merges don't see a change from 0.0 to
   -0.0, and an item that's NaN in both versions may or may not count as changed.
 - **Stores with the same id,** or with none, may take each other's handles for their own.
 

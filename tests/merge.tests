@@ -173,3 +173,35 @@ test "a NaN that both sides set is a conflict, unless they're the base" {
   expect store.conflicts(b, b, base: store.original()).size == 1
   expect store.conflicts(a, a).is_empty() and store.conflicts(b, b).is_empty()
 }
+
+test "a change that the items' equality doesn't see is neither listed nor merged" {
+  var store = Store<Map<Text, Int>>.new([Map.of_pairs([("Ann", 1), ("Bo", 2)])])
+  original = store.original()
+  b = store.set(original, 0, Map.of_pairs([("Bo", 2), ("Ann", 1)]))
+  expect store.get(b, 0).keys() == ["Bo", "Ann"]
+  expect store.compare(original, b).is_empty() and store.conflicts(original, b).is_empty()
+  expect merged(edit store, original, b)[0].keys() == ["Ann", "Bo"]
+}
+
+test "a NaN that one merge took conflicts in the next, even with the base named" {
+  var store = Store<F64>.new([0.0, 0.0])
+  b = store.set(store.original(), 0, 0.0 / 0.0)
+  first = store.merge(store.original(), b)
+  c = store.set(b, 0, 5.0)
+  found = store.conflicts(first, c, base: b)
+  expect found.map(conflict => (conflict.index, conflict.theirs)) == [(0, 5.0)]
+  expect found[0].base.is_nan() and found[0].ours.is_nan()
+}
+
+test "an empty optional that one merge took doesn't conflict in the next" {
+  var store = Store<F64?>.new([0.0, 0.0])
+  b = store.set(store.original(), 0, none)
+  first = store.merge(store.original(), b)
+  c = store.set(b, 0, 5.0)
+  expect store.conflicts(first, c, base: b).is_empty()
+  expect merged(edit store, first, c, base: b) == [5.0, 0.0]
+
+  // From the fork, our side has emptied the item, which is a change like any other.
+  expect store.conflicts(first, c)
+    == [Conflict<F64?> { index: 0, base: 0.0, ours: none, theirs: 5.0 }]
+}
