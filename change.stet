@@ -117,3 +117,10 @@ pub spec fn Trail.then(self, change: Change<T>, direction: Direction) -> Trail<T
   reversed = Change { ..change, before: change.after, after: change.before }
   Trail { changes: @changes + [if direction is :forward { change } else { reversed }] }
 }
+
+pub proof fn is_in_order<T: Owned + Copy>(changes: [Change<T>]) {
+  require every at in 1..changes.size { changes[at - 1].index < changes[at].index }
+  claim every j in 0..changes.size {
+    every i in 0..j { changes[i].index < changes[j].index }
+  }
+}

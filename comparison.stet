@@ -257,7 +257,7 @@ pub spec fn connects<T: Owned + Copy>(
     and every at, leg in path { identical(leg.end, path.get(at + 1)?.start else last) }
 }
 
-spec fn Leg.at(self, index: Int) -> Values<T>? { toward(@difference.at(index), @direction) }
+pub spec fn Leg.at(self, index: Int) -> Values<T>? { toward(@difference.at(index), @direction) }
 
 spec fn Leg.packed_at(self, index: Int) -> Values<T>? {
   if @difference is :dense(changes) {
@@ -312,7 +312,8 @@ spec fn are_only_steps<T: Owned + Copy + Equal, R: Owned>(
   }
 }
 
-proof fn leg_is_accounted_for<T: Owned + Copy>(leg: Leg<T>) {
+pub proof fn leg_is_accounted_for<T: Owned + Copy>(leg: Leg<T>) {
   claim leg.difference.is_valid() and leg.start.items.size == leg.end.items.size
+  claim leg.difference.fits(leg.start.items.size)
   claim every index: Int { accounts_for(leg.at(index), leg.start, leg.end, index) }
 }

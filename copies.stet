@@ -353,7 +353,7 @@ fn Copies.reach(self, rank: Size, jump: Int) -> Int {
 fn Copies.replace_with_twin(edit self, tree: Tree<T>, idle: Size, rank: Size) {
   proved require @has_front and @agree_with(tree)
   proved require rank <= @spares.size and 1 <= idle <= @spares.size and idle != rank
-  claim never panics except [counts.overflow]
+  claim never panics
   claim @agree_with(tree)
 
   @promote(idle)

@@ -37,8 +37,14 @@ pub fn Dense.new(item_count: Size) -> Dense<T> {
 }
 
 pub fn Dense.find(self, index: Size) -> read Values<T>? {
+  proved require index < @room()
+  claim never panics
+  claim identical(result, @at(index))
+
+  proof unfold @is_valid()
   if not bitmap.has(@changed, index) { return none }
   if not bitmap.has(@packed, index) { return @loose.get(index) }
+  proof bitmap.ranks_differ(@packed, index)
   @values[bitmap.rank(@packed, @starts, index)]
 }
 

@@ -49,6 +49,10 @@ pub fn Difference.distance(self) -> Size { max(@size(), 1) }
 
 // The value that this gives an item when going in that direction, or none if it leaves it alone.
 pub fn Difference.find(self, index: Size, direction: Direction) -> read T? {
+  proved require @is_valid() and @has_room_for(index + 1)
+  claim never panics
+  claim identical(result, toward(@at(index), direction)?.after)
+
   match self {
     :one(change) => if change.index == index {
       direction.pick(change.before, change.after)
@@ -56,8 +60,9 @@ pub fn Difference.find(self, index: Size, direction: Direction) -> read T? {
       none
     }
     :listed(changes) => {
-      change = try changes.first_where(other => other.index == index)
-      direction.pick(change.before, change.after)
+      at = try changes.find_where(change => change.index == index)
+      proof listing.listed_change_is_net(changes, at)
+      direction.pick(changes[at].before, changes[at].after)
     }
     :indexed(changes) => {
       values = try changes.value.get(index)

@@ -17,12 +17,13 @@ pub fn Merge.of<T: Owned + Copy + Equal>(
   theirs: [Change<T>],
   sides: ProofOnly<Sides<T>>,
 ) -> Merge<T> {
+  proved require ours.is_of(theirs) and ours.leads(sides.base, sides.ours)
   proved require are_differences(theirs, sides.base, sides.theirs)
   claim never panics
   claim terminates
   claim result.is_right_for(sides)
 
-  proof is_in_order(theirs)
+  proof change.is_in_order(theirs)
   var edits = List<(Int, T)>(), conflicts = List<Conflict<T>>()
   for at, Change { index, before, after } in theirs {
     spec end = theirs.get(at)?.index else sides.base.size
@@ -143,12 +144,5 @@ spec fn Sides.are_covered_below<T: Owned + Copy + Equal>(
       or @merge_to(index, item)
       or (any (edited, _) in edits { edited == index })
       or any conflict in conflicts { conflict.index == index }
-  }
-}
-
-proof fn is_in_order<T: Owned + Copy>(changes: [Change<T>]) {
-  require every at in 1..changes.size { changes[at - 1].index < changes[at].index }
-  claim every j in 0..changes.size {
-    every i in 0..j { changes[i].index < changes[j].index }
   }
 }

@@ -431,6 +431,15 @@ pub fn Tree.copy_changed(self, edit items: [T], start: Slot, source: [T], end: S
     if @is_younger(other, one) { swap(edit one, edit other) }
     var trail = new_trail<T>()
     @nodes[one].difference.play(:forward, edit trail, (index, _, _) => {
+      invariant is_copied.size == items.size and uncopied == is_copied.count(is_done => not is_done)
+      invariant every at in 0..items.size {
+        identical(items[at], source[at])
+          or (not is_copied[at]
+            and trail.at(at) is none
+            and not identical(@items(one)[at], @items(other)[at]))
+      }
+
+      prove @nodes[one].difference.at(index) is not none
       if is_copied[index] { return }
       items[index] = source[index]
       is_copied[index] = true

@@ -734,19 +734,28 @@ fn Store.changes_since<T: Owned + Copy + Equal>(
 
 // Finds what was last done to each item of `changes`, on the way from `base` to `side`.
 fn Store.watch_since(self, base: Version, side: Version, changes: [Change<T>]) -> Watch<T> {
+  spec first = @contents(base)
+  proved require @keeps(base) and @has(side)
+  proved require every change in changes { change.index < @size }
+  proved require every at in 1..changes.size { changes[at - 1].index < changes[at].index }
+  claim never panics
+  claim terminates
+  claim result.is_of(changes) and result.leads(first, @contents(side))
+
   var watched = Watch.of(changes)
   if base == side { return watched }
 
   // A draft isn't in the tree, so its edits are undone before the path, or made after it.
-  if @front == base {
-    for made in @draft.edits { watched.set(made.index, @copies.front_items()[made.index]) }
-  }
-
-  for leg in @tree.path(@nearest_node(base), @nearest_node(side)) { watched.cross(leg) }
-  if @front == side {
-    for made in @draft.edits { watched.set(made.index, made.value) }
-  }
-
+  (start, end) = (@nearest_node(base), @nearest_node(side))
+  origin: ProofOnly<Snapshot<T>> = proof_only(@snapshot(base))
+  if @front == base and @draft.is_open() { watched.leave(@draft, @copies.front_items()) }
+  watched.follow(
+    @tree.path(start, end),
+    origin,
+    proof_only(@tree.snapshots[start]),
+    proof_only(@tree.snapshots[end]),
+  )
+  if @front == side and @draft.is_open() { watched.enter(@draft) }
   watched
 }
 

@@ -1,8 +1,9 @@
 // Follows some of the items along a path, without paying for the changes to the others. A merge
 // watches the items that their side changed, on the way from the base to ours.
 
-import ./change { Change, new_trail }
-import ./comparison { Leg }
+import ./change { Change, Snapshot, new_trail }
+import ./comparison { Leg, connects }
+import ./draft { Draft, Edit }
 
 // About this many items can be looked up in a difference in the time that it takes to search the
 // watched ones for one.
@@ -16,16 +17,26 @@ const items_per_search = 16
 const short_search = 256
 
 pub type Watch<T: Owned + Copy> {
-  // These are in ascending order.
-  indexes: List<Size>,
+  pub readonly indexes: List<Size>,
   // The value that each of those items was last given, or none if nothing has set it yet.
   pub readonly latest: List<T?>,
   // Where each index is in those lists. This is empty until the searches run out.
   positions: Map<Size, Size> = Map(),
   searches_left: Size,
 }
+  claim @latest.size == @indexes.size
+  claim every j in 0..@indexes.size {
+    every i in 0..j { @indexes[i] < @indexes[j] }
+  }
+  claim every index, at in @positions { @indexes.get(at) == index }
+  claim @positions.is_empty() or every index in @indexes { @positions.has(index) }
 
 pub fn Watch.of(changes: [Change<T>]) -> Watch<T> {
+  proved require every at in 1..changes.size { changes[at - 1].index < changes[at].index }
+  claim never panics
+  claim result.is_of(changes) and every value in result.latest { value is none }
+
+  proof change.is_in_order(changes)
   Watch {
     indexes: changes.map(change => change.index),
     latest: List.filled(changes.size, none),
@@ -33,8 +44,73 @@ pub fn Watch.of(changes: [Change<T>]) -> Watch<T> {
   }
 }
 
+// Goes on along a path from `first` to `last`. The watch began at `origin`, and all three are for
+// claims.
+pub fn Watch.follow(
+  edit self,
+  path: [Leg<T>],
+  origin: ProofOnly<Snapshot<T>>,
+  first: ProofOnly<Snapshot<T>>,
+  last: ProofOnly<Snapshot<T>>,
+) {
+  proved require connects(path, first, last) and @leads(origin.items, first.items)
+  claim never panics
+  claim @indexes == old @indexes and @leads(origin.items, last.items)
+
+  for at, leg in path {
+    spec reached = path.get(at)?.start else last
+
+    invariant @indexes == old @indexes and @leads(origin.items, reached.items)
+
+    proof comparison.leg_is_accounted_for(leg)
+    @cross(leg)
+  }
+}
+
+// Goes from a draft back to its base, which has these items.
+pub fn Watch.leave(edit self, drafted: Draft<T>, items: [T]) {
+  proved require every index in @indexes { index < items.size }
+  proved require drafted.is_made_from(items) and every value in @latest { value is none }
+  claim never panics
+  claim @indexes == old @indexes and @leads(drafted.snapshot.items, items)
+
+  for done, made in drafted.edits {
+    invariant @indexes == old @indexes
+    invariant every at, index in @indexes {
+      if @latest[at] is some(value) {
+        identical(items.get(index), value)
+      } else {
+        every earlier in 0..done { drafted.edits[earlier].index != index }
+      }
+    }
+
+    @set(made.index, items[made.index])
+  }
+}
+
+// Goes from a draft's base to the draft.
+pub fn Watch.enter(edit self, drafted: Draft<T>) {
+  claim never panics
+  claim @indexes == old @indexes and @has_seen(drafted.edits, old self)
+
+  for done, made in drafted.edits {
+    invariant @indexes == old @indexes and @has_seen(drafted.edits[..done], old self)
+
+    @set(made.index, made.value)
+  }
+}
+
 // Looks at each watched item or at each of the leg's changes, whichever is quicker.
-pub fn Watch.cross(edit self, leg: Leg<T>) {
+fn Watch.cross(edit self, leg: Leg<T>) {
+  proved require every index in @indexes { index < leg.start.items.size }
+  claim never panics
+  claim @indexes == old @indexes
+  claim every at, index in @indexes {
+    identical(@latest[at], leg.at(index)?.after else (old @latest)[at])
+  }
+
+  proof comparison.leg_is_accounted_for(leg)
+
   // A lookup in a list reads all of it, but lists are short.
   searches = if leg.difference is :listed(_) { 1 } else { leg.difference.size() }
   if @indexes.size <= lookups_per_search * searches {
@@ -43,16 +119,37 @@ pub fn Watch.cross(edit self, leg: Leg<T>) {
     }
   } else {
     var trail = new_trail<T>()
-    leg.difference.play(leg.direction, edit trail, (index, _, value) => @set(index, value))
+    leg.difference.play(leg.direction, edit trail, (index, _, value) => {
+      invariant @indexes == old @indexes
+      invariant every at, watched in @indexes {
+        identical(@latest[at], trail.at(watched)?.after else (old @latest)[at])
+      }
+
+      @set(index, value)
+    })
   }
 }
 
 // This does nothing unless the item is watched.
-pub fn Watch.set(edit self, index: Size, value: T) {
+fn Watch.set(edit self, index: Size, value: T) {
+  claim never panics
+  claim @indexes == old @indexes
+  claim every at, watched in @indexes {
+    if watched == index {
+      identical(@latest[at], value)
+    } else {
+      identical(@latest[at], (old @latest)[at])
+    }
+  }
+
   if @position(index) is some(at) { @latest[at] = value }
 }
 
 inline fn Watch.position(edit self, index: Size) -> Size? {
+  claim never panics
+  claim @indexes == old @indexes and identical(@latest, old @latest)
+  claim if result is some(at) { @indexes.get(at) == index } else { not @indexes.has(index) }
+
   if @searches_left > 0 {
     @searches_left -= 1
   } else if @indexes.size > short_search {
@@ -65,4 +162,28 @@ inline fn Watch.position(edit self, index: Size) -> Size? {
 
   at = @indexes.partition_point(other => other < index)
   if @indexes.get(at) == index { at } else { none }
+}
+
+// The claims above are written in terms of these definitions, which are never compiled.
+
+// Whether it watches just the items of these changes.
+pub spec fn Watch.is_of(self, changes: [Change<T>]) -> Bool {
+  @indexes.size == changes.size
+    and every at in 0..changes.size { @indexes[at] == changes[at].index }
+}
+
+// Whether what it has seen turns each watched item of one list into the other's.
+pub spec fn Watch.leads(self, first: [T], last: [T]) -> Bool {
+  first.size == last.size and every at, index in @indexes {
+    index < first.size and identical(@latest[at] else first[index], last[index])
+  }
+}
+
+// Whether it's as it was, apart from these edits.
+pub spec fn Watch.has_seen(self, edits: [Edit<T>], earlier: Watch<T>) -> Bool {
+  earlier.latest.size == @latest.size and every at, index in @indexes {
+    (any made in edits { made.index == index and identical(@latest[at], made.value) })
+      or (identical(@latest[at], earlier.latest[at])
+        and every made in edits { made.index != index })
+  }
 }
