@@ -205,7 +205,7 @@ fn Copies.find_nearest(self, tree: Tree<T>, slot: Slot) -> Size {
   if @spares.is_empty() { return 0 }
   if @spares.find_where(spare => spare.slot == slot) is some(at) { return at + 1 }
 
-  var walks = List.filled_by(1 + @spares.size, rank => tree.start_walk(@slot_of(rank), slot))
+  var walks = List.filled_by(1 + @spares.size, rank => Walk.new(@slot_of(rank), slot))
   find_shortest(tree, edit walks)
 }
 
@@ -218,9 +218,7 @@ inline fn find_shortest<T: Owned + Copy>(tree: Tree<T>, edit walks: [Walk]) -> S
 
   claim never panics except [counts.overflow]
   claim result < walks.size and walks[result].has_arrived()
-  claim every walk in walks {
-    walk.steps <= walks[result].distance <= walk.least_distance()
-  }
+  claim every walk in walks { walk.steps <= walks[result].distance <= walk.distance }
 
   // The first to arrive takes the fewest steps, but another may cross fewer changes. So each goes
   // on for as long as it could still win, or tie.
@@ -258,6 +256,7 @@ inline fn find_shortest<T: Owned + Copy>(tree: Tree<T>, edit walks: [Walk]) -> S
         is_any_going = true
       } else if (walk.distance - 1, at) < (limit, shortest) {
         (limit, shortest) = (walk.distance - 1, at)
+        for edit rival in walks { tree.rule_out(edit rival, limit) }
       }
     }
 
@@ -267,7 +266,7 @@ inline fn find_shortest<T: Owned + Copy>(tree: Tree<T>, edit walks: [Walk]) -> S
   shortest
 }
 
-fn is_out(walk: Walk, limit: Int) -> Bool { walk.has_arrived() or walk.least_distance() > limit }
+fn is_out(walk: Walk, limit: Int) -> Bool { walk.has_arrived() or walk.distance > limit }
 
 // Puts a duplicate of one copy at the front, to jump to `target`. If the budget is spent and no
 // spare makes way, that copy goes to the front itself.

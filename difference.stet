@@ -19,6 +19,9 @@ const unindexing_ratio = 8
 // change.
 const dense_ratio = 32
 
+// Up to this many changes are never made dense, however few the items.
+const too_few_to_pack = 64
+
 pub type Difference<T: Owned + Copy> =
   // Most versions change a single item, and this saves those from allocating.
   | one(Change<T>)
@@ -177,7 +180,7 @@ fn Difference.joined_to(
   if smaller.size() == 0 { return self }
 
   is_either_dense = self is :dense(_) or smaller is :dense(_)
-  if is_either_dense or @size() > max(item_count / dense_ratio, listing.largest) {
+  if is_either_dense or @size() > max(item_count / dense_ratio, too_few_to_pack) {
     var changes = @into_dense(item_count)
     smaller.add_to_dense(edit changes.value, side)
     return :dense(changes)

@@ -6,7 +6,7 @@ import ./change { Change, Side, Values, are_distinct, extended, net }
 
 // Longer lists than this aren't joined as lists, since a merge has to read all of one to find an
 // item.
-pub const largest = 64
+pub const largest = 256
 
 pub fn merge_one<T: Owned + Copy>(
   edit changes: List<Change<T>>,

@@ -23,8 +23,6 @@ pub Version is Equal
 // A released node stays in the tree for as long as it joins two or more branches.
 type State = held | released | vacant
 
-type Depth = Int where it >= 0
-
 type Node<T: Owned + Copy> {
   state: State,
   // Serials count up and are never reused. So a node's is greater than its ancestors', and tells it
@@ -32,8 +30,9 @@ type Node<T: Owned + Copy> {
   serial: Int,
   parent: Slot?,
   difference: Difference<T>,
-  // How far this would be from the original, if no differences had ever been joined.
-  depth: Depth = 0,
+  // How far this would be from the original, if no differences had ever been joined. A u32 fits in
+  // a node's padding, and stopping at its limit can only make two nodes seem nearer.
+  depth: u32 = 0,
   child_count: Size = 0,
   // The children's slots, combined by exclusive or. A child only has to be found when it's the only
   // one, and then this is its slot.
@@ -107,19 +106,14 @@ pub type Walk {
   one_end: Slot,
   other_end: Slot,
   pub readonly distance: Int = 0,
-  // The whole path is longer than this, going by its ends' depths.
-  gap: Int,
   // How many differences that is, and so how long the measuring has taken.
   pub readonly steps: ProofOnly<Int> = proof_only(0),
 }
   claim 0 <= @steps <= @distance
 
-pub fn Walk.has_arrived(self) -> Bool { @one_end == @other_end }
+pub fn Walk.new(start: Slot, end: Slot) -> Walk { Walk { one_end: start, other_end: end } }
 
-// The path is no shorter than this, and is longer unless the walk has arrived.
-pub fn Walk.least_distance(self) -> Int {
-  if @has_arrived() { @distance } else { max(@distance, @gap) }
-}
+pub fn Walk.has_arrived(self) -> Bool { @one_end == @other_end }
 
 // Its serials count up from `first_serial`, so it refuses any handle with an earlier one.
 pub fn Tree.new(store_id: Int, snapshot: ProofOnly<Snapshot<T>>, first_serial: Int) -> Tree<T> {
@@ -236,7 +230,7 @@ pub fn Tree.add(
   serial = @next_serial
   @next_serial = counts.plus(@next_serial, 1)
   lineage: ProofOnly<SpecSet<Int>> = proof_only(@nodes[parent].lineage.with_key(serial))
-  depth = counts.plus(@nodes[parent].depth, difference.distance())
+  depth = u32.of(Int(@nodes[parent].depth) + difference.distance()) else u32.max_value()
   node = Node { state: :held, serial, parent, difference, depth, lineage }
   slot = @vacant.pop() else @nodes.size
   proof mix_of_few(@nodes, slot, none, @nodes.size)
@@ -463,14 +457,15 @@ pub fn Tree.distance_within(self, start: Slot, end: Slot, limit: Int) -> Int? {
   proved require @is_used(start) and @is_used(end)
   claim never panics except [counts.overflow]
 
-  var walk = @start_walk(start, end)
-  while not walk.has_arrived() and walk.least_distance() <= limit {
+  var walk = Walk.new(start, end)
+  @rule_out(edit walk, limit)
+  while not walk.has_arrived() and walk.distance <= limit {
     decreases limit - walk.distance
 
     @step(edit walk)
   }
 
-  if walk.least_distance() <= limit { walk.distance } else { none }
+  if walk.distance <= limit { walk.distance } else { none }
 }
 
 // How many changes lie between two nodes.
@@ -478,7 +473,7 @@ pub fn Tree.distance(self, start: Slot, end: Slot) -> Int {
   proved require @is_used(start) and @is_used(end)
   claim never panics except [counts.overflow]
 
-  var walk = @start_walk(start, end)
+  var walk = Walk.new(start, end)
   while not walk.has_arrived() {
     decreases Int.max_value() - walk.distance
 
@@ -488,14 +483,17 @@ pub fn Tree.distance(self, start: Slot, end: Slot) -> Int {
   walk.distance
 }
 
-// The depths often show that a path is too long, such as one far back in the history, without a
-// step.
-pub inline fn Tree.start_walk(self, start: Slot, end: Slot) -> Walk {
-  proved require @is_used(start) and @is_used(end)
-  claim never panics
+// Takes a walk's distance past `limit` without a step, if its ends' depths show that it would get
+// there before it arrived. That saves following a path that goes far back in the history.
+pub inline fn Tree.rule_out(self, edit walk: Walk, limit: Int) {
+  proved require walk.is_in(self)
+  claim never panics except [counts.overflow]
 
-  gap = ((@nodes[start].depth - @nodes[end].depth).abs() - 1).saturating_sub(@shortening)
-  Walk { one_end: start, other_end: end, gap }
+  gap = (Int(@nodes[walk.one_end].depth) - @nodes[walk.other_end].depth).abs()
+    .saturating_sub(@shortening)
+  if gap <= 0 { return }
+  reached = counts.plus(walk.distance, gap - 1)
+  if reached > limit { walk.distance = reached }
 }
 
 // Takes a walk that hasn't arrived across one more difference.
