@@ -248,7 +248,7 @@ the machine is doing. bench/unusual/main.stet times tiny and unusual loads.
 
 | Planner | Time | Peak memory |
 |-|-:|-:|
-| A beam search of 4 million attempts, 1,000 plans wide | 1.7 s | 19 MB |
+| A beam search of 4 million attempts, 1,000 plans wide | 1.7 s | 20 MB |
 | A local search of 5 million attempts | 0.44 s | 51 MB |
 | The same on four lines of plans, with a budget of 3 | 1.1 s | 81 MB |
 

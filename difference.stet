@@ -22,6 +22,9 @@ const dense_ratio = 32
 // Up to this many changes are never made dense, however few the items.
 const too_few_to_pack = 64
 
+// An array of up to this many items is likely to stay in the processor's cache.
+const cached_items = 10_000
+
 pub type Difference<T: Owned + Copy> =
   // Most versions change a single item, and this saves those from allocating.
   | one(Change<T>)
@@ -119,7 +122,7 @@ pub fn Difference.apply(self, edit items: [T]) {
     }
 
     prove @at(index) is not none
-    items[index] = after
+    write(edit items, index, after)
   })
 }
 
@@ -138,8 +141,14 @@ pub fn Difference.undo(self, edit items: [T]) {
     }
 
     prove @at(index) is not none
-    items[index] = before
+    write(edit items, index, before)
   })
+}
+
+// Writes wait for memory one after another, but prefetches wait side by side.
+inline fn write<T: Owned + Copy>(edit items: [T], index: Size, value: T) {
+  if items.size > cached_items { items.prefetch(index) }
+  items[index] = value
 }
 
 // Joins this difference to the one that follows it, leaving one change for each item. It takes time
