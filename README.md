@@ -187,12 +187,14 @@ fn main() {
 ## What it costs
 The version that was last read or made is the *front*, and reading it takes constant time. Reading
 another takes time in proportion to the changes on the path to it, and so does comparing two. Items
-are copied as changes are applied, so wrap large ones in `Frozen`.
+are copied as changes are applied, so wrap large ones in `Frozen`. Over a run of reads, neither the
+length of the history nor the size of the items that those changes don't touch matters, apart from making
+each extra copy once. A single read may take longer, if it's the one that makes or fetches a copy.
 
 Listing conflicts or merging takes time in proportion to the changes on the path from the base to
 theirs. Each version that the store keeps on the path to ours adds at most as much again, and no more
-than its own changes would. So once you release those, the items that only our side has changed cost
-nothing. A merge that succeeds also brings ours to the front, as `set` does its base.
+than its own changes would. So once you release those, the time doesn't grow with the items that only
+our side has changed. A merge that succeeds also brings ours to the front, as `set` does its base.
 
 Starting afresh takes the time of reading that version, plus time in proportion to what it frees. It
 doesn't copy the array.
@@ -218,8 +220,8 @@ The store only asks now and then, and short jumps don't spend what long ones hav
 that you've left may stay until the jumps where you now work have cost about two trips to it and back,
 or longer while they're paying to fetch another.
 
-The limit is that this looks back, and not ahead. If you jump about elsewhere for longer than that,
-you lose the copy even though you're coming back, and pay for the long jump again. With four or more
+The limit is that this looks back, and not ahead. If your jumps elsewhere cost more than the trip, you
+lose the copy even though you're coming back, and pay for the long jump again. With four or more
 places, the jumps between the others can be enough, so now and then the copies never settle one to a
 place. A larger budget helps with that.
 
