@@ -491,7 +491,7 @@ pub inline fn Tree.rule_out(self, edit walk: Walk, limit: Int) {
 
   gap = (Int(@nodes[walk.one_end].depth) - @nodes[walk.other_end].depth).abs()
     .saturating_sub(@shortening)
-  if gap <= 0 { return }
+  if gap <= 0 or walk.has_arrived() { return }
   reached = counts.plus(walk.distance, gap - 1)
   if reached > limit { walk.distance = reached }
 }
