@@ -302,8 +302,6 @@ fn Copies.find_idle(edit self, tree: Tree<T>, jumper: Size, target: Slot) -> Siz
   jump = tree.distance(@slot_of(jumper), target)
   paid = counts.plus(@jumps.distance, jump)
   for rank in reverse 1..=@spares.size {
-    invariant @agree_with(tree)
-
     // A search for a distant spare goes all the way to its reach. Waiting for that to double keeps
     // all the searches together in proportion to the jumps.
     reach = @reach(rank, jump)
