@@ -151,6 +151,45 @@ inline fn write<T: Owned + Copy>(edit items: [T], index: Size, value: T) {
   items[index] = value
 }
 
+// Copies each item that this changes from `source`, unless that's been done. Returns how many it
+// copied.
+pub fn Difference.copy_changed(self, edit items: [T], source: [T], edit is_copied: [Bool]) -> Int {
+  spec uncopied = (old is_copied).count(is_done => not is_done)
+  proved require @is_valid() and @stays_below(items.size)
+  proved require source.size == items.size and is_copied.size == items.size
+  claim never panics
+  claim is_copied.count(is_done => not is_done) == uncopied - result
+  claim every index in 0..items.size {
+    is_copied[index] == ((old is_copied)[index] or @at(index) is not none)
+  }
+
+  claim every index in 0..items.size {
+    is_new = is_copied[index] and not (old is_copied)[index]
+    identical(items[index], if is_new { source[index] } else { (old items)[index] })
+  }
+
+  var trail = new_trail<T>(), count = 0
+  @play(:forward, edit trail, (index, _, _) => {
+    invariant is_copied.count(is_done => not is_done) == uncopied - count
+    invariant every at in 0..items.size {
+      is_copied[at] == ((old is_copied)[at] or trail.at(at) is not none)
+    }
+
+    invariant every at in 0..items.size {
+      is_new = is_copied[at] and not (old is_copied)[at]
+      identical(items[at], if is_new { source[at] } else { (old items)[at] })
+    }
+
+    prove @at(index) is not none
+    if is_copied[index] { return }
+    items[index] = source[index]
+    is_copied[index] = true
+    count += 1
+  })
+
+  count
+}
+
 // Joins this difference to the one that follows it, leaving one change for each item. It takes time
 // in proportion to the smaller of the two, so a long chain can be merged a link at a time.
 pub fn Difference.followed_by(

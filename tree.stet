@@ -3,7 +3,7 @@
 
 part proofs/forks, proofs/tree
 
-import ./change { Direction, Snapshot, new_trail }
+import ./change { Direction, Snapshot }
 import ./comparison { Leg, connects }
 import ./counts
 import ./difference { Difference }
@@ -409,38 +409,30 @@ pub fn Tree.copy_changed(self, edit items: [T], start: Slot, source: [T], end: S
   claim identical(items, source)
 
   var is_copied = List.filled(items.size, false), uncopied: Int = items.size
-  var one = start, other = end
-  while one != other and uncopied > 0 {
-    invariant @is_used(one) and @is_used(other)
+  var up = start, down = end
+  while up != down and uncopied > 0 {
+    invariant @is_used(up) and @is_used(down)
     invariant is_copied.size == items.size and uncopied == is_copied.count(is_done => not is_done)
-
-    // An item can only be wrong if it's still to be copied, and the rest of the path changes it.
     invariant every index in 0..items.size {
-      identical(items[index], source[index])
-        or (not is_copied[index] and not identical(@items(one)[index], @items(other)[index]))
+      if is_copied[index] {
+        identical(items[index], source[index])
+      } else {
+        identical(items[index], @items(up)[index]) and identical(source[index], @items(down)[index])
+      }
     }
 
-    decreases @nodes[one].serial + @nodes[other].serial
+    decreases @nodes[up].serial + @nodes[down].serial
 
-    if @is_younger(other, one) { swap(edit one, edit other) }
-    var trail = new_trail<T>()
-    @nodes[one].difference.play(:forward, edit trail, (index, _, _) => {
-      invariant is_copied.size == items.size and uncopied == is_copied.count(is_done => not is_done)
-      invariant every at in 0..items.size {
-        identical(items[at], source[at])
-          or (not is_copied[at]
-            and trail.at(at) is none
-            and not identical(@items(one)[at], @items(other)[at]))
-      }
+    slot = if @is_younger(up, down) { up } else { down }
+    parent = @step_up(slot)
+    difference = @nodes[slot].difference
+    prove difference.leads(@items(parent), @items(slot))
+    prove every index in 0..items.size {
+      difference.at(index) is not none or identical(@items(parent)[index], @items(slot)[index])
+    }
 
-      prove @nodes[one].difference.at(index) is not none
-      if is_copied[index] { return }
-      items[index] = source[index]
-      is_copied[index] = true
-      uncopied -= 1
-    })
-
-    one = @step_up(one)
+    uncopied -= difference.copy_changed(edit items, source, edit is_copied)
+    if slot == up { up = parent } else { down = parent }
   }
 }
 
