@@ -11,6 +11,10 @@ import ./difference { Difference }
 // Making room for this many steps at once saves most moves from growing their list.
 const usual_descent = 32
 
+// A long history's nodes mostly lie in order, so a walk back along one starts to load this far
+// ahead.
+const slots_ahead = 64
+
 // A node's position in the tree's list.
 pub type Slot = Size
 
@@ -425,6 +429,7 @@ pub fn Tree.copy_changed(self, edit items: [T], start: Slot, source: [T], end: S
 
     slot = if @is_younger(up, down) { up } else { down }
     parent = @step_up(slot)
+    @nodes.prefetch(slot - slots_ahead)
     difference = @nodes[slot].difference
     prove difference.leads(@items(parent), @items(slot))
     prove every index in 0..items.size {
@@ -454,6 +459,7 @@ pub fn Tree.distance_within(self, start: Slot, end: Slot, limit: Int) -> Int? {
   while not walk.has_arrived() and walk.distance <= limit {
     decreases limit - walk.distance
 
+    @nodes.prefetch(walk.one_end - slots_ahead)
     @step(edit walk)
   }
 
