@@ -9,6 +9,9 @@ const allowed_ratio = 5
 // A busy machine can only slow a try down, so the best one counts.
 const tries = 5
 
+// Other programs can interrupt several short tries in a row, so a time that's too long gets more.
+const most_tries = 25
+
 const plan_count = 20
 
 // The history is a chain of `length` versions after the original. `looks` has the positions in it
@@ -37,7 +40,8 @@ fn Load.time(self, looks: [Int]) -> Duration {
 
 fn Load.check(self) {
   var without = 1h, after = 1h
-  for _ in 0..tries {
+  for done in 0..most_tries {
+    if done >= tries and after <= without * allowed_ratio { break }
     without = min(without, @time([]))
     after = min(after, @time(@looks))
   }

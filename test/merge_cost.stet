@@ -7,6 +7,9 @@ import versions { Conflict, Store, Version }
 // A busy machine can only slow a try down, so the best one counts.
 const tries = 5
 
+// Other programs can interrupt several short tries in a row, so a time that's too long gets more.
+const most_tries = 25
+
 fn check(is_true: Bool, rule: Str) {
   if not is_true { panic("expected that {rule}") }
 }
@@ -122,7 +125,8 @@ fn check_ratio<E>(
   time: fn(Size) -> Duration fails E,
 ) fails E {
   var for_small = 1h, for_large = 1h
-  for _ in 0..tries {
+  for done in 0..most_tries {
+    if done >= tries and for_large <= for_small * limit { break }
     for_small = min(for_small, time(small))
     for_large = min(for_large, time(large))
   }
