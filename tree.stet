@@ -432,6 +432,8 @@ pub fn Tree.copy_changed(self, edit items: [T], start: Slot, source: [T], end: S
     @nodes.prefetch(slot - slots_ahead)
     difference = @nodes[slot].difference
     prove difference.leads(@items(parent), @items(slot))
+
+    // An item that isn't copied here is the same on both sides of this step.
     prove every index in 0..items.size {
       difference.at(index) is not none or identical(@items(parent)[index], @items(slot)[index])
     }
