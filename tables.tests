@@ -140,3 +140,12 @@ test "a table that starts afresh keeps its rows and columns" {
   expect rota.start_afresh(Table<Int>.new(2, 3, _ => 0, id: 1).original()) fails :other_store
   expect rota.has(fresh) and rota.store.version_count == 1
 }
+
+test "an error names the first bad cell, even of a released version" {
+  var grid = numbered(), message = ""
+  gone = grid.set_many(grid.original(), [])
+  grid.release(gone)
+  edits = [(0, 0), (0, 3), (2, 0)].map(((row, column)) => (Cell { row, column }, 0))
+  _ = grid.set_many(gone, edits) catch error { message = "{error}" }
+  expect message == "there's no cell at row 0, column 3"
+}

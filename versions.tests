@@ -150,3 +150,51 @@ test "a call that fails leaves the newest version as it was" {
   expect store.get(next, 2) fails :out_of_range(2)
   expect store.is_at_front(next) and store.to_list(next) == [7, 2]
 }
+
+test "an error names the first bad index, and a released handle is refused before that" {
+  var store = Store<Int>.new([1, 2, 3])
+  var messages = List<Text>()
+  _ = store.set_many(store.original(), [(0, 0), (5, 0), (-1, 0)]) catch error {
+    messages.push("{error}")
+  }
+
+  expect store.version_count == 1
+
+  gone = store.set(store.original(), 0, 9)
+  store.release(gone)
+  _ = store.get(gone, 5) catch error { messages.push("{error}") }
+  expect messages == ["index 5 is out of range", "the version has been released"]
+}
+
+type Unreadable {}
+
+fn refuse_to_read(_items: [Int]) -> Int { fail Unreadable {} }
+
+test "a view whose function fails has moved the front, and changed no version" {
+  var store = Store<Int>.new([1, 2, 3])
+  a = store.set(store.original(), 0, 9)
+  b = store.set(store.original(), 1, 8)
+  expect store.view(a, refuse_to_read) fails Unreadable {}
+  expect store.is_at_front(a)
+  expect store.to_list(a) == [9, 2, 3] and store.to_list(b) == [1, 8, 3]
+}
+
+test "releasing the front moves it to the nearer neighbor, or to the child if they tie" {
+  var store = Store<Int>.new([0, 0, 0])
+  is_tie = each(false, true)
+  a = store.set(store.original(), 0, 1)
+  b = if is_tie { store.set(a, 1, 2) } else { store.set_many(a, [(1, 2), (2, 3)]) }
+  expect store.get(a, 0) == 1
+  store.release(a)
+  expect store.is_at_front(if is_tie { b } else { store.original() })
+  expect store.to_list(b) == [1, 2, if is_tie { 0 } else { 3 }]
+}
+
+test "an item that's changed back is still kept as a change" {
+  var store = Store<Int>.new([0, 0, 0])
+  a = store.set_many(store.original(), [(0, 1), (2, 1)])
+  b = store.set_many(a, [(0, 0), (2, 0)])
+  store.release(a)
+  expect store.compare(store.original(), b).is_empty()
+  expect store.usage().versions_kept == 2 and store.change_count() == 2
+}

@@ -86,3 +86,12 @@ test "a table checks the cell, and then whose handle it is" {
   expect grid.release(foreign) fails :other_store
   expect not grid.has(foreign) and grid.get(grid.original(), inside) == 2
 }
+
+test "with no ids, starting afresh from another store's handle releases the wrong versions" {
+  var p = Store<Int>.new([1, 2, 3]), q = Store<Int>.new([7, 8, 9])
+  best = q.set(q.original(), 0, 70)
+  fresh = q.start_afresh(p.original())
+  expect fresh == q.original() and q.to_list(fresh) == [7, 8, 9]
+  expect q.get(best, 0) fails :released
+  expect p.to_list(p.original()) == [1, 2, 3]
+}

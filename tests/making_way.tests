@@ -1,7 +1,7 @@
 // Which copy makes way once the budget is spent, and which ones stay.
 
 import random { Rng }
-import versions { Store, Version }
+import versions { Store, Usage, Version }
 
 // Makes a version in which the items from `start` up to `end` are `mark`.
 fn fill(edit store: Store<Int>, base: Version, start: Int, end: Int, mark: Int) -> Version {
@@ -153,4 +153,14 @@ test "a distant copy that only saves small jumps is fetched for large ones, thou
   busy = List.filled_by(2, mark => fill(edit store, store.original(), 0, 100, mark))
   for _ in 0..150 { _ = tour(edit store, [crowded, busy]) }
   expect tour(edit store, [crowded, busy]) == 20
+}
+
+test "with more plans than copies, the extra copy is fetched again and again" {
+  var store = Store.new(List.filled(100, 0), budget: 1)
+  plans = List.filled_by(20, plan => fill(edit store, store.original(), 0, 20, plan))
+  made = Usage { versions_kept: 21, budget: 1, real_copies: 2, copies_made: 3, distance_moved: 780 }
+  expect store.usage() == made
+
+  for turn in 0..3000 { expect store.get(plans[turn % 20], 0) == turn % 20 }
+  expect store.usage() == Usage { ..made, copies_made: 1003, distance_moved: 120_780 }
 }

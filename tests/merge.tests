@@ -205,3 +205,26 @@ test "an empty optional that one merge took doesn't conflict in the next" {
   expect store.conflicts(first, c)
     == [Conflict<F64?> { index: 0, base: 0.0, ours: none, theirs: 5.0 }]
 }
+
+test "a second merge misses their undo, unless the base is named" {
+  var store = Store<Int>.new([0, 0])
+  a = store.set(store.original(), 0, 1)
+  b = store.set(store.original(), 1, 2)
+  first = store.merge(a, b)
+  c = store.set(b, 1, 0)
+  expect store.conflicts(first, c).is_empty()
+  expect merged(edit store, first, c) == [1, 2]
+  expect merged(edit store, first, c, base: b) == [1, 0]
+}
+
+test "the newest version can be the base, whether or not its edits have been written" {
+  var store = Store<Int>.new([0, 0, 0])
+  a = store.set(store.original(), 0, 1)
+  b = store.set(store.original(), 1, 2)
+  newest = store.set_many(store.original(), [(0, 5), (2, 7)])
+  if each(false, true) { _ = store.view(newest, items => items.size) }
+
+  expect store.conflicts(a, b, base: newest) == [Conflict { index: 0, base: 5, ours: 1, theirs: 0 }]
+  both = store.merge_with(a, b, found => found.base + found.ours + found.theirs, base: newest)
+  expect store.to_list(both) == [6, 2, 0]
+}
