@@ -27,32 +27,32 @@ type RealCopy<T: Owned + Copy> {
 pub type Copies<T: Owned + Copy> {
   front: RealCopy<T>,
   // The extra copies, starting with the one that was used last.
-  spares: List<RealCopy<T>> = [],
+  extras: List<RealCopy<T>> = [],
   // This is false once the last version has gone, and the front's items with it.
   has_front: Bool = true,
   pub readonly item_count: Size,
   pub readonly budget: Size,
   // The jumps that have been made since a copy was last considered.
   jumps: Jumps = Jumps {},
-  // No spare is asked to make way until those have crossed this many changes.
+  // No extra copy is asked to make way until those have crossed this many changes.
   wait: Int = 0,
-  // This is the clock by which a spare's idle time is told.
+  // This is the clock by which an extra copy's idle time is told.
   all_jumps: Jumps = Jumps {},
-  // No spare is nearer to the front than this.
+  // No extra copy is nearer to the front than this.
   clearance: Int = 0,
   pub readonly copies_made: Int = 0,
   pub readonly distance_moved: Int = 0,
 }
   // The extra copies are within the budget.
-  claim @spares.size <= @budget
+  claim @extras.size <= @budget
   claim @front.items.size <= @item_count
-    and every spare in @spares { spare.items.size <= @item_count }
+    and every extra in @extras { extra.items.size <= @item_count }
 
 pub fn Copies.new(slot: Slot, take items: List<T>, budget: Size) -> Copies<T> {
   Copies { item_count: items.size, front: RealCopy { slot, items }, budget }
 }
 
-pub fn Copies.count(self) -> Size { Int(@has_front) + @spares.size }
+pub fn Copies.count(self) -> Size { Int(@has_front) + @extras.size }
 
 pub fn Copies.front_items(self) -> [T] { @front.items }
 
@@ -62,7 +62,7 @@ pub fn Copies.is_at_front(self, slot: Slot) -> Bool { @front.slot == slot }
 
 // Drops the least recently used copies if they no longer fit.
 pub fn Copies.set_budget(edit self, budget: Size) {
-  @spares.truncate(budget)
+  @extras.truncate(budget)
   @budget = budget
 }
 
@@ -100,7 +100,7 @@ pub fn Copies.advance_front(edit self, tree: Tree<T>, slot: Slot) {
 
 // Whether the front, if it had gone this far, would surely be the nearest copy to where it is now.
 pub fn Copies.would_come_back(self, distance: Size) -> Bool {
-  distance <= @clearance or @spares.is_empty()
+  distance <= @clearance or @extras.is_empty()
 }
 
 // Counts a move there and back, which the front's items were spared.
@@ -115,7 +115,7 @@ pub inline fn Copies.vacate(edit self, tree: Tree<T>, slot: Slot) {
   claim (old self).is_at_front(slot) or @front_slot() == (old self).front_slot()
 
   @clearance = 0
-  if @front.slot == slot or @spares.any(spare => spare.slot == slot) { @move_off(tree, slot) }
+  if @front.slot == slot or @extras.any(extra => extra.slot == slot) { @move_off(tree, slot) }
 }
 
 fn Copies.move_off(edit self, tree: Tree<T>, slot: Slot) {
@@ -127,7 +127,7 @@ fn Copies.move_off(edit self, tree: Tree<T>, slot: Slot) {
   neighbor = tree.nearest_neighbor(slot) else {
     @front.items = []
     @has_front = false
-    @spares.clear()
+    @extras.clear()
     return
   }
 
@@ -135,12 +135,12 @@ fn Copies.move_off(edit self, tree: Tree<T>, slot: Slot) {
     @distance_moved = counts.plus(@distance_moved, @front.move(tree, neighbor))
   }
 
-  for at in 0..@spares.size {
-    invariant every spare in @spares { spare.agrees_with(tree) }
-    invariant every done in 0..at { @spares[done].slot != slot }
+  for at in 0..@extras.size {
+    invariant every extra in @extras { extra.agrees_with(tree) }
+    invariant every done in 0..at { @extras[done].slot != slot }
 
-    if @spares[at].slot == slot {
-      @distance_moved = counts.plus(@distance_moved, @spares[at].move(tree, neighbor))
+    if @extras[at].slot == slot {
+      @distance_moved = counts.plus(@distance_moved, @extras[at].move(tree, neighbor))
     }
   }
 }
@@ -180,7 +180,7 @@ inline fn Jumps.add(edit self, distance: Count) {
 fn Copies.is_copy_due(self) -> Bool {
   @jumps.count >= free_jumps
     and @jumps.distance >= @item_count
-    and (@jumps.distance >= @wait or @spares.size < @budget)
+    and (@jumps.distance >= @wait or @extras.size < @budget)
 }
 
 // A jump of up to this many changes leaves no copy behind. When that would take another's place, a
@@ -188,24 +188,24 @@ fn Copies.is_copy_due(self) -> Bool {
 fn Copies.small_jump(self) -> Int {
   proved require @is_copy_due()
 
-  if @spares.is_empty() or @spares.size < @budget { return short_move }
+  if @extras.is_empty() or @extras.size < @budget { return short_move }
   max(short_move, @jumps.distance / @jumps.count / 2)
 }
 
 // A copy's rank is its place in order of use, so the front's is 0.
 fn Copies.slot_of(self, rank: Size) -> Slot {
-  if rank == 0 { @front.slot } else { @spares[rank - 1].slot }
+  if rank == 0 { @front.slot } else { @extras[rank - 1].slot }
 }
 
 fn Copies.find_nearest(self, tree: Tree<T>, slot: Slot) -> Size {
   proved require @has_front and @agree_with(tree) and tree.is_used(slot) and @front.slot != slot
   claim never panics except [counts.overflow]
-  claim result <= @spares.size
+  claim result <= @extras.size
 
-  if @spares.is_empty() { return 0 }
-  if @spares.find_where(spare => spare.slot == slot) is some(at) { return at + 1 }
+  if @extras.is_empty() { return 0 }
+  if @extras.find_where(extra => extra.slot == slot) is some(at) { return at + 1 }
 
-  var walks = List.filled_by(1 + @spares.size, rank => Walk.new(@slot_of(rank), slot))
+  var walks = List.filled_by(1 + @extras.size, rank => Walk.new(@slot_of(rank), slot))
   find_shortest(tree, edit walks)
 }
 
@@ -269,17 +269,17 @@ inline fn find_shortest<T: Owned + Copy>(tree: Tree<T>, edit walks: [Walk]) -> S
 fn is_out(walk: Walk, limit: Int) -> Bool { walk.has_arrived() or walk.distance > limit }
 
 // Puts a duplicate of one copy at the front, to jump to `target`. If the budget is spent and no
-// spare makes way, that copy goes to the front itself.
+// extra copy makes way, that copy goes to the front itself.
 fn Copies.duplicate(edit self, tree: Tree<T>, rank: Size, target: Slot) {
-  proved require @has_front and @agree_with(tree) and rank <= @spares.size and tree.is_used(target)
+  proved require @has_front and @agree_with(tree) and rank <= @extras.size and tree.is_used(target)
   claim never panics except [counts.overflow]
   claim @agree_with(tree)
 
   @wait = 0
-  if @spares.size < @budget {
-    @add_twin(rank)
+  if @extras.size < @budget {
+    @gain_copy(rank)
   } else if @find_idle(tree, rank, target) is some(idle) {
-    @replace_with_twin(tree, idle, rank)
+    @fetch(tree, idle, rank)
   } else {
     return @promote(rank)
   }
@@ -287,36 +287,36 @@ fn Copies.duplicate(edit self, tree: Tree<T>, rank: Size, target: Slot) {
   @copies_made = counts.plus(@copies_made, 1)
 }
 
-// The least recently used spare that no longer earns its place, and that the jumps have paid to
-// fetch. It's never the one that's about to jump.
+// The least recently used extra copy that no longer earns its place, and that the jumps have paid
+// to fetch. It's never the one that's about to jump.
 fn Copies.find_idle(edit self, tree: Tree<T>, jumper: Size, target: Slot) -> Size? {
   proved require @has_front
     and @agree_with(tree)
-    and jumper <= @spares.size
+    and jumper <= @extras.size
     and tree.is_used(target)
   claim never panics except [counts.overflow]
   claim @agree_with(tree)
-  claim if result is some(rank) { 1 <= rank <= @spares.size and rank != jumper }
+  claim if result is some(rank) { 1 <= rank <= @extras.size and rank != jumper }
 
-  if @spares.is_empty() { return none }
+  if @extras.is_empty() { return none }
   jump = tree.distance(@slot_of(jumper), target)
   paid = counts.plus(@jumps.distance, jump)
-  for rank in reverse 1..=@spares.size {
-    // A search for a distant spare goes all the way to its reach. Waiting for that to double keeps
-    // all the searches together in proportion to the jumps.
+  for rank in reverse 1..=@extras.size {
+    // A search for a distant extra copy goes all the way to its reach. Waiting for that to double
+    // keeps all the searches together in proportion to the jumps.
     reach = @reach(rank, jump)
-    if rank == jumper or reach / 2 < @spares[rank - 1].searched { continue }
+    if rank == jumper or reach / 2 < @extras[rank - 1].searched { continue }
 
     // Only the jumper looks that far, or the cost would be multiplied by the number of copies.
     has_neighbor = @has_other_within(tree, rank, min(reach, jump))
     limit = if has_neighbor { max(reach, paid) } else { reach }
     if tree.distance_within(@slot_of(jumper), @slot_of(rank), limit) is some(distance) {
-      // The same jumps mustn't pay to fetch one spare after another.
+      // The same jumps mustn't pay to fetch one extra copy after another.
       @wait = distance
       return rank
     }
 
-    @spares[rank - 1].searched = reach
+    @extras[rank - 1].searched = reach
 
     // This one may be used too often for its reach ever to get here, so save up for it.
     if has_neighbor { @wait = counts.plus(paid, paid) }
@@ -326,20 +326,20 @@ fn Copies.find_idle(edit self, tree: Tree<T>, jumper: Size, target: Slot) -> Siz
 }
 
 fn Copies.has_other_within(self, tree: Tree<T>, rank: Size, reach: Int) -> Bool {
-  proved require @has_front and @agree_with(tree) and rank <= @spares.size
+  proved require @has_front and @agree_with(tree) and rank <= @extras.size
   claim never panics except [counts.overflow]
 
-  for other in 0..=@spares.size {
+  for other in 0..=@extras.size {
     if other != rank and tree.is_within(@slot_of(other), @slot_of(rank), reach) { return true }
   }
 
   false
 }
 
-// A spare earns its place unless another copy is this near. It saves that copy a trip there and
-// back, and stays until the jumps since it was last used, with this one, have cost as much.
+// An extra copy earns its place unless another copy is this near. It saves that copy a trip there
+// and back, and stays until the jumps since it was last used, with this one, have cost as much.
 fn Copies.reach(self, rank: Size, jump: Int) -> Int {
-  used_at = @spares[rank - 1].used_at
+  used_at = @extras[rank - 1].used_at
   count = counts.plus(@all_jumps.count - used_at.count, 1)
   distance = counts.plus(@all_jumps.distance - used_at.distance, jump)
 
@@ -347,27 +347,28 @@ fn Copies.reach(self, rank: Size, jump: Int) -> Int {
   min(distance / 2, count.saturating_mul(jump))
 }
 
-fn Copies.replace_with_twin(edit self, tree: Tree<T>, idle: Size, rank: Size) {
+// Fetches the copy at `idle` to where the one at `rank` is, and puts it at the front.
+fn Copies.fetch(edit self, tree: Tree<T>, idle: Size, rank: Size) {
   proved require @has_front and @agree_with(tree)
-  proved require rank <= @spares.size and 1 <= idle <= @spares.size and idle != rank
+  proved require rank <= @extras.size and 1 <= idle <= @extras.size and idle != rank
   claim never panics
   claim @agree_with(tree)
 
   @promote(idle)
-  @front.catch_up(tree, @spares[if rank < idle { rank } else { rank - 1 }])
+  @front.fetch(tree, @extras[if rank < idle { rank } else { rank - 1 }])
 }
 
 // Nothing else copies every item, so a large one is paid for just once for each extra copy.
-inline fn Copies.add_twin(edit self, rank: Size) {
+inline fn Copies.gain_copy(edit self, rank: Size) {
   // The room comes first, so the budget isn't exceeded even while the items are being copied.
-  proved require rank <= @spares.size < @budget
+  proved require rank <= @extras.size < @budget
 
-  twin = if rank == 0 { copy @front } else { copy @spares[rank - 1] }
-  @spares.insert(0, replace(edit @front, twin))
+  gained = if rank == 0 { copy @front } else { copy @extras[rank - 1] }
+  @extras.insert(0, replace(edit @front, gained))
 }
 
 fn Copies.promote(edit self, rank: Size) {
-  for at in 0..rank { swap(edit @front, edit @spares[at]) }
+  for at in 0..rank { swap(edit @front, edit @extras[at]) }
 }
 
 // Returns how far the copy went.
@@ -379,12 +380,12 @@ fn RealCopy.move(edit self, tree: Tree<T>, slot: Slot) -> Int {
   tree.move_items(edit @items, replace(edit @slot, slot), slot)
 }
 
-fn RealCopy.catch_up(edit self, tree: Tree<T>, leader: RealCopy<T>) {
-  proved require @agrees_with(tree) and leader.agrees_with(tree)
+fn RealCopy.fetch(edit self, tree: Tree<T>, source: RealCopy<T>) {
+  proved require @agrees_with(tree) and source.agrees_with(tree)
   claim never panics
-  claim @slot == leader.slot and @agrees_with(tree)
+  claim @slot == source.slot and @agrees_with(tree)
 
-  tree.copy_changed(edit @items, replace(edit @slot, leader.slot), leader.items, leader.slot)
+  tree.fetch_items(edit @items, replace(edit @slot, source.slot), source.items, source.slot)
 }
 
 // The claims above are written in terms of these definitions, which are never compiled.
@@ -394,16 +395,16 @@ fn RealCopy.catch_up(edit self, tree: Tree<T>, leader: RealCopy<T>) {
 pub spec fn Copies.agree_with(self, tree: Tree<T>) -> Bool {
   if @item_count != tree.item_count or @front.slot >= tree.slot_count() { return false }
   if not @has_front {
-    return @spares.is_empty() and every slot: Slot { not tree.is_used(slot) }
+    return @extras.is_empty() and every slot: Slot { not tree.is_used(slot) }
   }
 
-  @front.agrees_with(tree) and every spare in @spares { spare.agrees_with(tree) }
+  @front.agrees_with(tree) and every extra in @extras { extra.agrees_with(tree) }
 }
 
 // Whether there's just the front copy, and no past move is counted or can affect a later one.
 pub spec fn Copies.are_as_new(self) -> Bool {
   @has_front
-    and @spares.is_empty()
+    and @extras.is_empty()
     and (@copies_made, @distance_moved) == (0, 0)
     and (@jumps, @all_jumps, @front.used_at) == (Jumps {}, Jumps {}, Jumps {})
     and (@wait, @clearance, @front.searched) == (0, 0, 0)
@@ -412,9 +413,9 @@ pub spec fn Copies.are_as_new(self) -> Bool {
 // Whether they'll agree with the tree once a node has gone.
 pub spec fn Copies.are_off(self, tree: Tree<T>, slot: Slot) -> Bool {
   if @has_front {
-    @agree_with(tree) and @front.slot != slot and every spare in @spares { spare.slot != slot }
+    @agree_with(tree) and @front.slot != slot and every extra in @extras { extra.slot != slot }
   } else {
-    @spares.is_empty()
+    @extras.is_empty()
       and @front.slot < tree.slot_count()
       and every other: Slot { other == slot or not tree.is_used(other) }
   }

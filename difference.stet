@@ -151,9 +151,9 @@ inline fn write<T: Owned + Copy>(edit items: [T], index: Size, value: T) {
   items[index] = value
 }
 
-// Copies each item that this changes from `source`, unless that's been done. Returns how many it
-// copied.
-pub fn Difference.copy_changed(self, edit items: [T], source: [T], edit is_copied: [Bool]) -> Int {
+// One step of a fetch. It copies each item that this changes from `source`, unless that's been
+// done, and returns how many it copied.
+pub fn Difference.fetch_items(self, edit items: [T], source: [T], edit is_copied: [Bool]) -> Int {
   spec uncopied = (old is_copied).count(is_done => not is_done)
   proved require @is_valid() and @stays_below(items.size)
   proved require source.size == items.size and is_copied.size == items.size

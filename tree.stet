@@ -406,7 +406,7 @@ pub inline fn Tree.move_down(self, edit items: [T], slot: Slot) {
 
 // Turns the items of one version into those of another, which `source` already has. It copies just
 // the items that the path between them changes, and each of those once, since any may be large.
-pub fn Tree.copy_changed(self, edit items: [T], start: Slot, source: [T], end: Slot) {
+pub fn Tree.fetch_items(self, edit items: [T], start: Slot, source: [T], end: Slot) {
   proved require @is_used(start) and identical(items, @items(start))
   proved require @is_used(end) and identical(source, @items(end))
   claim never panics
@@ -438,7 +438,7 @@ pub fn Tree.copy_changed(self, edit items: [T], start: Slot, source: [T], end: S
       difference.at(index) is not none or identical(@items(parent)[index], @items(slot)[index])
     }
 
-    uncopied -= difference.copy_changed(edit items, source, edit is_copied)
+    uncopied -= difference.fetch_items(edit items, source, edit is_copied)
     if slot == up { up = parent } else { down = parent }
   }
 }

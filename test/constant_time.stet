@@ -30,7 +30,7 @@ fn Subject.new(side: Size, length: Int, front: Front) -> Subject {
       grid.set(tips[n / length], Cell { row: n / side % side, column: n % side }, 1)
   }
 
-  // In the large table, this much jumping earns a spare copy.
+  // In the large table, this much jumping earns an extra copy.
   for n in 0..100 { _ = grid.get(tips[n % 2], Cell { row: 0, column: 0 }) }
 
   if front is :written { return Subject { grid, front: tips[1] } }
@@ -59,7 +59,7 @@ fn Subject.passes_in_a_round(edit self, reading: Reading) -> Int {
 
 fn check(reading: Reading, front: Front) {
   var small = Subject.new(cells_read, 1, front), large = Subject.new(1000, 10_000, front)
-  if large.grid.store.usage().real_copies != 2 { panic("expected a spare copy") }
+  if large.grid.store.usage().real_copies != 2 { panic("expected an extra copy") }
 
   var small_best = 0, large_best = 0
   for _ in 0..rounds {
