@@ -1,28 +1,13 @@
-// A store's real copies. This decides which one moves to a version, and when to spend another.
+// A store's real copies, of which the nearest moves to each version that's wanted. The rule for
+// when a move leaves a copy behind is in making_way.stet.
+
+part making_way
 
 import ./counts
 import ./tree { Slot, Tree, Walk }
 
-// A move of up to this many changes is cheap enough to repeat forever. A longer one is a jump.
-const short_move = 16
-
-// Going somewhere far and coming back isn't yet a pattern, but a third jump is.
-const free_jumps = 2
-
-type Count = Int where it >= 0
-
-// A number of jumps, and how many changes they crossed.
-type Jumps { count: Count = 0, distance: Count = 0 }
-
 // The items of the version in `slot`.
-type RealCopy<T: Owned + Copy> {
-  slot: Slot,
-  items: List<T>,
-  // What `all_jumps` was when this was last the front.
-  used_at: Jumps = Jumps {},
-  // How far a jump has looked for it since then, without getting there.
-  searched: Int = 0,
-}
+type RealCopy<T: Owned + Copy> { slot: Slot, items: List<T>, last_use: LastUse = LastUse {} }
 
 pub type Copies<T: Owned + Copy> {
   front: RealCopy<T>,
@@ -32,11 +17,10 @@ pub type Copies<T: Owned + Copy> {
   has_front: Bool = true,
   pub readonly item_count: Size,
   pub readonly budget: Size,
-  // The jumps that have been made since a copy was last considered.
+  // What was decided when a copy was last due, and the jumps that have been made since.
+  last_decision: Decision = :leave_none,
   jumps: Jumps = Jumps {},
-  // No extra copy is asked to make way until those have crossed this many changes.
-  wait: Int = 0,
-  // This is the clock by which an extra copy's idle time is told.
+  // This is the clock by which a copy's idle time is told.
   all_jumps: Jumps = Jumps {},
   // No extra copy is nearer to the front than this.
   clearance: Int = 0,
@@ -151,46 +135,19 @@ fn Copies.switch_to(edit self, tree: Tree<T>, slot: Slot) {
   claim @agree_with(tree) and @is_at_front(slot)
 
   nearest = @find_nearest(tree, slot)
-  if @is_copy_due() and not tree.is_within(@slot_of(nearest), slot, @small_jump()) {
-    @duplicate(tree, nearest, slot)
-    @jumps = Jumps {}
-  } else {
-    @promote(nearest)
+  match @consider_copy(tree, nearest, slot) {
+    :leave_none | :save_up(_) => @promote(nearest)
+    :gain_copy => @gain_copy(nearest)
+    :fetch(idle, _) => @fetch(tree, idle, nearest)
   }
 
   distance = @front.move(tree, slot)
   @distance_moved = counts.plus(@distance_moved, distance)
   @clearance = distance
-  if distance > short_move {
-    @jumps.add(distance)
-    @all_jumps.add(distance)
-  }
-
-  @front.used_at = @all_jumps
-  @front.searched = 0
+  @record_use(distance)
 }
 
-inline fn Jumps.add(edit self, distance: Count) {
-  @count = counts.plus(@count, 1)
-  @distance = counts.plus(@distance, distance)
-}
-
-// A copy waits until the jumps have written as many items as it would. So even if it's never used,
-// copying at most doubles the work.
-fn Copies.is_copy_due(self) -> Bool {
-  @jumps.count >= free_jumps
-    and @jumps.distance >= @item_count
-    and (@jumps.distance >= @wait or @extras.size < @budget)
-}
-
-// A jump of up to this many changes leaves no copy behind. When that would take another's place, a
-// small jump mustn't spend what the large ones have paid for.
-fn Copies.small_jump(self) -> Int {
-  proved require @is_copy_due()
-
-  if @extras.is_empty() or @extras.size < @budget { return short_move }
-  max(short_move, @jumps.distance / @jumps.count / 2)
-}
+fn Copies.has_room(self) -> Bool { @extras.size < @budget }
 
 // A copy's rank is its place in order of use, so the front's is 0.
 fn Copies.slot_of(self, rank: Size) -> Slot {
@@ -268,103 +225,27 @@ inline fn find_shortest<T: Owned + Copy>(tree: Tree<T>, edit walks: [Walk]) -> S
 
 fn is_out(walk: Walk, limit: Int) -> Bool { walk.has_arrived() or walk.distance > limit }
 
-// Puts a duplicate of one copy at the front, to jump to `target`. If the budget is spent and no
-// extra copy makes way, that copy goes to the front itself.
-fn Copies.duplicate(edit self, tree: Tree<T>, rank: Size, target: Slot) {
-  proved require @has_front and @agree_with(tree) and rank <= @extras.size and tree.is_used(target)
-  claim never panics except [counts.overflow]
-  claim @agree_with(tree)
-
-  @wait = 0
-  if @extras.size < @budget {
-    @gain_copy(rank)
-  } else if @find_idle(tree, rank, target) is some(idle) {
-    @fetch(tree, idle, rank)
-  } else {
-    return @promote(rank)
-  }
-
-  @copies_made = counts.plus(@copies_made, 1)
-}
-
-// The least recently used extra copy that no longer earns its place, and that the jumps have paid
-// to fetch. It's never the one that's about to jump.
-fn Copies.find_idle(edit self, tree: Tree<T>, jumper: Size, target: Slot) -> Size? {
-  proved require @has_front
-    and @agree_with(tree)
-    and jumper <= @extras.size
-    and tree.is_used(target)
-  claim never panics except [counts.overflow]
-  claim @agree_with(tree)
-  claim if result is some(rank) { 1 <= rank <= @extras.size and rank != jumper }
-
-  if @extras.is_empty() { return none }
-  jump = tree.distance(@slot_of(jumper), target)
-  paid = counts.plus(@jumps.distance, jump)
-  for rank in reverse 1..=@extras.size {
-    // A search for a distant extra copy goes all the way to its reach. Waiting for that to double
-    // keeps all the searches together in proportion to the jumps.
-    reach = @reach(rank, jump)
-    if rank == jumper or reach / 2 < @extras[rank - 1].searched { continue }
-
-    // Only the jumper looks that far, or the cost would be multiplied by the number of copies.
-    has_neighbor = @has_other_within(tree, rank, min(reach, jump))
-    limit = if has_neighbor { max(reach, paid) } else { reach }
-    if tree.distance_within(@slot_of(jumper), @slot_of(rank), limit) is some(distance) {
-      // The same jumps mustn't pay to fetch one extra copy after another.
-      @wait = distance
-      return rank
-    }
-
-    @extras[rank - 1].searched = reach
-
-    // This one may be used too often for its reach ever to get here, so save up for it.
-    if has_neighbor { @wait = counts.plus(paid, paid) }
-  }
-
-  none
-}
-
-fn Copies.has_other_within(self, tree: Tree<T>, rank: Size, reach: Int) -> Bool {
-  proved require @has_front and @agree_with(tree) and rank <= @extras.size
-  claim never panics except [counts.overflow]
-
-  for other in 0..=@extras.size {
-    if other != rank and tree.is_within(@slot_of(other), @slot_of(rank), reach) { return true }
-  }
-
-  false
-}
-
-// An extra copy earns its place unless another copy is this near. It saves that copy a trip there
-// and back, and stays until the jumps since it was last used, with this one, have cost as much.
-fn Copies.reach(self, rank: Size, jump: Int) -> Int {
-  used_at = @extras[rank - 1].used_at
-  count = counts.plus(@all_jumps.count - used_at.count, 1)
-  distance = counts.plus(@all_jumps.distance - used_at.distance, jump)
-
-  // Otherwise a few short jumps could have to search as far as some long ones had gone before them.
-  min(distance / 2, count.saturating_mul(jump))
-}
-
 // Fetches the copy at `idle` to where the one at `rank` is, and puts it at the front.
 fn Copies.fetch(edit self, tree: Tree<T>, idle: Size, rank: Size) {
   proved require @has_front and @agree_with(tree)
   proved require rank <= @extras.size and 1 <= idle <= @extras.size and idle != rank
-  claim never panics
+  claim never panics except [counts.overflow]
   claim @agree_with(tree)
 
   @promote(idle)
   @front.fetch(tree, @extras[if rank < idle { rank } else { rank - 1 }])
+  @copies_made = counts.plus(@copies_made, 1)
 }
 
-// Nothing else copies every item, so a large one is paid for just once for each extra copy.
+// Puts a new copy of the one at `rank` at the front. Nothing else copies every item, so a large one
+// is paid for just once for each extra copy.
 inline fn Copies.gain_copy(edit self, rank: Size) {
   // The room comes first, so the budget isn't exceeded even while the items are being copied.
   proved require rank <= @extras.size < @budget
 
   gained = if rank == 0 { copy @front } else { copy @extras[rank - 1] }
   @extras.insert(0, replace(edit @front, gained))
+  @copies_made = counts.plus(@copies_made, 1)
 }
 
 fn Copies.promote(edit self, rank: Size) {
@@ -406,8 +287,9 @@ pub spec fn Copies.are_as_new(self) -> Bool {
   @has_front
     and @extras.is_empty()
     and (@copies_made, @distance_moved) == (0, 0)
-    and (@jumps, @all_jumps, @front.used_at) == (Jumps {}, Jumps {}, Jumps {})
-    and (@wait, @clearance, @front.searched) == (0, 0, 0)
+    and (@jumps, @all_jumps, @front.last_use) == (Jumps {}, Jumps {}, LastUse {})
+    and @last_decision is :leave_none
+    and @clearance == 0
 }
 
 // Whether they'll agree with the tree once a node has gone.
