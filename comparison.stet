@@ -1,71 +1,38 @@
 // Works out what differs between two versions, from the differences on the path between them.
 
-import ./change { Change, Direction, Snapshot, Values, explains, new_trail, toward }
+import ./change { Change, Direction, Values, new_trail, toward }
 import ./dense { Dense }
-import ./difference { Difference }
 import ./mapping
+import ./path { Path, accounts_for, leg_is_accounted_for }
 import ./report { Report, are_differences, are_made_from }
 import ./steps { Span, Step, are_ascending, followed, span }
 
-// One of the differences on a path, and the way that the path crosses it.
-pub type Leg<T: Owned + Copy> {
-  pub readonly difference: read Difference<T>,
-  pub readonly direction: Direction,
-  // The items where the path comes to it, and where it leaves it.
-  pub readonly start: ProofOnly<Snapshot<T>>,
-  pub readonly end: ProofOnly<Snapshot<T>>,
-}
-  claim if @direction is :forward {
-    @difference.leads(@start.items, @end.items)
-  } else {
-    @difference.leads(@end.items, @start.items)
-  }
-
-// `earlier` and `later` are the items on the two sides of the difference.
-pub inline fn Leg.new(
-  difference: Difference<T>,
-  direction: Direction,
-  earlier: ProofOnly<Snapshot<T>>,
-  later: ProofOnly<Snapshot<T>>,
-) -> Leg<T> {
-  proved require difference.leads(earlier.items, later.items)
-  claim identical(result.start, if direction is :forward { earlier } else { later })
-  claim identical(result.end, if direction is :forward { later } else { earlier })
-
-  (start, end) = if direction is :forward { (earlier, later) } else { (later, earlier) }
-  Leg { difference, direction, start, end }
-}
-
 // Returns `make(index, before, after)` for each item that a path changes, in order of index. It
-// leaves out any item that ends up with its old value. The last three parameters are for claims.
+// leaves out any item that ends up with its old value. `changes` is for claims.
 pub fn net_changes<T: Owned + Copy + Equal, R: Owned>(
-  path: [Leg<T>],
-  make: fn(Size, T, T) -> R,
-  first: ProofOnly<Snapshot<T>>,
-  last: ProofOnly<Snapshot<T>>,
+  way: Path<T>,
   edit changes: ProofOnly<List<Change<T>>>,
+  make: fn(Size, T, T) -> R,
 ) -> List<R> {
-  proved require connects(path, first, last) and first.items.size == last.items.size
+  proved require way.first.items.size == way.last.items.size
   claim never panics
-  claim are_differences(changes, first.items, last.items) and are_made_from(result, changes, make)
+  claim are_differences(changes, way.first.items, way.last.items)
+  claim are_made_from(result, changes, make)
 
-  var found = Report<T, R>.new(first, last)
+  var found = Report<T, R>.new(way.first, way.last)
+  if way.size() == 0 { return found.finish(make, edit changes) }
 
   // A dense difference's packed changes are already in order, so only the rest have to be sorted.
-  middle = path.find_max_by(leg => leg.dense_size()) else return found.finish(make, edit changes)
-  loose = sorted_steps(path, middle, first, last)
+  middle = way.find_densest()
+  loose = sorted_steps(way, middle)
   var next = 0
-  if path[middle].difference is :dense(packed) {
+  if way.tree_leg(middle) is some(leg) and leg.difference is :dense(packed) {
     found.reserve(packed.value.size)
-    interleave(edit found, packed.value, path[middle].direction, loose, edit next, make)
+    interleave(edit found, packed.value, leg.direction, loose, edit next, make)
   }
 
   add_steps_below(edit found, loose, edit next, Int.max_value(), make)
   found.finish(make, edit changes)
-}
-
-fn Leg.dense_size(self) -> Size {
-  if @difference is :dense(packed) { packed.value.size } else { 0 }
 }
 
 // Reports the packed changes, along with the steps that lie among them.
@@ -168,36 +135,35 @@ inline fn add_steps_below<T: Owned + Copy + Equal, R: Owned>(
 
 // Returns one step for each item, in order. It leaves out any packed changes of the leg at
 // `middle`.
-fn sorted_steps<T: Owned + Copy>(
-  path: [Leg<T>],
-  middle: Int,
-  first: ProofOnly<Snapshot<T>>,
-  last: ProofOnly<Snapshot<T>>,
-) -> List<Step<T>> {
-  proved require connects(path, first, last) and 0 <= middle < path.size
+inline fn sorted_steps<T: Owned + Copy>(way: Path<T>, middle: Size) -> List<Step<T>> {
+  proved require middle < way.size()
   claim never panics
   claim are_ascending(result)
   claim every index: Int {
-    accounts_for(around(span(result, index), path[middle].packed_at(index)), first, last, index)
+    accounts_for(
+      around(span(result, index), packed_at(way, middle, index)),
+      way.first,
+      way.last,
+      index,
+    )
   }
 
   var loose = List<Step<T>>()
-  for at, leg in path {
-    spec reached = path.get(at)?.start else last
-
-    invariant reached.items.size == first.items.size
+  loose.reserve(way.size())
+  for at in 0..way.size() {
+    invariant way.reached(at).items.size == way.first.items.size
     invariant at > middle or every index: Int { is_early(span(loose, index)) }
     invariant every index: Int {
-      packed = if at > middle { path[middle].packed_at(index) } else { none }
-      accounts_for(around(span(loose, index), packed), first, reached, index)
+      packed = if at > middle { packed_at(way, middle, index) } else { none }
+      accounts_for(around(span(loose, index), packed), way.first, way.reached(at), index)
     }
 
-    proof leg_is_accounted_for(leg)
-    if at == middle and leg.difference is :dense(changes) {
+    proof leg_is_accounted_for(way, at)
+    if at == middle and way.tree_leg(at) is some(leg) and leg.difference is :dense(changes) {
       proof dense.parts_are_changed(changes.value)
       add_unpacked(edit loose, changes.value, leg.direction)
     } else {
-      add_leg(edit loose, leg, at > middle)
+      add_leg(edit loose, way, at, at > middle)
     }
   }
 
@@ -205,15 +171,20 @@ fn sorted_steps<T: Owned + Copy>(
   loose
 }
 
-inline fn add_leg<T: Owned + Copy>(edit loose: List<Step<T>>, leg: Leg<T>, is_late: Bool) {
+inline fn add_leg<T: Owned + Copy>(
+  edit loose: List<Step<T>>,
+  way: Path<T>,
+  at: Size,
+  is_late: Bool,
+) {
+  proved require at < way.size()
   claim never panics
   claim every index: Int {
-    identical(span(loose, index), followed(span(old loose, index), leg.at(index), is_late))
+    identical(span(loose, index), followed(span(old loose, index), way.change(at, index), is_late))
   }
 
-  proof leg_is_accounted_for(leg)
   var trail = new_trail<T>()
-  leg.difference.play(leg.direction, edit trail, (index, before, after) => {
+  way.play(at, edit trail, (index, before, after) => {
     invariant every other: Int {
       identical(span(loose, other), followed(span(old loose, other), trail.at(other), is_late))
     }
@@ -246,39 +217,10 @@ inline fn add_unpacked<T: Owned + Copy>(
 
 // The claims above are written in terms of these definitions, which are never compiled.
 
-// Whether each leg starts where the last one ended, on the way from one version's items to
-// another's.
-pub spec fn connects<T: Owned + Copy>(
-  path: [Leg<T>],
-  first: Snapshot<T>,
-  last: Snapshot<T>,
-) -> Bool {
-  identical(path.get(0)?.start else last, first)
-    and every at, leg in path { identical(leg.end, path.get(at + 1)?.start else last) }
-}
-
-pub spec fn Leg.at(self, index: Int) -> Values<T>? { toward(@difference.at(index), @direction) }
-
-spec fn Leg.packed_at(self, index: Int) -> Values<T>? {
-  if @difference is :dense(changes) {
-    toward(changes.value.packed_at(index), @direction)
-  } else {
-    none
-  }
-}
-
-// Whether this is what happened to an item between two versions.
-spec fn accounts_for<T: Owned + Copy>(
-  change: Values<T>?,
-  first: Snapshot<T>,
-  last: Snapshot<T>,
-  index: Int,
-) -> Bool {
-  if 0 <= index < first.items.size and index < last.items.size {
-    explains(change, first.items[index], last.items[index])
-  } else {
-    change is none
-  }
+spec fn packed_at<T: Owned + Copy>(way: Path<T>, at: Size, index: Int) -> Values<T>? {
+  leg = try way.tree_leg(at)
+  :dense(changes) = leg.difference else return none
+  toward(changes.value.packed_at(index), leg.direction)
 }
 
 // What an item's steps and its packed change do together.
@@ -310,10 +252,4 @@ spec fn are_only_steps<T: Owned + Copy + Equal, R: Owned>(
   found.first.items.size == found.last.items.size and every index in found.end..limit {
     accounts_for(span(loose, index)?.values, found.first, found.last, index)
   }
-}
-
-pub proof fn leg_is_accounted_for<T: Owned + Copy>(leg: Leg<T>) {
-  claim leg.difference.is_valid() and leg.start.items.size == leg.end.items.size
-  claim leg.difference.fits(leg.start.items.size)
-  claim every index: Int { accounts_for(leg.at(index), leg.start, leg.end, index) }
 }

@@ -135,16 +135,30 @@ fn Copies.switch_to(edit self, tree: Tree<T>, slot: Slot) {
   claim @agree_with(tree) and @is_at_front(slot)
 
   nearest = @find_nearest(tree, slot)
-  match @consider_copy(tree, nearest, slot) {
-    :leave_none | :save_up(_) => @promote(nearest)
-    :gain_copy => @gain_copy(nearest)
-    :fetch(idle, _) => @fetch(tree, idle, nearest)
+  if @is_copy_due(tree, nearest, slot) {
+    @consider_copy(tree, nearest, slot)
+  } else {
+    @promote(nearest)
   }
 
   distance = @front.move(tree, slot)
   @distance_moved = counts.plus(@distance_moved, distance)
   @clearance = distance
   @record_use(distance)
+}
+
+// Puts the jumper's items at the front, and leaves a copy where it is if the rule decides on that.
+fn Copies.consider_copy(edit self, tree: Tree<T>, jumper: Size, target: Slot) {
+  proved require @has_front and @agree_with(tree)
+  proved require jumper <= @extras.size and tree.is_used(target)
+  claim never panics except [counts.overflow]
+  claim @agree_with(tree)
+
+  match @decide(tree, jumper, target) {
+    :leave_none | :save_up(_) => @promote(jumper)
+    :gain_copy => @gain_copy(jumper)
+    :fetch(idle, _) => @fetch(tree, idle, jumper)
+  }
 }
 
 fn Copies.has_room(self) -> Bool { @extras.size < @budget }
@@ -300,6 +314,14 @@ pub spec fn Copies.are_off(self, tree: Tree<T>, slot: Slot) -> Bool {
     @extras.is_empty()
       and @front.slot < tree.slot_count()
       and every other: Slot { other == slot or not tree.is_used(other) }
+  }
+}
+
+spec fn Copies.can_carry_out(self, decision: Decision, jumper: Size) -> Bool {
+  match decision {
+    :leave_none | :save_up(_) => true
+    :gain_copy => @has_room()
+    :fetch(rank, _) => 1 <= rank <= @extras.size and rank != jumper
   }
 }
 

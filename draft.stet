@@ -2,7 +2,7 @@
 // planner's attempts are read and then released, and this way those never write to a real copy, or
 // wait for the old values to come from memory.
 
-import ./change { Change, Snapshot, explains, net }
+import ./change { Change, Direction, Snapshot, Trail, Values, cross, explains, net, toward }
 import ./difference { Difference }
 import ./listing
 import ./tree { Version }
@@ -84,6 +84,32 @@ pub fn Draft.close(edit self) {
 // How far this version is from its base. Even one with no edits is a step away.
 pub fn Draft.distance(self) -> Size { max(@edits.size, 1) }
 
+// Calls `visit` for each edit, as it's seen when going in that direction. `items` are the base's.
+pub inline fn Draft.play(
+  self,
+  items: [T],
+  direction: Direction,
+  edit trail: ProofOnly<Trail<T>>,
+  visit: fn(Size, T, T),
+) {
+  proved require @is_made_from(items) and every index: Int { trail.at(index) is none }
+  claim every index: Int {
+    identical(trail.at(index), toward(@at(items, index), direction))
+  }
+
+  for done, made in @edits {
+    invariant every index: Int {
+      is_played = any at in 0..done { @edits[at].index == index }
+      identical(
+        trail.at(index),
+        if is_played { toward(@at(items, index), direction) } else { none },
+      )
+    }
+
+    cross(made.index, items[made.index], made.value, direction, edit trail, visit)
+  }
+}
+
 // What the edits do to these items.
 pub inline fn Draft.difference_from(self, items: [T]) -> Difference<T> {
   proved require @is_made_from(items)
@@ -115,6 +141,12 @@ pub spec fn Draft.is_made_from(self, items: [T]) -> Bool {
     and every index in 0..items.size {
       identical(end[index], items[index]) or any each_edit in @edits { each_edit.index == index }
     }
+}
+
+// One item's values in the base, which has these items, and here. It's none if it wasn't edited.
+pub spec fn Draft.at(self, items: [T], index: Int) -> Values<T>? {
+  if every made in @edits { made.index != index } { return none }
+  Values { before: try items.get(index), after: try @snapshot.items.get(index) }
 }
 
 pub proof fn edits_are_few<T: Owned + Copy>(draft: Draft<T>, items: [T]) {

@@ -31,19 +31,8 @@ type Decision =
   // One could make way, but the jumps have only paid this much, and that's too little to fetch it.
   | save_up(Int)
 
-// Decides whether the copy of rank `jumper` leaves one behind as it goes to `target`. If a copy was
-// due, the jumps so far are spent, whatever is decided.
-inline fn Copies.consider_copy(edit self, tree: Tree<T>, jumper: Size, target: Slot) -> Decision {
-  proved require @has_front and @agree_with(tree)
-  proved require jumper <= @extras.size and tree.is_used(target)
-  claim @agree_with(tree)
-
-  if not @is_copy_due(tree, jumper, target) { return :leave_none }
-  @last_decision = if @has_room() { :gain_copy } else { @ask_to_make_way(tree, jumper, target) }
-  @jumps = Jumps {}
-  @last_decision
-}
-
+// Whether it's time to consider leaving a copy behind, as the one of rank `jumper` goes to
+// `target`.
 inline fn Copies.is_copy_due(self, tree: Tree<T>, jumper: Size, target: Slot) -> Bool {
   proved require @has_front and @agree_with(tree)
   proved require jumper <= @extras.size and tree.is_used(target)
@@ -74,14 +63,25 @@ fn Decision.is_paid_by(self, jumps: Jumps) -> Bool {
   }
 }
 
+// Decides what to do about a copy that's due. That spends the jumps so far, whatever is decided.
+inline fn Copies.decide(edit self, tree: Tree<T>, jumper: Size, target: Slot) -> Decision {
+  proved require @has_front and @agree_with(tree)
+  proved require jumper <= @extras.size and tree.is_used(target)
+  claim never panics except [counts.overflow]
+  claim @agree_with(tree) and @can_carry_out(result, jumper)
+
+  @last_decision = if @has_room() { :gain_copy } else { @ask_to_make_way(tree, jumper, target) }
+  @jumps = Jumps {}
+  @last_decision
+}
+
 // Asks each extra copy but the jumper, starting with the least recently used, until one makes way.
 // Those that stay remember the trip that they refused.
 fn Copies.ask_to_make_way(edit self, tree: Tree<T>, jumper: Size, target: Slot) -> Decision {
   proved require @has_front and @agree_with(tree)
   proved require jumper <= @extras.size and tree.is_used(target)
   claim never panics except [counts.overflow]
-  claim @agree_with(tree) and result is not :gain_copy
-  claim if result is :fetch(rank, _) { 1 <= rank <= @extras.size and rank != jumper }
+  claim @agree_with(tree) and @can_carry_out(result, jumper)
 
   if @extras.is_empty() { return :leave_none }
   jump = tree.distance(@slot_of(jumper), target)

@@ -2,6 +2,8 @@
 // changed since the base.
 
 import ./change { Change }
+import ./comparison
+import ./path { Path }
 import ./report { are_differences }
 import ./watch { Watch }
 
@@ -11,8 +13,33 @@ pub data Conflict<T: Owned + Copy> { index: Size, base: T, ours: T, theirs: T }
 // `edits` has the items that only their side changed. Both lists are in order of index.
 pub data Merge<T: Owned + Copy> { edits: List<(Int, T)>, conflicts: List<Conflict<T>> }
 
-// Their changes are in order of index, and `ours` has watched those items. `sides` is for claims.
-pub fn Merge.of<T: Owned + Copy + Equal>(
+// Both paths start at the base. `sides` is for claims.
+pub inline fn Merge.of<T: Owned + Copy + Equal>(
+  to_ours: Path<T>,
+  to_theirs: Path<T>,
+  sides: ProofOnly<Sides<T>>,
+) -> Merge<T> {
+  proved require identical(to_ours.first.items, sides.base)
+    and identical(to_ours.last.items, sides.ours)
+  proved require identical(to_theirs.first.items, sides.base)
+    and identical(to_theirs.last.items, sides.theirs)
+  proved require sides.base.size == sides.theirs.size
+  claim never panics
+  claim terminates
+  claim result.is_right_for(sides)
+
+  var listed: ProofOnly<List<Change<T>>> = proof_only([])
+  theirs = comparison.net_changes(to_theirs, edit listed, (index, before, after) => Change {
+    index,
+    before,
+    after,
+  })
+
+  sort_out(Watch.along(to_ours, theirs), theirs, sides)
+}
+
+// Their changes are in order of index, and `ours` has watched those items.
+fn sort_out<T: Owned + Copy + Equal>(
   ours: Watch<T>,
   theirs: [Change<T>],
   sides: ProofOnly<Sides<T>>,

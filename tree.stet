@@ -4,9 +4,9 @@
 part proofs/forks, proofs/tree
 
 import ./change { Direction, Snapshot }
-import ./comparison { Leg, connects }
 import ./counts
 import ./difference { Difference }
+import ./path { Leg, connects }
 
 // Making room for this many steps at once saves most moves from growing their list.
 const usual_descent = 32
@@ -510,7 +510,7 @@ pub inline fn Tree.step(self, edit walk: Walk) {
 }
 
 // The differences that lead from one version to another, in order.
-pub fn Tree.path(self, start: Slot, end: Slot) -> List<Leg<T>> {
+pub fn Tree.legs(self, start: Slot, end: Slot) -> List<Leg<T>> {
   proved require @is_used(start) and @is_used(end)
   claim never panics
   claim connects(result, @snapshots[start], @snapshots[end])
@@ -531,6 +531,7 @@ pub fn Tree.path(self, start: Slot, end: Slot) -> List<Leg<T>> {
   }
 
   descent.reverse()
+  if ascent.is_empty() { return descent }
   ascent.append(descent)
   ascent
 }

@@ -6,15 +6,15 @@ pub module
 part proofs/versions
 
 import ./change { Snapshot, Values }
-import ./comparison { Leg, connects }
+import ./comparison
 import ./copies { Copies }
 import ./counts
 import ./difference { Difference }
 import ./draft { Draft }
 import ./merging { Merge, Sides }
+import ./path { Path }
 import ./report { are_differences, are_made_from }
 import ./tree { Tree }
-import ./watch { Watch }
 
 pub type Version = tree.Version
 pub type Change<T: Owned + Copy> = change.Change<T>
@@ -416,7 +416,7 @@ pub fn Store.compare<T: Owned + Copy + Equal>(
 
 // Like `compare`, but lists `make(index, before, after)`, so that a Table needn't list them twice.
 // `changes` is left with what `compare` would list, for claims.
-internal fn Store.compare_as<T: Owned + Copy + Equal, R: Owned>(
+internal inline fn Store.compare_as<T: Owned + Copy + Equal, R: Owned>(
   self,
   before: Version,
   after: Version,
@@ -432,44 +432,9 @@ internal fn Store.compare_as<T: Owned + Copy + Equal, R: Owned>(
 
   @check_held(before)
   @check_held(after)
-  @compare_kept(before, after, edit changes, make)
-}
-
-// Like `compare_as`, but either version may be a released one that still joins two branches.
-inline fn Store.compare_kept<T: Owned + Copy + Equal, R: Owned>(
-  self,
-  before: Version,
-  after: Version,
-  edit changes: ProofOnly<List<Change<T>>>,
-  make: fn(Size, T, T) -> R,
-) -> List<R> {
-  proved require @keeps(before) and @keeps(after)
-  claim never panics
-  claim are_differences(changes, @contents(before), @contents(after))
-  claim are_made_from(result, changes, make)
-
   changes = proof_only([])
   if before == after { return [] }
-  first: ProofOnly<Snapshot<T>> = proof_only(@snapshot(before))
-  last: ProofOnly<Snapshot<T>> = proof_only(@snapshot(after))
-  drafted_from: Version? = if @front == before or @front == after { @draft.base } else { none }
-  base = drafted_from else return comparison.net_changes(
-    @tree.path(before.slot, after.slot),
-    make,
-    first,
-    last,
-    edit changes,
-  )
-
-  // A draft isn't in the tree, so a path that starts or ends there has one more leg.
-  drafted = @draft.difference_from(@copies.front_items())
-  start = if @front == before { base } else { before }
-  end = if @front == after { base } else { after }
-  at_base: ProofOnly<Snapshot<T>> = proof_only(@tree.snapshots[base.slot])
-  var path = @tree.path(start.slot, end.slot)
-  if @front == before { path.insert(0, Leg.new(drafted, :backward, at_base, first)) }
-  if @front == after { path.push(Leg.new(drafted, :forward, at_base, last)) }
-  comparison.net_changes(path, make, first, last, edit changes)
+  comparison.net_changes(@path(before, after), edit changes, make)
 }
 
 // Lists the items that both versions have changed since `base`, to unequal values, in order of
@@ -598,7 +563,7 @@ pub fn Store.release(edit self, version: Version) fails Error {
   claim every other: Version { other == version or @has(other) == (old self).has(other) }
   claim @keeps_front_of(old self) or (old self).is_at_front(version)
 
-  if @front == version and @draft.is_open() { @discard_draft() } else { @release_node(version) }
+  if @is_draft(version) { @discard_draft() } else { @release_node(version) }
 }
 
 // Releases every version, including this one, and returns the new `original()`, which has its
@@ -695,12 +660,7 @@ fn Store.plan_merge<T: Owned + Copy + Equal>(
   @check_held(theirs)
   if base is some(named) { @check_held(named) }
   start = base else @fork(ours, theirs)
-  their_changes = @changes_since(start, theirs)
-  Merge.of(
-    @watch_since(start, ours, their_changes),
-    their_changes,
-    proof_only(@sides(ours, theirs, base)),
-  )
+  Merge.of(@path(start, ours), @path(start, theirs), proof_only(@sides(ours, theirs, base)))
 }
 
 // The latest version that two were both made from. It may have been released.
@@ -713,50 +673,30 @@ fn Store.fork(self, ours: Version, theirs: Version) -> Version {
   if ours == theirs { ours } else { @tree.fork(@nearest_node(ours), @nearest_node(theirs)) }
 }
 
-// A version's own node, or its base's if it's a draft.
-fn Store.nearest_node(self, version: Version) -> tree.Slot {
-  if @front == version and @draft.base is some(base) { base.slot } else { version.slot }
-}
-
-fn Store.changes_since<T: Owned + Copy + Equal>(
-  self,
-  base: Version,
-  side: Version,
-) -> List<Change<T>> {
-  proved require @keeps(base) and @has(side)
+// Either version may be a released one that still joins two branches.
+inline fn Store.path(self, before: Version, after: Version) -> Path<T> {
+  proved require @keeps(before) and @keeps(after)
   claim never panics
-  claim terminates
-  claim are_differences(result, @contents(base), @contents(side))
+  claim identical(result.first, @snapshot(before)) and identical(result.last, @snapshot(after))
 
-  var changes: ProofOnly<List<Change<T>>> = proof_only([])
-  @compare_kept(base, side, edit changes, (index, before, after) => Change { index, before, after })
-}
-
-// Finds what was last done to each item of `changes`, on the way from `base` to `side`.
-fn Store.watch_since(self, base: Version, side: Version, changes: [Change<T>]) -> Watch<T> {
-  spec first = @contents(base)
-  proved require @keeps(base) and @has(side)
-  proved require every change in changes { change.index < @size }
-  proved require every at in 1..changes.size { changes[at - 1].index < changes[at].index }
-  claim never panics
-  claim terminates
-  claim result.is_of(changes) and result.leads(first, @contents(side))
-
-  var watched = Watch.of(changes)
-  if base == side { return watched }
-
-  // A draft isn't in the tree, so its edits are undone before the path, or made after it.
-  (start, end) = (@nearest_node(base), @nearest_node(side))
-  origin: ProofOnly<Snapshot<T>> = proof_only(@snapshot(base))
-  if @front == base and @draft.is_open() { watched.leave(@draft, @copies.front_items()) }
-  watched.follow(
-    @tree.path(start, end),
-    origin,
-    proof_only(@tree.snapshots[start]),
-    proof_only(@tree.snapshots[end]),
+  // A draft isn't in the tree, so a path that leaves it or goes to it has one more leg.
+  (is_from_draft, is_to_draft) = (@is_draft(before), @is_draft(after))
+  Path.new(
+    @tree.legs(@nearest_node(before), @nearest_node(after)),
+    @draft,
+    @copies.front_items(),
+    leaves_draft: is_from_draft and not is_to_draft,
+    enters_draft: is_to_draft and not is_from_draft,
+    first: proof_only(@snapshot(before)),
+    last: proof_only(@snapshot(after)),
   )
-  if @front == side and @draft.is_open() { watched.enter(@draft) }
-  watched
+}
+
+fn Store.is_draft(self, version: Version) -> Bool { @draft.is_open() and @front == version }
+
+// A version's own node, or its base's if it's a draft, which is where the front copy has stayed.
+fn Store.nearest_node(self, version: Version) -> tree.Slot {
+  if @is_draft(version) { @copies.front_slot() } else { version.slot }
 }
 
 // Leaves the front copy at a version, with no draft.

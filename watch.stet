@@ -1,9 +1,9 @@
 // Follows some of the items along a path, without paying for the changes to the others. A merge
 // watches the items that their side changed, on the way from the base to ours.
 
-import ./change { Change, Snapshot, new_trail }
-import ./comparison { Leg, connects }
-import ./draft { Draft, Edit }
+import ./change { Change, new_trail }
+import ./difference { Difference }
+import ./path { Path, leg_is_accounted_for }
 
 // About this many items can be looked up in a difference in the time that it takes to search the
 // watched ones for one.
@@ -31,7 +31,26 @@ pub type Watch<T: Owned + Copy> {
   claim every index, at in @positions { @indexes.get(at) == index }
   claim @positions.is_empty() or every index in @indexes { @positions.has(index) }
 
-pub fn Watch.of(changes: [Change<T>]) -> Watch<T> {
+// Finds what a path last does to each item of `changes`.
+pub inline fn Watch.along(way: Path<T>, changes: [Change<T>]) -> Watch<T> {
+  proved require every change in changes { change.index < way.first.items.size }
+  proved require every at in 1..changes.size { changes[at - 1].index < changes[at].index }
+  claim never panics
+  claim terminates
+  claim result.is_of(changes) and result.leads(way.first.items, way.last.items)
+
+  var watched = Watch.of(changes)
+  for at in 0..way.size() {
+    invariant watched.is_of(changes) and watched.leads(way.first.items, way.reached(at).items)
+
+    proof leg_is_accounted_for(way, at)
+    watched.cross(way, at)
+  }
+
+  watched
+}
+
+fn Watch.of(changes: [Change<T>]) -> Watch<T> {
   proved require every at in 1..changes.size { changes[at - 1].index < changes[at].index }
   claim never panics
   claim result.is_of(changes) and every value in result.latest { value is none }
@@ -44,82 +63,24 @@ pub fn Watch.of(changes: [Change<T>]) -> Watch<T> {
   }
 }
 
-// Goes on along a path from `first` to `last`. The watch began at `origin`, and all three are for
-// claims.
-pub fn Watch.follow(
-  edit self,
-  path: [Leg<T>],
-  origin: ProofOnly<Snapshot<T>>,
-  first: ProofOnly<Snapshot<T>>,
-  last: ProofOnly<Snapshot<T>>,
-) {
-  proved require connects(path, first, last) and @leads(origin.items, first.items)
-  claim never panics
-  claim @indexes == old @indexes and @leads(origin.items, last.items)
-
-  for at, leg in path {
-    spec reached = path.get(at)?.start else last
-
-    invariant @indexes == old @indexes and @leads(origin.items, reached.items)
-
-    proof comparison.leg_is_accounted_for(leg)
-    @cross(leg)
-  }
-}
-
-// Goes from a draft back to its base, which has these items.
-pub fn Watch.leave(edit self, drafted: Draft<T>, items: [T]) {
-  proved require every index in @indexes { index < items.size }
-  proved require drafted.is_made_from(items) and every value in @latest { value is none }
-  claim never panics
-  claim @indexes == old @indexes and @leads(drafted.snapshot.items, items)
-
-  for done, made in drafted.edits {
-    invariant @indexes == old @indexes
-    invariant every at, index in @indexes {
-      if @latest[at] is some(value) {
-        identical(items.get(index), value)
-      } else {
-        every earlier in 0..done { drafted.edits[earlier].index != index }
-      }
-    }
-
-    @set(made.index, items[made.index])
-  }
-}
-
-// Goes from a draft's base to the draft.
-pub fn Watch.enter(edit self, drafted: Draft<T>) {
-  claim never panics
-  claim @indexes == old @indexes and @has_seen(drafted.edits, old self)
-
-  for done, made in drafted.edits {
-    invariant @indexes == old @indexes and @has_seen(drafted.edits[..done], old self)
-
-    @set(made.index, made.value)
-  }
-}
-
 // Looks at each watched item or at each of the leg's changes, whichever is quicker.
-fn Watch.cross(edit self, leg: Leg<T>) {
-  proved require every index in @indexes { index < leg.start.items.size }
+inline fn Watch.cross(edit self, way: Path<T>, position: Size) {
+  proved require position < way.size()
+  proved require every index in @indexes { index < way.reached(position).items.size }
   claim never panics
   claim @indexes == old @indexes
   claim every at, index in @indexes {
-    identical(@latest[at], leg.at(index)?.after else (old @latest)[at])
+    identical(@latest[at], way.change(position, index)?.after else (old @latest)[at])
   }
 
-  proof comparison.leg_is_accounted_for(leg)
-
-  // A lookup in a list reads all of it, but lists are short.
-  searches = if leg.difference is :listed(_) { 1 } else { leg.difference.size() }
-  if @indexes.size <= lookups_per_search * searches {
+  proof leg_is_accounted_for(way, position)
+  if way.tree_leg(position) is some(leg) and @is_quicker_to_look_up(leg.difference) {
     for at, index in @indexes {
       if leg.difference.find(index, leg.direction) is some(value) { @latest[at] = value }
     }
   } else {
     var trail = new_trail<T>()
-    leg.difference.play(leg.direction, edit trail, (index, _, value) => {
+    way.play(position, edit trail, (index, _, value) => {
       invariant @indexes == old @indexes
       invariant every at, watched in @indexes {
         identical(@latest[at], trail.at(watched)?.after else (old @latest)[at])
@@ -128,6 +89,12 @@ fn Watch.cross(edit self, leg: Leg<T>) {
       @set(index, value)
     })
   }
+}
+
+inline fn Watch.is_quicker_to_look_up(self, changes: Difference<T>) -> Bool {
+  // A lookup in a list reads all of it, but lists are short.
+  searches = if changes is :listed(_) { 1 } else { changes.size() }
+  @indexes.size <= lookups_per_search * searches
 }
 
 // This does nothing unless the item is watched.
@@ -176,14 +143,5 @@ pub spec fn Watch.is_of(self, changes: [Change<T>]) -> Bool {
 pub spec fn Watch.leads(self, first: [T], last: [T]) -> Bool {
   first.size == last.size and every at, index in @indexes {
     index < first.size and identical(@latest[at] else first[index], last[index])
-  }
-}
-
-// Whether it's as it was, apart from these edits.
-pub spec fn Watch.has_seen(self, edits: [Edit<T>], earlier: Watch<T>) -> Bool {
-  earlier.latest.size == @latest.size and every at, index in @indexes {
-    (any made in edits { made.index == index and identical(@latest[at], made.value) })
-      or (identical(@latest[at], earlier.latest[at])
-        and every made in edits { made.index != index })
   }
 }
