@@ -5,7 +5,7 @@
 import ./change { Change, Direction, Snapshot, Trail, Values, cross, explains, net, toward }
 import ./difference { Difference }
 import ./listing
-import ./tree { Version }
+import ./tree { Tree, Version }
 
 // A read may have to search all the edits, so a version with more than this isn't drafted.
 pub const max_edits = 16
@@ -81,6 +81,21 @@ pub fn Draft.close(edit self) {
   @stamp = @stamp +% 1
 }
 
+// Gives this version a node below its base's, and closes the draft. `items` are the base's.
+pub inline fn Draft.become_node(
+  edit self,
+  edit family: Tree<T>,
+  base: Version,
+  items: [T],
+) -> Version {
+  proved require @base == base and family.is_used(base.slot)
+  proved require @is_made_from(items) and identical(items, family.items(base.slot))
+
+  version = family.add(base.slot, @difference_from(items), @snapshot)
+  @close()
+  version
+}
+
 // How far this version is from its base. Even one with no edits is a step away.
 pub fn Draft.distance(self) -> Size { max(@edits.size, 1) }
 
@@ -111,7 +126,7 @@ pub inline fn Draft.play(
 }
 
 // What the edits do to these items.
-pub inline fn Draft.difference_from(self, items: [T]) -> Difference<T> {
+inline fn Draft.difference_from(self, items: [T]) -> Difference<T> {
   proved require @is_made_from(items)
   claim never panics
   claim result.leads(items, @snapshot.items) and result.size() == @edits.size

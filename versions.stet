@@ -315,10 +315,7 @@ internal inline fn Store.set_each<T: Owned + Copy, Place: Owned>(
   index_of: fn(Place) -> Size,
   by_index: ProofOnly<List<(Int, T)>>,
 ) -> Version fails Error {
-  proved require by_index.size == edits.size and every at, (index, value) in by_index {
-    0 <= index < @size and index == index_of(edits[at].0) and identical(value, edits[at].1)
-  }
-
+  proved require @are_indexed(edits, index_of, by_index)
   claim succeeds == (old self).has(base)
   claim if fails {
     if @owns(base) { fails :released } else { fails :other_store }
@@ -336,34 +333,11 @@ internal inline fn Store.set_each<T: Owned + Copy, Place: Owned>(
   }
 
   @check_held(base)
-  spec start = @contents(base)
   if edits.size <= draft.max_edits {
-    version = @open_draft(base)
-    for at, (place, value) in edits {
-      invariant @draft.base == base and @draft.edits.size <= at and @draft.is_made_from(start)
-      invariant identical(@draft.snapshot.items, edited(start, by_index[..at]))
-
-      @draft.put(index_of(place), value, @copies.front_items())
-    }
-
-    return version
+    @make_draft(base, edits, index_of, by_index)
+  } else {
+    @make_node(base, edits, index_of, by_index)
   }
-
-  @bring_to_front(base)
-  var changes = Map<Size, Values<T>>()
-  spec var end = @tree.snapshots[base.slot]
-  for at, (place, after) in edits {
-    invariant maps_changes(changes, start, end.items)
-    invariant identical(end.items, edited(start, by_index[..at]))
-
-    index = index_of(place)
-    changes[index] = Values { before: @copies.front_items()[index], after }
-    spec end = Snapshot { items: end.items.with_item_at(index, after) }
-  }
-
-  difference: Difference<T> = :indexed(Box.of(changes))
-  prove difference.leads(start, end.items)
-  @branch(base, difference, proof_only(end))
 }
 
 // Lists the items that differ between two versions, in order of index. It only reads the
@@ -710,6 +684,61 @@ fn Store.bring_to_front(edit self, version: Version) {
   @front = version
 }
 
+// Makes a new frontmost version, whose edits wait in the draft.
+inline fn Store.make_draft<T: Owned + Copy, Place: Owned>(
+  edit self,
+  base: Version,
+  edits: [(Place, T)],
+  index_of: fn(Place) -> Size,
+  by_index: ProofOnly<List<(Int, T)>>,
+) -> Version {
+  proved require @has(base) and @are_indexed(edits, index_of, by_index)
+  proved require edits.size <= draft.max_edits
+  claim @front == result and @adds(result, old self)
+  claim identical(@contents(result), edited((old self).contents(base), by_index))
+
+  spec start = @contents(base)
+  version = @open_draft(base)
+  for at, (place, value) in edits {
+    invariant @draft.base == base and @draft.edits.size <= at and @draft.is_made_from(start)
+    invariant identical(@draft.snapshot.items, edited(start, by_index[..at]))
+
+    @draft.put(index_of(place), value, @copies.front_items())
+  }
+
+  version
+}
+
+// Makes a new frontmost version that has too many edits to be drafted.
+inline fn Store.make_node<T: Owned + Copy, Place: Owned>(
+  edit self,
+  base: Version,
+  edits: [(Place, T)],
+  index_of: fn(Place) -> Size,
+  by_index: ProofOnly<List<(Int, T)>>,
+) -> Version {
+  proved require @has(base) and @are_indexed(edits, index_of, by_index)
+  claim @front == result and @adds(result, old self)
+  claim identical(@contents(result), edited((old self).contents(base), by_index))
+
+  spec start = @contents(base)
+  @bring_to_front(base)
+  var changes = Map<Size, Values<T>>()
+  spec var end = @tree.snapshots[base.slot]
+  for at, (place, after) in edits {
+    invariant maps_changes(changes, start, end.items)
+    invariant identical(end.items, edited(start, by_index[..at]))
+
+    index = index_of(place)
+    changes[index] = Values { before: @copies.front_items()[index], after }
+    spec end = Snapshot { items: end.items.with_item_at(index, after) }
+  }
+
+  difference: Difference<T> = :indexed(Box.of(changes))
+  prove difference.leads(start, end.items)
+  @branch(base, difference, proof_only(end))
+}
+
 // Makes a new frontmost version, which has no edits yet.
 inline fn Store.open_draft(edit self, base: Version) -> Version {
   proved require @has(base)
@@ -741,8 +770,7 @@ inline fn Store.set_draft_aside(edit self, base: Version) {
 
   proof tree.nodes_are_few(@tree)
   @copies.count_round_trip(@draft.distance())
-  _ = @tree.add(base.slot, @draft.difference_from(@copies.front_items()), @draft.snapshot)
-  @draft.close()
+  _ = @draft.become_node(edit @tree, base, @copies.front_items())
   @front = base
 }
 
@@ -753,9 +781,8 @@ inline fn Store.settle_draft(edit self) {
 
   base = @draft.base else return
   proof tree.nodes_are_few(@tree)
-  version = @tree.add(base.slot, @draft.difference_from(@copies.front_items()), @draft.snapshot)
+  version = @draft.become_node(edit @tree, base, @copies.front_items())
   @copies.advance_front(@tree, version.slot)
-  @draft.close()
 }
 
 inline fn Store.discard_draft(edit self) {
@@ -770,7 +797,7 @@ inline fn Store.discard_draft(edit self) {
   @version_count -= 1
 }
 
-// Adds a version that's too large to be drafted.
+// Adds a node below the frontmost version, and moves the front copy there.
 fn Store.branch(
   edit self,
   base: Version,
@@ -919,6 +946,18 @@ spec fn Store.fork_snapshot(self, ours: Version, theirs: Version) -> Snapshot<T>
   other = if @front == theirs { @draft.base else theirs } else { theirs }
   slot = @tree.fork_slot(one.slot, other.slot) else return Snapshot { items: [] }
   @tree.snapshots.get(slot) else Snapshot { items: [] }
+}
+
+// Whether two lists have the same edits, one by place and the other by index, and all in range.
+internal spec fn Store.are_indexed<T: Owned + Copy, Place: Owned>(
+  self,
+  edits: [(Place, T)],
+  index_of: fn(Place) -> Size,
+  by_index: [(Int, T)],
+) -> Bool {
+  by_index.size == edits.size and every at, (index, value) in by_index {
+    0 <= index < @size and index == index_of(edits[at].0) and identical(value, edits[at].1)
+  }
 }
 
 spec fn Store.reuses_slots_of(self, earlier: Store<T>) -> Bool {
