@@ -161,13 +161,7 @@ pub fn Table.set(edit self, base: Version, cell: Cell, take value: T) -> Version
     fails versions.Error.other_store
   }
 
-  claim if succeeds {
-    @has(result)
-      and not (old self).has(result)
-      and @store.is_at_front(result)
-      and @store.version_count == old @store.version_count + 1
-  }
-
+  claim if succeeds { @store.adds_at_front(result, old @store) }
   claim if succeeds {
     every other: Cell {
       identical(
@@ -194,13 +188,7 @@ pub fn Table.set_many(edit self, base: Version, edits: [(Cell, T)]) -> Version
     fails versions.Error.other_store
   }
 
-  claim if succeeds {
-    @has(result)
-      and not (old self).has(result)
-      and @store.is_at_front(result)
-      and @store.version_count == old @store.version_count + 1
-  }
-
+  claim if succeeds { @store.adds_at_front(result, old @store) }
   claim if succeeds {
     every cell: Cell {
       identical(@item(result, cell), last_value(edits, cell) else (old self).item(base, cell))
@@ -353,13 +341,7 @@ pub fn Table.merge<T: Owned + Copy + Equal>(
     }
   }
 
-  claim if succeeds {
-    @has(result)
-      and not (old self).has(result)
-      and @store.is_at_front(result)
-      and @store.version_count == old @store.version_count + 1
-  }
-
+  claim if succeeds { @store.adds_at_front(result, old @store) }
   claim if succeeds {
     every index, item in @store.contents(result) { sides.merge_to(index, item) }
   }
@@ -389,13 +371,7 @@ pub fn Table.merge_with<T: Owned + Copy + Equal, E>(
     }
   }
 
-  claim if succeeds {
-    @has(result)
-      and not (old self).has(result)
-      and @store.is_at_front(result)
-      and @store.version_count == old @store.version_count + 1
-  }
-
+  claim if succeeds { @store.adds_at_front(result, old @store) }
   claim if succeeds {
     every index, item in @store.contents(result) {
       sides.merge_to(index, item) or sides.may_conflict(index)

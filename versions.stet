@@ -260,13 +260,7 @@ pub fn Store.set(edit self, base: Version, index: Int, take value: T) -> Version
     if @owns(base) { fails :released } else { fails :other_store }
   }
 
-  claim if succeeds {
-    @has(result)
-      and not (old self).has(result)
-      and @is_at_front(result)
-      and @version_count == old @version_count + 1
-  }
-
+  claim if succeeds { @adds_at_front(result, old self) }
   claim if succeeds {
     identical(@contents(result), (old self).contents(base).with_item_at(index, old value))
   }
@@ -290,13 +284,7 @@ pub fn Store.set_many(edit self, base: Version, edits: [(Int, T)]) -> Version fa
     if @owns(base) { fails :released } else { fails :other_store }
   }
 
-  claim if succeeds {
-    @has(result)
-      and not (old self).has(result)
-      and @is_at_front(result)
-      and @version_count == old @version_count + 1
-  }
-
+  claim if succeeds { @adds_at_front(result, old self) }
   claim if succeeds {
     identical(@contents(result), edited((old self).contents(base), edits))
   }
@@ -321,13 +309,7 @@ internal inline fn Store.set_each<T: Owned + Copy, Place: Owned>(
     if @owns(base) { fails :released } else { fails :other_store }
   }
 
-  claim if succeeds {
-    @has(result)
-      and not (old self).has(result)
-      and @is_at_front(result)
-      and @version_count == old @version_count + 1
-  }
-
+  claim if succeeds { @adds_at_front(result, old self) }
   claim if succeeds {
     identical(@contents(result), edited((old self).contents(base), by_index))
   }
@@ -453,13 +435,7 @@ pub fn Store.merge<T: Owned + Copy + Equal>(
     if fails ConflictAt { index } { sides.is_first_conflict(index) }
   }
 
-  claim if succeeds {
-    @has(result)
-      and not (old self).has(result)
-      and @is_at_front(result)
-      and @version_count == old @version_count + 1
-  }
-
+  claim if succeeds { @adds_at_front(result, old self) }
   claim if succeeds {
     every index, item in @contents(result) { sides.merge_to(index, item) }
   }
@@ -485,13 +461,7 @@ pub fn Store.merge_with<T: Owned + Copy + Equal, E>(
     if @owns(refused) { fails :released } else { fails :other_store }
   }
 
-  claim if succeeds {
-    @has(result)
-      and not (old self).has(result)
-      and @is_at_front(result)
-      and @version_count == old @version_count + 1
-  }
-
+  claim if succeeds { @adds_at_front(result, old self) }
   claim if succeeds {
     every index, item in @contents(result) {
       sides.merge_to(index, item) or sides.may_conflict(index)
@@ -889,6 +859,14 @@ pub spec fn Store.owns(self, version: Version) -> Bool { version.store_id == @id
 // Whether one of its own handles is rejected, and is too old ever to be given out again.
 pub spec fn Store.was_released(self, version: Version) -> Bool {
   not @has(version) and @tree.has_issued(version)
+}
+
+// Whether it holds one more version than it did, which has a new handle and is at the front.
+pub spec fn Store.adds_at_front(self, added: Version, earlier: Store<T>) -> Bool {
+  @has(added)
+    and not earlier.has(added)
+    and @is_at_front(added)
+    and @version_count == earlier.version_count + 1
 }
 
 // Whether the version that was frontmost, if there was one, still is.
