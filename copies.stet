@@ -4,7 +4,7 @@
 part making_way
 
 import ./counts
-import ./tree { Slot, Tree, Walk }
+import ./tree { Slot, Tree }
 
 // The items of the version in `slot`.
 type RealCopy<T: Owned + Copy> { slot: Slot, items: List<T>, last_use: LastUse = LastUse {} }
@@ -176,68 +176,8 @@ fn Copies.find_nearest(self, tree: Tree<T>, slot: Slot) -> Size {
   if @extras.is_empty() { return 0 }
   if @extras.find_where(extra => extra.slot == slot) is some(at) { return at + 1 }
 
-  var walks = List.filled_by(1 + @extras.size, rank => Walk.new(@slot_of(rank), slot))
-  find_shortest(tree, edit walks)
+  tree.find_nearest(1 + @extras.size, rank => @slot_of(rank), slot)
 }
-
-// Measures the paths side by side, so that a long one costs no more than the shortest.
-inline fn find_shortest<T: Owned + Copy>(tree: Tree<T>, edit walks: [Walk]) -> Size {
-  proved require walks.size > 0
-  proved require every walk in walks {
-    walk.is_in(tree) and walk.distance == 0 and not walk.has_arrived()
-  }
-
-  claim never panics except [counts.overflow]
-  claim result < walks.size and walks[result].has_arrived()
-  claim every walk in walks { walk.steps <= walks[result].distance <= walk.distance }
-
-  // The first to arrive takes the fewest steps, but another may cross fewer changes. So each goes
-  // on for as long as it could still win, or tie.
-  var shortest: Size = walks.size, limit = Int.max_value(), is_any_going = true
-  spec var round = 0
-  while is_any_going {
-    // Each walk that's still going has taken one step in every round.
-    invariant is_leading(walks, shortest, limit)
-    invariant every walk in walks {
-      walk.is_in(tree)
-        and walk.steps <= round
-        and (is_out(walk, limit) or (is_any_going and walk.steps == round))
-    }
-
-    invariant not is_any_going or round <= Int.max_value()
-    decreases Int.max_value() - round
-
-    is_any_going = false
-    for at in 0..walks.size {
-      // `shortest` is the best that has arrived so far.
-      invariant is_leading(walks, shortest, limit)
-      invariant every other, walk in walks {
-        walk.is_in(tree)
-          and walk.steps <= round + Int(other < at)
-          and (is_out(walk, limit) or walk.steps == round + Int(other < at))
-          and (is_out(walk, limit) or other >= at or is_any_going)
-      }
-
-      invariant not is_any_going or round < Int.max_value()
-
-      edit walk = walks[at]
-      if is_out(walk, limit) { continue }
-      tree.step(edit walk)
-      if not walk.has_arrived() {
-        is_any_going = true
-      } else if (walk.distance - 1, at) < (limit, shortest) {
-        (limit, shortest) = (walk.distance - 1, at)
-        for edit rival in walks { tree.rule_out(edit rival, limit) }
-      }
-    }
-
-    spec round += 1
-  }
-
-  shortest
-}
-
-fn is_out(walk: Walk, limit: Int) -> Bool { walk.has_arrived() or walk.distance > limit }
 
 // Fetches the copy at `idle` to where the one at `rank` is, and puts it at the front.
 fn Copies.fetch(edit self, tree: Tree<T>, idle: Size, rank: Size) {
@@ -327,15 +267,4 @@ spec fn Copies.can_carry_out(self, decision: Decision, jumper: Size) -> Bool {
 
 spec fn RealCopy.agrees_with(self, tree: Tree<T>) -> Bool {
   tree.is_used(@slot) and identical(@items, tree.items(@slot))
-}
-
-// Whether the walk at `shortest` is the shortest of those that have arrived, and `limit` is just
-// under its length. Until one arrives, it's past the end, and there's no limit.
-spec fn is_leading(walks: [Walk], shortest: Size, limit: Int) -> Bool {
-  leader = walks.get(shortest)
-    else return limit == Int.max_value() and every walk in walks { not walk.has_arrived() }
-
-  leader.has_arrived() and limit == leader.distance - 1 and every walk in walks {
-    walk.steps <= leader.distance and if walk.has_arrived() { leader.distance <= walk.distance }
-  }
 }

@@ -1,7 +1,7 @@
 // The family tree of a store's versions. It holds no items, only the difference between each
 // version and its parent.
 
-part proofs/forks, proofs/tree
+part measuring, proofs/forks, proofs/tree
 
 import ./change { Direction, Snapshot }
 import ./counts
@@ -104,20 +104,6 @@ pub type Tree<T: Owned + Copy> {
       }
     }
   }
-
-// A path that's being measured. Its ends close in, and `distance` is what they've covered.
-pub type Walk {
-  one_end: Slot,
-  other_end: Slot,
-  pub readonly distance: Int = 0,
-  // How many differences that is, and so how long the measuring has taken.
-  pub readonly steps: ProofOnly<Int> = proof_only(0),
-}
-  claim 0 <= @steps <= @distance
-
-pub fn Walk.new(start: Slot, end: Slot) -> Walk { Walk { one_end: start, other_end: end } }
-
-pub fn Walk.has_arrived(self) -> Bool { @one_end == @other_end }
 
 // Its serials count up from `first_serial`, so it refuses any handle with an earlier one.
 pub fn Tree.new(store_id: Int, snapshot: ProofOnly<Snapshot<T>>, first_serial: Int) -> Tree<T> {
@@ -443,72 +429,6 @@ pub fn Tree.fetch_items(self, edit items: [T], start: Slot, source: [T], end: Sl
   }
 }
 
-// Whether the path between two nodes is no longer than `limit`.
-pub inline fn Tree.is_within(self, start: Slot, end: Slot, limit: Int) -> Bool {
-  proved require @is_used(start) and @is_used(end)
-  claim never panics except [counts.overflow]
-
-  @distance_within(start, end, limit) is not none
-}
-
-// The length of the path between two nodes, or none as soon as it's known to be over `limit`.
-pub fn Tree.distance_within(self, start: Slot, end: Slot, limit: Int) -> Int? {
-  proved require @is_used(start) and @is_used(end)
-  claim never panics except [counts.overflow]
-
-  var walk = Walk.new(start, end)
-  @rule_out(edit walk, limit)
-  while not walk.has_arrived() and walk.distance <= limit {
-    decreases limit - walk.distance
-
-    @nodes.prefetch(walk.one_end - slots_ahead)
-    @step(edit walk)
-  }
-
-  if walk.distance <= limit { walk.distance } else { none }
-}
-
-// How many changes lie between two nodes.
-pub fn Tree.distance(self, start: Slot, end: Slot) -> Int {
-  proved require @is_used(start) and @is_used(end)
-  claim never panics except [counts.overflow]
-
-  var walk = Walk.new(start, end)
-  while not walk.has_arrived() {
-    decreases Int.max_value() - walk.distance
-
-    @step(edit walk)
-  }
-
-  walk.distance
-}
-
-// Takes a walk's distance past `limit` without a step, if its ends' depths show that it would get
-// there before it arrived. That saves following a path that goes far back in the history.
-pub inline fn Tree.rule_out(self, edit walk: Walk, limit: Int) {
-  proved require walk.is_in(self)
-  claim never panics except [counts.overflow]
-
-  gap = (Int(@nodes[walk.one_end].depth) - @nodes[walk.other_end].depth).abs()
-    .saturating_sub(@shortening)
-  if gap <= 0 or walk.has_arrived() { return }
-  reached = counts.plus(walk.distance, gap - 1)
-  if reached > limit { walk.distance = reached }
-}
-
-// Takes a walk that hasn't arrived across one more difference.
-pub inline fn Tree.step(self, edit walk: Walk) {
-  proved require walk.is_in(self) and not walk.has_arrived()
-  claim never panics except [counts.overflow]
-  claim walk.is_in(self)
-  claim walk.steps == old walk.steps + 1 and walk.distance > old walk.distance
-
-  if @is_younger(walk.other_end, walk.one_end) { swap(edit walk.one_end, edit walk.other_end) }
-  walk.distance = counts.plus(walk.distance, @nodes[walk.one_end].distance_to_parent())
-  walk.steps = proof_only(walk.steps + 1)
-  walk.one_end = @step_up(walk.one_end)
-}
-
 // The differences that lead from one version to another, in order.
 pub fn Tree.legs(self, start: Slot, end: Slot) -> List<Leg<T>> {
   proved require @is_used(start) and @is_used(end)
@@ -630,10 +550,6 @@ pub spec fn Tree.is_pruned_from(self, earlier: Tree<T>, removed: Slot) -> Bool {
     lost = Int(gone.parent == slot and gone.child_count == 0)
     slot == removed or (node.state == was.state and node.child_count == was.child_count - lost)
   }
-}
-
-pub spec fn Walk.is_in<T: Owned + Copy>(self, tree: Tree<T>) -> Bool {
-  tree.is_used(@one_end) and tree.is_used(@other_end)
 }
 
 spec fn is_mix_right<T: Owned + Copy>(nodes: [Node<T>], slot: Int) -> Bool {
