@@ -191,7 +191,7 @@ pub fn Difference.fetch_items(self, edit items: [T], source: [T], edit is_copied
 }
 
 // Joins this difference to the one that follows it, leaving one change for each item. It takes time
-// in proportion to the smaller of the two, so a long chain can be merged a link at a time.
+// in proportion to the smaller of the two, so a long chain can be joined a link at a time.
 pub fn Difference.followed_by(
   take self,
   take later: Difference<T>,
@@ -244,8 +244,8 @@ fn Difference.joined_to(
 
   var changes = @into_list()
   match take smaller {
-    :one(change) => listing.merge_one(edit changes, change, side)
-    others => listing.merge(edit changes, others.into_list(), side)
+    :one(change) => listing.join_one(edit changes, change, side)
+    others => listing.join(edit changes, others.into_list(), side)
   }
 
   :listed(changes)

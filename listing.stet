@@ -4,15 +4,16 @@ part proofs/listing
 
 import ./change { Change, Side, Values, are_distinct, extended, net }
 
-// Longer lists than this aren't joined as lists, since a merge has to read all of one to find an
-// item.
+// Longer lists than this aren't joined as lists, since `Difference.find` has to read all of one to
+// find an item.
 pub const largest = 256
 
-pub fn merge_one<T: Owned + Copy>(
-  edit changes: List<Change<T>>,
-  take other: Change<T>,
-  side: Side,
-) {
+// A hash table has this many more bits than its list's size does. So it's mostly empty, and a
+// search nearly always ends where it starts.
+const spare_bits = 4
+const most_bits: Int = u64(largest).bit_width() + spare_bits
+
+pub fn join_one<T: Owned + Copy>(edit changes: List<Change<T>>, take other: Change<T>, side: Side) {
   proved require are_distinct(changes)
   claim never panics
   claim are_distinct(changes)
@@ -25,7 +26,7 @@ pub fn merge_one<T: Owned + Copy>(
 }
 
 // Adds `others` to a list, by way of a hash table of their positions.
-pub fn merge<T: Owned + Copy>(
+pub fn join<T: Owned + Copy>(
   edit changes: List<Change<T>>,
   take others: List<Change<T>>,
   side: Side,
@@ -34,7 +35,7 @@ pub fn merge<T: Owned + Copy>(
   claim never panics
   claim are_distinct(changes)
   claim every index: Int {
-    identical(net(changes, index), merged(old changes, others, index, side))
+    identical(net(changes, index), joined_lists(old changes, others, index, side))
   }
 
   positions = Positions.of(others)
@@ -43,7 +44,10 @@ pub fn merge<T: Owned + Copy>(
   for at in reverse 0..changes.size {
     invariant every done in at..changes.size { not positions.indexes.has(changes[done].index) }
     invariant every index: Int {
-      identical(merged(changes, others, index, side), merged(old changes, old others, index, side))
+      identical(
+        joined_lists(changes, others, index, side),
+        joined_lists(old changes, old others, index, side),
+      )
     }
 
     position = positions.find(others, changes[at].index) else continue
@@ -98,7 +102,9 @@ type Positions {
   indexes: ProofOnly<List<Size>>,
   homes: ProofOnly<List<Int>>,
 }
-  claim 4 <= @bits <= 17 and @buckets.size == 1 << @bits and @homes.size == @indexes.size
+  claim spare_bits <= @bits <= most_bits
+    and @buckets.size == 1 << @bits
+    and @homes.size == @indexes.size
   claim every entry in @buckets { entry <= @indexes.size }
   // There's always an empty bucket, at which a search stops.
   claim @buckets.count(entry => entry != 0) <= @indexes.size < @buckets.size
@@ -109,8 +115,7 @@ inline fn Positions.of<T: Owned + Copy>(changes: [Change<T>]) -> Positions {
   claim never panics
   claim result.are_of(changes)
 
-  // The table is mostly empty, so that a search nearly always ends where it starts.
-  bits = u64(changes.size).bit_width() + 4
+  bits = u64(changes.size).bit_width() + spare_bits
   var positions = Positions {
     buckets: List.filled(1 << bits, u16(0)),
     bits,
@@ -174,7 +179,7 @@ inline fn Positions.after(self, bucket: Int) -> Int {
 }
 
 fn hash(index: Size, bits: Int) -> Int {
-  require 4 <= bits <= 17
+  require spare_bits <= bits <= most_bits
   claim never panics
   claim 0 <= result < 1 << bits
 
@@ -184,7 +189,7 @@ fn hash(index: Size, bits: Int) -> Int {
 // The claims above are written in terms of these definitions, which are never compiled.
 
 // What two lists do to an item, if `others` lies on that side of `changes`.
-pub spec fn merged<T: Owned + Copy>(
+pub spec fn joined_lists<T: Owned + Copy>(
   changes: [Change<T>],
   others: [Change<T>],
   index: Int,

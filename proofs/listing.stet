@@ -61,7 +61,7 @@ proof fn disjoint_lists_join<T: Owned + Copy>(
 
   claim are_distinct(changes + others)
   claim every index: Int {
-    identical(net(changes + others, index), merged(changes, others, index, side))
+    identical(net(changes + others, index), joined_lists(changes, others, index, side))
   } by {
     net_of_both(changes, others, index)
   }
@@ -69,7 +69,7 @@ proof fn disjoint_lists_join<T: Owned + Copy>(
 
 proof fn net_of_both<T: Owned + Copy>(first: [Change<T>], second: [Change<T>], index: Int) {
   decreases second.size
-  claim identical(net(first + second, index), merged(first, second, index, :later))
+  claim identical(net(first + second, index), joined_lists(first, second, index, :later))
 
   if second.size > 0 { net_of_both(first, second[..second.size - 1], index) }
 }
