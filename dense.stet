@@ -153,7 +153,8 @@ pub inline fn Dense.play_packed(
   proof unfold @is_played_below(next, direction, old trail, trail)
 }
 
-// Empties the loose changes into `values`, in place.
+// Empties the loose changes into `values`, in place. That's mostly counting bits, and `simd` asks
+// for the processor's own instructions for it. It also keeps this from being inlined into `add`.
 simd fn Dense.pack(edit self) {
   claim never panics
   claim @loose.is_empty() and @room() == (old self).room()

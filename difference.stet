@@ -110,38 +110,33 @@ pub inline fn Difference.play(
 // Turns the earlier version's items into the later one's.
 pub fn Difference.apply(self, edit items: [T]) {
   proved require @is_valid() and @stays_below(items.size)
-  claim never panics
-  claim every index in 0..items.size {
-    identical(items[index], @at(index)?.after else (old items)[index])
-  }
 
-  var trail = new_trail<T>()
-  @play(:forward, edit trail, (index, _, after) => {
-    invariant every at in 0..items.size {
-      identical(items[at], trail.at(at)?.after else (old items)[at])
-    }
-
-    prove @at(index) is not none
-    write(edit items, index, after)
-  })
+  @write_to(edit items, :forward)
 }
 
 // Turns the later version's items into the earlier one's.
 pub fn Difference.undo(self, edit items: [T]) {
   proved require @is_valid() and @stays_below(items.size)
+
+  @write_to(edit items, :backward)
+}
+
+// This is inlined so that each direction has its own loops.
+inline fn Difference.write_to(self, edit items: [T], direction: Direction) {
+  proved require @is_valid() and @stays_below(items.size)
   claim never panics
   claim every index in 0..items.size {
-    identical(items[index], @at(index)?.before else (old items)[index])
+    identical(items[index], toward(@at(index), direction)?.after else (old items)[index])
   }
 
   var trail = new_trail<T>()
-  @play(:backward, edit trail, (index, _, before) => {
+  @play(direction, edit trail, (index, _, value) => {
     invariant every at in 0..items.size {
       identical(items[at], trail.at(at)?.after else (old items)[at])
     }
 
     prove @at(index) is not none
-    write(edit items, index, before)
+    write(edit items, index, value)
   })
 }
 
