@@ -3,6 +3,8 @@
 import random
 import versions { Store, Version }
 
+import ./timing { time }
+
 const item_count = 1_000_000
 
 fn new_store(budget: Size = 1) -> Store<Int> {
@@ -16,15 +18,6 @@ fn grow_branch(edit store: Store<Int>, length: Int, mark: Int) -> Version {
   var tip = store.original()
   for n in 0..length { tip = store.set(tip, scattered(n), mark) }
   tip
-}
-
-// The total is printed so that the compiler can't drop the work.
-fn time<E>(name: Str, count: Int, run: fn(Int) -> Int fails E) fails E {
-  start = Clock.monotonic()
-  var total = 0
-  for n in 0..count { total += run(n) }
-  nanoseconds = F64((Clock.monotonic() - start).micros()) * 1000.0 / F64(count)
-  Console.print("{name.pad_end(48)}{nanoseconds.to_fixed(1).pad_start(12)} ns  (total {total})")
 }
 
 fn time_one_line_of_work() {

@@ -4,9 +4,7 @@
 import unix { Process }
 import versions { Store }
 
-fn check(is_true: Bool, rule: Str) {
-  if not is_true { panic("expected that {rule}") }
-}
+import ./harness { check }
 
 fn peak_memory() -> Int {
   :ok(_, _, bytes) = Process.resource_usage() else panic("expected to be told the peak memory")

@@ -1,16 +1,14 @@
 // Checks that reading the front is as quick in a large store with a long history as in a tiny one.
-// Both are timed here, in turn, so the check doesn't depend on how fast the machine is.
 
 import versions { Version }
 import versions/tables { Cell, Table }
 
+import ./harness { check, check_times, time_a_million }
+
 // The two are about equal. A read that looked at every item or version of the large store would be
 // hundreds of times as slow.
 const allowed_ratio = 4
-
-// A busy machine can only slow a round down, so the best one counts.
-const rounds = 12
-const round_time = 2ms
+const tries = 12
 
 // Every read is of this many cells in the first row, so that the cache treats both stores alike.
 const cells_read = 16
@@ -39,43 +37,29 @@ fn Subject.new(side: Size, length: Int, front: Front) -> Subject {
   Subject { grid, front: newest }
 }
 
-// How many times the cells can be read in one round.
-fn Subject.passes_in_a_round(edit self, reading: Reading) -> Int {
-  var passes = 0
-  start = Clock.monotonic()
-  while Clock.monotonic() - start < round_time {
+fn Subject.time(edit self, reading: Reading) -> Duration {
+  time_a_million(() => {
     for column in 0..cells_read {
       @total += match reading {
         :get => @grid.get(@front, Cell { row: 0, column })
         :view => @grid.view(@front, cells => cells[column])
       }
     }
-
-    passes += 1
-  }
-
-  passes
+  })
 }
 
-fn check(reading: Reading, front: Front) {
+fn check_reading(reading: Reading, front: Front) {
   var small = Subject.new(cells_read, 1, front), large = Subject.new(1000, 10_000, front)
-  if large.grid.store.usage().real_copies != 2 { panic("expected an extra copy") }
+  check(large.grid.store.usage().real_copies == 2, "the large table has an extra copy")
+  rule = "a {reading} of a front that's {front} takes constant time"
+  check_times(rule, allowed_ratio, tries, () => small.time(reading), () => large.time(reading))
 
-  var small_best = 0, large_best = 0
-  for _ in 0..rounds {
-    small_best = max(small_best, small.passes_in_a_round(reading))
-    large_best = max(large_best, large.passes_in_a_round(reading))
-  }
-
-  // The totals are printed so that the compiler can't drop the reads.
-  Console.print("{reading}, {front}: {small_best} and {large_best} ({small.total + large.total})")
-  if small_best > allowed_ratio * large_best {
-    panic("expected a {reading} of the front to take constant time")
-  }
+  // This is printed so that the compiler can't drop the reads.
+  Console.print("total {small.total + large.total}")
 }
 
 fn main() {
   for reading in Reading.all {
-    for front in Front.all { check(reading, front) }
+    for front in Front.all { check_reading(reading, front) }
   }
 }

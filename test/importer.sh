@@ -100,7 +100,9 @@ readme_example 5 | expect_lines 'the two versions conflict at index 1' '[11, 23,
 readme_example 6 | expect_lines '[1, 2, 0]' 1 '[1, 3, 4]' '[0, 3, 4]'
 readme_example 7 | expect_lines '[9, 2, 3] true' 'false false 1'
 
+# So do the demo and the benchmarks, whose shared module lies beside them.
+cp "$package"/bench/timing.stet src
 for program in "$package"/demo/main.stet "$package"/bench/main.stet "$package"/bench/*/main.stet; do
-  sed 's|^import versions|import acme/versions|' "$program" > src/main.stet
+  sed 's|^import versions|import acme/versions|; s|^import \.\./|import ./|' "$program" > src/main.stet
   stet check src/main.stet
 done

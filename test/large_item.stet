@@ -1,20 +1,16 @@
 // Checks that a large item which is never set or read doesn't slow down reads of the others. It's
-// timed against an item of one byte, in turn, so the machine's speed doesn't matter.
+// timed against an item of one byte.
 
 import versions { Store }
 import versions/tables { Cell, Table }
 
-const allowed_ratio = 5
+import ./harness { check, check_times }
 
-// A busy machine can only slow a try down, so the best one counts.
+const allowed_ratio = 5
 const tries = 5
 
 const plan_count = 20
 const reads = 30_000
-
-fn check(is_true: Bool, rule: Str) {
-  if not is_true { panic("expected that {rule}") }
-}
 
 fn time_reads<E>(first_item: fn(Int) -> Text fails E) -> Duration fails E {
   names = List.filled_by(plan_count, plan => "{plan}")
@@ -56,21 +52,15 @@ fn time_table(last: Text) -> Duration {
   elapsed
 }
 
-fn check_times<E>(name: Str, time: fn(Text) -> Duration fails E) fails E {
-  var small = 1h, large = 1h
-  for _ in 0..tries {
-    small = min(small, time("x"))
-    large = min(large, time("x".repeat(10_000_000)))
-  }
-
-  Console.print("{name}: {large} with a large item, and {small} without")
-  check(large <= small * allowed_ratio, "a large item doesn't slow down reads of the others")
+fn check_load<E>(name: Str, time: readonly fn(Text) -> Duration fails E) fails E {
+  rule = "a large item doesn't slow down reads of the others, with {name}"
+  check_times(rule, allowed_ratio, tries, () => time("x"), () => time("x".repeat(10_000_000)))
 }
 
 fn main() {
   for budget in [1, 4] {
-    check_times("a budget of {budget}", last => time_store(last, budget))
+    check_load("a budget of {budget}", last => time_store(last, budget))
   }
 
-  check_times("a table", last => time_table(last))
+  check_load("a table", last => time_table(last))
 }

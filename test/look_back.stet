@@ -1,16 +1,14 @@
 // Checks that reads of nearby plans take about as long after a look back along a long history as
-// they do without one. Both are timed here, in turn, so the machine's speed doesn't matter.
+// they do without one.
 
 import random { Rng }
 import versions { Store, Version }
 
+import ./harness { check, check_times }
+
 const allowed_ratio = 5
-
-// A busy machine can only slow a try down, so the best one counts.
 const tries = 5
-
-// Other programs can interrupt several short tries in a row, so a time that's too long gets more.
-const most_tries = 25
+const retries = 20
 
 const plan_count = 20
 
@@ -34,20 +32,13 @@ fn Load.time(self, looks: [Int]) -> Duration {
   start = Clock.monotonic()
   for turn in 0..@reads { total += store.get(plans[turn % plan_count], 0) }
   elapsed = Clock.monotonic() - start
-  if 2 * total != (plan_count - 1) * @reads { panic("expected each plan to read its own item") }
+  check(2 * total == (plan_count - 1) * @reads, "each plan reads its own item")
   elapsed
 }
 
 fn Load.check(self) {
-  var without = 1h, after = 1h
-  for done in 0..most_tries {
-    if done >= tries and after <= without * allowed_ratio { break }
-    without = min(without, @time([]))
-    after = min(after, @time(@looks))
-  }
-
-  Console.print("{@length} versions, budget {@budget}: {after} after {@looks}, or else {without}")
-  if after > without * allowed_ratio { panic("expected a look back not to slow nearby reads down") }
+  rule = "looks at {@looks} of {@length} versions don't slow reads down, with a budget of {@budget}"
+  check_times(rule, allowed_ratio, tries, () => @time([]), () => @time(@looks), retries)
 }
 
 fn check_two_looks(item_count: Size, length: Int, budget: Size) {

@@ -1,18 +1,12 @@
 // Checks that a merge's time depends on their changes, and not on ours or on the number of items.
-// Both sizes are timed here, in turn, so the check doesn't depend on how fast the machine is.
 
 import random { Rng }
 import versions { Conflict, Store, Version }
 
-// A busy machine can only slow a try down, so the best one counts.
+import ./harness { check, check_times }
+
 const tries = 5
-
-// Other programs can interrupt several short tries in a row, so a time that's too long gets more.
-const most_tries = 25
-
-fn check(is_true: Bool, rule: Str) {
-  if not is_true { panic("expected that {rule}") }
-}
+const retries = 20
 
 // Forks a plan and merges its branches, 100,000 times over.
 fn time_rounds(item_count: Size) -> Duration {
@@ -122,17 +116,10 @@ fn check_ratio<E>(
   large: Size,
   limit: Int,
   what: Str,
-  time: fn(Size) -> Duration fails E,
+  time: readonly fn(Size) -> Duration fails E,
 ) fails E {
-  var for_small = 1h, for_large = 1h
-  for done in 0..most_tries {
-    if done >= tries and for_large <= for_small * limit { break }
-    for_small = min(for_small, time(small))
-    for_large = min(for_large, time(large))
-  }
-
-  Console.print("{for_small} for {small} {what}, and {for_large} for {large}")
-  check(for_large <= for_small * limit, "the second time is at most {limit} times the first")
+  rule = "{large} {what} take at most {limit} times as long as {small}"
+  check_times(rule, limit, tries, () => time(small), () => time(large), retries)
 }
 
 fn main() {

@@ -4,12 +4,10 @@
 import random
 import versions { Change, Store, Version }
 
+import ./harness { check }
+
 const item_count = 1_000_000
 const branch_length = 10_000
-
-fn check(is_true: Bool, rule: Str) {
-  if not is_true { panic("expected that {rule}") }
-}
 
 // The version at position n has `mark` in its first n + 1 items, and 0 in the rest.
 fn grow_branch(edit store: Store<Int>, mark: Int) -> List<Version> {
