@@ -2,6 +2,8 @@
 
 import versions { Change, Store, Usage, Version }
 
+import ./helpers { set_run }
+
 fn expect_as_new(edit store: Store<Int>, original: Version, items: [Int], budget: Size = 1) {
   expect store.original() == original and store.is_at_front(original)
   expect store.version_count == 1 and store.change_count() == 0
@@ -87,8 +89,7 @@ fn jump_between_halves(edit store: Store<Int>) -> (Version, List<(Usage, Int, In
   var halves = List<Version>(), figures = List<(Usage, Int, Int)>()
   for call in 0..22 {
     if call < 2 {
-      edits = List.filled_by(500, at => (500 * call + at, call + 1))
-      halves.push(store.set_many(store.original(), edits))
+      halves.push(set_run(edit store, store.original(), 500 * call, 500 * (call + 1), call + 1))
     } else {
       expect store.get(halves[call % 2], 999) == 2 * (call % 2)
     }

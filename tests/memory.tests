@@ -5,6 +5,8 @@ import sim
 import tasks
 import versions { Store, Version }
 
+import ./helpers { set_run, tour }
+
 // This is far more than a text's own overhead, so copies of it can be counted by their bytes.
 const large = 100_000
 
@@ -67,14 +69,16 @@ fn bytes_to_read(seed: Int, budget: Size, note: Str) -> Int {
   for _ in 0..[0, 60][rng.below(2)] { tip = store.set(tip, size - 1, note) }
 
   // This puts the original too far back for its copy ever to be the nearest to a plan.
-  for _ in 0..12 { tip = set_first(edit store, tip, 30) }
-  for look in 0..2 * rng.below(6) { _ = store.get([store.original(), tip][look % 2], 0) }
+  for _ in 0..12 { tip = set_run(edit store, tip, 0, 30, "a") }
+  _ = tour(edit store, [store.original(), tip], rounds: rng.below(6))
 
   var places = List<List<Version>>()
   for _ in 0..rng.between(1, 3) {
     var hub = tip
-    for _ in 0..rng.below(10) { hub = set_first(edit store, hub, 30) }
-    places.push(List.filled_by(rng.between(2, 6), _ => set_first(edit store, hub, rng.below(30))))
+    for _ in 0..rng.below(10) { hub = set_run(edit store, hub, 0, 30, "a") }
+    places.push(
+      List.filled_by(rng.between(2, 6), _ => set_run(edit store, hub, 0, rng.below(30), "a"))
+    )
   }
 
   sim.bytes_allocated(() => {
@@ -85,10 +89,6 @@ fn bytes_to_read(seed: Int, budget: Size, note: Str) -> Int {
   })
 }
 
-fn set_first(edit store: Store<Text>, base: Version, count: Size) -> Version {
-  store.set_many(base, List.filled_by(count, index => (index, copy "a")))
-}
-
 test "reads copy an untouched large item just once for each extra copy" (seed: Int) {
   budget = seed.floor_mod(5)
   with_large = bytes_to_read(seed, budget, "x".repeat(large))
@@ -97,7 +97,7 @@ test "reads copy an untouched large item just once for each extra copy" (seed: I
 
 test "listing conflicts copies no item that only our side changed" {
   var store = Store<Text>.new(List.filled(100, ""))
-  theirs = set_first(edit store, store.original(), each(1, 50))
+  theirs = set_run(edit store, store.original(), 0, each(1, 50), "a")
   edits = List.filled_by(each(1, 16, 40), at => (99 - at, "x".repeat(large)))
   ours = store.set_many(store.original(), edits)
   if each(false, true) { _ = store.get(theirs, 0) }
@@ -110,7 +110,7 @@ const tight = tasks.Limits { memory: 200 * large }
 test "a large item's old values are collected, in a plan that has changed many others" {
   kept = tasks.isolated(tight, () => {
     var store = Store<Text>.new(List.filled(100_000, ""), budget: 0)
-    var plan = store.set_many(store.original(), List.filled_by(4000, index => (index, copy "a")))
+    var plan = set_run(edit store, store.original(), 0, 4000, "a")
     for _ in 0..1000 { advance(edit store, edit plan, [(0, "x".repeat(large))]) }
     store.get(plan, 0).size
   })
@@ -123,7 +123,7 @@ test "values that no version can read are dropped, whatever form the plan's diff
   index = each(0, 49_999)
   kept = tasks.isolated(tight, () => {
     var store = Store<Text>.new(List.filled(50_000, ""), budget: 0)
-    var plan = store.set_many(store.original(), List.filled_by(changed, at => (at, copy "")))
+    var plan = set_run(edit store, store.original(), 0, changed, "")
     for turn in 0..1000 {
       others = List.filled_by(turn % 3, n => (1 + turn + n, copy ""))
       advance(edit store, edit plan, others + [(index, "x".repeat(large))])
@@ -191,10 +191,10 @@ test "starting afresh frees the large items of old versions, wherever the front 
 }
 
 // Makes a store of `large` bytes, and jumps to and fro between its original and a distant version.
-fn store_after_jumps(jumps: Int) -> Store<Int> {
+fn store_after_trips(trips: Int) -> Store<Int> {
   var store = Store.new(List.filled(large / 8, 0))
-  far = store.set_many(store.original(), List.filled_by(store.size, index => (index, 1)))
-  for jump in 0..jumps { _ = store.get([store.original(), far][jump % 2], 0) }
+  far = set_run(edit store, store.original(), 0, store.size, 1)
+  _ = tour(edit store, [store.original(), far], rounds: trips)
   store
 }
 
@@ -203,7 +203,7 @@ test "starting afresh frees the slots and the extra copies" {
   kept = tasks.isolated(tasks.Limits { memory: 55 * large }, () => {
     var stores = List<Store<Int>>()
     for _ in 0..30 {
-      var store = store_after_jumps(4), plan = store.original()
+      var store = store_after_trips(2), plan = store.original()
       for n in 0..2000 { plan = store.set(plan, n, n) }
       expect store.usage().real_copies == 2
       _ = store.start_afresh(plan)
@@ -217,7 +217,7 @@ test "starting afresh frees the slots and the extra copies" {
 }
 
 test "starting afresh doesn't copy the items, even where a read would" {
-  var reader = store_after_jumps(2), store = store_after_jumps(2)
+  var reader = store_after_trips(1), store = store_after_trips(1)
   expect sim.bytes_allocated(() => { _ = reader.get(reader.original(), 0) }) >= large
   expect sim.bytes_allocated(() => { _ = store.start_afresh(store.original()) }) <= 512
 }
