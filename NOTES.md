@@ -30,8 +30,6 @@ None.
 
 ## Other rules
 - All of a store's versions have the same size.
-- An item that's changed back is still kept as a change, so two equal versions can be a change apart
-  for every item.
 - Every `set` and `set_many` makes a new version with its own handle, even if no item changes.
 - Releasing a handle a second time fails with `:released`. Copies of a handle are the same handle.
 - The original can be released like any other version. Releasing the last version drops the items,
@@ -42,12 +40,6 @@ None.
   that's the one with the smaller difference from it, and the child if they tie.
 - `usage()` counts the front's moves to and from a new version, whether or not they were made.
   It counts each copy that's left behind as one made, even if that was an old one moved into place.
-- Once the budget is spent, a jump of up to half the average length takes no copy's place. That's the
-  average since a copy was last considered.
-- The jumps since a copy was last used count as no longer, on average, than twice the one that wants
-  it. If it stays, it isn't asked again until they count for twice as much, or it has been used.
-- A copy with another beside it may be fetched on what the jumps have crossed since the store last
-  asked. If that's too little, the store saves up twice as much before it asks any copy again.
 - A comparison only looks at the items that were set along the path. So a NaN in both versions is listed
   only if that item was set between them.
 - A table rejects a cell outside its rows or columns with `NoSuchCell`, before it looks at the handle.

@@ -92,13 +92,17 @@ readme_example() {
   awk -v wanted="$1" '/^```/ { fences++; next } fences == 2 * wanted - 1' "$package/README.md"
 }
 
-readme_example 1 | expect_lines '0 10 20' '3: 10 -> 20' '7: 0 -> 1' false
-readme_example 2 | expect_lines Ann
-readme_example 3 | expect_lines '1: 2.5'
+readme_example 1 | expect_lines 'worker 0: 9 -> 6' 'worker 2: 2 -> 5' '2 versions are held'
+readme_example 2 | expect_lines '0 10 20' '3: 10 -> 20' '7: 0 -> 1' false
+readme_example 3 | expect_lines Ann
 readme_example 4 | expect_lines 'the version belongs to another store'
-readme_example 5 | expect_lines 'the two versions conflict at index 1' '[11, 23, 33]'
-readme_example 6 | expect_lines '[1, 2, 0]' 1 '[1, 3, 4]' '[0, 3, 4]'
-readme_example 7 | expect_lines '[9, 2, 3] true' 'false false 1'
+readme_example 5 | expect_lines '1: 2.5'
+readme_example 6 | expect_lines 'the two versions conflict at index 1' '[11, 23, 33]'
+readme_example 7 | expect_lines '[1, 2, 0]' 1 '[1, 3, 4]' '[0, 3, 4]'
+readme_example 8 | expect_lines '[9, 2, 3] true' 'false false 1'
+
+# There's no ninth that goes unchecked.
+test -z "$(readme_example 9)"
 
 # So do the demo and the benchmarks, whose shared module lies beside them.
 cp "$package"/bench/timing.stet src
