@@ -148,6 +148,7 @@ inline fn sorted_steps<T: Owned + Copy>(way: Path<T>, middle: Size) -> List<Step
     )
   }
 
+  // Nearly every leg has at least one change.
   var loose = List<Step<T>>()
   loose.reserve(way.size())
   for at in 0..way.size() {

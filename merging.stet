@@ -35,11 +35,11 @@ pub inline fn Merge.of<T: Owned + Copy + Equal>(
     after,
   })
 
-  sort_out(Watch.along(to_ours, theirs), theirs, sides)
+  classify(Watch.along(to_ours, theirs), theirs, sides)
 }
 
 // Their changes are in order of index, and `ours` has watched those items.
-fn sort_out<T: Owned + Copy + Equal>(
+fn classify<T: Owned + Copy + Equal>(
   ours: Watch<T>,
   theirs: [Change<T>],
   sides: ProofOnly<Sides<T>>,

@@ -67,7 +67,7 @@ pub inline fn Path.new(
 // How many legs it has.
 pub inline fn Path.size(self) -> Size { @tree_legs.size + Int(@leaves_draft) + Int(@enters_draft) }
 
-// The leg at a position, if it has a difference that can be searched.
+// The leg at a position, if it's one of the tree's. Those can be searched, as well as played.
 pub inline fn Path.tree_leg(self, at: Size) -> read Leg<T>? {
   @tree_legs.get(at - Int(@leaves_draft))
 }
@@ -75,7 +75,7 @@ pub inline fn Path.tree_leg(self, at: Size) -> read Leg<T>? {
 // Calls `visit` for each change of the leg at a position, with its index, the value that it goes
 // from and the value that it goes to.
 pub inline fn Path.play(self, at: Size, edit trail: ProofOnly<Trail<T>>, visit: fn(Size, T, T)) {
-  proved require 0 <= at < @size() and every index: Int { trail.at(index) is none }
+  proved require at < @size() and every index: Int { trail.at(index) is none }
   claim every index: Int { identical(trail.at(index), @change(at, index)) }
 
   proof leg_is_accounted_for(self, at)

@@ -434,6 +434,7 @@ pub fn Tree.legs(self, start: Slot, end: Slot) -> List<Leg<T>> {
   proved require @is_used(start) and @is_used(end)
   claim never panics
   claim connects(result, @snapshots[start], @snapshots[end])
+  claim if start == end { result.is_empty() }
 
   var up = start, down = end, ascent = List<Leg<T>>(), descent = List<Leg<T>>()
   while up != down {
@@ -450,6 +451,7 @@ pub fn Tree.legs(self, start: Slot, end: Slot) -> List<Leg<T>> {
     }
   }
 
+  // A merge's paths usually only descend, and then the legs needn't be copied.
   descent.reverse()
   if ascent.is_empty() { return descent }
   ascent.append(descent)

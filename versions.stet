@@ -372,7 +372,7 @@ pub fn Store.compare<T: Owned + Copy + Equal>(
 
 // Like `compare`, but lists `make(index, before, after)`, so that a Table needn't list them twice.
 // `changes` is left with what `compare` would list, for claims.
-internal inline fn Store.compare_as<T: Owned + Copy + Equal, R: Owned>(
+internal fn Store.compare_as<T: Owned + Copy + Equal, R: Owned>(
   self,
   before: Version,
   after: Version,
