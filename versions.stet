@@ -303,7 +303,7 @@ internal inline fn Store.set_each<T: Owned + Copy, Place: Owned>(
   index_of: fn(Place) -> Size,
   by_index: ProofOnly<List<(Int, T)>>,
 ) -> Version fails Error {
-  proved require @are_indexed(edits, index_of, by_index)
+  proved require are_indexed(edits, index_of, by_index, @size)
   claim succeeds == (old self).has(base)
   claim if fails {
     if @owns(base) { fails :released } else { fails :other_store }
@@ -662,7 +662,7 @@ inline fn Store.make_draft<T: Owned + Copy, Place: Owned>(
   index_of: fn(Place) -> Size,
   by_index: ProofOnly<List<(Int, T)>>,
 ) -> Version {
-  proved require @has(base) and @are_indexed(edits, index_of, by_index)
+  proved require @has(base) and are_indexed(edits, index_of, by_index, @size)
   proved require edits.size <= draft.max_edits
   claim @front == result and @adds(result, old self)
   claim identical(@contents(result), edited((old self).contents(base), by_index))
@@ -687,7 +687,7 @@ inline fn Store.make_node<T: Owned + Copy, Place: Owned>(
   index_of: fn(Place) -> Size,
   by_index: ProofOnly<List<(Int, T)>>,
 ) -> Version {
-  proved require @has(base) and @are_indexed(edits, index_of, by_index)
+  proved require @has(base) and are_indexed(edits, index_of, by_index, @size)
   claim @front == result and @adds(result, old self)
   claim identical(@contents(result), edited((old self).contents(base), by_index))
 
@@ -926,20 +926,20 @@ spec fn Store.fork_snapshot(self, ours: Version, theirs: Version) -> Snapshot<T>
   @tree.snapshots.get(slot) else Snapshot { items: [] }
 }
 
-// Whether two lists have the same edits, one by place and the other by index, and all in range.
-internal spec fn Store.are_indexed<T: Owned + Copy, Place: Owned>(
-  self,
+spec fn Store.reuses_slots_of(self, earlier: Store<T>) -> Bool {
+  @tree.slot_count() <= max(earlier.tree.slot_count(), 2 * earlier.version_count)
+}
+
+// Whether two lists have the same edits, one by place and the other by an index below `size`.
+internal spec fn are_indexed<T: Exact, Place: Exact>(
   edits: [(Place, T)],
   index_of: fn(Place) -> Size,
   by_index: [(Int, T)],
+  size: Int,
 ) -> Bool {
   by_index.size == edits.size and every at, (index, value) in by_index {
-    0 <= index < @size and index == index_of(edits[at].0) and identical(value, edits[at].1)
+    0 <= index < size and index == index_of(edits[at].0) and identical(value, edits[at].1)
   }
-}
-
-spec fn Store.reuses_slots_of(self, earlier: Store<T>) -> Bool {
-  @tree.slot_count() <= max(earlier.tree.slot_count(), 2 * earlier.version_count)
 }
 
 // A list after each (index, value) has been written to it in turn.
