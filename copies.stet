@@ -4,7 +4,7 @@
 part making_way
 
 import ./counts
-import ./tree { Slot, Tree }
+import ./tree { Slot, Tree, Walk }
 
 // The items of the version in `slot`.
 type RealCopy<T: Owned + Copy> { slot: Slot, items: List<T>, last_use: LastUse = LastUse {} }
@@ -176,7 +176,8 @@ fn Copies.find_nearest(self, tree: Tree<T>, slot: Slot) -> Size {
   if @extras.is_empty() { return 0 }
   if @extras.find_where(extra => extra.slot == slot) is some(at) { return at + 1 }
 
-  tree.find_nearest(1 + @extras.size, rank => @slot_of(rank), slot)
+  var walks = List.filled_by(1 + @extras.size, rank => Walk.new(@slot_of(rank), slot))
+  tree.find_shortest(edit walks)
 }
 
 // Fetches the copy at `idle` to where the one at `rank` is, and puts it at the front.

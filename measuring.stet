@@ -3,7 +3,7 @@
 part of tree
 
 // A path that's being measured. Its two ends close in, one difference at a time.
-type Walk {
+pub type Walk {
   one_end: Slot,
   other_end: Slot,
   // Once the ends have met, this is the path's length. Until then, the path is longer than this.
@@ -56,19 +56,9 @@ inline fn Tree.measure(self, start: Slot, end: Slot, limit: Int) -> Int {
   walk.lower_bound
 }
 
-// Which of several nodes is nearest to `end`, or the first of those that tie. None of them is
-// `end`.
-pub inline fn Tree.find_nearest(self, count: Size, start_of: fn(Size) -> Slot, end: Slot) -> Size {
-  proved require count > 0 and @is_used(end)
-  proved require every at in 0..count { @is_used(start_of(at)) and start_of(at) != end }
-  claim result < count
-
-  var walks = List.filled_by(count, at => Walk.new(start_of(at), end))
-  @find_shortest(edit walks)
-}
-
-// Measures the paths side by side, so that a long one costs no more than the shortest.
-inline fn Tree.find_shortest(self, edit walks: [Walk]) -> Size {
+// Which of some new walks has the shortest path, or the first of those that tie. It measures them
+// side by side, so that a long one costs no more than the shortest.
+pub inline fn Tree.find_shortest(self, edit walks: [Walk]) -> Size {
   proved require walks.size > 0
   proved require every walk in walks {
     walk.is_in(self) and walk.lower_bound == 0 and not walk.has_arrived()
@@ -154,7 +144,7 @@ inline fn Tree.step(self, edit walk: Walk) {
   walk.one_end = @step_up(walk.one_end)
 }
 
-fn Walk.new(start: Slot, end: Slot) -> Walk { Walk { one_end: start, other_end: end } }
+pub fn Walk.new(start: Slot, end: Slot) -> Walk { Walk { one_end: start, other_end: end } }
 
 fn Walk.has_arrived(self) -> Bool { @one_end == @other_end }
 
