@@ -73,8 +73,9 @@ pub inline fn Tree.find_shortest(self, edit walks: [Walk]) -> Size {
   var shortest: Size = walks.size, limit = Int.max_value(), is_any_going = true
   spec var round = 0
   while is_any_going {
-    // Each walk that's still going has taken one step in every round.
     invariant is_leading(walks, shortest, limit)
+
+    // Each walk that's still going has taken one step in every round.
     invariant every walk in walks {
       walk.is_in(self)
         and walk.steps <= round
@@ -95,6 +96,7 @@ pub inline fn Tree.find_shortest(self, edit walks: [Walk]) -> Size {
           and (walk.has_ended(limit) or other >= at or is_any_going)
       }
 
+      // A walk's steps are within its bound, which is an Int, so the rounds can't run out.
       invariant not is_any_going or round < Int.max_value()
 
       edit walk = walks[at]
